@@ -1,0 +1,69 @@
+// Times, days and the crew's working week.
+import json { Json }
+
+pub const minutes_per_hour = 60
+pub const minutes_per_day = 1440
+
+// The crew starts work at seven, and that's when pours and removals are assumed to happen.
+const shift_start = 7 * minutes_per_hour
+
+// Minutes since 1970 in UTC, so a change of the clocks adds nothing to a floor's age. Whatever is
+// recorded falls between the years 2000 and 2200.
+pub type Minute = Int where 15_778_080 <= it <= 120_968_640
+
+// Days since 1970 on the site's calendar, within the same years.
+pub type Day = Int where 10_957 <= it <= 84_006
+
+pub table Workweek | days: Int | label: Str {
+  five             | 5         | "Monday to Friday"
+  six              | 6         | "Monday to Saturday"
+  seven            | 7         | "Every day"
+}
+
+pub Workweek is Json
+
+// utc_offset is how many minutes the site's clocks are ahead of UTC.
+pub data Calendar { utc_offset: Int, workweek: Workweek }
+
+// Monday is 0. The first day of 1970 was a Thursday.
+pub fn weekday(day: Int) -> Int { (day + 3).floor_mod(7) }
+
+pub fn Calendar.day_of(self, minute: Int) -> Int {
+  (minute + @utc_offset).floor_div(minutes_per_day)
+}
+
+pub fn Calendar.midnight(self, day: Int) -> Int { day * minutes_per_day - @utc_offset }
+
+pub fn Calendar.morning(self, day: Int) -> Int { @midnight(day) + shift_start }
+
+pub fn Calendar.is_workday(self, day: Int) -> Bool { weekday(day) < @workweek.days }
+
+// The day itself if it's worked, and otherwise the Monday after.
+pub fn Calendar.workday_from(self, day: Int) -> Int {
+  claim result >= day and @is_workday(result)
+  claim every skipped in day..result { not @is_workday(skipped) }
+
+  if @is_workday(day) { day } else { day + 7 - weekday(day) }
+}
+
+pub fn Calendar.add_workdays(self, day: Int, count: Int) -> Int {
+  claim result >= day + count
+
+  var reached = @workday_from(day)
+  for done in 0..count {
+    invariant reached >= day + done
+
+    reached = @workday_from(reached + 1)
+  }
+
+  reached
+}
+
+// The first working day whose shift starts at this minute or later.
+pub fn Calendar.next_shift_day(self, minute: Int) -> Int {
+  claim @morning(result) >= minute and @is_workday(result)
+
+  @workday_from(@day_of(minute - shift_start - 1) + 1)
+}
+
+pub fn Calendar.next_shift(self, minute: Int) -> Int { @morning(@next_shift_day(minute)) }

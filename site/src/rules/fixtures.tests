@@ -1,0 +1,18 @@
+// Helpers for the tests of the rules.
+import ./temperature_log { Celsius, Reading, TemperatureLog }
+
+// This is 4 January 2027.
+pub const monday = 20_822
+
+// The minute that's this many hours into that Monday, in UTC.
+pub fn hour(hours: Int) -> Int { monday * 1440 + hours * 60 }
+
+// A log with a reading at each of these hours.
+pub fn log_of(readings: [(Int, Int)]) -> TemperatureLog {
+  var log = TemperatureLog()
+  for (at, degrees) in readings {
+    log.add(Reading { at: hour(at), celsius: Celsius.units(degrees * 10) }, hour(at))
+  }
+
+  log
+}

@@ -1,0 +1,125 @@
+// How much warmth a floor has earned from a log. Engineers call this maturity: the degrees above a
+// datum, multiplied by the time spent there.
+import json { Json }
+import ./calendar { minutes_per_hour }
+import ./temperature_log { Celsius, Reading, TemperatureLog }
+
+// Warmth is counted in tenths of a degree for a minute, so that no sum is ever rounded.
+pub const per_degree_hour = 600
+
+pub type Datum = Decimal(1) where -15 <= it <= 20, "Enter a datum from -15 to 20 °C."
+pub type GapHours = Int where 1 <= it <= 24, "Enter from 1 to 24 hours."
+
+// Two readings that are more than max_hours_apart have a gap between them.
+pub data Method { datum: Datum = 0, max_hours_apart: GapHours = 2 }
+pub Method is Json
+
+// The warmth that a minute at this temperature earns.
+pub fn Method.rate(self, celsius: Celsius) -> Int { max(0, celsius.units - @datum.units) }
+
+pub fn Method.is_gap(self, from: Int, to: Int) -> Bool {
+  to - from > @max_hours_apart * minutes_per_hour
+}
+
+// The time between two readings counts at the colder of them, once the second has been taken.
+fn Method.earned_between(self, first: Reading, second: Reading, poured: Int, now: Int) -> Int {
+  claim result >= 0
+  claim if second.at <= poured or second.at > now { result == 0 }
+
+  minutes = second.at - max(first.at, poured)
+  if minutes <= 0 or second.at > now or @is_gap(first.at, second.at) { return 0 }
+  minutes * min(@rate(first.celsius), @rate(second.celsius))
+}
+
+// The warmth that a floor has earned from the first `count` readings.
+pub spec fn earned_from(
+  method: Method,
+  readings: [Reading],
+  count: Int,
+  poured: Int,
+  now: Int,
+) -> Int {
+  claim result >= 0
+
+  if count < 2 or count > readings.size { return 0 }
+  earned_from(method, readings, count - 1, poured, now)
+    + method.earned_between(readings[count - 2], readings[count - 1], poured, now)
+}
+
+pub spec fn logged_warmth(method: Method, log: TemperatureLog, poured: Int, now: Int) -> Int {
+  earned_from(method, log.readings, log.readings.size, poured, now)
+}
+
+// reached_at is the time of the reading that brought the total up to the target.
+pub data Tally { total: Int, reached_at: Int? }
+
+pub fn Method.tally(self, log: TemperatureLog, poured: Int, now: Int, target: Int) -> Tally {
+  require target > 0
+  claim result.total == logged_warmth(self, log, poured, now)
+  claim (result.reached_at is not none) == (result.total >= target)
+  claim if result.reached_at is some(at) { poured < at <= now }
+
+  var total = 0, reached_at: Int? = none
+  for i in 1..log.readings.size {
+    invariant total == earned_from(self, log.readings, i, poured, now)
+    invariant (reached_at is not none) == (total >= target)
+    invariant if reached_at is some(at) { poured < at <= now }
+
+    total += @earned_between(log.readings[i - 1], log.readings[i], poured, now)
+    if reached_at is none and total >= target { reached_at = log.readings[i].at }
+  }
+
+  Tally { total, reached_at }
+}
+
+// If the log is silent for longer than the engineer allows, a floor has no more warmth at the end
+// of that silence than it had at the start, however warm the readings on each side are.
+pub proof fn gaps_earn_nothing(
+  method: Method,
+  log: TemperatureLog,
+  poured: Int,
+  from: Int,
+  to: Int,
+) {
+  require to - from > method.max_hours_apart * 60
+  require every reading in log.readings { reading.at <= from or reading.at >= to }
+  claim logged_warmth(method, log, poured, to) == logged_warmth(method, log, poured, from)
+
+  silence_adds_nothing(method, log, poured, from, to, log.readings.size)
+}
+
+proof fn silence_adds_nothing(
+  method: Method,
+  log: TemperatureLog,
+  poured: Int,
+  from: Int,
+  to: Int,
+  count: Int,
+) {
+  require to - from > method.max_hours_apart * 60
+  require every reading in log.readings { reading.at <= from or reading.at >= to }
+  claim earned_from(method, log.readings, count, poured, to)
+    == earned_from(method, log.readings, count, poured, from)
+
+  if count > 0 {
+    silence_adds_nothing(method, log, poured, from, to, count - 1)
+  }
+}
+
+// A stretch of time that earns nothing because the log doesn't cover it.
+pub data Gap { from: Int, to: Int }
+
+// The gaps between two times, cut to fit. A silence at either end of the log is one too.
+pub fn Method.gaps(self, log: TemperatureLog, from: Int, to: Int) -> List<Gap> {
+  var gaps = List<Gap>(), previous: Int? = none
+  for reading in log.readings {
+    is_silent = previous.map(at => @is_gap(at, reading.at)) else true
+    gap = Gap { from: max(previous else from, from), to: min(reading.at, to) }
+    if is_silent and gap.from < gap.to { gaps.push(gap) }
+    previous = reading.at
+  }
+
+  last = previous else from
+  if @is_gap(last, to) and from < to { gaps.push(Gap { from: max(last, from), to }) }
+  gaps
+}
