@@ -1,5 +1,7 @@
 // Helpers for the tests of the rules.
+import ./conditions { Clause, Condition, Megapascals }
 import ./temperature_log { Celsius, Reading, TemperatureLog }
+import ./tower { TestResult }
 
 // This is 4 January 2027.
 pub const monday = 20_822
@@ -15,4 +17,12 @@ pub fn log_of(readings: [(Int, Int)]) -> TemperatureLog {
   }
 
   log
+}
+
+pub fn each_of(clauses: [Clause]) -> List<Condition> {
+  clauses.map(clause => Condition { clauses: [clause] })
+}
+
+pub fn tested(at: Int, strength: Megapascals) -> TestResult {
+  TestResult { at: hour(at), strength }
 }

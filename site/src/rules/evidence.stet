@@ -1,0 +1,73 @@
+// Decides what has been met. This file can't see the forecast or the schedule.
+import ./calendar { minutes_per_hour }
+import ./conditions { Clause, Condition, Megapascals }
+import ./tower { Floor, TestResult, Tower }
+import ./warmth { logged_warmth, per_degree_hour }
+
+// A strength is shown by a test that reached it, unless a test at that time or later fell short.
+pub spec fn is_shown(tests: [TestResult], least: Megapascals, poured: Int, now: Int) -> Bool {
+  any passed in tests {
+    poured < passed.at <= now
+      and every other in tests { other.at < passed.at or other.strength >= least }
+  }
+}
+
+pub spec fn is_met(tower: Tower, floor: Floor, clause: Clause, now: Int) -> Bool {
+  poured = floor.poured else return false
+  match clause {
+    :age(hours) => now - poured >= hours * 60
+    :warmth(degree_hours) =>
+      logged_warmth(tower.rules.method, tower.log_for(floor), poured, now) >= degree_hours * 600
+    :strength(least, _) => is_shown(floor.tests, least, poured, now)
+  }
+}
+
+// An empty list frees nothing, since it means that the conditions haven't been entered yet.
+pub spec fn are_met(tower: Tower, floor: Floor, conditions: [Condition], now: Int) -> Bool {
+  conditions.size > 0 and every condition in conditions {
+    any clause in condition.clauses { is_met(tower, floor, clause, now) }
+  }
+}
+
+pub spec fn can_stand(tower: Tower, floor: Floor, now: Int) -> Bool {
+  are_met(tower, floor, tower.rules.molds, now)
+}
+
+// A floor needs the props of the floors just beneath it from before it's poured until it can stand.
+pub spec fn are_props_needed_above(tower: Tower, index: Int, now: Int) -> Bool {
+  any above in 0..tower.floors.size {
+    index < above <= index + tower.rules.props_beneath
+      and not can_stand(tower, tower.floors[above], now)
+  }
+}
+
+// When the records came to meet a clause, or none if they don't meet it now.
+pub fn met_since(tower: Tower, floor: Floor, clause: Clause, now: Int) -> Int? {
+  claim (result is not none) == is_met(tower, floor, clause, now)
+  claim if result is some(at) { floor.poured is some(poured) and poured < at <= now }
+
+  poured = try floor.poured
+  match clause {
+    :age(hours) => {
+      old_enough = poured + hours * minutes_per_hour
+      if old_enough <= now { old_enough } else { none }
+    }
+    :warmth(degree_hours) => {
+      target = degree_hours * per_degree_hour
+      tower.rules.method.tally(tower.log_for(floor), poured, now, target).reached_at
+    }
+    :strength(least, _) => shown_since(floor.tests, least, poured, now)
+  }
+}
+
+fn shown_since(tests: [TestResult], least: Megapascals, poured: Int, now: Int) -> Int? {
+  claim (result is not none) == is_shown(tests, least, poured, now)
+  claim if result is some(at) { poured < at <= now }
+
+  standing = tests.filter(passed => {
+    poured < passed.at <= now and not tests.any(it => it.at >= passed.at and it.strength < least)
+  })
+
+  earliest = try standing.min_by(it => it.at)
+  earliest.at
+}

@@ -1,0 +1,36 @@
+// What has really happened on site, and the conditions that it's judged by. Nothing here is a
+// guess.
+import json { Json }
+import ./calendar { Day, Minute }
+import ./conditions { Megapascals, Rules, Stage }
+import ./temperature_log { TemperatureLog }
+
+pub const max_floors = 200
+
+pub data TestResult { at: Minute, strength: Megapascals }
+
+// A floor's props are the ones that stand under it.
+pub data Floor {
+  // The day that its pour has been moved to, if it doesn't simply follow the floor below.
+  moved_to: Day? = none,
+  poured: Minute? = none,
+  molds_off: Minute? = none,
+  props_out: Minute? = none,
+  tests: List<TestResult> = [],
+  sensor: TemperatureLog = TemperatureLog(),
+}
+
+// The floors run from the bottom up.
+pub data Tower { rules: Rules, floors: List<Floor>, site_log: TemperatureLog }
+  where 1 <= floors.size <= max_floors
+
+pub Tower is Json
+
+pub fn Floor.removed(self, stage: Stage) -> Minute? {
+  if stage == :molds { @molds_off } else { @props_out }
+}
+
+// A floor with a sensor of its own goes by that alone, so the site's log never fills its gaps.
+pub fn Tower.log_for(self, floor: Floor) -> read TemperatureLog {
+  if floor.sensor.readings.is_empty() { @site_log } else { floor.sensor }
+}
