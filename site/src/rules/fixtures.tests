@@ -1,7 +1,9 @@
 // Helpers for the tests of the rules.
+import ./calendar { Calendar }
 import ./conditions { Clause, Condition, Megapascals }
 import ./temperature_log { Celsius, Reading, TemperatureLog }
 import ./tower { TestResult }
+import ./weather { Forecast, Weather }
 
 // This is 4 January 2027.
 pub const monday = 20_822
@@ -25,4 +27,10 @@ pub fn each_of(clauses: [Clause]) -> List<Condition> {
 
 pub fn tested(at: Int, strength: Megapascals) -> TestResult {
   TestResult { at: hour(at), strength }
+}
+
+// It's 10 °C every day, and the crew never has a day off.
+pub const mild = Weather {
+  calendar: Calendar { utc_offset: 0, workweek: :seven },
+  forecast: Forecast {},
 }

@@ -1,0 +1,117 @@
+// When a floor's conditions were met or are expected to be, and which of them decides that.
+import ./conditions { Clause, Condition, DegreeHours }
+import ./calendar { minutes_per_hour }
+import ./evidence { are_met, is_met, met_since }
+import ./tower { Floor, Tower }
+import ./warmth { per_degree_hour }
+import ./weather { Weather }
+
+pub type Outlook = met(since: Int) | expected(at: Int) | undated
+
+pub fn Outlook.is_met(self) -> Bool { self is :met(_) }
+
+pub fn Outlook.time(self) -> Int? {
+  match self {
+    :met(at) | :expected(at) => at
+    :undated => none
+  }
+}
+
+// Whatever is met comes before whatever is expected, and whatever has no date comes last.
+pub table is_no_later(first: Outlook, second: Outlook) -> Bool {
+  :met(a)      | :met(b)      => a <= b
+  :met(_)      | _            => true
+  :expected(a) | :expected(b) => a <= b
+  _            | :undated     => true
+  _            | _            => false
+}
+
+pub type Cause = clause(Clause) | own_molds | floor_above(Size) | no_conditions
+
+// The outlook for something, with the cause that decides it.
+pub data Release { outlook: Outlook, cause: Cause }
+
+// Everything in the list is needed, so the slowest decides.
+pub fn slowest(releases: [Release]) -> Release {
+  require releases.size > 0
+  claim releases.has(result)
+  claim every other in releases { is_no_later(other.outlook, result.outlook) }
+
+  var found = releases[0]
+  for release in releases {
+    if not is_no_later(release.outlook, found.outlook) { found = release }
+  }
+
+  found
+}
+
+// Anything in the list will do, so the quickest decides.
+fn quickest(releases: [Release]) -> Release {
+  require releases.size > 0
+  claim releases.has(result)
+  claim every other in releases { is_no_later(result.outlook, other.outlook) }
+
+  var found = releases[0]
+  for release in releases {
+    if not is_no_later(found.outlook, release.outlook) { found = release }
+  }
+
+  found
+}
+
+// One floor, with all that its dates depend on. `pour` is when it was poured or is expected to be.
+pub type Slab {
+  pub tower: read Tower,
+  pub floor: read Floor,
+  pub weather: read Weather,
+  pub pour: Int?,
+  pub now: Int,
+}
+
+// The warmth that its log has earned so far.
+pub fn Slab.warmth(self) -> Int {
+  poured = @floor.poured else return 0
+  @tower.rules.method.tally(@tower.log_for(@floor), poured, @now, 1).total
+}
+
+// The forecast only counts from now on, so it can't fill a gap in the log.
+fn Slab.warm_by(self, pour: Int, target: DegreeHours) -> Int? {
+  @weather.warm_by(@tower.rules.method, max(pour, @now), target * per_degree_hour - @warmth())
+}
+
+fn Slab.expected_time(self, clause: Clause) -> Int? {
+  pour = try @pour
+  match clause {
+    :age(hours) => pour + hours * minutes_per_hour
+    :warmth(target) => @warm_by(pour, target)
+    // A result comes in on a working morning. One that's overdue is expected on the next.
+    :strength(_, expected_at) => {
+      strong_at = try @warm_by(pour, expected_at)
+      @weather.calendar.next_shift(max(strong_at, @now + 1))
+    }
+  }
+}
+
+pub fn Slab.clause_outlook(self, clause: Clause) -> Outlook {
+  claim result.is_met() == is_met(@tower, @floor, clause, @now)
+
+  if met_since(@tower, @floor, clause, @now) is some(since) { return :met(since) }
+  :expected(@expected_time(clause) else return :undated)
+}
+
+pub fn Slab.condition_release(self, condition: Condition) -> Release {
+  claim result.outlook.is_met()
+    == any clause in condition.clauses { is_met(@tower, @floor, clause, @now) }
+
+  quickest(condition.clauses.map(it => Release {
+    outlook: @clause_outlook(it),
+    cause: :clause(it),
+  }))
+}
+
+pub fn Slab.release(self, conditions: [Condition]) -> Release {
+  claim result.outlook.is_met() == are_met(@tower, @floor, conditions, @now)
+
+  if conditions.is_empty() { return Release { outlook: :undated, cause: :no_conditions } }
+  slowest(conditions.map(it => @condition_release(it)))
+}
