@@ -4,8 +4,9 @@ import json { Json }
 pub const minutes_per_hour = 60
 pub const minutes_per_day = 1440
 
-// The crew starts work at seven, and that's when pours and removals are assumed to happen.
+// Pours and removals are projected to happen while the crew is at work.
 const shift_start = 7 * minutes_per_hour
+const shift_end = 17 * minutes_per_hour
 
 // Minutes since 1970 in UTC, so a change of the clocks adds nothing to a floor's age. Whatever is
 // recorded falls between the years 2000 and 2200.
@@ -59,11 +60,18 @@ pub fn Calendar.add_workdays(self, day: Int, count: Int) -> Int {
   reached
 }
 
-// The first working day whose shift starts at this minute or later.
-pub fn Calendar.next_shift_day(self, minute: Int) -> Int {
-  claim @morning(result) >= minute and @is_workday(result)
+// The start of the first shift that begins at this minute or later.
+pub fn Calendar.next_shift(self, minute: Int) -> Int {
+  claim result >= minute
 
-  @workday_from(@day_of(minute - shift_start - 1) + 1)
+  @morning(@workday_from(@day_of(minute - shift_start - 1) + 1))
 }
 
-pub fn Calendar.next_shift(self, minute: Int) -> Int { @morning(@next_shift_day(minute)) }
+// The minute itself if the crew is at work, and otherwise the start of the next shift.
+pub fn Calendar.next_work(self, minute: Int) -> Int {
+  claim result >= minute
+
+  day = @day_of(minute)
+  is_at_work = @is_workday(day) and shift_start <= minute - @midnight(day) < shift_end
+  if is_at_work { minute } else { @next_shift(minute) }
+}

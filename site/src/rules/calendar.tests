@@ -22,3 +22,11 @@ test "a minute past seven on Friday is too late for that shift" {
   expect weekdays.next_shift(seven) == seven
   expect weekdays.next_shift(seven + 1) == seven + 3 * 1440
 }
+
+test "work that can start during a shift starts at once" {
+  seven = friday * 1440 + 5 * 60
+  expect weekdays.next_work(seven - 1) == seven
+  expect weekdays.next_work(seven + 599) == seven + 599
+  expect weekdays.next_work(seven + 600) == seven + 3 * 1440
+  expect weekdays.next_work(seven + 1440) == seven + 3 * 1440
+}
