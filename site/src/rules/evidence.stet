@@ -34,11 +34,18 @@ pub spec fn can_stand(tower: Tower, floor: Floor, now: Int) -> Bool {
 }
 
 // A floor needs the props of the floors just beneath it from before it's poured until it can stand.
-pub spec fn are_props_needed_above(tower: Tower, index: Int, now: Int) -> Bool {
+spec fn are_props_needed_above(tower: Tower, index: Int, now: Int) -> Bool {
   any above in 0..tower.floors.size {
     index < above <= index + tower.rules.props_beneath
       and not can_stand(tower, tower.floors[above], now)
   }
+}
+
+pub spec fn are_props_free(tower: Tower, index: Int, now: Int) -> Bool {
+  floor = tower.floors.get(index) else return false
+  can_stand(tower, floor, now)
+    and are_met(tower, floor, tower.rules.props, now)
+    and not are_props_needed_above(tower, index, now)
 }
 
 // When the records came to meet a clause, or none if they don't meet it now.

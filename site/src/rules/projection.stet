@@ -1,0 +1,142 @@
+// The whole tower's outlook. Each floor's pour waits on the molds below it, and each floor's props
+// wait on the floors above it, so this goes up the tower twice.
+import ./conditions { Stage }
+import ./evidence { are_props_free, can_stand }
+import ./outlook { Release, Slab, is_no_later }
+import ./pours { Plan, Pour, first_pour, sets_in_use }
+import ./tower { Floor, Tower }
+import ./weather { Weather }
+
+// molds_back is when the floor's set of molds came back into stock, or is expected to.
+pub data FloorOutlook { pour: Pour, molds: Release, molds_back: Int?, props: Release }
+
+pub fn FloorOutlook.release(self, stage: Stage) -> Release {
+  if stage == :molds { @molds } else { @props }
+}
+
+pub fn project(tower: Tower, plan: Plan, weather: Weather, now: Int) -> List<FloorOutlook> {
+  claim result.size == tower.floors.size
+
+  // The records alone decide what's free, whatever the weather and the plan may be.
+  claim every i, floor in tower.floors {
+    result[i].molds.outlook.is_met() == can_stand(tower, floor, now)
+  }
+
+  claim every i in 0..result.size {
+    result[i].props.outlook.is_met() == are_props_free(tower, i, now)
+  }
+
+  // Nobody is told to take out props that have yet to carry a pour, or is given a date for them
+  // that comes before every floor that leans on them can stand.
+  claim every i in 0..result.size {
+    every above in i..result.size {
+      if above <= i + tower.rules.props_beneath {
+        is_no_later(result[above].molds.outlook, result[i].props.outlook)
+          and (not result[i].props.outlook.is_met() or tower.floors[above].poured is not none)
+      }
+    }
+  }
+
+  cycles = project_cycles(tower, plan, weather, now)
+  var outlooks = List<FloorOutlook>()
+  for index, cycle in cycles {
+    invariant outlooks.size == index
+    invariant every i in 0..index { outlooks[i].molds == cycles[i].molds }
+    invariant every i in 0..index {
+      outlooks[i].props.outlook.is_met() == are_props_free(tower, i, now)
+    }
+
+    invariant every i in 0..index {
+      every above in i..cycles.size {
+        above > i + tower.rules.props_beneath
+          or is_no_later(cycles[above].molds.outlook, outlooks[i].props.outlook)
+      }
+    }
+
+    slab = Slab { tower, floor: tower.floors[index], weather, pour: cycle.pour.at, now }
+    props = props_release(slab.release(tower.rules.props), cycles, index, tower.rules.props_beneath)
+    outlooks.push(FloorOutlook {
+      pour: cycle.pour,
+      molds: cycle.molds,
+      molds_back: cycle.molds_back,
+      props,
+    })
+  }
+
+  outlooks
+}
+
+// One floor's use of a set of molds.
+data Cycle { pour: Pour, molds: Release, molds_back: Int? }
+
+fn project_cycles(tower: Tower, plan: Plan, weather: Weather, now: Int) -> List<Cycle> {
+  claim result.size == tower.floors.size
+  claim every i, floor in tower.floors {
+    result[i].molds.outlook.is_met() == can_stand(tower, floor, now)
+  }
+
+  planned_days = plan.days(tower.floors, weather.calendar)
+  var cycles = List<Cycle>()
+  for index, floor in tower.floors {
+    pour = pour_after(cycles, floor, planned_days[index], plan, weather, now)
+    molds = Slab { tower, floor, weather, pour: pour.at, now }.release(tower.rules.molds)
+    cycles.push(Cycle { pour, molds, molds_back: molds_back(floor, molds, weather, now) })
+  }
+
+  cycles
+}
+
+fn pour_after(
+  below: [Cycle],
+  floor: Floor,
+  planned_day: Int,
+  plan: Plan,
+  weather: Weather,
+  now: Int,
+) -> Pour {
+  // No pour is projected with a set of molds that another floor still has.
+  claim if floor.poured is none and result.at is some(at) {
+    at >= now
+      and result.setup_from is some(from)
+      and from <= at
+      and sets_in_use(below.map(it => it.molds_back), from) < plan.mold_sets
+  }
+
+  if floor.poured is some(at) { return Pour { planned_day, at } }
+  last = below.last() else return first_pour(weather.calendar, planned_day, now)
+  plan.next_pour(weather.calendar, planned_day, last.pour.at, below.map(it => it.molds_back), now)
+}
+
+// Molds that are free but still up come back as soon as the crew can get to them.
+fn molds_back(floor: Floor, molds: Release, weather: Weather, now: Int) -> Int? {
+  claim if floor.molds_off is none and result is some(back) {
+    back >= now and molds.outlook.time() is some(free) and back >= free
+  }
+
+  if floor.molds_off is some(at) { return at }
+  weather.calendar.next_work(max(try molds.outlook.time(), now))
+}
+
+// Props wait for their own conditions, for their floor to stand, and for the floors that they
+// carry.
+fn props_release(own: Release, cycles: [Cycle], index: Size, reach: Size) -> Release {
+  require index < cycles.size
+  claim is_no_later(own.outlook, result.outlook)
+  claim every i in index..cycles.size {
+    if i <= index + reach { is_no_later(cycles[i].molds.outlook, result.outlook) }
+  }
+
+  claim result.outlook == own.outlook or any i in index..cycles.size {
+    i <= index + reach and result.outlook == cycles[i].molds.outlook
+  }
+
+  var latest = own
+  for i in index..min(index + reach + 1, cycles.size) {
+    outlook = cycles[i].molds.outlook
+    if not is_no_later(outlook, latest.outlook) {
+      latest = Release { outlook, cause: if i == index { :own_molds } else { :floor_above(i) } }
+    }
+  }
+
+  latest
+}

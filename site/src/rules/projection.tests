@@ -1,0 +1,142 @@
+import ./calendar { Calendar, Workweek }
+import ./conditions { Clause, Condition, Rules }
+import ./fixtures { each_of, hour, log_of, mild, monday, tested }
+import ./outlook { Outlook }
+import ./temperature_log { Celsius }
+import ./weather { ColdSpell, Forecast }
+
+const plan = Plan {
+  first_pour: monday,
+  cycle_days: 4,
+  setup_days: 1,
+  mold_sets: 1,
+  workweek: :seven,
+}
+
+// At 10 °C the molds are free after three days, and the props after five.
+const rules = Rules {
+  molds: each_of([:warmth(720)]),
+  props: each_of([:age(120)]),
+  props_beneath: 1,
+}
+
+fn at_seven(day: Int) -> Int { hour(day * 24 + 7) }
+
+fn tower_of(floors: List<Floor>, take rules_: Rules = rules) -> Tower {
+  Tower { rules: rules_, floors, site_log: log_of([]) }
+}
+
+fn pour_days(outlooks: [FloorOutlook]) -> List<Int?> {
+  outlooks.map(it => it.pour.at.map(at => mild.calendar.day_of(at) - monday))
+}
+
+test "in mild weather every floor keeps to the plan" {
+  outlooks = project(tower_of(List.filled(3, Floor {})), plan, mild, hour(0))
+  expect pour_days(outlooks) == [0, 4, 8]
+  expect outlooks.map(it => it.molds.outlook.time()) == [at_seven(3), at_seven(7), at_seven(11)]
+  expect outlooks.map(it => it.props.outlook.time()) == [at_seven(7), at_seven(11), at_seven(13)]
+  expect outlooks.map(it => it.props.cause)
+    == [:floor_above(1), :floor_above(2), :clause(:age(120))]
+}
+
+test "two frozen days hold the molds, and delay every floor above" {
+  cold = Weather { ..mild, cold_spell: ColdSpell { first_day: monday + 1, days: 2, celsius: 0 } }
+  tower = tower_of(List.filled(3, Floor {}))
+  outlooks = project(tower, plan, cold, hour(0))
+  expect pour_days(outlooks) == [0, 6, 10]
+  expect outlooks.map(it => it.pour.wait) == [:nothing, :molds_of(0), :molds_of(1)]
+  expect pour_days(project(tower, Plan { ..plan, mold_sets: 2 }, cold, hour(0))) == [0, 4, 8]
+}
+
+test "a winter that never ends leaves the floors above with no date" {
+  frost = Weather { ..mild, forecast: Forecast { usual: -2 } }
+  outlooks = project(tower_of(List.filled(3, Floor {})), plan, frost, hour(0))
+  expect pour_days(outlooks) == [some(0), none, none]
+  expect outlooks.all(it => it.props.outlook == :undated)
+}
+
+test "a low result two floors up takes back the props that were free" {
+  by_test = Rules {
+    molds: each_of([:strength(20, 500)]),
+    props: each_of([:age(1)]),
+    props_beneath: 2,
+  }
+
+  var tower =
+    tower_of(List.filled(4, Floor { poured: hour(0), tests: [tested(50, 25)] }), rules_: by_test)
+  expect project(tower, plan, mild, hour(99)).all(it => it.props.outlook.is_met())
+
+  tower.floors[3].tests.push(tested(60, 15))
+  expect project(tower, plan, mild, hour(99)).map(it => it.props.outlook.is_met())
+    == [true, false, false, false]
+}
+
+test "molds that are free but still up come back no sooner than now" {
+  by_age = Rules { ..rules, molds: each_of([:age(24)]) }
+  var tower = tower_of([Floor { poured: at_seven(0) }, Floor {}], rules_: by_age)
+  expect pour_days(project(tower, plan, mild, at_seven(4))) == [0, 5]
+
+  tower.floors[0].molds_off = at_seven(2)
+  expect pour_days(project(tower, plan, mild, at_seven(4))) == [0, 4]
+}
+
+type Few = Int where 1 <= it <= 4
+type Degrees = Int where -5 <= it <= 25
+
+data Job {
+  sets: Few,
+  setup: Few,
+  cycle: Few,
+  reach: Few,
+  warmth: Few,
+  workweek: Workweek,
+  usual: Degrees,
+}
+
+fn Job.project(self, cold_spell: ColdSpell?) -> List<FloorOutlook> {
+  either = Condition { clauses: [:warmth(@warmth * 400), :strength(20, 1000)] }
+  job_rules = Rules { ..rules, molds: each_of([:age(48)]) + [either], props_beneath: @reach }
+  calendar = Calendar { utc_offset: -300, workweek: @workweek }
+  weather = Weather {
+    calendar,
+    forecast: Forecast { usual: Celsius.units(@usual * 10) },
+    cold_spell,
+  }
+
+  job_plan = Plan { ..plan, cycle_days: @cycle, setup_days: @setup, mold_sets: @sets }
+  project(tower_of(List.filled(7, Floor {}), rules_: job_rules), job_plan, weather, hour(0))
+}
+
+test "a cold spell never brings a date forward" (
+  job: Job,
+  start: Few,
+  weeks: Few,
+  degrees: Degrees,
+) {
+  spell = ColdSpell {
+    first_day: monday + start * 3,
+    days: weeks * 7,
+    celsius: Celsius.units(degrees * 10),
+  }
+
+  usual = job.project(none)
+  for i, cold in job.project(spell) {
+    expect (usual[i].pour.at else Int.max_value()) <= (cold.pour.at else Int.max_value())
+    expect is_no_later(usual[i].molds.outlook, cold.molds.outlook)
+    expect is_no_later(usual[i].props.outlook, cold.props.outlook)
+  }
+}
+
+test "no more floors are ever in their molds than there are sets" (job: Job) {
+  outlooks = job.project(none)
+  for floor in outlooks {
+    at = floor.pour.at else continue
+    in_molds = outlooks.count(other => {
+      other.pour.at is some(poured)
+        and poured <= at
+        and at < (other.molds.outlook.time() else at + 1)
+    })
+
+    expect 1 <= in_molds <= job.sets
+  }
+}
