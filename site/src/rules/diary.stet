@@ -1,0 +1,70 @@
+// Entries in the site's diary. One is refused only if it can't have happened. Molds or props that
+// came off too soon did happen, so that's recorded, and the page then warns of it.
+import ./calendar { Minute }
+import ./conditions { Stage }
+import ./tower { Floor, TestResult, Tower }
+
+pub table Refusal   | message: Str {
+  in_future         | "That time hasn't come yet. Record only what has happened."
+  below_not_poured  | "Record the pour of the floor below first."
+  not_after_below   | "That isn't after the floor below was poured."
+  not_before_above  | "That isn't before the floor above was poured."
+  not_before_record | "That isn't before this floor's tests and removals."
+  not_after_pour    | "That isn't after this floor was poured."
+  above_is_poured   | "Erase the pour of the floor above first."
+  has_records       | "Erase this floor's tests and removals first."
+}
+
+// The times of all that has been recorded since the pour.
+fn later_records(floor: Floor) -> List<Int> {
+  var times: List<Int> = floor.tests.map(it => Int(it.at))
+  if floor.molds_off is some(at) { times.push(at) }
+  if floor.props_out is some(at) { times.push(at) }
+  times
+}
+
+fn poured_at(tower: Tower, index: Int) -> Minute? { (try tower.floors.get(index)).poured }
+
+fn check_follows_pour(floor: Floor, at: Minute, now: Int) {
+  if at > now { fail Refusal.in_future }
+  if not (floor.poured is some(poured) and poured < at) { fail Refusal.not_after_pour }
+}
+
+pub fn record_pour(edit tower: Tower, index: Size, at: Minute, now: Int) {
+  claim if fails { identical(tower, old tower) } else { at <= now }
+
+  if at > now { fail Refusal.in_future }
+  if index > 0 {
+    below = poured_at(tower, index - 1) else fail Refusal.below_not_poured
+    if at <= below { fail Refusal.not_after_below }
+  }
+
+  if poured_at(tower, index + 1) is some(above) and at >= above { fail Refusal.not_before_above }
+  if later_records(tower.floors[index]).any(it => it <= at) { fail Refusal.not_before_record }
+  tower.floors[index].poured = at
+}
+
+pub fn erase_pour(edit tower: Tower, index: Size) {
+  if poured_at(tower, index + 1) is not none { fail Refusal.above_is_poured }
+  if not later_records(tower.floors[index]).is_empty() { fail Refusal.has_records }
+  tower.floors[index].poured = none
+}
+
+pub fn record_removal(edit floor: Floor, stage: Stage, at: Minute, now: Int) {
+  claim if fails { identical(floor, old floor) } else { at <= now }
+
+  check_follows_pour(floor, at, now)
+  if stage == :molds { floor.molds_off = at } else { floor.props_out = at }
+}
+
+pub fn erase_removal(edit floor: Floor, stage: Stage) {
+  if stage == :molds { floor.molds_off = none } else { floor.props_out = none }
+}
+
+pub fn record_test(edit floor: Floor, outcome: TestResult, now: Int) {
+  claim if fails { identical(floor, old floor) } else { outcome.at <= now }
+
+  check_follows_pour(floor, outcome.at, now)
+  floor.tests.push(outcome)
+  floor.tests.sort_by(it => it.at)
+}
