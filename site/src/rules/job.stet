@@ -1,0 +1,37 @@
+// All that the page keeps about one tower.
+import json { Json }
+import ./calendar { Day }
+import ./pours { Plan }
+import ./tower { Floor, Tower, max_floors }
+import ./weather { Forecast }
+
+pub type Name = Text where 1 <= it.size <= 200, "Give the tower a short name."
+pub type Level = Int where -20 <= it <= 200, "Enter a level from -20 to 200."
+pub type FloorCount = Int where 1 <= it <= max_floors, "Enter from 1 to 200 floors."
+
+// first_level is the number of the lowest floor.
+pub data Job {
+  name: Name,
+  first_level: Level,
+  tower: Tower,
+  plan: Plan,
+  forecast: Forecast,
+  is_example: Bool = false,
+}
+
+pub Job is Json
+
+// A tower can't be cut below a floor that has been poured.
+pub data AlreadyPoured { count: Int }
+
+pub fn Job.set_floor_count(edit self, count: FloorCount) {
+  if @tower.floors.find_last_where(it => it.poured is not none) is some(top) and top >= count {
+    fail AlreadyPoured { count: top + 1 }
+  }
+
+  @tower.floors = List.filled_by(count, i => @tower.floors.get(i) else Floor {})
+}
+
+pub fn Job.move_pour(edit self, index: Size, day: Day) {
+  if index == 0 { @plan.first_pour = day } else { @tower.floors[index].moved_to = day }
+}
