@@ -1,0 +1,59 @@
+// One floor's line in the chart: its time in the molds, and then its time on props.
+import ../board
+import ../rules/outlook { Release }
+import ../rules/status { Story }
+import ../site_clock
+import ../words
+import ./scale { Scale }
+
+pub view Lane(story: Story, scale: Scale) {
+  outlook = story.outlook
+  planned = scale.calendar.morning(outlook.pour.planned_day)
+
+  <span class="lane" aria-hidden="true">
+    if outlook.pour.at is some(pour) {
+      <MoldsRoute story={story} scale={scale}/>
+      <Bar class="props" from={pour} release={outlook.props} scale={scale}/>
+      <Bar class="molds" from={pour} release={outlook.molds} scale={scale}/>
+    }
+    if story.floor.poured is none {
+      <span class="plan" style.left="{scale.percent(planned)}%"></span>
+    }
+  </span>
+}
+
+// A bar is solid as far as now, and hatched where it's only a projection.
+view Bar(from: Int, release: Release, scale: Scale, ...span) {
+  to = release.outlook.time() else scale.end()
+  left = scale.percent(from)
+  width = scale.percent(to) - left
+  past = scale.percent(min(to, site_clock.now)) - left
+
+  <span
+    class="bar"
+    class.met={release.outlook.is_met()}
+    class.undated={release.outlook == :undated}
+    data-kind={words.kind_of(release.cause).name}
+    style.left="{left}%"
+    style.width="{width}%"
+    ...
+  >
+    if past > 0.0 {
+      <span class="past" style.width="{past * 100.0 / width}%"></span>
+    }
+  </span>
+}
+
+// The way that a set of molds takes from a lower floor to the pour that's waiting for it.
+view MoldsRoute(story: Story, scale: Scale) {
+  :molds_of(lender) = story.outlook.pour.wait else return
+  from = board.stories.get(lender)?.outlook.molds_back else return
+  to = story.outlook.pour.at else return
+
+  <span
+    class="route"
+    style.left="{scale.percent(from)}%"
+    style.width="{scale.percent(to) - scale.percent(from)}%"
+    style.--floors-below={story.index - lender}
+  ></span>
+}
