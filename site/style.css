@@ -41,3 +41,10 @@ html, body { background: var(--paper); print-color-adjust: exact; }
 .top hgroup { display: grid; gap: 0; min-width: 0; }
 .top hgroup p { margin: 0; font-size: 11px; font-weight: 600; letter-spacing: .08em; text-transform: uppercase; }
 .top h1 { margin: 0; font-size: 22px; overflow-wrap: anywhere; }
+
+.workbench { display: grid; grid-template-columns: minmax(0, 1fr) 370px; gap: 12px; align-items: start; }
+
+@media (max-width: 1180px) {
+  .page { padding-inline: 10px; }
+  .workbench { grid-template-columns: minmax(0, 1fr); }
+}

@@ -1,5 +1,7 @@
 // Projects when each floor of a tower can give up its molds and props.
+import ./board
 import ./store
+import ./views/floor_panel { FloorPanel }
 import ./views/chart { Chart }
 
 view Page() {
@@ -10,6 +12,6 @@ view Page() {
         <h1>{store.job.name}</h1>
       </hgroup>
     </header>
-    <main><Chart/></main>
+    <main class="workbench"><Chart/><FloorPanel story={board.selected}/></main>
   </div>
 }

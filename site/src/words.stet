@@ -1,6 +1,7 @@
 // How the page words levels, clauses and outlooks.
 import ./rules/conditions { Clause, Stage }
 import ./rules/outlook { Cause, Outlook }
+import ./rules/pours { Wait }
 import ./site_clock { date_text }
 import ./store
 
@@ -41,5 +42,41 @@ pub fn outlook_text(outlook: Outlook) -> Text {
     :met(since) => "Met {date_text(since)}"
     :expected(at) => "Projected {date_text(at)}"
     :undated => "No date"
+  }
+}
+
+pub fn age_text(hours: Int) -> Text {
+  if hours % 24 == 0 {
+    (hours / 24).with_noun("day", "days")
+  } else {
+    hours.with_noun("hour", "hours")
+  }
+}
+
+// This is rounded down, so that a floor never seems to have more than it has.
+pub fn span_text(minutes: Int) -> Text {
+  hours = max(0, minutes) / 60
+  if hours < 48 { "{hours} h" } else { "{hours / 24} d {hours % 24} h" }
+}
+
+pub fn warmth_text(degree_hours: Int) -> Text { "{degree_hours.with_commas()} °C·h" }
+
+pub fn clause_text(clause: Clause) -> Text {
+  match clause {
+    :age(hours) => "Age of {age_text(hours)}"
+    :warmth(degree_hours) => "Warmth of {warmth_text(degree_hours)}"
+    :strength(least, _) => "Test of {least} MPa"
+  }
+}
+
+pub fn days_text(days: Int) -> Text { days.with_noun("day", "days") }
+
+// Why a pour that's still to come isn't on its planned day.
+pub fn wait_text(wait: Wait) -> Text {
+  match wait {
+    :nothing => "On plan"
+    :overdue => "Not recorded yet"
+    :floor_below => "Waits for the floor below"
+    :molds_of(index) => "Waits for the molds from {level(index)}"
   }
 }

@@ -66,12 +66,18 @@ view Backdrop(scale: Scale) {
   </div>
 }
 
+// On a narrow screen the floor's panel is below the chart, where it wouldn't be noticed.
+fn show_floor(index: Size) {
+  board.select(index)
+  if Window.matches_media("(max-width: 1180px)") { Window.scroll_into_view("floor") }
+}
+
 view StoryRow(story: Story, scale: Scale) {
   <button
     class="plain line story"
     data-level={words.level_number(story.index)}
     aria-pressed={story.index == board.selected.index}
-    on.click={board.select(story.index)}
+    on.click={show_floor(story.index)}
   >
     <StoryDrawing story={story}/>
     <span class="sr-only">"{words.level(story.index)}: "</span>

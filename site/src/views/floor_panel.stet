@@ -1,0 +1,76 @@
+// All about the floor that's selected.
+import ../rules/conditions { Stage }
+import ../rules/status { Status, Story }
+import ../site_clock { day_text, time_text }
+import ../store
+import ../words
+import ./checklist { Checklist }
+
+pub view FloorPanel(story: Story) {
+  <aside id="floor" class="panel card" aria-label="Selected floor">
+    <header>
+      <h2>{words.level(story.index)}</h2>
+      <PourLine story={story}/>
+    </header>
+    <StageSection story={story} stage={:molds}/>
+    <StageSection story={story} stage={:props}/>
+  </aside>
+}
+
+view PourLine(story: Story) {
+  pour = story.outlook.pour
+
+  if story.floor.poured is some(at) {
+    <p class="pour">"Poured {time_text(at)}"</p>
+  } else {
+    <p class="pour">
+      if pour.at is some(at) {
+        "Pour projected {site_clock.date_text(at)}"
+      } else {
+        "The pour has no date"
+      }
+    </p>
+    if pour.wait != :nothing {
+      <p class="why">"Planned for {day_text(pour.planned_day)}. {words.wait_text(pour.wait)}."</p>
+    }
+  }
+}
+
+pub view StatusBadge(status: Status) {
+  <span
+    class="badge"
+    class.success={status == :free}
+    class.warning={status == :held}
+    class.danger={status == :missing}
+  >
+    {status.label}
+  </span>
+}
+
+view StageSection(story: Story, stage: Stage) {
+  <section data-stage={stage.name}>
+    <div class="row">
+      <h3>{words.stage_title(stage)}</h3>
+      <StatusBadge status={story.status(stage)}/>
+      if story.status(stage) != :removed and story.outlook.release(stage).outlook is :expected(at) {
+        <span class="due end">"Projected {time_text(at)}"</span>
+      }
+    </div>
+    <Checklist story={story} stage={stage}/>
+    if stage == :molds { <LogNote story={story}/> }
+  </section>
+}
+
+view LogNote(story: Story) {
+  poured = story.floor.poured else return
+  tower = store.job.tower
+  gaps = tower.rules.method.gaps(tower.log_for(story.floor), poured, site_clock.now)
+  source = if story.floor.sensor.readings.is_empty() { "the site log" } else { "its own sensor" }
+
+  <p class="log-note">
+    "Warmth comes from {source}."
+    if not gaps.is_empty() {
+      " " <b>"{words.span_text(gaps.sum(gap => gap.to - gap.from))} of gaps earned nothing."</b>
+    }
+  </p>
+}

@@ -1,0 +1,39 @@
+import test_tabs { BrowserTab, css }
+import ../site { open_job, small_job, story }
+
+with test_tabs
+
+fn checks(tab: BrowserTab, stage: Str) -> List<Text> {
+  tab.texts(css("[data-stage={stage}] .check"))
+}
+
+test "the panel starts on the lowest floor that's still held in its molds" {
+  tab = open_job(small_job())
+  expect tab.texts(css("#floor header")) == ["Level 3 Poured Sun Feb 28, 7:00 AM"]
+  expect tab.texts(css("[data-stage=molds] .due")) == ["Projected Wed Mar 3, 7:00 PM"]
+  expect checks(tab, "molds") == [
+    "Age of 2 days Projected Tue Mar 2 26 h old",
+    "Warmth of 720 °C·h Projected Wed Mar 3 140 °C·h logged This holds it up.",
+  ]
+  expect tab.texts(css(".log-note"))
+    == ["Warmth comes from the site log. 12 h of gaps earned nothing."]
+}
+
+test "a floor's props list their own conditions and the floors that they carry" {
+  tab = open_job(small_job())
+  tab.click(story(2))
+  expect tab.texts(css("#floor .badge")) == ["Removed", "Held"]
+  expect checks(tab, "props") == [
+    "Test of 25.0 MPa Projected Wed Mar 3 No test yet",
+    "or Age of 10 days Projected Sat Mar 6 5 d 2 h old",
+    "Its own molds are free Met Sat Feb 27",
+    "Level 3 can stand Projected Wed Mar 3 This holds it up.",
+  ]
+}
+
+test "a floor that's still to come says what its pour waits for" {
+  tab = open_job(small_job())
+  tab.click(story(4))
+  expect tab.texts(css("#floor header p"))
+    == ["Pour projected Sat Mar 6", "Planned for Thu Mar 4. Waits for the molds from Level 3."]
+}
