@@ -1,5 +1,8 @@
 // Projects when each floor of a tower can give up its molds and props.
+import widgets/toasts
+import widgets/tooltips
 import ./board
+import ./views/toolbar { Toolbar }
 import ./store
 import ./views/floor_panel { FloorPanel }
 import ./views/chart { Chart }
@@ -11,7 +14,10 @@ view Page() {
         <p>"Formwork removal"</p>
         <h1>{store.job.name}</h1>
       </hgroup>
+      <Toolbar/>
     </header>
     <main class="workbench"><Chart/><FloorPanel story={board.selected}/></main>
+    <toasts.ToastList/>
+    <tooltips.Tooltips/>
   </div>
 }

@@ -7,9 +7,10 @@ pub var now = minute_of(Clock.now())
 
 pub live utc_offset = offset_at(@now)
 
+// A hidden tab does no work, and catches up as soon as it's shown.
 task keep_time {
   loop {
-    await sleep(20s)
+    if Window.is_visible() { await sleep(20s) } else { await Window.wait_for(["visibilitychange"]) }
     tick()
   }
 }

@@ -1,11 +1,40 @@
-// The job, which is saved in the browser.
+// The job, which is saved in the browser, and the history that Undo goes back through.
 import storage
+import extra/undo
 import ./rules/example { example }
+import ./rules/job { Job }
 import ./site_clock
 
 // Until something is changed, nothing is saved, and each visit gets a fresh example.
 var first_job = example(site_clock.now, site_clock.utc_offset)
+var history = undo.History<Job>.new(max_steps: 30)
 
-live slot = storage.slot("job", @first_job, area: :unsent)
+// Undo mustn't erase what another tab has recorded.
+live slot = storage.slot("job", @first_job, area: :unsent, on.outside_change: @history.clear())
 
 pub live job = @slot.value
+pub live can_undo = @history.can_undo()
+pub live can_redo = @history.can_redo()
+
+// The change is given the time as well, since nothing later than that may be recorded.
+pub fn change<E>(make_change: pure fn(edit Job, Int) fails E) fails E {
+  site_clock.tick()
+  now = site_clock.now
+  before = @slot.change(job => {
+    found = copy job
+    make_change(edit job, now)
+    found
+  })
+
+  if before != @slot.value { @history.record(before) }
+}
+
+pub fn go_back() {
+  var restored = copy @slot.value
+  if @history.undo(edit restored) { @slot.set(restored) }
+}
+
+pub fn go_forward() {
+  var restored = copy @slot.value
+  if @history.redo(edit restored) { @slot.set(restored) }
+}

@@ -22,7 +22,9 @@ test "each floor says what holds it up, and until when" {
 
 test "a floor stays held when its projected date passes with nothing logged" {
   tab = open_job(small_job())
+  tab.hide()
   wait(72h)
+  tab.show()
   expect hold(tab, 3) == "Molds held by warmth / Projected Sat Mar 6"
   expect hold(tab, 2) == "Props held by Level 3 / Projected Sat Mar 6"
 }

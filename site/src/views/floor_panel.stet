@@ -5,6 +5,7 @@ import ../site_clock { day_text, time_text }
 import ../store
 import ../words
 import ./checklist { Checklist }
+import ./floor_diary { FloorDiary }
 
 pub view FloorPanel(story: Story) {
   <aside id="floor" class="panel card" aria-label="Selected floor">
@@ -14,6 +15,10 @@ pub view FloorPanel(story: Story) {
     </header>
     <StageSection story={story} stage={:molds}/>
     <StageSection story={story} stage={:props}/>
+    <section>
+      <h3>"Site diary"</h3>
+      <FloorDiary key={story.index} story={story}/>
+    </section>
   </aside>
 }
 

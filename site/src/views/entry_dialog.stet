@@ -1,0 +1,71 @@
+// The form for recording a pour, a test or a removal.
+import ../rules/calendar { Minute }
+import ../rules/conditions { Megapascals, Stage }
+import ../rules/diary
+import ../rules/status { Story }
+import ../rules/tower { TestResult }
+import ../site_clock
+import ../store
+import ../words
+import ./form_dialog { FormDialog }
+
+pub type Entry = pour | test_result | removal(Stage)
+
+pub table entry_name(entry: Entry) -> Str {
+  :pour            => "Pour"
+  :test_result     => "Test"
+  :removal(:molds) => "Molds off"
+  :removal(:props) => "Props out"
+}
+
+// The form starts at the time that's being corrected, or else at the present.
+pub view EntryDialog(story: Story, entry: Entry, recorded: Int?, on.close) {
+  var when: Moment? = site_clock.moment_of(recorded else site_clock.minute_of(Clock.now()))
+  var strength: Megapascals? = none
+  var problem: Text? = none
+
+  live is_too_soon = entry is :removal(stage) and not story.outlook.release(stage).outlook.is_met()
+
+  fn save() {
+    @problem = "Enter the date and the time."
+    at = Minute.of(site_clock.minute_of(@when else return)) else return
+    index = story.index
+    {
+      match entry {
+        :pour => store.change((job, now) => diary.record_pour(edit job.tower, index, at, now))
+        :removal(stage) => store.change((job, now) => {
+          diary.record_removal(edit job.tower.floors[index], stage, at, now)
+        })
+        :test_result => {
+          @problem = "Enter the strength that the test found."
+          outcome = TestResult { at, strength: @strength else return }
+          store.change((job, now) => diary.record_test(edit job.tower.floors[index], outcome, now))
+        }
+      }
+    } catch refusal {
+      @problem = refusal.message
+      return
+    }
+
+    on.close()
+  }
+
+  <FormDialog
+    title="{words.level(story.index)}: {entry_name(entry).lower_ascii()}"
+    accept={if @is_too_soon { "Record anyway" } else { "Record" }}
+    is_risky={@is_too_soon}
+    problem={@problem}
+    on.accept={save()}
+    on.close={on.close()}
+  >
+    if @is_too_soon and entry is :removal(stage) {
+      <p class="alert danger">
+        "These {stage.name} aren't free. They're held by {words.cause_name(story.outlook.release(stage).cause)}. Record this only if it has already happened, and tell the engineer."
+      </p>
+    }
+    if entry == :test_result {
+      <label>"Strength in MPa" <input inputmode="decimal" autofocus value={edit @strength}/></label>
+    }
+    <label>"When" <input type="datetime-local" value={edit @when}/></label>
+  </FormDialog>
+}
