@@ -3,6 +3,8 @@
 /* The color of formwork beams. */
 @palette { color: #e3a008; gray: warm; buttons: ink }
 
+.wintry { @palette { color: #1673c7; gray: warm } }
+
 :root {
   --font-size: 14px;
   --paper: light-dark(#f4f2ed, #151412);
@@ -10,6 +12,7 @@
   --concrete: light-dark(#aaa69d, #77736b);
   --free: light-dark(#15803d, #5ad186);
   --alarm: light-dark(#c81e1e, #ff8078);
+  --gap-shade: color-mix(in srgb, var(--alarm) 17%, transparent);
   --cold: light-dark(#1673c7, #6db8ff);
 
   --age: light-dark(#7047c9, #b79cff);

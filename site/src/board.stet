@@ -1,6 +1,7 @@
 // What the page works out from the job, and which floor is being looked at.
+import ./cold_spell
 import ./rules/calendar { Calendar }
-import ./rules/projection { project }
+import ./rules/projection { FloorOutlook, project }
 import ./rules/status { Story }
 import ./rules/weather { Weather }
 import ./site_clock
@@ -14,9 +15,16 @@ pub live calendar = Calendar {
 }
 
 pub live today = @calendar.day_of(site_clock.now)
-pub live weather = Weather { calendar: @calendar, forecast: store.job.forecast }
+pub live spell = cold_spell.spell_after(@today)
 
-live outlooks = project(store.job.tower, store.job.plan, @weather, site_clock.now)
+live usual_weather = Weather { calendar: @calendar, forecast: store.job.forecast }
+live cold_weather = Weather { ..@usual_weather, cold_spell: @spell }
+pub live weather = if cold_spell.is_on { @cold_weather } else { @usual_weather }
+
+// Both are always projected, so that the page can say what the cold would cost before it's tried.
+pub live usual_outlooks = project(store.job.tower, store.job.plan, @usual_weather, site_clock.now)
+pub live cold_outlooks = project(store.job.tower, store.job.plan, @cold_weather, site_clock.now)
+live outlooks = if cold_spell.is_on { @cold_outlooks } else { @usual_outlooks }
 
 pub live stories = List.filled_by(@outlooks.size, index => {
   Story { index, floor: store.job.tower.floors[index], outlook: @outlooks[index] }
@@ -29,3 +37,10 @@ pub live working_floor =
 pub live selected = @stories.get(@chosen else @working_floor) else @stories[@working_floor]
 
 pub fn select(index: Size) { @chosen = index }
+
+// How many days the cold spell adds to one of a floor's dates, or 0 if it has no date to move.
+pub fn cold_delay(index: Size, time_of: fn(FloorOutlook) -> Int?) -> Int {
+  usual = time_of(@usual_outlooks.get(index) else return 0) else return 0
+  cold = time_of(@cold_outlooks.get(index) else return 0) else return 0
+  @calendar.day_of(cold) - @calendar.day_of(usual)
+}

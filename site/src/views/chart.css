@@ -13,22 +13,27 @@
 .hold b { font-weight: 600; }
 .hold em { font-style: normal; font-weight: 650; color: var(--kind); }
 .hold small { font-size: 11.5px; color: var(--muted-foreground); }
+.hold mark { padding: 0 4px; border-radius: 4px; background: var(--cold); color: var(--card); font-weight: 650; }
 .hold[data-status="planned"] b, .hold[data-status="removed"] b { font-weight: 400; color: var(--muted-foreground); }
 .hold[data-status="free"] b { color: var(--free); }
 .hold[data-status="missing"] b { color: var(--alarm); }
 
 .backdrop { position: absolute; inset: 0 0 0 var(--labels); pointer-events: none; }
-.backdrop > * { position: absolute; top: 18px; bottom: 0; }
+.tick, .now { position: absolute; top: 18px; bottom: 0; }
 .tick { padding-left: 4px; border-left: 1px solid var(--border); color: var(--muted-foreground); font-size: 11px; white-space: nowrap; }
 .now { z-index: 1; top: 0; border-left: 1.5px solid var(--foreground); }
 .now b { position: absolute; translate: -50%; padding: 0 7px; border-radius: 9px; background: var(--foreground); color: var(--background); font-size: 11px; }
 
-footer { padding: 10px 16px; }
+.weather { position: relative; display: grid; grid-template-columns: var(--labels) 1fr; height: 84px; margin-top: 6px; }
+.weather > :first-child { align-self: center; padding: 0 30px 0 4px; font-size: 13px; }
+
+footer { justify-content: start; padding: 10px 16px; }
 .legend { display: flex; flex-wrap: wrap; gap: 4px 14px; margin: 0; padding: 0; list-style: none; color: var(--muted-foreground); font-size: 12px; }
 .legend li { display: flex; align-items: center; gap: 5px; margin: 0; }
 .legend i { width: 10px; height: 10px; border-radius: 50%; background: var(--kind); }
 .legend .thick { width: 20px; height: 12px; border-radius: 3px; }
 .legend .thin { width: 20px; height: 4px; border-radius: 2px; }
 .legend .projected { background: var(--hatch); box-shadow: inset 0 0 0 1px var(--kind); }
+.legend .usual { background: none; border: 1px dashed var(--cold); }
 .legend .plan { width: 7px; height: 7px; border-radius: 0; rotate: 45deg; background: var(--foreground); }
 .legend .route { width: 14px; background: none; border: solid var(--timber); border-width: 2px 0 0 2px; border-radius: 6px 0 0; }

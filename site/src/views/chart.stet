@@ -2,9 +2,14 @@
 import icons { Icon }
 import locale
 import ../board
+import ../cold_spell
 import ../rules/status { Story }
 import ../site_clock
+import ../store
 import ../words
+import ./weather_strip { WeatherKey, WeatherStrip }
+import ./cold_band { ColdBand }
+import ./cold_controls { ColdControls }
 import ./elevation { CraneTop, StoryDrawing }
 import ./lane { Lane }
 import ./scale { Scale, fitting }
@@ -14,19 +19,24 @@ const floors_shown = 14
 pub view Chart() {
   // A tall tower is shown a part at a time, starting round the floors that are being worked on.
   var paged_to: Int? = none
+  var held_scale: Scale? = none
 
   live lowest =
     (@paged_to else board.working_floor - 4).clamp(0, max(0, board.stories.size - floors_shown))
   live shown = board.stories.filter(it => @lowest <= it.index < @lowest + floors_shown)
-  live scale = fitting(@shown.map(it => it.outlook), board.calendar)
+  live scale = @held_scale else fitting(@shown.map(it => it.outlook), board.calendar)
 
   <section class="chart card" aria-label="Tower and timeline">
+    <ColdControls/>
     <div class="scroller">
       <div class="sheet">
-        <Backdrop scale={@scale}/>
+        <Backdrop scale={@scale}>
+          <ColdBand scale={@scale} on.grab={@held_scale = @scale} on.release={@held_scale = none}/>
+        </Backdrop>
         <div class="line heading"><CraneTop/><span class="caption">"What holds it up"</span></div>
         for story in @shown.reversed() { <StoryRow story={story} scale={@scale}/> }
         <div class="ground"></div>
+        <WeatherRow scale={@scale}/>
       </div>
     </div>
     <footer class="row">
@@ -53,8 +63,9 @@ pub view Chart() {
   </section>
 }
 
-view Backdrop(scale: Scale) {
-  <div class="backdrop" aria-hidden="true">
+view Backdrop(scale: Scale, children: view()) {
+  <div id="timeline" class="backdrop" aria-hidden="true">
+    children()
     for day in scale.ticks() {
       <span class="tick" style.left="{scale.percent(scale.calendar.midnight(day))}%">
         {locale.date(site_clock.date_of(day), :month_and_day)}
@@ -91,6 +102,7 @@ view Hold(story: Story) {
   status = story.status(stage)
   release = story.outlook.release(stage)
   title = words.stage_title(stage)
+  delay = board.cold_delay(story.index, it => it.release(stage).outlook.time())
 
   <span class="hold" data-status={status.name} data-kind={words.kind_of(release.cause).name}>
     match status {
@@ -115,10 +127,33 @@ view Hold(story: Story) {
           if status == :held { "{title} held by " } else { "Will wait on " }
           <em>{words.cause_name(release.cause)}</em>
         </b>
-        <small>{words.outlook_text(release.outlook)}</small>
+        <small>
+          {words.outlook_text(release.outlook)}
+          if cold_spell.is_on and delay > 0 { " " <mark>"+{delay} d"</mark> }
+        </small>
       }
     }
   </span>
+}
+
+view WeatherRow(scale: Scale) {
+  story = board.selected
+  has_sensor = not story.floor.sensor.readings.is_empty()
+  first_served = if has_sensor { story.floor } else { store.job.tower.floors[0] }
+
+  <div class="weather">
+    <div>
+      <b>
+        if has_sensor { "{words.level(story.index)}'s sensor" } else { "Site temperature" }
+      </b>
+      <WeatherKey/>
+    </div>
+    <WeatherStrip
+      log={store.job.tower.log_for(story.floor)}
+      scale={scale}
+      since={first_served.poured else site_clock.now}
+    />
+  </div>
 }
 
 view Legend() {
@@ -132,5 +167,6 @@ view Legend() {
     <li data-kind="unknown"><i class="thick projected"></i>"Projected"</li>
     <li><i class="plan"></i>"Planned pour"</li>
     <li><i class="route"></i>"Molds reused"</li>
+    if cold_spell.is_on { <li><i class="thick usual"></i>"Without the cold"</li> }
   </ul>
 }

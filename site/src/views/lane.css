@@ -7,6 +7,8 @@
 .bar.undated { mask-image: linear-gradient(to right, black 60%, transparent); }
 .past { display: block; height: 100%; background: var(--kind); }
 
+.usual { height: 24px; border: 1px dashed var(--cold); border-radius: 5px; }
+
 .plan { width: 7px; height: 7px; margin-left: -3.5px; rotate: 45deg; background: var(--foreground); outline: 1.5px solid var(--card); }
 
 .route {

@@ -1,5 +1,6 @@
 // One floor's line in the chart: its time in the molds, and then its time on props.
 import ../board
+import ../cold_spell
 import ../rules/outlook { Release }
 import ../rules/status { Story }
 import ../site_clock
@@ -13,6 +14,7 @@ pub view Lane(story: Story, scale: Scale) {
   <span class="lane" aria-hidden="true">
     if outlook.pour.at is some(pour) {
       <MoldsRoute story={story} scale={scale}/>
+      if cold_spell.is_on { <UsualBar index={story.index} scale={scale}/> }
       <Bar class="props" from={pour} release={outlook.props} scale={scale}/>
       <Bar class="molds" from={pour} release={outlook.molds} scale={scale}/>
     }
@@ -42,6 +44,17 @@ view Bar(from: Int, release: Release, scale: Scale, ...span) {
       <span class="past" style.width="{past * 100.0 / width}%"></span>
     }
   </span>
+}
+
+// Where a floor's time in the molds would have been without the cold spell.
+view UsualBar(index: Size, scale: Scale) {
+  if board.cold_delay(index, it => it.molds.outlook.time()) == 0 { return }
+
+  usual = board.usual_outlooks.get(index) else return
+  left = scale.percent(usual.pour.at else return)
+  right = scale.percent(usual.molds.outlook.time() else return)
+
+  <span class="usual" style.left="{left}%" style.width="{right - left}%"></span>
 }
 
 // The way that a set of molds takes from a lower floor to the pour that's waiting for it.
