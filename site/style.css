@@ -45,6 +45,8 @@ html, body { background: var(--paper); print-color-adjust: exact; }
 .top hgroup p { margin: 0; font-size: 11px; font-weight: 600; letter-spacing: .08em; text-transform: uppercase; }
 .top h1 { margin: 0; font-size: 22px; overflow-wrap: anywhere; }
 
+.notice { margin: 0; padding-block: 8px; }
+
 .workbench { display: grid; grid-template-columns: minmax(0, 1fr) 370px; gap: 12px; align-items: start; }
 
 @media (max-width: 1180px) {

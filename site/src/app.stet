@@ -4,6 +4,8 @@ import widgets/tooltips
 import ./board
 import ./views/toolbar { Toolbar }
 import ./store
+import ./views/summary { Summary }
+import ./views/warnings { Warnings }
 import ./views/floor_panel { FloorPanel }
 import ./views/chart { Chart }
 
@@ -16,6 +18,8 @@ view Page() {
       </hgroup>
       <Toolbar/>
     </header>
+    <Warnings/>
+    <Summary/>
     <main class="workbench"><Chart/><FloorPanel story={board.selected}/></main>
     <toasts.ToastList/>
     <tooltips.Tooltips/>

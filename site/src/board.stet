@@ -1,8 +1,9 @@
 // What the page works out from the job, and which floor is being looked at.
 import ./cold_spell
 import ./rules/calendar { Calendar }
+import ./rules/conditions { Stage }
 import ./rules/projection { FloorOutlook, project }
-import ./rules/status { Story }
+import ./rules/status { Status, Story }
 import ./rules/weather { Weather }
 import ./site_clock
 import ./store
@@ -43,4 +44,13 @@ pub fn cold_delay(index: Size, time_of: fn(FloorOutlook) -> Int?) -> Int {
   usual = time_of(@usual_outlooks.get(index) else return 0) else return 0
   cold = time_of(@cold_outlooks.get(index) else return 0) else return 0
   @calendar.day_of(cold) - @calendar.day_of(usual)
+}
+
+pub fn floors_where(stage: Stage, status: Status) -> List<Size> {
+  @stories.filter(story => story.status(stage) == status).map(story => story.index)
+}
+
+// How many days a floor's pour is behind the plan, or none if it has no date.
+pub fn days_late(story: Story) -> Int? {
+  @calendar.day_of(try story.outlook.pour.at) - story.outlook.pour.planned_day
 }

@@ -13,6 +13,7 @@ var history = undo.History<Job>.new(max_steps: 30)
 live slot = storage.slot("job", @first_job, area: :unsent, on.outside_change: @history.clear())
 
 pub live job = @slot.value
+pub live is_unreadable = @slot.is_unreadable
 pub live can_undo = @history.can_undo()
 pub live can_redo = @history.can_redo()
 

@@ -80,3 +80,27 @@ pub fn wait_text(wait: Wait) -> Text {
     :molds_of(index) => "Waits for the molds from {level(index)}"
   }
 }
+
+pub fn lateness_text(days: Int) -> Text {
+  if days == 0 { return "On plan" }
+  "{days_text(days.abs())} {if days > 0 { "behind" } else { "ahead of" }} plan"
+}
+
+// A run of floors is written as a range, as in "Levels 2–4, 7".
+pub fn levels(indexes: [Size]) -> Text {
+  var runs = List<Text>()
+  for first in indexes {
+    if indexes.any(it => it + 1 == first) { continue }
+    var last = first
+    while indexes.has(last + 1) { last += 1 }
+    runs.push(
+      if last == first {
+        "{level_number(first)}"
+      } else {
+        "{level_number(first)}–{level_number(last)}"
+      }
+    )
+  }
+
+  "{if indexes.size == 1 { "Level" } else { "Levels" }} {runs.join(", ")}"
+}

@@ -1,0 +1,55 @@
+// Whatever needs attention before the rest of the page can be trusted.
+import icons { Icon }
+import ../board
+import ../rules/conditions { Stage }
+import ../rules/status { Story }
+import ../site_clock
+import ../store
+import ../words
+
+pub view Warnings() {
+  if store.is_unreadable {
+    <Warning class="danger">
+      "The tower that was saved in this browser can't be read, so this is the example."
+    </Warning>
+  }
+  for stage in Stage.all {
+    missing = board.floors_where(stage, :missing)
+    if not missing.is_empty() {
+      <Warning class="danger">
+        "The {stage.name} of {words.levels(missing)} are recorded as out, but aren't free. Tell the engineer."
+      </Warning>
+    }
+    if store.job.tower.rules.conditions(stage).is_empty() {
+      <Warning class="warning">
+        "No {stage.name} can be freed until their conditions are entered, under Conditions."
+      </Warning>
+    }
+  }
+
+  unlogged = board.stories.filter(story => is_losing_warmth(story)).map(story => story.index)
+
+  if not unlogged.is_empty() {
+    <Warning class="warning">
+      "No warmth is being logged for {words.levels(unlogged)}. Add the latest readings, under Temperatures."
+    </Warning>
+  }
+}
+
+// Whether a floor is waiting on warmth while its log has gone quiet.
+fn is_losing_warmth(story: Story) -> Bool {
+  poured = story.floor.poured else return false
+  is_waiting = Stage.all.any(stage => {
+    story.status(stage) == :held and story.outlook.release(stage).cause is :clause(:warmth(_))
+  })
+
+  tower = store.job.tower
+  latest = tower.log_for(story.floor).readings.last()?.at else poured
+  is_waiting and tower.rules.method.is_gap(max(latest, poured), site_clock.now)
+}
+
+view Warning(children: view(), ...p) {
+  <p class="alert notice" role="alert" ...>
+    <Icon name={icons.triangle_alert}/><span>children()</span>
+  </p>
+}
