@@ -7,6 +7,7 @@
 
 :root {
   --font-size: 14px;
+  --row: 36px;
   --paper: light-dark(#f4f2ed, #151412);
   --timber: light-dark(#e3a008, #e9b22f);
   --concrete: light-dark(#aaa69d, #77736b);
@@ -38,16 +39,23 @@
 html, body { background: var(--paper); print-color-adjust: exact; }
 .card { background: var(--card); }
 
-.page { display: grid; grid-template-columns: minmax(0, 1fr); gap: 12px; max-width: 1560px; margin: auto; padding: 12px 20px 32px; }
+.page, main { display: grid; grid-template-columns: minmax(0, 1fr); gap: 12px; }
+.page { max-width: 1560px; margin: auto; padding: 12px 20px 32px; }
 
 .top { display: flex; flex-wrap: wrap; align-items: center; gap: 8px 28px; }
 .top hgroup { display: grid; gap: 0; min-width: 0; }
 .top hgroup p { margin: 0; font-size: 11px; font-weight: 600; letter-spacing: .08em; text-transform: uppercase; }
 .top h1 { margin: 0; font-size: 22px; overflow-wrap: anywhere; }
 
+.ground { width: 140px; height: 5px; border-radius: 2px; background: var(--foreground); opacity: .7; }
 .notice { margin: 0; padding-block: 8px; }
 
-.workbench { display: grid; grid-template-columns: minmax(0, 1fr) 370px; gap: 12px; align-items: start; }
+h2 { font-size: 16px; }
+.stack { --gap: 12px; }
+.pair { display: grid; grid-template-columns: repeat(auto-fit, minmax(170px, 1fr)); gap: 12px 16px; align-items: start; }
+input:user-invalid { border-color: var(--alarm); }
+
+.workbench { display: grid; grid-template-columns: minmax(0, 1fr) 370px; gap: 12px; align-items: start; padding: 0; }
 
 @media (max-width: 1180px) {
   .page { padding-inline: 10px; }

@@ -1,13 +1,23 @@
 // Projects when each floor of a tower can give up its molds and props.
+import widgets/tabs
 import widgets/toasts
 import widgets/tooltips
 import ./board
-import ./views/toolbar { Toolbar }
 import ./store
-import ./views/summary { Summary }
-import ./views/warnings { Warnings }
-import ./views/floor_panel { FloorPanel }
 import ./views/chart { Chart }
+import ./views/floor_panel { FloorPanel }
+import ./views/rule_builder { RuleBuilder }
+import ./views/small_tower { SmallTower }
+import ./views/summary { Summary }
+import ./views/toolbar { Toolbar }
+import ./views/warnings { Warnings }
+
+table Screen | label: Str {
+  tower      | "Tower"
+  conditions | "Conditions"
+}
+
+var screen = Screen.tower
 
 view Page() {
   <div class="page">
@@ -16,11 +26,33 @@ view Page() {
         <p>"Formwork removal"</p>
         <h1>{store.job.name}</h1>
       </hgroup>
+      <tabs.Tabs
+        id="screens"
+        aria-label="Screens"
+        items={Screen.all}
+        selected={@screen}
+        on.select={@screen = value}
+      >
+        view label(item) { {item.label} }
+      </tabs.Tabs>
       <Toolbar/>
     </header>
-    <Warnings/>
-    <Summary/>
-    <main class="workbench"><Chart/><FloorPanel story={board.selected}/></main>
+    <main>
+      <Warnings/>
+      <Summary/>
+      <tabs.Panel id="screens" class="workbench">
+        match @screen {
+          :tower => {
+            <Chart/>
+            <FloorPanel story={board.selected}/>
+          }
+          :conditions => {
+            <RuleBuilder/>
+            <SmallTower/>
+          }
+        }
+      </tabs.Panel>
+    </main>
     <toasts.ToastList/>
     <tooltips.Tooltips/>
   </div>

@@ -8,6 +8,8 @@ import ./rules/weather { Weather }
 import ./site_clock
 import ./store
 
+pub const floors_shown = 14
+
 var chosen: Size? = none
 
 pub live calendar = Calendar {
@@ -32,9 +34,10 @@ pub live stories = List.filled_by(@outlooks.size, index => {
 })
 
 // The lowest floor whose molds aren't free is the one that everything above is waiting for.
-pub live working_floor =
+live working_floor =
   @outlooks.find_where(it => not it.molds.outlook.is_met()) else @outlooks.size - 1
 
+pub live working_part = floors_from(@working_floor - 4)
 pub live selected = @stories.get(@chosen else @working_floor) else @stories[@working_floor]
 
 pub fn select(index: Size) { @chosen = index }
@@ -53,4 +56,11 @@ pub fn floors_where(stage: Stage, status: Status) -> List<Size> {
 // How many days a floor's pour is behind the plan, or none if it has no date.
 pub fn days_late(story: Story) -> Int? {
   @calendar.day_of(try story.outlook.pour.at) - story.outlook.pour.planned_day
+}
+
+// A tall tower is shown a part at a time. This is the part that starts as near to `lowest` as it
+// can.
+pub fn floors_from(lowest: Int) -> List<Story> {
+  start = lowest.clamp(0, max(0, @stories.size - floors_shown))
+  @stories.filter(story => start <= story.index < start + floors_shown)
 }

@@ -71,6 +71,9 @@ pub fn open_job(job: Job) -> BrowserTab {
   tab
 }
 
+// A field with a hint has that in its label too, so it's found by its name.
+pub fn field(name: Str) -> Text { css("input[name={name}]") }
+
 pub fn story(level: Int) -> Text { css(".story[data-level='{level}']") }
 
 // What the chart says of one floor.

@@ -1,4 +1,4 @@
-.chart { --row: 36px; --labels: 326px; padding: 0; min-width: 0; }
+.chart { --labels: 326px; padding: 0; min-width: 0; }
 .scroller { overflow-x: auto; padding: 8px 12px 0; }
 .sheet { position: relative; min-width: 760px; overflow: hidden; }
 
@@ -7,16 +7,6 @@
 .story { border-radius: 4px; text-align: start; cursor: pointer; outline-offset: -2px; }
 .story:hover { background: color-mix(in srgb, var(--foreground) 4%, transparent); }
 .story[aria-pressed="true"] { background: color-mix(in srgb, var(--timber) 17%, transparent); }
-.ground { width: 140px; height: 5px; border-radius: 2px; background: var(--foreground); opacity: .7; }
-
-.hold { display: grid; line-height: 1.2; font-size: 13px; white-space: nowrap; }
-.hold b { font-weight: 600; }
-.hold em { font-style: normal; font-weight: 650; color: var(--kind); }
-.hold small { font-size: 11.5px; color: var(--muted-foreground); }
-.hold mark { padding: 0 4px; border-radius: 4px; background: var(--cold); color: var(--card); font-weight: 650; }
-.hold[data-status="planned"] b, .hold[data-status="removed"] b { font-weight: 400; color: var(--muted-foreground); }
-.hold[data-status="free"] b { color: var(--free); }
-.hold[data-status="missing"] b { color: var(--alarm); }
 
 .backdrop { position: absolute; inset: 0 0 0 var(--labels); pointer-events: none; }
 .tick, .now { position: absolute; top: 18px; bottom: 0; }

@@ -1,7 +1,7 @@
 // The tower, with what holds each floor and a timeline beside it.
 import icons { Icon }
 import locale
-import ../board
+import ../board { floors_shown }
 import ../cold_spell
 import ../rules/status { Story }
 import ../site_clock
@@ -11,19 +11,16 @@ import ./weather_strip { WeatherKey, WeatherStrip }
 import ./cold_band { ColdBand }
 import ./cold_controls { ColdControls }
 import ./elevation { CraneTop, StoryDrawing }
+import ./hold { Hold }
 import ./lane { Lane }
 import ./scale { Scale, fitting }
 
-const floors_shown = 14
-
 pub view Chart() {
-  // A tall tower is shown a part at a time, starting round the floors that are being worked on.
   var paged_to: Int? = none
   var held_scale: Scale? = none
 
-  live lowest =
-    (@paged_to else board.working_floor - 4).clamp(0, max(0, board.stories.size - floors_shown))
-  live shown = board.stories.filter(it => @lowest <= it.index < @lowest + floors_shown)
+  live shown = if @paged_to is some(index) { board.floors_from(index) } else { board.working_part }
+  live lowest = @shown[0].index
   live scale = @held_scale else fitting(@shown.map(it => it.outlook), board.calendar)
 
   <section class="chart card" aria-label="Tower and timeline">
@@ -95,45 +92,6 @@ view StoryRow(story: Story, scale: Scale) {
     <Hold story={story}/>
     <Lane story={story} scale={scale}/>
   </button>
-}
-
-view Hold(story: Story) {
-  stage = story.current_stage()
-  status = story.status(stage)
-  release = story.outlook.release(stage)
-  title = words.stage_title(stage)
-  delay = board.cold_delay(story.index, it => it.release(stage).outlook.time())
-
-  <span class="hold" data-status={status.name} data-kind={words.kind_of(release.cause).name}>
-    match status {
-      :removed => {
-        <b>"Finished"</b>
-        <small>"Molds waited on {words.cause_name(story.outlook.molds.cause)}"</small>
-      }
-      :free => {
-        <b>"{title} free"</b>
-        <small>{words.outlook_text(release.outlook)}</small>
-      }
-      :missing => {
-        <b>"{title} out too soon"</b>
-        <small>"Still held by {words.cause_name(release.cause)}"</small>
-      }
-      :planned if story.outlook.pour.at is none => {
-        <b>"Waits for the floors below"</b>
-        <small>"No date"</small>
-      }
-      :held | :planned => {
-        <b>
-          if status == :held { "{title} held by " } else { "Will wait on " }
-          <em>{words.cause_name(release.cause)}</em>
-        </b>
-        <small>
-          {words.outlook_text(release.outlook)}
-          if cold_spell.is_on and delay > 0 { " " <mark>"+{delay} d"</mark> }
-        </small>
-      }
-    }
-  </span>
 }
 
 view WeatherRow(scale: Scale) {

@@ -1,0 +1,184 @@
+// Where the engineer's conditions are entered.
+import icons { Icon }
+import ../board
+import ../rules/conditions { Clause, Place, PropFloors, Stage }
+import ../rules/outlook { Cause }
+import ../rules/warmth { Datum, GapHours }
+import ../store
+import ../words
+import ./clause_dialog { ClauseDialog }
+
+pub view RuleBuilder() {
+  <div class="stack">
+    <StageRules stage={:molds} title="Molds may come off when"/>
+    <StageRules stage={:props} title="Props may come out when"/>
+    <MethodSettings/>
+  </div>
+}
+
+view StageRules(stage: Stage, title: Str) {
+  var editing: (Place, Clause?)? = none
+
+  live conditions = store.job.tower.rules.conditions(stage)
+
+  // If another tab changes the conditions, the place that's being edited may now hold another
+  // clause.
+  task close_when_changed {
+    restart on @conditions
+    @editing = none
+  }
+
+  fn save(place: Place, clause: Clause) {
+    put(stage, place, clause)
+    @editing = none
+  }
+
+  <section class="card stack" data-stage={stage.name} tabindex="-1">
+    <h2>{title}</h2>
+    <ol>
+      for i, condition in @conditions key i {
+        <li>
+          for j, clause in condition.clauses key j {
+            if j > 0 { <span class="or">"or"</span> }
+            <Chip
+              stage={stage}
+              clause={clause}
+              on.edit={@editing = (:existing(i, j), clause)}
+              on.remove={remove(stage, i, j)}
+            />
+          }
+          <button
+            class="ghost small"
+            aria-label="Add an alternative to {stage.name} condition {i + 1}"
+            on.click={@editing = (:alternative(i), none)}
+          >
+            <Icon name={icons.plus}/>"or"
+          </button>
+        </li>
+      }
+      if stage == :props { <PropsBeneath/> }
+    </ol>
+    if @conditions.is_empty() {
+      <p class="muted">
+        "Copy in the engineer's conditions. Until there's one, no {stage.name} are shown as free."
+      </p>
+    }
+    <div class="row">
+      <button
+        aria-label="Add a condition for {stage.name}"
+        on.click={@editing = (:new_condition, none)}
+      >
+        <Icon name={icons.plus}/>"Add a condition"
+      </button>
+    </div>
+  </section>
+  if @editing is some((place, clause)) {
+    <ClauseDialog
+      title="{title}…"
+      clause={clause}
+      on.save={save(place, value)}
+      on.close={@editing = none}
+    />
+  }
+}
+
+fn put(stage: Stage, place: Place, clause: Clause) {
+  store.change((job, _) => job.tower.rules.put(stage, place, clause))
+}
+
+fn remove(stage: Stage, condition: Size, clause: Size) {
+  store.change((job, _) => job.tower.rules.remove(stage, condition, clause))
+}
+
+view Chip(stage: Stage, clause: Clause, on.edit, on.remove) {
+  text = words.clause_text(clause)
+
+  <div class="clause" data-kind={words.kind_of(:clause(clause)).name}>
+    <button class="plain" aria-label="Change {text} for {stage.name}" on.click={on.edit()}>
+      <b>{text}</b>
+      <small>{decided_by(stage, cause => cause == :clause(clause))}</small>
+    </button>
+    // The second click of a double click would land on the next clause's button.
+    <button
+      class="ghost icon small"
+      aria-label="Remove {text} for {stage.name}"
+      on.click={if event.click_count < 2 { on.remove() }}
+    >
+      <Icon name={icons.x}/>
+    </button>
+  </div>
+}
+
+// The floors for which a cause is the last to be met.
+fn decided_by(stage: Stage, is_cause: fn(Cause) -> Bool) -> Text {
+  floors = board.stories.filter(story => {
+    story.outlook.pour.at is not none and is_cause(story.outlook.release(stage).cause)
+  })
+
+  if floors.is_empty() { return "Decides no floor" }
+  "Decides {words.levels(floors.map(story => story.index))}"
+}
+
+view PropsBeneath() {
+  count = store.job.tower.rules.props_beneath
+
+  <li>
+    <div class="clause fixed" data-kind="floors">
+      <b>
+        "The floor itself can stand, and so can the "
+        <select
+          aria-label="Floors of props beneath a new floor"
+          value={count}
+          on.change={set_props_beneath(value)}
+        >
+          for choice in 1..=10 {
+            <option value={choice}>{choice.with_noun("floor", "floors")}</option>
+          }
+        </select>
+        " above it"
+      </b>
+      <small>"{decided_by(:props, cause => cause is :floor_above(_) | :own_molds)}"</small>
+    </div>
+    <p class="muted">
+      "A new floor needs the props under the {count.with_noun("floor", "floors")} beneath it, from before it's poured until its molds are free. This clause can't be removed or given an “or”."
+    </p>
+  </li>
+}
+
+fn set_props_beneath(count: PropFloors) {
+  store.change((job, _) => job.tower.rules.props_beneath = count)
+}
+
+view MethodSettings() {
+  method = store.job.tower.rules.method
+
+  <section class="card stack">
+    <h2>"How warmth is counted"</h2>
+    <div class="pair">
+      <label>
+        "Datum in °C"
+        <input name="datum" value={method.datum} on.change={set_datum(value)}/>
+        <small>"Concrete earns nothing at or below this."</small>
+      </label>
+      <label>
+        "Most hours between readings"
+        <input
+          inputmode="numeric"
+          name="hours-apart"
+          value={method.max_hours_apart}
+          on.change={set_hours_apart(value)}
+        />
+        <small>"A longer silence is a gap, and none of it earns warmth."</small>
+      </label>
+    </div>
+    <p class="muted">"The time between two readings counts at the colder of the two."</p>
+  </section>
+}
+
+fn set_datum(datum: Datum) {
+  store.change((job, _) => job.tower.rules.method.datum = datum)
+}
+
+fn set_hours_apart(hours: GapHours) {
+  store.change((job, _) => job.tower.rules.method.max_hours_apart = hours)
+}
