@@ -32,7 +32,7 @@ pub type Cause = clause(Clause) | own_molds | floor_above(Size) | no_conditions
 pub data Release { outlook: Outlook, cause: Cause }
 
 // Everything in the list is needed, so the slowest decides.
-fn slowest(releases: [Release]) -> Release {
+pub fn slowest(releases: [Release]) -> Release {
   require releases.size > 0
   claim releases.has(result)
   claim every other in releases { is_no_later(other.outlook, result.outlook) }

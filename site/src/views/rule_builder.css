@@ -1,4 +1,5 @@
-section { outline: none; }
+.stage { display: flex; flex-flow: row wrap; align-items: start; gap: 16px; outline: none; }
+.stage > .stack { flex: 1 1 420px; }
 ol { display: grid; gap: 8px; margin: 0; padding: 0; list-style: none; }
 ol:empty { display: none; }
 li { position: relative; display: flex; flex-wrap: wrap; align-items: center; gap: 6px 8px; margin: 0; padding-left: 42px; }

@@ -7,6 +7,7 @@ import ../rules/warmth { Datum, GapHours }
 import ../store
 import ../words
 import ./clause_dialog { ClauseDialog }
+import ./trial_chart { TrialChart }
 
 pub view RuleBuilder() {
   <div class="stack">
@@ -33,44 +34,47 @@ view StageRules(stage: Stage, title: Str) {
     @editing = none
   }
 
-  <section class="card stack" data-stage={stage.name} tabindex="-1">
-    <h2>{title}</h2>
-    <ol>
-      for i, condition in @conditions key i {
-        <li>
-          for j, clause in condition.clauses key j {
-            if j > 0 { <span class="or">"or"</span> }
-            <Chip
-              stage={stage}
-              clause={clause}
-              on.edit={@editing = (:existing(i, j), clause)}
-              on.remove={remove(stage, i, j)}
-            />
-          }
-          <button
-            class="ghost small"
-            aria-label="Add an alternative to {stage.name} condition {i + 1}"
-            on.click={@editing = (:alternative(i), none)}
-          >
-            <Icon name={icons.plus}/>"or"
-          </button>
-        </li>
+  <section class="card stage" data-stage={stage.name} tabindex="-1">
+    <div class="stack">
+      <h2>{title}</h2>
+      <ol>
+        for i, condition in @conditions key i {
+          <li>
+            for j, clause in condition.clauses key j {
+              if j > 0 { <span class="or">"or"</span> }
+              <Chip
+                stage={stage}
+                clause={clause}
+                on.edit={@editing = (:existing(i, j), clause)}
+                on.remove={remove(stage, i, j)}
+              />
+            }
+            <button
+              class="ghost small"
+              aria-label="Add an alternative to {stage.name} condition {i + 1}"
+              on.click={@editing = (:alternative(i), none)}
+            >
+              <Icon name={icons.plus}/>"or"
+            </button>
+          </li>
+        }
+        if stage == :props { <PropsBeneath/> }
+      </ol>
+      if @conditions.is_empty() {
+        <p class="muted">
+          "Copy in the engineer's conditions. Until there's one, no {stage.name} are shown as free."
+        </p>
       }
-      if stage == :props { <PropsBeneath/> }
-    </ol>
-    if @conditions.is_empty() {
-      <p class="muted">
-        "Copy in the engineer's conditions. Until there's one, no {stage.name} are shown as free."
-      </p>
-    }
-    <div class="row">
-      <button
-        aria-label="Add a condition for {stage.name}"
-        on.click={@editing = (:new_condition, none)}
-      >
-        <Icon name={icons.plus}/>"Add a condition"
-      </button>
+      <div class="row">
+        <button
+          aria-label="Add a condition for {stage.name}"
+          on.click={@editing = (:new_condition, none)}
+        >
+          <Icon name={icons.plus}/>"Add a condition"
+        </button>
+      </div>
     </div>
+    if not @conditions.is_empty() { <TrialChart stage={stage}/> }
   </section>
   if @editing is some((place, clause)) {
     <ClauseDialog

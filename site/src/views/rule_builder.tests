@@ -22,6 +22,19 @@ test "each clause says which floors it decides" {
   expect tab.texts(css(".fixed small")) == ["Decides Levels 1–4"]
 }
 
+test "the conditions are tried at steady temperatures" {
+  tab = open_conditions()
+  expect tab.texts(css("[data-stage=molds] .trial"))
+    == ["25 °C 2.0 age", "15 °C 2.0 age", "10 °C 3.0 warmth", "5 °C 6.0 warmth", "2 °C 15.0 warmth"]
+  expect tab.texts(css("[data-stage=props] .trial")) == [
+    "25 °C 3.0 a test",
+    "15 °C 4.0 a test",
+    "10 °C 6.0 a test",
+    "5 °C 10.0 age",
+    "2 °C 15.0 its molds",
+  ]
+}
+
 test "a new condition holds floors that haven't met it, even if their molds are off" {
   tab = open_conditions()
   tab.click("Add a condition for molds")
