@@ -6,15 +6,17 @@ import ./board
 import ./store
 import ./views/chart { Chart }
 import ./views/floor_panel { FloorPanel }
+import ./views/log_editor { LogEditor }
 import ./views/rule_builder { RuleBuilder }
 import ./views/small_tower { SmallTower }
 import ./views/summary { Summary }
 import ./views/toolbar { Toolbar }
 import ./views/warnings { Warnings }
 
-table Screen | label: Str {
-  tower      | "Tower"
-  conditions | "Conditions"
+table Screen   | label: Str {
+  tower        | "Tower"
+  conditions   | "Conditions"
+  temperatures | "Temperatures"
 }
 
 var screen = Screen.tower
@@ -50,6 +52,7 @@ view Page() {
             <RuleBuilder/>
             <SmallTower/>
           }
+          :temperatures => <LogEditor/>
         }
       </tabs.Panel>
     </main>

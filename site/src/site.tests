@@ -63,9 +63,9 @@ pub fn small_job() -> Job {
   }
 }
 
-pub fn open_job(job: Job) -> BrowserTab {
+pub fn open_job(job: Job, zone: Str = "UTC") -> BrowserTab {
   tab = open_blank_tab()
-  tab.set_time_zone("UTC")
+  tab.set_time_zone(zone)
   tab.visit("/")
   tab.store(:unsent, "job", json.encode(job))
   tab

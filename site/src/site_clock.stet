@@ -42,3 +42,8 @@ pub fn date_text(minute: Int) -> Text { day_text((minute + offset_at(minute)).fl
 pub fn time_text(minute: Int) -> Text {
   "{date_text(minute)}, {locale.moment_time(moment_of(minute))}"
 }
+
+// The minute at which the site's clocks show this one.
+pub fn from_local(on_the_clock: Int) -> Int {
+  on_the_clock - offset_at(on_the_clock - offset_at(on_the_clock))
+}

@@ -34,3 +34,8 @@ pub fn Floor.removed(self, stage: Stage) -> Minute? {
 pub fn Tower.log_for(self, floor: Floor) -> read TemperatureLog {
   if floor.sensor.readings.is_empty() { @site_log } else { floor.sensor }
 }
+
+// The sensor of the floor at this index, or the site's log for none.
+pub fn Tower.log(self, source: Size?) -> edit TemperatureLog {
+  if source is some(index) { @floors[index].sensor } else { @site_log }
+}
