@@ -6,6 +6,7 @@ import ./board
 import ./store
 import ./views/chart { Chart }
 import ./views/floor_panel { FloorPanel }
+import ./views/forecast_editor { ForecastEditor }
 import ./views/log_editor { LogEditor }
 import ./views/rule_builder { RuleBuilder }
 import ./views/small_tower { SmallTower }
@@ -52,7 +53,10 @@ view Page() {
             <RuleBuilder/>
             <SmallTower/>
           }
-          :temperatures => <LogEditor/>
+          :temperatures => {
+            <LogEditor/>
+            <ForecastEditor/>
+          }
         }
       </tabs.Panel>
     </main>

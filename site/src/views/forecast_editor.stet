@@ -1,0 +1,42 @@
+// Where the forecast is entered.
+import ../board
+import ../rules/calendar { Day }
+import ../rules/temperature_log { Celsius }
+import ../site_clock { day_text }
+import ../store
+
+const days_listed = 14
+
+pub view ForecastEditor() {
+  forecast = store.job.forecast
+
+  <aside class="card stack" aria-label="Forecast">
+    <h2>"Forecast"</h2>
+    <p class="muted">
+      "Each day's average in °C. A forecast gives projected dates. It never meets a condition, and never fills a gap."
+    </p>
+    <div class="days">
+      for day in board.today..board.today + days_listed {
+        celsius: Celsius? = forecast.days.get(day)
+        <label>
+          {day_text(day)}
+          <input placeholder="{forecast.usual}" value={celsius} on.change={set_day(day, value)}/>
+        </label>
+      }
+    </div>
+    <label class="usual">
+      "Any other day" <input value={forecast.usual} on.change={set_usual(value)}/>
+    </label>
+  </aside>
+}
+
+// Days that have passed are dropped, since only the log speaks for them.
+fn set_day(day: Day, celsius: Celsius?) {
+  today = board.today
+  store.change((job, _) => {
+    job.forecast.days.retain((other, _) => other >= today and other != day)
+    if celsius is some(degrees) { job.forecast.days[day] = degrees }
+  })
+}
+
+fn set_usual(celsius: Celsius) { store.change((job, _) => job.forecast.usual = celsius) }
