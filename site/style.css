@@ -37,7 +37,7 @@
 [data-kind="floors"] { --kind: var(--floors); }
 
 html, body { background: var(--paper); print-color-adjust: exact; }
-.card { background: var(--card); }
+.card { padding: 18px; border: 1px solid var(--border); background: var(--card); }
 
 .page, main { display: grid; grid-template-columns: minmax(0, 1fr); gap: 12px; }
 .page { max-width: 1560px; margin: auto; padding: 12px 20px 32px; }
@@ -52,7 +52,7 @@ html, body { background: var(--paper); print-color-adjust: exact; }
 
 h2 { font-size: 16px; }
 .stack { --gap: 12px; }
-.pair { display: grid; grid-template-columns: repeat(auto-fit, minmax(170px, 1fr)); gap: 12px 16px; align-items: start; }
+.pair { display: grid; grid-template-columns: repeat(auto-fit, minmax(140px, 1fr)); gap: 12px 16px; align-items: start; }
 input:user-invalid { border-color: var(--alarm); }
 
 .workbench { display: grid; grid-template-columns: minmax(0, 1fr) 370px; gap: 12px; align-items: start; padding: 0; }

@@ -8,6 +8,8 @@ import ./views/chart { Chart }
 import ./views/floor_panel { FloorPanel }
 import ./views/forecast_editor { ForecastEditor }
 import ./views/log_editor { LogEditor }
+import ./views/plan_settings { PlanSettings }
+import ./views/schedule { Schedule }
 import ./views/rule_builder { RuleBuilder }
 import ./views/small_tower { SmallTower }
 import ./views/summary { Summary }
@@ -18,6 +20,7 @@ table Screen   | label: Str {
   tower        | "Tower"
   conditions   | "Conditions"
   temperatures | "Temperatures"
+  schedule     | "Schedule"
 }
 
 var screen = Screen.tower
@@ -56,6 +59,10 @@ view Page() {
           :temperatures => {
             <LogEditor/>
             <ForecastEditor/>
+          }
+          :schedule => {
+            <Schedule/>
+            <PlanSettings/>
           }
         }
       </tabs.Panel>

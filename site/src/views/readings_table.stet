@@ -4,7 +4,7 @@ import extra/data_table
 import ../rules/temperature_log { Celsius, TemperatureLog }
 import ../site_clock
 
-data Row { at: Int, celsius: Celsius }
+data Row { at: Moment, celsius: Celsius }
 Row is fields.Fields
 
 pub view ReadingsTable(log: TemperatureLog, on.erase: Set<Int>) {
@@ -14,10 +14,10 @@ pub view ReadingsTable(log: TemperatureLog, on.erase: Set<Int>) {
     data_table.column("at", "Taken"),
     data_table.column("celsius", "Temperature", numeric: true),
   ]
-  live rows = log.readings.map(it => Row { at: it.at, celsius: it.celsius })
+  live rows = log.readings.map(it => Row { at: site_clock.moment_of(it.at), celsius: it.celsius })
   live table = data_table.table(
     @rows,
-    row => "{row.at}",
+    row => "{row.at.ms()}",
     @columns,
     @query,
     default_sort: "-at",
@@ -26,13 +26,17 @@ pub view ReadingsTable(log: TemperatureLog, on.erase: Set<Int>) {
   )
 
   fn erase(chosen: [Row]) {
-    on.erase(Set.of(chosen.map(row => row.at)))
+    on.erase(Set.of(chosen.map(row => site_clock.minute_of(row.at))))
     @table.clear_selection()
   }
 
   <data_table.Table table={@table} label="Readings" cards={false}>
     view cell(row, field) {
-      if field == "at" { {site_clock.time_text(row.at)} } else { "{row.celsius} °C" }
+      if field == "at" {
+        {site_clock.time_text(site_clock.minute_of(row.at))}
+      } else {
+        "{row.celsius} °C"
+      }
     }
   </data_table.Table>
   <data_table.Footer table={@table}/>

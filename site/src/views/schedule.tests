@@ -1,0 +1,85 @@
+import test_tabs { BrowserTab, css }
+import ../site { field, open_job, small_job }
+
+with test_tabs
+
+fn open_schedule() -> BrowserTab {
+  tab = open_job(small_job())
+  tab.click("Schedule")
+  tab
+}
+
+fn column(tab: BrowserTab, number: Int) -> List<Text> {
+  tab.texts(css("tbody td:nth-child({number})"))
+}
+
+fn enter(tab: BrowserTab, target: Str, text: Str) {
+  tab.type(target, text)
+  tab.press("enter")
+}
+
+test "the table has each floor's plan, pour and releases" {
+  tab = open_schedule()
+  expect column(tab, 2) == ["Sat Feb 20", "Wed Feb 24", "Sun Feb 28", "Thu Mar 4", "Mon Mar 8"]
+  expect column(tab, 3)[2..] == [
+    "Poured Sun Feb 28",
+    "Projected Sat Mar 6 +2 d Waits for the molds from Level 3",
+    "Projected Thu Mar 11 +3 d Waits for the molds from Level 4",
+  ]
+  expect column(tab, 4)[1..4] == [
+    "Met Sat Feb 27 Removed waited on warmth",
+    "Projected Wed Mar 3 Held waits on warmth",
+    "Projected Tue Mar 9 waits on warmth",
+  ]
+  expect column(tab, 5) == [
+    "Met Sat Feb 27 Free waited on Level 2",
+    "Projected Wed Mar 3 Held waits on Level 3",
+    "Projected Tue Mar 9 Held waits on Level 4",
+    "Projected Sun Mar 14 waits on Level 5",
+    "Projected Wed Mar 17 waits on a test",
+  ]
+}
+
+test "a second set of molds puts the pours back on plan, until the crew is slower" {
+  tab = open_schedule()
+  enter(tab, field("mold-sets"), "2")
+  expect column(tab, 3)[3..] == ["Projected Thu Mar 4", "Projected Mon Mar 8"]
+  enter(tab, field("setup-days"), "4")
+  expect column(tab, 3)[3] == "Projected Fri Mar 5 +1 d Waits for the floor below"
+}
+
+test "the plan follows the cycle and the working week" {
+  tab = open_schedule()
+  enter(tab, "Working days between planned pours", "5")
+  tab.type("Working week", "Monday to Friday")
+  expect column(tab, 2) == ["Mon Feb 22", "Mon Mar 1", "Mon Mar 8", "Mon Mar 15", "Mon Mar 22"]
+}
+
+test "moving a pour moves those above it, and keeps the props below it for longer" {
+  tab = open_schedule()
+  tab.click("Move the pour of Level 4")
+  tab.type("Planned for", "")
+  tab.click("Move")
+  expect tab.is_visible("Enter a date in this century.")
+  tab.type("Planned for", "2027-03-15")
+  tab.click("Move")
+  expect column(tab, 2)[3..] == ["Mon Mar 15", "Fri Mar 19"]
+  expect column(tab, 5)[2] == "Projected Thu Mar 18 Held waits on Level 4"
+
+  tab.click("Move the pour of Level 4")
+  tab.click("Follow the floor below again")
+  expect column(tab, 2)[3] == "Thu Mar 4"
+}
+
+test "the tower can be renamed, renumbered and resized, but keeps what's poured" {
+  tab = open_schedule()
+  enter(tab, "Name", "North Block")
+  enter(tab, "Lowest level", "10")
+  enter(tab, "Floors", "2")
+  expect tab.is_visible("Level 12 has been poured, so the tower can't stop below it.")
+  expect tab.value("Floors") == "5"
+  enter(tab, "Floors", "3")
+  expect column(tab, 1) == ["Level 10", "Level 11", "Level 12"]
+  expect tab.texts(css("h1")) == ["North Block"]
+  expect tab.is_visible("Every floor has been poured")
+}
