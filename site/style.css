@@ -45,6 +45,9 @@ html, body { background: var(--paper); print-color-adjust: exact; }
 .top { display: flex; flex-wrap: wrap; align-items: center; gap: 8px 28px; }
 .top hgroup { display: grid; gap: 0; min-width: 0; }
 .top hgroup p { margin: 0; font-size: 11px; font-weight: 600; letter-spacing: .08em; text-transform: uppercase; }
+.example { margin-left: 4px; padding: 1px 6px; border-radius: 4px; background: var(--timber); color: #241a00; }
+.toolbar { --gap: 4px; }
+.page > footer { font-size: 12px; }
 .top h1 { margin: 0; font-size: 22px; overflow-wrap: anywhere; }
 
 .ground { width: 140px; height: 5px; border-radius: 2px; background: var(--foreground); opacity: .7; }

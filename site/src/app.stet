@@ -1,4 +1,5 @@
 // Projects when each floor of a tower can give up its molds and props.
+import widgets/dialog
 import widgets/tabs
 import widgets/toasts
 import widgets/tooltips
@@ -29,7 +30,10 @@ view Page() {
   <div class="page">
     <header class="top">
       <hgroup>
-        <p>"Formwork removal"</p>
+        <p>
+          "Formwork removal"
+          if store.job.is_example { " " <b class="example">"Made-up example"</b> }
+        </p>
         <h1>{store.job.name}</h1>
       </hgroup>
       <tabs.Tabs
@@ -41,7 +45,7 @@ view Page() {
       >
         view label(item) { {item.label} }
       </tabs.Tabs>
-      <Toolbar/>
+      <Toolbar on.new_tower={@screen = :conditions}/>
     </header>
     <main>
       <Warnings/>
@@ -67,6 +71,10 @@ view Page() {
         }
       </tabs.Panel>
     </main>
+    <footer class="muted">
+      "Only what has been recorded can meet a condition. Projected dates are for planning, and removal is still the engineer's call. Everything is kept in this browser."
+    </footer>
+    <dialog.ConfirmDialog/>
     <toasts.ToastList/>
     <tooltips.Tooltips/>
   </div>

@@ -42,6 +42,8 @@ pub live selected = @stories.get(@chosen else @working_floor) else @stories[@wor
 
 pub fn select(index: Size) { @chosen = index }
 
+pub fn clear_selection() { @chosen = none }
+
 // How many days the cold spell adds to one of a floor's dates, or 0 if it has no date to move.
 pub fn cold_delay(index: Size, time_of: fn(FloorOutlook) -> Int?) -> Int {
   usual = time_of(@usual_outlooks.get(index) else return 0) else return 0

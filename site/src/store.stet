@@ -39,3 +39,5 @@ pub fn go_forward() {
   var restored = copy @slot.value
   if @history.redo(edit restored) { @slot.set(restored) }
 }
+
+pub fn replace_job(job: Job) { change((current, _) => current = copy job) }

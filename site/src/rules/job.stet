@@ -1,7 +1,9 @@
 // All that the page keeps about one tower.
 import json { Json }
 import ./calendar { Day }
+import ./conditions { Rules }
 import ./pours { Plan }
+import ./temperature_log { TemperatureLog }
 import ./tower { Floor, Tower, max_floors }
 import ./weather { Forecast }
 
@@ -35,3 +37,29 @@ pub fn Job.set_floor_count(edit self, count: FloorCount) {
 pub fn Job.move_pour(edit self, index: Size, day: Day) {
   if index == 0 { @plan.first_pour = day } else { @tower.floors[index].moved_to = day }
 }
+
+pub fn new_job(name: Name, floor_count: FloorCount, first_level: Level, first_pour: Day) -> Job {
+  Job {
+    name,
+    first_level,
+    tower: Tower {
+      rules: Rules {},
+      floors: List.filled(floor_count, Floor {}),
+      site_log: TemperatureLog(),
+    },
+    plan: Plan { first_pour, cycle_days: 5, setup_days: 3, mold_sets: 2, workweek: :five },
+    forecast: Forecast {},
+  }
+}
+
+// Whether anything in it is dated later than now. That can't have been entered here, and would turn
+// into evidence as time passed.
+pub fn Job.records_the_future(self, now: Int) -> Bool {
+  is_ahead(@tower.site_log, now) or @tower.floors.any(floor => {
+    is_ahead(floor.sensor, now)
+      or floor.tests.any(it => it.at > now)
+      or [floor.poured, floor.molds_off, floor.props_out].any(time => time is some(at) and at > now)
+  })
+}
+
+fn is_ahead(log: TemperatureLog, now: Int) -> Bool { log.readings.any(it => it.at > now) }

@@ -1,0 +1,78 @@
+import test_tabs { BrowserTab, css, open_tab }
+import ../rules/temperature_log { Reading }
+import ../site { at, hold, open_job, small_job }
+
+with test_tabs
+
+fn open_copy(tab: BrowserTab, text: Str) {
+  tab.add_file("copy.json", "application/json", text.bytes)
+  tab.type(css("input[type=file]"), "copy.json")
+}
+
+fn add_age(tab: BrowserTab, stage: Str, days: Str) {
+  tab.click("Add a condition for {stage}")
+  tab.type("At least", days)
+  tab.click("Save")
+}
+
+test "a new tower frees nothing until its own conditions are entered and met" {
+  tab = open_tab("/")
+  expect tab.is_visible(css(".example"))
+  tab.click("Start a tower")
+  tab.click("Start")
+  expect tab.is_visible(css(".problem"))
+  tab.type("Tower's name", " East Core ")
+  tab.type("Number of floors", "2")
+  tab.click("Start")
+  expect tab.texts(css("h1")) == ["East Core"] and not tab.is_visible(css(".example"))
+  expect tab.count(css(".notice")) == 2 and tab.count(css(".clause .plain")) == 0
+
+  add_age(tab, "molds", "3")
+  add_age(tab, "props", "4")
+  tab.click("Tower")
+  tab.click("Record pour")
+  tab.type("When", "2027-02-20T07:00")
+  tab.click("Record")
+  expect hold(tab, 1) == "Molds free / Met Tue Feb 23"
+
+  // Level 2 is planned for Mar 8, so the props stay although they're old enough.
+  tab.click("Record molds off")
+  tab.click("Record")
+  expect hold(tab, 1) == "Props held by Level 2 / Projected Thu Mar 11"
+}
+
+test "a downloaded copy opens in another browser" {
+  tab = open_job(small_job())
+  tab.click("More")
+  tab.click("Download a copy")
+  [saved] = tab.downloads() else panic("one file was downloaded")
+
+  other = open_tab("/", browser: "phone")
+  open_copy(other, saved.text())
+  expect hold(other, 2) == "Props held by Level 3 / Projected Wed Mar 3"
+}
+
+test "a file that's damaged, or that records the future, isn't opened" {
+  tab = open_tab("/")
+  open_copy(tab, json.encode(small_job()).replace(`"props_beneath":1`, `"props_beneath":0`))
+  expect tab.is_visible("That isn't a tower that this page saved.")
+
+  var job = small_job()
+  job.tower.floors[2].sensor.add(Reading { at: at(0, 10), celsius: 20 }, at(0, 10))
+  open_copy(tab, json.encode(job))
+  expect tab.is_visible("That tower has records from the future. Check this device's clock.")
+  expect tab.texts(css("h1")) == ["Quayside Tower"]
+}
+
+test "a real tower is replaced only after asking, and Undo brings it back" {
+  tab = open_job(small_job())
+  for (answer, name) in [("Cancel", "Test Tower"), ("Replace", "Quayside Tower")] {
+    tab.click("More")
+    tab.click("Load the example")
+    tab.click(answer)
+    expect tab.texts(css("h1")) == [name]
+  }
+
+  tab.click("Undo")
+  expect tab.texts(css("h1")) == ["Test Tower"]
+}
