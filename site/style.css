@@ -64,3 +64,7 @@ input:user-invalid { border-color: var(--alarm); }
   .page { padding-inline: 10px; }
   .workbench { grid-template-columns: minmax(0, 1fr); }
 }
+
+@media print {
+  .toolbar, [role="tablist"] { display: none; }
+}

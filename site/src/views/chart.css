@@ -3,10 +3,14 @@
 .sheet { position: relative; min-width: 760px; overflow: hidden; }
 
 .line { position: relative; display: grid; grid-template-columns: 146px 180px 1fr; gap: 0; align-items: center; width: 100%; height: var(--row); min-height: 0; padding: 0; }
-.caption { color: var(--muted-foreground); font-size: 12px; }
+.caption { display: grid; line-height: 1.25; color: var(--muted-foreground); font-size: 12px; }
 .story { border-radius: 4px; text-align: start; cursor: pointer; outline-offset: -2px; }
 .story:hover { background: color-mix(in srgb, var(--foreground) 4%, transparent); }
 .story[aria-pressed="true"] { background: color-mix(in srgb, var(--timber) 17%, transparent); }
+
+@media (max-width: 640px) {
+  .sheet { min-width: calc(var(--labels) + 100vw - 70px); }
+}
 
 .backdrop { position: absolute; inset: 0 0 0 var(--labels); pointer-events: none; }
 .tick, .now { position: absolute; top: 18px; bottom: 0; }

@@ -30,7 +30,12 @@ pub view Chart() {
         <Backdrop scale={@scale}>
           <ColdBand scale={@scale} on.grab={@held_scale = @scale} on.release={@held_scale = none}/>
         </Backdrop>
-        <div class="line heading"><CraneTop/><span class="caption">"What holds it up"</span></div>
+        <div class="line heading">
+          <CraneTop/>
+          <span class="caption">
+            "What holds it up"<span class="narrow-only">"Swipe for the timeline →"</span>
+          </span>
+        </div>
         for story in @shown.reversed() { <StoryRow story={story} scale={@scale}/> }
         <div class="ground"></div>
         <WeatherRow scale={@scale}/>

@@ -15,8 +15,8 @@ test "each floor says what holds it up, and until when" {
     "Props free / Met Sat Feb 27",
     "Props held by Level 3 / Projected Wed Mar 3",
     "Molds held by warmth / Projected Wed Mar 3",
-    "Will wait on warmth / Projected Tue Mar 9",
-    "Will wait on warmth / Projected Sun Mar 14",
+    "Molds will wait on warmth / Projected Tue Mar 9",
+    "Molds will wait on warmth / Projected Sun Mar 14",
   ]
 }
 

@@ -7,5 +7,10 @@
 .cost { margin: 2px 0 0; color: var(--muted-foreground); font-size: 13px; }
 .on .cost { color: var(--foreground); }
 
-.slider { flex: 1 1 120px; gap: 0; font-size: 12px; font-weight: 400; white-space: nowrap; }
+.slider { flex: 1 1 120px; min-width: 0; gap: 0; font-size: 12px; font-weight: 400; white-space: nowrap; }
 .slider input { width: 100%; min-width: 0; }
+
+@media (max-width: 640px) {
+  .cold { column-gap: 10px; }
+  .slider { flex-basis: 90px; }
+}

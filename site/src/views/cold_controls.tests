@@ -17,8 +17,8 @@ test "a cold week holds one floor's molds, and delays each floor above it" {
     "Props free / Met Sat Feb 27",
     "Props held by Level 3 / Projected Wed Mar 10 +7 d",
     "Molds held by warmth / Projected Wed Mar 10 +7 d",
-    "Will wait on warmth / Projected Mon Mar 15 +6 d",
-    "Will wait on warmth / Projected Sat Mar 20 +6 d",
+    "Molds will wait on warmth / Projected Mon Mar 15 +6 d",
+    "Molds will wait on warmth / Projected Sat Mar 20 +6 d",
   ]
   expect tab.count(css(".lane .usual")) == 3
   expect tab.is_disabled("Undo")

@@ -31,7 +31,7 @@ pub view Hold(story: Story) {
       }
       :held | :planned => {
         <b>
-          if status == :held { "{title} held by " } else { "Will wait on " }
+          if status == :held { "{title} held by " } else { "Molds will wait on " }
           <em>{words.cause_name(release.cause)}</em>
         </b>
         <small>

@@ -1,6 +1,8 @@
 .lane { position: relative; height: 100%; }
 .lane > * { position: absolute; top: 50%; translate: 0 -50%; }
 
+.level { right: calc(100% + 3px); color: var(--muted-foreground); font-size: 11px; }
+
 .bar { background: var(--hatch); border-radius: 3px; overflow: hidden; }
 .bar.molds { height: 16px; background: var(--hatch), var(--card); box-shadow: inset 0 0 0 1px var(--kind); }
 .bar.props { height: 5px; }

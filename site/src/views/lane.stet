@@ -12,6 +12,7 @@ pub view Lane(story: Story, scale: Scale) {
   planned = scale.calendar.morning(outlook.pour.planned_day)
 
   <span class="lane" aria-hidden="true">
+    <span class="level narrow-only">{words.level_number(story.index)}</span>
     if outlook.pour.at is some(pour) {
       <MoldsRoute story={story} scale={scale}/>
       if cold_spell.is_on { <UsualBar index={story.index} scale={scale}/> }

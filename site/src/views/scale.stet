@@ -3,7 +3,7 @@ import ../rules/calendar { Calendar, minutes_per_day, weekday }
 import ../rules/projection { FloorOutlook }
 
 const least_days = 21
-const most_ticks = 9
+const most_ticks = 8
 
 // A chart runs from the start of first_day for this many days.
 pub data Scale { calendar: Calendar, first_day: Int, days: Int } where days >= 1
