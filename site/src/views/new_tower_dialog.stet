@@ -41,7 +41,7 @@ pub view NewTowerDialog(on.start: Job, on.close) {
       <label>"Number of the lowest" <input value={edit @first_level}/></label>
     </div>
     <label>"First pour" <input type="date" value={edit @first_pour}/></label>
-    if not store.job.is_example {
+    if store.has_work {
       <p class="alert warning">
         "This replaces {store.job.name} in this browser. Download a copy first if you want to keep it."
       </p>

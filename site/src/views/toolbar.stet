@@ -91,7 +91,7 @@ action offer(job: Job) {
   skip if running
 
   detail = "This browser keeps one tower. Download a copy first if you want to keep this one."
-  if store.job.is_example
+  if not store.has_work
       or await dialog.confirm(
         "Replace {store.job.name}?",
         detail: detail,

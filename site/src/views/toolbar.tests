@@ -76,3 +76,23 @@ test "a real tower is replaced only after asking, and Undo brings it back" {
   tab.click("Undo")
   expect tab.texts(css("h1")) == ["Test Tower"]
 }
+
+test "the example is worth asking about once it has been changed" {
+  tab = open_tab("/")
+  tab.click("Conditions")
+  add_age(tab, "molds", "6")
+  open_copy(tab, json.encode(small_job()))
+  expect tab.is_visible("Replace Quayside Tower?")
+}
+
+test "a change that can't be saved is warned of, and is still in the downloaded copy" {
+  tab = open_job(small_job())
+  tab.set_storage_full(true)
+  tab.click("Conditions")
+  add_age(tab, "props", "99")
+  expect tab.texts(css(".notice"))
+    == ["This browser couldn't save your changes. Download a copy before you leave the page."]
+  tab.click("More")
+  tab.click("Download a copy")
+  expect json.decode<Job>(tab.downloads()[0].text()).tower.rules.props.size == 2
+}

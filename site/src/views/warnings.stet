@@ -8,6 +8,9 @@ import ../store
 import ../words
 
 pub view Warnings() {
+  if store.has_save_failed {
+    <Warning class="danger">"This browser couldn't save your changes. Download a copy before you leave the page."</Warning>
+  }
   if store.is_unreadable {
     <Warning class="danger">
       "The tower that was saved in this browser can't be read, so this is the example."
