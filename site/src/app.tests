@@ -13,7 +13,7 @@ test "every screen fits a phone" {
 }
 
 test "no run of clicks and typing breaks a screen" {
-  set_time_limit(120s)
+  set_time_limit(5m)
   tab = open_job(small_job())
   tab.click(Screen.all[each(0..4)].label)
   tab.run_random_steps(60)

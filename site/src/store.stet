@@ -10,7 +10,13 @@ var first_job = example(site_clock.now, site_clock.utc_offset)
 var history = undo.History<Job>.new(max_steps: 30)
 
 // Undo mustn't erase what another tab has recorded.
-live slot = storage.slot("job", @first_job, area: :unsent, shows_notice: false, on.outside_change: @history.clear())
+live slot = storage.slot(
+  "job",
+  @first_job,
+  area: :unsent,
+  shows_notice: false,
+  on.outside_change: @history.clear(),
+)
 
 pub live job = @slot.value
 pub live has_save_failed = @slot.has_failed

@@ -92,7 +92,7 @@ pub fn levels(indexes: [Size]) -> Text {
   for first in indexes {
     if indexes.any(it => it + 1 == first) { continue }
     var last = first
-    while indexes.has(last + 1) { last += 1 }
+    while indexes.has(Size(last + 1)) { last += 1 }
     runs.push(
       if last == first {
         "{level_number(first)}"

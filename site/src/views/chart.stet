@@ -33,7 +33,11 @@ pub view Chart() {
         <div class="line heading">
           <CraneTop/>
           <span class="caption">
-            "What holds it up"<span class="narrow-only">"Swipe for the timeline →"</span>
+            "What holds it up"
+            if @shown.size < board.stories.size {
+              <small>"Showing {@shown.size} of {board.stories.size} floors"</small>
+            }
+            <span class="narrow-only">"Swipe for the timeline →"</span>
           </span>
         </div>
         for story in @shown.reversed() { <StoryRow story={story} scale={@scale}/> }

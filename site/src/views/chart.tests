@@ -62,11 +62,27 @@ test "bars run from the pour to the release, and are solid only as far as now" {
   expect tab.attribute(css("[data-level='2'] .bar.props"), "data-kind") == "floors"
 }
 
+test "the marks for now, the plan, the molds' route, the gap and the cold are in their places" {
+  tab = open_job(small_job())
+  tab.resize(1500, 900)
+  expect hours_spanned(tab, ".now").0 == 9
+  expect hours_spanned(tab, "rect.gap") == (-12, 0)
+  expect hours_spanned(tab, "[data-level='4'] .route") == (3 * 24 + 7, 5 * 24 + 7)
+  (left, right) = hours_spanned(tab, "[data-level='5'] .plan")
+  expect left + right == 2 * (7 * 24 + 7)
+
+  // This spell comes too late to move any date, so the chart keeps its scale.
+  tab.type("For", "1")
+  tab.type("From", "17")
+  expect hours_spanned(tab, ".band") == (17 * 24, 18 * 24)
+}
+
 test "a tall tower is shown a part at a time" {
   var job = small_job()
   job.set_floor_count(20)
   tab = open_job(job)
   expect tab.texts(css(".story text")).first() == "14" and tab.is_disabled("Lower floors")
+  expect tab.is_visible("Showing 14 of 20 floors")
   tab.click("Higher floors")
   expect tab.texts(css(".story text")).first() == "20" and tab.is_disabled("Higher floors")
   expect tab.texts(css(".story text")).last() == "7"

@@ -53,6 +53,10 @@ fn cost() -> Text {
   molds = floors.count(index => board.cold_delay(index, it => it.molds.outlook.time()) > 0)
   top_delay = board.cold_delay(top, it => it.pour.at)
 
+  if board.usual_outlooks[top].pour.at is none {
+    return "The top floor has no date yet, even without it."
+  }
+
   if board.cold_outlooks[top].pour.at is none { return "The top floor would have no date." }
   if pours == 0 and molds == 0 { return "It would delay no molds and no pours." }
   if pours == 0 {

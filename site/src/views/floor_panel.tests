@@ -19,6 +19,13 @@ test "the panel starts on the lowest floor that's still held in its molds" {
     == ["Warmth comes from the site log. 12 h of gaps earned nothing."]
 }
 
+test "a meter shows the share that has been earned" {
+  tab = open_job(small_job())
+  tab.click(story(2))
+  width = tab.attribute(css("[data-stage=props] [data-kind=age] .meter i"), "style") else ""
+  expect width.contains("width: 50.8")  // 122 of its 240 hours have passed.
+}
+
 test "a floor's props list their own conditions and the floors that they carry" {
   tab = open_job(small_job())
   tab.click(story(2))

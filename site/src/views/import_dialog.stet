@@ -31,6 +31,12 @@ pub view ImportDialog(title: Str, on.add: List<Reading>, on.close) {
       (Chosen { name: Files.name(first), text: contents }, none, none)
   }
 
+  // A unit that was chosen for some earlier text mustn't overrule one that this text names.
+  fn notice_new_text() {
+    @problem = none
+    if log_file.stated_unit(@pasted) is not none { @chosen_unit = none }
+  }
+
   fn add() {
     match @found {
       _ if @text.is_blank() => @problem = "Paste some readings, or choose a file."
@@ -58,7 +64,7 @@ pub view ImportDialog(title: Str, on.add: List<Reading>, on.close) {
           aria-label="Readings"
           placeholder="2027-01-08 06:00, 7.5\n2027-01-08 07:00, 7.9"
           value={edit @pasted}
-          on.input={@problem = none}
+          on.input={notice_new_text()}
         ></textarea>
       }
       <small class="muted">

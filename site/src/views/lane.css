@@ -19,6 +19,6 @@
   border: solid var(--timber);
   border-width: 2px 0 0 2px;
   border-top-left-radius: 8px;
-  margin: -1px 0 0 -1px;
+  margin-top: -1px;
   pointer-events: none;
 }

@@ -46,6 +46,14 @@ test "readings that fill part of a gap earn just that part, and need their unit"
   expect logged(tab) == "160 °C·h logged"
 }
 
+test "text that names its unit overrules a unit that was chosen before" {
+  tab = open_log()
+  tab.click("Import readings")
+  tab.click("°C")
+  tab.type("Readings", "Time,°F\n2027-02-28 14:00,50")
+  expect tab.is_visible("The coldest is 10.0 °C, and the warmest 10.0 °C.")
+}
+
 test "a forecast that's pasted as a log never becomes evidence" {
   tab = open_log()
   paste_readings(tab, ["Time,°C", "2027-03-01 09:30,90", "2027-03-01 10:00,90"])

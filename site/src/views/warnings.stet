@@ -9,7 +9,9 @@ import ../words
 
 pub view Warnings() {
   if store.has_save_failed {
-    <Warning class="danger">"This browser couldn't save your changes. Download a copy before you leave the page."</Warning>
+    <Warning class="danger">
+      "This browser couldn't save your changes. Download a copy before you leave the page."
+    </Warning>
   }
   if store.is_unreadable {
     <Warning class="danger">
