@@ -39,7 +39,7 @@ pub type Wait = nothing | overdue | floor_below | molds_of(Size)
 pub data Pour { planned_day: Int, at: Int?, setup_from: Int? = none, wait: Wait = :nothing }
 
 // `comebacks` has the time at which each floor gives its molds back, or none if that has no date.
-pub fn sets_in_use(comebacks: [Int?], at: Int) -> Int {
+fn sets_in_use(comebacks: [Int?], at: Int) -> Int {
   comebacks.count(back => not (back is some(time) and time <= at))
 }
 

@@ -3,7 +3,7 @@
 import ./conditions { Stage }
 import ./evidence { are_props_free, can_stand }
 import ./outlook { Release, Slab, is_no_later }
-import ./pours { Plan, Pour, first_pour, sets_in_use }
+import ./pours { Plan, Pour, first_pour }
 import ./tower { Floor, Tower }
 import ./weather { Weather }
 
@@ -99,7 +99,8 @@ fn pour_after(
     at >= now
       and result.setup_from is some(from)
       and from <= at
-      and sets_in_use(below.map(it => it.molds_back), from) < plan.mold_sets
+      and below.count(it => it.molds_back is none or it.molds_back is some(back) and back > from)
+        < plan.mold_sets
   }
 
   if floor.poured is some(at) { return Pour { planned_day, at } }
