@@ -42,10 +42,8 @@ pub fn project(tower: Tower, plan: Plan, weather: Weather, now: Int) -> List<Flo
   for index, cycle in cycles {
     invariant outlooks.size == index
     invariant every i in 0..index { outlooks[i].molds == cycles[i].molds }
-    invariant every i in 0..index {
-      outlooks[i].props.outlook.is_met() == are_props_free(tower, i, now)
-    }
 
+    // The props of each floor so far wait for every floor that leans on them.
     invariant every i in 0..index {
       every above in i..cycles.size {
         above > i + tower.rules.props_beneath

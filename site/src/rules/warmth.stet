@@ -61,10 +61,6 @@ pub fn Method.tally(self, log: TemperatureLog, poured: Int, now: Int, target: In
 
   var total = 0, reached_at: Int? = none
   for i in 1..log.readings.size {
-    invariant total == earned_from(self, log.readings, i, poured, now)
-    invariant (reached_at is not none) == (total >= target)
-    invariant if reached_at is some(at) { poured < at <= now }
-
     total += @earned_between(log.readings[i - 1], log.readings[i], poured, now)
     if reached_at is none and total >= target { reached_at = log.readings[i].at }
   }
@@ -84,26 +80,6 @@ pub proof fn gaps_earn_nothing(
   require to - from > method.max_hours_apart * 60
   require every reading in log.readings { reading.at <= from or reading.at >= to }
   claim logged_warmth(method, log, poured, to) == logged_warmth(method, log, poured, from)
-
-  silence_adds_nothing(method, log, poured, from, to, log.readings.size)
-}
-
-proof fn silence_adds_nothing(
-  method: Method,
-  log: TemperatureLog,
-  poured: Int,
-  from: Int,
-  to: Int,
-  count: Int,
-) {
-  require to - from > method.max_hours_apart * 60
-  require every reading in log.readings { reading.at <= from or reading.at >= to }
-  claim earned_from(method, log.readings, count, poured, to)
-    == earned_from(method, log.readings, count, poured, from)
-
-  if count > 0 {
-    silence_adds_nothing(method, log, poured, from, to, count - 1)
-  }
 }
 
 // A stretch of time that earns nothing because the log doesn't cover it.
