@@ -1,5 +1,5 @@
 import test_tabs { BrowserTab, css }
-import ../site { hold, open_job, small_job }
+import ../site { hold, march_1, open_job, small_job }
 
 with test_tabs
 
@@ -25,6 +25,18 @@ test "a cold week holds one floor's molds, and delays each floor above it" {
 
   tab.click("What if it turns cold?")
   expect hold(tab, 3) == "Molds held by warmth / Projected Wed Mar 3"
+}
+
+test "a delayed floor has an outline where its bar would have been" {
+  var job = small_job()
+
+  // This keeps the chart's scale the same with the cold and without.
+  job.move_pour(4, march_1 + 30)
+  tab = open_job(job)
+  bar = tab.bounding_box(css("[data-level='4'] .bar.molds"))
+  tab.click("What if it turns cold?")
+  outline = tab.bounding_box(css("[data-level='4'] .usual"))
+  expect (outline.x, outline.width) == (bar.x, bar.width)
 }
 
 test "the sliders change the spell, and turn it on" {

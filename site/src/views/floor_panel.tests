@@ -1,5 +1,6 @@
 import test_tabs { BrowserTab, css }
-import ../site { open_job, small_job, story }
+import ../rules/temperature_log { Reading }
+import ../site { at, open_job, small_job, story }
 
 with test_tabs
 
@@ -17,6 +18,20 @@ test "the panel starts on the lowest floor that's still held in its molds" {
   ]
   expect tab.texts(css(".log-note"))
     == ["Warmth comes from the site log. 12 h of gaps earned nothing."]
+}
+
+test "a floor with a sensor has that log's gaps and line, and not the site's" {
+  var job = small_job()
+  for hour in [7, 9] {
+    job.tower.floors[2].sensor.add(Reading { at: at(-1, hour), celsius: 20 }, at(0, 9))
+  }
+
+  tab = open_job(job)
+  expect tab.texts(css(".log-note"))
+    == ["Warmth comes from its own sensor. 24 h of gaps earned nothing."]
+  expect tab.is_visible("Level 3's sensor") and tab.is_visible("40 °C·h logged")
+  line = tab.attribute(css("path.logged"), "d") else ""
+  expect line.split('L').list().size == 2
 }
 
 test "a meter shows the share that has been earned" {
