@@ -9,7 +9,7 @@
 .story[aria-pressed="true"] { background: color-mix(in srgb, var(--timber) 17%, transparent); }
 
 @media (max-width: 640px) {
-  .sheet { min-width: calc(var(--labels) + 100vw - 70px); }
+  .sheet { min-width: calc(var(--labels) + 100vw - 56px); }
 }
 
 .backdrop { position: absolute; inset: 0 0 0 var(--labels); pointer-events: none; }

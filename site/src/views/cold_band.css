@@ -2,7 +2,7 @@
 
 .handle {
   position: absolute; z-index: 2; inset: auto 0 0;
-  display: flex; justify-content: center; gap: 2px;
+  display: flex; flex-wrap: wrap; place-content: start center; gap: 2px;
   height: 84px; padding-top: 6px; overflow: hidden;
   border: 1.5px solid var(--cold); border-radius: 6px; color: var(--cold);
   cursor: grab; pointer-events: auto; touch-action: none;
