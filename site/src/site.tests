@@ -63,6 +63,11 @@ pub fn small_job() -> Job {
   }
 }
 
+// The same plan for another tower, whose log is empty.
+pub fn job_with(rules: Rules, floors: List<Floor>) -> Job {
+  Job { ..small_job(), tower: Tower { rules, floors, site_log: TemperatureLog() } }
+}
+
 pub fn open_job(job: Job, zone: Str = "UTC") -> BrowserTab {
   tab = open_blank_tab()
   tab.set_time_zone(zone)
