@@ -53,3 +53,85 @@ test "the colder of two readings in a minute is kept" {
 test "no text makes it panic" (before: Text, after: Text) {
   expect read_on_site("{before}2027-01-04 07:00{after}").readings.all(it => it.at <= hour(12))
 }
+
+// What a column of a drawn file holds.
+table Content | heading: Str | is_number: Bool | has_unit: Bool {
+  humidity    | "RH (%)"     | true            | false
+  probe       | "Probe"      | true            | false
+  core        | "Core (°C)"  | true            | true
+  air         | "Air °F"     | true            | true
+  note        | "Note"       | false           | false
+}
+
+table Style | separator: Str | time_heading: Str | between: Str {
+  commas    | ","            | "Time"            | " "
+  tabs      | "\t"           | "Zeit"            | "T"
+  apart     | ";"            | "Date;Time"       | ";"
+}
+
+type Contents = List<Content> where it.size <= 3
+type Place = Int where 0 <= it <= 5
+
+// A file of three lines, an hour apart. The second has nothing in the column at `blank`.
+data Drawn { before: Contents, after: Contents, style: Style, has_headings: Bool, blank: Place }
+
+fn Drawn.contents(self) -> List<Content> { @before + @after }
+
+// No two cells have the same temperature, so a reading shows which column it came from.
+fn degrees(place: Int, line: Int) -> Int { place * 15 + line * 5 }
+
+fn Drawn.row(self, time: Str, cells: [Text]) -> Text {
+  var all: List<Text> = cells
+  all.insert(@before.size, time)
+  all.join(@style.separator)
+}
+
+fn Drawn.text(self) -> Text {
+  contents = @contents()
+  lines = List.filled_by(3, line => {
+    cells: List<Text> = List.filled_by(contents.size, place => match contents[place] {
+      _ if line == 1 and place == @blank => ""
+      :note => "ok"
+      :air => "{degrees(place, line) * 9 / 5 + 32}"
+      else => "{degrees(place, line)}"
+    })
+
+    @row("2027-01-04{@style.between}0{line + 7}:00", cells)
+  })
+
+  headings = @row(@style.time_heading, contents.map(it => "{it.heading}"))
+  if @has_headings { "{headings}\n{lines.join("\n")}" } else { lines.join("\n") }
+}
+
+// The column that the file singles out as the temperature.
+fn Drawn.temperature(self) -> Int? {
+  contents = @contents()
+  places = List.filled_by(contents.size, place => place)
+  with_unit = places.filter(it => @has_headings and contents[it].has_unit)
+  if with_unit is [only] { return only }
+
+  [only] = places.filter(it => it >= @before.size and contents[it].is_number) else return none
+  if with_unit.is_empty() or with_unit.has(only) { only } else { none }
+}
+
+fn Drawn.unit_at(self, place: Int) -> Unit {
+  if @contents()[place] == :air { :fahrenheit } else { :celsius }
+}
+
+fn Drawn.column_at(self, place: Int) -> Import {
+  lines = [0, 1, 2].filter(line => line != 1 or place != @blank)
+  Import {
+    readings: log_of(lines.map(line => (line + 5, degrees(place, line)))).readings,
+    unreadable: 3 - lines.size,
+  }
+}
+
+test "readings come only from the column that the file singles out, and from all of it" (
+  file: Drawn,
+) {
+  if file.temperature() is some(place) {
+    expect read_on_site(file.text(), unit: file.unit_at(place)) == file.column_at(place)
+  } else {
+    expect read_on_site(file.text()).readings.is_empty()
+  }
+}
