@@ -1,7 +1,7 @@
 // Reads the text that a temperature logger exports, or that's copied from a spreadsheet.
-import csv
 import zone
 import ./calendar { Minute }
+import ./sheet { Column, Line, Sheet, cell_at }
 import ./temperature_log { Celsius, Reading }
 
 pub table Unit | label: Str {
@@ -9,33 +9,66 @@ pub table Unit | label: Str {
   fahrenheit   | "°F"
 }
 
+fn units_named(text: Str) -> List<Unit> {
+  lower = text.first_bytes(4000).lower_ascii()
+  Unit.all.filter(unit => {
+    words = match unit {
+      :celsius => ["°c", "(c)", "celsius"]
+      :fahrenheit => ["°f", "(f)", "fahrenheit"]
+    }
+
+    words.any(word => lower.contains(word))
+  })
+}
+
 // Fahrenheit that was taken for Celsius would earn several times the warmth, so the unit is never
 // guessed. This is none unless the text names one unit and not the other.
 pub fn stated_unit(text: Str) -> Unit? {
-  lower = text.first_bytes(4000).lower_ascii()
-  says_celsius = ["°c", "(c)", "celsius"].any(word => lower.contains(word))
-  says_fahrenheit = ["°f", "(f)", "fahrenheit"].any(word => lower.contains(word))
-  if says_celsius == says_fahrenheit { return none }
-  if says_celsius { :celsius } else { :fahrenheit }
+  if units_named(text) is [only] { only } else { none }
+}
+
+fn has_unit(column: Column) -> Bool { not units_named(column.heading).is_empty() }
+
+fn has_numbers_after_time(column: Column) -> Bool {
+  column.is_after_time and column.first_number is not none
+}
+
+// The columns that could be the temperature.
+pub fn choices(sheet: Sheet) -> List<Column> {
+  sheet.columns.filter(column => column.first_number is not none or has_unit(column))
+}
+
+// The column that the file shows to be the temperature. If there's none, the foreman has to pick.
+pub fn singled_out(columns: [Column]) -> Column? {
+  claim if columns.count(has_unit) == 1 { result is some(found) and has_unit(found) }
+  claim if result is some(found) and columns.any(has_unit) { has_unit(found) }
+  claim if result is some(found) and columns.count(has_unit) != 1 {
+    has_numbers_after_time(found) and columns.count(has_numbers_after_time) == 1
+  }
+
+  with_unit = columns.filter(has_unit)
+  if with_unit is [only] { return only }
+
+  [only] = columns.filter(has_numbers_after_time) else return none
+
+  // Where the headings put the temperatures in other columns, this one doesn't stand in for them.
+  if with_unit.is_empty() or has_unit(only) { only } else { none }
 }
 
 // The readings are in order of time. The rows that gave none are counted, apart from headings.
 pub data Import { readings: List<Reading> = [], unreadable: Int = 0, in_future: Int = 0 }
 
 // from_local turns a minute on the site's clocks into one in UTC, for times that have no offset.
-pub fn read(text: Str, unit: Unit, now: Int, from_local: fn(Int) -> Int) -> Import {
-  separator = csv.guess_separator(text)
-  rows = csv.rows(csv.repair(text, separator), separator) catch _ {
-    return Import { unreadable: text.lines().size }
-  }
-
-  var found = Import {}, coldest = Map<Minute, Celsius>(), is_heading = true
-  for row in rows {
-    cells: List<Text> = row.map(cell => cell.trim())
-    is_heading = is_heading and not cells.any(cell => starts_with_date(cell))
-    if is_heading or cells.all(cell => cell.is_empty()) { continue }
-
-    match read_row(cells, unit, from_local) {
+pub fn read(
+  sheet: Sheet,
+  column: Column,
+  unit: Unit,
+  now: Int,
+  from_local: fn(Int) -> Int,
+) -> Import {
+  var found = Import {}, coldest = Map<Minute, Celsius>()
+  for line in sheet.lines {
+    match read_line(line, column, unit, from_local) {
       none => found.unreadable += 1
       some(reading) if reading.at > now => found.in_future += 1
       some(reading) =>
@@ -47,18 +80,11 @@ pub fn read(text: Str, unit: Unit, now: Int, from_local: fn(Int) -> Int) -> Impo
   found
 }
 
-fn starts_with_date(cell: Str) -> Bool {
-  cell.size >= 10 and cell[4] == '-' and zone.parse_iso8601(cell.first_bytes(10)) is not none
-}
-
-// The temperature follows the time, which may be in the date's cell or in one of its own.
-fn read_row(cells: [Text], unit: Unit, from_local: fn(Int) -> Int) -> Reading? {
-  date = try cells.find_where(cell => starts_with_date(cell))
-  last = if cells[date].has(':') { date } else { date + 1 }
-  temperature = try cells.get(last + 1)
+fn read_line(line: Line, column: Column, unit: Unit, from_local: fn(Int) -> Int) -> Reading? {
+  :timed(time, cells) = line else return none
   Reading {
-    at: try read_time(cells[date..last + 1].join(" "), from_local),
-    celsius: try read_temperature(temperature, unit),
+    at: try read_time(time, from_local),
+    celsius: try read_temperature(cell_at(cells, column.position), unit),
   }
 }
 

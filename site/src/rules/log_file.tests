@@ -1,8 +1,14 @@
 import ./fixtures { hour, log_of }
 
 // The site's clocks are two hours ahead of UTC, where it's noon on Monday 4 January.
+fn read_column(sheet: Sheet, column: Column, unit: Unit) -> Import {
+  read(sheet, column, unit, hour(12), minute => minute - 120)
+}
+
+// What a text gives if no column is picked.
 fn read_on_site(text: Str, unit: Unit = :celsius) -> Import {
-  read(text, unit, hour(12), minute => minute - 120)
+  sheet = Sheet(text)
+  read_column(sheet, singled_out(choices(sheet)) else return Import {}, unit)
 }
 
 test "the layouts that loggers and spreadsheets write are all read" {
@@ -134,4 +140,56 @@ test "readings come only from the column that the file singles out, and from all
   } else {
     expect read_on_site(file.text()).readings.is_empty()
   }
+}
+
+test "every column of numbers can be picked, and gives its own readings alone" (file: Drawn) {
+  sheet = Sheet(file.text())
+  contents = file.contents()
+  places = List.filled_by(contents.size, place => place).filter(it => contents[it].is_number)
+  expect choices(sheet).size == places.size
+  for i, column in choices(sheet) {
+    expect column.heading == if file.has_headings { contents[places[i]].heading } else { "" }
+    expect read_column(sheet, column, file.unit_at(places[i])) == file.column_at(places[i])
+  }
+}
+
+// The heading of the column that's singled out, in a file with these lines above one reading.
+fn heading_read(above: Str, line: Str = "2027-01-04 07:00,88,4.0") -> Text? {
+  singled_out(choices(Sheet("{above}\n{line}")))?.heading
+}
+
+test "headings are found below a title or a note, and may take several rows" {
+  expect heading_read("Alarm,°C,\nTime,RH,Temp (°C)") == "Temp (°C)"
+  expect heading_read("Started,2027-01-04 06:00\nTime,RH,Temp (°C)") == "Temp (°C)"
+  expect heading_read("Logger 4\n,RH,Temp (°C)") == "Temp (°C)"
+  expect heading_read("Time,RH,Temp\n,%,°C") == "Temp °C"
+  expect heading_read("Timestamp,RH,Air\nUTC,%,°C\n,Smp,Smp") == "Air °C Smp"
+  expect heading_read("Time,Temp (°C)", line: "2027-01-04 07:00,4.0,88") == "Temp (°C)"
+}
+
+test "a unit singles out no column from a note, or from headings that don't line up" {
+  expect heading_read("Units,°C") is none
+  expect heading_read("Units,°C,\nTime,RH,Temp") is none
+  expect heading_read("Time series, in °C\nWhen,RH,Temp") is none
+  expect heading_read("Alarm,30 °C,on") is none
+  expect heading_read("Time,RH,Temp (°C)", line: "2027-01-04,07:00,88,4.0") is none
+  expect heading_read("Time,RH,Temp (°C)", line: "1,2027-01-04 07:00,88,4.0") is none
+}
+
+test "numbers that can't be temperatures still leave the column in doubt" {
+  expect heading_read("Time,A,B", line: "2027-01-04 07:00,1013,4.0") is none
+  expect heading_read("Time,A,B", line: "2027-01-04 07:00,88,4.0 C") is none
+  expect heading_read("Time,A,B", line: "2027-01-04 07:00,ok,4.0") == "B"
+}
+
+test "humidity doesn't stand in for sensors that gave nothing" {
+  expect heading_read("Time,RH,Temp (°C)", line: "2027-01-04 07:00,88,") == "Temp (°C)"
+  expect heading_read("Time,RH,Core °C,Air °C", line: "2027-01-04 07:00,88,ERR,") is none
+  expect heading_read("Time,Core °C,Air °C", line: "2027-01-04 07:00,ERR,4.0") == "Air °C"
+}
+
+test "a line's time may take one cell or two, but its date has to be in the usual column" {
+  rows = ["2027-01-04 07:00,9", "2027-01-04,08:00,8", "2027-01-04 09:00,7", ",2027-01-04 10:00,6"]
+  expect read_on_site(rows.join("\n"))
+    == Import { readings: log_of([(5, 9), (6, 8), (7, 7)]).readings, unreadable: 1 }
 }

@@ -1,6 +1,7 @@
 // Takes readings from a file or from pasted text, and says what it found before it adds any.
 import uploads
 import ../rules/log_file { Import, Unit }
+import ../rules/sheet { Column, Sheet }
 import ../rules/temperature_log { Reading }
 import ../site_clock { time_text }
 import ./form_dialog { FormDialog }
@@ -10,13 +11,30 @@ data Chosen { name: Text, text: Text }
 pub view ImportDialog(title: Str, on.add: List<Reading>, on.close) {
   var pasted = ""
   var file: Chosen? = none
+  var picked: Size? = none
   var chosen_unit: Unit? = none
   var problem: Text? = none
 
   live text: Text = @file?.text else @pasted
-  live unit = if @chosen_unit is some(chosen) { some(chosen) } else { log_file.stated_unit(@text) }
-  live found =
-    @unit.map(it => log_file.read(@text, it, site_clock.now, at => site_clock.from_local(at)))
+  live laid_out = Sheet(@text)
+  live choices = log_file.choices(@laid_out)
+  live singled_out = log_file.singled_out(@choices)
+  live must_pick = @singled_out is none and not @choices.is_empty()
+  live column = if @must_pick {
+    @choices.first_where(it => it.position == @picked)
+  } else {
+    @singled_out
+  }
+
+  live heading_unit = log_file.stated_unit(@column?.heading else "")
+  live unit =
+    [@heading_unit, @chosen_unit, log_file.stated_unit(@text)].filter_map(it => it).first()
+  live found: Import? = match (@column, @unit) {
+    (some(column), some(unit)) =>
+      log_file.read(@laid_out, column, unit, site_clock.now, at => site_clock.from_local(at))
+    (none, some(_)) if not @must_pick => Import { unreadable: @laid_out.lines.size }
+    else => none
+  }
 
   action open(files: List<File>) {
     restart if running
@@ -27,19 +45,22 @@ pub view ImportDialog(title: Str, on.add: List<Reading>, on.close) {
 
     // Older loggers write the degree sign as one byte.
     contents: Text = bytes.utf8() else bytes.replace([0xB0], "°").utf8_lossy()
-    (@file, @chosen_unit, @problem) =
-      (Chosen { name: Files.name(first), text: contents }, none, none)
+    @file = Chosen { name: Files.name(first), text: contents }
+    (@picked, @chosen_unit, @problem) = (none, none, none)
   }
 
-  // A unit that was chosen for some earlier text mustn't overrule one that this text names.
+  // New text needs a new pick, and a unit that was chosen before mustn't overrule one that it
+  // names.
   fn notice_new_text() {
-    @problem = none
+    (@picked, @problem) = (none, none)
     if log_file.stated_unit(@pasted) is not none { @chosen_unit = none }
   }
 
   fn add() {
     match @found {
       _ if @text.is_blank() => @problem = "Paste some readings, or choose a file."
+      none if @must_pick and @column is none =>
+        @problem = "Pick the column that has the temperature."
       none => @problem = "Say whether these are in °C or °F."
       some(ready) if ready.readings.is_empty() => @problem = "There are no readings to add."
       some(ready) => on.add(ready.readings)
@@ -57,7 +78,16 @@ pub view ImportDialog(title: Str, on.add: List<Reading>, on.close) {
       if @file is some(chosen) {
         <p class="row">
           <b>{chosen.name}</b>
-          <button type="button" class="link" on.click={@file = none}>"Paste instead"</button>
+          <button
+            type="button"
+            class="link"
+            on.click={
+              @file = none
+              notice_new_text()
+            }
+          >
+            "Paste instead"
+          </button>
         </p>
       } else {
         <textarea
@@ -68,7 +98,7 @@ pub view ImportDialog(title: Str, on.add: List<Reading>, on.close) {
         ></textarea>
       }
       <small class="muted">
-        "Each line has a date, written year first, a time, and then a temperature. Times are this device's unless they have an offset."
+        "Each line has a date, written year first, a time, and a temperature. Times are this device's unless they have an offset."
       </small>
       <div class="row">
         <uploads.FileButton accept=".csv,.txt,.tsv" multiple={false} on.files={open(value)}>
@@ -79,6 +109,7 @@ pub view ImportDialog(title: Str, on.add: List<Reading>, on.close) {
             <button
               type="button"
               aria-pressed={@unit == choice}
+              disabled={@heading_unit is some(named) and named != choice}
               on.click={(@chosen_unit, @problem) = (choice, none)}
             >
               {choice.label}
@@ -87,14 +118,40 @@ pub view ImportDialog(title: Str, on.add: List<Reading>, on.close) {
         </div>
       </div>
     </uploads.DropZone>
-    if @found is some(preview) and not @text.is_blank() { <Preview found={preview}/> }
+    if @must_pick {
+      <label>
+        "Which column is the temperature?"
+        <select value={@picked} on.change={(@picked, @problem) = (value, none)}>
+          <option value="">"Pick a column"</option>
+          for choice in @choices {
+            <option value={choice.position}>{column_name(choice, @choices)}</option>
+          }
+        </select>
+      </label>
+    }
+    if @found is some(preview) and not @text.is_blank() {
+      <Preview
+        found={preview}
+        column={if @choices.size > 1 { @column.map(it => column_name(it, @choices)) } else { none }}
+      />
+    }
   </FormDialog>
 }
 
-view Preview(found: Import) {
+// A column goes by its heading, unless it has none or shares it with another.
+fn column_name(column: Column, choices: [Column]) -> Text {
+  start = column.first_number.map(number => ", starting with {number}") else ""
+  place = "Column {column.position + 1}{start}"
+  if column.heading.is_empty() { return place }
+  is_shared = choices.count(other => other.heading == column.heading) > 1
+  if is_shared { "{column.heading}: {place}" } else { column.heading }
+}
+
+view Preview(found: Import, column: Text?) {
   temperatures = found.readings.map(it => it.celsius)
 
   <ul class="preview" role="status">
+    if column is some(name) { <li>"Reading the temperature from " <b>{name}</b> "."</li> }
     if found.readings.first() is some(first) and found.readings.last() is some(last) {
       <li>
         "{found.readings.size.with_noun("reading", "readings")}, from {time_text(first.at)} to {time_text(last.at)}."

@@ -1,5 +1,6 @@
 import test_tabs { BrowserTab, css }
 import ../rules/conditions { Condition, Rules }
+import ../rules/job { Job }
 import ../rules/tower { Floor }
 import ../rules/warmth { Method }
 import ../site { at, job_with, open_job }
@@ -7,13 +8,17 @@ import ../site { at, job_with, open_job }
 with test_tabs
 
 // Level 1 was poured on February 28 at 07:00, and its molds need 1,000 °C·h.
-fn open_import() -> BrowserTab {
+fn one_floor() -> Job {
   rules = Rules {
     molds: [Condition { clauses: [:warmth(1000)] }],
     method: Method { max_hours_apart: 12 },
   }
 
-  tab = open_job(job_with(rules, [Floor { poured: at(-1, 7) }]))
+  job_with(rules, [Floor { poured: at(-1, 7) }])
+}
+
+fn open_import(job: Job = one_floor()) -> BrowserTab {
+  tab = open_job(job)
   tab.click("Temperatures")
   tab.click("Import readings")
   tab
@@ -26,6 +31,17 @@ fn log_text(headings: Str, cells: [Str]) -> Text {
 }
 
 const humid = ["88,4.0", "91,3.0", "90,5.0"]
+const core_and_air = ["44,4.0", "45,3.0", "46,5.0"]
+
+const picker = "Which column is the temperature?"
+const pick_a_column = "Pick the column that has the temperature."
+
+fn offered(tab: BrowserTab) -> List<Text> { tab.texts(css("dialog option"))[1..] }
+
+fn refusal(tab: BrowserTab) -> List<Text> {
+  tab.click("Add readings")
+  tab.texts(css(".problem"))
+}
 
 // What the tower says of Level 1's molds once the readings have been added.
 fn add_readings(tab: BrowserTab) -> List<Text> {
@@ -37,6 +53,100 @@ fn add_readings(tab: BrowserTab) -> List<Text> {
 test "humidity that comes before the temperature isn't logged as warmth" {
   tab = open_import()
   tab.type("Readings", log_text("Time,RH (%),Temp (°C)", humid))
-  expect tab.is_visible("The coldest is 3.0 °C, and the warmest 5.0 °C.")
+  expect not tab.is_visible(picker)
+  expect tab.texts(css(".preview li")) == [
+    "Reading the temperature from Temp (°C).",
+    "3 readings, from Sun Feb 28, 7:00 AM to Mon Mar 1, 7:00 AM.",
+    "The coldest is 3.0 °C, and the warmest 5.0 °C.",
+  ]
   expect add_readings(tab) == ["Held", "72 °C·h logged"]
+}
+
+test "of two temperatures, only the one that's picked is logged" {
+  (column, molds, earned) = each(("Air (°C)", "Held", 72), ("Core (°C)", "Free", 1068))
+  var job = one_floor()
+
+  // A condition that's met doesn't show its warmth, so the props ask for more.
+  job.tower.rules.props = [Condition { clauses: [:warmth(2000)] }]
+  tab = open_import(job)
+  tab.type("Readings", log_text("Time,Core (°C),Air (°C)", core_and_air))
+  expect offered(tab) == ["Core (°C)", "Air (°C)"]
+  expect refusal(tab) == [pick_a_column]
+  tab.type(picker, column)
+  expect tab.is_visible("Reading the temperature from {column}.")
+  expect add_readings(tab)[0] == molds
+  expect tab.texts(css("[data-stage=props] small")) == ["{earned.with_commas()} °C·h logged"]
+}
+
+test "lines with no headings need both a column and a unit" {
+  tab = open_import()
+  tab.type("Readings", log_text("", humid))
+  expect offered(tab) == ["Column 2, starting with 88", "Column 3, starting with 4.0"]
+  expect refusal(tab) == [pick_a_column]
+  if each(true, false) {
+    tab.click("°C")
+    expect refusal(tab) == [pick_a_column]
+    tab.type(picker, "Column 3, starting with 4.0")
+  } else {
+    tab.type(picker, "Column 3, starting with 4.0")
+    expect refusal(tab) == ["Say whether these are in °C or °F."]
+    tab.click("°C")
+  }
+
+  expect tab.is_visible("Reading the temperature from Column 3, starting with 4.0.")
+  expect add_readings(tab) == ["Held", "72 °C·h logged"]
+}
+
+test "a line with no temperature is left out, and its other numbers aren't used" {
+  tab = open_import()
+  tab.type("Readings", log_text("Time,Sensor,Temp (°F)", ["42,41", "42,", "42,50"]))
+  expect tab.texts(css(".preview li")) == [
+    "Reading the temperature from Temp (°F).",
+    "2 readings, from Sun Feb 28, 7:00 AM to Mon Mar 1, 7:00 AM.",
+    "The coldest is 5.0 °C, and the warmest 10.0 °C.",
+    "Left out: 1 line that couldn't be read.",
+  ]
+  expect add_readings(tab) == ["Held", "0 °C·h logged"]
+}
+
+test "the unit is the one in the picked column's heading, whatever was chosen before" {
+  tab = open_import()
+  tab.type("Readings", log_text("Time,Core (°F),Air (°C)", ["41,4.0", "50,3.0", "41,5.0"]))
+  tab.click("°C")
+  tab.type(picker, "Core (°F)")
+  expect tab.is_visible("The coldest is 5.0 °C, and the warmest 10.0 °C.")
+  expect tab.is_disabled("°C")
+  tab.type(picker, "Air (°C)")
+  expect tab.is_visible("The coldest is 3.0 °C, and the warmest 5.0 °C.")
+}
+
+test "new text needs a new pick, whether it's typed, opened or gone back to" {
+  tab = open_import()
+  tab.type("Readings", log_text("Time,Core (°C),Air (°C)", core_and_air))
+  tab.type(picker, "Air (°C)")
+  tab.type("Readings", log_text("Time,Air (°C),Core (°C)", core_and_air))
+  expect refusal(tab) == [pick_a_column]
+
+  tab.type(picker, "Air (°C)")
+  tab.add_file("slab.csv", "text/csv", log_text("Time,Top °C,Base °C", core_and_air).bytes)
+  tab.type(css("input[type=file]"), "slab.csv")
+  expect refusal(tab) == [pick_a_column]
+
+  tab.type(picker, "Base °C")
+  tab.click("Paste instead")
+  expect refusal(tab) == [pick_a_column]
+}
+
+test "columns that share a heading can be told apart" {
+  tab = open_import()
+  tab.type("Readings", log_text("Time,°C,°C", core_and_air))
+  expect offered(tab) == ["°C: Column 2, starting with 44", "°C: Column 3, starting with 4.0"]
+}
+
+test "text with no numbers has nothing to pick or to add" {
+  tab = open_import()
+  tab.type("Readings", log_text("Time,Temp (°C)", ["ERR", "", "ERR"]))
+  expect tab.texts(css(".preview li"))
+    == ["No readings were found.", "Left out: 3 lines that couldn't be read."]
+  expect refusal(tab) == ["There are no readings to add."]
 }
