@@ -193,3 +193,26 @@ test "a line's time may take one cell or two, but its date has to be in the usua
   expect read_on_site(rows.join("\n"))
     == Import { readings: log_of([(5, 9), (6, 8), (7, 7)]).readings, unreadable: 1 }
 }
+
+test "degree-hours aren't a unit of temperature" {
+  maturity = "Maturity {each("(°C·h)", "°C-hrs", "(°Ch)", "[°F hours]", "°C*days")}"
+  expect heading_read("Time,{maturity},Temp") is none
+  expect heading_read("Time,{maturity},Temp (°C)") == "Temp (°C)"
+  expect heading_read("Time,{maturity},°C high") == "°C high"
+}
+
+test "lines are left out below headings that move the temperature or change its unit" {
+  rows = [
+    "Time,RH,Temp (°C)",
+    "2027-01-04 07:00,88,4",
+    each("Time,Temp (°C),RH", "Time,RH,Temp (°F)", "Time,Air (°C),Core (°C)"),
+    "2027-01-04 08:00,5,41",
+    each("Time,RH,Temp (°C)", "Time,Humidity,Logger 2 °C"),
+    "2027-01-04 09:00,88,6",
+    "Alarm below 5 °C",
+    "2027-01-04 10:00,88,7",
+  ]
+
+  expect read_on_site(rows.join("\n"))
+    == Import { readings: log_of([(5, 4), (7, 6), (8, 7)]).readings, unreadable: 4 }
+}
