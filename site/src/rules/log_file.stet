@@ -27,7 +27,17 @@ pub fn stated_unit(text: Str) -> Unit? {
   if units_named(text) is [only] { only } else { none }
 }
 
-fn has_unit(column: Column) -> Bool { not units_named(column.heading).is_empty() }
+const joining_marks = ascii_set(" -*/()[],")
+
+// Some loggers add up the warmth themselves, in a unit such as °C·h, which isn't a temperature.
+fn names_a_temperature(heading: Str) -> Bool {
+  (_, after) = heading.lower_ascii().replace("°f", "°c").replace("·", " ").cut_text("°c")
+  (next_word, _) = (after else "").trim_start_chars(joining_marks).cut_in(joining_marks)
+  is_a_total = next_word is "h" | "hr" | "hrs" | "hour" | "hours" | "d" | "day" | "days"
+  not units_named(heading).is_empty() and not is_a_total
+}
+
+fn has_unit(column: Column) -> Bool { names_a_temperature(column.heading) }
 
 fn has_numbers_after_time(column: Column) -> Bool {
   column.is_after_time and column.first_number is not none
@@ -66,9 +76,13 @@ pub fn read(
   now: Int,
   from_local: fn(Int) -> Int,
 ) -> Import {
-  var found = Import {}, coldest = Map<Minute, Celsius>()
+  var found = Import {}, coldest = Map<Minute, Celsius>(), is_same_column = true
   for line in sheet.lines {
-    match read_line(line, column, unit, from_local) {
+    if line is :new_headings(cells) and cells.any(cell => names_a_temperature(cell)) {
+      is_same_column = keeps_column(cells, column, unit)
+    }
+
+    match if is_same_column { read_line(line, column, unit, from_local) } else { none } {
       none => found.unreadable += 1
       some(reading) if reading.at > now => found.in_future += 1
       some(reading) =>
@@ -78,6 +92,13 @@ pub fn read(
 
   found.readings = coldest.map((at, celsius) => Reading { at, celsius }).sorted_by(it => it.at)
   found
+}
+
+// Whether new headings repeat the column's own, or single it out again in the same unit.
+fn keeps_column(headings: [Text], column: Column, unit: Unit) -> Bool {
+  heading = cell_at(headings, column.position)
+  if not heading.is_empty() and column.heading.contains(heading) { return true }
+  headings.filter(cell => names_a_temperature(cell)) == [heading] and stated_unit(heading) == unit
 }
 
 fn read_line(line: Line, column: Column, unit: Unit, from_local: fn(Int) -> Int) -> Reading? {

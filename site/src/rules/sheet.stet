@@ -7,8 +7,8 @@ type Row = List<Text>
 // position counts the file's cells from 0. The heading is empty if there's none.
 pub data Column { key position: Size, heading: Text, first_number: Text?, is_after_time: Bool }
 
-// A line's cells are at their columns' positions.
-pub type Line = timed(time: Text, cells: List<Text>) | unreadable
+// A line's cells are at their columns' positions. Headings come again where two exports are joined.
+pub type Line = timed(time: Text, cells: List<Text>) | new_headings(List<Text>) | unreadable
 
 // The columns leave out the time. The lines start at the first that has a date.
 pub data Sheet { columns: List<Column> = [], lines: List<Line> }
@@ -25,10 +25,17 @@ pub fn Sheet.new(text: Str) -> Sheet {
   time = usual_time_cells(rows)
     else return Sheet { lines: List.filled(rows.size - start, Line.unreadable) }
 
-  lines = rows[start..].map(row => line_of(row, time))
+  var lines = rows[start..].map(row => line_of(row, time))
   numbers = first_numbers(lines)
   top = start + (lines.find_where(line => has_number(line)) else panic("time came from such a line"))
   headings = headings_among(rows[..top].filter(row => not has_date(row)), time, numbers)
+
+  for index in top..rows.size {
+    row = rows[index]
+    if lines[index - start] == :unreadable and lines_up(row, time, numbers) {
+      lines[index - start] = :new_headings(row)
+    }
+  }
 
   var columns = List<Column>()
   for position in 0..max(numbers.size, headings.map(row => row.size).max() else 0) {
@@ -110,14 +117,17 @@ fn first_numbers(lines: [Line]) -> List<Text?> {
 // A title or a note may name a unit too, so a row gives headings only if it lines up with the
 // readings. The headings may go on in the rows below it, as a row of units does.
 fn headings_among(rows: [Row], time: TimeCells, numbers: [Text?]) -> List<Row> {
-  last = rows.find_last_where(row => heads_the_time(row, time) or heads_the_numbers(row, numbers))
-    else return []
+  last = rows.find_last_where(row => lines_up(row, time, numbers)) else return []
   names = rows.find_last_where(row => heads_the_time(row, time)) else last
   first = if heads_the_numbers(rows[names], numbers) { names } else { last }
 
   [rows[first]] + rows[first + 1..].filter(row => {
     cell_at(row, time.date).is_empty() or heads_the_numbers(row, numbers)
   })
+}
+
+fn lines_up(row: Row, time: TimeCells, numbers: [Text?]) -> Bool {
+  heads_the_time(row, time) or heads_the_numbers(row, numbers)
 }
 
 fn heads_the_time(row: Row, time: TimeCells) -> Bool {
