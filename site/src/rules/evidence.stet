@@ -52,6 +52,11 @@ pub spec fn are_props_free(tower: Tower, index: Int, now: Int) -> Bool {
 pub fn met_since(tower: Tower, floor: Floor, clause: Clause, now: Int) -> Int? {
   claim (result is not none) == is_met(tower, floor, clause, now)
   claim if result is some(at) { floor.poured is some(poured) and poured < at <= now }
+  claim every time: Int {
+    if time <= now {
+      (result is some(at) and at <= time) == is_met(tower, floor, clause, time)
+    }
+  }
 
   poured = try floor.poured
   match clause {
@@ -70,6 +75,11 @@ pub fn met_since(tower: Tower, floor: Floor, clause: Clause, now: Int) -> Int? {
 fn shown_since(tests: [TestResult], least: Megapascals, poured: Int, now: Int) -> Int? {
   claim (result is not none) == is_shown(tests, least, poured, now)
   claim if result is some(at) { poured < at <= now }
+  claim every time: Int {
+    if time <= now {
+      (result is some(at) and at <= time) == is_shown(tests, least, poured, time)
+    }
+  }
 
   standing = tests.filter(passed => {
     poured < passed.at <= now and not tests.any(it => it.at >= passed.at and it.strength < least)

@@ -10,6 +10,8 @@ pub type Outlook = met(since: Int) | expected(at: Int) | undated
 
 pub fn Outlook.is_met(self) -> Bool { self is :met(_) }
 
+pub fn Outlook.was_met_by(self, time: Int) -> Bool { self is :met(since) and since <= time }
+
 pub fn Outlook.time(self) -> Int? {
   match self {
     :met(at) | :expected(at) => at
@@ -94,6 +96,11 @@ fn Slab.expected_time(self, clause: Clause) -> Int? {
 
 pub fn Slab.clause_outlook(self, clause: Clause) -> Outlook {
   claim result.is_met() == is_met(@tower, @floor, clause, @now)
+  claim every time: Int {
+    if time <= @now {
+      result.was_met_by(time) == is_met(@tower, @floor, clause, time)
+    }
+  }
 
   if met_since(@tower, @floor, clause, @now) is some(since) { return :met(since) }
   :expected(@expected_time(clause) else return :undated)
@@ -102,6 +109,12 @@ pub fn Slab.clause_outlook(self, clause: Clause) -> Outlook {
 pub fn Slab.condition_release(self, condition: Condition) -> Release {
   claim result.outlook.is_met()
     == any clause in condition.clauses { is_met(@tower, @floor, clause, @now) }
+  claim every time: Int {
+    if time <= @now {
+      result.outlook.was_met_by(time)
+        == any clause in condition.clauses { is_met(@tower, @floor, clause, time) }
+    }
+  }
 
   quickest(condition.clauses.map(it => Release {
     outlook: @clause_outlook(it),
@@ -111,6 +124,11 @@ pub fn Slab.condition_release(self, condition: Condition) -> Release {
 
 pub fn Slab.release(self, conditions: [Condition]) -> Release {
   claim result.outlook.is_met() == are_met(@tower, @floor, conditions, @now)
+  claim every time: Int {
+    if time <= @now {
+      result.outlook.was_met_by(time) == are_met(@tower, @floor, conditions, time)
+    }
+  }
 
   if conditions.is_empty() { return Release { outlook: :undated, cause: :no_conditions } }
   slowest(conditions.map(it => @condition_release(it)))

@@ -26,6 +26,23 @@ pub fn project(tower: Tower, plan: Plan, weather: Weather, now: Int) -> List<Flo
     result[i].props.outlook.is_met() == are_props_free(tower, i, now)
   }
 
+  // They decide since when it has been free, too.
+  claim every i, floor in tower.floors {
+    every time: Int {
+      if time <= now {
+        result[i].molds.outlook.was_met_by(time) == can_stand(tower, floor, time)
+      }
+    }
+  }
+
+  claim every i in 0..result.size {
+    every time: Int {
+      if time <= now {
+        result[i].props.outlook.was_met_by(time) == are_props_free(tower, i, time)
+      }
+    }
+  }
+
   // Nobody is told to take out props that have yet to carry a pour, or is given a date for them
   // that comes before every floor that leans on them can stand.
   claim every i in 0..result.size {
@@ -71,6 +88,14 @@ fn project_cycles(tower: Tower, plan: Plan, weather: Weather, now: Int) -> List<
   claim result.size == tower.floors.size
   claim every i, floor in tower.floors {
     result[i].molds.outlook.is_met() == can_stand(tower, floor, now)
+  }
+
+  claim every i, floor in tower.floors {
+    every time: Int {
+      if time <= now {
+        result[i].molds.outlook.was_met_by(time) == can_stand(tower, floor, time)
+      }
+    }
   }
 
   planned_days = plan.days(tower.floors, weather.calendar)

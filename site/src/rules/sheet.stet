@@ -27,7 +27,8 @@ pub fn Sheet.new(text: Str) -> Sheet {
 
   var lines = rows[start..].map(row => line_of(row, time))
   numbers = first_numbers(lines)
-  top = start + (lines.find_where(line => has_number(line)) else panic("time came from such a line"))
+  top = start
+    + (lines.find_where(line => has_number(line)) else panic("time came from such a line"))
   headings = headings_among(rows[..top].filter(row => not has_date(row)), time, numbers)
 
   for index in top..rows.size {

@@ -1,7 +1,10 @@
 // What the page says of a floor's molds or props today.
 import ./conditions { Stage }
-import ./projection { FloorOutlook }
-import ./tower { Floor }
+import ./evidence { are_props_free, can_stand }
+import ./pours { Plan }
+import ./projection { FloorOutlook, project }
+import ./tower { Floor, Tower }
+import ./weather { Weather }
 
 // Something that's `missing` has been taken away, though the records say that it's still needed.
 pub table Status | label: Str {
@@ -24,6 +27,28 @@ pub fn status(floor: Floor, outlook: FloorOutlook, stage: Stage) -> Status {
   }
 
   if is_free { :free } else if floor.poured is none { :planned } else { :held }
+}
+
+// Molds and props are shown as removed in good order exactly if, by the records as they stand, they
+// were free at the minute that they came off.
+pub proof fn good_order_means_free_at_the_time(
+  tower: Tower,
+  plan: Plan,
+  weather: Weather,
+  now: Int,
+  index: Size,
+) {
+  require index < tower.floors.size
+
+  spec floor = tower.floors[index]
+  spec outlook = project(tower, plan, weather, now)[index]
+  claim if floor.molds_off is some(at) and at <= now {
+    (status(floor, outlook, :molds) == :removed) == can_stand(tower, floor, at)
+  }
+
+  claim if floor.props_out is some(at) and at <= now {
+    (status(floor, outlook, :props) == :removed) == are_props_free(tower, index, at)
+  }
 }
 
 // A floor with its place in the tower and its outlook, which is all that a view needs to show it.

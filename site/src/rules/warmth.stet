@@ -58,9 +58,24 @@ pub fn Method.tally(self, log: TemperatureLog, poured: Int, now: Int, target: In
   claim result.total == logged_warmth(self, log, poured, now)
   claim (result.reached_at is not none) == (result.total >= target)
   claim if result.reached_at is some(at) { poured < at <= now }
+  claim every time: Int {
+    if time <= now {
+      (result.reached_at is some(at) and at <= time)
+        == (logged_warmth(self, log, poured, time) >= target)
+    }
+  }
 
   var total = 0, reached_at: Int? = none
   for i in 1..log.readings.size {
+    invariant if reached_at is some(at) { at <= log.readings[i - 1].at }
+    invariant every time: Int {
+      if time <= now and i <= log.readings.size {
+        earned = earned_from(self, log.readings, i, poured, time)
+        (reached_at is some(at) and at <= time) == (earned >= target)
+          and (time < log.readings[i - 1].at or earned == total)
+      }
+    }
+
     total += @earned_between(log.readings[i - 1], log.readings[i], poured, now)
     if reached_at is none and total >= target { reached_at = log.readings[i].at }
   }
