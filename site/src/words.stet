@@ -59,6 +59,12 @@ pub fn span_text(minutes: Int) -> Text {
   if hours < 48 { "{hours} h" } else { "{hours / 24} d {hours % 24} h" }
 }
 
+// This is exact, as in "1 day 5 minutes", so that a short time never reads as none.
+pub fn exact_span_text(minutes: Int) -> Text {
+  parts = [(minutes / 1440, "day"), (minutes / 60 % 24, "hour"), (minutes % 60, "minute")]
+  parts.filter(it => it.0 > 0).map(((count, noun)) => count.with_noun(noun, "{noun}s")).join(" ")
+}
+
 pub fn warmth_text(degree_hours: Int) -> Text { "{degree_hours.with_commas()} °C·h" }
 
 pub fn clause_text(clause: Clause) -> Text {

@@ -12,6 +12,11 @@ pub fn Outlook.is_met(self) -> Bool { self is :met(_) }
 
 pub fn Outlook.was_met_by(self, time: Int) -> Bool { self is :met(since) and since <= time }
 
+// How long before it was met this time is. That's none if it's no earlier, or if it's still unmet.
+pub fn Outlook.minutes_early(self, time: Int) -> Int? {
+  if self is :met(since) and time < since { since - time } else { none }
+}
+
 pub fn Outlook.time(self) -> Int? {
   match self {
     :met(at) | :expected(at) => at

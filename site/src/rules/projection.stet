@@ -4,6 +4,7 @@ import ./conditions { Stage }
 import ./evidence { are_props_free, can_stand }
 import ./outlook { Release, Slab, is_no_later }
 import ./pours { Plan, Pour, first_pour }
+import ./status { status }
 import ./tower { Floor, Tower }
 import ./weather { Weather }
 
@@ -40,6 +41,20 @@ pub fn project(tower: Tower, plan: Plan, weather: Weather, now: Int) -> List<Flo
       if time <= now {
         result[i].props.outlook.was_met_by(time) == are_props_free(tower, i, time)
       }
+    }
+  }
+
+  // Molds and props count as removed in good order exactly if, by the records as they stand, they
+  // were free at the minute that they came off.
+  claim every i, floor in tower.floors {
+    if floor.molds_off is some(at) and at <= now {
+      (status(floor, result[i], :molds) == :removed) == can_stand(tower, floor, at)
+    }
+  }
+
+  claim every i, floor in tower.floors {
+    if floor.props_out is some(at) and at <= now {
+      (status(floor, result[i], :props) == :removed) == are_props_free(tower, i, at)
     }
   }
 

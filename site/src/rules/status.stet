@@ -1,54 +1,36 @@
 // What the page says of a floor's molds or props today.
 import ./conditions { Stage }
-import ./evidence { are_props_free, can_stand }
-import ./pours { Plan }
-import ./projection { FloorOutlook, project }
-import ./tower { Floor, Tower }
-import ./weather { Weather }
+import ./projection { FloorOutlook }
+import ./tower { Floor }
 
 // Something that's `missing` has been taken away, though the records say that it's still needed.
+// Once it no longer is, it was removed `early`.
 pub table Status | label: Str {
   planned        | "Not poured"
   held           | "Held"
   free           | "Free"
   removed        | "Removed"
+  early          | "Removed early"
   missing        | "Out too soon"
 }
+
+// Whether it has gone and is no longer needed.
+pub fn Status.is_done(self) -> Bool { self is :removed | :early }
 
 pub fn status(floor: Floor, outlook: FloorOutlook, stage: Stage) -> Status {
   spec is_met = (if stage == :molds { outlook.molds } else { outlook.props }).outlook is :met(_)
   spec is_gone = (if stage == :molds { floor.molds_off } else { floor.props_out }) is not none
   claim (result == :free) == (is_met and not is_gone)
   claim (result == :missing) == (is_gone and not is_met)
+  claim (result is :removed | :early) == (is_gone and is_met)
 
-  is_free = outlook.release(stage).outlook.is_met()
-  if floor.removed(stage) is not none {
-    return if is_free { :removed } else { :missing }
+  release = outlook.release(stage).outlook
+  is_free = release.is_met()
+  if floor.removed(stage) is some(at) {
+    return if release.was_met_by(at) { :removed } else if is_free { :early } else { :missing }
   }
 
   if is_free { :free } else if floor.poured is none { :planned } else { :held }
-}
-
-// Molds and props are shown as removed in good order exactly if, by the records as they stand, they
-// were free at the minute that they came off.
-pub proof fn good_order_means_free_at_the_time(
-  tower: Tower,
-  plan: Plan,
-  weather: Weather,
-  now: Int,
-  index: Size,
-) {
-  require index < tower.floors.size
-
-  spec floor = tower.floors[index]
-  spec outlook = project(tower, plan, weather, now)[index]
-  claim if floor.molds_off is some(at) and at <= now {
-    (status(floor, outlook, :molds) == :removed) == can_stand(tower, floor, at)
-  }
-
-  claim if floor.props_out is some(at) and at <= now {
-    (status(floor, outlook, :props) == :removed) == are_props_free(tower, index, at)
-  }
 }
 
 // A floor with its place in the tower and its outlook, which is all that a view needs to show it.
@@ -56,8 +38,14 @@ pub data Story { key index: Size, floor: Floor, outlook: FloorOutlook }
 
 pub fn Story.status(self, stage: Stage) -> Status { status(@floor, @outlook, stage) }
 
+pub fn Story.minutes_early(self, stage: Stage) -> Int? {
+  claim (result is not none) == (@status(stage) == :early)
+
+  @outlook.release(stage).outlook.minutes_early(try @floor.removed(stage))
+}
+
 // The stage that matters most now: one that's out too soon, or else the first that's still in
 // place.
 pub fn Story.current_stage(self) -> Stage {
-  if @status(:props) == :missing or @status(:molds) == :removed { :props } else { :molds }
+  if @status(:props) == :missing or @status(:molds).is_done() { :props } else { :molds }
 }

@@ -12,6 +12,7 @@ text { fill: var(--foreground); font-size: 12px; font-weight: 650; text-anchor: 
 
 [data-props="free"] .props { stroke: var(--free); }
 [data-molds="free"] .molds { fill: var(--free); }
+[data-props="early"] .concrete, [data-molds="early"] .concrete { stroke: var(--alarm); }
 [data-props="missing"] .props, [data-molds="missing"] .molds {
   fill: none; stroke: var(--alarm); stroke-width: 1.5; stroke-dasharray: 2 3;
 }

@@ -17,15 +17,15 @@ pub view StoryDrawing(story: Story) {
     if story.floor.poured is none {
       <rect class="outline" x="44.5" y="0.5" width="83" height="36"/>
     } else {
-      if props == :removed { <path class="glass" d="M52 6H120V36H52Z"/> }
+      if props.is_done() { <path class="glass" d="M52 6H120V36H52Z"/> }
       <path class="concrete" d="M42 0H130V6H126V36H120V6H52V36H46V6H42Z"/>
-      if props != :removed {
+      if not props.is_done() {
         <path
           class="props"
           d="M61 6V36M74 6V36M86 6V36M98 6V36M111 6V36M58 35H64M71 35H77M83 35H89M95 35H101M108 35H114"
         />
       }
-      if molds != :removed { <path class="molds" d="M39 0H42V6H130V0H133V11H39Z"/> }
+      if not molds.is_done() { <path class="molds" d="M39 0H42V6H130V0H133V11H39Z"/> }
     }
     <text x="27" y="23">{words.level_number(story.index)}</text>
   </svg>

@@ -18,13 +18,23 @@ pub table entry_name(entry: Entry) -> Str {
   :removal(:props) => "Props out"
 }
 
+fn removal_warning(story: Story, stage: Stage, when: Moment?) -> Text? {
+  release = story.outlook.release(stage)
+  :met(since) = release.outlook
+    else return "These {stage.name} aren't free. They're held by {words.cause_name(release.cause)}."
+
+  early = words.exact_span_text(try release.outlook.minutes_early(site_clock.minute_of(try when)))
+  "That's {early} early. These {stage.name} weren't free until {site_clock.time_text(since)}."
+}
+
 // The form starts at the time that's being corrected, or else at the present.
 pub view EntryDialog(story: Story, entry: Entry, recorded: Int?, on.close) {
   var when: Moment? = site_clock.moment_of(recorded else site_clock.minute_of(Clock.now()))
   var strength: Megapascals? = none
   var problem: Text? = none
 
-  live is_too_soon = entry is :removal(stage) and not story.outlook.release(stage).outlook.is_met()
+  live warning = if entry is :removal(stage) { removal_warning(story, stage, @when) } else { none }
+  live is_too_soon = @warning is not none
 
   fn save() {
     @problem = "Enter the date and the time."
@@ -58,9 +68,9 @@ pub view EntryDialog(story: Story, entry: Entry, recorded: Int?, on.close) {
     on.accept={save()}
     on.close={on.close()}
   >
-    if @is_too_soon and entry is :removal(stage) {
-      <p class="alert danger">
-        "These {stage.name} aren't free. They're held by {words.cause_name(story.outlook.release(stage).cause)}. Record this only if it has already happened, and tell the engineer."
+    if @warning is some(reason) {
+      <p class="alert danger" role="status">
+        "{reason} Record this only if it has already happened, and tell the engineer."
       </p>
     }
     if entry == :test_result {

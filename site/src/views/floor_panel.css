@@ -7,7 +7,7 @@ h3 { margin: 0; font-size: 15px; }
 p { margin: 0; }
 .row { --gap: 8px; }
 
-.pour, .due { font-size: 12.5px; }
+.pour, .due, .early { font-size: 12.5px; }
 .why { grid-column: 1 / -1; }
 .why, .log-note { color: var(--muted-foreground); font-size: 12px; }
 .log-note b { color: var(--alarm); font-weight: 500; }

@@ -46,7 +46,7 @@ pub view StatusBadge(status: Status) {
     class="badge"
     class.success={status == :free}
     class.warning={status == :held}
-    class.danger={status == :missing}
+    class.danger={status is :missing | :early}
   >
     {status.label}
   </span>
@@ -57,6 +57,9 @@ view StageSection(story: Story, stage: Stage) {
     <div class="row">
       <h3>{words.stage_title(stage)}</h3>
       <StatusBadge status={story.status(stage)}/>
+      if story.minutes_early(stage) is some(minutes) {
+        <span class="early">"by {words.exact_span_text(minutes)}"</span>
+      }
       if story.status(stage) != :removed and story.outlook.release(stage).outlook is :expected(at) {
         <span class="due end">"Projected {time_text(at)}"</span>
       }

@@ -1,6 +1,7 @@
-// Two short lines on what holds a floor up.
+// Two short lines on what holds a floor up, and one on anything that was removed early.
 import ../board
 import ../cold_spell
+import ../rules/conditions { Stage }
 import ../rules/status { Story }
 import ../words
 
@@ -10,12 +11,15 @@ pub view Hold(story: Story) {
   release = story.outlook.release(stage)
   title = words.stage_title(stage)
   delay = board.cold_delay(story.index, it => it.release(stage).outlook.time())
+  early = Stage.all.filter(it => story.status(it) == :early)
 
   <span class="hold" data-status={status.name} data-kind={words.kind_of(release.cause).name}>
     match status {
-      :removed => {
+      :removed | :early => {
         <b>"Finished"</b>
-        <small>"Molds waited on {words.cause_name(story.outlook.molds.cause)}"</small>
+        if early.is_empty() {
+          <small>"Molds waited on {words.cause_name(story.outlook.molds.cause)}"</small>
+        }
       }
       :free => {
         <b>"{title} free"</b>
@@ -39,6 +43,11 @@ pub view Hold(story: Story) {
           if cold_spell.is_on and delay > 0 { " " <mark>"+{delay} d"</mark> }
         </small>
       }
+    }
+    if not early.is_empty() {
+      <small class="early">
+        "{if early is [only] { words.stage_title(only) } else { "Molds and props" }} removed early"
+      </small>
     }
   </span>
 }

@@ -46,7 +46,9 @@ test "a new condition holds floors that haven't met it, even if their molds are 
   tab.click("Save")
   expect hold(tab, 3) == "Molds held by a test / Projected Fri Mar 5"
   expect hold(tab, 2) == "Molds out too soon / Still held by a test"
-  expect hold(tab, 1) == "Props held by Level 2 / Projected Tue Mar 2"
+
+  // Level 1's test passed three days after its molds came off.
+  expect hold(tab, 1) == "Props held by Level 2 / Projected Tue Mar 2 / Molds removed early"
 }
 
 test "an alternative is another way to meet one condition, and not the others" {

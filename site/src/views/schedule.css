@@ -4,3 +4,4 @@ b { white-space: nowrap; }
 small { color: var(--muted-foreground); font-size: 12px; }
 em { color: var(--kind); font-style: normal; font-weight: 600; }
 .late { color: var(--warmth); font-size: 12px; }
+.early { white-space: normal; }

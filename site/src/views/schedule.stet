@@ -106,7 +106,9 @@ view ReleaseCell(story: Story, stage: Stage) {
     <span>{words.outlook_text(release.outlook)}</span>
     <small>
       if story.floor.poured is not none { <StatusBadge status={story.status(stage)}/> " " }
-      if story.outlook.pour.at is not none {
+      if story.minutes_early(stage) is some(minutes) {
+        <span class="early">"by {words.exact_span_text(minutes)}"</span>
+      } else if story.outlook.pour.at is not none {
         if release.outlook.is_met() { "waited on " } else { "waits on " }
         <em>{words.cause_name(release.cause)}</em>
       }
