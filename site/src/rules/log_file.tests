@@ -176,6 +176,12 @@ test "a unit singles out no column from a note, or from headings that don't line
   expect heading_read("Time,RH,Temp (°C)", line: "1,2027-01-04 07:00,88,4.0") is none
 }
 
+test "headings that part the date from the time don't line up with lines that join them" {
+  expect heading_read("Date,Time,Temp (°C),RH", line: "2027-01-04 07:00,4.0,88") is none
+  expect read_on_site("Date,Time,Temp (°C)\n2027-01-04 07:00,4").readings
+    == log_of([(5, 4)]).readings
+}
+
 test "numbers that can't be temperatures still leave the column in doubt" {
   expect heading_read("Time,A,B", line: "2027-01-04 07:00,1013,4.0") is none
   expect heading_read("Time,A,B", line: "2027-01-04 07:00,88,4.0 C") is none
