@@ -27,7 +27,7 @@ Changes can be undone until the page is reloaded, and the tower can be downloade
 
 The unit is the one in that column's heading. If that has none, it's the one that you choose, or else the only one that the text names. Where there's more than one column of numbers, the preview says which it's reading. A line with no readable temperature in that column is left out and counted, as is one whose date isn't in the usual column, or that's below new headings which move the temperature or change its unit.
 
-**The limit** is that the page goes by units and numbers, and can't tell what was measured. A file's only °C column is read even if it's the dew point, and so is a lone column of humidity once it has a unit. So check the preview. The only units that it knows are written °C, (C) and Celsius, or °F, (F) and Fahrenheit, and a total such as °C·h isn't one. A row counts as headings only if it lines up with the readings, by having "time" or "date" over the time, or words over every column of numbers.
+**The limit** is that the page goes by units and numbers, and can't tell what was measured. A file's only °C column is read even if it's the dew point, and so is a lone column of humidity once it has a unit. So check the preview. The only units that it knows are written °C, (C) and Celsius, or °F, (F) and Fahrenheit, and a total such as °C·h isn't one. A row counts as headings only if it lines up with the readings, by having "time" or "date" over the time, or words over every column of numbers, and not "Time" over the numbers that follow the time.
 
 ## Early removals
 

@@ -128,6 +128,12 @@ fn headings_among(rows: [Row], time: TimeCells, numbers: [Text?]) -> List<Row> {
 }
 
 fn lines_up(row: Row, time: TimeCells, numbers: [Text?]) -> Bool {
+  // Where the time's heading has slipped onto numbers, the others have slipped too.
+  next = time.clock + 1
+  if cell_at(row, next).lower_ascii() == "time" and numbers.get(next) is some(some(_)) {
+    return false
+  }
+
   heads_the_time(row, time) or heads_the_numbers(row, numbers)
 }
 
