@@ -12,12 +12,19 @@ pub spec fn is_shown(tests: [TestResult], least: Megapascals, poured: Int, now: 
   }
 }
 
+// A floor with any reading of its own goes by its sensor alone. The claims don't call `log_for`, so
+// that one slip can't change both them and the code.
+pub spec fn warmth_of(tower: Tower, floor: Floor, now: Int) -> Int {
+  poured = floor.poured else return 0
+  log = if floor.sensor.readings.size > 0 { floor.sensor } else { tower.site_log }
+  logged_warmth(tower.rules.method, log, poured, now)
+}
+
 pub spec fn is_met(tower: Tower, floor: Floor, clause: Clause, now: Int) -> Bool {
   poured = floor.poured else return false
   match clause {
     :age(hours) => now - poured >= hours * 60
-    :warmth(degree_hours) =>
-      logged_warmth(tower.rules.method, tower.log_for(floor), poured, now) >= degree_hours * 600
+    :warmth(degree_hours) => warmth_of(tower, floor, now) >= degree_hours * 600
     :strength(least, _) => is_shown(floor.tests, least, poured, now)
   }
 }
@@ -46,6 +53,13 @@ pub spec fn are_props_free(tower: Tower, index: Int, now: Int) -> Bool {
   can_stand(tower, floor, now)
     and are_met(tower, floor, tower.rules.props, now)
     and not are_props_needed_above(tower, index, now)
+}
+
+// A floor whose own sensor has been cold isn't freed by a warm site log or by another floor's
+// sensor.
+pub proof fn own_sensor_decides(tower: Tower, other: Tower, floor: Floor, now: Int) {
+  require floor.sensor.readings.size > 0 and tower.rules == other.rules
+  claim can_stand(tower, floor, now) == can_stand(other, floor, now)
 }
 
 // When the records came to meet a clause, or none if they don't meet it now.

@@ -1,7 +1,7 @@
 // When a floor's conditions were met or are expected to be, and which of them decides that.
 import ./conditions { Clause, Condition, DegreeHours }
 import ./calendar { minutes_per_hour }
-import ./evidence { are_met, is_met, met_since }
+import ./evidence { are_met, is_met, met_since, warmth_of }
 import ./tower { Floor, Tower }
 import ./warmth { per_degree_hour }
 import ./weather { Weather }
@@ -77,6 +77,8 @@ pub type Slab {
 
 // The warmth that its log has earned so far.
 pub fn Slab.warmth(self) -> Int {
+  claim result == warmth_of(@tower, @floor, @now)
+
   poured = @floor.poured else return 0
   @tower.rules.method.tally(@tower.log_for(@floor), poured, @now, 1).total
 }

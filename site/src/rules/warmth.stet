@@ -23,12 +23,30 @@ pub fn Method.is_gap(self, from: Int, to: Int) -> Bool {
 
 // The time between two readings counts at the colder of them, once the second has been taken.
 fn Method.earned_between(self, first: Reading, second: Reading, poured: Int, now: Int) -> Int {
-  claim result >= 0
-  claim if second.at <= poured or second.at > now { result == 0 }
+  claim result == stretch_warmth(self, first, second, poured, now)
 
   minutes = second.at - max(first.at, poured)
   if minutes <= 0 or second.at > now or @is_gap(first.at, second.at) { return 0 }
   minutes * min(@rate(first.celsius), @rate(second.celsius))
+}
+
+// What the time between two neighboring readings is worth. This calls nothing that the code does,
+// so that one slip can't change both.
+spec fn stretch_warmth(
+  method: Method,
+  first: Reading,
+  second: Reading,
+  poured: Int,
+  now: Int,
+) -> Int {
+  claim result >= 0
+  claim if second.at <= poured or second.at > now { result == 0 }
+
+  is_logged = second.at <= now and second.at - first.at <= method.max_hours_apart * 60
+  colder = min(first.celsius.units, second.celsius.units)
+  minutes = min(second.at - first.at, second.at - poured)
+  if not is_logged or minutes <= 0 or colder <= method.datum.units { return 0 }
+  minutes * (colder - method.datum.units)
 }
 
 // The warmth that a floor has earned from the first `count` readings.
@@ -43,7 +61,7 @@ pub spec fn earned_from(
 
   if count < 2 or count > readings.size { return 0 }
   earned_from(method, readings, count - 1, poured, now)
-    + method.earned_between(readings[count - 2], readings[count - 1], poured, now)
+    + stretch_warmth(method, readings[count - 2], readings[count - 1], poured, now)
 }
 
 pub spec fn logged_warmth(method: Method, log: TemperatureLog, poured: Int, now: Int) -> Int {
@@ -95,6 +113,40 @@ pub proof fn gaps_earn_nothing(
   require to - from > method.max_hours_apart * 60
   require every reading in log.readings { reading.at <= from or reading.at >= to }
   claim logged_warmth(method, log, poured, to) == logged_warmth(method, log, poured, from)
+}
+
+// A floor never has more warmth than if it had spent its whole life at the log's warmest reading.
+pub proof fn earns_no_more_than_the_warmest(
+  method: Method,
+  log: TemperatureLog,
+  poured: Int,
+  now: Int,
+  warmest: Celsius,
+) {
+  require every reading in log.readings { reading.celsius <= warmest }
+  claim logged_warmth(method, log, poured, now)
+    <= max(0, now - poured) * max(0, warmest.units - method.datum.units)
+
+  spec most = max(0, warmest.units - method.datum.units)
+  if log.readings.size > 0 {
+    earned_at_most(method, log, log.readings.size, poured, now, most)
+  }
+}
+
+proof fn earned_at_most(
+  method: Method,
+  log: TemperatureLog,
+  count: Int,
+  poured: Int,
+  now: Int,
+  most: Int,
+) {
+  require 1 <= count <= log.readings.size and most >= 0
+  require every reading in log.readings { reading.celsius.units - method.datum.units <= most }
+  claim earned_from(method, log.readings, count, poured, now)
+    <= max(0, min(now, log.readings[count - 1].at) - poured) * most
+
+  if count > 1 { earned_at_most(method, log, count - 1, poured, now, most) }
 }
 
 // A stretch of time that earns nothing because the log doesn't cover it.
