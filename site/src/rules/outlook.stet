@@ -24,6 +24,15 @@ pub fn Outlook.time(self) -> Int? {
   }
 }
 
+// What's been met is no later than now, and what's projected is later.
+pub spec fn Outlook.is_in_step(self, now: Int) -> Bool {
+  match self {
+    :met(since) => since <= now
+    :expected(at) => at > now
+    :undated => true
+  }
+}
+
 // Whatever is met comes before whatever is expected, and whatever has no date comes last.
 pub table is_no_later(first: Outlook, second: Outlook) -> Bool {
   :met(a)      | :met(b)      => a <= b
@@ -75,6 +84,11 @@ pub type Slab {
   pub now: Int,
 }
 
+// Whether `pour` is the recorded time, or for a floor that has none, isn't in the past.
+pub spec fn is_pour_current(floor: Floor, pour: Int?, now: Int) -> Bool {
+  if floor.poured is some(at) { pour == at } else { not (pour is some(at) and at < now) }
+}
+
 // The warmth that its log has earned so far.
 pub fn Slab.warmth(self) -> Int {
   claim result == warmth_of(@tower, @floor, @now)
@@ -103,6 +117,7 @@ fn Slab.expected_time(self, clause: Clause) -> Int? {
 
 pub fn Slab.clause_outlook(self, clause: Clause) -> Outlook {
   claim result.is_met() == is_met(@tower, @floor, clause, @now)
+  claim if is_pour_current(@floor, @pour, @now) { result.is_in_step(@now) }
   claim every time: Int {
     if time <= @now {
       result.was_met_by(time) == is_met(@tower, @floor, clause, time)
@@ -116,6 +131,7 @@ pub fn Slab.clause_outlook(self, clause: Clause) -> Outlook {
 pub fn Slab.condition_release(self, condition: Condition) -> Release {
   claim result.outlook.is_met()
     == any clause in condition.clauses { is_met(@tower, @floor, clause, @now) }
+  claim if is_pour_current(@floor, @pour, @now) { result.outlook.is_in_step(@now) }
   claim every time: Int {
     if time <= @now {
       result.outlook.was_met_by(time)
@@ -131,6 +147,7 @@ pub fn Slab.condition_release(self, condition: Condition) -> Release {
 
 pub fn Slab.release(self, conditions: [Condition]) -> Release {
   claim result.outlook.is_met() == are_met(@tower, @floor, conditions, @now)
+  claim if is_pour_current(@floor, @pour, @now) { result.outlook.is_in_step(@now) }
   claim every time: Int {
     if time <= @now {
       result.outlook.was_met_by(time) == are_met(@tower, @floor, conditions, time)

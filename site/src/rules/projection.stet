@@ -2,7 +2,7 @@
 // wait on the floors above it, so this goes up the tower twice.
 import ./conditions { Stage }
 import ./evidence { are_props_free, can_stand }
-import ./outlook { Release, Slab, is_no_later }
+import ./outlook { Release, Slab, is_no_later, is_pour_current }
 import ./pours { Plan, Pour, first_pour }
 import ./status { status }
 import ./tower { Floor, Tower }
@@ -69,6 +69,23 @@ pub fn project(tower: Tower, plan: Plan, weather: Weather, now: Int) -> List<Flo
     }
   }
 
+  // No release or pour is projected for a time that has passed.
+  claim every outlook in result {
+    outlook.molds.outlook.is_in_step(now) and outlook.props.outlook.is_in_step(now)
+  }
+
+  claim every i, floor in tower.floors { is_pour_current(floor, result[i].pour.at, now) }
+
+  // So if props have a date, every floor that leans on them has one for standing that's no later.
+  // This compares the times themselves, and doesn't rely on `is_no_later`.
+  claim every i in 0..result.size {
+    every above in i..min(i + tower.rules.props_beneath + 1, result.size) {
+      if result[i].props.outlook is :met(freed) | :expected(freed) {
+        result[above].molds.outlook is :met(stands) | :expected(stands) and stands <= freed
+      }
+    }
+  }
+
   cycles = project_cycles(tower, plan, weather, now)
   var outlooks = List<FloorOutlook>()
   for index, cycle in cycles {
@@ -113,6 +130,10 @@ fn project_cycles(tower: Tower, plan: Plan, weather: Weather, now: Int) -> List<
     }
   }
 
+  claim every i, floor in tower.floors {
+    is_pour_current(floor, result[i].pour.at, now) and result[i].molds.outlook.is_in_step(now)
+  }
+
   planned_days = plan.days(tower.floors, weather.calendar)
   var cycles = List<Cycle>()
   for index, floor in tower.floors {
@@ -132,6 +153,8 @@ fn pour_after(
   weather: Weather,
   now: Int,
 ) -> Pour {
+  claim is_pour_current(floor, result.at, now)
+
   // No pour is projected with a set of molds that another floor still has.
   claim if floor.poured is none and result.at is some(at) {
     at >= now

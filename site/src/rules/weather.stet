@@ -33,6 +33,10 @@ pub fn Weather.on(self, day: Int) -> Celsius {
 
 // The minute at which this much more warmth would have been earned, starting at `from`.
 pub fn Weather.warm_by(self, method: Method, from: Int, needed: Int) -> Int? {
+  claim if result is some(at) {
+    if needed > 0 { at > from } else { at == from }
+  }
+
   if needed <= 0 { return from }
 
   var remaining = needed, at = from
