@@ -42,6 +42,16 @@ pub table is_no_later(first: Outlook, second: Outlook) -> Bool {
   _            | _            => false
 }
 
+// The claims order outlooks by that table too, so this says what it means without it.
+pub proof fn outlooks_are_in_order(a: Int, b: Int) {
+  claim is_no_later(:met(a), :met(b)) == (a <= b)
+  claim is_no_later(:expected(a), :expected(b)) == (a <= b)
+  claim is_no_later(:met(a), :expected(b)) and not is_no_later(:expected(a), :met(b))
+  claim every dated in [Outlook.met(a), :expected(a)] {
+    is_no_later(dated, :undated) and not is_no_later(:undated, dated)
+  }
+}
+
 pub type Cause = clause(Clause) | own_molds | floor_above(Size) | no_conditions
 
 // The outlook for something, with the cause that decides it.
@@ -128,7 +138,42 @@ pub fn Slab.clause_outlook(self, clause: Clause) -> Outlook {
   :expected(@expected_time(clause) else return :undated)
 }
 
+// Whether the release names one of the condition's clauses and has that clause's own outlook, and
+// no other way of meeting the condition is quicker.
+spec fn Slab.is_quickest(self, release: Release, condition: Condition) -> Bool {
+  :clause(named) = release.cause else return false
+  condition.clauses.has(named)
+    and release.outlook == @clause_outlook(named)
+    and every other in condition.clauses { is_no_later(release.outlook, @clause_outlook(other)) }
+}
+
+// Whether every one of the conditions has a way of being met by then.
+pub spec fn Slab.meets_all_by(self, conditions: [Condition], outlook: Outlook) -> Bool {
+  opaque
+
+  every condition in conditions {
+    any clause in condition.clauses { is_no_later(@clause_outlook(clause), outlook) }
+  }
+}
+
+// Whether the release's cause is a real reason why these conditions can't all be met any sooner.
+pub spec fn Slab.is_held_by(self, conditions: [Condition], release: Release) -> Bool {
+  opaque
+
+  if release.cause == :no_conditions { return conditions.size == 0 and release.outlook == :undated }
+  any condition in conditions { @is_quickest(release, condition) }
+}
+
+// Whether a release that's still to come is put down to a clause that the records meet already.
+pub spec fn blames_a_met_clause(tower: Tower, floor: Floor, release: Release, now: Int) -> Bool {
+  release.outlook is not :met(_)
+    and release.cause is :clause(named)
+    and is_met(tower, floor, named, now)
+}
+
 pub fn Slab.condition_release(self, condition: Condition) -> Release {
+  claim not blames_a_met_clause(@tower, @floor, result, @now)
+  claim @is_quickest(result, condition)
   claim result.outlook.is_met()
     == any clause in condition.clauses { is_met(@tower, @floor, clause, @now) }
   claim if is_pour_current(@floor, @pour, @now) { result.outlook.is_in_step(@now) }
@@ -146,6 +191,8 @@ pub fn Slab.condition_release(self, condition: Condition) -> Release {
 }
 
 pub fn Slab.release(self, conditions: [Condition]) -> Release {
+  claim not blames_a_met_clause(@tower, @floor, result, @now)
+  claim @is_held_by(conditions, result) and @meets_all_by(conditions, result.outlook)
   claim result.outlook.is_met() == are_met(@tower, @floor, conditions, @now)
   claim if is_pour_current(@floor, @pour, @now) { result.outlook.is_in_step(@now) }
   claim every time: Int {

@@ -2,7 +2,7 @@
 // wait on the floors above it, so this goes up the tower twice.
 import ./conditions { Stage }
 import ./evidence { are_props_free, can_stand }
-import ./outlook { Release, Slab, is_no_later, is_pour_current }
+import ./outlook { Release, Slab, blames_a_met_clause, is_no_later, is_pour_current }
 import ./pours { Plan, Pour, first_pour }
 import ./status { status }
 import ./tower { Floor, Tower }
@@ -13,6 +13,25 @@ pub data FloorOutlook { pour: Pour, molds: Release, molds_back: Int?, props: Rel
 
 pub fn FloorOutlook.release(self, stage: Stage) -> Release {
   if stage == :molds { @molds } else { @props }
+}
+
+// Whether what's named as holding a floor's molds is what decides their date: they can't be free
+// before it's met, and by then all their conditions are.
+spec fn is_molds_cause_right(slab: Slab, molds: Release) -> Bool {
+  slab.is_held_by(slab.tower.rules.molds, molds)
+    and slab.meets_all_by(slab.tower.rules.molds, molds.outlook)
+}
+
+// The same for props, which may also be held by their own floor or by one that leans on them.
+spec fn is_props_cause_right(slab: Slab, molds: [Release], index: Int, props: Release) -> Bool {
+  rules = slab.tower.rules
+  slab.meets_all_by(rules.props, props.outlook) and match props.cause {
+    :own_molds => 0 <= index < molds.size and props.outlook == molds[index].outlook
+    :floor_above(above) => index < above <= index + rules.props_beneath
+      and above < molds.size
+      and props.outlook == molds[above].outlook
+    :clause(_) | :no_conditions => slab.is_held_by(rules.props, props)
+  }
 }
 
 pub fn project(tower: Tower, plan: Plan, weather: Weather, now: Int) -> List<FloorOutlook> {
@@ -86,11 +105,37 @@ pub fn project(tower: Tower, plan: Plan, weather: Weather, now: Int) -> List<Flo
     }
   }
 
+  // What's named as holding a floor is what decides its date.
+  claim every i, floor in tower.floors {
+    slab = Slab { tower, floor, weather, pour: result[i].pour.at, now }
+    is_molds_cause_right(slab, result[i].molds)
+      and is_props_cause_right(slab, result.map(it => it.molds), i, result[i].props)
+  }
+
+  // Nobody is left waiting for a clause that's been met already, or for a floor that can stand.
+  claim every i, floor in tower.floors {
+    not blames_a_met_clause(tower, floor, result[i].molds, now)
+      and not blames_a_met_clause(tower, floor, result[i].props, now)
+  }
+
+  claim every outlook in result {
+    if outlook.props.outlook is not :met(_) and outlook.props.cause is :floor_above(above) {
+      above < tower.floors.size and not can_stand(tower, tower.floors[above], now)
+    }
+  }
+
   cycles = project_cycles(tower, plan, weather, now)
   var outlooks = List<FloorOutlook>()
   for index, cycle in cycles {
     invariant outlooks.size == index
-    invariant every i in 0..index { outlooks[i].molds == cycles[i].molds }
+    invariant every i in 0..index {
+      outlooks[i].molds == cycles[i].molds and outlooks[i].pour == cycles[i].pour
+    }
+
+    invariant every i in 0..index {
+      slab = Slab { tower, floor: tower.floors[i], weather, pour: cycles[i].pour.at, now }
+      is_props_cause_right(slab, cycles.map(it => it.molds), i, outlooks[i].props)
+    }
 
     // The props of each floor so far wait for every floor that leans on them.
     invariant every i in 0..index {
@@ -110,6 +155,7 @@ pub fn project(tower: Tower, plan: Plan, weather: Weather, now: Int) -> List<Flo
     })
   }
 
+  prove outlooks.map(it => it.molds) == cycles.map(it => it.molds)
   outlooks
 }
 
@@ -134,9 +180,26 @@ fn project_cycles(tower: Tower, plan: Plan, weather: Weather, now: Int) -> List<
     is_pour_current(floor, result[i].pour.at, now) and result[i].molds.outlook.is_in_step(now)
   }
 
+  claim every i, floor in tower.floors {
+    is_molds_cause_right(
+      Slab { tower, floor, weather, pour: result[i].pour.at, now },
+      result[i].molds,
+    )
+  }
+
+  claim every i, floor in tower.floors {
+    not blames_a_met_clause(tower, floor, result[i].molds, now)
+  }
+
   planned_days = plan.days(tower.floors, weather.calendar)
   var cycles = List<Cycle>()
   for index, floor in tower.floors {
+    invariant cycles.size == index
+    invariant every i in 0..index {
+      slab = Slab { tower, floor: tower.floors[i], weather, pour: cycles[i].pour.at, now }
+      is_molds_cause_right(slab, cycles[i].molds)
+    }
+
     pour = pour_after(cycles, floor, planned_days[index], plan, weather, now)
     molds = Slab { tower, floor, weather, pour: pour.at, now }.release(tower.rules.molds)
     cycles.push(Cycle { pour, molds, molds_back: molds_back(floor, molds, weather, now) })
@@ -188,8 +251,14 @@ fn props_release(own: Release, cycles: [Cycle], index: Size, reach: Size) -> Rel
     if i <= index + reach { is_no_later(cycles[i].molds.outlook, result.outlook) }
   }
 
-  claim result.outlook == own.outlook or any i in index..cycles.size {
-    i <= index + reach and result.outlook == cycles[i].molds.outlook
+  claim result == own or any i in index..cycles.size {
+    i <= index + reach
+      and result.outlook == cycles[i].molds.outlook
+      and if i == index {
+        result.cause == :own_molds
+      } else {
+        result.cause is :floor_above(it) and it == i
+      }
   }
 
   var latest = own
