@@ -1,4 +1,5 @@
 import test_tabs { BrowserTab, css }
+import ../rules/conditions { Condition }
 import ../rules/temperature_log { Reading }
 import ../site { at, open_job, small_job, story }
 
@@ -58,4 +59,15 @@ test "a floor that's still to come says what its pour waits for" {
   tab.click(story(4))
   expect tab.texts(css("#floor header p"))
     == ["Pour projected Sat Mar 6", "Planned for Thu Mar 4. Waits for the molds from Level 3."]
+}
+
+test "a clause that's in two conditions holds a floor up only in the one that's waiting for it" {
+  var job = small_job()
+  job.tower.rules.molds = [
+    Condition { clauses: [:warmth(720), :age(each(24, 48))] },
+    Condition { clauses: [:warmth(720)] },
+  ]
+
+  tab = open_job(job)
+  expect checks(tab, "molds").map(it => it.ends_with("This holds it up.")) == [false, false, true]
 }
