@@ -48,6 +48,7 @@ data Start { at: Int?, wait: Wait }
 
 fn wait_for_molds(comebacks: [Int?], sets: Int, earliest: Int) -> Start {
   claim if result.at is some(at) { at >= earliest and sets_in_use(comebacks, at) < sets }
+  claim (result.at is none) == (comebacks.count(back => back is none) >= sets)
 
   if sets_in_use(comebacks, earliest) < sets { return Start { at: earliest, wait: :floor_below } }
 
@@ -56,10 +57,19 @@ fn wait_for_molds(comebacks: [Int?], sets: Int, earliest: Int) -> Start {
     if back is some(at) and at > earliest { order.push((at, index)) }
   }
 
+  // By the last of those times, every set that has a date is back.
+  spec last = order.map(it => it.0).max() else earliest
+  prove every i, back in comebacks {
+    if back is some(at) and at > earliest { order.has((at, i)) }
+  }
+
+  prove every back in comebacks { back is none or back is some(at) and at <= last }
+
   for (at, index) in order.sorted() {
     if sets_in_use(comebacks, at) < sets { return Start { at, wait: :molds_of(index) } }
   }
 
+  prove sets_in_use(comebacks, last) >= sets
   stuck = comebacks.find_where(back => back is none) else panic("some set never comes back")
   Start { at: none, wait: :molds_of(stuck) }
 }
@@ -96,6 +106,9 @@ pub fn Plan.next_pour(
       and from <= at
       and sets_in_use(comebacks, from) < @mold_sets
   }
+
+  claim (result.at is none)
+    == (poured_below is none or comebacks.count(back => back is none) >= @mold_sets)
 
   below = poured_below else return Pour { planned_day, at: none, wait: :floor_below }
   start = wait_for_molds(comebacks, @mold_sets, calendar.morning(calendar.day_of(below) + 1))

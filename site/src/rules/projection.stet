@@ -5,7 +5,7 @@ import ./evidence { are_props_free, can_stand }
 import ./outlook { Release, Slab, blames_a_met_clause, is_no_later, is_pour_current }
 import ./pours { Plan, Pour, first_pour }
 import ./status { status }
-import ./tower { Floor, Tower }
+import ./tower { Floor, Tower, is_poured_in_order }
 import ./weather { Weather }
 
 // molds_back is when the floor's set of molds came back into stock, or is expected to.
@@ -31,6 +31,32 @@ spec fn is_props_cause_right(slab: Slab, molds: [Release], index: Int, props: Re
       and above < molds.size
       and props.outlook == molds[above].outlook
     :clause(_) | :no_conditions => slab.is_held_by(rules.props, props)
+  }
+}
+
+// A floor has a set of molds from when its setting up is projected to start, or from its recorded
+// pour, until the set is back.
+spec fn has_a_set(pour: Pour, molds_back: Int?, time: Int) -> Bool {
+  taken = if pour.setup_from is none { pour.at } else { pour.setup_from }
+  taken is some(from) and from <= time and not (molds_back is some(back) and back <= time)
+}
+
+// A set is back when it's recorded as off. One that's still up isn't counted as back before now or
+// before it's free, and has a date for that if it has one for being free.
+spec fn is_comeback_right(floor: Floor, molds: Release, molds_back: Int?, now: Int) -> Bool {
+  if floor.molds_off is some(at) { return molds_back == at }
+  match molds.outlook {
+    :met(free) | :expected(free) => molds_back is some(back) and back >= now and back >= free
+    :undated => molds_back is none
+  }
+}
+
+// Only a projected pour has a time for setting up, which is no later than the pour.
+spec fn is_setup_right(floor: Floor, pour: Pour) -> Bool {
+  if floor.poured is none and pour.at is some(at) {
+    pour.setup_from is some(from) and from <= at
+  } else {
+    pour.setup_from is none
   }
 }
 
@@ -124,10 +150,40 @@ pub fn project(tower: Tower, plan: Plan, weather: Weather, now: Int) -> List<Flo
     }
   }
 
+  // Once setting up has started for a projected pour, the whole tower never has more sets of molds
+  // in use than there are. Before that it's a matter of record.
+  claim if is_poured_in_order(tower.floors) {
+    every time: Int {
+      if any outlook in result { outlook.pour.setup_from is some(from) and from <= time } {
+        result.count(it => has_a_set(it.pour, it.molds_back, time)) <= plan.mold_sets
+      }
+    }
+  }
+
+  claim every i, floor in tower.floors {
+    is_setup_right(floor, result[i].pour)
+      and is_comeback_right(floor, result[i].molds, result[i].molds_back, now)
+  }
+
+  // A pour goes without a date only if the floor below has none, or no set has one for coming back.
+  claim every i, floor in tower.floors {
+    (result[i].pour.at is none)
+      == (floor.poured is none
+        and i > 0
+        and (result[i - 1].pour.at is none
+          or result[..i].count(it => it.molds_back is none) >= plan.mold_sets))
+  }
+
   cycles = project_cycles(tower, plan, weather, now)
   var outlooks = List<FloorOutlook>()
   for index, cycle in cycles {
     invariant outlooks.size == index
+    invariant every i in 0..index { outlooks[i].molds_back == cycles[i].molds_back }
+    invariant every time: Int {
+      outlooks.count(it => has_a_set(it.pour, it.molds_back, time))
+        == cycles[..index].count(it => has_a_set(it.pour, it.molds_back, time))
+    }
+
     invariant every i in 0..index {
       outlooks[i].molds == cycles[i].molds and outlooks[i].pour == cycles[i].pour
     }
@@ -162,6 +218,11 @@ pub fn project(tower: Tower, plan: Plan, weather: Weather, now: Int) -> List<Flo
 // One floor's use of a set of molds.
 data Cycle { pour: Pour, molds: Release, molds_back: Int? }
 
+spec fn is_stuck(below: [Cycle], plan: Plan) -> Bool {
+  last = below.last() else return false
+  last.pour.at is none or below.count(it => it.molds_back is none) >= plan.mold_sets
+}
+
 fn project_cycles(tower: Tower, plan: Plan, weather: Weather, now: Int) -> List<Cycle> {
   claim result.size == tower.floors.size
   claim every i, floor in tower.floors {
@@ -191,6 +252,23 @@ fn project_cycles(tower: Tower, plan: Plan, weather: Weather, now: Int) -> List<
     not blames_a_met_clause(tower, floor, result[i].molds, now)
   }
 
+  claim if is_poured_in_order(tower.floors) {
+    every time: Int {
+      if any cycle in result { cycle.pour.setup_from is some(from) and from <= time } {
+        result.count(it => has_a_set(it.pour, it.molds_back, time)) <= plan.mold_sets
+      }
+    }
+  }
+
+  claim every i, floor in tower.floors {
+    is_setup_right(floor, result[i].pour)
+      and is_comeback_right(floor, result[i].molds, result[i].molds_back, now)
+  }
+
+  claim every i, floor in tower.floors {
+    (result[i].pour.at is none) == (floor.poured is none and is_stuck(result[..i], plan))
+  }
+
   planned_days = plan.days(tower.floors, weather.calendar)
   var cycles = List<Cycle>()
   for index, floor in tower.floors {
@@ -198,6 +276,15 @@ fn project_cycles(tower: Tower, plan: Plan, weather: Weather, now: Int) -> List<
     invariant every i in 0..index {
       slab = Slab { tower, floor: tower.floors[i], weather, pour: cycles[i].pour.at, now }
       is_molds_cause_right(slab, cycles[i].molds)
+    }
+
+    invariant every i in 0..index { is_setup_right(tower.floors[i], cycles[i].pour) }
+    invariant if is_poured_in_order(tower.floors) {
+      every time: Int {
+        if any cycle in cycles { cycle.pour.setup_from is some(from) and from <= time } {
+          cycles.count(it => has_a_set(it.pour, it.molds_back, time)) <= plan.mold_sets
+        }
+      }
     }
 
     pour = pour_after(cycles, floor, planned_days[index], plan, weather, now)
@@ -216,7 +303,8 @@ fn pour_after(
   weather: Weather,
   now: Int,
 ) -> Pour {
-  claim is_pour_current(floor, result.at, now)
+  claim is_pour_current(floor, result.at, now) and is_setup_right(floor, result)
+  claim (result.at is none) == (floor.poured is none and is_stuck(below, plan))
 
   // No pour is projected with a set of molds that another floor still has.
   claim if floor.poured is none and result.at is some(at) {
@@ -234,9 +322,7 @@ fn pour_after(
 
 // Molds that are free but still up come back as soon as the crew can get to them.
 fn molds_back(floor: Floor, molds: Release, weather: Weather, now: Int) -> Int? {
-  claim if floor.molds_off is none and result is some(back) {
-    back >= now and molds.outlook.time() is some(free) and back >= free
-  }
+  claim is_comeback_right(floor, molds, result, now)
 
   if floor.molds_off is some(at) { return at }
   weather.calendar.next_work(max(try molds.outlook.time(), now))

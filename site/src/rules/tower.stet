@@ -26,6 +26,15 @@ pub data Tower { rules: Rules, floors: List<Floor>, site_log: TemperatureLog }
 
 pub Tower is Json
 
+// Whether no floor is recorded as poured above one that isn't.
+pub spec fn is_poured_in_order(floors: [Floor]) -> Bool {
+  every above in 0..floors.size {
+    every below in 0..above {
+      floors[above].poured is none or floors[below].poured is not none
+    }
+  }
+}
+
 pub fn Floor.removed(self, stage: Stage) -> Minute? {
   if stage == :molds { @molds_off } else { @props_out }
 }
