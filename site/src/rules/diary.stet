@@ -2,7 +2,7 @@
 // came off too soon did happen, so that's recorded, and the page then warns of it.
 import ./calendar { Minute }
 import ./conditions { Stage }
-import ./tower { Floor, TestResult, Tower }
+import ./tower { Floor, TestResult, Tower, is_poured_in_order }
 
 pub table Refusal   | message: Str {
   in_future         | "That time hasn't come yet. Record only what has happened."
@@ -30,8 +30,26 @@ fn check_follows_pour(floor: Floor, at: Minute, now: Int) {
   if not (floor.poured is some(poured) and poured < at) { fail Refusal.not_after_pour }
 }
 
+// Whether a pour at this time comes after the one below, and before the one above and all of the
+// floor's other records.
+spec fn fits_in(floors: [Floor], index: Int, at: Int) -> Bool {
+  floor = floors.get(index) else return false
+  (index == 0 or floors[index - 1].poured is some(below) and below < at)
+    and not (floors.get(index + 1)?.poured is some(above) and above <= at)
+    and not (floor.molds_off is some(off) and off <= at)
+    and not (floor.props_out is some(out) and out <= at)
+    and every outcome in floor.tests { outcome.at > at }
+}
+
 pub fn record_pour(edit tower: Tower, index: Size, at: Minute, now: Int) {
+  require index < tower.floors.size
+  claim succeeds == (at <= now and fits_in(old tower.floors, index, at))
   claim if fails { identical(tower, old tower) } else { at <= now }
+  claim if succeeds {
+    tower.floors[index] == Floor { ..old tower.floors[index], poured: at }
+  }
+
+  claim if is_poured_in_order(old tower.floors) { is_poured_in_order(tower.floors) }
 
   if at > now { fail Refusal.in_future }
   if index > 0 {
@@ -45,6 +63,8 @@ pub fn record_pour(edit tower: Tower, index: Size, at: Minute, now: Int) {
 }
 
 pub fn erase_pour(edit tower: Tower, index: Size) {
+  claim if is_poured_in_order(old tower.floors) { is_poured_in_order(tower.floors) }
+
   if poured_at(tower, index + 1) is not none { fail Refusal.above_is_poured }
   if not later_records(tower.floors[index]).is_empty() { fail Refusal.has_records }
   tower.floors[index].poured = none
@@ -52,6 +72,9 @@ pub fn erase_pour(edit tower: Tower, index: Size) {
 
 pub fn record_removal(edit floor: Floor, stage: Stage, at: Minute, now: Int) {
   claim if fails { identical(floor, old floor) } else { at <= now }
+  claim succeeds == (old floor.poured is some(poured) and poured < at <= now)
+  claim if succeeds and stage == :molds { floor == Floor { ..old floor, molds_off: at } }
+  claim if succeeds and stage == :props { floor == Floor { ..old floor, props_out: at } }
 
   check_follows_pour(floor, at, now)
   if stage == :molds { floor.molds_off = at } else { floor.props_out = at }
@@ -63,6 +86,11 @@ pub fn erase_removal(edit floor: Floor, stage: Stage) {
 
 pub fn record_test(edit floor: Floor, outcome: TestResult, now: Int) {
   claim if fails { identical(floor, old floor) } else { outcome.at <= now }
+  claim succeeds == (old floor.poured is some(poured) and poured < outcome.at <= now)
+
+  // A low result that was lost would leave a pass standing.
+  claim if succeeds { is_permutation(floor.tests, old floor.tests + [outcome]) }
+  claim floor == Floor { ..old floor, tests: floor.tests }
 
   check_follows_pour(floor, outcome.at, now)
   floor.tests.push(outcome)

@@ -44,3 +44,16 @@ test "tests and removals fall between the pour and now" {
   expect floor.tests == [tested(60, 15), tested(70, 20)]
   expect floor.molds_off is none and floor.props_out == hour(90)
 }
+
+test "a pour can't be moved past any of the floor's own records" {
+  var tower = begun
+  tower.floors[1] = each(
+    Floor { poured: hour(50), molds_off: hour(70) },
+    Floor { poured: hour(50), props_out: hour(70) },
+  )
+
+  expect record_pour(edit tower, 1, hour(70), now) fails Refusal.not_before_record
+  expect erase_pour(edit tower, 1) fails Refusal.has_records
+  record_pour(edit tower, 1, hour(70) - 1, now)
+  expect tower.floors[1].poured == hour(70) - 1
+}

@@ -4,7 +4,7 @@ import ./calendar { Day }
 import ./conditions { Rules }
 import ./pours { Plan }
 import ./temperature_log { TemperatureLog }
-import ./tower { Floor, Tower, max_floors }
+import ./tower { Floor, Tower, is_poured_in_order, max_floors }
 import ./weather { Forecast }
 
 pub type Name = Text where 1 <= it.size <= 200, "Give the tower a short name."
@@ -27,6 +27,11 @@ pub Job is Json
 pub data AlreadyPoured { count: Int }
 
 pub fn Job.set_floor_count(edit self, count: FloorCount) {
+  claim if is_poured_in_order(old @tower.floors) { is_poured_in_order(@tower.floors) }
+  claim every i, floor in old @tower.floors {
+    floor.poured is none or @tower.floors.get(i) == floor
+  }
+
   if @tower.floors.find_last_where(it => it.poured is not none) is some(top) and top >= count {
     fail AlreadyPoured { count: top + 1 }
   }

@@ -19,6 +19,8 @@ pub fn TemperatureLog.new() -> TemperatureLog { TemperatureLog { readings: [] } 
 // passed.
 pub fn TemperatureLog.add(edit self, reading: Reading, now: Int) {
   claim if reading.at > now { identical(self, old self) } else { @readings.has(reading) }
+  claim every kept in @readings { kept == reading or (old @readings).has(kept) }
+  claim every other in old @readings { other.at == reading.at or @readings.has(other) }
 
   if reading.at > now { return }
   position = @readings.partition_point(other => other.at < reading.at)
@@ -30,10 +32,28 @@ pub fn TemperatureLog.add(edit self, reading: Reading, now: Int) {
 }
 
 pub fn TemperatureLog.add_all(edit self, readings: [Reading], now: Int) {
+  // The log gains nothing but these readings, and none of them from the future.
+  claim every kept in @readings {
+    (old @readings).has(kept) or readings.has(kept) and kept.at <= now
+  }
+
+  // Every minute that they cover then has one of them, and the rest of the log is as it was.
+  claim every given in readings {
+    given.at > now or any kept in @readings { kept.at == given.at and readings.has(kept) }
+  }
+
+  claim every other in old @readings {
+    @readings.has(other) or any given in readings { given.at == other.at }
+  }
+
   for reading in readings.sorted_by(it => it.at) { @add(reading, now) }
 }
 
 pub fn TemperatureLog.without(self, times: Set<Int>) -> TemperatureLog {
+  claim every reading: Reading {
+    result.readings.has(reading) == (@readings.has(reading) and not times.has(reading.at))
+  }
+
   var kept = TemperatureLog()
   for reading in @readings {
     if not times.has(reading.at) { kept.add(reading, reading.at) }
