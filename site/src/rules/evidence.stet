@@ -1,7 +1,7 @@
 // Decides what has been met. This file can't see the forecast or the schedule.
 import ./calendar { minutes_per_hour }
 import ./conditions { Clause, Condition, Megapascals }
-import ./tower { Floor, TestResult, Tower }
+import ./tower { Floor, TestResult, Tower, is_all_past }
 import ./warmth { logged_warmth, per_degree_hour }
 
 // A strength is shown by a test that reached it, unless a test at that time or later fell short.
@@ -60,6 +60,21 @@ pub spec fn are_props_free(tower: Tower, index: Int, now: Int) -> Bool {
 pub proof fn own_sensor_decides(tower: Tower, other: Tower, floor: Floor, now: Int) {
   require floor.sensor.readings.size > 0 and tower.rules == other.rules
   claim can_stand(tower, floor, now) == can_stand(other, floor, now)
+}
+
+// If nothing is dated later than now, then waiting earns no warmth and passes no test. Only age
+// can be met without a new record.
+pub proof fn waiting_is_not_evidence(
+  tower: Tower,
+  index: Size,
+  clause: Clause,
+  now: Int,
+  later: Int,
+) {
+  require is_all_past(tower, now) and index < tower.floors.size and now <= later
+  require clause is not :age(_)
+  claim is_met(tower, tower.floors[index], clause, later)
+    == is_met(tower, tower.floors[index], clause, now)
 }
 
 // When the records came to meet a clause, or none if they don't meet it now.

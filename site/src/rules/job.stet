@@ -4,7 +4,7 @@ import ./calendar { Day }
 import ./conditions { Rules }
 import ./pours { Plan }
 import ./temperature_log { TemperatureLog }
-import ./tower { Floor, Tower, is_poured_in_order, max_floors }
+import ./tower { Floor, Tower, is_all_past, is_poured_in_order, max_floors }
 import ./weather { Forecast }
 
 pub type Name = Text where 1 <= it.size <= 200, "Give the tower a short name."
@@ -57,9 +57,34 @@ pub fn new_job(name: Name, floor_count: FloorCount, first_level: Level, first_po
   }
 }
 
-// Whether anything in it is dated later than now. That can't have been entered here, and would turn
-// into evidence as time passed.
-pub fn Job.records_the_future(self, now: Int) -> Bool {
+pub table BadCopy | message: Str {
+  not_a_tower     | "That isn't a tower that this page saved."
+  from_the_future | "That tower has records from the future. Check this device's clock."
+}
+
+// Reads a downloaded copy, which has to be one that the diary could have made by now. A record
+// that's dated later would turn into evidence as time passed.
+pub fn open_copy(text: Str, now: Int) -> Job {
+  claim if succeeds {
+    is_all_past(result.tower, now) and is_poured_in_order(result.tower.floors)
+  }
+
+  job = json.try_decode<Job>(text) else fail BadCopy.not_a_tower
+  if job.skips_a_pour() { fail BadCopy.not_a_tower }
+  if job.records_the_future(now) { fail BadCopy.from_the_future }
+  job
+}
+
+fn Job.skips_a_pour(self) -> Bool {
+  claim result == not is_poured_in_order(@tower.floors)
+
+  lowest = @tower.floors.find_where(it => it.poured is none) else return false
+  @tower.floors[lowest..].any(it => it.poured is not none)
+}
+
+fn Job.records_the_future(self, now: Int) -> Bool {
+  claim result == not is_all_past(@tower, now)
+
   is_ahead(@tower.site_log, now) or @tower.floors.any(floor => {
     is_ahead(floor.sensor, now)
       or floor.tests.any(it => it.at > now)

@@ -14,3 +14,22 @@ test "a job reads back as it was saved" {
   job = example(hour(0), 0)
   expect json.decode<Job>(json.encode(job)) == job
 }
+
+test "the example could have been entered by hand, at any hour of the week" {
+  now = hour(each(0..24) * 7)
+  job = example(now, each(-480, 330))
+  expect open_copy(json.encode(job), now) == job
+}
+
+test "a copy isn't opened if a floor was poured above one that wasn't" {
+  var job = example(hour(0), 0)
+  job.tower.floors[each(7, 11)].poured = hour(-1)
+  expect open_copy(json.encode(job), hour(0)) fails BadCopy.not_a_tower
+}
+
+// Readings that went back in time would earn the same hours twice.
+test "a copy isn't opened if its readings are out of order" {
+  job = example(hour(0), 0)
+  text = json.encode(job).replace("{hour(-2)},", "{hour(each(-3, -4))},")
+  expect open_copy(text, hour(0)) fails BadCopy.not_a_tower
+}

@@ -35,6 +35,17 @@ pub spec fn is_poured_in_order(floors: [Floor]) -> Bool {
   }
 }
 
+// Whether every reading, pour, test and removal is dated no later than now.
+pub spec fn is_all_past(tower: Tower, now: Int) -> Bool {
+  (every reading in tower.site_log.readings { reading.at <= now }) and every floor in tower.floors {
+    (floor.poured else now) <= now
+      and (floor.molds_off else now) <= now
+      and (floor.props_out else now) <= now
+      and (every outcome in floor.tests { outcome.at <= now })
+      and every reading in floor.sensor.readings { reading.at <= now }
+  }
+}
+
 pub fn Floor.removed(self, stage: Stage) -> Minute? {
   if stage == :molds { @molds_off } else { @props_out }
 }

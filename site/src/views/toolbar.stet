@@ -9,7 +9,7 @@ import widgets/toasts
 import ../board
 import ../cold_spell
 import ../rules/example { example }
-import ../rules/job { Job }
+import ../rules/job { Job, open_copy }
 import ../site_clock
 import ../store
 import ./new_tower_dialog { NewTowerDialog }
@@ -77,14 +77,12 @@ action open(file: File) {
   queue if running
 
   text = await Files.read_text(file) else ""
-  match json.try_decode<Job>(text) {
-    none => toasts.show("That isn't a tower that this page saved.", kind: :error)
-    some(job) if job.records_the_future(site_clock.minute_of(Clock.now())) => toasts.show(
-      "That tower has records from the future. Check this device's clock.",
-      kind: :error,
-    )
-    some(job) => offer(job)
+  job = open_copy(text, site_clock.minute_of(Clock.now())) catch refusal {
+    toasts.show(refusal.message, kind: :error)
+    return
   }
+
+  offer(job)
 }
 
 action offer(job: Job) {

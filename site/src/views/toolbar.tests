@@ -1,10 +1,11 @@
-import test_tabs { BrowserTab, css, open_tab }
+import test_tabs { BrowserTab, css, open_tab, wait }
 import ../rules/temperature_log { Reading }
+import ../rules/tower { TestResult }
 import ../site { at, hold, open_job, small_job }
 
 with test_tabs
 
-fn open_copy(tab: BrowserTab, text: Str) {
+fn open_file(tab: BrowserTab, text: Str) {
   tab.add_file("copy.json", "application/json", text.bytes)
   tab.type(css("input[type=file]"), "copy.json")
 }
@@ -48,20 +49,42 @@ test "a downloaded copy opens in another browser" {
   [saved] = tab.downloads() else panic("one file was downloaded")
 
   other = open_tab("/", browser: "phone")
-  open_copy(other, saved.text())
+  open_file(other, saved.text())
   expect hold(other, 2) == "Props held by Level 3 / Projected Wed Mar 3"
 }
 
 test "a file that's damaged, or that records the future, isn't opened" {
   tab = open_tab("/")
-  open_copy(tab, json.encode(small_job()).replace(`"props_beneath":1`, `"props_beneath":0`))
+  open_file(tab, json.encode(small_job()).replace(`"props_beneath":1`, `"props_beneath":0`))
   expect tab.is_visible("That isn't a tower that this page saved.")
 
   var job = small_job()
   job.tower.floors[2].sensor.add(Reading { at: at(0, 10), celsius: 20 }, at(0, 10))
-  open_copy(tab, json.encode(job))
+  open_file(tab, json.encode(job))
   expect tab.is_visible("That tower has records from the future. Check this device's clock.")
   expect tab.texts(css("h1")) == ["Quayside Tower"]
+}
+
+test "a record of any kind keeps a file from being opened until its minute has come" {
+  var job = small_job()
+  soon = at(0, 9) + 1
+  match each(0..6) {
+    0 => job.tower.site_log.add(Reading { at: soon, celsius: 20 }, soon)
+    1 => job.tower.floors[4].sensor.add(Reading { at: soon, celsius: 20 }, soon)
+    2 => job.tower.floors[3].poured = soon
+    3 => job.tower.floors[0].tests.insert(0, TestResult { at: soon, strength: 30 })
+    4 => job.tower.floors[2].molds_off = soon
+    else => job.tower.floors[1].props_out = soon
+  }
+
+  tab = open_tab("/")
+  open_file(tab, json.encode(job))
+  expect tab.is_visible("That tower has records from the future. Check this device's clock.")
+  expect tab.texts(css("h1")) == ["Quayside Tower"] and tab.stored(:unsent, "job") is none
+
+  wait(1m)
+  open_file(tab, json.encode(job))
+  expect tab.texts(css("h1")) == ["Test Tower"]
 }
 
 test "a real tower is replaced only after asking, and Undo brings it back" {
@@ -81,7 +104,7 @@ test "the example is worth asking about once it has been changed" {
   tab = open_tab("/")
   tab.click("Conditions")
   add_age(tab, "molds", "6")
-  open_copy(tab, json.encode(small_job()))
+  open_file(tab, json.encode(small_job()))
   expect tab.is_visible("Replace Quayside Tower?")
 }
 
