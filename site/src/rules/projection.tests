@@ -1,7 +1,9 @@
 import ./calendar { Calendar, Workweek }
 import ./conditions { Clause, Condition, Rules }
+import ./drawn_sites { Site, drawn_site }
 import ./fixtures { each_of, hour, log_of, mild, monday, tested }
 import ./outlook { Outlook }
+import ./status { Status }
 import ./temperature_log { Celsius }
 import ./weather { ColdSpell, Forecast }
 
@@ -138,5 +140,81 @@ test "no more floors are ever in their molds than there are sets" (job: Job) {
     })
 
     expect 1 <= in_molds <= job.sets
+  }
+}
+
+fn outlooks_of(site: Site, weather: Weather) -> List<FloorOutlook> {
+  project(site.tower, site.plan, weather, site.now)
+}
+
+// Without this, the drawn sites could stop reaching a case and their tests would still pass.
+test "the drawn sites reach every status, cause and wait" {
+  var seen = Set<Text>()
+  for seed in 0..200 {
+    site = drawn_site(u32(seed))
+    for i, outlook in outlooks_of(site, site.weather) {
+      seen.add(match outlook.pour.wait {
+        :nothing => "on plan"
+        :overdue => "overdue"
+        :floor_below => "floor below"
+        :molds_of(_) => if outlook.pour.at is none { "no set" } else { "late set" }
+      })
+
+      for stage in Stage.all {
+        seen.add("{stage.name} {status(site.tower.floors[i], outlook, stage).name}")
+        seen.add(match outlook.release(stage).cause {
+          :clause(:age(_)) => "age"
+          :clause(:warmth(_)) => "warmth"
+          :clause(:strength(_, _)) => "strength"
+          :own_molds => "own molds"
+          :floor_above(_) => "floor above"
+          :no_conditions => "no conditions"
+        })
+      }
+    }
+  }
+
+  (waits, causes) = (5, 6)
+  expect seen.size == waits + causes + Stage.all.size * Status.all.size
+}
+
+test "on a tower that's partway up, a cold spell brings no date forward and changes no record" (
+  seed: u32,
+) {
+  site = drawn_site(seed)
+  usual = outlooks_of(site, site.weather)
+  for i, cold in outlooks_of(site, site.cold_weather()) {
+    expect (usual[i].pour.at else Int.max_value()) <= (cold.pour.at else Int.max_value())
+    for stage in Stage.all {
+      (before, after) = (usual[i].release(stage).outlook, cold.release(stage).outlook)
+      expect (before.time() else Int.max_value()) <= (after.time() else Int.max_value())
+      expect status(site.tower.floors[i], usual[i], stage)
+        == status(site.tower.floors[i], cold, stage)
+    }
+  }
+}
+
+test "on a tower that's partway up, no pour is projected while every set is on another floor" (
+  seed: u32,
+) {
+  site = drawn_site(seed)
+  outlooks = outlooks_of(site, site.cold_weather())
+  for index, floor in site.tower.floors {
+    if floor.poured is not none { continue }
+    at = outlooks[index].pour.at else continue
+    var taken = 0
+    for i, other in site.tower.floors {
+      off: Int? = if other.molds_off is some(recorded) {
+        recorded
+      } else {
+        outlooks[i].molds.outlook.time()
+      }
+
+      if i != index and outlooks[i].pour.at is some(poured) and poured <= at < (off else at + 1) {
+        taken += 1
+      }
+    }
+
+    expect taken < site.plan.mold_sets
   }
 }
