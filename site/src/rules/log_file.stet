@@ -9,8 +9,11 @@ pub table Unit | label: Str {
   fahrenheit   | "°F"
 }
 
+// A unit is looked for only this far into a text.
+const bytes_searched = 4000
+
 fn units_named(text: Str) -> List<Unit> {
-  lower = text.first_bytes(4000).lower_ascii()
+  lower = text.first_bytes(bytes_searched).lower_ascii()
   Unit.all.filter(unit => {
     words = match unit {
       :celsius => ["°c", "(c)", "celsius"]
@@ -22,11 +25,15 @@ fn units_named(text: Str) -> List<Unit> {
 }
 
 // Fahrenheit that was taken for Celsius would earn several times the warmth, so the unit is never
-// guessed. This is none unless the text names one unit and not the other.
+// guessed. This is none unless the text names one unit and not the other. A total such as °C·h
+// doesn't settle it, since a logger may keep that in Celsius and its readings in Fahrenheit.
 pub fn stated_unit(text: Str) -> Unit? {
-  if units_named(text) is [only] { only } else { none }
+  [only] = units_named(text) else return none
+  cells = text.first_bytes(bytes_searched).split_in(cell_ends)
+  if cells.any(cell => names_a_temperature(cell)) { only } else { none }
 }
 
+const cell_ends = ascii_set(",;\t\r\n")
 const joining_marks = ascii_set(" -*/()[],")
 
 // Some loggers add up the warmth themselves, in a unit such as °C·h, which isn't a temperature.

@@ -222,3 +222,10 @@ test "lines are left out below headings that move the temperature or change its 
   expect read_on_site(rows.join("\n"))
     == Import { readings: log_of([(5, 4), (7, 6), (8, 7)]).readings, unreadable: 4 }
 }
+
+test "a total in °C·h doesn't say what unit the temperatures are in" {
+  expect stated_unit("Time,Temp,Maturity (°C·h)\n2027-01-04 07:00,50,0") is none
+  expect stated_unit("Maturity °C-hrs") is none
+  expect stated_unit("Units: °C\nTime,Temp,Maturity (°C·h)") == :celsius
+  expect stated_unit("Time{each(",", ";", "\t")}°F{each(",", ";", "\t")}Hours") == :fahrenheit
+}

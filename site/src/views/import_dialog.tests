@@ -150,3 +150,12 @@ test "text with no numbers has nothing to pick or to add" {
     == ["No readings were found.", "Left out: 3 lines that couldn't be read."]
   expect refusal(tab) == ["There are no readings to add."]
 }
+
+test "Fahrenheit beside a total in °C·h isn't logged as Celsius" {
+  tab = open_import()
+  tab.type("Readings", log_text("Time,Temp,Maturity (°C·h)", ["50,0", "50,120", "50,240"]))
+  tab.type(picker, "Temp")
+  expect refusal(tab) == ["Say whether these are in °C or °F."]
+  tab.click("°F")
+  expect add_readings(tab) == ["Held", "240 °C·h logged"]
+}
