@@ -83,13 +83,10 @@ pub fn read(
   now: Int,
   from_local: fn(Int) -> Int,
 ) -> Import {
-  var found = Import {}, coldest = Map<Minute, Celsius>(), is_same_column = true
-  for line in sheet.lines {
-    if line is :new_headings(cells) and cells.any(cell => names_a_temperature(cell)) {
-      is_same_column = keeps_column(cells, column, unit)
-    }
-
-    match if is_same_column { read_line(line, column, unit, from_local) } else { none } {
+  var found = Import {}, coldest = Map<Minute, Celsius>()
+  is_in_place = where_in_place(sheet, column, unit)
+  for index, line in sheet.lines {
+    match if is_in_place[index] { read_line(line, column, unit, from_local) } else { none } {
       none => found.unreadable += 1
       some(reading) if reading.at > now => found.in_future += 1
       some(reading) =>
@@ -101,10 +98,49 @@ pub fn read(
   found
 }
 
+// For each line, whether the headings above it leave the column in its place and its unit.
+fn where_in_place(sheet: Sheet, column: Column, unit: Unit) -> List<Bool> {
+  var found = List<Bool>(), is_in_place = true, has_just_moved = false
+  for line in sheet.lines {
+    match line {
+      :timed(_, _) => has_just_moved = false
+      :unreadable => {}
+      :new_headings(cells) => {
+        // A row of units doesn't undo what the row of names above it has moved.
+        if has_just_moved or moves_column(cells, column, sheet.columns) {
+          (is_in_place, has_just_moved) = (false, true)
+        } else if cells.any(cell => names_a_temperature(cell)) {
+          is_in_place = keeps_column(cells, column, unit)
+        } else if not column.heading.is_empty()
+            and cell_at(cells, column.position) == column.heading {
+          is_in_place = true
+        }
+      }
+    }
+
+    found.push(is_in_place)
+  }
+
+  found
+}
+
+// A heading may have been joined from several rows, so a part of it counts.
+fn is_headed(column: Column, cell: Str) -> Bool {
+  not cell.is_empty() and column.heading.contains(cell)
+}
+
+// Whether new headings put the column's heading somewhere else, or another's in its place.
+fn moves_column(headings: [Text], column: Column, columns: [Column]) -> Bool {
+  heading = cell_at(headings, column.position)
+  if heading == column.heading { return false }
+  if is_headed(column, heading) { return headings.has(column.heading) }
+  headings.any(cell => is_headed(column, cell)) or columns.any(other => is_headed(other, heading))
+}
+
 // Whether new headings repeat the column's own, or single it out again in the same unit.
 fn keeps_column(headings: [Text], column: Column, unit: Unit) -> Bool {
   heading = cell_at(headings, column.position)
-  if not heading.is_empty() and column.heading.contains(heading) { return true }
+  if is_headed(column, heading) { return true }
   headings.filter(cell => names_a_temperature(cell)) == [heading] and stated_unit(heading) == unit
 }
 

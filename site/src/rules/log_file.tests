@@ -229,3 +229,46 @@ test "a total in °C·h doesn't say what unit the temperatures are in" {
   expect stated_unit("Units: °C\nTime,Temp,Maturity (°C·h)") == :celsius
   expect stated_unit("Time{each(",", ";", "\t")}°F{each(",", ";", "\t")}Hours") == :fahrenheit
 }
+
+test "lines are left out below swapped headings, even if those name no unit or the same one" {
+  (usual, swapped) = each(
+    ("Time,RH,Temp", "Time,Temp,RH"),
+    ("Time,RH,Temp", "Time,Probe,RH"),
+    ("Time,RH,Temp (°C)", "Time,Temp,Humidity"),
+    ("Time,Core,Air\n,°C,°C", "Time,Air,Core\n,°C,°C"),
+    ("Time,Temp (°C),Air Temp (°C)", "Time,Air Temp (°C),Temp (°C)"),
+  )
+
+  rows = [
+    usual,
+    "2027-01-04 07:00,88,4",
+    swapped,
+    "2027-01-04 08:00,5,88",
+    usual,
+    "2027-01-04 09:00,88,6",
+    "Event,Battery,low",
+    "2027-01-04 10:00,88,7",
+  ]
+  sheet = Sheet(rows.join("\n"))
+  expect read_column(sheet, choices(sheet)[1], :celsius).readings
+    == log_of([(5, 4), (7, 6), (8, 7)]).readings
+}
+
+test "of two joined exports, the second is read just if the column's heading is where it was" (
+  file: Drawn,
+) {
+  first = Drawn { ..file, has_headings: true }
+  second = Drawn { ..first, after: first.after.reversed() }
+  sheet = Sheet("{first.text()}\n{second.text().replace("2027-01-04", "2027-01-03")}")
+  contents = first.contents()
+  for place, content in contents {
+    if not content.is_number { continue }
+    time_cells = if place < first.before.size { 0 } else if first.style == :apart { 2 } else { 1 }
+    column = sheet.columns.first_where(it => it.position == place + time_cells)
+      else panic("every cell has a column")
+    own = first.column_at(place).readings
+    day_before = own.map(it => Reading { ..it, at: it.at - 1440 })
+    expect read_column(sheet, column, first.unit_at(place)).readings
+      == if second.contents()[place] == content { day_before + own } else { own }
+  }
+}
