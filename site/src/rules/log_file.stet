@@ -75,6 +75,34 @@ pub fn singled_out(columns: [Column]) -> Column? {
 // The readings are in order of time. The rows that gave none are counted, apart from headings.
 pub data Import { readings: List<Reading> = [], unreadable: Int = 0, in_future: Int = 0 }
 
+// Whether a temperature is the number in a cell, taken in this unit and rounded down to a tenth of
+// a degree. This converts back to the cell's unit, so it doesn't repeat the code's formula.
+spec fn is_written_as(celsius: Celsius, cell: Str, unit: Unit) -> Bool {
+  number = number_in(cell, unit) else return false
+  (zero, tenth) = if unit == :celsius { (0.0, 0.1) } else { (32.0, 0.18) }
+  written = zero + F64(celsius.units) * tenth
+  written - 0.00001 <= number < written + tenth
+}
+
+spec fn is_on_line(celsius: Celsius, line: Line, column: Column, unit: Unit) -> Bool {
+  :timed(_, cells) = line else return false
+  column.position < cells.size and is_written_as(celsius, cells[column.position], unit)
+}
+
+// Whether every temperature comes from this column in this unit, and none is from the future.
+pub spec fn are_from(
+  readings: [Reading],
+  sheet: Sheet,
+  column: Column,
+  unit: Unit,
+  now: Int,
+) -> Bool {
+  every reading in readings {
+    reading.at <= now
+      and any line in sheet.lines { is_on_line(reading.celsius, line, column, unit) }
+  }
+}
+
 // from_local turns a minute on the site's clocks into one in UTC, for times that have no offset.
 pub fn read(
   sheet: Sheet,
@@ -83,6 +111,8 @@ pub fn read(
   now: Int,
   from_local: fn(Int) -> Int,
 ) -> Import {
+  claim are_from(result.readings, sheet, column, unit, now)
+
   var found = Import {}, coldest = Map<Minute, Celsius>()
   is_in_place = where_in_place(sheet, column, unit)
   for index, line in sheet.lines {
@@ -145,6 +175,8 @@ fn keeps_column(headings: [Text], column: Column, unit: Unit) -> Bool {
 }
 
 fn read_line(line: Line, column: Column, unit: Unit, from_local: fn(Int) -> Int) -> Reading? {
+  claim if result is some(reading) { is_on_line(reading.celsius, line, column, unit) }
+
   :timed(time, cells) = line else return none
   Reading {
     at: try read_time(time, from_local),
@@ -165,9 +197,15 @@ fn read_time(text: Str, from_local: fn(Int) -> Int) -> Minute? {
   Minute.of(from_local(try Minute.of(on_the_clock.ms().floor_div(60_000))))
 }
 
-// This rounds down to a tenth of a degree. A cell that names the other unit isn't read.
+// A cell that names the other unit isn't read.
+fn number_in(cell: Str, unit: Unit) -> F64? {
+  (cell.strip_suffix(unit.label) else cell).trim().replace(",", ".").to_float()
+}
+
 fn read_temperature(cell: Str, unit: Unit) -> Celsius? {
-  number = try (cell.strip_suffix(unit.label) else cell).trim().replace(",", ".").to_float()
+  claim if result is some(celsius) { is_written_as(celsius, cell, unit) }
+
+  number = try number_in(cell, unit)
   degrees = if unit == :celsius { number } else { (number - 32.0) / 1.8 }
   if not (-60.0 <= degrees <= 100.0) { return none }
   Celsius.units(try (degrees * 10.0 + 0.000001).floor().to_int())
