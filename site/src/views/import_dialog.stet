@@ -1,5 +1,6 @@
 // Takes readings from a file or from pasted text, and says what it found before it adds any.
 import uploads
+import ../rules/import_draft { Answers }
 import ../rules/log_file { Import, Unit }
 import ../rules/sheet { Column, Sheet }
 import ../rules/temperature_log { Reading }
@@ -17,24 +18,9 @@ pub view ImportDialog(title: Str, on.add: List<Reading>, on.close) {
 
   live text: Text = @file?.text else @pasted
   live laid_out = Sheet(@text)
-  live choices = log_file.choices(@laid_out)
-  live singled_out = log_file.singled_out(@choices)
-  live must_pick = @singled_out is none and not @choices.is_empty()
-  live column = if @must_pick {
-    @choices.first_where(it => it.position == @picked)
-  } else {
-    @singled_out
-  }
-
-  live heading_unit = log_file.stated_unit(@column?.heading else "")
-  live unit =
-    [@heading_unit, @chosen_unit, log_file.stated_unit(@text)].filter_map(it => it).first()
-  live found: Import? = match (@column, @unit) {
-    (some(column), some(unit)) =>
-      log_file.read(@laid_out, column, unit, site_clock.now, at => site_clock.from_local(at))
-    (none, some(_)) if not @must_pick => Import { unreadable: @laid_out.lines.size }
-    else => none
-  }
+  live answers = Answers { picked: @picked, unit: @chosen_unit }
+  live draft =
+    import_draft.draft(@text, @laid_out, @answers, site_clock.now, at => site_clock.from_local(at))
 
   action open(files: List<File>) {
     restart if running
@@ -57,9 +43,9 @@ pub view ImportDialog(title: Str, on.add: List<Reading>, on.close) {
   }
 
   fn add() {
-    match @found {
+    match @draft.found {
       _ if @text.is_blank() => @problem = "Paste some readings, or choose a file."
-      none if @must_pick and @column is none =>
+      none if @draft.must_pick and @draft.column is none =>
         @problem = "Pick the column that has the temperature."
       none => @problem = "Say whether these are in °C or °F."
       some(ready) if ready.readings.is_empty() => @problem = "There are no readings to add."
@@ -108,8 +94,8 @@ pub view ImportDialog(title: Str, on.add: List<Reading>, on.close) {
           for choice in Unit.all {
             <button
               type="button"
-              aria-pressed={@unit == choice}
-              disabled={@heading_unit is some(named) and named != choice}
+              aria-pressed={@draft.unit == choice}
+              disabled={@draft.heading_unit is some(named) and named != choice}
               on.click={(@chosen_unit, @problem) = (choice, none)}
             >
               {choice.label}
@@ -118,21 +104,27 @@ pub view ImportDialog(title: Str, on.add: List<Reading>, on.close) {
         </div>
       </div>
     </uploads.DropZone>
-    if @must_pick {
+    if @draft.must_pick {
       <label>
         "Which column is the temperature?"
         <select value={@picked} on.change={(@picked, @problem) = (value, none)}>
           <option value="">"Pick a column"</option>
-          for choice in @choices {
-            <option value={choice.position}>{column_name(choice, @choices)}</option>
+          for choice in @draft.choices {
+            <option value={choice.position}>{column_name(choice, @draft.choices)}</option>
           }
         </select>
       </label>
     }
-    if @found is some(preview) and not @text.is_blank() {
+    if @draft.found is some(preview) and not @text.is_blank() {
       <Preview
         found={preview}
-        column={if @choices.size > 1 { @column.map(it => column_name(it, @choices)) } else { none }}
+        column={
+          if @draft.choices.size > 1 {
+            @draft.column.map(it => column_name(it, @draft.choices))
+          } else {
+            none
+          }
+        }
       />
     }
   </FormDialog>

@@ -1,0 +1,73 @@
+// Settles an import's column and unit, from the text and from what the foreman has answered.
+import ./log_file { Import, Unit, are_from, singled_out, stated_unit }
+import ./sheet { Column, Sheet }
+
+// `picked` is a column's position.
+pub data Answers { picked: Size? = none, unit: Unit? = none }
+
+// `found` is none while there's a column to pick or a unit to choose. Its readings are the ones to
+// add.
+pub data Draft {
+  choices: List<Column>,
+  must_pick: Bool,
+  column: Column?,
+  heading_unit: Unit?,
+  unit: Unit?,
+  found: Import?,
+}
+
+// The sheet is the text, laid out.
+pub fn draft(
+  text: Str,
+  sheet: Sheet,
+  answers: Answers,
+  now: Int,
+  from_local: fn(Int) -> Int,
+) -> Draft {
+  // Nothing is added without a column and a unit, and then only from that column in that unit.
+  claim if result.found is some(found) and found.readings.size > 0 {
+    result.column is some(column)
+      and result.unit is some(unit)
+      and are_from(found.readings, sheet, column, unit, now)
+  }
+
+  claim if result.column is not none and result.unit is not none { result.found is not none }
+
+  // The column is the one that the file singles out, or else the one that's picked.
+  claim match singled_out(sheet.columns) {
+    some(only) => result.column == only
+    none => every column in sheet.columns {
+      result.column != column or answers.picked == column.position
+    }
+  }
+
+  claim if result.column is some(column) { sheet.columns.has(column) }
+
+  // The unit is the one in its heading, or else the one that's chosen, or else the text's.
+  claim if result.column is some(column) {
+    result.unit == match (stated_unit(column.heading), answers.unit) {
+      (some(named), _) => some(named)
+      (none, some(chosen)) => some(chosen)
+      (none, none) => stated_unit(text)
+    }
+  }
+
+  choices = log_file.choices(sheet)
+  unasked = singled_out(choices)
+  must_pick = unasked is none and not choices.is_empty()
+  column = if must_pick {
+    choices.first_where(it => it.position == answers.picked)
+  } else {
+    unasked
+  }
+
+  heading_unit = stated_unit(column?.heading else "")
+  unit = [heading_unit, answers.unit, stated_unit(text)].filter_map(it => it).first()
+  found: Import? = match (column, unit) {
+    (some(source), some(known)) => log_file.read(sheet, source, known, now, from_local)
+    (none, some(_)) if not must_pick => Import { unreadable: sheet.lines.size }
+    else => none
+  }
+
+  Draft { choices, must_pick, column, heading_unit, unit, found }
+}
