@@ -81,6 +81,9 @@ pub fn record_removal(edit floor: Floor, stage: Stage, at: Minute, now: Int) {
 }
 
 pub fn erase_removal(edit floor: Floor, stage: Stage) {
+  claim if stage == :molds { floor == Floor { ..old floor, molds_off: none } }
+  claim if stage == :props { floor == Floor { ..old floor, props_out: none } }
+
   if stage == :molds { floor.molds_off = none } else { floor.props_out = none }
 }
 

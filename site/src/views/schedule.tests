@@ -1,5 +1,7 @@
 import test_tabs { BrowserTab, css }
-import ../site { field, open_job, small_job }
+import ../rules/conditions { Rules }
+import ../rules/tower { Floor }
+import ../site { field, job_with, open_job, small_job }
 
 with test_tabs
 
@@ -82,4 +84,17 @@ test "the tower can be renamed, renumbered and resized, but keeps what's poured"
   expect column(tab, 1) == ["Level 10", "Level 11", "Level 12"]
   expect tab.texts(css("h1")) == ["North Block"]
   expect tab.is_visible("Every floor has been poured")
+}
+
+test "a first pour whose day has passed is projected for today, until it's moved" {
+  tab = open_job(job_with(Rules {}, [Floor {}, Floor {}]))
+  tab.click("Schedule")
+  expect column(tab, 3)
+    == ["Projected Mon Mar 1 +9 d Not recorded yet", "No date Waits for the molds from Level 1"]
+
+  tab.click("Move the pour of Level 1")
+  tab.type("Planned for", "2027-03-10")
+  tab.click("Move")
+  expect column(tab, 2) == ["Wed Mar 10", "Sun Mar 14"]
+  expect column(tab, 3)[0] == "Projected Wed Mar 10"
 }
