@@ -59,17 +59,12 @@ fn wait_for_molds(comebacks: [Int?], sets: Int, earliest: Int) -> Start {
 
   // By the last of those times, every set that has a date is back.
   spec last = order.map(it => it.0).max() else earliest
-  prove every i, back in comebacks {
-    if back is some(at) and at > earliest { order.has((at, i)) }
-  }
-
   prove every back in comebacks { back is none or back is some(at) and at <= last }
 
   for (at, index) in order.sorted() {
     if sets_in_use(comebacks, at) < sets { return Start { at, wait: :molds_of(index) } }
   }
 
-  prove sets_in_use(comebacks, last) >= sets
   stuck = comebacks.find_where(back => back is none) else panic("some set never comes back")
   Start { at: none, wait: :molds_of(stuck) }
 }

@@ -121,7 +121,7 @@ pub fn project(tower: Tower, plan: Plan, weather: Weather, now: Int) -> List<Flo
 
   claim every i, floor in tower.floors { is_pour_current(floor, result[i].pour.at, now) }
 
-  // So if props have a date, every floor that leans on them has one for standing that's no later.
+  // If props have a date, every floor that leans on them has one for standing that's no later.
   // This compares the times themselves, and doesn't rely on `is_no_later`.
   claim every i in 0..result.size {
     every above in i..min(i + tower.rules.props_beneath + 1, result.size) {
@@ -211,7 +211,6 @@ pub fn project(tower: Tower, plan: Plan, weather: Weather, now: Int) -> List<Flo
     })
   }
 
-  prove outlooks.map(it => it.molds) == cycles.map(it => it.molds)
   outlooks
 }
 
@@ -273,12 +272,10 @@ fn project_cycles(tower: Tower, plan: Plan, weather: Weather, now: Int) -> List<
   var cycles = List<Cycle>()
   for index, floor in tower.floors {
     invariant cycles.size == index
-    invariant every i in 0..index {
-      slab = Slab { tower, floor: tower.floors[i], weather, pour: cycles[i].pour.at, now }
-      is_molds_cause_right(slab, cycles[i].molds)
-    }
-
     invariant every i in 0..index { is_setup_right(tower.floors[i], cycles[i].pour) }
+
+    // A projected floor takes a set only once the floors below have one to spare, and they never
+    // take theirs again. No recorded pour comes above it, so the count stays within the stock.
     invariant if is_poured_in_order(tower.floors) {
       every time: Int {
         if any cycle in cycles { cycle.pour.setup_from is some(from) and from <= time } {

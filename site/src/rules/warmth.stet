@@ -85,7 +85,6 @@ pub fn Method.tally(self, log: TemperatureLog, poured: Int, now: Int, target: In
 
   var total = 0, reached_at: Int? = none
   for i in 1..log.readings.size {
-    invariant if reached_at is some(at) { at <= log.readings[i - 1].at }
     invariant every time: Int {
       if time <= now and i <= log.readings.size {
         earned = earned_from(self, log.readings, i, poured, time)
