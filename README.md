@@ -17,7 +17,7 @@ A first visit shows a made-up tower. **Start a tower** begins your own, with no 
 - **Schedule.** Set the stock of molds, the cycle and the working week, and move a pour.
 - **Tower.** Pick a floor to see its conditions, and to record its pour, tests and removals. Turn on **What if it turns cold?**, and drag the cold spell along the timeline.
 
-Changes can be undone until the page is reloaded, and the tower can be downloaded and opened elsewhere.
+Changes can be undone until the page is reloaded, and the tower can be downloaded and opened elsewhere. A copy isn't opened if it has a record from the future, or a floor poured above one that isn't.
 
 ## Which column is the temperature
 
@@ -25,9 +25,9 @@ Changes can be undone until the page is reloaded, and the tower can be downloade
 2. Otherwise, if only one column after the time has numbers, it's that one. But if the headings name units over other columns and none over this one, it doesn't stand in for them.
 3. Otherwise the page offers the columns, and adds nothing until one is picked. New text needs a new pick.
 
-The unit is the one in that column's heading. If that has none, it's the one that you choose, or else the only one that the text names. Where there's more than one column of numbers, the preview says which it's reading. A line with no readable temperature in that column is left out and counted, as is one whose date isn't in the usual column, or that's below new headings which move the temperature or change its unit.
+The unit is the one in that column's heading. If that has none, it's the one that you choose, or else the only one that the text names in its first 4,000 bytes. Where there's more than one column of numbers, the preview says which it's reading. A line with no readable temperature in that column is left out and counted, as is one whose date isn't in the usual column, or that's below new headings which move the temperature or change its unit.
 
-**The limit** is that the page goes by units and numbers, and can't tell what was measured. A file's only °C column is read even if it's the dew point, and so is a lone column of humidity once it has a unit. So check the preview. The only units that it knows are written °C, (C) and Celsius, or °F, (F) and Fahrenheit, and a total such as °C·h isn't one. A row counts as headings only if it lines up with the readings, by having "time" or "date" over the time, or words over every column of numbers, and not "Time" over the numbers that follow the time.
+**The limit** is that the page goes by units and numbers, and can't tell what was measured. A file's only °C column is read even if it's the dew point, and so is a lone column of humidity once it has a unit. So check the preview. The only units that it knows are written °C, (C) and Celsius, or °F, (F) and Fahrenheit, and a total such as °C·h isn't one. New headings are noticed only if they name a unit or reuse one of the earlier headings. A row counts as headings only if it lines up with the readings, by having "time" or "date" over the time, or words over every column of numbers, and not "Time" over the numbers that follow the time.
 
 ## Early removals
 
@@ -37,18 +37,24 @@ While the conditions are unmet it's **Out too soon**, with a red warning at the 
 
 ## The rules that it keeps
 
-These are proved, in site/src/rules, for every input on which the code returns.
+These are proved, in site/src/rules, for every input on which the code returns. Each says where its proof stops.
 
 1. **A forecast never meets a condition.** A floor's molds are free exactly when its records meet all their conditions, whatever the forecast and the plan say. With no conditions entered, nothing is free (projection.stet, evidence.stet).
-2. **Gaps earn no warmth.** If a log is silent for longer than the allowed hours, a floor has no more warmth at the end of that silence than at its start (warmth.stet). How much the logged time earns, and which log a floor goes by, are only tested.
+2. **Warmth is just what the right log shows, and gaps earn none.** The time between two readings earns the colder one's degrees above the datum, from the pour on. A floor with any reading of its own goes by its sensor alone. The claims define both apart from the code. If a log is silent for longer than the allowed hours, a floor has no more warmth at the end of that silence than at its start. Nor does it ever have more than a whole life at its log's warmest reading would give (warmth.stet, evidence.stet). The gaps that the page lists and shades are only tested.
 3. **Props are never free while a floor above needs them.** They're free exactly when their own conditions are met, their floor can stand, and so can each floor within reach above it, including any that's yet to be poured. Nor is their projected date ever before the date on which one of those floors can stand (projection.stet).
 4. **"Free" means met and still in place.** Anything that's recorded as removed while its conditions aren't met is "out too soon" (status.stet).
 5. **An early removal is never in good order.** Molds or props are plain "Removed" exactly when, by the records as they stand, they were free at the minute that they came off. If they've become free only since, they're "Removed early" (projection.stet, status.stet). By how long, the form's warning and what each screen draws are only tested.
-6. **No pour is projected without a set of molds.** When its setting up starts, the floors below hold fewer sets than there are, and a set that's still up isn't counted as back before it's free. That's proved of the two steps that decide it (projection.stet), and how they're joined up the tower is only tested.
-7. **A reading, pour, test or removal that's entered can't be dated in the future** (temperature_log.stet, diary.stet). Refusing a whole file that has one is only tested.
-8. **The import doesn't guess between columns.** It takes a column unasked only if that's the one column with a unit of temperature, or the one column of numbers after the time, and never one without a unit when another has one (log_file.stet). Finding the headings, their units and the numbers, reading just that column, and waiting for a pick are only tested, partly on generated files.
+6. **Nothing is projected for the past.** A projected release is later than now, and a projected pour is no earlier than now (projection.stet). Just when they fall is only tested.
+7. **What's named as holding a floor decides its date.** A named clause has the release's own date, nothing that's joined to it by "or" is quicker, and every other condition can be met by then. A floor that's named as holding props is their own or one that leans on them, and can stand on just that date. Nothing is held by a clause that's met already, or by a floor above that can stand (outlook.stet, projection.stet). Each clause's projected date, and which one is named in a tie, are only tested.
+8. **The tower never uses more sets of molds than there are,** at any minute from when setting up starts for its first projected pour. A set that's still up isn't counted as back before now or before it's free. A pour goes without a date only if the floor below has none, or no set has a date for coming back (projection.stet). Recorded pours aren't held to the stock. The proof needs floors to be poured from the bottom up, which is proved of recording or erasing a pour, resizing the tower and opening a copy (diary.stet, job.stet). That a pour waits no longer than it has to is only tested.
+9. **No record is dated in the future.** A reading, pour, test or removal that's entered can't be, and one that could have happened is accepted and stored as it was given (temperature_log.stet, diary.stet). A copy that has one of any kind isn't opened (job.stet). So waiting, with no new record, meets no clause about warmth or a test (evidence.stet). That a good copy does open, and that the page passes these rules the present time, are only tested. The tower that's already in the browser isn't checked again if the device's clock goes back.
+10. **The import doesn't guess between columns.** It takes a column unasked only if that's the one column with a unit of temperature, or the one column of numbers after the time, and never one without a unit when another has one (log_file.stet). Otherwise it offers no readings but the picked column's (import_draft.stet).
+11. **Imported readings come from that column, in its unit.** Each is a number in that column, converted and rounded down to a tenth of a degree, to within 0.00001°. The unit is the heading's, or else the chosen one, or else the text's, and with none there's nothing to add (log_file.stet, import_draft.stet). A log gains no readings but those that it's given (temperature_log.stet). Splitting the text into columns, recognizing headings, units and numbers, each reading's time, which lines are left out, and the dialog's handing the readings to the chosen log are only tested, partly on generated files.
 
-Everything else is only tested: the projected dates and the condition that's named as holding a floor, that a cold spell never brings a date forward, reading loggers' files, saving and Undo, and all that the page draws. The page tests compare what it shows with a small tower that's worked out by hand in site/src/site.tests.
+Everything else is only tested, and no rule is left to a check at run time, apart from the ranges and the order of readings in a tower that's being loaded.
+
+- **The projected dates** are compared with a slow model (slow_projection.tests) on generated towers that have pours, readings, gaps, sensors, tests and removals (drawn_sites.tests). The same towers test why a pour is late, and that a cold spell never brings a date forward.
+- **Saving, Undo and all that the page draws** have page tests, which compare what it shows with a small tower that's worked out by hand in site/src/site.tests. No proof covers the page's state or its views.
 
 ## Where the brief was silent
 
