@@ -159,3 +159,15 @@ test "Fahrenheit beside a total in °C·h isn't logged as Celsius" {
   tab.click("°F")
   expect add_readings(tab) == ["Held", "240 °C·h logged"]
 }
+
+test "humidity from a second export isn't logged, however that one is headed" {
+  second = each(
+    "Time,Humidity\n2027-02-28 19:00,91\n2027-03-01 07:00,90",
+    "Date,Time,RH,Temp (°C)\n2027-02-28,19:00,91,3\n2027-03-01,07:00,90,5",
+  )
+
+  first = "Time,Temp (°C)\n2027-02-28 05:00,4\n2027-02-28 06:00,4\n2027-02-28 07:00,4"
+  tab = open_import()
+  tab.type("Readings", "{first}\n{second}")
+  expect add_readings(tab) == ["Held", "0 °C·h logged"]
+}
