@@ -272,3 +272,39 @@ test "of two joined exports, the second is read just if the column's heading is 
       == if second.contents()[place] == content { day_before + own } else { own }
   }
 }
+
+// The column of a drawn file that has this temperature on its first line, if it's read in this
+// unit.
+fn Drawn.place_of(self, celsius: Celsius, unit: Unit) -> Int {
+  for place, content in @contents() {
+    written = if content == :air { degrees(place, 0) * 9 / 5 + 32 } else { degrees(place, 0) }
+    tenths = if unit == :celsius { written * 10 } else { ((written - 32) * 50).floor_div(9) }
+    if tenths == celsius.units { return place }
+  }
+
+  panic("no column has {celsius}")
+}
+
+test "of any two joined exports, a column gives only what its heading says it has" (
+  first: Drawn,
+  second: Drawn,
+) {
+  files = [Drawn { ..first, has_headings: true }, Drawn { ..second, has_headings: true }]
+  day_before = files[1].text().replace("2027-01-04", "2027-01-03")
+  sheet = Sheet("{files[0].text()}\n{day_before}")
+  for column in choices(sheet) {
+    unit = stated_unit(column.heading) else :celsius
+    readings = read_column(sheet, column, unit).readings
+    var read_before: Content? = none
+    for index, file in files {
+      reading = readings.first_where(it => it.at == hour(5 - 24 * index)) else continue
+      place = file.place_of(reading.celsius, unit)
+      content = file.contents()[place]
+      is_the_temperature =
+        content.has_unit and file.temperature() == place and file.unit_at(place) == unit
+      expect is_the_temperature or column.heading.is_empty() or column.heading == content.heading
+      expect is_the_temperature or (read_before else content) == content
+      read_before = content
+    }
+  }
+}
