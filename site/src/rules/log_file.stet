@@ -130,22 +130,10 @@ pub fn read(
 
 // For each line, whether the headings above it leave the column in its place and its unit.
 fn where_in_place(sheet: Sheet, column: Column, unit: Unit) -> List<Bool> {
-  var found = List<Bool>(), is_in_place = true, has_just_moved = false
+  var found = List<Bool>(), is_in_place = true
   for line in sheet.lines {
-    match line {
-      :timed(_, _) => has_just_moved = false
-      :unreadable => {}
-      :new_headings(cells) => {
-        // A row of units doesn't undo what the row of names above it has moved.
-        if has_just_moved or moves_column(cells, column, sheet.columns) {
-          (is_in_place, has_just_moved) = (false, true)
-        } else if cells.any(cell => names_a_temperature(cell)) {
-          is_in_place = keeps_column(cells, column, unit)
-        } else if not column.heading.is_empty()
-            and cell_at(cells, column.position) == column.heading {
-          is_in_place = true
-        }
-      }
+    if line is :new_headings(headings) {
+      is_in_place = keeps_column(headings, column, unit, sheet.columns)
     }
 
     found.push(is_in_place)
@@ -154,24 +142,17 @@ fn where_in_place(sheet: Sheet, column: Column, unit: Unit) -> List<Bool> {
   found
 }
 
-// A heading may have been joined from several rows, so a part of it counts.
-fn is_headed(column: Column, cell: Str) -> Bool {
-  not cell.is_empty() and column.heading.contains(cell)
-}
-
-// Whether new headings put the column's heading somewhere else, or another's in its place.
-fn moves_column(headings: [Text], column: Column, columns: [Column]) -> Bool {
+// Whether new headings repeat the column's own, or single it out under a new name in the same unit.
+fn keeps_column(headings: [Text], column: Column, unit: Unit, columns: [Column]) -> Bool {
   heading = cell_at(headings, column.position)
-  if heading == column.heading { return false }
-  if is_headed(column, heading) { return headings.has(column.heading) }
-  headings.any(cell => is_headed(column, cell)) or columns.any(other => is_headed(other, heading))
-}
+  if heading.is_empty() { return false }
+  if heading == column.heading { return true }
 
-// Whether new headings repeat the column's own, or single it out again in the same unit.
-fn keeps_column(headings: [Text], column: Column, unit: Unit) -> Bool {
-  heading = cell_at(headings, column.position)
-  if is_headed(column, heading) { return true }
-  headings.filter(cell => names_a_temperature(cell)) == [heading] and stated_unit(heading) == unit
+  has_moved = not column.heading.is_empty() and headings.has(column.heading)
+    or columns.any(other => other.heading == heading)
+  not has_moved
+    and headings.filter(cell => names_a_temperature(cell)) == [heading]
+    and stated_unit(heading) == unit
 }
 
 fn read_line(line: Line, column: Column, unit: Unit, from_local: fn(Int) -> Int) -> Reading? {

@@ -246,7 +246,7 @@ test "lines are left out below swapped headings, even if those name no unit or t
     "2027-01-04 08:00,5,88",
     usual,
     "2027-01-04 09:00,88,6",
-    "Event,Battery,low",
+    "Battery low",
     "2027-01-04 10:00,88,7",
   ]
   sheet = Sheet(rows.join("\n"))
@@ -307,4 +307,19 @@ test "of any two joined exports, a column gives only what its heading says it ha
       read_before = content
     }
   }
+}
+
+test "a row with words in two cells may be headings, and a note or a damaged line isn't" {
+  (between, hours) = each(
+    ("Event,Battery,low", 1),
+    ("Zeit,Fühler,Feuchte", 1),
+    ("Logger,4\nModel,Acme\nTime,RH,Temp (°C)", 2),
+    ("Clock update", 2),
+    ("Daily low,4", 2),
+    ("04/01/2027 07:30,88,ERR", 2),
+    ("2027-01-04,ERR,ERR", 2),
+  )
+
+  text = "Time,RH,Temp (°C)\n2027-01-04 07:00,88,4\n{between}\n2027-01-04 08:00,88,5"
+  expect read_on_site(text).readings.size == hours
 }

@@ -7,7 +7,8 @@ type Row = List<Text>
 // position counts the file's cells from 0. The heading is empty if there's none.
 pub data Column { key position: Size, heading: Text, first_number: Text?, is_after_time: Bool }
 
-// A line's cells are at their columns' positions. Headings come again where two exports are joined.
+// A line's cells are at their columns' positions. Headings come again where two exports are joined,
+// and there are none in the list if they don't line up with the readings.
 pub type Line = timed(time: Text, cells: List<Text>) | new_headings(List<Text>) | unreadable
 
 // The columns leave out the time. The lines start at the first that has a date.
@@ -25,25 +26,33 @@ pub fn Sheet.new(text: Str) -> Sheet {
   time = usual_time_cells(rows)
     else return Sheet { lines: List.filled(rows.size - start, Line.unreadable) }
 
-  var lines = rows[start..].map(row => line_of(row, time))
+  // Headings count a line's cells as they're written, so under them its time can't take more or fewer.
+  is_headed = rows.any(row => may_be_headings(row, time))
+  var lines = rows[start..].map(row => {
+    if is_headed and time_cells(row) != time { Line.unreadable } else { line_of(row, time) }
+  })
+
   numbers = first_numbers(lines)
   top = start
     + (lines.find_where(line => has_number(line)) else panic("time came from such a line"))
-  headings = headings_among(rows[..top].filter(row => not has_date(row)), time, numbers)
+  headings = headings_among(rows[..top], time, numbers)
 
+  var run_start = top
   for index in top..rows.size {
-    row = rows[index]
-    if lines[index - start] == :unreadable and lines_up(row, time, numbers) {
-      lines[index - start] = :new_headings(row)
+    if lines[index - start] is not :timed(_, _) { continue }
+    if new_headings(rows[run_start..index], time, numbers) is some(found) {
+      lines[index - start - 1] = :new_headings(found)
     }
+
+    run_start = index + 1
   }
 
   var columns = List<Column>()
-  for position in 0..max(numbers.size, headings.map(row => row.size).max() else 0) {
+  for position in 0..max(numbers.size, headings.size) {
     if time.date <= position <= time.clock { continue }
     columns.push(Column {
       position,
-      heading: headings.map(row => cell_at(row, position)).join(" ").trim(),
+      heading: cell_at(headings, position),
       first_number: numbers.get(position) else none,
       is_after_time: position > time.clock,
     })
@@ -116,15 +125,33 @@ fn first_numbers(lines: [Line]) -> List<Text?> {
 }
 
 // A title or a note may name a unit too, so a row gives headings only if it lines up with the
-// readings. The headings may go on in the rows below it, as a row of units does.
-fn headings_among(rows: [Row], time: TimeCells, numbers: [Text?]) -> List<Row> {
+// readings. The headings may go on in the rows below it, as a row of units does, and are joined.
+fn headings_among(above: [Row], time: TimeCells, numbers: [Text?]) -> Row {
+  rows = above.filter(row => not has_date(row))
   last = rows.find_last_where(row => lines_up(row, time, numbers)) else return []
   names = rows.find_last_where(row => heads_the_time(row, time)) else last
   first = if heads_the_numbers(rows[names], numbers) { names } else { last }
-
-  [rows[first]] + rows[first + 1..].filter(row => {
+  parts = [rows[first]] + rows[first + 1..].filter(row => {
     cell_at(row, time.date).is_empty() or heads_the_numbers(row, numbers)
   })
+
+  List.filled_by(parts.map(row => row.size).max() else 0, position => {
+    "{parts.map(row => cell_at(row, position)).join(" ").trim()}"
+  })
+}
+
+// The headings among the rows between two readings, or none if those are just notes or damaged lines.
+fn new_headings(between: [Row], time: TimeCells, numbers: [Text?]) -> Row? {
+  rows = between.filter(row => row[1..].any(cell => not cell.is_empty()))
+  headings = headings_among(rows, time, numbers)
+  if headings.is_empty() and not rows.any(row => may_be_headings(row, time)) { return none }
+  headings
+}
+
+// Headings can be in any language, so any row with words in two of its cells may be some.
+fn may_be_headings(row: Row, time: TimeCells) -> Bool {
+  not starts_with_date(cell_at(row, time.date))
+    and row.count(cell => not cell.is_empty() and not cell[0].is_digit() and not is_number(cell)) >= 2
 }
 
 fn lines_up(row: Row, time: TimeCells, numbers: [Text?]) -> Bool {
