@@ -72,8 +72,14 @@ pub fn singled_out(columns: [Column]) -> Column? {
   if with_unit.is_empty() or has_unit(only) { only } else { none }
 }
 
-// The readings are in order of time. The rows that gave none are counted, apart from headings.
-pub data Import { readings: List<Reading> = [], unreadable: Int = 0, in_future: Int = 0 }
+// The readings are in order of time. The rows that gave none are counted, apart from the first
+// headings.
+pub data Import {
+  readings: List<Reading> = [],
+  unreadable: Int = 0,
+  in_future: Int = 0,
+  below_other_headings: Int = 0,
+}
 
 // Whether a temperature is the number in a cell, taken in this unit and rounded down to a tenth of
 // a degree. This converts back to the cell's unit, so it doesn't repeat the code's formula.
@@ -116,7 +122,12 @@ pub fn read(
   var found = Import {}, coldest = Map<Minute, Celsius>()
   is_in_place = where_in_place(sheet, column, unit)
   for index, line in sheet.lines {
-    match if is_in_place[index] { read_line(line, column, unit, from_local) } else { none } {
+    if not is_in_place[index] and line is :timed(_, _) {
+      found.below_other_headings += 1
+      continue
+    }
+
+    match read_line(line, column, unit, from_local) {
       none => found.unreadable += 1
       some(reading) if reading.at > now => found.in_future += 1
       some(reading) =>

@@ -220,7 +220,7 @@ test "lines are left out below headings that move the temperature or change its 
   ]
 
   expect read_on_site(rows.join("\n"))
-    == Import { readings: log_of([(5, 4), (7, 6), (8, 7)]).readings, unreadable: 4 }
+    == Import { readings: log_of([(5, 4), (7, 6), (8, 7)]).readings, unreadable: 3, below_other_headings: 1 }
 }
 
 test "a total in °C·h doesn't say what unit the temperatures are in" {

@@ -159,6 +159,11 @@ view Preview(found: Import, column: Text?) {
         "Left out: {found.in_future.with_noun("line", "lines")} from the future. A forecast isn't a reading."
       </li>
     }
+    if found.below_other_headings > 0 {
+      <li class="danger">
+        "Left out: {found.below_other_headings.with_noun("line", "lines")} below other headings or notes. Import that part by itself."
+      </li>
+    }
     if found.unreadable > 0 {
       <li class="danger">
         "Left out: {found.unreadable.with_noun("line", "lines")} that couldn't be read."

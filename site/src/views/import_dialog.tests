@@ -171,3 +171,12 @@ test "humidity from a second export isn't logged, however that one is headed" {
   tab.type("Readings", "{first}\n{second}")
   expect add_readings(tab) == ["Held", "0 °C·h logged"]
 }
+
+test "the preview says why a second export is left out" {
+  tab = open_import()
+  tab.type("Readings", "{log_text("Time,RH,Temp (°C)", humid)}\n{log_text("Time,A,B", humid)}")
+  expect tab.texts(css(".preview .danger")) == [
+    "Left out: 3 lines below other headings or notes. Import that part by itself.",
+    "Left out: 1 line that couldn't be read.",
+  ]
+}
