@@ -180,3 +180,12 @@ test "the preview says why a second export is left out" {
     "Left out: 1 line that couldn't be read.",
   ]
 }
+
+test "a total in °C·h isn't taken for the temperature in a file that isn't UTF-8" {
+  lines = log_text("", ["4,0", "3,36", "5,72"])
+  file = concat(["Time,Temp,Maturity (", [u8(0xB0)], "C", [u8(0xB7)], "h)\n{lines}"])
+  tab = open_import()
+  tab.add_file("slab.csv", "text/csv", file)
+  tab.type(css("dialog input[type=file]"), "slab.csv")
+  expect tab.texts(css("dialog option")) == ["Pick a column", "Temp", "Maturity (°C·h)"]
+}
