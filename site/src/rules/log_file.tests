@@ -219,8 +219,11 @@ test "lines are left out below headings that move the temperature or change its 
     "2027-01-04 10:00,88,7",
   ]
 
-  expect read_on_site(rows.join("\n"))
-    == Import { readings: log_of([(5, 4), (7, 6), (8, 7)]).readings, unreadable: 3, below_other_headings: 1 }
+  expect read_on_site(rows.join("\n")) == Import {
+    readings: log_of([(5, 4), (7, 6), (8, 7)]).readings,
+    unreadable: 3,
+    below_other_headings: 1,
+  }
 }
 
 test "a total in °C·h doesn't say what unit the temperatures are in" {
@@ -322,4 +325,13 @@ test "a row with words in two cells may be headings, and a note or a damaged lin
 
   text = "Time,RH,Temp (°C)\n2027-01-04 07:00,88,4\n{between}\n2027-01-04 08:00,88,5"
   expect read_on_site(text).readings.size == hours
+}
+
+test "a unit times a span of time isn't a temperature, whatever mark joins the two" (mark: Char) {
+  unit = each("°C", "°F", "(C)", "Celsius", "fahrenheit")
+  span = each("h", "Hrs", "days")
+  joint: Text = each("{mark}", " {mark} ", " x ")
+  if "{mark}"[0] is 'a'..='z' | 'A'..='Z' | '0'..='9' { return }
+  expect not names_a_temperature("Maturity {unit}{joint}{span}")
+  expect names_a_temperature("Core {unit}{joint}high") and names_a_temperature("{unit} 24 {span}")
 }
