@@ -12,16 +12,17 @@ pub table Unit | label: Str {
 // A unit is looked for only this far into a text.
 const bytes_searched = 4000
 
-fn units_named(text: Str) -> List<Unit> {
-  lower = text.first_bytes(bytes_searched).lower_ascii()
-  Unit.all.filter(unit => {
-    words = match unit {
-      :celsius => ["°c", "(c)", "celsius"]
-      :fahrenheit => ["°f", "(f)", "fahrenheit"]
-    }
+// The text in lower case, with each unit written as °c or °f.
+fn respelled(text: Str) -> Text {
+  var lower = text.first_bytes(bytes_searched).lower_ascii()
+  for spelling in ["(c)", "celsius"] { lower = lower.replace(spelling, "°c") }
+  for spelling in ["(f)", "fahrenheit"] { lower = lower.replace(spelling, "°f") }
+  lower
+}
 
-    words.any(word => lower.contains(word))
-  })
+fn units_named(text: Str) -> List<Unit> {
+  lower = respelled(text)
+  Unit.all.filter(unit => lower.contains(unit.label.lower_ascii()))
 }
 
 // Fahrenheit that was taken for Celsius would earn several times the warmth, so the unit is never
@@ -34,14 +35,13 @@ pub fn stated_unit(text: Str) -> Unit? {
 }
 
 const cell_ends = ascii_set(",;\t\r\n")
-const joining_marks = ascii_set(" -*/()[],")
 
 // Some loggers add up the warmth themselves, in a unit such as °C·h, which isn't a temperature.
 fn names_a_temperature(heading: Str) -> Bool {
-  (_, after) = heading.lower_ascii().replace("°f", "°c").replace("·", " ").cut_text("°c")
-  (next_word, _) = (after else "").trim_start_chars(joining_marks).cut_in(joining_marks)
-  is_a_total = next_word is "h" | "hr" | "hrs" | "hour" | "hours" | "d" | "day" | "days"
-  not units_named(heading).is_empty() and not is_a_total
+  (_, some(after)) = respelled(heading).replace("°f", "°c").cut_text("°c") else return false
+  spaced: List<u8> = after.bytes.map(byte => if byte is 'a'..='z' | '0'..='9' { byte } else { ' ' })
+  next_word = spaced.utf8_lossy().words().list().first_where(word => word != "x") else ""
+  next_word is not ("h" | "hr" | "hrs" | "hour" | "hours" | "d" | "day" | "days")
 }
 
 fn has_unit(column: Column) -> Bool { names_a_temperature(column.heading) }

@@ -29,8 +29,8 @@ pub view ImportDialog(title: Str, on.add: List<Reading>, on.close) {
     @problem = "That file couldn't be read."
     bytes = await Files.read_bytes(first) else return
 
-    // Older loggers write the degree sign as one byte.
-    contents: Text = bytes.utf8() else bytes.replace([0xB0], "°").utf8_lossy()
+    // Older loggers write the degree sign, and every other, as one byte.
+    contents: Text = bytes.utf8() else Text.from_latin1(bytes)
     @file = Chosen { name: Files.name(first), text: contents }
     (@picked, @chosen_unit, @problem) = (none, none, none)
   }
