@@ -189,3 +189,27 @@ test "a total in °C·h isn't taken for the temperature in a file that isn't UTF
   tab.type(css("dialog input[type=file]"), "slab.csv")
   expect tab.texts(css("dialog option")) == ["Pick a column", "Temp", "Maturity (°C·h)"]
 }
+
+test "Fahrenheit isn't logged as Celsius because of a (C) that's no unit" {
+  tab = open_import()
+  if each(true, false) {
+    tab.type("Readings", log_text("(c) 2027 Acme Loggers\nTime,Temp F", ["50", "50", "50"]))
+  } else {
+    tab.type("Readings", log_text("Time,Temp (B),Temp (C)", ["41,50", "41,50", "41,50"]))
+    expect refusal(tab) == [pick_a_column]
+    tab.type(picker, "Temp (C)")
+  }
+
+  expect refusal(tab) == ["Say whether these are in °C or °F."]
+  tab.click("°F")
+  expect add_readings(tab) == ["Held", "240 °C·h logged"]
+}
+
+test "a second export whose title says °F isn't logged as Celsius" {
+  tab = open_import()
+  long = "Units: °C\nTime,Temp\n{"2027-02-27 07:00,4\n".repeat(300)}"
+  text = log_text("{long}Units: °F\nTime,Temp", ["50", "50", "50"])
+  tab.add_file("both.csv", "text/csv", text.bytes)
+  tab.type(css("dialog input[type=file]"), "both.csv")
+  expect add_readings(tab) == ["Held", "0 °C·h logged"]
+}
