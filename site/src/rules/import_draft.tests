@@ -1,0 +1,72 @@
+import ./fixtures { hour }
+
+table Spelling | of_celsius: Str | of_fahrenheit: Str {
+  sign         | "°C"            | "°F"
+  brackets     | "(C)"           | "(F)"
+  word         | "Celsius"       | "fahrenheit"
+  one_sign     | "℃"             | "℉"
+  ordinal      | "ºC"            | "ºF"
+}
+
+type Said = nowhere | in_title | in_heading | on_each_line
+
+table Title | line: Str {
+  plain     | "Logger 4"
+  year      | "Acme (C) 2027"
+  owner     | "(c) Acme"
+  copyright | "Copyright (c) Acme"
+  total     | "Maturity in °C·h"
+}
+
+// An export of a steady 10 °C. A long one is longer than the text is searched for a unit.
+data Export { unit: Unit, spelling: Spelling, said: Said, title: Title, is_long: Bool }
+
+fn Export.text(self, day: Int) -> Text {
+  name = if @unit == :celsius { @spelling.of_celsius } else { @spelling.of_fahrenheit }
+  number = if @unit == :celsius { 10 } else { 50 }
+  units = if @said == :in_title { "Units: {name}\n" } else { "" }
+  heading = if @said == :in_heading { "Temp {name}" } else { "Temp" }
+  line = "2027-01-0{day} 07:00,{number},{if @said == :on_each_line { name } else { "" }}\n"
+  "{@title.line}\n{units}Time,{heading},Unit\n{line.repeat(if @is_long { 200 } else { 1 })}"
+}
+
+fn logged(text: Str, answers: Answers = Answers {}) -> List<Int>? {
+  found = try draft(text, Sheet(text), answers, hour(12), minute => minute).found
+  found.readings.map(it => it.celsius.units)
+}
+
+test "an export is read in the unit that it names, and asks for one if it names none" (
+  file: Export,
+) {
+  // A total in the other unit leaves room for doubt, unless the heading settles it.
+  is_in_doubt = file.title == :total and file.unit == :fahrenheit and file.said != :in_heading
+  if file.said == :nowhere or is_in_doubt {
+    expect logged(file.text(1)) is none
+  } else {
+    expect logged(file.text(1)) == [100]
+  }
+
+  expect logged(file.text(1), answers: Answers { unit: file.unit }) == [100]
+}
+
+test "no part of joined exports is read in another unit than the one that it names" (
+  first: Export,
+  second: Export,
+  is_chosen: Bool,
+) {
+  if first.said == :nowhere or second.said == :nowhere { return }
+  answers = Answers { unit: if is_chosen { first.unit } else { none } }
+  tenths = logged("{first.text(1)}{second.text(2)}", answers: answers) else return
+  expect tenths == [100, 100] or tenths == [100]
+  if first == second { expect tenths == [100, 100] }
+}
+
+test "columns that are lettered up to (C) or (F) need a pick and a unit, like any others" {
+  letters = ["A", "B", "C", "D", "E", "F"][..each(3, 6)]
+  text = "Time,{letters.map(it => "Temp ({it})").join(",")}\n2027-01-01 07:00{",50".repeat(letters.size)}"
+  picked: Size = each(0..letters.size) + 1
+  expect logged(text, answers: Answers { unit: :celsius }) is none
+  expect logged(text, answers: Answers { picked }) is none
+  expect logged(text, answers: Answers { picked, unit: :fahrenheit }) == [100]
+  expect logged(text.replace(")", ") °F"), answers: Answers { picked }) == [100]
+}
