@@ -45,7 +45,7 @@ pub fn draft(
 
   // The unit is the one in its heading, or else the one that's chosen, or else the text's.
   claim if result.column is some(column) {
-    result.unit == match (stated_unit(column.heading), answers.unit) {
+    result.unit == match (log_file.heading_unit(column), answers.unit) {
       (some(named), _) => some(named)
       (none, some(chosen)) => some(chosen)
       (none, none) => stated_unit(text)
@@ -53,7 +53,7 @@ pub fn draft(
   }
 
   choices = log_file.choices(sheet)
-  unasked = singled_out(choices)
+  unasked = singled_out(sheet.columns)
   must_pick = unasked is none and not choices.is_empty()
   column = if must_pick {
     choices.first_where(it => it.position == answers.picked)
@@ -61,7 +61,7 @@ pub fn draft(
     unasked
   }
 
-  heading_unit = stated_unit(column?.heading else "")
+  heading_unit = if column is some(source) { log_file.heading_unit(source) } else { none }
   unit = [heading_unit, answers.unit, stated_unit(text)].filter_map(it => it).first()
   found: Import? = match (column, unit) {
     (some(source), some(known)) => log_file.read(sheet, source, known, now, from_local)

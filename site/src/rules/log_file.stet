@@ -1,7 +1,7 @@
 // Reads the text that a temperature logger exports, or that's copied from a spreadsheet.
 import zone
 import ./calendar { Minute }
-import ./sheet { Column, Line, Sheet, cell_at }
+import ./sheet { Column, Line, Sheet, cell_at, has_lettering }
 import ./temperature_log { Celsius, Reading }
 
 pub table Unit | label: Str {
@@ -12,25 +12,35 @@ pub table Unit | label: Str {
 // A unit is looked for only this far into a text.
 const bytes_searched = 4000
 
-// The text in lower case, with each unit written as °c or °f.
-fn respelled(text: Str) -> Text {
-  var lower = text.first_bytes(bytes_searched).lower_ascii()
-  for spelling in ["(c)", "celsius"] { lower = lower.replace(spelling, "°c") }
-  for spelling in ["(f)", "fahrenheit"] { lower = lower.replace(spelling, "°f") }
+// The cell in lower case, with each unit written as °c or °f.
+fn respelled(cell: Str) -> Text {
+  var lower = cell.first_bytes(bytes_searched).lower_ascii().replace("º", "°")
+  if is_copyright(lower) { lower = without_letters(lower) }
+  for spelling in ["(c)", "℃", "celsius"] { lower = lower.replace(spelling, "°c") }
+  for spelling in ["(f)", "℉", "fahrenheit"] { lower = lower.replace(spelling, "°f") }
   lower
 }
 
-fn units_named(text: Str) -> List<Unit> {
-  lower = respelled(text)
-  Unit.all.filter(unit => lower.contains(unit.label.lower_ascii()))
+// Whether a cell in lower case has "(c)" before a name or a year.
+fn is_copyright(cell: Str) -> Bool {
+  (before, some(after)) = cell.cut_text("(c)") else return false
+  year = after.trim().first_bytes(4).parse_digits(10) else 0
+  has_name = after.trim().bytes.first() is some('a'..='z')
+  year > 1900 or before.contains("copyright") or before.is_blank() and has_name
 }
+
+fn without_letters(text: Str) -> Text { text.lower_ascii().replace("(c)", "").replace("(f)", "") }
+
+fn names(cell: Str, unit: Unit) -> Bool { respelled(cell).contains(unit.label.lower_ascii()) }
 
 // Fahrenheit that was taken for Celsius would earn several times the warmth, so the unit is never
 // guessed. This is none unless the text names one unit and not the other. A total such as °C·h
 // doesn't settle it, since a logger may keep that in Celsius and its readings in Fahrenheit.
 pub fn stated_unit(text: Str) -> Unit? {
-  [only] = units_named(text) else return none
-  cells = text.first_bytes(bytes_searched).split_in(cell_ends)
+  start = text.first_bytes(bytes_searched)
+  searched: Text = if has_lettering(start) { without_letters(start) } else { start }
+  cells = searched.split_in(cell_ends).list()
+  [only] = Unit.all.filter(unit => cells.any(cell => names(cell, unit))) else return none
   if cells.any(cell => names_a_temperature(cell)) { only } else { none }
 }
 
@@ -44,7 +54,14 @@ fn names_a_temperature(heading: Str) -> Bool {
   next_word is not ("h" | "hr" | "hrs" | "hour" | "hours" | "d" | "day" | "days")
 }
 
-fn has_unit(column: Column) -> Bool { names_a_temperature(column.heading) }
+// Among lettered columns, (C) and (F) aren't units.
+fn unit_text(column: Column) -> Text {
+  if column.is_lettered { without_letters(column.heading) } else { column.heading }
+}
+
+fn has_unit(column: Column) -> Bool { names_a_temperature(unit_text(column)) }
+
+pub fn heading_unit(column: Column) -> Unit? { stated_unit(unit_text(column)) }
 
 fn has_numbers_after_time(column: Column) -> Bool {
   column.is_after_time and column.first_number is not none
@@ -139,15 +156,19 @@ pub fn read(
   found
 }
 
-// For each line, whether the headings above it leave the column in its place and its unit.
+// For each line, whether the headings and notes above it leave the column in its place and its unit.
 fn where_in_place(sheet: Sheet, column: Column, unit: Unit) -> List<Bool> {
-  var found = List<Bool>(), is_in_place = true
+  var found = List<Bool>(), is_in_place = true, is_in_unit = true
   for line in sheet.lines {
-    if line is :new_headings(headings) {
-      is_in_place = keeps_column(headings, column, unit, sheet.columns)
+    if line is :interruption(headings, notes) {
+      if headings is some(cells) { is_in_place = keeps_column(cells, column, unit, sheet.columns) }
+      with_units = notes.filter(cell => names_a_temperature(cell))
+      if heading_unit(column) is none and not with_units.is_empty() {
+        is_in_unit = with_units.all(cell => stated_unit(cell) == unit)
+      }
     }
 
-    found.push(is_in_place)
+    found.push(is_in_place and is_in_unit)
   }
 
   found
@@ -170,10 +191,20 @@ fn read_line(line: Line, column: Column, unit: Unit, from_local: fn(Int) -> Int)
   claim if result is some(reading) { is_on_line(reading.celsius, line, column, unit) }
 
   :timed(time, cells) = line else return none
+  if is_other_unit(cell_at(cells, column.position + 1), unit) and heading_unit(column) is none {
+    return none
+  }
+
   Reading {
     at: try read_time(time, from_local),
     celsius: try read_temperature(cell_at(cells, column.position), unit),
   }
+}
+
+// Some loggers write the unit on each line, in the cell after the number.
+fn is_other_unit(cell: Str, unit: Unit) -> Bool {
+  written = respelled(cell)
+  Unit.all.any(other => other != unit and written == other.label.lower_ascii())
 }
 
 fn read_time(text: Str, from_local: fn(Int) -> Int) -> Minute? {

@@ -5,11 +5,21 @@ import zone
 type Row = List<Text>
 
 // position counts the file's cells from 0. The heading is empty if there's none.
-pub data Column { key position: Size, heading: Text, first_number: Text?, is_after_time: Bool }
+pub data Column {
+  key position: Size,
+  heading: Text,
+  first_number: Text?,
+  is_after_time: Bool,
+  is_lettered: Bool,
+}
 
-// A line's cells are at their columns' positions. Headings come again where two exports are joined,
-// and there are none in the list if they don't line up with the readings.
-pub type Line = timed(time: Text, cells: List<Text>) | new_headings(List<Text>) | unreadable
+// A line's cells are at their columns' positions. An interruption is the last of the lines between
+// two readings, as where two exports are joined, and speaks for them all. Its headings are empty if
+// they don't line up with the readings, and none if there are only notes.
+pub type Line =
+  | timed(time: Text, cells: List<Text>)
+  | interruption(headings: List<Text>?, notes: List<Text>)
+  | unreadable
 
 // The columns leave out the time. The lines start at the first that has a date.
 pub data Sheet { columns: List<Column> = [], lines: List<Line> }
@@ -35,18 +45,19 @@ pub fn Sheet.new(text: Str) -> Sheet {
   numbers = first_numbers(lines)
   top = start
     + (lines.find_where(line => has_number(line)) else panic("time came from such a line"))
-  headings = headings_among(rows[..top], time, numbers)
+  headings = joined(headings_among(rows[..top], time, numbers))
 
   var run_start = top
   for index in top..rows.size {
     if lines[index - start] is not :timed(_, _) { continue }
-    if new_headings(rows[run_start..index], time, numbers) is some(found) {
-      lines[index - start - 1] = :new_headings(found)
+    if index > run_start {
+      lines[index - start - 1] = interruption(rows[run_start..index], time, numbers)
     }
 
     run_start = index + 1
   }
 
+  is_lettered = headings.any(heading => has_lettering(heading))
   var columns = List<Column>()
   for position in 0..max(numbers.size, headings.size) {
     if time.date <= position <= time.clock { continue }
@@ -55,11 +66,15 @@ pub fn Sheet.new(text: Str) -> Sheet {
       heading: cell_at(headings, position),
       first_number: numbers.get(position) else none,
       is_after_time: position > time.clock,
+      is_lettered,
     })
   }
 
   Sheet { columns, lines }
 }
+
+// Whether things are being labeled (A), (B) and so on. (A) alone could be amperes.
+pub fn has_lettering(text: Str) -> Bool { text.lower_ascii().contains("(b)") }
 
 // A line may stop short of its last cells.
 pub fn cell_at(cells: [Text], position: Int) -> Str { cells.get(position) else "" }
@@ -125,27 +140,30 @@ fn first_numbers(lines: [Line]) -> List<Text?> {
 }
 
 // A title or a note may name a unit too, so a row gives headings only if it lines up with the
-// readings. The headings may go on in the rows below it, as a row of units does, and are joined.
-fn headings_among(above: [Row], time: TimeCells, numbers: [Text?]) -> Row {
+// readings. The headings may go on in the rows below it, as a row of units does.
+fn headings_among(above: [Row], time: TimeCells, numbers: [Text?]) -> List<Row> {
   rows = above.filter(row => not has_date(row))
   last = rows.find_last_where(row => lines_up(row, time, numbers)) else return []
   names = rows.find_last_where(row => heads_the_time(row, time)) else last
   first = if heads_the_numbers(rows[names], numbers) { names } else { last }
-  parts = [rows[first]] + rows[first + 1..].filter(row => {
-    cell_at(row, time.date).is_empty() or heads_the_numbers(row, numbers)
-  })
 
-  List.filled_by(parts.map(row => row.size).max() else 0, position => {
-    "{parts.map(row => cell_at(row, position)).join(" ").trim()}"
+  [rows[first]] + rows[first + 1..].filter(row => {
+    cell_at(row, time.date).is_empty() or heads_the_numbers(row, numbers)
   })
 }
 
-// The headings among the rows between two readings, or none if those are just notes or damaged lines.
-fn new_headings(between: [Row], time: TimeCells, numbers: [Text?]) -> Row? {
-  rows = between.filter(row => row[1..].any(cell => not cell.is_empty()))
-  headings = headings_among(rows, time, numbers)
-  if headings.is_empty() and not rows.any(row => may_be_headings(row, time)) { return none }
-  headings
+fn joined(headings: [Row]) -> Row {
+  List.filled_by(headings.map(row => row.size).max() else 0, position => {
+    "{headings.map(row => cell_at(row, position)).join(" ").trim()}"
+  })
+}
+
+fn interruption(between: [Row], time: TimeCells, numbers: [Text?]) -> Line {
+  wide = between.filter(row => row[1..].any(cell => not cell.is_empty()))
+  headings = headings_among(wide, time, numbers)
+  notes = between.filter(row => not has_date(row) and not headings.has(row)).flat_map(row => row)
+  has_headings = not headings.is_empty() or wide.any(row => may_be_headings(row, time))
+  :interruption(if has_headings { joined(headings) } else { none }, notes)
 }
 
 // Headings can be in any language, so any row with words in two of its cells may be some.
