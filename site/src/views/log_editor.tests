@@ -119,3 +119,10 @@ test "erasing readings takes back the warmth that they earned" {
   tab.click("Tower")
   expect hold(tab, 1) == "Molds out too soon / Still held by warmth"
 }
+
+test "this evening's forecast isn't logged as this morning's reading" {
+  tab = open_log()
+  paste_readings(tab, ["Date,Time,Half,°C", "2027-03-01,7:00,PM,30"])
+  expect tab.texts(css(".preview li"))
+    == ["No readings were found.", "Left out: 1 line that couldn't be read."]
+}
