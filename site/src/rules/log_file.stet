@@ -156,12 +156,16 @@ pub fn read(
   found
 }
 
-// For each line, whether the headings and notes above it leave the column in its place and its unit.
+// For each line, whether the headings and notes above it leave the column in its place and its
+// unit.
 fn where_in_place(sheet: Sheet, column: Column, unit: Unit) -> List<Bool> {
   var found = List<Bool>(), is_in_place = true, is_in_unit = true
   for line in sheet.lines {
     if line is :interruption(headings, notes) {
-      if headings is some(cells) { is_in_place = keeps_column(cells, column, unit, sheet.columns) }
+      if headings is some(cells) {
+        is_in_place = keeps_column(cells, column, unit, sheet.columns)
+      }
+
       with_units = notes.filter(cell => names_a_temperature(cell))
       if heading_unit(column) is none and not with_units.is_empty() {
         is_in_unit = with_units.all(cell => stated_unit(cell) == unit)

@@ -335,3 +335,13 @@ test "a unit times a span of time isn't a temperature, whatever mark joins the t
   expect not names_a_temperature("Maturity {unit}{joint}{span}")
   expect names_a_temperature("Core {unit}{joint}high") and names_a_temperature("{unit} 24 {span}")
 }
+
+test "a time on a 12-hour clock is read as that time, or is left out and counted" {
+  clock = each(0..24)
+  half: Text = if clock < 12 { each("AM", "a.m.") } else { each("PM", "p.m.", "pm") }
+  time = "2027-01-03{each(" ", ",")}{(clock + 11) % 12 + 1}:00{each(" ", ",")}{half}"
+  sheet = Sheet("{time},9")
+  found = read_on_site("{time},9")
+  expect found.readings == log_of([(clock - 26, 9)]).readings
+    or found.readings.is_empty() and sheet.lines.size == 1
+}
