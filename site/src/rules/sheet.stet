@@ -118,6 +118,10 @@ fn line_of(row: Row, usual: TimeCells) -> Line {
   own = time_cells(row) else return :unreadable
   if own.date != usual.date { return :unreadable }
 
+  // Only a 24-hour clock is read.
+  after_clock = cell_at(row, own.clock + 1).lower_ascii().replace(".", "")
+  if after_clock is "am" | "pm" { return :unreadable }
+
   var cells: List<Text> = row[..own.date]
   cells.grow_by(usual.clock + 1 - usual.date, "")
   cells.extend(row[own.clock + 1..])

@@ -84,7 +84,7 @@ pub view ImportDialog(title: Str, on.add: List<Reading>, on.close) {
         ></textarea>
       }
       <small class="muted">
-        "Each line has a date, written year first, a time, and a temperature. Times are this device's unless they have an offset."
+        "Each line has a date, written year first, a 24-hour time, and a temperature. Times are this device's unless they have an offset."
       </small>
       <div class="row">
         <uploads.FileButton accept=".csv,.txt,.tsv" multiple={false} on.files={open(value)}>
