@@ -71,3 +71,16 @@ test "dragging the spell moves it by as many days as the pointer crosses" {
   tab.point_at(css(".handle"), 20.0, 40.0)
   expect tab.value("From") == "10"
 }
+
+test "a cold week that uses up the last mild days isn't said to delay nothing" {
+  var job = small_job()
+  job.set_floor_count(3)
+  job.forecast.usual = 0
+  for day in 0..5 { job.forecast.days[march_1 + day] = 10 }
+  tab = open_job(job)
+  expect hold(tab, 3) == "Molds held by warmth / Projected Wed Mar 3"
+  tab.click("What if it turns cold?")
+  expect hold(tab, 3) == "Molds held by warmth / No date"
+  expect stated_cost(tab) == "It would keep 1 floor in molds longer, but delay no pours."
+  expect tab.count(css(".lane .usual")) == 1
+}
