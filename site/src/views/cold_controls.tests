@@ -1,5 +1,5 @@
 import test_tabs { BrowserTab, css }
-import ../site { hold, march_1, open_job, small_job }
+import ../site { at, hold, march_1, open_job, small_job }
 
 with test_tabs
 
@@ -83,4 +83,38 @@ test "a cold week that uses up the last mild days isn't said to delay nothing" {
   expect hold(tab, 3) == "Molds held by warmth / No date"
   expect stated_cost(tab) == "It would keep 1 floor in molds longer, but delay no pours."
   expect tab.count(css(".lane .usual")) == 1
+}
+
+// The day in each cell of one of the Schedule's columns, without the remarks after it.
+fn scheduled(tab: BrowserTab, column: Int) -> List<Text> {
+  tab.click("Schedule")
+  tab.texts(css("tbody td:nth-child({column}) .lines > :first-child"))
+}
+
+test "the stated cost counts just the floors that the Schedule keeps in molds longer" {
+  var job = small_job()
+  job.set_floor_count(each(3, 4))
+  job.plan.mold_sets = 2
+  job.forecast.usual = each(0, 10)
+  for day in 0..each(1, 7, 14) { job.forecast.days[march_1 + day] = 10 }
+  if each(false, true) { job.tower.floors[2].molds_off = at(0, 8) }
+
+  tab = open_job(job)
+  (pours, molds) = (scheduled(tab, 3), scheduled(tab, 4))
+  tab.click("Tower")
+  tab.click("What if it turns cold?")
+  said = stated_cost(tab)
+  expect scheduled(tab, 3) == pours
+
+  var longer = 0
+  for i, date in scheduled(tab, 4) {
+    if date != molds[i] and job.tower.floors[i].molds_off is none { longer += 1 }
+  }
+
+  expect said
+    == if longer == 0 {
+      "It would delay no molds and no pours."
+    } else {
+      "It would keep {longer.with_noun("floor", "floors")} in molds longer, but delay no pours."
+    }
 }
