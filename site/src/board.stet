@@ -44,11 +44,17 @@ pub fn select(index: Size) { @chosen = index }
 
 pub fn clear_selection() { @chosen = none }
 
-// How many days the cold spell adds to one of a floor's dates, or 0 if it has no date to move.
-pub fn cold_delay(index: Size, time_of: fn(FloorOutlook) -> Int?) -> Int {
+// How many days the cold spell adds to one of a floor's dates. That's 0 if it has no date to move,
+// and none if the spell takes its date away.
+pub fn cold_delay(index: Size, time_of: fn(FloorOutlook) -> Int?) -> Int? {
   usual = time_of(@usual_outlooks.get(index) else return 0) else return 0
-  cold = time_of(@cold_outlooks.get(index) else return 0) else return 0
+  cold = try time_of(@cold_outlooks.get(index) else return 0)
   @calendar.day_of(cold) - @calendar.day_of(usual)
+}
+
+// Molds that are off already can't be kept on, though their conditions may be met later.
+pub fn does_cold_keep_molds(story: Story) -> Bool {
+  story.floor.molds_off is none and cold_delay(story.index, it => it.molds.outlook.time()) != 0
 }
 
 pub fn floors_where(stage: Stage, status: Status) -> List<Size> {

@@ -47,17 +47,15 @@ pub view ColdControls() {
 }
 
 fn cost() -> Text {
-  floors = board.stories.map(story => story.index)
-  top = floors.size - 1
-  pours = floors.count(index => board.cold_delay(index, it => it.pour.at) > 0)
-  molds = floors.count(index => board.cold_delay(index, it => it.molds.outlook.time()) > 0)
-  top_delay = board.cold_delay(top, it => it.pour.at)
-
+  top = board.stories.size - 1
   if board.usual_outlooks[top].pour.at is none {
     return "The top floor has no date yet, even without it."
   }
 
-  if board.cold_outlooks[top].pour.at is none { return "The top floor would have no date." }
+  top_delay =
+    board.cold_delay(top, it => it.pour.at) else return "The top floor would have no date."
+  pours = board.stories.count(story => board.cold_delay(story.index, it => it.pour.at) != 0)
+  molds = board.stories.count(story => board.does_cold_keep_molds(story))
   if pours == 0 and molds == 0 { return "It would delay no molds and no pours." }
   if pours == 0 {
     return "It would keep {molds.with_noun("floor", "floors")} in molds longer, but delay no pours."

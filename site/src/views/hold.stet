@@ -40,7 +40,7 @@ pub view Hold(story: Story) {
         </b>
         <small>
           {words.outlook_text(release.outlook)}
-          if cold_spell.is_on and delay > 0 { " " <mark>"+{delay} d"</mark> }
+          if cold_spell.is_on and delay is some(days) and days > 0 { " " <mark>"+{days} d"</mark> }
         </small>
       }
     }

@@ -15,7 +15,7 @@ pub view Lane(story: Story, scale: Scale) {
     <span class="level narrow-only">{words.level_number(story.index)}</span>
     if outlook.pour.at is some(pour) {
       <MoldsRoute story={story} scale={scale}/>
-      if cold_spell.is_on { <UsualBar index={story.index} scale={scale}/> }
+      if cold_spell.is_on and board.does_cold_keep_molds(story) { <UsualBar index={story.index} scale={scale}/> }
       <Bar class="props" from={pour} release={outlook.props} scale={scale}/>
       <Bar class="molds" from={pour} release={outlook.molds} scale={scale}/>
     }
@@ -49,8 +49,6 @@ view Bar(from: Int, release: Release, scale: Scale, ...span) {
 
 // Where a floor's time in the molds would have been without the cold spell.
 view UsualBar(index: Size, scale: Scale) {
-  if board.cold_delay(index, it => it.molds.outlook.time()) == 0 { return }
-
   usual = board.usual_outlooks.get(index) else return
   left = scale.percent(usual.pour.at else return)
   right = scale.percent(usual.molds.outlook.time() else return)
