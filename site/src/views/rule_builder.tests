@@ -120,3 +120,15 @@ test "a clause's form closes if another tab changes the conditions" {
   other.click("Remove Age of 2 days for molds")
   expect not tab.is_visible(css("dialog"))
 }
+
+test "a clause doesn't decide floors in a condition that an \"or\" meets sooner" {
+  var job = small_job()
+  job.tower.rules.molds[0].clauses.insert(0, :warmth(720))
+  tab = open_job(job)
+  tab.click("Conditions")
+  expect clauses(tab, "molds") == [
+    "Warmth of 720 °C·h Decides no floor",
+    "Age of 2 days Decides no floor",
+    "Warmth of 720 °C·h Decides Levels 1–5",
+  ]
+}
