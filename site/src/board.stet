@@ -1,7 +1,8 @@
 // What the page works out from the job, and which floor is being looked at.
 import ./cold_spell
 import ./rules/calendar { Calendar }
-import ./rules/conditions { Stage }
+import ./rules/conditions { Clause, Condition, Stage }
+import ./rules/outlook { Slab }
 import ./rules/projection { FloorOutlook, project }
 import ./rules/status { Status, Story }
 import ./rules/weather { Weather }
@@ -55,6 +56,18 @@ pub fn cold_delay(index: Size, time_of: fn(FloorOutlook) -> Int?) -> Int? {
 // Molds that are off already can't be kept on, though their conditions may be met later.
 pub fn does_cold_keep_molds(story: Story) -> Bool {
   story.floor.molds_off is none and cold_delay(story.index, it => it.molds.outlook.time()) != 0
+}
+
+pub fn is_decided_by(story: Story, stage: Stage, condition: Condition, clause: Clause) -> Bool {
+  slab = Slab {
+    tower: store.job.tower,
+    floor: story.floor,
+    weather: @weather,
+    pour: story.outlook.pour.at,
+    now: site_clock.now,
+  }
+
+  slab.is_decided_by(story.outlook.release(stage), condition, clause)
 }
 
 pub fn floors_where(stage: Stage, status: Status) -> List<Size> {

@@ -204,3 +204,15 @@ pub fn Slab.release(self, conditions: [Condition]) -> Release {
   if conditions.is_empty() { return Release { outlook: :undated, cause: :no_conditions } }
   slowest(conditions.map(it => @condition_release(it)))
 }
+
+// Whether a release is put down to this clause where it stands in this condition. The same clause
+// may be in another condition too, which an "or" meets sooner.
+pub fn Slab.is_decided_by(self, release: Release, condition: Condition, clause: Clause) -> Bool {
+  claim if release.cause == :clause(clause) and @is_quickest(release, condition) { result }
+  claim if result {
+    release.cause == :clause(clause)
+      and every other in condition.clauses { is_no_later(release.outlook, @clause_outlook(other)) }
+  }
+
+  release.cause == :clause(clause)
+}

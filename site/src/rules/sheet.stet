@@ -36,7 +36,8 @@ pub fn Sheet.new(text: Str) -> Sheet {
   time = usual_time_cells(rows)
     else return Sheet { lines: List.filled(rows.size - start, Line.unreadable) }
 
-  // Headings count a line's cells as they're written, so under them its time can't take more or fewer.
+  // Headings count a line's cells as they're written, so under them its time can't take more or
+  // fewer.
   is_headed = rows.any(row => may_be_headings(row, time))
   var lines = rows[start..].map(row => {
     if is_headed and time_cells(row) != time { Line.unreadable } else { line_of(row, time) }
@@ -173,7 +174,8 @@ fn interruption(between: [Row], time: TimeCells, numbers: [Text?]) -> Line {
 // Headings can be in any language, so any row with words in two of its cells may be some.
 fn may_be_headings(row: Row, time: TimeCells) -> Bool {
   not starts_with_date(cell_at(row, time.date))
-    and row.count(cell => not cell.is_empty() and not cell[0].is_digit() and not is_number(cell)) >= 2
+    and row.count(cell => not cell.is_empty() and not cell[0].is_digit() and not is_number(cell))
+      >= 2
 }
 
 fn lines_up(row: Row, time: TimeCells, numbers: [Text?]) -> Bool {

@@ -15,7 +15,9 @@ pub view Lane(story: Story, scale: Scale) {
     <span class="level narrow-only">{words.level_number(story.index)}</span>
     if outlook.pour.at is some(pour) {
       <MoldsRoute story={story} scale={scale}/>
-      if cold_spell.is_on and board.does_cold_keep_molds(story) { <UsualBar index={story.index} scale={scale}/> }
+      if cold_spell.is_on and board.does_cold_keep_molds(story) {
+        <UsualBar index={story.index} scale={scale}/>
+      }
       <Bar class="props" from={pour} release={outlook.props} scale={scale}/>
       <Bar class="molds" from={pour} release={outlook.molds} scale={scale}/>
     }

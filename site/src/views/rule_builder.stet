@@ -1,8 +1,8 @@
 // Where the engineer's conditions are entered.
 import icons { Icon }
 import ../board
-import ../rules/conditions { Clause, Place, PropFloors, Stage }
-import ../rules/outlook { Cause }
+import ../rules/conditions { Clause, Condition, Place, PropFloors, Stage }
+import ../rules/status { Story }
 import ../rules/warmth { Datum, GapHours }
 import ../store
 import ../words
@@ -44,6 +44,7 @@ view StageRules(stage: Stage, title: Str) {
               if j > 0 { <span class="or">"or"</span> }
               <Chip
                 stage={stage}
+                condition={condition}
                 clause={clause}
                 on.edit={@editing = (:existing(i, j), clause)}
                 on.remove={remove(stage, i, j)}
@@ -94,13 +95,13 @@ fn remove(stage: Stage, condition: Size, clause: Size) {
   store.change((job, _) => job.tower.rules.remove(stage, condition, clause))
 }
 
-view Chip(stage: Stage, clause: Clause, on.edit, on.remove) {
+view Chip(stage: Stage, condition: Condition, clause: Clause, on.edit, on.remove) {
   text = words.clause_text(clause)
 
   <div class="clause" data-kind={words.kind_of(:clause(clause)).name}>
     <button class="plain" aria-label="Change {text} for {stage.name}" on.click={on.edit()}>
       <b>{text}</b>
-      <small>{decided_by(stage, cause => cause == :clause(clause))}</small>
+      <small>{decided_by(story => board.is_decided_by(story, stage, condition, clause))}</small>
     </button>
     // The second click of a double click would land on the next clause's button.
     <button
@@ -113,12 +114,9 @@ view Chip(stage: Stage, clause: Clause, on.edit, on.remove) {
   </div>
 }
 
-// The floors for which a cause is the last to be met.
-fn decided_by(stage: Stage, is_cause: fn(Cause) -> Bool) -> Text {
-  floors = board.stories.filter(story => {
-    story.outlook.pour.at is not none and is_cause(story.outlook.release(stage).cause)
-  })
-
+// The floors for which something is the last to be met.
+fn decided_by(is_last: fn(Story) -> Bool) -> Text {
+  floors = board.stories.filter(story => story.outlook.pour.at is not none and is_last(story))
   if floors.is_empty() { return "Decides no floor" }
   "Decides {words.levels(floors.map(story => story.index))}"
 }
@@ -141,7 +139,9 @@ view PropsBeneath() {
         </select>
         " above it"
       </b>
-      <small>"{decided_by(:props, cause => cause is :floor_above(_) | :own_molds)}"</small>
+      <small>
+        {decided_by(story => story.outlook.props.cause is :floor_above(_) | :own_molds)}
+      </small>
     </div>
     <p class="muted">
       "A new floor needs the props under the {count.with_noun("floor", "floors")} beneath it, from before it's poured until its molds are free. This clause can't be removed or given an “or”."
