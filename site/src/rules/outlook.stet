@@ -214,5 +214,5 @@ pub fn Slab.is_decided_by(self, release: Release, condition: Condition, clause: 
       and every other in condition.clauses { is_no_later(release.outlook, @clause_outlook(other)) }
   }
 
-  release.cause == :clause(clause)
+  release.cause == :clause(clause) and @condition_release(condition).outlook == release.outlook
 }

@@ -35,8 +35,6 @@ pub view Checklist(story: Story, stage: Stage) {
       </li>
     }
     for i, condition in conditions key i {
-      // The same clause may be in another condition too, which an "or" meets sooner.
-      is_slowest = slab.condition_release(condition).outlook == release.outlook
       <li>
         for j, clause in condition.clauses key j {
           <Check
@@ -46,7 +44,7 @@ pub view Checklist(story: Story, stage: Stage) {
             }
             outlook={slab.clause_outlook(clause)}
             progress={progress_of(slab, clause)}
-            holder={if is_slowest { holder } else { none }}
+            holder={if slab.is_decided_by(release, condition, clause) { holder } else { none }}
           />
         }
       </li>
