@@ -132,3 +132,11 @@ test "a clause doesn't decide floors in a condition that an \"or\" meets sooner"
     "Warmth of 720 °C·h Decides Levels 1–5",
   ]
 }
+
+test "props that wait on molds with no conditions aren't said to take over a year" {
+  var job = small_job()
+  job.tower.rules.molds = []
+  tab = open_job(job)
+  tab.click("Conditions")
+  expect tab.texts(css(".trial"))[0] == "25 °C No date its molds"
+}
