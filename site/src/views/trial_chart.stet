@@ -27,7 +27,7 @@ pub view TrialChart(stage: Stage) {
             <i style.width="{F64(minutes) * 60.0 / F64(@longest)}%"></i>
             <b>{(F64(minutes) / F64(minutes_per_day)).to_fixed(1)}</b>
           } else {
-            <b>"Over a year"</b>
+            <b>{words.outlook_text(release.outlook)}</b>
           }
           <small>{words.cause_name(release.cause)}</small>
         </div>
