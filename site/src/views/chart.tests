@@ -62,6 +62,16 @@ test "bars run from the pour to the release, and are solid only as far as now" {
   expect tab.attribute(css("[data-level='2'] .bar.props"), "data-kind") == "floors"
 }
 
+test "a floor isn't drawn in its molds or on its props after they've come out" {
+  var job = small_job()
+  job.tower.floors[0].molds_off = at(-8, 7)
+  job.tower.floors[1].props_out = at(-1, 7)
+  tab = open_job(job)
+  tab.resize(1500, 900)
+  expect hours_spanned(tab, "[data-level='1'] .bar.molds") == (-9 * 24 + 7, -8 * 24 + 7)
+  expect hours_spanned(tab, "[data-level='2'] .bar.props") == (-5 * 24 + 7, -24 + 7)
+}
+
 test "the marks for now, the plan, the molds' route, the gap and the cold are in their places" {
   tab = open_job(small_job())
   tab.resize(1500, 900)
