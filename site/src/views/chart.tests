@@ -1,4 +1,6 @@
 import test_tabs { BrowserTab, css, open_tab, wait }
+import ../rules/conditions { Stage }
+import ../rules/diary
 import ../site { at, hold, open_job, small_job }
 
 with test_tabs
@@ -70,6 +72,20 @@ test "a floor isn't drawn in its molds or on its props after they've come out" {
   tab.resize(1500, 900)
   expect hours_spanned(tab, "[data-level='1'] .bar.molds") == (-9 * 24 + 7, -8 * 24 + 7)
   expect hours_spanned(tab, "[data-level='2'] .bar.props") == (-5 * 24 + 7, -24 + 7)
+}
+
+// Level 2 was poured at hour -113. Its molds were free at -41, and its props are projected for 67.
+test "a bar ends at its removal or its release, whichever is first, and is solid until then" {
+  (stage, release) = each((Stage.molds, -41), (Stage.props, 67))
+  removal = each(-100, -41, 9)
+  var job = small_job()
+  diary.record_removal(edit job.tower.floors[1], stage, at(0, removal), at(0, 9))
+  tab = open_job(job)
+  tab.resize(1500, 900)
+  for part in ["", ".past"] {
+    expect hours_spanned(tab, "[data-level='2'] .bar.{stage.name} {part}")
+      == (-113, min(removal, release))
+  }
 }
 
 test "the marks for now, the plan, the molds' route, the gap and the cold are in their places" {
