@@ -18,8 +18,8 @@ pub view Lane(story: Story, scale: Scale) {
       if cold_spell.is_on and board.does_cold_keep_molds(story) {
         <UsualBar index={story.index} scale={scale}/>
       }
-      <Bar class="props" from={pour} release={outlook.props} scale={scale}/>
-      <Bar class="molds" from={pour} release={outlook.molds} scale={scale}/>
+      <Bar class="props" from={pour} release={outlook.props} removed={story.floor.props_out} scale={scale}/>
+      <Bar class="molds" from={pour} release={outlook.molds} removed={story.floor.molds_off} scale={scale}/>
     }
     if story.floor.poured is none {
       <span class="plan" style.left="{scale.percent(planned)}%"></span>
@@ -27,9 +27,10 @@ pub view Lane(story: Story, scale: Scale) {
   </span>
 }
 
-// A bar is solid as far as now, and hatched where it's only a projection.
-view Bar(from: Int, release: Release, scale: Scale, ...span) {
-  to = release.outlook.time() else scale.end()
+// A bar runs to the release, unless it's cut short by an early removal. It's solid as far as now,
+// and hatched where it's only a projection.
+view Bar(from: Int, release: Release, removed: Int?, scale: Scale, ...span) {
+  to = min(release.outlook.time() else scale.end(), removed else scale.end())
   left = scale.percent(from)
   width = scale.percent(to) - left
   past = scale.percent(min(to, site_clock.now)) - left
@@ -37,7 +38,7 @@ view Bar(from: Int, release: Release, scale: Scale, ...span) {
   <span
     class="bar"
     class.met={release.outlook.is_met()}
-    class.undated={release.outlook == :undated}
+    class.undated={release.outlook == :undated and removed is none}
     data-kind={words.kind_of(release.cause).name}
     style.left="{left}%"
     style.width="{width}%"
