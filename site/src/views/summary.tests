@@ -1,8 +1,11 @@
 import test_tabs { BrowserTab, css, wait }
 import ../rules/conditions { Condition }
+import ../rules/temperature_log { Reading }
 import ../site { at, open_job, small_job }
 
 with test_tabs
+
+const from_the_future = "This tower has records from the future, which will count once their time comes. Check this device's clock, and erase any that haven't happened."
 
 fn figures(tab: BrowserTab) -> List<Text> { tab.texts(css(".summary > div")) }
 
@@ -62,4 +65,13 @@ test "the page says so if what was saved can't be read" {
   expect tab.is_visible(
     "The tower that was saved in this browser can't be read, so this is the example."
   )
+}
+
+test "the page warns of readings that it holds from the future, as after its clock is put back" {
+  var job = small_job()
+  for hour in 10..34 {
+    job.tower.site_log.add(Reading { at: at(0, hour), celsius: 30 }, at(2, 0))
+  }
+
+  expect open_job(job).texts(css(".notice")) == [from_the_future]
 }
