@@ -82,7 +82,7 @@ fn Job.skips_a_pour(self) -> Bool {
   @tower.floors[lowest..].any(it => it.poured is not none)
 }
 
-fn Job.records_the_future(self, now: Int) -> Bool {
+pub fn Job.records_the_future(self, now: Int) -> Bool {
   claim result == not is_all_past(@tower, now)
 
   is_ahead(@tower.site_log, now) or @tower.floors.any(floor => {

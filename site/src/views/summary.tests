@@ -1,4 +1,4 @@
-import test_tabs { BrowserTab, css, wait }
+import test_tabs { BrowserTab, css, open_tab, wait }
 import ../rules/conditions { Condition }
 import ../rules/temperature_log { Reading }
 import ../site { at, open_job, small_job }
@@ -74,4 +74,15 @@ test "the page warns of readings that it holds from the future, as after its clo
   }
 
   expect open_job(job).texts(css(".notice")) == [from_the_future]
+}
+
+test "what another tab has just recorded isn't taken to be from the future" {
+  first = open_job(small_job())
+  first.hide()
+  wait(30m)
+  second = open_tab("/")
+  second.click("Record test")
+  second.type("Strength in MPa", "12")
+  second.click("Record")
+  expect first.count(css(".diary li")) == 2 and first.count(css(".notice")) == 0
 }

@@ -18,6 +18,11 @@ pub view Warnings() {
       "The tower that was saved in this browser can't be read, so this is the example."
     </Warning>
   }
+  if store.job.records_the_future(site_clock.now) {
+    <Warning class="danger">
+      "This tower has records from the future, which will count once their time comes. Check this device's clock, and erase any that haven't happened."
+    </Warning>
+  }
   for stage in Stage.all {
     missing = board.floors_where(stage, :missing)
     if not missing.is_empty() {
