@@ -1,4 +1,4 @@
-import test_tabs { BrowserTab, css, wait }
+import test_tabs { BrowserTab, css, open_tab, wait }
 import ../site { hold, open_job, small_job }
 
 with test_tabs
@@ -125,4 +125,12 @@ test "this evening's forecast isn't logged as this morning's reading" {
   paste_readings(tab, ["Date,Time,Half,°C", "2027-03-01,7:00,PM,30"])
   expect tab.texts(css(".preview li"))
     == ["No readings were found.", "Left out: 1 line that couldn't be read."]
+}
+
+test "a sensor's readings don't go to the site log when another tab erases its floor's pour" {
+  tab = open_log()
+  tab.type("Log", "Level 3's sensor")
+  paste_readings(tab, ["Time,°C", "2027-02-28 14:00,60"])
+  open_tab("/").click("Erase Pour")
+  expect tab.texts(css("dialog h2")) == ["Level 3's sensor: import readings"]
 }
