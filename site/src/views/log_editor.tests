@@ -1,5 +1,6 @@
+import json
 import test_tabs { BrowserTab, css, open_tab, wait }
-import ../site { hold, open_job, small_job }
+import ../site { at, hold, open_job, small_job }
 
 with test_tabs
 
@@ -133,4 +134,28 @@ test "a sensor's readings don't go to the site log when another tab erases its f
   paste_readings(tab, ["Time,°C", "2027-02-28 14:00,60"])
   open_tab("/").click("Erase Pour")
   expect tab.texts(css("dialog h2")) == ["Level 3's sensor: import readings"]
+}
+
+test "whatever another tab does to a floor, what's entered for its sensor goes there or nowhere" {
+  var job = small_job()
+  tab = open_log()
+  tab.type("Log", "Level 3's sensor")
+  is_import = each(true, false)
+  if is_import {
+    paste_readings(tab, ["Time,°C", "2027-03-01 09:00,60"])
+  } else {
+    tab.type("Temperature now, in °C", "60")
+  }
+
+  job.tower.floors[2].poured = none
+  job.set_floor_count(each(5, 3, 2))
+  tab.store(:unsent, "job", json.encode(job))
+  button = if is_import { "Add readings" } else { "Log it" }
+  if tab.is_visible(button) and not tab.is_disabled(button) { tab.click(button) }
+
+  if edit job.tower.floors.get(2) is some(floor) {
+    floor.sensor.add(Reading { at: at(0, 9), celsius: 60 }, at(0, 9))
+  }
+
+  expect tab.stored(:unsent, "job") == json.encode(job)
 }
