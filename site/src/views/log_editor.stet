@@ -17,10 +17,13 @@ pub view LogEditor() {
   var chosen: Size? = none
   var is_importing = false
 
-  live poured = board.stories.filter(
-    story => story.floor.poured is not none or not story.floor.sensor.readings.is_empty()
-  )
-  live source: Size? = if @poured.any(story => story.index == @chosen) { @chosen } else { none }
+  live listed = board.stories.filter(story => {
+    story.floor.poured is not none
+      or not story.floor.sensor.readings.is_empty()
+      or story.index == @chosen
+  })
+
+  live source: Size? = if @listed.any(story => story.index == @chosen) { @chosen } else { none }
   live log = store.job.tower.log(@source)
   live name: Text = if @source is some(index) {
     "{words.level(index)}'s sensor"
@@ -28,11 +31,17 @@ pub view LogEditor() {
     "Site log"
   }
 
+  // If another tab takes the floor away, its readings mustn't go to the site log instead.
+  task close_when_gone {
+    restart on @source
+    @is_importing = false
+  }
+
   <section class="card stack" aria-label="Temperature log">
     <div class="row">
       <select aria-label="Log" value={@source} on.change={@chosen = value}>
         <option value="">"Site log"</option>
-        for story in @poured {
+        for story in @listed {
           <option value={story.index}>"{words.level(story.index)}'s sensor"</option>
         }
       </select>
