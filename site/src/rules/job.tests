@@ -33,3 +33,9 @@ test "a copy isn't opened if its readings are out of order" {
   text = json.encode(job).replace("{hour(-2)},", "{hour(each(-3, -4))},")
   expect open_copy(text, hour(0)) fails BadCopy.not_a_tower
 }
+
+test "a copy isn't opened if molds came off a floor that wasn't poured" {
+  var job = example(hour(0), 0)
+  job.tower.floors[6].molds_off = hour(-1)
+  expect open_copy(json.encode(job), hour(0)) fails BadCopy.not_a_tower
+}
