@@ -4,7 +4,7 @@ import ./calendar { Day }
 import ./conditions { Rules }
 import ./pours { Plan }
 import ./temperature_log { TemperatureLog }
-import ./tower { Floor, Tower, is_all_past, is_poured_in_order, max_floors }
+import ./tower { Floor, Tower, are_times_in_order, is_all_past, is_poured_in_order, max_floors }
 import ./weather { Forecast }
 
 pub type Name = Text where 1 <= it.size <= 200, "Give the tower a short name."
@@ -68,6 +68,8 @@ pub fn open_copy(text: Str, now: Int) -> Job {
   claim if succeeds {
     is_all_past(result.tower, now) and is_poured_in_order(result.tower.floors)
   }
+
+  claim if succeeds { are_times_in_order(result.tower.floors) }
 
   job = json.try_decode<Job>(text) else fail BadCopy.not_a_tower
   if job.skips_a_pour() { fail BadCopy.not_a_tower }

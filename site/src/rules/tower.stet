@@ -35,6 +35,20 @@ pub spec fn is_poured_in_order(floors: [Floor]) -> Bool {
   }
 }
 
+// Whether each pour comes after the one below it, and each test and removal after its floor's pour.
+pub spec fn are_times_in_order(floors: [Floor]) -> Bool {
+  every index, floor in floors {
+    if floor.poured is some(poured) {
+      (index == 0 or floors[index - 1].poured is some(below) and below < poured)
+        and (floor.molds_off is none or floor.molds_off is some(off) and poured < off)
+        and (floor.props_out is none or floor.props_out is some(out) and poured < out)
+        and every outcome in floor.tests { poured < outcome.at }
+    } else {
+      floor.molds_off is none and floor.props_out is none and floor.tests.size == 0
+    }
+  }
+}
+
 // Whether every reading, pour, test and removal is dated no later than now.
 pub spec fn is_all_past(tower: Tower, now: Int) -> Bool {
   (every reading in tower.site_log.readings { reading.at <= now }) and every floor in tower.floors {
