@@ -2,7 +2,7 @@
 // came off too soon did happen, so that's recorded, and the page then warns of it.
 import ./calendar { Minute }
 import ./conditions { Stage }
-import ./tower { Floor, TestResult, Tower, is_poured_in_order }
+import ./tower { Floor, TestResult, Tower, are_times_in_order, is_poured_in_order }
 
 pub table Refusal   | message: Str {
   in_future         | "That time hasn't come yet. Record only what has happened."
@@ -21,6 +21,25 @@ fn later_records(floor: Floor) -> List<Int> {
   if floor.molds_off is some(at) { times.push(at) }
   if floor.props_out is some(at) { times.push(at) }
   times
+}
+
+// Whether the diary could have made these records, given time.
+pub fn is_possible(floors: [Floor]) -> Bool {
+  claim result == are_times_in_order(floors)
+  claim if result { is_poured_in_order(floors) }
+
+  for index, floor in floors {
+    invariant is_poured_in_order(floors[..index])
+
+    if floor.poured is some(at) {
+      follows_below = index == 0 or floors[index - 1].poured is some(below) and below < at
+      if not follows_below or later_records(floor).any(it => it <= at) { return false }
+    } else if not later_records(floor).is_empty() {
+      return false
+    }
+  }
+
+  true
 }
 
 fn poured_at(tower: Tower, index: Int) -> Minute? { (try tower.floors.get(index)).poured }
@@ -50,6 +69,7 @@ pub fn record_pour(edit tower: Tower, index: Size, at: Minute, now: Int) {
   }
 
   claim if is_poured_in_order(old tower.floors) { is_poured_in_order(tower.floors) }
+  claim if are_times_in_order(old tower.floors) { are_times_in_order(tower.floors) }
 
   if at > now { fail Refusal.in_future }
   if index > 0 {
@@ -64,6 +84,7 @@ pub fn record_pour(edit tower: Tower, index: Size, at: Minute, now: Int) {
 
 pub fn erase_pour(edit tower: Tower, index: Size) {
   claim if is_poured_in_order(old tower.floors) { is_poured_in_order(tower.floors) }
+  claim if are_times_in_order(old tower.floors) { are_times_in_order(tower.floors) }
 
   if poured_at(tower, index + 1) is not none { fail Refusal.above_is_poured }
   if not later_records(tower.floors[index]).is_empty() { fail Refusal.has_records }

@@ -2,6 +2,7 @@
 import json { Json }
 import ./calendar { Day }
 import ./conditions { Rules }
+import ./diary
 import ./pours { Plan }
 import ./temperature_log { TemperatureLog }
 import ./tower { Floor, Tower, are_times_in_order, is_all_past, is_poured_in_order, max_floors }
@@ -72,16 +73,9 @@ pub fn open_copy(text: Str, now: Int) -> Job {
   claim if succeeds { are_times_in_order(result.tower.floors) }
 
   job = json.try_decode<Job>(text) else fail BadCopy.not_a_tower
-  if job.skips_a_pour() { fail BadCopy.not_a_tower }
+  if not diary.is_possible(job.tower.floors) { fail BadCopy.not_a_tower }
   if job.records_the_future(now) { fail BadCopy.from_the_future }
   job
-}
-
-fn Job.skips_a_pour(self) -> Bool {
-  claim result == not is_poured_in_order(@tower.floors)
-
-  lowest = @tower.floors.find_where(it => it.poured is none) else return false
-  @tower.floors[lowest..].any(it => it.poured is not none)
 }
 
 pub fn Job.records_the_future(self, now: Int) -> Bool {

@@ -1,3 +1,4 @@
+import ./drawn_sites { drawn_site }
 import ./example { example }
 import ./fixtures { hour }
 
@@ -38,4 +39,10 @@ test "a copy isn't opened if molds came off a floor that wasn't poured" {
   var job = example(hour(0), 0)
   job.tower.floors[6].molds_off = hour(-1)
   expect open_copy(json.encode(job), hour(0)) fails BadCopy.not_a_tower
+}
+
+test "any tower that the diary has made opens as it was saved" (seed: u32) {
+  site = drawn_site(seed)
+  job = Job { ..new_job("Drawn", 1, 1, site.plan.first_pour), tower: site.tower }
+  expect open_copy(json.encode(job), site.now) == job
 }
