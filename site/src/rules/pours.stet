@@ -75,7 +75,7 @@ pub fn first_pour(calendar: Calendar, planned_day: Int, now: Int) -> Pour {
   claim result.at is some(at)
     and result.setup_from == at
     and at >= now
-    and at >= calendar.midnight(planned_day)
+    and calendar.day_of(at) >= planned_day
 
   at = calendar.next_work(max(calendar.morning(planned_day), now))
   wait: Wait = if calendar.day_of(at) > planned_day { :overdue } else { :nothing }
@@ -94,7 +94,7 @@ pub fn Plan.next_pour(
   claim result.planned_day == planned_day
   claim if result.at is some(at) {
     at >= now
-      and at >= calendar.midnight(planned_day)
+      and calendar.day_of(at) >= planned_day
       and poured_below is some(below)
       and below < at
       and result.setup_from is some(from)
