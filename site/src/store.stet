@@ -9,15 +9,11 @@ import ./site_clock
 var first_job = example(site_clock.now, site_clock.utc_offset)
 var history = undo.History<Job>.new(max_steps: 30)
 
-live slot = storage.slot(
-  "job",
-  @first_job,
-  area: :unsent,
-  shows_notice: false,
-  on.outside_change: catch_up(),
-)
+live slot =
+  storage.slot("job", @first_job, area: :unsent, shows_notice: false, on.outside_change: catch_up())
 
-// Undo mustn't erase what another tab has recorded, and its records mustn't seem to be in the future.
+// Undo mustn't erase what another tab has recorded, and its records mustn't seem to be in the
+// future.
 fn catch_up() {
   @history.clear()
   site_clock.tick()

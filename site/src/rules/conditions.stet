@@ -40,7 +40,45 @@ pub type Place =
   | alternative(condition: Size)
   | existing(condition: Size, clause: Size)
 
+// The claims don't call `conditions`, so that one slip can't change both them and the code.
+spec fn conditions_of(rules: Rules, stage: Stage) -> [Condition] {
+  if stage == :molds { rules.molds } else { rules.props }
+}
+
+spec fn is_only_stage_changed(before: Rules, after: Rules, stage: Stage) -> Bool {
+  after.props_beneath == before.props_beneath
+    and after.method == before.method
+    and if stage == :molds { after.props == before.props } else { after.molds == before.molds }
+}
+
+// Whether the condition at this index now has these clauses, and every other is as it was.
+spec fn is_rewritten(
+  before: [Condition],
+  after: [Condition],
+  index: Int,
+  clauses: [Clause],
+) -> Bool {
+  after.size == before.size and every i, condition in before {
+    after[i].clauses == if i == index { clauses } else { condition.clauses }
+  }
+}
+
 pub fn Rules.put(edit self, stage: Stage, place: Place, clause: Clause) {
+  // An "and" that turned into an "or", or a condition that was lost, would free floors too soon.
+  spec before = conditions_of(old self, stage)
+  claim is_only_stage_changed(old self, self, stage)
+  claim match place {
+    :new_condition => conditions_of(self, stage) == before + [Condition { clauses: [clause] }]
+    :alternative(i) =>
+      is_rewritten(before, conditions_of(self, stage), i, before[i].clauses + [clause])
+    :existing(i, j) => is_rewritten(
+      before,
+      conditions_of(self, stage),
+      i,
+      before[i].clauses[..j] + [clause] + before[i].clauses[j + 1..],
+    )
+  }
+
   edit conditions = @conditions(stage)
   match place {
     :new_condition => conditions.push(Condition { clauses: [clause] })
@@ -51,6 +89,22 @@ pub fn Rules.put(edit self, stage: Stage, place: Place, clause: Clause) {
 
 // A condition goes when its last clause does.
 pub fn Rules.remove(edit self, stage: Stage, condition: Size, clause: Size) {
+  spec before = conditions_of(old self, stage)
+  claim is_only_stage_changed(old self, self, stage)
+  claim {
+    clauses = before[condition].clauses
+    if clauses.size == 1 {
+      conditions_of(self, stage) == before[..condition] + before[condition + 1..]
+    } else {
+      is_rewritten(
+        before,
+        conditions_of(self, stage),
+        condition,
+        clauses[..clause] + clauses[clause + 1..],
+      )
+    }
+  }
+
   edit conditions = @conditions(stage)
   if conditions[condition].clauses.size == 1 {
     _ = conditions.remove(condition)

@@ -60,13 +60,20 @@ spec fn fits_in(floors: [Floor], index: Int, at: Int) -> Bool {
     and every outcome in floor.tests { outcome.at > at }
 }
 
+spec fn is_only_pour_changed(before: Tower, after: Tower, index: Int, poured: Minute?) -> Bool {
+  after.rules == before.rules
+    and after.site_log == before.site_log
+    and after.floors.size == before.floors.size
+    and every i, floor in before.floors {
+      after.floors[i] == if i == index { Floor { ..floor, poured } } else { floor }
+    }
+}
+
 pub fn record_pour(edit tower: Tower, index: Size, at: Minute, now: Int) {
   require index < tower.floors.size
   claim succeeds == (at <= now and fits_in(old tower.floors, index, at))
   claim if fails { identical(tower, old tower) } else { at <= now }
-  claim if succeeds {
-    tower.floors[index] == Floor { ..old tower.floors[index], poured: at }
-  }
+  claim if succeeds { is_only_pour_changed(old tower, tower, index, at) }
 
   claim if is_poured_in_order(old tower.floors) { is_poured_in_order(tower.floors) }
   claim if are_times_in_order(old tower.floors) { are_times_in_order(tower.floors) }
@@ -83,6 +90,12 @@ pub fn record_pour(edit tower: Tower, index: Size, at: Minute, now: Int) {
 }
 
 pub fn erase_pour(edit tower: Tower, index: Size) {
+  claim if fails {
+    identical(tower, old tower)
+  } else {
+    is_only_pour_changed(old tower, tower, index, none)
+  }
+
   claim if is_poured_in_order(old tower.floors) { is_poured_in_order(tower.floors) }
   claim if are_times_in_order(old tower.floors) { are_times_in_order(tower.floors) }
 

@@ -18,8 +18,20 @@ pub view Lane(story: Story, scale: Scale) {
       if cold_spell.is_on and board.does_cold_keep_molds(story) {
         <UsualBar index={story.index} scale={scale}/>
       }
-      <Bar class="props" from={pour} release={outlook.props} removed={story.floor.props_out} scale={scale}/>
-      <Bar class="molds" from={pour} release={outlook.molds} removed={story.floor.molds_off} scale={scale}/>
+      <Bar
+        class="props"
+        from={pour}
+        release={outlook.props}
+        removed={story.floor.props_out}
+        scale={scale}
+      />
+      <Bar
+        class="molds"
+        from={pour}
+        release={outlook.molds}
+        removed={story.floor.molds_off}
+        scale={scale}
+      />
     }
     if story.floor.poured is none {
       <span class="plan" style.left="{scale.percent(planned)}%"></span>
