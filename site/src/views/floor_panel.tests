@@ -71,3 +71,11 @@ test "a clause that's in two conditions holds a floor up only in the one that's 
   tab = open_job(job)
   expect checks(tab, "molds").map(it => it.ends_with("This holds it up.")) == [false, false, true]
 }
+
+// New York's clocks go forward on March 14.
+test "the crew still starts at seven after the clocks change" {
+  tab = open_job(small_job(), zone: "America/New_York")
+  tab.click(story(5))
+  expect tab.texts(css(".due"))
+    == ["Projected Sat Mar 13, 7:00 AM", "Projected Tue Mar 16, 7:00 AM"]
+}
