@@ -23,8 +23,13 @@ pub table Workweek | days: Int | label: Str {
 
 pub Workweek is Json
 
-// utc_offset is how many minutes the site's clocks are ahead of UTC.
-pub data Calendar { utc_offset: Int, workweek: Workweek }
+pub type ClockShift = Int where -120 <= it <= 120
+
+// From the small hours of this day, the clocks are this many minutes ahead of the calendar's offset.
+pub data ClockChange { day: Int, ahead: ClockShift }
+
+// utc_offset is how many minutes the site's clocks are ahead of UTC. The changes are in order.
+pub data Calendar { utc_offset: Int, workweek: Workweek, changes: List<ClockChange> = [] }
 
 // Monday is 0. The first day of 1970 was a Thursday.
 pub fn weekday(day: Int) -> Int { (day + 3).floor_mod(7) }

@@ -2,7 +2,7 @@
 // on the hour, so that times often tie, and go through the diary, so that a foreman could have
 // entered them.
 import random
-import ./calendar { Calendar, Workweek }
+import ./calendar { Calendar, ClockChange, Workweek }
 import ./conditions { Clause, Condition, Megapascals, Rules, Stage }
 import ./diary
 import ./fixtures { hour, monday }
@@ -107,10 +107,12 @@ pub fn drawn_site(seed: u32) -> Site {
   for _ in 0..dice.between(0, 10) { forecast.days[today + dice.between(-3, 15)] = dice.celsius() }
 
   utc_offset = [-480, 0, 330][dice.between(0, 2)]
+  change = ClockChange { day: today + dice.between(-5, 20), ahead: dice.between(-1, 1) * 60 }
+  calendar = Calendar { utc_offset, workweek: plan.workweek, changes: [change] }
   Site {
     tower: dice.tower(now_hour),
     plan,
-    weather: Weather { calendar: Calendar { utc_offset, workweek: plan.workweek }, forecast },
+    weather: Weather { calendar, forecast },
     spell: ColdSpell {
       first_day: today + dice.between(0, 10),
       days: dice.between(1, 28),

@@ -10,11 +10,22 @@ import ./tower { Floor }
 // This stands for no date, and is later than any other.
 const undated = 1_000_000_000
 
-fn day_of(site: Site, minute: Int) -> Int { (minute + site.weather.calendar.utc_offset) / 1440 }
+// What the site's clocks show. A drawn site changes them once, at three in the morning.
+fn local(site: Site, minute: Int) -> Int {
+  change = site.weather.calendar.changes[0]
+  unchanged = minute + site.weather.calendar.utc_offset
+  if unchanged >= change.day * 1440 + 180 { unchanged + change.ahead } else { unchanged }
+}
 
-fn clock(site: Site, minute: Int) -> Int { (minute + site.weather.calendar.utc_offset) % 1440 }
+fn day_of(site: Site, minute: Int) -> Int { local(site, minute) / 1440 }
 
-fn at_seven(site: Site, day: Int) -> Int { day * 1440 + 420 - site.weather.calendar.utc_offset }
+fn clock(site: Site, minute: Int) -> Int { local(site, minute) % 1440 }
+
+fn at_seven(site: Site, day: Int) -> Int {
+  var at = day * 1440 - site.weather.calendar.utc_offset
+  while local(site, at) < day * 1440 + 420 { at += 60 }
+  at
+}
 
 fn is_worked(site: Site, day: Int) -> Bool {
   match (day - monday).floor_mod(7) {
@@ -89,7 +100,9 @@ fn warm_at(site: Site, floor: Floor, pour: Int, target: Int) -> Int {
     if day_of(site, at) - day_of(site, start) == 365 { return undated }
     degrees = forecast_degrees(site, day_of(site, at))
     fits = [1440, 60].first_where(
-      it => clock(site, at) % it == 0 and total + degrees * it < target * 600
+      it => clock(site, at) % it == 0
+        and day_of(site, at + it - 1) == day_of(site, at)
+        and total + degrees * it < target * 600
     )
     total += degrees * (fits else 1)
     at += fits else 1
