@@ -16,6 +16,7 @@ var chosen: Size? = none
 pub live calendar = Calendar {
   utc_offset: site_clock.utc_offset,
   workweek: store.job.plan.workweek,
+  changes: site_clock.clock_changes,
 }
 
 pub live today = @calendar.day_of(site_clock.now)

@@ -1,11 +1,18 @@
 // The time, and how it's written for the reader, who is taken to be on site.
 import locale
 import time
-import ./rules/calendar { weekday }
+import ./rules/calendar { ClockChange, ClockShift, minutes_per_day, weekday }
+
+// The changes of the clocks are looked up from a year ago until three years from now.
+const weeks_back = 52
+const weeks_ahead = 156
 
 pub var now = minute_of(Clock.now())
 
 pub live utc_offset = offset_at(@now)
+
+live utc_day = @now / minutes_per_day
+pub live clock_changes = changes_around(@utc_day, @utc_offset)
 
 // A hidden tab does no work, and catches up as soon as it's shown.
 task keep_time {
@@ -26,6 +33,25 @@ pub fn moment_of(minute: Int) -> Moment {
 pub fn offset_at(minute: Int) -> Int {
   offset = locale.utc_offset(moment_of(minute)) else panic("the browser knows its own time zone")
   offset.ms() / 60_000
+}
+
+fn changes_around(today: Int, offset: Int) -> List<ClockChange> {
+  var changes = List<ClockChange>(), ahead = 0
+  for week in today - weeks_back * 7..today + weeks_ahead * 7 by 7 {
+    if ahead_at_noon(week + 6, offset) == ahead { continue }
+    for day in week..week + 7 {
+      // A zone that moves across the date line isn't followed.
+      shift = ClockShift.of(ahead_at_noon(day, offset)) else continue
+      if shift != ahead { changes.push(ClockChange { day, ahead: shift }) }
+      ahead = shift
+    }
+  }
+
+  changes
+}
+
+fn ahead_at_noon(day: Int, offset: Int) -> Int {
+  offset_at(day * minutes_per_day + minutes_per_day / 2 - offset) - offset
 }
 
 pub fn date_of(day: Int) -> time.Date { time.Date.from_day_number(day) }

@@ -25,7 +25,8 @@ pub Workweek is Json
 
 pub type ClockShift = Int where -120 <= it <= 120
 
-// From the small hours of this day, the clocks are this many minutes ahead of the calendar's offset.
+// From the small hours of this day, the clocks are this many minutes ahead of the calendar's
+// offset.
 pub data ClockChange { day: Int, ahead: ClockShift }
 
 // utc_offset is how many minutes the site's clocks are ahead of UTC. The changes are in order.
@@ -34,13 +35,27 @@ pub data Calendar { utc_offset: Int, workweek: Workweek, changes: List<ClockChan
 // Monday is 0. The first day of 1970 was a Thursday.
 pub fn weekday(day: Int) -> Int { (day + 3).floor_mod(7) }
 
-pub fn Calendar.day_of(self, minute: Int) -> Int {
-  (minute + @utc_offset).floor_div(minutes_per_day)
+fn Calendar.ahead_on(self, day: Int) -> ClockShift {
+  @changes.last_where(change => change.day <= day)?.ahead else 0
 }
 
-pub fn Calendar.midnight(self, day: Int) -> Int { day * minutes_per_day - @utc_offset }
+pub fn Calendar.day_of(self, minute: Int) -> Int {
+  claim if @midnight(result) returns start { start <= minute }
+  claim if @midnight(result + 1) returns end { minute < end }
 
-pub fn Calendar.morning(self, day: Int) -> Int { @midnight(day) + shift_start }
+  near = (minute + @utc_offset).floor_div(minutes_per_day)
+  if minute < @midnight(near) { return near - 1 }
+  if minute < @midnight(near + 1) { near } else { near + 1 }
+}
+
+// A day begins on the clocks of the day before.
+pub fn Calendar.midnight(self, day: Int) -> Int {
+  day * minutes_per_day - @utc_offset - @ahead_on(day - 1)
+}
+
+pub fn Calendar.morning(self, day: Int) -> Int {
+  day * minutes_per_day + shift_start - @utc_offset - @ahead_on(day)
+}
 
 pub fn Calendar.is_workday(self, day: Int) -> Bool { weekday(day) < @workweek.days }
 
@@ -69,7 +84,8 @@ pub fn Calendar.add_workdays(self, day: Int, count: Int) -> Int {
 pub fn Calendar.next_shift(self, minute: Int) -> Int {
   claim result >= minute
 
-  @morning(@workday_from(@day_of(minute - shift_start - 1) + 1))
+  day = @day_of(minute)
+  @morning(@workday_from(if minute <= @morning(day) { day } else { day + 1 }))
 }
 
 // The minute itself if the crew is at work, and otherwise the start of the next shift.
@@ -77,6 +93,6 @@ pub fn Calendar.next_work(self, minute: Int) -> Int {
   claim result >= minute
 
   day = @day_of(minute)
-  is_at_work = @is_workday(day) and shift_start <= minute - @midnight(day) < shift_end
+  is_at_work = @is_workday(day) and 0 <= minute - @morning(day) < shift_end - shift_start
   if is_at_work { minute } else { @next_shift(minute) }
 }

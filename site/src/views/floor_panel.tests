@@ -1,7 +1,9 @@
+import json
 import test_tabs { BrowserTab, css }
 import ../rules/conditions { Condition }
 import ../rules/temperature_log { Reading }
-import ../site { at, open_job, small_job, story }
+import ../rules/tower { Floor }
+import ../site { at, march_1, open_job, small_job, story }
 
 with test_tabs
 
@@ -72,10 +74,23 @@ test "a clause that's in two conditions holds a floor up only in the one that's 
   expect checks(tab, "molds").map(it => it.ends_with("This holds it up.")) == [false, false, true]
 }
 
-// New York's clocks go forward on March 14.
+// New York's clocks go forward on March 14. So Level 5, which is poured on Mar 10 at seven, has the
+// 144 hours for its test at eight on Mar 16, just too late for that morning.
 test "the crew still starts at seven after the clocks change" {
   tab = open_job(small_job(), zone: "America/New_York")
   tab.click(story(5))
   expect tab.texts(css(".due"))
-    == ["Projected Sat Mar 13, 7:00 AM", "Projected Tue Mar 16, 7:00 AM"]
+    == ["Projected Sat Mar 13, 7:00 AM", "Projected Wed Mar 17, 7:00 AM"]
+}
+
+test "test results are projected for seven all year, in either half of the world" {
+  var job = small_job()
+  job.tower.rules.molds = [Condition { clauses: [:strength(20, 100)] }]
+  job.tower.floors = [Floor {}]
+  tab = open_job(job, zone: each("Europe/London", "Australia/Sydney", "Asia/Kolkata"))
+  for days in [26, 33, 216, 244, 400] {
+    job.plan.first_pour = march_1 + days
+    tab.store(:unsent, "job", json.encode(job))
+    expect tab.texts(css("[data-stage=molds] .due"))[0].ends_with(", 7:00 AM")
+  }
 }
