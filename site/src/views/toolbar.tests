@@ -119,3 +119,15 @@ test "a change that can't be saved is warned of, and is still in the downloaded 
   tab.click("Download a copy")
   expect json.decode<Job>(tab.downloads()[0].text()).tower.rules.props.size == 2
 }
+
+test "the browser asks before a reload just when there are changes that it couldn't save" {
+  is_full = each(true, false)
+  tab = open_job(small_job())
+  tab.set_storage_full(true)
+  tab.click("Conditions")
+  add_age(tab, "props", "98")
+  tab.set_storage_full(is_full)
+  add_age(tab, "props", "99")
+  tab.reload()
+  expect tab.browser_messages().has("Leave site?") == is_full
+}
