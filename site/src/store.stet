@@ -1,4 +1,5 @@
 // The job, which is saved in the browser, and the history that Undo goes back through.
+import router
 import storage
 import extra/undo
 import ./rules/example { example }
@@ -27,6 +28,11 @@ pub live has_work = @slot.found is not none
 pub live is_unreadable = @slot.is_unreadable
 pub live can_undo = @history.can_undo()
 pub live can_redo = @history.can_redo()
+
+task guard_unsaved_changes {
+  run while @has_save_failed
+  await router.ask_before_leaving("Leave, and lose the changes that couldn't be saved?")
+}
 
 // The change is given the time as well, since nothing later than that may be recorded.
 pub fn change<E>(make_change: pure fn(edit Job, Int) fails E) fails E {
