@@ -8,6 +8,17 @@ It's written in Stet, whose pages are experimental. It's a planning aid, and rem
     stet test           # needs Node 22.15 or later, and Chromium
     stet prove
 
+## Questions for the owner
+
+The first three can free molds too soon, so settle them before anyone relies on an import.
+
+1. **Should every import ask which column it is?** The page can't tell what was measured. `Time,RH` below a title that says °C is logged as 88 °C, and a file's only °C column is read even if it's the dew point. A line that has lost a cell, or has an unquoted decimal comma, puts another number in the column. Only the preview shows these. The alternative is to confirm the column each time, and to refuse lines whose count of cells is unusual.
+2. **Should a unit outside the column's heading count?** It does now, so `Temp (deg F)`, which the page doesn't know, is read as °C below a note such as "Alarm 5 °C". The alternative is always to ask.
+3. **Should a heading such as `Time (UTC)` set the zone?** Times with no offset of their own are the device's, so such a log is shifted by some hours.
+4. **Should setting up be recorded?** It's assumed to start as soon as a set and the floor below allow, even if that's in the past. So an overdue pour is projected for the next working minute, and slips a day each day. The alternative is a diary entry, without which setting up would start now.
+5. **Should a quiet log be warned of sooner?** The warning comes once warmth is what holds a floor. A floor that lacks warmth, but waits longer for its age or a test, gets none yet.
+6. **Should records from the future be set aside?** If the device's clock is put back, the page keeps them and warns until their time comes, and then they count. It can't tell which clock was right.
+
 ## Using it
 
 A first visit shows a made-up tower. **Start a tower** begins your own, with no conditions.
@@ -17,7 +28,7 @@ A first visit shows a made-up tower. **Start a tower** begins your own, with no 
 - **Schedule.** Set the stock of molds, the cycle and the working week, and move a pour.
 - **Tower.** Pick a floor to see its conditions, and to record its pour, tests and removals. Turn on **What if it turns cold?**, and drag the cold spell along the timeline.
 
-Changes can be undone until the page is reloaded, and the tower can be downloaded and opened elsewhere. A copy isn't opened if it has a record from the future, or a floor poured above one that isn't.
+Changes can be undone until the page is reloaded, and the tower can be downloaded and opened elsewhere. A copy isn't opened if it has a record from the future, or pours, tests or removals in an order that the diary would have refused. The browser holds about 150,000 readings. If a change can't be saved, the page warns, and the browser asks before it's closed or reloaded.
 
 ## Which column is the temperature
 
@@ -25,15 +36,22 @@ Changes can be undone until the page is reloaded, and the tower can be downloade
 2. Otherwise, if only one column after the time has numbers, it's that one. But if the headings name units over other columns and none over this one, it doesn't stand in for them.
 3. Otherwise the page offers the columns, and adds nothing until one is picked. New text needs a new pick.
 
-The unit is the one in that column's heading. If that has none, it's the one that you choose, or else the only one that the text names in its first 4,000 bytes. Where there's more than one column of numbers, the preview says which it's reading. A line with no readable temperature in that column is left out and counted, as is one whose date isn't in the usual column, or that's below new headings which move the temperature or change its unit.
+The unit is the one in that column's heading. If that has none, it's the one that you choose, or else the only one that the text names in its first 4,000 bytes. Where there's more than one column of numbers, the preview says which it's reading.
 
-**The limit** is that the page goes by units and numbers, and can't tell what was measured. A file's only °C column is read even if it's the dew point, and so is a lone column of humidity once it has a unit. So check the preview. The only units that it knows are written °C, (C) and Celsius, or °F, (F) and Fahrenheit, and a total such as °C·h isn't one. New headings are noticed only if they name a unit or reuse one of the earlier headings. A row counts as headings only if it lines up with the readings, by having "time" or "date" over the time, or words over every column of numbers, and not "Time" over the numbers that follow the time.
+A line is left out and counted if:
+
+- it has no readable temperature in that column, or its time has AM or PM.
+- its date isn't in the usual column, or the text has headings and its time takes more or fewer cells than usual.
+- it's below new headings that neither repeat the column's heading nor single it out again in the same unit. Any row with words in two cells may be headings, so a note such as `Event,Battery,low` stops the reading too.
+- the column's heading has no unit, and the other unit is named in the cell after the number, or in the last note between readings to name one.
+
+**The limit** is that the page goes by units and numbers, and can't tell what was measured. A file's only °C column is read even if it's the dew point, and so is a lone column of humidity once it has a unit. So check the preview. The only units that it knows are written °C, ºC, ℃, (C) and Celsius, and likewise for Fahrenheit. A total such as °C·h isn't one, nor is a copyright's (c), nor (C) or (F) where there's also a (B). A second export with no headings isn't noticed. A row gives the columns their headings only if it lines up with the readings, by having "time" or "date" over the time, or words over every column of numbers, and not "Time" over the numbers that follow the time.
 
 ## Early removals
 
 A removal was early if its recorded time is before the time at which its conditions were met, by the records as they stand. The same minute isn't early. For props, the conditions include their own floor and the floors above that needed them. Warmth counts as met at the reading that brought it up to its target.
 
-While the conditions are unmet it's **Out too soon**, with a red warning at the top of the page. Once they're met, that warning goes and it's **Removed early**. The floor's panel and the Schedule say by how long, and the floor's row in the tower keeps the mark when it's finished. The form warns of an early time, and still records it. The mark isn't saved, so it comes and goes as the records or the conditions are corrected.
+While the conditions are unmet it's **Out too soon**, with a red warning at the top of the page. Once they're met, that warning goes and it's **Removed early**. The floor's panel and the Schedule say by how long, and the floor's row in the tower keeps the mark when it's finished. Its bar in the timeline ends at the removal, where any other ends at the release. The form warns of an early time, and still records it. The mark isn't saved, so it comes and goes as the records or the conditions are corrected.
 
 ## The rules that it keeps
 
@@ -45,15 +63,16 @@ These are proved, in site/src/rules, for every input on which the code returns. 
 4. **"Free" means met and still in place.** Anything that's recorded as removed while its conditions aren't met is "out too soon" (status.stet).
 5. **An early removal is never in good order.** Molds or props are plain "Removed" exactly when, by the records as they stand, they were free at the minute that they came off. If they've become free only since, they're "Removed early" (projection.stet, status.stet). By how long, the form's warning and what each screen draws are only tested.
 6. **Nothing is projected for the past.** A projected release is later than now, and a projected pour is no earlier than now (projection.stet). Just when they fall is only tested.
-7. **What's named as holding a floor decides its date.** A named clause has the release's own date, nothing that's joined to it by "or" is quicker, and every other condition can be met by then. A floor that's named as holding props is their own or one that leans on them, and can stand on just that date. Nothing is held by a clause that's met already, or by a floor above that can stand (outlook.stet, projection.stet). Each clause's projected date, and which one is named in a tie, are only tested.
-8. **The tower never uses more sets of molds than there are,** at any minute from when setting up starts for its first projected pour. A set that's still up isn't counted as back before now or before it's free. A pour goes without a date only if the floor below has none, or no set has a date for coming back (projection.stet). Recorded pours aren't held to the stock. The proof needs floors to be poured from the bottom up, which is proved of recording or erasing a pour, resizing the tower and opening a copy (diary.stet, job.stet). That a pour waits no longer than it has to is only tested.
-9. **No record is dated in the future.** A reading, pour, test or removal that's entered can't be, and one that could have happened is accepted and stored as it was given (temperature_log.stet, diary.stet). A copy that has one of any kind isn't opened (job.stet). So waiting, with no new record, meets no clause about warmth or a test (evidence.stet). That a good copy does open, and that the page passes these rules the present time, are only tested. The tower that's already in the browser isn't checked again if the device's clock goes back.
+7. **What's named as holding a floor decides its date.** A named clause has the release's own date, nothing that's joined to it by "or" is quicker, and every other condition can be met by then. A floor that's named as holding props is their own or one that leans on them, and can stand on just that date. Nothing is held by a clause that's met already, or by a floor above that can stand. A clause that's in two conditions isn't credited in one that an "or" meets sooner (outlook.stet, projection.stet). Each clause's projected date, and which one is named in a tie, are only tested.
+8. **The tower never uses more sets of molds than there are,** at any minute from when setting up starts for its first projected pour. A set that's still up isn't counted as back before now or before it's free. A pour goes without a date only if the floor below has none, or no set has a date for coming back (projection.stet). Recorded pours aren't held to the stock, since the diary takes whatever has happened. The proof needs floors to be poured from the bottom up, which is proved of recording or erasing a pour, resizing the tower and opening a copy (diary.stet, job.stet). That a pour waits no longer than it has to is only tested.
+9. **No record is dated in the future.** A reading, pour, test or removal that's entered can't be, and one that could have happened is accepted and stored as it was given (temperature_log.stet, diary.stet). A copy that has one of any kind isn't opened, nor is one with a pour that isn't after the one below, or a test or a removal that isn't after its pour (job.stet). So waiting, with no new record, meets no clause about warmth or a test (evidence.stet). That a good copy does open, and that the page passes these rules the present time, are only tested. If the device's clock goes back, the tower in the browser can have such records, and the page only warns of them.
 10. **The import doesn't guess between columns.** It takes a column unasked only if that's the one column with a unit of temperature, or the one column of numbers after the time, and never one without a unit when another has one (log_file.stet). Otherwise it offers no readings but the picked column's (import_draft.stet).
 11. **Imported readings come from that column, in its unit.** Each is a number in that column, converted and rounded down to a tenth of a degree, to within 0.00001°. The unit is the heading's, or else the chosen one, or else the text's, and with none there's nothing to add (log_file.stet, import_draft.stet). A log gains no readings but those that it's given (temperature_log.stet). Splitting the text into columns, recognizing headings, units and numbers, each reading's time, which lines are left out, and the dialog's handing the readings to the chosen log are only tested, partly on generated files.
+12. **Conditions are stored as they're entered.** Adding, changing or removing a clause alters just that clause, in its own stage and condition, and a condition goes only with its last clause (conditions.stet). That the form passes on the right clause and place is only tested.
 
 Everything else is only tested, and no rule is left to a check at run time, apart from the ranges and the order of readings in a tower that's being loaded.
 
-- **The projected dates** are compared with a slow model (slow_projection.tests) on generated towers that have pours, readings, gaps, sensors, tests and removals (drawn_sites.tests). The same towers test why a pour is late, and that a cold spell never brings a date forward.
+- **The projected dates** are compared with a slow model (slow_projection.tests) on generated towers that have pours, readings, gaps, sensors, tests, removals and a change of the clocks (drawn_sites.tests). The same towers test why a pour is late, and that a cold spell never brings a date forward.
 - **Saving, Undo and all that the page draws** have page tests, which compare what it shows with a small tower that's worked out by hand in site/src/site.tests. No proof covers the page's state or its views.
 
 ## Where the brief was silent
@@ -65,7 +84,7 @@ The owner has confirmed when a floor can stand, the colder reading, the defaults
 - A floor with readings of its own goes by those alone, and the site log doesn't fill its gaps.
 - A test that falls short withdraws any pass from the same time or earlier. A test's date is projected from the warmth at which the mix usually passes, and an overdue one is expected on the next working morning.
 - The crew works from 07:00 to 17:00, with no holidays. Molds that are free but not recorded as off are assumed to come back no sooner than now. The stock of props isn't limited.
-- Units are °C and MPa, though a log can be imported from °F. A log's dates have to be written year first. Times are in the device's zone.
+- Units are °C and MPa, though a log can be imported from °F. A log's dates have to be written year first. Times are in the device's zone, whose changes of the clocks are followed for three years ahead. A stray quotation mark makes a whole log unreadable.
 
 ## The code
 
