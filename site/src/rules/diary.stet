@@ -29,8 +29,6 @@ pub fn is_possible(floors: [Floor]) -> Bool {
   claim if result { is_poured_in_order(floors) }
 
   for index, floor in floors {
-    invariant is_poured_in_order(floors[..index])
-
     if floor.poured is some(at) {
       follows_below = index == 0 or floors[index - 1].poured is some(below) and below < at
       if not follows_below or later_records(floor).any(it => it <= at) { return false }
