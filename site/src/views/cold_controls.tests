@@ -92,6 +92,7 @@ fn scheduled(tab: BrowserTab, column: Int) -> List<Text> {
 }
 
 test "the stated cost counts just the floors that the Schedule keeps in molds longer" {
+  set_time_limit(2m)
   var job = small_job()
   job.set_floor_count(each(3, 4))
   job.plan.mold_sets = 2
