@@ -213,3 +213,60 @@ test "a second export whose title says °F isn't logged as Celsius" {
   tab.type(css("dialog input[type=file]"), "both.csv")
   expect add_readings(tab) == ["Held", "0 °C·h logged"]
 }
+
+// The same floor, whose molds need just 90 °C·h, from readings that are 2 hours apart at most.
+fn nearly_free() -> Job {
+  rules = Rules {
+    molds: [Condition { clauses: [:warmth(90)] }],
+    props: [Condition { clauses: [:age(240)] }],
+  }
+
+  job_with(rules, [Floor { poured: at(-1, 7) }])
+}
+
+// Each line starts with a time on February 28.
+fn on_the_day(headings: Str, lines: [Str]) -> Text {
+  "{headings}\n{lines.map(line => "2027-02-28 {line}").join("\n")}"
+}
+
+fn paste(text: Str) -> BrowserTab {
+  tab = open_import(nearly_free())
+  tab.type("Readings", text)
+  tab
+}
+
+fn preview(tab: BrowserTab) -> List<Text> { tab.texts(css(".preview li")) }
+
+test "humidity that has slipped into the temperature's place isn't logged as warmth" {
+  lines = ["07:00,4.0,88", "08:00,90", "09:00,91", "10:00,5.0,"]
+  tab = paste(on_the_day("Time,Temp (°C),RH (%)", lines))
+  expect preview(tab) == [
+    "Reading the temperature from Temp (°C).",
+    "2 readings, from Sun Feb 28, 7:00 AM to Sun Feb 28, 10:00 AM.",
+    "The coldest is 4.0 °C, and the warmest 5.0 °C.",
+    "Left out: 2 lines that don't match the headings.",
+  ]
+  expect add_readings(tab) == ["Held", "0 °C·h logged"]
+}
+
+test "decimal commas are read between semicolons, and not between commas" {
+  tab = paste(on_the_day("Time,RH (%),Temp (°C)", ["07:00,88,9,4,5", "08:00,88,8,5,5"]))
+  expect preview(tab) == [
+    "Reading the temperature from Temp (°C).",
+    "No readings were found.",
+    "Left out: 2 lines that don't match the headings.",
+  ]
+  expect refusal(tab) == ["There are no readings to add."]
+
+  tab.type("Readings", on_the_day("Time;RH (%);Temp (°C)", ["07:00;88,9;4,5", "08:00;88,8;5,5"]))
+  expect preview(tab)[1..] == [
+    "2 readings, from Sun Feb 28, 7:00 AM to Sun Feb 28, 8:00 AM.",
+    "The coldest is 4.5 °C, and the warmest 5.5 °C.",
+  ]
+}
+
+test "a line may stop short of a column of notes" {
+  tab = paste(on_the_day("Time,Temp (°C),Note", ["07:00,4.0", "08:00,4.5,door open"]))
+  expect tab.is_visible("2 readings, from Sun Feb 28, 7:00 AM to Sun Feb 28, 8:00 AM.")
+  expect tab.count(css(".preview .danger")) == 0
+}
