@@ -65,7 +65,7 @@ pub fn draft(
   unit = [heading_unit, answers.unit, stated_unit(text)].filter_map(it => it).first()
   found: Import? = match (column, unit) {
     (some(source), some(known)) => log_file.read(sheet, source, known, now, from_local)
-    (none, some(_)) if not must_pick => Import { unreadable: sheet.lines.size }
+    (none, some(_)) if not must_pick => log_file.nothing_from(sheet)
     else => none
   }
 

@@ -94,6 +94,7 @@ pub fn singled_out(columns: [Column]) -> Column? {
 pub data Import {
   readings: List<Reading> = [],
   unreadable: Int = 0,
+  mismatched: Int = 0,
   in_future: Int = 0,
   below_other_headings: Int = 0,
 }
@@ -139,12 +140,13 @@ pub fn read(
   var found = Import {}, coldest = Map<Minute, Celsius>()
   is_in_place = where_in_place(sheet, column, unit)
   for index, line in sheet.lines {
-    if not is_in_place[index] and line is :timed(_, _) {
+    if not is_in_place[index] and line is :timed(_, _) | :mismatched {
       found.below_other_headings += 1
       continue
     }
 
     match read_line(line, column, unit, from_local) {
+      none if line is :mismatched => found.mismatched += 1
       none => found.unreadable += 1
       some(reading) if reading.at > now => found.in_future += 1
       some(reading) =>
@@ -154,6 +156,12 @@ pub fn read(
 
   found.readings = coldest.map((at, celsius) => Reading { at, celsius }).sorted_by(it => it.at)
   found
+}
+
+// What's left out of a sheet that has no column to read.
+pub fn nothing_from(sheet: Sheet) -> Import {
+  mismatched = sheet.lines.count(line => line is :mismatched)
+  Import { mismatched, unreadable: sheet.lines.size - mismatched }
 }
 
 // For each line, whether the headings and notes above it leave the column in its place and its

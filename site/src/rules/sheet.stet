@@ -15,10 +15,12 @@ pub data Column {
 
 // A line's cells are at their columns' positions. An interruption is the last of the lines between
 // two readings, as where two exports are joined, and speaks for them all. Its headings are empty if
-// they don't line up with the readings, and none if there are only notes.
+// they don't line up with the readings, and none if there are only notes. A line that doesn't match
+// its headings keeps no cells, since there's no telling which of them have slipped.
 pub type Line =
   | timed(time: Text, cells: List<Text>)
   | interruption(headings: List<Text>?, notes: List<Text>)
+  | mismatched
   | unreadable
 
 // The columns leave out the time. The lines start at the first that has a date.
@@ -46,26 +48,35 @@ pub fn Sheet.new(text: Str) -> Sheet {
   numbers = first_numbers(lines)
   top = start
     + (lines.find_where(line => has_number(line)) else panic("time came from such a line"))
-  headings = joined(headings_among(rows[..top], time, numbers))
+  layout = Layout { time, numbers, usual_width: usual_width(lines) }
+  headings = joined(headings_among(rows[..top], layout))
 
   var run_start = top
   for index in top..rows.size {
     if lines[index - start] is not :timed(_, _) { continue }
     if index > run_start {
-      lines[index - start - 1] = interruption(rows[run_start..index], time, numbers)
+      lines[index - start - 1] = interruption(rows[run_start..index], layout)
     }
 
     run_start = index + 1
   }
 
+  for own, under in lines_by_headings(lines, headings) {
+    if not heads_a_column(own, time) { continue }
+    for index in mismatches(lines, under, own) { lines[index] = :mismatched }
+  }
+
+  // A number that has slipped beyond the headings makes no column.
+  matching = first_numbers(lines)
   is_lettered = headings.any(heading => has_lettering(heading))
   var columns = List<Column>()
   for position in 0..max(numbers.size, headings.size) {
     if time.date <= position <= time.clock { continue }
+    heading = cell_at(headings, position)
     columns.push(Column {
       position,
-      heading: cell_at(headings, position),
-      first_number: numbers.get(position) else none,
+      heading,
+      first_number: (if heading.is_empty() { matching } else { numbers }).get(position) else none,
       is_after_time: position > time.clock,
       is_lettered,
     })
@@ -135,25 +146,108 @@ fn first_numbers(lines: [Line]) -> List<Text?> {
   for line in lines {
     :timed(_, cells) = line else continue
     for position, cell in cells {
-      if not is_number(cell) { continue }
+      if numbers.get(position) is some(some(_)) or not is_number(cell) { continue }
       while numbers.size <= position { numbers.push(none) }
-      if numbers[position] is none { numbers[position] = cell }
+      numbers[position] = cell
     }
   }
 
   numbers
 }
 
+// How many cells hold all the numbers of at least half the lines.
+fn usual_width(lines: [Line]) -> Int {
+  var widths = List<Int>()
+  for line in lines {
+    :timed(_, cells) = line else continue
+    if cells.find_last_where(cell => is_number(cell)) is some(last) { widths.push(last + 1) }
+  }
+
+  widths.sorted()[(widths.size - 1) / 2]
+}
+
+// The indexes of the lines under each set of headings, however often that's repeated.
+fn lines_by_headings(lines: [Line], first: Row) -> Map<Row, List<Size>> {
+  var found = Map<Row, List<Size>>(), headings: [Text] = first
+  for index, line in lines {
+    if line is :interruption(some(new), _) { headings = new }
+    found.get_or_insert(headings, []).push(index)
+  }
+
+  found
+}
+
+fn has_number_at(line: Line, position: Size) -> Bool {
+  line is :timed(_, cells) and position < cells.size and is_number(cells[position])
+}
+
+spec fn has_number_beyond(cells: [Text], headings: Row) -> Bool {
+  any position, cell in cells {
+    is_number(cell) and every at in position..headings.size { headings[at].size == 0 }
+  }
+}
+
+// Whether a line ends before a headed column in which one of the lines has a number.
+spec fn ends_early(cells: [Text], headings: Row, lines: [Line], under: [Size]) -> Bool {
+  any position in cells.size..headings.size {
+    headings[position].size > 0 and any index in under { has_number_at(lines[index], position) }
+  }
+}
+
+// Which of the lines under these headings don't match them.
+fn mismatches(lines: [Line], under: [Size], headings: Row) -> List<Size> {
+  require every index in under { index < lines.size }
+  claim every index in under {
+    if lines[index] is :timed(_, cells) {
+      result.has(index)
+        == (has_number_beyond(cells, headings) or ends_early(cells, headings, lines, under))
+    }
+  }
+
+  var headed = 0, needed = 0
+  for position, heading in headings {
+    invariant 0 <= needed <= headed <= position
+    invariant headed == 0 or headings[headed - 1].size > 0
+    invariant every at in headed..position { headings[at].size == 0 }
+    invariant needed == 0
+      or headings[needed - 1].size > 0
+        and any index in under { has_number_at(lines[index], needed - 1) }
+    invariant every at in needed..position {
+      headings[at].size == 0 or every index in under { not has_number_at(lines[index], at) }
+    }
+
+    if heading.is_empty() { continue }
+    headed = position + 1
+    if under.any(index => has_number_at(lines[index], position)) { needed = headed }
+  }
+
+  under.filter(index => {
+    :timed(_, cells) = lines[index] else return false
+    cells.size < needed or cells[min(headed, cells.size)..].any(cell => is_number(cell))
+  })
+}
+
+// What headings have to line up with.
+data Layout { time: TimeCells, numbers: List<Text?>, usual_width: Int }
+
+// A few lines with a number too many don't cost the rest their headings. So if a row has words over
+// the usual numbers, those beyond its words don't count.
+fn Layout.numbers_to_head(self, rows: [Row]) -> [Text?] {
+  widest = rows.map(row => headed_width(row, @numbers)).max() else 0
+  if widest >= @usual_width { @numbers[..widest] } else { @numbers }
+}
+
 // A title or a note may name a unit too, so a row gives headings only if it lines up with the
 // readings. The headings may go on in the rows below it, as a row of units does.
-fn headings_among(above: [Row], time: TimeCells, numbers: [Text?]) -> List<Row> {
+fn headings_among(above: [Row], layout: Layout) -> List<Row> {
   rows = above.filter(row => not has_date(row))
+  (time, numbers) = (layout.time, layout.numbers_to_head(rows))
   last = rows.find_last_where(row => lines_up(row, time, numbers)) else return []
   names = rows.find_last_where(row => heads_the_time(row, time)) else last
   first = if heads_the_numbers(rows[names], numbers) { names } else { last }
 
   [rows[first]] + rows[first + 1..].filter(row => {
-    cell_at(row, time.date).is_empty() or heads_the_numbers(row, numbers)
+    cell_at(row, time.date).is_empty() or headed_width(row, numbers) >= layout.usual_width
   })
 }
 
@@ -163,11 +257,11 @@ fn joined(headings: [Row]) -> Row {
   })
 }
 
-fn interruption(between: [Row], time: TimeCells, numbers: [Text?]) -> Line {
+fn interruption(between: [Row], layout: Layout) -> Line {
   wide = between.filter(row => row[1..].any(cell => not cell.is_empty()))
-  headings = headings_among(wide, time, numbers)
+  headings = headings_among(wide, layout)
   notes = between.filter(row => not has_date(row) and not headings.has(row)).flat_map(row => row)
-  has_headings = not headings.is_empty() or wide.any(row => may_be_headings(row, time))
+  has_headings = not headings.is_empty() or wide.any(row => may_be_headings(row, layout.time))
   :interruption(if has_headings { joined(headings) } else { none }, notes)
 }
 
@@ -193,11 +287,21 @@ fn heads_the_time(row: Row, time: TimeCells) -> Bool {
   heading.contains("time") or time.date == time.clock and heading.contains("date")
 }
 
+// A title may have "time" in it, but has nothing over the other columns.
+fn heads_a_column(row: Row, time: TimeCells) -> Bool {
+  row.count(cell => not cell.is_empty()) > Int(not cell_at(row, time.clock).is_empty())
+}
+
 fn heads_the_numbers(row: Row, numbers: [Text?]) -> Bool {
+  headed_width(row, numbers) == numbers.size
+}
+
+// How far the row has words over every column of numbers.
+fn headed_width(row: Row, numbers: [Text?]) -> Int {
   for position, number in numbers {
     cell = cell_at(row, position)
-    if number is not none and (cell.is_empty() or is_number(cell)) { return false }
+    if number is not none and (cell.is_empty() or is_number(cell)) { return position }
   }
 
-  true
+  numbers.size
 }

@@ -91,3 +91,25 @@ test "each of two joined exports is held to its own headings" (first: Export, se
   found = read_probe("{first.text(1)}{second.text(2)}", 0)
   expect found.readings == log_of(first.readings(0, 1) + second.readings(0, 2)).readings
 }
+
+test "headings that come again don't excuse a page on which every line has lost a cell" {
+  text = "Time,Temp,RH\n2027-01-04 00:00,4,88\nTime,Temp,RH\n2027-01-04 01:00,90"
+  expect read_probe(text, 0)
+    == Import { readings: log_of([(0, 4)]).readings, mismatched: 1, unreadable: 1 }
+}
+
+test "a number beyond the headings makes no column, and costs no row of units" {
+  text = "Time,Temp,Note\nClock,°C\n2027-01-04 00:00,4,\n2027-01-04 01:00,4,5,6"
+  expect log_file.choices(Sheet(text)).map(it => it.heading) == ["Temp °C", "Note"]
+}
+
+test "a line is counted as not matching even if no column is left to read" {
+  sheet = Sheet("Time,Temp\n2027-01-04 00:00,,88\n2027-01-04 01:00,ERR")
+  expect log_file.choices(sheet).is_empty()
+  expect log_file.nothing_from(sheet) == Import { mismatched: 1, unreadable: 1 }
+}
+
+test "a title with \"time\" in it isn't a set of headings to match" {
+  expect read_probe("Time series\n2027-01-04 00:00,4", 0)
+    == Import { readings: log_of([(0, 4)]).readings }
+}

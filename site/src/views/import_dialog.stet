@@ -164,6 +164,11 @@ view Preview(found: Import, column: Text?) {
         "Left out: {found.below_other_headings.with_noun("line", "lines")} below other headings or notes. Import that part by itself."
       </li>
     }
+    if found.mismatched > 0 {
+      <li class="danger">
+        "Left out: {found.mismatched.with_noun("line that doesn't", "lines that don't")} match the headings."
+      </li>
+    }
     if found.unreadable > 0 {
       <li class="danger">
         "Left out: {found.unreadable.with_noun("line", "lines")} that couldn't be read."
