@@ -270,3 +270,42 @@ test "a line may stop short of a column of notes" {
   expect tab.is_visible("2 readings, from Sun Feb 28, 7:00 AM to Sun Feb 28, 8:00 AM.")
   expect tab.count(css(".preview .danger")) == 0
 }
+
+const fifties = ["07:00,50", "08:00,50", "09:00,50"]
+const choose_a_unit = "Say whether these are in °C or °F."
+
+fn units_pressed(tab: BrowserTab) -> List<Text> { tab.texts(css("dialog [aria-pressed=true]")) }
+
+test "a note doesn't lend its unit to the readings" {
+  tab = paste(
+    on_the_day(
+      each("Alarm 5 °C\nTime,Temp (deg F)", "Time,Temp (deg F)\nNote,alarm at 5 °C"),
+      fifties,
+    )
+  )
+
+  expect units_pressed(tab).is_empty()
+  expect refusal(tab) == [choose_a_unit]
+  tab.click("°F")
+  expect preview(tab) == [
+    "3 readings, from Sun Feb 28, 7:00 AM to Sun Feb 28, 9:00 AM.",
+    "The coldest is 10.0 °C, and the warmest 10.0 °C.",
+  ]
+  expect add_readings(tab) == ["Held", "20 °C·h logged"]
+}
+
+test "new text needs a new choice of unit, whether it's typed, opened or gone back to" {
+  tab = paste(on_the_day("Alarm 5 °C\nTime,Temp (deg F)", fifties))
+  tab.click("°F")
+  tab.type("Readings", on_the_day("Time,RH", fifties))
+  expect refusal(tab) == [choose_a_unit]
+
+  tab.click("°F")
+  tab.add_file("slab.csv", "text/csv", on_the_day("Time,Temp", fifties).bytes)
+  tab.type(css("dialog input[type=file]"), "slab.csv")
+  expect refusal(tab) == [choose_a_unit]
+
+  tab.click("°C")
+  tab.click("Paste instead")
+  expect refusal(tab) == [choose_a_unit]
+}
