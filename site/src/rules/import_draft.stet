@@ -43,13 +43,10 @@ pub fn draft(
 
   claim if result.column is some(column) { sheet.columns.has(column) }
 
-  // The unit is the one in its heading, or else the one that's chosen, or else the text's.
+  // The unit is the one in its heading, or else the one that's chosen.
   claim if result.column is some(column) {
-    result.unit == match (log_file.heading_unit(column), answers.unit) {
-      (some(named), _) => some(named)
-      (none, some(chosen)) => some(chosen)
-      (none, none) => stated_unit(text)
-    }
+    result.unit
+      == if log_file.heading_unit(column) is some(named) { some(named) } else { answers.unit }
   }
 
   choices = log_file.choices(sheet)

@@ -8,7 +8,7 @@ table Spelling | of_celsius: Str | of_fahrenheit: Str {
   ordinal      | "ºC"            | "ºF"
 }
 
-type Said = nowhere | in_title | in_heading | on_each_line
+type Said = nowhere | in_title | in_heading | in_note | on_each_line
 
 table Title | line: Str {
   plain     | "Logger 4"
@@ -26,8 +26,9 @@ fn Export.text(self, day: Int) -> Text {
   number = if @unit == :celsius { 10 } else { 50 }
   units = if @said == :in_title { "Units: {name}\n" } else { "" }
   heading = if @said == :in_heading { "Temp {name}" } else { "Temp" }
+  note = if @said == :in_note { ",Alarm at {number} {name}\n" } else { "" }
   line = "2027-01-0{day} 07:00,{number},{if @said == :on_each_line { name } else { "" }}\n"
-  "{@title.line}\n{units}Time,{heading},Unit\n{line.repeat(if @is_long { 200 } else { 1 })}"
+  "{@title.line}\n{units}Time,{heading},Unit\n{note}{line.repeat(if @is_long { 200 } else { 1 })}"
 }
 
 fn logged(text: Str, answers: Answers = Answers {}) -> List<Int>? {
@@ -35,15 +36,12 @@ fn logged(text: Str, answers: Answers = Answers {}) -> List<Int>? {
   found.readings.map(it => it.celsius.units)
 }
 
-test "an export is read in the unit that it names, and asks for one if it names none" (
-  file: Export,
-) {
-  // A total in the other unit leaves room for doubt, unless the heading settles it.
-  is_in_doubt = file.title == :total and file.unit == :fahrenheit and file.said != :in_heading
-  if file.said == :nowhere or is_in_doubt {
-    expect logged(file.text(1)) is none
-  } else {
+test "an export is read in its heading's unit, and otherwise asks for one" (file: Export) {
+  if file.said == :in_heading {
     expect logged(file.text(1)) == [100]
+    expect logged(file.text(1), answers: Answers { unit: each(Unit.all) }) == [100]
+  } else {
+    expect logged(file.text(1)) is none
   }
 
   expect logged(file.text(1), answers: Answers { unit: file.unit }) == [100]
