@@ -1,5 +1,5 @@
 // Settles an import's column and unit, from the text and from what the foreman has answered.
-import ./log_file { Import, Unit, are_from, singled_out, stated_unit }
+import ./log_file { Import, Unit, are_from, singled_out }
 import ./sheet { Column, Sheet }
 
 // `picked` is a column's position.
@@ -16,14 +16,7 @@ pub data Draft {
   found: Import?,
 }
 
-// The sheet is the text, laid out.
-pub fn draft(
-  text: Str,
-  sheet: Sheet,
-  answers: Answers,
-  now: Int,
-  from_local: fn(Int) -> Int,
-) -> Draft {
+pub fn draft(sheet: Sheet, answers: Answers, now: Int, from_local: fn(Int) -> Int) -> Draft {
   // Nothing is added without a column and a unit, and then only from that column in that unit.
   claim if result.found is some(found) and found.readings.size > 0 {
     result.column is some(column)
@@ -59,10 +52,10 @@ pub fn draft(
   }
 
   heading_unit = if column is some(source) { log_file.heading_unit(source) } else { none }
-  unit = [heading_unit, answers.unit, stated_unit(text)].filter_map(it => it).first()
+  unit = if heading_unit is none { answers.unit } else { heading_unit }
   found: Import? = match (column, unit) {
     (some(source), some(known)) => log_file.read(sheet, source, known, now, from_local)
-    (none, some(_)) if not must_pick => log_file.nothing_from(sheet)
+    (none, _) if not must_pick => log_file.nothing_from(sheet)
     else => none
   }
 

@@ -18,7 +18,7 @@ table Title | line: Str {
   total     | "Maturity in °C·h"
 }
 
-// An export of a steady 10 °C. A long one is longer than the text is searched for a unit.
+// An export of a steady 10 °C. A long one has its title far from its last line.
 data Export { unit: Unit, spelling: Spelling, said: Said, title: Title, is_long: Bool }
 
 fn Export.text(self, day: Int) -> Text {
@@ -32,7 +32,7 @@ fn Export.text(self, day: Int) -> Text {
 }
 
 fn logged(text: Str, answers: Answers = Answers {}) -> List<Int>? {
-  found = try draft(text, Sheet(text), answers, hour(12), minute => minute).found
+  found = try draft(Sheet(text), answers, hour(12), minute => minute).found
   found.readings.map(it => it.celsius.units)
 }
 

@@ -36,7 +36,7 @@ fn names(cell: Str, unit: Unit) -> Bool { respelled(cell).contains(unit.label.lo
 // Fahrenheit that was taken for Celsius would earn several times the warmth, so the unit is never
 // guessed. This is none unless the text names one unit and not the other. A total such as °C·h
 // doesn't settle it, since a logger may keep that in Celsius and its readings in Fahrenheit.
-pub fn stated_unit(text: Str) -> Unit? {
+fn stated_unit(text: Str) -> Unit? {
   start = text.first_bytes(bytes_searched)
   searched: Text = if has_lettering(start) { without_letters(start) } else { start }
   cells = searched.split_in(cell_ends).list()
@@ -47,7 +47,7 @@ pub fn stated_unit(text: Str) -> Unit? {
 const cell_ends = ascii_set(",;\t\r\n")
 
 // Some loggers add up the warmth themselves, in a unit such as °C·h, which isn't a temperature.
-fn names_a_temperature(heading: Str) -> Bool {
+pub fn names_a_temperature(heading: Str) -> Bool {
   (_, some(after)) = respelled(heading).replace("°f", "°c").cut_text("°c") else return false
   spaced: List<u8> = after.bytes.map(byte => if byte is 'a'..='z' | '0'..='9' { byte } else { ' ' })
   next_word = spaced.utf8_lossy().words().list().first_where(word => word != "x") else ""

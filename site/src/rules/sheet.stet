@@ -1,6 +1,7 @@
 // Lays a logger's text out in lines and columns, without saying what any column means.
 import csv
 import zone
+import ./log_file { names_a_temperature }
 
 type Row = List<Text>
 
@@ -247,8 +248,14 @@ fn headings_among(above: [Row], layout: Layout) -> List<Row> {
   first = if heads_the_numbers(rows[names], numbers) { names } else { last }
 
   [rows[first]] + rows[first + 1..].filter(row => {
-    cell_at(row, time.date).is_empty() or headed_width(row, numbers) >= layout.usual_width
+    (cell_at(row, time.date).is_empty() or headed_width(row, numbers) >= layout.usual_width)
+      and not row.any(cell => gives_a_temperature(cell))
   })
+}
+
+// A note such as "Alarm at 5 °C" mustn't lend its unit to the heading above it.
+fn gives_a_temperature(cell: Str) -> Bool {
+  names_a_temperature(cell) and cell.words().list().any(word => is_number(word))
 }
 
 fn joined(headings: [Row]) -> Row {

@@ -20,7 +20,7 @@ pub view ImportDialog(title: Str, on.add: List<Reading>, on.close) {
   live laid_out = Sheet(@text)
   live answers = Answers { picked: @picked, unit: @chosen_unit }
   live draft =
-    import_draft.draft(@text, @laid_out, @answers, site_clock.now, at => site_clock.from_local(at))
+    import_draft.draft(@laid_out, @answers, site_clock.now, at => site_clock.from_local(at))
 
   action open(files: List<File>) {
     restart if running
@@ -32,15 +32,11 @@ pub view ImportDialog(title: Str, on.add: List<Reading>, on.close) {
     // Older loggers write the degree sign, and every other, as one byte.
     contents: Text = bytes.utf8() else Text.from_latin1(bytes)
     @file = Chosen { name: Files.name(first), text: contents }
-    (@picked, @chosen_unit, @problem) = (none, none, none)
+    notice_new_text()
   }
 
-  // New text needs a new pick, and a unit that was chosen before mustn't overrule one that it
-  // names.
-  fn notice_new_text() {
-    (@picked, @problem) = (none, none)
-    if log_file.stated_unit(@pasted) is not none { @chosen_unit = none }
-  }
+  // What was said of one text says nothing about the next.
+  fn notice_new_text() { (@picked, @chosen_unit, @problem) = (none, none, none) }
 
   fn add() {
     match @draft.found {

@@ -211,6 +211,8 @@ test "a second export whose title says °F isn't logged as Celsius" {
   text = log_text("{long}Units: °F\nTime,Temp", ["50", "50", "50"])
   tab.add_file("both.csv", "text/csv", text.bytes)
   tab.type(css("dialog input[type=file]"), "both.csv")
+  expect refusal(tab) == [choose_a_unit]
+  tab.click("°C")
   expect add_readings(tab) == ["Held", "0 °C·h logged"]
 }
 
