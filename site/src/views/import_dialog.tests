@@ -311,3 +311,47 @@ test "new text needs a new choice of unit, whether it's typed, opened or gone ba
   tab.click("Paste instead")
   expect refusal(tab) == [choose_a_unit]
 }
+
+fn paste_in_new_york(text: Str) -> BrowserTab {
+  tab = open_job(nearly_free(), zone: "America/New_York")
+  tab.click("Temperatures")
+  tab.click("Import readings")
+  tab.type("Readings", text)
+  tab
+}
+
+// The site log's times and temperatures once the readings have been added, newest first.
+fn add_to_log(tab: BrowserTab) -> List<Text> {
+  tab.click("Add readings")
+  tab.texts(css("tbody tr"))
+}
+
+test "times are in the zone that their heading names, unless they have an offset of their own" {
+  text = on_the_day("Time (UTC),Temp (°C)", ["12:00,10", "13:00,10"])
+  tab = paste_in_new_york("{text}\n2027-02-28T09:00-05:00,10")
+  expect preview(tab).has("Times with no offset of their own are in UTC, as their heading says.")
+  expect add_to_log(tab)
+    == ["Sun Feb 28, 9:00 AM 10.0 °C", "Sun Feb 28, 8:00 AM 10.0 °C", "Sun Feb 28, 7:00 AM 10.0 °C"]
+}
+
+test "a heading's zone may have an offset, and with no zone the times are the device's" {
+  (heading, zone, time) = each(
+    (`"Date Time, GMT+01:00"`, "UTC+01:00", "7:00 AM"),
+    ("Time UTC-3:30", "UTC-03:30", "11:30 AM"),
+    ("Time", "", "1:00 PM"),
+  )
+
+  tab = paste_in_new_york(on_the_day("{heading},Temp (°C)", ["13:00,10"]))
+  said = preview(tab).filter(line => line.contains("UTC"))
+  expect said.size == Int(zone != "") and said.all(line => line.contains(" {zone},"))
+  expect add_to_log(tab) == ["Sun Feb 28, {time} 10.0 °C"]
+}
+
+test "lines are left out below headings in another zone" {
+  first = on_the_day("Time (UTC),Temp (°C)", ["12:00,10"])
+  tab = paste_in_new_york("{first}\n{on_the_day("Time,Temp (°C)", ["08:00,20", "09:00,20"])}")
+  expect tab.is_visible(
+    "Left out: 2 lines below other headings or notes. Import that part by itself."
+  )
+  expect add_to_log(tab) == ["Sun Feb 28, 7:00 AM 10.0 °C"]
+}
