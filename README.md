@@ -13,7 +13,6 @@ It's written in Stet, whose pages are experimental. It's a planning aid, and rem
 The first three can free molds too soon, so settle them before anyone relies on an import.
 
 1. **Should every import ask which column it is?** The page can't tell what was measured. `Time,RH` below a title that says °C is logged as 88 °C, and a file's only °C column is read even if it's the dew point. The alternative is to confirm the column each time.
-3. **Should a heading such as `Time (UTC)` set the zone?** Times with no offset of their own are the device's, so such a log is shifted by some hours.
 4. **Should setting up be recorded?** It's assumed to start as soon as a set and the floor below allow, even if that's in the past. So an overdue pour is projected for the next working minute, and slips a day each day. The alternative is a diary entry, without which setting up would start now.
 5. **Should a quiet log be warned of sooner?** The warning comes once warmth is what holds a floor. A floor that lacks warmth, but waits longer for its age or a test, gets none yet.
 6. **Should records from the future be set aside?** If the device's clock is put back, the page keeps them and warns until their time comes, and then they count. It can't tell which clock was right.
@@ -43,9 +42,16 @@ A line is left out and counted if:
 - it doesn't match the headings that it's under: it has a number beyond the last heading, or it ends before the last headed column that has numbers. An empty cell is still a cell. The preview counts these lines by themselves.
 - its date isn't in the usual column, or the text has headings and its time takes more or fewer cells than usual.
 - it's below new headings that neither repeat the column's heading nor single it out again in the same unit. Any row with words in two cells may be headings, so a note such as `Event,Battery,low` stops the reading too.
+- it's below new headings with another zone than the first had. Headings with no zone differ from any that name one.
 - the column's heading has no unit, and the other unit is named in the cell after the number, or in the last note between readings to name one.
 
 **The limit** is that the page goes by units and numbers, and can't tell what was measured. A file's only °C column is read even if it's the dew point, and so is a lone column of humidity once it has a unit. So check the preview. The only units that it knows are written °C, ºC, ℃, (C) and Celsius, and likewise for Fahrenheit. A total such as °C·h isn't one, nor is a copyright's (c), nor (C) or (F) where there's also a (B). A second export with no headings isn't noticed. A row gives the columns their headings only if it lines up with the readings, by having "time" or "date" over the time, or words over every column of numbers, and not "Time" over the numbers that follow the time. Numbers beyond its words don't count against it while no more than half the lines have any. The rows below it go on with the headings, as a row of units does, unless they have a figure with a unit, as "Alarm at 5 °C" has. A note that lines up, with no other headings above it, is taken for them. A slipped cell goes unnoticed where there are no headings, where every line has lost one, or where it lands under a heading such as "Note".
+
+## Which zone the times are in
+
+A time with an offset of its own goes by that. If the time's heading names UTC or GMT, alone or with an offset such as GMT-05:00, UTC+1 or UTC+0530, that's the zone of every other time, and the preview says so. If that offset can't be read, as in UTC+5.5 or Etc/GMT+5, the preview says that instead, and those times are left out.
+
+**The limit** is that any other time is the device's. A zone such as EST or Europe/Paris is ignored, and so is UTC in a title or a note, so such a log is shifted if the device is in another zone.
 
 ## Early removals
 
@@ -67,7 +73,7 @@ These are proved, in site/src/rules, for every input on which the code returns. 
 8. **The tower never uses more sets of molds than there are,** at any minute from when setting up starts for its first projected pour. A set that's still up isn't counted as back before now or before it's free. A pour goes without a date only if the floor below has none, or no set has a date for coming back (projection.stet). Recorded pours aren't held to the stock, since the diary takes whatever has happened. The proof needs floors to be poured from the bottom up, which is proved of recording or erasing a pour, resizing the tower and opening a copy (diary.stet, job.stet). That a pour waits no longer than it has to is only tested.
 9. **No record is dated in the future.** A reading, pour, test or removal that's entered can't be, and one that could have happened is accepted and stored as it was given (temperature_log.stet, diary.stet). A copy that has one of any kind isn't opened, nor is one with a pour that isn't after the one below, or a test or a removal that isn't after its pour (job.stet). So waiting, with no new record, meets no clause about warmth or a test (evidence.stet). That a good copy does open, and that the page passes these rules the present time, are only tested. If the device's clock goes back, the tower in the browser can have such records, and the page only warns of them.
 10. **The import doesn't guess between columns.** It takes a column unasked only if that's the one column with a unit of temperature, or the one column of numbers after the time, and never one without a unit when another has one (log_file.stet). Otherwise it offers no readings but the picked column's (import_draft.stet).
-11. **Imported readings come from that column, in its unit.** Each is a number in that column, converted and rounded down to a tenth of a degree, to within 0.00001°. The unit is the one in the column's heading, or else the chosen one, and with neither there's nothing to add (log_file.stet, import_draft.stet). A log gains no readings but those that it's given (temperature_log.stet). Splitting the text into columns, recognizing headings, units and numbers, each reading's time, which other lines are left out, and the dialog's forgetting its answers for new text and handing the readings to the chosen log are only tested, partly on generated files.
+11. **Imported readings come from that column, in its unit.** Each is a number in that column, converted and rounded down to a tenth of a degree, to within 0.00001°. The unit is the one in the column's heading, or else the chosen one, and with neither there's nothing to add (log_file.stet, import_draft.stet). A log gains no readings but those that it's given (temperature_log.stet). Splitting the text into columns, recognizing headings, units and numbers, each reading's time and zone, which other lines are left out, and the dialog's forgetting its answers for new text and handing the readings to the chosen log are only tested, partly on generated files.
 12. **No reading comes from a line that doesn't match its headings.** Of the lines under a set of headings, just those with a number beyond the last heading, or that end before a headed column with numbers, are found not to match (sheet.stet), and a line that's marked so gives no reading (log_file.stet). Which headings a line is under, and marking the lines that were found, are only tested, on generated files.
 13. **Conditions are stored as they're entered.** Adding, changing or removing a clause alters just that clause, in its own stage and condition, and a condition goes only with its last clause (conditions.stet). That the form passes on the right clause and place is only tested.
 
@@ -85,7 +91,7 @@ The owner has confirmed when a floor can stand, the colder reading, the defaults
 - A floor with readings of its own goes by those alone, and the site log doesn't fill its gaps.
 - A test that falls short withdraws any pass from the same time or earlier. A test's date is projected from the warmth at which the mix usually passes, and an overdue one is expected on the next working morning.
 - The crew works from 07:00 to 17:00, with no holidays. Molds that are free but not recorded as off are assumed to come back no sooner than now. The stock of props isn't limited.
-- Units are °C and MPa, though a log can be imported from °F. A log's dates have to be written year first. Times are in the device's zone, whose changes of the clocks are followed for three years ahead. A stray quotation mark makes a whole log unreadable.
+- Units are °C and MPa, though a log can be imported from °F. A log's dates have to be written year first. Times are shown in the device's zone, whose changes of the clocks are followed for three years ahead. A stray quotation mark makes a whole log unreadable.
 
 ## The code
 

@@ -91,3 +91,41 @@ test "a second export is read just if it's in the same zone" (
     == log_of(readings_on(1) + if is_same { readings_on(2) } else { [] }).readings
   expect found.below_other_headings == if is_same { 0 } else { 2 }
 }
+
+test zone_in {
+  "Time (Dutch)"          => :device
+  "Mgmt date"             => :device
+  "Time (EST)"            => :device
+  "UTCTime"               => :ahead(0)
+  "Time (UTC) - 5 min"    => :ahead(0)
+  "Time UTC - logger"     => :ahead(0)
+  "Time UTC/GMT +1, 24 h" => :ahead(60)
+  "GMT (+530)"            => :ahead(330)
+  "UTC+5.5"               => :unclear
+  "UTC+5:60"              => :unclear
+  "UTC+15"                => :unclear
+  "UTC+1 or UTC+2"        => :unclear
+  "Etc/GMT+5"             => :unclear
+}
+
+test "a time isn't guessed at if its heading's offset can't be read" {
+  text = "Time (UTC+5.5),Temp °C\n2027-01-01 17:30,4\n2027-01-01 13:00Z,5"
+  expect imported(text) == Import { readings: log_of(readings_on(1)[1..]).readings, unreadable: 1 }
+}
+
+test "a zone that has slipped onto numbers still counts, but the headings after it don't" {
+  headings = each("Date,Time (UTC+1)", "Date Time, GMT+01:00")
+  text = "{headings},Temp °C,RH\n2027-01-01 13:00,4,88\n2027-01-01 14:00,5,88"
+  expect log_file.singled_out(Sheet(text).columns) is none
+  expect imported(text, answers: Answers { picked: 1, unit: :celsius }).readings
+    == log_of(readings_on(1)).readings
+}
+
+test "no heading makes it panic" (before: Text, after: Text) {
+  expect zone_in("{before} UTC+{after}") != :device
+}
+
+test "another column's zone isn't the time's" {
+  text = "Time,{each("UTC", "Time (GMT)", "UTC offset")},Temp °C\n2027-01-01 12:07,7,4"
+  expect imported(text) == Import { readings: log_of(readings_on(1)[..1]).readings }
+}

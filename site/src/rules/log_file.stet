@@ -1,6 +1,7 @@
 // Reads the text that a temperature logger exports, or that's copied from a spreadsheet.
 import zone
 import ./calendar { Minute }
+import ./heading_zone { TimeZone }
 import ./sheet { Column, Line, Sheet, cell_at, has_lettering }
 import ./temperature_log { Celsius, Reading }
 
@@ -127,7 +128,8 @@ pub spec fn are_from(
   }
 }
 
-// from_local turns a minute on the site's clocks into one in UTC, for times that have no offset.
+// from_local turns a minute on the site's clocks into one in UTC, for times that have no offset
+// and no zone in their heading.
 pub fn read(
   sheet: Sheet,
   column: Column,
@@ -145,7 +147,7 @@ pub fn read(
       continue
     }
 
-    match read_line(line, column, unit, from_local) {
+    match read_line(line, column, unit, sheet.time_zone, from_local) {
       none if line is :mismatched => found.mismatched += 1
       none => found.unreadable += 1
       some(reading) if reading.at > now => found.in_future += 1
@@ -165,13 +167,14 @@ pub fn nothing_from(sheet: Sheet) -> Import {
 }
 
 // For each line, whether the headings and notes above it leave the column in its place and its
-// unit.
+// unit, and the times in their zone.
 fn where_in_place(sheet: Sheet, column: Column, unit: Unit) -> List<Bool> {
   var found = List<Bool>(), is_in_place = true, is_in_unit = true
   for line in sheet.lines {
     if line is :interruption(headings, notes) {
-      if headings is some(cells) {
-        is_in_place = keeps_column(cells, column, unit, sheet.columns)
+      if headings is some(new) {
+        is_in_place =
+          new.time_zone == sheet.time_zone and keeps_column(new.cells, column, unit, sheet.columns)
       }
 
       with_units = notes.filter(cell => names_a_temperature(cell))
@@ -199,7 +202,13 @@ fn keeps_column(headings: [Text], column: Column, unit: Unit, columns: [Column])
     and stated_unit(heading) == unit
 }
 
-fn read_line(line: Line, column: Column, unit: Unit, from_local: fn(Int) -> Int) -> Reading? {
+fn read_line(
+  line: Line,
+  column: Column,
+  unit: Unit,
+  time_zone: TimeZone,
+  from_local: fn(Int) -> Int,
+) -> Reading? {
   claim if result is some(reading) { is_on_line(reading.celsius, line, column, unit) }
 
   :timed(time, cells) = line else return none
@@ -208,7 +217,7 @@ fn read_line(line: Line, column: Column, unit: Unit, from_local: fn(Int) -> Int)
   }
 
   Reading {
-    at: try read_time(time, from_local),
+    at: try read_time(time, time_zone, from_local),
     celsius: try read_temperature(cell_at(cells, column.position), unit),
   }
 }
@@ -219,7 +228,7 @@ fn is_other_unit(cell: Str, unit: Unit) -> Bool {
   Unit.all.any(other => other != unit and written == other.label.lower_ascii())
 }
 
-fn read_time(text: Str, from_local: fn(Int) -> Int) -> Minute? {
+fn read_time(text: Str, time_zone: TimeZone, from_local: fn(Int) -> Int) -> Minute? {
   // A spreadsheet writes seven in the morning as 7:00.
   (date, clock) = text.cut(' ')
   padded: Text = if clock is some(time) and time.find(':') == 1 { "{date} 0{time}" } else { text }
@@ -228,8 +237,13 @@ fn read_time(text: Str, from_local: fn(Int) -> Int) -> Minute? {
   parsed = try zone.parse_iso8601(padded)
   if parsed.moment() is some(moment) { return Minute.of(moment.ms().floor_div(60_000)) }
 
-  on_the_clock = try (try zone.parse_iso8601("{padded}Z")).moment()
-  Minute.of(from_local(try Minute.of(on_the_clock.ms().floor_div(60_000))))
+  as_utc = try (try zone.parse_iso8601("{padded}Z")).moment()
+  on_the_clock = try Minute.of(as_utc.ms().floor_div(60_000))
+  match time_zone {
+    :device => Minute.of(from_local(on_the_clock))
+    :ahead(minutes) => Minute.of(on_the_clock - minutes)
+    :unclear => none
+  }
 }
 
 // A cell that names the other unit isn't read.

@@ -1,6 +1,7 @@
 // Lays a logger's text out in lines and columns, without saying what any column means.
 import csv
 import zone
+import ./heading_zone { TimeZone, zone_in }
 import ./log_file { names_a_temperature }
 
 type Row = List<Text>
@@ -14,18 +15,21 @@ pub data Column {
   is_lettered: Bool,
 }
 
+pub data Headings { cells: List<Text>, time_zone: TimeZone }
+
 // A line's cells are at their columns' positions. An interruption is the last of the lines between
 // two readings, as where two exports are joined, and speaks for them all. Its headings are empty if
 // they don't line up with the readings, and none if there are only notes. A line that doesn't match
 // its headings keeps no cells, since there's no telling which of them have slipped.
 pub type Line =
   | timed(time: Text, cells: List<Text>)
-  | interruption(headings: List<Text>?, notes: List<Text>)
+  | interruption(headings: Headings?, notes: List<Text>)
   | mismatched
   | unreadable
 
-// The columns leave out the time. The lines start at the first that has a date.
-pub data Sheet { columns: List<Column> = [], lines: List<Line> }
+// The columns leave out the time. The lines start at the first that has a date. The zone is that of
+// the first headings.
+pub data Sheet { columns: List<Column> = [], lines: List<Line>, time_zone: TimeZone = :device }
 
 pub fn Sheet.new(text: Str) -> Sheet {
   separator = csv.guess_separator(text)
@@ -83,7 +87,7 @@ pub fn Sheet.new(text: Str) -> Sheet {
     })
   }
 
-  Sheet { columns, lines }
+  Sheet { columns, lines, time_zone: zone_in(time_heading(headings, rows[..top], layout)) }
 }
 
 // Whether things are being labeled (A), (B) and so on. (A) alone could be amperes.
@@ -171,7 +175,7 @@ fn usual_width(lines: [Line]) -> Int {
 fn lines_by_headings(lines: [Line], first: Row) -> Map<Row, List<Size>> {
   var found = Map<Row, List<Size>>(), headings: [Text] = first
   for index, line in lines {
-    if line is :interruption(some(new), _) { headings = new }
+    if line is :interruption(some(new), _) { headings = new.cells }
     found.get_or_insert(headings, []).push(index)
   }
 
@@ -269,7 +273,17 @@ fn interruption(between: [Row], layout: Layout) -> Line {
   headings = headings_among(wide, layout)
   notes = between.filter(row => not has_date(row) and not headings.has(row)).flat_map(row => row)
   has_headings = not headings.is_empty() or wide.any(row => may_be_headings(row, layout.time))
-  :interruption(if has_headings { joined(headings) } else { none }, notes)
+  cells = joined(headings)
+  time_zone = zone_in(time_heading(cells, wide, layout))
+  :interruption(if has_headings { Headings { cells, time_zone } } else { none }, notes)
+}
+
+// What's over the date and the clock. Headings that have slipped still say what the time is.
+fn time_heading(headings: Row, above: [Row], layout: Layout) -> Text {
+  time = layout.time
+  if not headings.is_empty() { return "{cell_at(headings, time.date)}|{cell_at(headings, time.clock)}" }
+  slipped = above.last_where(row => has_slipped(row, time, layout.numbers)) else return ""
+  slipped[time.date..time.clock + 2].join("|")
 }
 
 // Headings can be in any language, so any row with words in two of its cells may be some.
@@ -280,13 +294,22 @@ fn may_be_headings(row: Row, time: TimeCells) -> Bool {
 }
 
 fn lines_up(row: Row, time: TimeCells, numbers: [Text?]) -> Bool {
-  // Where the time's heading has slipped onto numbers, the others have slipped too.
-  next = time.clock + 1
-  if cell_at(row, next).lower_ascii() == "time" and numbers.get(next) is some(some(_)) {
-    return false
-  }
+  not has_slipped(row, time, numbers)
+    and (heads_the_time(row, time) or heads_the_numbers(row, numbers))
+}
 
-  heads_the_time(row, time) or heads_the_numbers(row, numbers)
+const non_letters = ascii_set_where(byte => byte is not 'a'..='z')
+
+// Where the time's heading or its zone has slipped onto numbers, the others have slipped too. A zone
+// may head a column of its own, but then there are no headings to spare.
+fn has_slipped(row: Row, time: TimeCells, numbers: [Text?]) -> Bool {
+  next = time.clock + 1
+  heading = cell_at(row, next).lower_ascii()
+  is_of_time = heading == "time"
+    or row.size > numbers.size
+      and zone_in(heading) != :device
+      and heading.split_in(non_letters).all(word => word is "" | "time" | "utc" | "gmt")
+  is_of_time and numbers.get(next) is some(some(_))
 }
 
 fn heads_the_time(row: Row, time: TimeCells) -> Bool {

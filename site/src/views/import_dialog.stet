@@ -1,5 +1,6 @@
 // Takes readings from a file or from pasted text, and says what it found before it adds any.
 import uploads
+import ../rules/heading_zone { TimeZone, offset_text }
 import ../rules/import_draft { Answers }
 import ../rules/log_file { Import, Unit }
 import ../rules/sheet { Column, Sheet }
@@ -80,7 +81,7 @@ pub view ImportDialog(title: Str, on.add: List<Reading>, on.close) {
         ></textarea>
       }
       <small class="muted">
-        "Each line has a date, written year first, a 24-hour time, and a temperature. Times are this device's unless they have an offset."
+        "Each line has a date, written year first, a 24-hour time, and a temperature. Times are this device's unless they have an offset, or their heading names UTC or GMT."
       </small>
       <div class="row">
         <uploads.FileButton accept=".csv,.txt,.tsv" multiple={false} on.files={open(value)}>
@@ -114,6 +115,7 @@ pub view ImportDialog(title: Str, on.add: List<Reading>, on.close) {
     if @draft.found is some(preview) and not @text.is_blank() {
       <Preview
         found={preview}
+        time_zone={@laid_out.time_zone}
         column={
           if @draft.choices.size > 1 {
             @draft.column.map(it => column_name(it, @draft.choices))
@@ -135,11 +137,22 @@ fn column_name(column: Column, choices: [Column]) -> Text {
   if is_shared { "{column.heading}: {place}" } else { column.heading }
 }
 
-view Preview(found: Import, column: Text?) {
+view Preview(found: Import, time_zone: TimeZone, column: Text?) {
   temperatures = found.readings.map(it => it.celsius)
 
   <ul class="preview" role="status">
     if column is some(name) { <li>"Reading the temperature from " <b>{name}</b> "."</li> }
+    match time_zone {
+      :device => {}
+      :ahead(minutes) => <li>
+        "Times with no offset of their own are in "
+        <b>{offset_text(minutes)}</b>
+        ", as their heading says."
+      </li>
+      :unclear => <li class="danger">
+        "The offset in the time's heading couldn't be read. Write it as in UTC+05:30."
+      </li>
+    }
     if found.readings.first() is some(first) and found.readings.last() is some(last) {
       <li>
         "{found.readings.size.with_noun("reading", "readings")}, from {time_text(first.at)} to {time_text(last.at)}."
