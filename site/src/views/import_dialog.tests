@@ -355,3 +355,36 @@ test "lines are left out below headings in another zone" {
   )
   expect add_to_log(tab) == ["Sun Feb 28, 7:00 AM 10.0 °C"]
 }
+
+const air_and_core = ["07:00,6.0,48.0", "08:00,7.0,49.0", "09:00,8.0,50.0"]
+
+test "the column with a unit is taken unasked, and another can be picked in its place" {
+  var job = nearly_free()
+
+  // A condition that's met doesn't show its warmth, so the props ask for more.
+  job.tower.rules.props = [Condition { clauses: [:warmth(2000)] }]
+  tab = open_import(job)
+  tab.type("Readings", on_the_day("Time,Air,Core (°C)", air_and_core))
+  expect tab.is_visible("Reading the temperature from Core (°C).")
+
+  (picks_air, molds, earned) = each((false, "Free", 97), (true, "Held", 13))
+  if picks_air {
+    tab.type(picker, "Air")
+    expect refusal(tab) == [choose_a_unit]
+    tab.click("°C")
+    expect tab.is_visible("Reading the temperature from Air.")
+  }
+
+  expect add_readings(tab)[0] == molds
+  expect tab.texts(css("[data-stage=props] small")) == ["{earned} °C·h logged"]
+}
+
+test "the preview names the heading of the only column too" {
+  tab = paste(on_the_day("Alarm 5 °C\nTime,Temp (deg F)", fifties))
+  tab.click("°F")
+  expect preview(tab)[0] == "Reading the temperature from Temp (deg F)."
+  tab.type("Readings", on_the_day("Time,RH", fifties))
+  tab.click("°C")
+  expect preview(tab)[0] == "Reading the temperature from RH."
+  expect not tab.is_visible(picker)
+}
