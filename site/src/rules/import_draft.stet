@@ -26,11 +26,19 @@ pub fn draft(sheet: Sheet, answers: Answers, now: Int, from_local: fn(Int) -> In
 
   claim if result.column is not none and result.unit is not none { result.found is not none }
 
-  // The column is the one that the file singles out, or else the one that's picked.
-  claim match singled_out(sheet.columns) {
-    some(only) => result.column == only
-    none => every column in sheet.columns {
-      result.column != column or answers.picked == column.position
+  // The column is the one that's picked, or with no pick the one that the file singles out.
+  claim match answers.picked {
+    none => result.column == singled_out(sheet.columns)
+    some(position) => every column in sheet.columns {
+      result.column != column or column.position == position
+    }
+  }
+
+  // Any column of numbers can be picked.
+  claim every column in sheet.columns {
+    if column.first_number is not none {
+      result.choices.has(column)
+        and (answers.picked != column.position or result.column is not none)
     }
   }
 

@@ -281,7 +281,10 @@ fn interruption(between: [Row], layout: Layout) -> Line {
 // What's over the date and the clock. Headings that have slipped still say what the time is.
 fn time_heading(headings: Row, above: [Row], layout: Layout) -> Text {
   time = layout.time
-  if not headings.is_empty() { return "{cell_at(headings, time.date)}|{cell_at(headings, time.clock)}" }
+  if not headings.is_empty() {
+    return "{cell_at(headings, time.date)}|{cell_at(headings, time.clock)}"
+  }
+
   slipped = above.last_where(row => has_slipped(row, time, layout.numbers)) else return ""
   slipped[time.date..time.clock + 2].join("|")
 }
@@ -300,8 +303,8 @@ fn lines_up(row: Row, time: TimeCells, numbers: [Text?]) -> Bool {
 
 const non_letters = ascii_set_where(byte => byte is not 'a'..='z')
 
-// Where the time's heading or its zone has slipped onto numbers, the others have slipped too. A zone
-// may head a column of its own, but then there are no headings to spare.
+// Where the time's heading or its zone has slipped onto numbers, the others have slipped too. A
+// zone may head a column of its own, but then there are no headings to spare.
 fn has_slipped(row: Row, time: TimeCells, numbers: [Text?]) -> Bool {
   next = time.clock + 1
   heading = cell_at(row, next).lower_ascii()
