@@ -10,9 +10,6 @@ It's written in Stet, whose pages are experimental. It's a planning aid, and rem
 
 ## Questions for the owner
 
-The first three can free molds too soon, so settle them before anyone relies on an import.
-
-1. **Should every import ask which column it is?** The page can't tell what was measured. `Time,RH` below a title that says °C is logged as 88 °C, and a file's only °C column is read even if it's the dew point. The alternative is to confirm the column each time.
 4. **Should setting up be recorded?** It's assumed to start as soon as a set and the floor below allow, even if that's in the past. So an overdue pour is projected for the next working minute, and slips a day each day. The alternative is a diary entry, without which setting up would start now.
 5. **Should a quiet log be warned of sooner?** The warning comes once warmth is what holds a floor. A floor that lacks warmth, but waits longer for its age or a test, gets none yet.
 6. **Should records from the future be set aside?** If the device's clock is put back, the page keeps them and warns until their time comes, and then they count. It can't tell which clock was right.
@@ -32,9 +29,11 @@ Changes can be undone until the page is reloaded, and the tower can be downloade
 
 1. If the headings name a unit of temperature over exactly one column, it's that column, wherever it stands.
 2. Otherwise, if only one column after the time has numbers, it's that one. But if the headings name units over other columns and none over this one, it doesn't stand in for them.
-3. Otherwise the page offers the columns, and adds nothing until one is picked. New text needs a new pick.
+3. Otherwise the page offers the columns, and adds nothing until one is picked.
 
-The unit is the one in that column's heading. The buttons can't change it. If the heading has none, nothing is added until you choose one, whatever a title or a note says, and new text needs a new choice. Where there's more than one column of numbers, the preview says which it's reading.
+Whenever more than one column has numbers, you can pick another in place of the page's. New text needs a new pick. The preview names the column's heading if it has one, and otherwise its place among several.
+
+The unit is the one in that column's heading. The buttons can't change it. If the heading has none, nothing is added until you choose one, whatever a title or a note says, and new text needs a new choice.
 
 A line is left out and counted if:
 
@@ -72,7 +71,7 @@ These are proved, in site/src/rules, for every input on which the code returns. 
 7. **What's named as holding a floor decides its date.** A named clause has the release's own date, nothing that's joined to it by "or" is quicker, and every other condition can be met by then. A floor that's named as holding props is their own or one that leans on them, and can stand on just that date. Nothing is held by a clause that's met already, or by a floor above that can stand. A clause that's in two conditions isn't credited in one that an "or" meets sooner (outlook.stet, projection.stet). Each clause's projected date, and which one is named in a tie, are only tested.
 8. **The tower never uses more sets of molds than there are,** at any minute from when setting up starts for its first projected pour. A set that's still up isn't counted as back before now or before it's free. A pour goes without a date only if the floor below has none, or no set has a date for coming back (projection.stet). Recorded pours aren't held to the stock, since the diary takes whatever has happened. The proof needs floors to be poured from the bottom up, which is proved of recording or erasing a pour, resizing the tower and opening a copy (diary.stet, job.stet). That a pour waits no longer than it has to is only tested.
 9. **No record is dated in the future.** A reading, pour, test or removal that's entered can't be, and one that could have happened is accepted and stored as it was given (temperature_log.stet, diary.stet). A copy that has one of any kind isn't opened, nor is one with a pour that isn't after the one below, or a test or a removal that isn't after its pour (job.stet). So waiting, with no new record, meets no clause about warmth or a test (evidence.stet). That a good copy does open, and that the page passes these rules the present time, are only tested. If the device's clock goes back, the tower in the browser can have such records, and the page only warns of them.
-10. **The import doesn't guess between columns.** It takes a column unasked only if that's the one column with a unit of temperature, or the one column of numbers after the time, and never one without a unit when another has one (log_file.stet). Otherwise it offers no readings but the picked column's (import_draft.stet).
+10. **The import doesn't guess between columns.** It takes a column unasked only if that's the one column with a unit of temperature, or the one column of numbers after the time, and never one without a unit when another has one (log_file.stet). A pick is open to you whenever more than one column has numbers, and once one is picked it offers no readings but that column's (import_draft.stet).
 11. **Imported readings come from that column, in its unit.** Each is a number in that column, converted and rounded down to a tenth of a degree, to within 0.00001°. The unit is the one in the column's heading, or else the chosen one, and with neither there's nothing to add (log_file.stet, import_draft.stet). A log gains no readings but those that it's given (temperature_log.stet). Splitting the text into columns, recognizing headings, units and numbers, each reading's time and zone, which other lines are left out, and the dialog's forgetting its answers for new text and handing the readings to the chosen log are only tested, partly on generated files.
 12. **No reading comes from a line that doesn't match its headings.** Of the lines under a set of headings, just those with a number beyond the last heading, or that end before a headed column with numbers, are found not to match (sheet.stet), and a line that's marked so gives no reading (log_file.stet). Which headings a line is under, and marking the lines that were found, are only tested, on generated files.
 13. **Conditions are stored as they're entered.** Adding, changing or removing a clause alters just that clause, in its own stage and condition, and a condition goes only with its last clause (conditions.stet). That the form passes on the right clause and place is only tested.

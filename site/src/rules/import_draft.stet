@@ -9,6 +9,7 @@ pub data Answers { picked: Size? = none, unit: Unit? = none }
 // add.
 pub data Draft {
   choices: List<Column>,
+  can_pick: Bool,
   must_pick: Bool,
   column: Column?,
   heading_unit: Unit?,
@@ -34,7 +35,8 @@ pub fn draft(sheet: Sheet, answers: Answers, now: Int, from_local: fn(Int) -> In
     }
   }
 
-  // Any column of numbers can be picked.
+  // Any column of numbers can be picked, whenever there's more than one.
+  claim if sheet.columns.count(it => it.first_number is not none) > 1 { result.can_pick }
   claim every column in sheet.columns {
     if column.first_number is not none {
       result.choices.has(column)
@@ -53,10 +55,11 @@ pub fn draft(sheet: Sheet, answers: Answers, now: Int, from_local: fn(Int) -> In
   choices = log_file.choices(sheet)
   unasked = singled_out(sheet.columns)
   must_pick = unasked is none and not choices.is_empty()
-  column = if must_pick {
-    choices.first_where(it => it.position == answers.picked)
-  } else {
+  can_pick = must_pick or sheet.columns.count(it => it.first_number is not none) > 1
+  column = if answers.picked is none {
     unasked
+  } else {
+    choices.first_where(it => it.position == answers.picked)
   }
 
   heading_unit = if column is some(source) { log_file.heading_unit(source) } else { none }
@@ -67,5 +70,5 @@ pub fn draft(sheet: Sheet, answers: Answers, now: Int, from_local: fn(Int) -> In
     else => none
   }
 
-  Draft { choices, must_pick, column, heading_unit, unit, found }
+  Draft { choices, can_pick, must_pick, column, heading_unit, unit, found }
 }

@@ -101,11 +101,11 @@ pub view ImportDialog(title: Str, on.add: List<Reading>, on.close) {
         </div>
       </div>
     </uploads.DropZone>
-    if @draft.must_pick {
+    if @draft.can_pick {
       <label>
         "Which column is the temperature?"
-        <select value={@picked} on.change={(@picked, @problem) = (value, none)}>
-          <option value="">"Pick a column"</option>
+        <select value={@draft.column?.position} on.change={(@picked, @problem) = (value, none)}>
+          if @draft.must_pick { <option value="">"Pick a column"</option> }
           for choice in @draft.choices {
             <option value={choice.position}>{column_name(choice, @draft.choices)}</option>
           }
@@ -117,8 +117,9 @@ pub view ImportDialog(title: Str, on.add: List<Reading>, on.close) {
         found={preview}
         time_zone={@laid_out.time_zone}
         column={
-          if @draft.choices.size > 1 {
-            @draft.column.map(it => column_name(it, @draft.choices))
+          if @draft.column is some(column)
+              and (@draft.choices.size > 1 or not column.heading.is_empty()) {
+            column_name(column, @draft.choices)
           } else {
             none
           }

@@ -53,7 +53,7 @@ fn add_readings(tab: BrowserTab) -> List<Text> {
 test "humidity that comes before the temperature isn't logged as warmth" {
   tab = open_import()
   tab.type("Readings", log_text("Time,RH (%),Temp (°C)", humid))
-  expect not tab.is_visible(picker)
+  expect tab.texts(css("dialog option")) == ["RH (%)", "Temp (°C)"] and tab.value(picker) == "2"
   expect tab.texts(css(".preview li")) == [
     "Reading the temperature from Temp (°C).",
     "3 readings, from Sun Feb 28, 7:00 AM to Mon Mar 1, 7:00 AM.",
@@ -290,6 +290,7 @@ test "a note doesn't lend its unit to the readings" {
   expect refusal(tab) == [choose_a_unit]
   tab.click("°F")
   expect preview(tab) == [
+    "Reading the temperature from Temp (deg F).",
     "3 readings, from Sun Feb 28, 7:00 AM to Sun Feb 28, 9:00 AM.",
     "The coldest is 10.0 °C, and the warmest 10.0 °C.",
   ]
