@@ -2,7 +2,7 @@
 import icons { Icon }
 import ../board
 import ../rules/conditions { Stage }
-import ../rules/status { Story }
+import ../rules/quiet_log { is_losing_warmth }
 import ../site_clock
 import ../store
 import ../words
@@ -37,25 +37,15 @@ pub view Warnings() {
     }
   }
 
-  unlogged = board.stories.filter(story => is_losing_warmth(story)).map(story => story.index)
+  unlogged = board.stories
+    .filter(story => is_losing_warmth(store.job.tower, story, site_clock.now))
+    .map(story => story.index)
 
   if not unlogged.is_empty() {
     <Warning class="warning">
       "No warmth is being logged for {words.levels(unlogged)}. Add the latest readings, under Temperatures."
     </Warning>
   }
-}
-
-// Whether a floor is waiting on warmth while its log has gone quiet.
-fn is_losing_warmth(story: Story) -> Bool {
-  poured = story.floor.poured else return false
-  is_waiting = Stage.all.any(stage => {
-    story.status(stage) == :held and story.outlook.release(stage).cause is :clause(:warmth(_))
-  })
-
-  tower = store.job.tower
-  latest = tower.log_for(story.floor).readings.last()?.at else poured
-  is_waiting and tower.rules.method.is_gap(max(latest, poured), site_clock.now)
 }
 
 view Warning(children: view(), ...p) {
