@@ -11,7 +11,6 @@ It's written in Stet, whose pages are experimental. It's a planning aid, and rem
 ## Questions for the owner
 
 4. **Should setting up be recorded?** It's assumed to start as soon as a set and the floor below allow, even if that's in the past. So an overdue pour is projected for the next working minute, and slips a day each day. The alternative is a diary entry, without which setting up would start now.
-5. **Should a quiet log be warned of sooner?** The warning comes once warmth is what holds a floor. A floor that lacks warmth, but waits longer for its age or a test, gets none yet.
 6. **Should records from the future be set aside?** If the device's clock is put back, the page keeps them and warns until their time comes, and then they count. It can't tell which clock was right.
 
 ## Using it
@@ -52,6 +51,10 @@ A time with an offset of its own goes by that. If the time's heading names UTC o
 
 **The limit** is that any other time is the device's. A zone such as EST or Europe/Paris is ignored, and so is UTC in a title or a note, so such a log is shifted if the device is in another zone.
 
+## A quiet log
+
+The page warns that no warmth is being logged for a poured floor whenever its log has gone quiet and any of its unmet conditions, for molds or props, has a clause about warmth. It doesn't matter which condition holds the floor up, or whether its molds are off already. A log is quiet once it has had no reading for longer than readings may be apart, counting from the pour if that's later. A reading from the future doesn't end the silence.
+
 ## Early removals
 
 A removal was early if its recorded time is before the time at which its conditions were met, by the records as they stand. The same minute isn't early. For props, the conditions include their own floor and the floors above that needed them. Warmth counts as met at the reading that brought it up to its target.
@@ -75,6 +78,7 @@ These are proved, in site/src/rules, for every input on which the code returns. 
 11. **Imported readings come from that column, in its unit.** Each is a number in that column, converted and rounded down to a tenth of a degree, to within 0.00001°. The unit is the one in the column's heading, or else the chosen one, and with neither there's nothing to add (log_file.stet, import_draft.stet). A log gains no readings but those that it's given (temperature_log.stet). Splitting the text into columns, recognizing headings, units and numbers, each reading's time and zone, which other lines are left out, and the dialog's forgetting its answers for new text and handing the readings to the chosen log are only tested, partly on generated files.
 12. **No reading comes from a line that doesn't match its headings.** Of the lines under a set of headings, just those with a number beyond the last heading, or that end before a headed column with numbers, are found not to match (sheet.stet), and a line that's marked so gives no reading (log_file.stet). Which headings a line is under, and marking the lines that were found, are only tested, on generated files.
 13. **Conditions are stored as they're entered.** Adding, changing or removing a clause alters just that clause, in its own stage and condition, and a condition goes only with its last clause (conditions.stet). That the form passes on the right clause and place is only tested.
+14. **A floor that's waiting for warmth never has a quiet log without a warning.** A floor is found to be losing warmth exactly when it's poured, its log is quiet, and one of its unmet conditions has a clause about warmth (quiet_log.stet). That the page shows the warning for those floors is only tested.
 
 Everything else is only tested, and no rule is left to a check at run time, apart from the ranges and the order of readings in a tower that's being loaded.
 

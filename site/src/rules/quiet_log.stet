@@ -1,7 +1,6 @@
 // Finds the floors that are losing warmth because nothing is logging it.
 import ./conditions { Stage }
-import ./evidence { is_met }
-import ./status { Story }
+import ./evidence { is_met, met_since }
 import ./tower { Floor, Tower }
 
 // Whether any condition that's still unmet, for molds or for props, has a clause about warmth.
@@ -22,15 +21,30 @@ spec fn is_quiet(tower: Tower, floor: Floor, now: Int) -> Bool {
   poured < since and every reading in log.readings { reading.at < since or reading.at > now }
 }
 
-pub fn is_losing_warmth(tower: Tower, story: Story, now: Int) -> Bool {
-  claim result
-    == (is_waiting_for_warmth(tower, story.floor, now) and is_quiet(tower, story.floor, now))
+pub fn floors_losing_warmth(tower: Tower, now: Int) -> List<Size> {
+  claim every index, floor in tower.floors {
+    result.has(index) == (is_waiting_for_warmth(tower, floor, now) and is_quiet(tower, floor, now))
+  }
 
-  poured = story.floor.poured else return false
-  is_waiting = Stage.all.any(stage => {
-    story.status(stage) == :held and story.outlook.release(stage).cause is :clause(:warmth(_))
+  var found = List<Size>()
+  for index, floor in tower.floors {
+    if is_losing_warmth(tower, floor, now) { found.push(index) }
+  }
+
+  found
+}
+
+fn is_losing_warmth(tower: Tower, floor: Floor, now: Int) -> Bool {
+  claim result == (is_waiting_for_warmth(tower, floor, now) and is_quiet(tower, floor, now))
+
+  poured = floor.poured else return false
+  latest = tower.log_for(floor).readings.last_where(it => it.at <= now)?.at else poured
+  if not tower.rules.method.is_gap(max(latest, poured), now) { return false }
+
+  Stage.all.any(stage => {
+    tower.rules.conditions(stage).any(condition => {
+      condition.clauses.any(clause => clause is :warmth(_))
+        and condition.clauses.all(clause => met_since(tower, floor, clause, now) is none)
+    })
   })
-
-  latest = tower.log_for(story.floor).readings.last()?.at else poured
-  is_waiting and tower.rules.method.is_gap(max(latest, poured), now)
 }

@@ -2,10 +2,12 @@
 import icons { Icon }
 import ../board
 import ../rules/conditions { Stage }
-import ../rules/quiet_log { is_losing_warmth }
+import ../rules/quiet_log { floors_losing_warmth }
 import ../site_clock
 import ../store
 import ../words
+
+live unlogged = floors_losing_warmth(store.job.tower, site_clock.now)
 
 pub view Warnings() {
   if store.has_save_failed {
@@ -37,13 +39,9 @@ pub view Warnings() {
     }
   }
 
-  unlogged = board.stories
-    .filter(story => is_losing_warmth(store.job.tower, story, site_clock.now))
-    .map(story => story.index)
-
-  if not unlogged.is_empty() {
+  if not @unlogged.is_empty() {
     <Warning class="warning">
-      "No warmth is being logged for {words.levels(unlogged)}. Add the latest readings, under Temperatures."
+      "No warmth is being logged for {words.levels(@unlogged)}. Add the latest readings, under Temperatures."
     </Warning>
   }
 }
