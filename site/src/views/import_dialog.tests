@@ -389,3 +389,26 @@ test "the preview names the heading of the only column too" {
   expect preview(tab)[0] == "Reading the temperature from RH."
   expect not tab.is_visible(picker)
 }
+
+fn with_middle_line(line: Str) -> Text {
+  on_the_day("Slab 8\" thick\nTime,Temp (°C),Note", ["07:00,4.0,", line, "09:00,5.0,"])
+}
+
+test "an inch mark is plain text" {
+  tab = paste(with_middle_line(`08:00,4.5,probe at 4" depth`))
+  expect preview(tab) == [
+    "Reading the temperature from Temp (°C).",
+    "3 readings, from Sun Feb 28, 7:00 AM to Sun Feb 28, 9:00 AM.",
+    "The coldest is 4.0 °C, and the warmest 5.0 °C.",
+  ]
+}
+
+test "a quotation that's never closed costs only its own line" {
+  tab = paste(with_middle_line(`08:00,4.5,"moved probe`))
+  expect preview(tab) == [
+    "Reading the temperature from Temp (°C).",
+    "2 readings, from Sun Feb 28, 7:00 AM to Sun Feb 28, 9:00 AM.",
+    "The coldest is 4.0 °C, and the warmest 5.0 °C.",
+    "Left out: 1 line that couldn't be read.",
+  ]
+}
