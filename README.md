@@ -45,6 +45,12 @@ A line is left out and counted if:
 
 **The limit** is that the page goes by units and numbers, and can't tell what was measured. A file's only °C column is read even if it's the dew point, and so is a lone column of humidity once it has a unit. So check the preview. The only units that it knows are written °C, ºC, ℃, (C) and Celsius, and likewise for Fahrenheit. A total such as °C·h isn't one, nor is a copyright's (c), nor (C) or (F) where there's also a (B). A second export with no headings isn't noticed. A row gives the columns their headings only if it lines up with the readings, by having "time" or "date" over the time, or words over every column of numbers, and not "Time" over the numbers that follow the time. Numbers beyond its words don't count against it while no more than half the lines have any. The rows below it go on with the headings, as a row of units does, unless they have a figure with a unit, as "Alarm at 5 °C" has. A note that lines up, with no other headings above it, is taken for them. A slipped cell goes unnoticed where there are no headings, where every line has lost one, or where it lands under a heading such as "Note".
 
+## Quotation marks
+
+A quotation mark inside an unquoted cell, as in `probe at 4" depth`, is plain text. A cell that starts with one and doesn't close properly costs its own line, which is left out and counted if it has a date. Headings and notes keep their words.
+
+A properly quoted cell may hold separators and line breaks. **The limit** is that a mark that opens a cell on one line, and another that ends a cell on a later line, look just like such a cell, so the lines between are part of it and aren't counted. The exception is when the second is an inch mark: it follows a figure, on a line that has a date, in the same column or beyond.
+
 ## Which zone the times are in
 
 A time with an offset of its own goes by that. If the time's heading names UTC or GMT, alone or with an offset such as GMT-05:00, UTC+1 or UTC+0530, that's the zone of every other time, and the preview says so. If that offset can't be read, as in UTC+5.5 or Etc/GMT+5, the preview says that instead, and those times are left out.
@@ -94,7 +100,7 @@ The owner has confirmed when a floor can stand, the colder reading, the defaults
 - A floor with readings of its own goes by those alone, and the site log doesn't fill its gaps.
 - A test that falls short withdraws any pass from the same time or earlier. A test's date is projected from the warmth at which the mix usually passes, and an overdue one is expected on the next working morning.
 - The crew works from 07:00 to 17:00, with no holidays. Molds that are free but not recorded as off are assumed to come back no sooner than now. The stock of props isn't limited.
-- Units are °C and MPa, though a log can be imported from °F. A log's dates have to be written year first. Times are shown in the device's zone, whose changes of the clocks are followed for three years ahead. A stray quotation mark makes a whole log unreadable.
+- Units are °C and MPa, though a log can be imported from °F. A log's dates have to be written year first. Times are shown in the device's zone, whose changes of the clocks are followed for three years ahead.
 
 ## The code
 

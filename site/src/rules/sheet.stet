@@ -1,10 +1,7 @@
 // Lays a logger's text out in lines and columns, without saying what any column means.
-import csv
-import zone
+import ./cells { Row, rows_of, starts_with_date }
 import ./heading_zone { TimeZone, zone_in }
 import ./log_file { names_a_temperature }
-
-type Row = List<Text>
 
 // position counts the file's cells from 0. The heading is empty if there's none.
 pub data Column {
@@ -32,12 +29,7 @@ pub type Line =
 pub data Sheet { columns: List<Column> = [], lines: List<Line>, time_zone: TimeZone = :device }
 
 pub fn Sheet.new(text: Str) -> Sheet {
-  separator = csv.guess_separator(text)
-  parsed = csv.rows(csv.repair(text, separator), separator) catch _ {
-    return Sheet { lines: List.filled(text.lines().size, Line.unreadable) }
-  }
-
-  var rows: List<Row> = parsed.map(row => row.map(cell => "{cell.trim()}"))
+  var rows: List<Row> = rows_of(text).map(row => row.map(cell => "{cell.trim()}"))
   rows.retain(row => row.any(cell => not cell.is_empty()))
   start = rows.find_where(row => has_date(row)) else rows.size
   time = usual_time_cells(rows)
@@ -103,10 +95,6 @@ fn is_number(cell: Str) -> Bool {
 }
 
 fn has_number(line: Line) -> Bool { line is :timed(_, cells) and cells.any(it => is_number(it)) }
-
-fn starts_with_date(cell: Str) -> Bool {
-  cell.size >= 10 and cell[4] == '-' and zone.parse_iso8601(cell.first_bytes(10)) is not none
-}
 
 fn has_date(row: Row) -> Bool { row.any(cell => starts_with_date(cell)) }
 

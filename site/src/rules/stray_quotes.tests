@@ -36,7 +36,10 @@ fn Export.row(self, time: Str, temperature: Str, note: Str) -> Text {
 
 fn Export.text(self) -> Text {
   title = if @title == :long { "\"Slab\nNorth\"" } else { @title.cell }
-  var lines: List<Text> = [title, @row(`"Time"`, "Temp °C", "Note")]
+  var lines: List<Text> = [
+    title,
+    @row(if @has_mark { `"Time"` } else { "Time" }, "Temp °C", "Note"),
+  ]
   for line, note in @notes {
     lines.push(@row("2027-01-04 0{line}:00", "{line}{@style.point}0", note.cell))
   }
@@ -75,4 +78,32 @@ test "a mark that's put in anywhere changes no other line's reading, and gives n
     "{lines[index].first_bytes(at)}\"{lines[index].last_bytes(lines[index].size - at)}"
   found = imported(marked.join("\n")).readings
   expect found == written or found == written.filter(it => it != written[index - 1])
+}
+
+test "headings with a stray mark are still headings" {
+  top = each(`"Time,Temp °C,RH`, `Time,"Temp °C,RH`)
+  lines = [
+    top,
+    "2027-01-04 00:00,4,88",
+    "2027-01-04 01:00,90",
+    `"Time,RH,Temp °C`,
+    "2027-01-04 02:00,88,4",
+  ]
+  expect imported(lines.join("\n")) == Import {
+    readings: log_of([(0, 4)]).readings,
+    unreadable: 1,
+    mismatched: 1,
+    below_other_headings: 1,
+  }
+}
+
+test "lines with a cell too many don't make decimal commas the separator" {
+  extra = each(`"moved; 90`, "x;90")
+  lines = [
+    "Time;Temp °C;Note",
+    "2027-01-04 00:00;4,0;",
+    "2027-01-04 01:00;5,0;{extra}",
+    "2027-01-04 02:00;6,0;{extra}",
+  ]
+  expect imported(lines.join("\n")).readings == log_of([(0, 4)]).readings
 }
