@@ -8,11 +8,6 @@ It's written in Stet, whose pages are experimental. It's a planning aid, and rem
     stet test           # needs Node 22.15 or later, and Chromium
     stet prove
 
-## Questions for the owner
-
-4. **Should setting up be recorded?** It's assumed to start as soon as a set and the floor below allow, even if that's in the past. So an overdue pour is projected for the next working minute, and slips a day each day. The alternative is a diary entry, without which setting up would start now.
-6. **Should records from the future be set aside?** If the device's clock is put back, the page keeps them and warns until their time comes, and then they count. It can't tell which clock was right.
-
 ## Using it
 
 A first visit shows a made-up tower. **Start a tower** begins your own, with no conditions.
@@ -30,7 +25,7 @@ Changes can be undone until the page is reloaded, and the tower can be downloade
 2. Otherwise, if only one column after the time has numbers, it's that one. But if the headings name units over other columns and none over this one, it doesn't stand in for them.
 3. Otherwise the page offers the columns, and adds nothing until one is picked.
 
-Whenever more than one column has numbers, you can pick another in place of the page's. New text needs a new pick. The preview names the column's heading if it has one, and otherwise its place among several.
+There's no step to confirm it. Whenever more than one column has numbers, you can pick another in place of the page's. New text needs a new pick. The preview names the column's heading if it has one, and otherwise its place among several.
 
 The unit is the one in that column's heading. The buttons can't change it. If the heading has none, nothing is added until you choose one, whatever a title or a note says, and new text needs a new choice.
 
@@ -43,7 +38,9 @@ A line is left out and counted if:
 - it's below new headings with another zone than the first had. Headings with no zone differ from any that name one.
 - the column's heading has no unit, and the other unit is named in the cell after the number, or in the last note between readings to name one.
 
-**The limit** is that the page goes by units and numbers, and can't tell what was measured. A file's only °C column is read even if it's the dew point, and so is a lone column of humidity once it has a unit. So check the preview. The only units that it knows are written °C, ºC, ℃, (C) and Celsius, and likewise for Fahrenheit. A total such as °C·h isn't one, nor is a copyright's (c), nor (C) or (F) where there's also a (B). A second export with no headings isn't noticed. A row gives the columns their headings only if it lines up with the readings, by having "time" or "date" over the time, or words over every column of numbers, and not "Time" over the numbers that follow the time. Numbers beyond its words don't count against it while no more than half the lines have any. The rows below it go on with the headings, as a row of units does, unless they have a figure with a unit, as "Alarm at 5 °C" has. A note that lines up, with no other headings above it, is taken for them. A slipped cell goes unnoticed where there are no headings, where every line has lost one, or where it lands under a heading such as "Note".
+**The limit** is that the page goes by units and numbers, and can't tell what was measured. A file's only °C column is read even if it's the dew point, and so is a lone column of humidity once it has a unit. So check the preview. The only units that it knows are written °C, ºC, ℃, (C) and Celsius, and likewise for Fahrenheit. A total such as °C·h isn't one, nor is a copyright's (c), nor (C) or (F) where there's also a (B). A second export with no headings isn't noticed. A slipped cell isn't noticed either if there are no headings, if every line has lost one, or if a column of notes takes up the difference.
+
+A row gives the columns their headings only if it lines up with the readings, by having "time" or "date" over the time, or words over every column of numbers, and not "Time" or its zone over the numbers that follow the time. Numbers beyond its words don't count against it while no more than half the lines have any. The rows below it go on with the headings, as a row of units does, unless they have a figure with a unit, as "Alarm at 5 °C" has. A note that lines up, where no row has "time" or "date" over the time, is taken for the headings.
 
 ## Quotation marks
 
@@ -93,13 +90,15 @@ Everything else is only tested, and no rule is left to a check at run time, apar
 
 ## Where the brief was silent
 
-The owner has confirmed when a floor can stand, the colder reading, the defaults and the withdrawn pass. An engineer should check the rest before relying on the page.
+The owner has confirmed when a floor can stand, the colder reading, the defaults, the withdrawn pass, setting up and records from the future. An engineer should check the rest before relying on the page.
 
 - A floor *can stand* once the conditions for its molds are met. It needs the props beneath it until then, and no "or" gets round that.
 - Warmth is degree-hours above a datum, which starts at 0 °C. The time between two readings counts at the colder one. Readings more than 2 hours apart have a gap between them, unless you change that.
 - A floor with readings of its own goes by those alone, and the site log doesn't fill its gaps.
 - A test that falls short withdraws any pass from the same time or earlier. A test's date is projected from the warmth at which the mix usually passes, and an overdue one is expected on the next working morning.
 - The crew works from 07:00 to 17:00, with no holidays. Molds that are free but not recorded as off are assumed to come back no sooner than now. The stock of props isn't limited.
+- Setting up isn't recorded. It's assumed to start as soon as a set and the floor below allow, even if that's in the past. So an overdue pour is projected for the next working minute, and slips a day each day.
+- Records from the future are only warned of. If the device's clock is put back, the page keeps them and warns until their time comes, and then they count.
 - Units are °C and MPa, though a log can be imported from °F. A log's dates have to be written year first. Times are shown in the device's zone, whose changes of the clocks are followed for three years ahead.
 
 ## The code

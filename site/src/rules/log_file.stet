@@ -35,8 +35,9 @@ fn without_letters(text: Str) -> Text { text.lower_ascii().replace("(c)", "").re
 fn names(cell: Str, unit: Unit) -> Bool { respelled(cell).contains(unit.label.lower_ascii()) }
 
 // Fahrenheit that was taken for Celsius would earn several times the warmth, so the unit is never
-// guessed. This is none unless the text names one unit and not the other. A total such as °C·h
-// doesn't settle it, since a logger may keep that in Celsius and its readings in Fahrenheit.
+// guessed. This is none unless a heading or a note names one unit and not the other. A total such
+// as °C·h doesn't settle it, since a logger may keep that in Celsius and its readings in
+// Fahrenheit.
 fn stated_unit(text: Str) -> Unit? {
   start = text.first_bytes(bytes_searched)
   searched: Text = if has_lettering(start) { without_letters(start) } else { start }
