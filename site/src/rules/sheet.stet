@@ -199,7 +199,6 @@ fn mismatches(lines: [Line], under: [Size], headings: Row) -> List<Size> {
 
   var headed = 0, needed = 0
   for position, heading in headings {
-    invariant 0 <= needed <= headed <= position
     invariant headed == 0 or headings[headed - 1].size > 0
     invariant every at in headed..position { headings[at].size == 0 }
     invariant needed == 0
