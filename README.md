@@ -12,12 +12,31 @@ It's written in Stet, whose pages are experimental. It's a planning aid, and rem
 
 A first visit shows a made-up tower. **Start a tower** begins your own, with no conditions.
 
-- **Conditions.** Add clauses about age, warmth and test results, for molds and for props. Every condition has to be met, and any clause joined by "or" meets its condition. Say how many floors of props a new floor needs beneath it.
+- **Conditions.** Pick a floor type, and add clauses about age, warmth and test results, for its molds and for its props. Every condition has to be met, and any clause joined by "or" meets its condition. Say how many floors of props it needs beneath it, and give it to some levels.
 - **Temperatures.** Import or paste a logger's readings, for the site or for one floor's sensor, and enter a forecast.
 - **Schedule.** Set the stock of molds, the cycle and the working week, and move a pour.
 - **Tower.** Pick a floor to see its conditions, and to record its pour, tests and removals. Turn on **What if it turns cold?**, and drag the cold spell along the timeline.
 
 Changes can be undone until the page is reloaded, and the tower can be downloaded and opened elsewhere. A copy isn't opened if it has a record from the future, or pours, tests or removals in an order that the diary would have refused. The browser holds about 150,000 readings. If a change can't be saved, the page warns, and the browser asks before it's closed or reloaded.
+
+## Floor types
+
+A tower has 1 to 20 floor types. Each has a name, conditions for molds and for props, a datum, and the number of floors of props that it needs beneath it. The hours allowed between readings are one setting for the tower, and all types share the stock of molds.
+
+- **A new type** starts as a copy of the one that's showing, on no floors, and the two are then independent.
+- **A name** has 1 to 40 characters once it's trimmed, and has to differ from the others by more than capitals. A type can be renamed.
+- **A type can be deleted** if no floor has it. Otherwise the refusal names its floors.
+- **Every floor has exactly one type.** Give a type to one level or a range, poured or not. A range that's backward or leaves the tower is refused. Floors that are added on top take the old top floor's type, and changing the lowest level only renumbers them.
+- **Before you accept,** the form lists every poured floor, in the range or not, whose molds or props would change between Held, Free, Removed, Removed early and Out too soon, and from what to what. If none would, it says so. If the list is out of date by the time that you accept, because a minute has passed or another tab has saved, nothing changes, and the form shows the new list.
+- Each change to types is one step of Undo.
+
+**A floor goes by its own type everywhere:** its warmth, what's free, what holds it up, projected dates, the cold spell, early removals and the quiet-log warning. A type with no conditions frees nothing, and borrows none. The page warns of that if a floor has the type.
+
+**The number of floors of props belongs to the floor that leans on them.** A floor whose type says 4 needs the props under the 4 floors beneath it, from before its pour until it can stand by its own type, even if the floors between need fewer. A floor's panel lists just the floors above that need its props. If an unpoured floor needs props that are recorded as out, its panel and its row in the Schedule warn of that and name those levels, as does "Next pour" when it's next. That applies with a single type too, and the pour's date doesn't move.
+
+**Conditions shows one type at a time,** and says which levels have it. What a clause "decides", and the days at a steady temperature, go by that type. With more than one type, the Tower's rows, the panel and the Schedule name each floor's type, and a temperature chart says whose datum each line is. The Tower's chart has the selected floor's datum, a sensor's has its own floor's, and the site log's has that of every type that a floor has.
+
+**Types are saved,** and go into a downloaded copy. A tower or a copy from before there were types opens with one, "Typical", and the same dates and statuses. New towers and the made-up one start with just "Typical". A copy isn't opened if its types break the rules above, or a floor's type is missing.
 
 ## Which column is the temperature
 
