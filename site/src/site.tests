@@ -15,7 +15,7 @@ import ./rules/conditions { Condition, Rules }
 import ./rules/job { Job }
 import ./rules/pours { Plan }
 import ./rules/temperature_log { Reading, TemperatureLog }
-import ./rules/tower { Floor, TestResult, Tower }
+import ./rules/tower { Floor, TestResult, Tower, just_typical }
 import ./rules/weather { Forecast }
 
 pub const march_1 = 20_878
@@ -39,11 +39,11 @@ pub fn small_job() -> Job {
 
   passed = TestResult { at: at(-3, 8), strength: 27 }
   floors: List<Floor> = [
-    Floor { poured: at(-9, 7), molds_off: at(-6, 8), tests: [passed] },
-    Floor { poured: at(-5, 7), molds_off: at(-2, 8) },
-    Floor { poured: at(-1, 7) },
-    Floor {},
-    Floor {},
+    Floor { type_index: 0, poured: at(-9, 7), molds_off: at(-6, 8), tests: [passed] },
+    Floor { type_index: 0, poured: at(-5, 7), molds_off: at(-2, 8) },
+    Floor { type_index: 0, poured: at(-1, 7) },
+    Floor { type_index: 0 },
+    Floor { type_index: 0 },
   ]
 
   plan = Plan {
@@ -57,7 +57,7 @@ pub fn small_job() -> Job {
   Job {
     name: "Test Tower",
     first_level: 1,
-    tower: Tower { rules, floors, site_log },
+    tower: Tower { types: just_typical(rules), floors, site_log },
     plan,
     forecast: Forecast {},
   }
@@ -65,7 +65,10 @@ pub fn small_job() -> Job {
 
 // The same plan for another tower, whose log is empty.
 pub fn job_with(rules: Rules, floors: List<Floor>) -> Job {
-  Job { ..small_job(), tower: Tower { rules, floors, site_log: TemperatureLog() } }
+  Job {
+    ..small_job(),
+    tower: Tower { types: just_typical(rules), floors, site_log: TemperatureLog() },
+  }
 }
 
 pub fn open_job(job: Job, zone: Str = "UTC") -> BrowserTab {

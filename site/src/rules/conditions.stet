@@ -1,11 +1,13 @@
 // The engineer's conditions for removing molds and props.
 import json { Json }
-import ./warmth { Method }
+import ./warmth { Datum }
+
+pub const max_prop_floors = 10
 
 pub type Hours = Int where 1 <= it <= 8760, "Enter an age from 1 hour to 365 days."
 pub type DegreeHours = Int where 1 <= it <= 100_000, "Enter a whole number from 1 to 100,000."
 pub type Megapascals = Decimal(1) where 0.1 <= it <= 200, "Enter a strength from 0.1 to 200 MPa."
-pub type PropFloors = Int where 1 <= it <= 10, "Enter from 1 to 10 floors."
+pub type PropFloors = Int where 1 <= it <= max_prop_floors, "Enter from 1 to 10 floors."
 
 // Only a test can meet a strength clause. expected_at is the warmth at which the mix usually
 // passes, and is used for nothing but projecting a date.
@@ -19,13 +21,13 @@ pub data Condition { clauses: List<Clause> } where clauses.size >= 1
 
 pub type Stage = molds | props
 
-// The props beneath newer floors have a field to themselves, and not a clause, so that no "or" can
-// offer a way round them.
+// What one type of floor is judged by. props_beneath is how many floors of props it needs beneath
+// it. That has a field to itself, and not a clause, so that no "or" can offer a way round it.
 pub data Rules {
   molds: List<Condition> = [],
   props: List<Condition> = [],
   props_beneath: PropFloors = 2,
-  method: Method = Method {},
+  datum: Datum = 0,
 }
 
 pub Rules is Json
@@ -47,7 +49,7 @@ spec fn conditions_of(rules: Rules, stage: Stage) -> [Condition] {
 
 spec fn is_only_stage_changed(before: Rules, after: Rules, stage: Stage) -> Bool {
   after.props_beneath == before.props_beneath
-    and after.method == before.method
+    and after.datum == before.datum
     and if stage == :molds { after.props == before.props } else { after.molds == before.molds }
 }
 

@@ -59,7 +59,8 @@ spec fn fits_in(floors: [Floor], index: Int, at: Int) -> Bool {
 }
 
 spec fn is_only_pour_changed(before: Tower, after: Tower, index: Int, poured: Minute?) -> Bool {
-  after.rules == before.rules
+  after.types == before.types
+    and after.max_hours_apart == before.max_hours_apart
     and after.site_log == before.site_log
     and after.floors.size == before.floors.size
     and every i, floor in before.floors {

@@ -1,6 +1,6 @@
-// Draws towers that are partway up, with pours, readings, tests and removals on record. Those are
-// on the hour, so that times often tie, and go through the diary, so that a foreman could have
-// entered them.
+// Draws towers of one or more floor types that are partway up, with pours, readings, tests and
+// removals on record. Those are on the hour, so that times often tie, and go through the diary, so
+// that a foreman could have entered them.
 import random
 import ./calendar { Calendar, ClockChange, Workweek }
 import ./conditions { Clause, Condition, Megapascals, Rules, Stage }
@@ -8,8 +8,8 @@ import ./diary
 import ./fixtures { hour, monday }
 import ./pours { Plan }
 import ./temperature_log { Celsius, Reading, TemperatureLog }
-import ./tower { Floor, TestResult, Tower }
-import ./warmth { Datum, Method }
+import ./tower { Floor, FloorType, TestResult, Tower }
+import ./warmth { Datum }
 import ./weather { ColdSpell, Forecast, Weather }
 
 // The weather has no cold spell. `spell` is one to try on it.
@@ -69,16 +69,19 @@ fn Dice.record_since(edit self, edit floor: Floor, poured_hour: Int, now_hour: I
   }
 }
 
-fn Dice.tower(edit self, now_hour: Int) -> Tower {
-  rules = Rules {
+fn Dice.rules(edit self) -> Rules {
+  Rules {
     molds: @conditions(),
     props: @conditions(),
-    props_beneath: @between(1, 3),
-    method: Method { datum: Datum.units(@between(-1, 1) * 50), max_hours_apart: @between(1, 4) },
+    props_beneath: @between(1, 4),
+    datum: Datum.units(@between(-1, 1) * 50),
   }
+}
 
-  floors = List.filled(@between(1, 7), Floor {})
-  var tower = Tower { rules, floors, site_log: @log(0, now_hour) }
+fn Dice.tower(edit self, now_hour: Int) -> Tower {
+  types = List.filled_by(@between(1, 3), i => FloorType { name: "Type {i}", rules: @rules() })
+  floors = List.filled_by(@between(1, 7), _ => Floor { type_index: @between(0, types.size - 1) })
+  var tower = Tower { types, floors, site_log: @log(0, now_hour), max_hours_apart: @between(1, 4) }
   var poured_hour = @between(0, 48)
   for index in 0..floors.size {
     if index > 0 and @one_in(6) { tower.floors[index].moved_to = monday + @between(0, 40) }

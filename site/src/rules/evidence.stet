@@ -1,8 +1,8 @@
 // Decides what has been met. This file can't see the forecast or the schedule.
 import ./calendar { minutes_per_hour }
-import ./conditions { Clause, Condition, Megapascals }
+import ./conditions { Clause, Condition, Megapascals, Rules }
 import ./tower { Floor, TestResult, Tower, is_all_past }
-import ./warmth { logged_warmth, per_degree_hour }
+import ./warmth { Method, logged_warmth, per_degree_hour }
 
 // A strength is shown by a test that reached it, unless a test at that time or later fell short.
 pub spec fn is_shown(tests: [TestResult], least: Megapascals, poured: Int, now: Int) -> Bool {
@@ -12,12 +12,23 @@ pub spec fn is_shown(tests: [TestResult], least: Megapascals, poured: Int, now: 
   }
 }
 
+// A floor goes by its own type. The claims don't call `type_of`, `method_for` or `leans_on`, so
+// that one slip can't change both them and the code.
+pub spec fn rules_of(tower: Tower, floor: Floor) -> Rules { tower.types[floor.type_index].rules }
+
+// The number of floors of props belongs to the floor that leans on them.
+pub spec fn needs_props_of(tower: Tower, above: Int, below: Int) -> Bool {
+  0 <= above < tower.floors.size
+    and 1 <= above - below <= rules_of(tower, tower.floors[above]).props_beneath
+}
+
 // A floor with any reading of its own goes by its sensor alone. The claims don't call `log_for`, so
 // that one slip can't change both them and the code.
 pub spec fn warmth_of(tower: Tower, floor: Floor, now: Int) -> Int {
   poured = floor.poured else return 0
   log = if floor.sensor.readings.size > 0 { floor.sensor } else { tower.site_log }
-  logged_warmth(tower.rules.method, log, poured, now)
+  method = Method { datum: rules_of(tower, floor).datum, max_hours_apart: tower.max_hours_apart }
+  logged_warmth(method, log, poured, now)
 }
 
 pub spec fn is_met(tower: Tower, floor: Floor, clause: Clause, now: Int) -> Bool {
@@ -37,28 +48,37 @@ pub spec fn are_met(tower: Tower, floor: Floor, conditions: [Condition], now: In
 }
 
 pub spec fn can_stand(tower: Tower, floor: Floor, now: Int) -> Bool {
-  are_met(tower, floor, tower.rules.molds, now)
+  are_met(tower, floor, rules_of(tower, floor).molds, now)
 }
 
 // A floor needs the props of the floors just beneath it from before it's poured until it can stand.
 spec fn are_props_needed_above(tower: Tower, index: Int, now: Int) -> Bool {
   any above in 0..tower.floors.size {
-    index < above <= index + tower.rules.props_beneath
-      and not can_stand(tower, tower.floors[above], now)
+    needs_props_of(tower, above, index) and not can_stand(tower, tower.floors[above], now)
   }
 }
 
 pub spec fn are_props_free(tower: Tower, index: Int, now: Int) -> Bool {
   floor = tower.floors.get(index) else return false
   can_stand(tower, floor, now)
-    and are_met(tower, floor, tower.rules.props, now)
+    and are_met(tower, floor, rules_of(tower, floor).props, now)
     and not are_props_needed_above(tower, index, now)
 }
 
 // A floor whose own sensor has been cold isn't freed by a warm site log or by another floor's
 // sensor.
 pub proof fn own_sensor_decides(tower: Tower, other: Tower, floor: Floor, now: Int) {
-  require floor.sensor.readings.size > 0 and tower.rules == other.rules
+  require floor.sensor.readings.size > 0
+  require tower.types == other.types and tower.max_hours_apart == other.max_hours_apart
+  claim can_stand(tower, floor, now) == can_stand(other, floor, now)
+}
+
+// Whether a floor can stand depends on its own type, whatever the other types say, and whichever
+// the other floors have.
+pub proof fn own_type_decides(tower: Tower, other: Tower, floor: Floor, now: Int) {
+  require floor.type_index < min(tower.types.size, other.types.size)
+  require tower.types[floor.type_index].rules == other.types[floor.type_index].rules
+  require tower.site_log == other.site_log and tower.max_hours_apart == other.max_hours_apart
   claim can_stand(tower, floor, now) == can_stand(other, floor, now)
 }
 
@@ -95,7 +115,7 @@ pub fn met_since(tower: Tower, floor: Floor, clause: Clause, now: Int) -> Int? {
     }
     :warmth(degree_hours) => {
       target = degree_hours * per_degree_hour
-      tower.rules.method.tally(tower.log_for(floor), poured, now, target).reached_at
+      tower.method_for(floor).tally(tower.log_for(floor), poured, now, target).reached_at
     }
     :strength(least, _) => shown_since(floor.tests, least, poured, now)
   }

@@ -1,10 +1,16 @@
 import ./conditions { Rules }
 import ./fixtures { hour, log_of, tested }
+import ./tower { just_typical }
 
-const poured = Floor { poured: hour(0) }
+const poured = Floor { type_index: 0, poured: hour(0) }
 
 fn since(floor: Floor, clause: Clause, now: Int) -> Int? {
-  tower = Tower { rules: Rules {}, floors: [floor], site_log: log_of([(0, 10), (2, 10), (4, 10)]) }
+  tower = Tower {
+    types: just_typical(Rules {}),
+    floors: [floor],
+    site_log: log_of([(0, 10), (2, 10), (4, 10)]),
+  }
+
   met_since(tower, floor, clause, hour(now))
 }
 
@@ -14,7 +20,7 @@ fn strong_since(tests: List<TestResult>) -> Int? {
 
 test "a floor that hasn't been poured meets nothing" {
   for clause in [Clause.age(1), :warmth(1), :strength(1, 1)] {
-    expect since(Floor { tests: [tested(3, 40)] }, clause, 100) is none
+    expect since(Floor { type_index: 0, tests: [tested(3, 40)] }, clause, 100) is none
   }
 }
 

@@ -5,7 +5,7 @@ import ./job { Job }
 import ./pours { Plan }
 import ./projection { project }
 import ./temperature_log { Celsius, Reading, TemperatureLog }
-import ./tower { Floor, TestResult, Tower }
+import ./tower { Floor, TestResult, Tower, just_typical }
 import ./weather { Forecast, Weather }
 
 const floor_count = 12
@@ -39,7 +39,7 @@ pub fn example(now: Int, utc_offset: Int) -> Job {
   first_pour = workdays_before(calendar, calendar.day_of(now), 2 + (results.size - 1) * cycle_days)
   plan = Plan { first_pour, cycle_days, setup_days: 4, mold_sets: 2, workweek: :six }
 
-  var floors = List.filled(floor_count, Floor {})
+  var floors = List.filled(floor_count, Floor { type_index: 0 })
   days = plan.days(floors, calendar)
   for index, tests in results {
     floors[index] = poured_floor(calendar.morning(days[index]), tests)
@@ -49,7 +49,7 @@ pub fn example(now: Int, utc_offset: Int) -> Job {
   for ahead, celsius in days_ahead { forecast.days[calendar.day_of(now) + ahead] = celsius }
 
   site_log = autumn_log(calendar, calendar.midnight(first_pour), now)
-  var tower = Tower { rules, floors, site_log }
+  var tower = Tower { types: just_typical(rules), floors, site_log }
   remove_what_was_free(edit tower, plan, Weather { calendar, forecast }, now)
   Job { name: "Quayside Tower", first_level: 7, tower, plan, forecast, is_example: true }
 }
@@ -66,6 +66,7 @@ fn workdays_before(calendar: Calendar, day: Int, count: Int) -> Int {
 
 fn poured_floor(poured: Minute, tests: [(Int, Megapascals)]) -> Floor {
   Floor {
+    type_index: 0,
     poured,
     tests: tests.map(((days, strength)) => TestResult {
       at: poured + days * minutes_per_day,

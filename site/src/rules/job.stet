@@ -5,7 +5,9 @@ import ./conditions { Rules }
 import ./diary
 import ./pours { Plan }
 import ./temperature_log { TemperatureLog }
-import ./tower { Floor, Tower, are_times_in_order, is_all_past, is_poured_in_order, max_floors }
+import ./tower {
+  Floor, Tower, are_times_in_order, is_all_past, is_poured_in_order, just_typical, max_floors,
+}
 import ./weather { Forecast }
 
 pub type Name = Text where 1 <= it.size <= 200, "Give the tower a short name."
@@ -22,7 +24,8 @@ pub data Job {
   is_example: Bool = false,
 }
 
-pub Job is Json
+// A downloaded copy has the same versions in it as what the browser keeps.
+pub Job is Json { is_saved = true }
 
 // A tower can't be cut below a floor that has been poured.
 pub data AlreadyPoured { count: Int }
@@ -33,11 +36,18 @@ pub fn Job.set_floor_count(edit self, count: FloorCount) {
     floor.poured is none or @tower.floors.get(i) == floor
   }
 
+  claim if succeeds {
+    @tower.floors.size == count and every i, floor in @tower.floors {
+      floor.type_index == (old @tower.floors)[min(i, (old @tower.floors).size - 1)].type_index
+    }
+  }
+
   if @tower.floors.find_last_where(it => it.poured is not none) is some(top) and top >= count {
     fail AlreadyPoured { count: top + 1 }
   }
 
-  @tower.floors = List.filled_by(count, i => @tower.floors.get(i) else Floor {})
+  type_index = @tower.floors[@tower.floors.size - 1].type_index
+  @tower.floors = List.filled_by(count, i => @tower.floors.get(i) else Floor { type_index })
 }
 
 pub fn Job.move_pour(edit self, index: Size, day: Day) {
@@ -49,8 +59,8 @@ pub fn new_job(name: Name, floor_count: FloorCount, first_level: Level, first_po
     name,
     first_level,
     tower: Tower {
-      rules: Rules {},
-      floors: List.filled(floor_count, Floor {}),
+      types: just_typical(Rules {}),
+      floors: List.filled(floor_count, Floor { type_index: 0 }),
       site_log: TemperatureLog(),
     },
     plan: Plan { first_pour, cycle_days: 5, setup_days: 3, mold_sets: 2, workweek: :five },

@@ -1,6 +1,8 @@
+import ./conditions { Condition }
 import ./drawn_sites { drawn_site }
 import ./example { example }
-import ./fixtures { hour }
+import ./fixtures { each_of, hour, log_of, tested }
+import ./tower { FloorType }
 
 test "a tower grows and shrinks at the top, but keeps the floors that are poured" {
   var job = example(hour(0), 0)
@@ -8,7 +10,7 @@ test "a tower grows and shrinks at the top, but keeps the floors that are poured
   expect job.set_floor_count(5) fails AlreadyPoured { count: 6 }
   job.set_floor_count(6)
   job.set_floor_count(7)
-  expect job.tower.floors == poured + [Floor {}]
+  expect job.tower.floors == poured + [Floor { type_index: 0 }]
 }
 
 test "a job reads back as it was saved" {
@@ -45,4 +47,75 @@ test "any tower that the diary has made opens as it was saved" (seed: u32) {
   site = drawn_site(seed)
   job = Job { ..new_job("Drawn", 1, 1, site.plan.first_pour), tower: site.tower }
   expect open_copy(json.encode(job), site.now) == job
+}
+
+test "floors that are added on top take the old top floor's type" {
+  var job = new_job("Tower", 3, 1, 20_000)
+  job.tower.types.push(FloorType { name: "Winter", rules: Rules {} })
+  job.tower.floors[2].type_index = 1
+  job.set_floor_count(5)
+  expect job.tower.floors.map(it => it.type_index) == [0, 0, 1, 1, 1]
+}
+
+test "a copy from before there were types keeps every setting and record" {
+  text = concat([
+    `{"name":"Old","first_level":3,"tower":{"rules":{"molds":[{"clauses":[{"age":48}]}],`,
+    `"props":[{"clauses":[{"strength":[25.0,1440]},{"warmth":900}]}],"props_beneath":3,`,
+    `"method":{"datum":-10.0,"max_hours_apart":12}},"floors":[{"poured":29983680,`,
+    `"molds_off":29983740,"props_out":29983800,"tests":[{"at":29983860,"strength":27.0}],`,
+    `"sensor":{"readings":[{"at":29983920,"celsius":4.0}]}},`,
+    `{"moved_to":20830,"tests":[],"sensor":{"readings":[]}}],`,
+    `"site_log":{"readings":[{"at":29983980,"celsius":5.0}]}},"plan":{"first_pour":20822,`,
+    `"cycle_days":4,"setup_days":2,"mold_sets":1,"workweek":"seven"},`,
+    `"forecast":{"days":[],"usual":10.0},"is_example":false}`,
+  ])
+
+  rules = Rules {
+    molds: each_of([:age(48)]),
+    props: [Condition { clauses: [:strength(25, 1440), :warmth(900)] }],
+    props_beneath: 3,
+    datum: -10,
+  }
+
+  poured = Floor {
+    type_index: 0,
+    poured: hour(0),
+    molds_off: hour(1),
+    props_out: hour(2),
+    tests: [tested(3, 27)],
+    sensor: log_of([(4, 4)]),
+  }
+
+  expect open_copy(text.utf8_lossy(), hour(5)).tower == Tower {
+    types: [FloorType { name: "Typical", rules }],
+    floors: [poured, Floor { type_index: 0, moved_to: 20_830 }],
+    site_log: log_of([(5, 5)]),
+    max_hours_apart: 12,
+  }
+}
+
+// A copy of a tower with one floor, which has these fields.
+fn copy_with(names: [Text], floor: Str = `"type_index":0`) -> Text {
+  types = names.map(name => "\{\"name\":{json.quote(name)},\"rules\":\{}}").join(",")
+  json.encode(new_job("Tower", 1, 1, 20_000))
+    .replace(`"type_index":0`, floor)
+    .replace("\{\"name\":\"Typical\",\"rules\":{json.encode(Rules {})}}", types)
+}
+
+fn numbered(count: Size) -> List<Text> { List.filled_by(count, i => "Type {i}") }
+
+test "a copy opens with up to 20 types, whose names have up to 40 characters" {
+  names = each(numbered(20), ["é".repeat(40), "A"], ["resume", "résumé"])
+  expect open_copy(copy_with(names), hour(0)).tower.types.map(it => it.name) == names
+}
+
+test "a copy isn't opened if its types break the rules" {
+  names = each(numbered(0), numbered(21), [""], [" "], ["a".repeat(41)], ["Été", "B", " éTÉ"])
+  expect open_copy(copy_with(names), hour(0)) fails BadCopy.not_a_tower
+}
+
+test "a copy isn't opened if a floor's type is missing" {
+  expect open_copy(copy_with(numbered(2), floor: `"type_index":1`), hour(0)).tower.types.size == 2
+  floor = each(`"type_index":2`, `"type_index":-1`, `"type_index":null`, `"poured":null`)
+  expect open_copy(copy_with(numbered(2), floor: floor), hour(0)) fails BadCopy.not_a_tower
 }

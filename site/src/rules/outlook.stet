@@ -104,12 +104,12 @@ pub fn Slab.warmth(self) -> Int {
   claim result == warmth_of(@tower, @floor, @now)
 
   poured = @floor.poured else return 0
-  @tower.rules.method.tally(@tower.log_for(@floor), poured, @now, 1).total
+  @tower.method_for(@floor).tally(@tower.log_for(@floor), poured, @now, 1).total
 }
 
 // The forecast only counts from now on, so it can't fill a gap in the log.
 fn Slab.warm_by(self, pour: Int, target: DegreeHours) -> Int? {
-  @weather.warm_by(@tower.rules.method, max(pour, @now), target * per_degree_hour - @warmth())
+  @weather.warm_by(@tower.method_for(@floor), max(pour, @now), target * per_degree_hour - @warmth())
 }
 
 fn Slab.expected_time(self, clause: Clause) -> Int? {

@@ -1,11 +1,21 @@
 import ./conditions { Rules }
 import ./fixtures { each_of, hour, log_of, mild, tested }
+import ./tower { just_typical }
 import ./weather { Forecast }
 
 // The floor was poured at hour 0 and has earned 40 degree-hours, with a gap from hour 4 to hour 10.
-fn release(conditions: [Condition], floor: Floor = Floor {}, weather: Weather = mild) -> Release {
+fn release(
+  conditions: [Condition],
+  floor: Floor = Floor { type_index: 0 },
+  weather: Weather = mild,
+) -> Release {
   poured = Floor { ..floor, poured: hour(0) }
-  tower = Tower { rules: Rules {}, floors: [poured], site_log: log_of([(0, 10), (2, 10), (4, 10)]) }
+  tower = Tower {
+    types: just_typical(Rules {}),
+    floors: [poured],
+    site_log: log_of([(0, 10), (2, 10), (4, 10)]),
+  }
+
   Slab { tower, floor: poured, weather, pour: hour(0), now: hour(10) }.release(conditions)
 }
 
@@ -30,8 +40,10 @@ test "a heat wave brings a date closer, but meets nothing and fills no gap" {
 test "a test is expected on the first morning after the floor should be strong enough" {
   expect release(each_of([:strength(20, 300)])).outlook == :expected(hour(48 + 7))
   expect release(each_of([:strength(20, 10)])).outlook == :expected(hour(24 + 7))
-  expect release(each_of([:strength(20, 300)]), floor: Floor { tests: [tested(9, 20)] }).outlook
-    == :met(hour(9))
+  expect release(each_of([:strength(20, 300)]), floor: Floor {
+    type_index: 0,
+    tests: [tested(9, 20)],
+  }).outlook == :met(hour(9))
 }
 
 test "with no conditions entered, nothing is free" {

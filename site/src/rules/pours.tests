@@ -17,7 +17,13 @@ fn pour(planned: Int, comebacks: [Int?], now: Int = 12) -> (Int?, Wait) {
 }
 
 test "pours are planned in working days, and follow one that's moved" {
-  floors = [Floor {}, Floor {}, Floor {}, Floor { moved_to: monday + 19 }, Floor {}]
+  floors = [
+    Floor { type_index: 0 },
+    Floor { type_index: 0 },
+    Floor { type_index: 0 },
+    Floor { type_index: 0, moved_to: monday + 19 },
+    Floor { type_index: 0 },
+  ]
   expect plan.days(floors, weekdays).map(day => day - monday) == [0, 4, 10, 21, 25]
 }
 

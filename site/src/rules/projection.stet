@@ -1,7 +1,7 @@
 // The whole tower's outlook. Each floor's pour waits on the molds below it, and each floor's props
 // wait on the floors above it, so this goes up the tower twice.
-import ./conditions { Stage }
-import ./evidence { are_props_free, can_stand }
+import ./conditions { Stage, max_prop_floors }
+import ./evidence { are_props_free, can_stand, needs_props_of, rules_of }
 import ./outlook { Release, Slab, blames_a_met_clause, is_no_later, is_pour_current }
 import ./pours { Plan, Pour, first_pour }
 import ./status { status }
@@ -18,16 +18,16 @@ pub fn FloorOutlook.release(self, stage: Stage) -> Release {
 // Whether what's named as holding a floor's molds is what decides their date: they can't be free
 // before it's met, and by then all their conditions are.
 spec fn is_molds_cause_right(slab: Slab, molds: Release) -> Bool {
-  slab.is_held_by(slab.tower.rules.molds, molds)
-    and slab.meets_all_by(slab.tower.rules.molds, molds.outlook)
+  rules = rules_of(slab.tower, slab.floor)
+  slab.is_held_by(rules.molds, molds) and slab.meets_all_by(rules.molds, molds.outlook)
 }
 
 // The same for props, which may also be held by their own floor or by one that leans on them.
 spec fn is_props_cause_right(slab: Slab, molds: [Release], index: Int, props: Release) -> Bool {
-  rules = slab.tower.rules
+  rules = rules_of(slab.tower, slab.floor)
   slab.meets_all_by(rules.props, props.outlook) and match props.cause {
     :own_molds => 0 <= index < molds.size and props.outlook == molds[index].outlook
-    :floor_above(above) => index < above <= index + rules.props_beneath
+    :floor_above(above) => needs_props_of(slab.tower, above, index)
       and above < molds.size
       and props.outlook == molds[above].outlook
     :clause(_) | :no_conditions => slab.is_held_by(rules.props, props)
@@ -107,7 +107,7 @@ pub fn project(tower: Tower, plan: Plan, weather: Weather, now: Int) -> List<Flo
   // that comes before every floor that leans on them can stand.
   claim every i in 0..result.size {
     every above in i..result.size {
-      if above <= i + tower.rules.props_beneath {
+      if above == i or needs_props_of(tower, above, i) {
         is_no_later(result[above].molds.outlook, result[i].props.outlook)
           and (not result[i].props.outlook.is_met() or tower.floors[above].poured is not none)
       }
@@ -124,8 +124,9 @@ pub fn project(tower: Tower, plan: Plan, weather: Weather, now: Int) -> List<Flo
   // If props have a date, every floor that leans on them has one for standing that's no later.
   // This compares the times themselves, and doesn't rely on `is_no_later`.
   claim every i in 0..result.size {
-    every above in i..min(i + tower.rules.props_beneath + 1, result.size) {
-      if result[i].props.outlook is :met(freed) | :expected(freed) {
+    every above in i..result.size {
+      if above - i <= tower.types[tower.floors[above].type_index].rules.props_beneath
+          and result[i].props.outlook is :met(freed) | :expected(freed) {
         result[above].molds.outlook is :met(stands) | :expected(stands) and stands <= freed
       }
     }
@@ -196,13 +197,13 @@ pub fn project(tower: Tower, plan: Plan, weather: Weather, now: Int) -> List<Flo
     // The props of each floor so far wait for every floor that leans on them.
     invariant every i in 0..index {
       every above in i..cycles.size {
-        above > i + tower.rules.props_beneath
+        not (above == i or needs_props_of(tower, above, i))
           or is_no_later(cycles[above].molds.outlook, outlooks[i].props.outlook)
       }
     }
 
     slab = Slab { tower, floor: tower.floors[index], weather, pour: cycle.pour.at, now }
-    props = props_release(slab.release(tower.rules.props), cycles, index, tower.rules.props_beneath)
+    props = props_release(slab.release(tower.type_of(slab.floor).rules.props), tower, cycles, index)
     outlooks.push(FloorOutlook {
       pour: cycle.pour,
       molds: cycle.molds,
@@ -285,7 +286,8 @@ fn project_cycles(tower: Tower, plan: Plan, weather: Weather, now: Int) -> List<
     }
 
     pour = pour_after(cycles, floor, planned_days[index], plan, weather, now)
-    molds = Slab { tower, floor, weather, pour: pour.at, now }.release(tower.rules.molds)
+    slab = Slab { tower, floor, weather, pour: pour.at, now }
+    molds = slab.release(tower.type_of(floor).rules.molds)
     cycles.push(Cycle { pour, molds, molds_back: molds_back(floor, molds, weather, now) })
   }
 
@@ -327,15 +329,17 @@ fn molds_back(floor: Floor, molds: Release, weather: Weather, now: Int) -> Int? 
 
 // Props wait for their own conditions, for their floor to stand, and for the floors that they
 // carry.
-fn props_release(own: Release, cycles: [Cycle], index: Size, reach: Size) -> Release {
-  require index < cycles.size
+fn props_release(own: Release, tower: Tower, cycles: [Cycle], index: Size) -> Release {
+  require index < cycles.size and cycles.size == tower.floors.size
   claim is_no_later(own.outlook, result.outlook)
   claim every i in index..cycles.size {
-    if i <= index + reach { is_no_later(cycles[i].molds.outlook, result.outlook) }
+    if i == index or needs_props_of(tower, i, index) {
+      is_no_later(cycles[i].molds.outlook, result.outlook)
+    }
   }
 
   claim result == own or any i in index..cycles.size {
-    i <= index + reach
+    (i == index or needs_props_of(tower, i, index))
       and result.outlook == cycles[i].molds.outlook
       and if i == index {
         result.cause == :own_molds
@@ -345,7 +349,8 @@ fn props_release(own: Release, cycles: [Cycle], index: Size, reach: Size) -> Rel
   }
 
   var latest = own
-  for i in index..min(index + reach + 1, cycles.size) {
+  for i in index..min(index + max_prop_floors + 1, cycles.size) {
+    if i != index and not tower.leans_on(i, index) { continue }
     outlook = cycles[i].molds.outlook
     if not is_no_later(outlook, latest.outlook) {
       latest = Release { outlook, cause: if i == index { :own_molds } else { :floor_above(i) } }

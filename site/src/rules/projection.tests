@@ -5,6 +5,7 @@ import ./fixtures { each_of, hour, log_of, mild, monday, tested }
 import ./outlook { Outlook }
 import ./status { Status }
 import ./temperature_log { Celsius }
+import ./tower { just_typical }
 import ./weather { ColdSpell, Forecast }
 
 const plan = Plan {
@@ -25,7 +26,7 @@ const rules = Rules {
 fn at_seven(day: Int) -> Int { hour(day * 24 + 7) }
 
 fn tower_of(floors: List<Floor>, take rules_: Rules = rules) -> Tower {
-  Tower { rules: rules_, floors, site_log: log_of([]) }
+  Tower { types: just_typical(rules_), floors, site_log: log_of([]) }
 }
 
 fn pour_days(outlooks: [FloorOutlook]) -> List<Int?> {
@@ -33,7 +34,7 @@ fn pour_days(outlooks: [FloorOutlook]) -> List<Int?> {
 }
 
 test "in mild weather every floor keeps to the plan" {
-  outlooks = project(tower_of(List.filled(3, Floor {})), plan, mild, hour(0))
+  outlooks = project(tower_of(List.filled(3, Floor { type_index: 0 })), plan, mild, hour(0))
   expect pour_days(outlooks) == [0, 4, 8]
   expect outlooks.map(it => it.molds.outlook.time()) == [at_seven(3), at_seven(7), at_seven(11)]
   expect outlooks.map(it => it.props.outlook.time()) == [at_seven(7), at_seven(11), at_seven(13)]
@@ -43,7 +44,7 @@ test "in mild weather every floor keeps to the plan" {
 
 test "two frozen days hold the molds, and delay every floor above" {
   cold = Weather { ..mild, cold_spell: ColdSpell { first_day: monday + 1, days: 2, celsius: 0 } }
-  tower = tower_of(List.filled(3, Floor {}))
+  tower = tower_of(List.filled(3, Floor { type_index: 0 }))
   outlooks = project(tower, plan, cold, hour(0))
   expect pour_days(outlooks) == [0, 6, 10]
   expect outlooks.map(it => it.pour.wait) == [:nothing, :molds_of(0), :molds_of(1)]
@@ -52,7 +53,7 @@ test "two frozen days hold the molds, and delay every floor above" {
 
 test "a winter that never ends leaves the floors above with no date" {
   frost = Weather { ..mild, forecast: Forecast { usual: -2 } }
-  outlooks = project(tower_of(List.filled(3, Floor {})), plan, frost, hour(0))
+  outlooks = project(tower_of(List.filled(3, Floor { type_index: 0 })), plan, frost, hour(0))
   expect pour_days(outlooks) == [some(0), none, none]
   expect outlooks.all(it => it.props.outlook == :undated)
 }
@@ -64,8 +65,10 @@ test "a low result two floors up takes back the props that were free" {
     props_beneath: 2,
   }
 
-  var tower =
-    tower_of(List.filled(4, Floor { poured: hour(0), tests: [tested(50, 25)] }), rules_: by_test)
+  var tower = tower_of(
+    List.filled(4, Floor { type_index: 0, poured: hour(0), tests: [tested(50, 25)] }),
+    rules_: by_test,
+  )
   expect project(tower, plan, mild, hour(99)).all(it => it.props.outlook.is_met())
 
   tower.floors[3].tests.push(tested(60, 15))
@@ -75,7 +78,10 @@ test "a low result two floors up takes back the props that were free" {
 
 test "molds that are free but still up come back no sooner than now" {
   by_age = Rules { ..rules, molds: each_of([:age(24)]) }
-  var tower = tower_of([Floor { poured: at_seven(0) }, Floor {}], rules_: by_age)
+  var tower = tower_of(
+    [Floor { type_index: 0, poured: at_seven(0) }, Floor { type_index: 0 }],
+    rules_: by_age,
+  )
   expect pour_days(project(tower, plan, mild, at_seven(4))) == [0, 5]
 
   tower.floors[0].molds_off = at_seven(2)
@@ -106,7 +112,12 @@ fn Job.project(self, cold_spell: ColdSpell?) -> List<FloorOutlook> {
   }
 
   job_plan = Plan { ..plan, cycle_days: @cycle, setup_days: @setup, mold_sets: @sets }
-  project(tower_of(List.filled(7, Floor {}), rules_: job_rules), job_plan, weather, hour(0))
+  project(
+    tower_of(List.filled(7, Floor { type_index: 0 }), rules_: job_rules),
+    job_plan,
+    weather,
+    hour(0),
+  )
 }
 
 test "a cold spell never brings a date forward" (

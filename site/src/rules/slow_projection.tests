@@ -1,6 +1,6 @@
 // A slow projection that's written from README.md, and steps through time to find each date. It
 // calls none of the rules' functions, so that it doesn't share their mistakes.
-import ./conditions { Clause, Condition }
+import ./conditions { Clause, Condition, Rules }
 import ./drawn_sites { Site, drawn_site }
 import ./fixtures { monday }
 import ./outlook { Outlook }
@@ -54,15 +54,17 @@ fn working_minute(site: Site, from: Int, until: Int = 17 * 60 - 1) -> Int {
   at
 }
 
+fn own_rules(site: Site, floor: Floor) -> Rules { site.tower.types[floor.type_index].rules }
+
 // The warmth on record by this time, in tenths of a degree for a minute.
 fn logged(site: Site, floor: Floor, poured: Int, time: Int) -> Int {
-  method = site.tower.rules.method
+  datum = own_rules(site, floor).datum
   log = if floor.sensor.readings.size == 0 { site.tower.site_log } else { floor.sensor }
   var total = 0
   for i in 1..log.readings.size {
     (first, second) = (log.readings[i - 1], log.readings[i])
-    if second.at > time or second.at - first.at > method.max_hours_apart * 60 { continue }
-    degrees = min(first.celsius, second.celsius).units - method.datum.units
+    if second.at > time or second.at - first.at > site.tower.max_hours_apart * 60 { continue }
+    degrees = min(first.celsius, second.celsius).units - datum.units
     for hour in first.at..second.at by 60 {
       if hour >= poured and degrees > 0 { total += degrees * 60 }
     }
@@ -83,13 +85,13 @@ fn is_met(site: Site, floor: Floor, clause: Clause, time: Int) -> Bool {
   }
 }
 
-fn forecast_degrees(site: Site, day: Int) -> Int {
+fn forecast_degrees(site: Site, floor: Floor, day: Int) -> Int {
   var celsius = site.weather.forecast.days.get(day) else site.weather.forecast.usual
   if site.weather.cold_spell is some(spell) and 0 <= day - spell.first_day < spell.days {
     celsius = min(celsius, spell.celsius)
   }
 
-  max(0, celsius.units - site.tower.rules.method.datum.units)
+  max(0, celsius.units - site.tower.types[floor.type_index].rules.datum.units)
 }
 
 // The forecast takes over from the log at the present minute, and is followed for a year.
@@ -98,7 +100,7 @@ fn warm_at(site: Site, floor: Floor, pour: Int, target: Int) -> Int {
   var at = start, total = if floor.poured is none { 0 } else { logged(site, floor, pour, site.now) }
   while total < target * 600 {
     if day_of(site, at) - day_of(site, start) == 365 { return undated }
-    degrees = forecast_degrees(site, day_of(site, at))
+    degrees = forecast_degrees(site, floor, day_of(site, at))
     fits = [1440, 60].first_where(
       it => clock(site, at) % it == 0
         and day_of(site, at + it - 1) == day_of(site, at)
@@ -152,24 +154,23 @@ fn projected_pour(site: Site, below: [Dates], planned_day: Int) -> Int {
 }
 
 fn slow_dates(site: Site) -> List<Dates> {
-  rules = site.tower.rules
   var dates = List<Dates>(), usual_day: Int = site.plan.first_pour
   for floor in site.tower.floors {
     planned_day = after_workdays(site, floor.moved_to else usual_day, 0)
     usual_day = after_workdays(site, planned_day, site.plan.cycle_days)
     pour: Int = floor.poured else projected_pour(site, dates, planned_day)
-    molds = conditions_time(site, floor, pour, rules.molds)
+    molds = conditions_time(site, floor, pour, own_rules(site, floor).molds)
     molds_back: Int = floor.molds_off else working_minute(site, max(molds, site.now))
     dates.push(Dates { planned_day, pour, molds, molds_back })
   }
 
+  // Each floor keeps its own props until it can stand, and as many floors of them as its type says.
   for index, floor in site.tower.floors {
-    var props = conditions_time(site, floor, dates[index].pour, rules.props)
-    for above in index..=index + rules.props_beneath {
-      props = max(props, dates.get(above)?.molds else 0)
+    rules = own_rules(site, floor)
+    dates[index].props = conditions_time(site, floor, dates[index].pour, rules.props)
+    for below in max(0, index - rules.props_beneath)..=index {
+      dates[below].props = max(dates[below].props, dates[index].molds)
     }
-
-    dates[index].props = props
   }
 
   dates

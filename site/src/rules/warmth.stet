@@ -1,6 +1,5 @@
 // How much warmth a floor has earned from a log. Engineers call this maturity: the degrees above a
 // datum, multiplied by the time spent there.
-import json { Json }
 import ./calendar { minutes_per_hour }
 import ./temperature_log { Celsius, Reading, TemperatureLog }
 
@@ -10,15 +9,15 @@ pub const per_degree_hour = 600
 pub type Datum = Decimal(1) where -15 <= it <= 20, "Enter a datum from -15 to 20 °C."
 pub type GapHours = Int where 1 <= it <= 24, "Enter from 1 to 24 hours."
 
-// Two readings that are more than max_hours_apart have a gap between them.
+// How one floor's warmth is counted. Two readings that are more than max_hours_apart have a gap
+// between them.
 pub data Method { datum: Datum = 0, max_hours_apart: GapHours = 2 }
-pub Method is Json
 
 // The warmth that a minute at this temperature earns.
 pub fn Method.rate(self, celsius: Celsius) -> Int { max(0, celsius.units - @datum.units) }
 
-pub fn Method.is_gap(self, from: Int, to: Int) -> Bool {
-  to - from > @max_hours_apart * minutes_per_hour
+pub fn is_gap(max_hours_apart: GapHours, from: Int, to: Int) -> Bool {
+  to - from > max_hours_apart * minutes_per_hour
 }
 
 // The time between two readings counts at the colder of them, once the second has been taken.
@@ -26,7 +25,7 @@ fn Method.earned_between(self, first: Reading, second: Reading, poured: Int, now
   claim result == stretch_warmth(self, first, second, poured, now)
 
   minutes = second.at - max(first.at, poured)
-  if minutes <= 0 or second.at > now or @is_gap(first.at, second.at) { return 0 }
+  if minutes <= 0 or second.at > now or is_gap(@max_hours_apart, first.at, second.at) { return 0 }
   minutes * min(@rate(first.celsius), @rate(second.celsius))
 }
 
@@ -152,16 +151,19 @@ proof fn earned_at_most(
 pub data Gap { from: Int, to: Int }
 
 // The gaps between two times, cut to fit. A silence at either end of the log is one too.
-pub fn Method.gaps(self, log: TemperatureLog, from: Int, to: Int) -> List<Gap> {
+pub fn find_gaps(max_hours_apart: GapHours, log: TemperatureLog, from: Int, to: Int) -> List<Gap> {
   var gaps = List<Gap>(), previous: Int? = none
   for reading in log.readings {
-    is_silent = previous.map(at => @is_gap(at, reading.at)) else true
+    is_silent = previous.map(at => is_gap(max_hours_apart, at, reading.at)) else true
     gap = Gap { from: max(previous else from, from), to: min(reading.at, to) }
     if is_silent and gap.from < gap.to { gaps.push(gap) }
     previous = reading.at
   }
 
   last = previous else from
-  if @is_gap(last, to) and from < to { gaps.push(Gap { from: max(last, from), to }) }
+  if is_gap(max_hours_apart, last, to) and from < to {
+    gaps.push(Gap { from: max(last, from), to })
+  }
+
   gaps
 }

@@ -30,10 +30,10 @@ test "a target is reached at the reading that shows it" {
 test "gaps are found at the start, in the middle and at the end" {
   log = log_of([(1, 10), (2, 10), (6, 10), (8, 10)])
   gap = [(0, 1), (2, 6), (8, 11)].map(((from, to)) => Gap { from: hour(from), to: hour(to) })
-  expect Method {}.gaps(log, hour(0), hour(11)) == gap
-  expect Method {}.gaps(log, hour(0), hour(10)) == gap[..2]
-  expect Method {}.gaps(log, hour(5), hour(8)) == [Gap { from: hour(5), to: hour(6) }]
-  expect Method {}.gaps(log_of([]), hour(8), hour(11)) == gap[2..]
+  expect find_gaps(2, log, hour(0), hour(11)) == gap
+  expect find_gaps(2, log, hour(0), hour(10)) == gap[..2]
+  expect find_gaps(2, log, hour(5), hour(8)) == [Gap { from: hour(5), to: hour(6) }]
+  expect find_gaps(2, log_of([]), hour(8), hour(11)) == gap[2..]
 }
 
 type Hour = Int where 0 <= it <= 16

@@ -21,7 +21,7 @@ pub view Checklist(story: Story, stage: Stage) {
 
   release = story.outlook.release(stage)
   holder: Cause? = if release.outlook.is_met() { none } else { release.cause }
-  conditions = tower.rules.conditions(stage)
+  conditions = tower.type_of(story.floor).rules.conditions(stage)
 
   <ul class="checklist">
     if conditions.is_empty() {
@@ -53,12 +53,11 @@ pub view Checklist(story: Story, stage: Stage) {
   </ul>
 }
 
-// The props carry their own floor until it can stand, and then the newer floors above it.
+// The props carry their own floor until it can stand, and then the floors above that need them.
 view Loads(story: Story, holder: Cause?) {
-  top = story.index + store.job.tower.rules.props_beneath
-
-  for carried in board.stories if story.index <= carried.index <= top {
+  for carried in board.stories {
     is_own = carried.index == story.index
+    if not is_own and not store.job.tower.leans_on(carried.index, story.index) { continue }
     <li>
       <Check
         cause={if is_own { :own_molds } else { :floor_above(carried.index) }}

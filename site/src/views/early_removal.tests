@@ -35,7 +35,12 @@ fn form_warnings(tab: BrowserTab) -> List<Text> { tab.texts(css("dialog .alert")
 
 test "molds that came off four days early aren't said to have waited" {
   tab = open_tower([
-    Floor { poured: february(20, 7), molds_off: february(21, 7), props_out: at(0, 9) },
+    Floor {
+      type_index: 0,
+      poured: february(20, 7),
+      molds_off: february(21, 7),
+      props_out: at(0, 9),
+    },
   ])
 
   expect scheduled(tab)
@@ -44,7 +49,7 @@ test "molds that came off four days early aren't said to have waited" {
 }
 
 test "the form warns of an early time and still records it, and the mark outlasts the props" {
-  tab = open_tower([Floor { poured: february(20, 7) }])
+  tab = open_tower([Floor { type_index: 0, poured: february(20, 7) }])
   tab.click("Record molds off")
   expect form_warnings(tab).is_empty()
   tab.type("When", "2027-02-21T07:00")
@@ -66,7 +71,12 @@ test "the form warns of an early time and still records it, and the mark outlast
 
 test "a minute before is early, and the same minute isn't" {
   tab = open_tower([
-    Floor { poured: february(20, 7), molds_off: february(21, 7), props_out: at(0, 9) },
+    Floor {
+      type_index: 0,
+      poured: february(20, 7),
+      molds_off: february(21, 7),
+      props_out: at(0, 9),
+    },
   ])
 
   for (when, span) in [("24T04:55", "1 day 2 hours 5 minutes"), ("25T06:59", "1 minute")] {
@@ -94,8 +104,8 @@ test "props that were old enough are early if the floor above still needed them"
   )
 
   tab = open_tower([
-    Floor { poured: february(10, 7), molds_off, props_out: february(22, 7) },
-    Floor { poured: february(20, 7) },
+    Floor { type_index: 0, poured: february(10, 7), molds_off, props_out: february(22, 7) },
+    Floor { type_index: 0, poured: february(20, 7) },
   ])
 
   tab.click(story(1))
@@ -108,7 +118,7 @@ test "props that were old enough are early if the floor above still needed them"
 }
 
 test "molds that are out too soon become early ones when their conditions are met" {
-  tab = open_tower([Floor { poured: february(25, 12), molds_off: february(28, 12) }])
+  tab = open_tower([Floor { type_index: 0, poured: february(25, 12), molds_off: february(28, 12) }])
   wait(26h + 59m)
   expect panel(tab, "molds") == "Out too soon Projected Tue Mar 2, 12:00 PM"
   expect red_warnings(tab)
@@ -119,8 +129,9 @@ test "molds that are out too soon become early ones when their conditions are me
 }
 
 test "the mark follows the other records, as a test is added and a pour is corrected" {
-  var job = job_with(rules, [Floor { poured: february(20, 7), molds_off: february(23, 7) }])
-  job.tower.rules.put(:molds, :alternative(0), :strength(15, 1000))
+  var job =
+    job_with(rules, [Floor { type_index: 0, poured: february(20, 7), molds_off: february(23, 7) }])
+  job.tower.types[0].rules.put(:molds, :alternative(0), :strength(15, 1000))
   job.tower.floors[0].tests = [TestResult { at: february(22, 7), strength: 18 }]
   tab = open_job(job)
   expect panel(tab, "molds") == "Removed"

@@ -1,6 +1,7 @@
 // All about the floor that's selected.
 import ../rules/conditions { Stage }
 import ../rules/status { Status, Story }
+import ../rules/warmth { find_gaps }
 import ../site_clock { day_text, time_text }
 import ../store
 import ../words
@@ -72,7 +73,7 @@ view StageSection(story: Story, stage: Stage) {
 view LogNote(story: Story) {
   poured = story.floor.poured else return
   tower = store.job.tower
-  gaps = tower.rules.method.gaps(tower.log_for(story.floor), poured, site_clock.now)
+  gaps = find_gaps(tower.max_hours_apart, tower.log_for(story.floor), poured, site_clock.now)
   source = if story.floor.sensor.readings.is_empty() { "the site log" } else { "its own sensor" }
 
   <p class="log-note">

@@ -65,7 +65,7 @@ test "a floor that's still to come says what its pour waits for" {
 
 test "a clause that's in two conditions holds a floor up only in the one that's waiting for it" {
   var job = small_job()
-  job.tower.rules.molds = [
+  job.tower.types[0].rules.molds = [
     Condition { clauses: [:warmth(720), :age(each(24, 48))] },
     Condition { clauses: [:warmth(720)] },
   ]
@@ -85,8 +85,8 @@ test "the crew still starts at seven after the clocks change" {
 
 test "test results are projected for seven all year, in either half of the world" {
   var job = small_job()
-  job.tower.rules.molds = [Condition { clauses: [:strength(20, 100)] }]
-  job.tower.floors = [Floor {}]
+  job.tower.types[0].rules.molds = [Condition { clauses: [:strength(20, 100)] }]
+  job.tower.floors = [Floor { type_index: 0 }]
   tab = open_job(job, zone: each("Europe/London", "Australia/Sydney", "Asia/Kolkata"))
   for days in [26, 33, 216, 244, 400] {
     job.plan.first_pour = march_1 + days

@@ -2,19 +2,16 @@ import test_tabs { BrowserTab, css }
 import ../rules/conditions { Condition, Rules }
 import ../rules/job { Job }
 import ../rules/tower { Floor }
-import ../rules/warmth { Method }
 import ../site { at, job_with, open_job }
 
 with test_tabs
 
 // Level 1 was poured on February 28 at 07:00, and its molds need 1,000 °C·h.
 fn one_floor() -> Job {
-  rules = Rules {
-    molds: [Condition { clauses: [:warmth(1000)] }],
-    method: Method { max_hours_apart: 12 },
-  }
-
-  job_with(rules, [Floor { poured: at(-1, 7) }])
+  rules = Rules { molds: [Condition { clauses: [:warmth(1000)] }] }
+  var job = job_with(rules, [Floor { type_index: 0, poured: at(-1, 7) }])
+  job.tower.max_hours_apart = 12
+  job
 }
 
 fn open_import(job: Job = one_floor()) -> BrowserTab {
@@ -67,7 +64,7 @@ test "of two temperatures, only the one that's picked is logged" {
   var job = one_floor()
 
   // A condition that's met doesn't show its warmth, so the props ask for more.
-  job.tower.rules.props = [Condition { clauses: [:warmth(2000)] }]
+  job.tower.types[0].rules.props = [Condition { clauses: [:warmth(2000)] }]
   tab = open_import(job)
   tab.type("Readings", log_text("Time,Core (°C),Air (°C)", core_and_air))
   expect offered(tab) == ["Core (°C)", "Air (°C)"]
@@ -223,7 +220,7 @@ fn nearly_free() -> Job {
     props: [Condition { clauses: [:age(240)] }],
   }
 
-  job_with(rules, [Floor { poured: at(-1, 7) }])
+  job_with(rules, [Floor { type_index: 0, poured: at(-1, 7) }])
 }
 
 // Each line starts with a time on February 28.
@@ -363,7 +360,7 @@ test "the column with a unit is taken unasked, and another can be picked in its 
   var job = nearly_free()
 
   // A condition that's met doesn't show its warmth, so the props ask for more.
-  job.tower.rules.props = [Condition { clauses: [:warmth(2000)] }]
+  job.tower.types[0].rules.props = [Condition { clauses: [:warmth(2000)] }]
   tab = open_import(job)
   tab.type("Readings", on_the_day("Time,Air,Core (°C)", air_and_core))
   expect tab.is_visible("Reading the temperature from Core (°C).")

@@ -3,6 +3,7 @@ import icons { Icon }
 import widgets/toasts
 import ../board
 import ../rules/temperature_log { Celsius, Reading, TemperatureLog }
+import ../rules/warmth { find_gaps }
 import ../site_clock { time_text }
 import ../store
 import ../words
@@ -108,7 +109,7 @@ view QuickReading(on.add: Reading) {
 // The last three weeks and the next, and the latest gaps since the concrete was poured.
 view Overview(log: TemperatureLog, since: Int) {
   scale = Scale { calendar: board.calendar, first_day: board.today - 21, days: 29 }
-  gaps = store.job.tower.rules.method.gaps(log, since, site_clock.now)
+  gaps = find_gaps(store.job.tower.max_hours_apart, log, since, site_clock.now)
 
   <div class="plot"><WeatherStrip log={log} scale={scale} since={since}/></div>
   <div class="axis" aria-hidden="true">

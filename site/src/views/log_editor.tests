@@ -68,8 +68,8 @@ test "a forecast that's pasted as a log never becomes evidence" {
 
 test "a file for a floor's own sensor frees its molds, once however often it's imported" {
   var job = small_job()
-  _ = job.tower.rules.molds.remove(0)
-  job.tower.rules.method.max_hours_apart = 24
+  _ = job.tower.types[0].rules.molds.remove(0)
+  job.tower.max_hours_apart = 24
   tab = open_job(job)
   tab.click("Temperatures")
   tab.type("Log", "Level 3's sensor")

@@ -20,7 +20,7 @@ pub view RuleBuilder() {
 view StageRules(stage: Stage, title: Str) {
   var editing: (Place, Clause?)? = none
 
-  live conditions = store.job.tower.rules.conditions(stage)
+  live conditions = store.job.tower.types[0].rules.conditions(stage)
 
   // If another tab changes the conditions, the place that's being edited may now hold another
   // clause.
@@ -88,11 +88,11 @@ view StageRules(stage: Stage, title: Str) {
 }
 
 fn put(stage: Stage, place: Place, clause: Clause) {
-  store.change((job, _) => job.tower.rules.put(stage, place, clause))
+  store.change((job, _) => job.tower.types[0].rules.put(stage, place, clause))
 }
 
 fn remove(stage: Stage, condition: Size, clause: Size) {
-  store.change((job, _) => job.tower.rules.remove(stage, condition, clause))
+  store.change((job, _) => job.tower.types[0].rules.remove(stage, condition, clause))
 }
 
 view Chip(stage: Stage, condition: Condition, clause: Clause, on.edit, on.remove) {
@@ -122,7 +122,7 @@ fn decided_by(is_last: fn(Story) -> Bool) -> Text {
 }
 
 view PropsBeneath() {
-  count = store.job.tower.rules.props_beneath
+  count = store.job.tower.types[0].rules.props_beneath
 
   <li>
     <div class="clause fixed" data-kind="floors">
@@ -150,18 +150,20 @@ view PropsBeneath() {
 }
 
 fn set_props_beneath(count: PropFloors) {
-  store.change((job, _) => job.tower.rules.props_beneath = count)
+  store.change((job, _) => job.tower.types[0].rules.props_beneath = count)
 }
 
 view MethodSettings() {
-  method = store.job.tower.rules.method
-
   <section class="card stack">
     <h2>"How warmth is counted"</h2>
     <div class="pair">
       <label>
         "Datum in °C"
-        <input name="datum" value={method.datum} on.change={set_datum(value)}/>
+        <input
+          name="datum"
+          value={store.job.tower.types[0].rules.datum}
+          on.change={set_datum(value)}
+        />
         <small>"Concrete earns nothing at or below this."</small>
       </label>
       <label>
@@ -169,7 +171,7 @@ view MethodSettings() {
         <input
           inputmode="numeric"
           name="hours-apart"
-          value={method.max_hours_apart}
+          value={store.job.tower.max_hours_apart}
           on.change={set_hours_apart(value)}
         />
         <small>"A longer silence is a gap, and none of it earns warmth."</small>
@@ -180,9 +182,7 @@ view MethodSettings() {
 }
 
 fn set_datum(datum: Datum) {
-  store.change((job, _) => job.tower.rules.method.datum = datum)
+  store.change((job, _) => job.tower.types[0].rules.datum = datum)
 }
 
-fn set_hours_apart(hours: GapHours) {
-  store.change((job, _) => job.tower.rules.method.max_hours_apart = hours)
-}
+fn set_hours_apart(hours: GapHours) { store.change((job, _) => job.tower.max_hours_apart = hours) }

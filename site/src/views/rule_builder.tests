@@ -123,7 +123,7 @@ test "a clause's form closes if another tab changes the conditions" {
 
 test "a clause doesn't decide floors in a condition that an \"or\" meets sooner" {
   var job = small_job()
-  job.tower.rules.molds[0].clauses.insert(0, :warmth(720))
+  job.tower.types[0].rules.molds[0].clauses.insert(0, :warmth(720))
   tab = open_job(job)
   tab.click("Conditions")
   expect clauses(tab, "molds") == [
@@ -135,7 +135,7 @@ test "a clause doesn't decide floors in a condition that an \"or\" meets sooner"
 
 test "props that wait on molds with no conditions aren't said to take over a year" {
   var job = small_job()
-  job.tower.rules.molds = []
+  job.tower.types[0].rules.molds = []
   tab = open_job(job)
   tab.click("Conditions")
   expect tab.texts(css(".trial"))[0] == "25 °C No date its molds"

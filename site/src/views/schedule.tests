@@ -87,7 +87,7 @@ test "the tower can be renamed, renumbered and resized, but keeps what's poured"
 }
 
 test "a first pour whose day has passed is projected for today, until it's moved" {
-  tab = open_job(job_with(Rules {}, [Floor {}, Floor {}]))
+  tab = open_job(job_with(Rules {}, [Floor { type_index: 0 }, Floor { type_index: 0 }]))
   tab.click("Schedule")
   expect column(tab, 3)
     == ["Projected Mon Mar 1 +9 d Not recorded yet", "No date Waits for the molds from Level 1"]

@@ -37,7 +37,7 @@ test "a forecast of frost gives no dates, and one of heat frees nothing more" {
 
 test "an age is met as the clock reaches it, with the page left open" {
   var job = small_job()
-  job.tower.rules.molds = [Condition { clauses: [:age(27)] }]
+  job.tower.types[0].rules.molds = [Condition { clauses: [:age(27)] }]
   job.tower.floors[1].molds_off = none
   tab = open_job(job)
   wait(59m)

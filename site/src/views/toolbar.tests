@@ -117,7 +117,7 @@ test "a change that can't be saved is warned of, and is still in the downloaded 
     == ["This browser couldn't save your changes. Download a copy before you leave the page."]
   tab.click("More")
   tab.click("Download a copy")
-  expect json.decode<Job>(tab.downloads()[0].text()).tower.rules.props.size == 2
+  expect json.decode<Job>(tab.downloads()[0].text()).tower.types[0].rules.props.size == 2
 }
 
 test "the browser asks before a reload just when there are changes that it couldn't save" {

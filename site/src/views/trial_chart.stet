@@ -9,7 +9,7 @@ import ../words
 const temperatures = [25, 15, 10, 5, 2]
 
 pub view TrialChart(stage: Stage) {
-  live rules = store.job.tower.rules
+  live rules = store.job.tower.types[0].rules
   live trials =
     temperatures.map(degrees => (degrees, release_at(@rules, stage, Celsius.units(degrees * 10))))
   live longest = @trials.filter_map(((_, release)) => release.outlook.time()).max() else 1

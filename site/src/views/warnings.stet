@@ -32,7 +32,7 @@ pub view Warnings() {
         "The {stage.name} of {words.levels(missing)} are recorded as out, but aren't free. Tell the engineer."
       </Warning>
     }
-    if store.job.tower.rules.conditions(stage).is_empty() {
+    if store.job.tower.types[0].rules.conditions(stage).is_empty() {
       <Warning class="warning">
         "No {stage.name} can be freed until their conditions are entered, under Conditions."
       </Warning>

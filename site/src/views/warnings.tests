@@ -17,7 +17,7 @@ fn waiting_for(clauses: List<Clause>) -> Job {
     props: [Condition { clauses: [:age(240)] }],
   }
 
-  var job = job_with(rules, [Floor { poured: at(-1, 7) }])
+  var job = job_with(rules, [Floor { type_index: 0, poured: at(-1, 7) }])
   for hour in 7..=10 {
     job.tower.site_log.add(Reading { at: at(-1, hour), celsius: 10 }, at(0, 9))
   }
@@ -46,7 +46,7 @@ test "a quiet log isn't warned of for a condition that's met, in whichever way" 
 test "a quiet log is warned of for props, and for molds that came off too soon" {
   var job = waiting_for([:warmth(300)])
   if each(true, false) {
-    job.tower.rules.props.push(job.tower.rules.molds.remove(1))
+    job.tower.types[0].rules.props.push(job.tower.types[0].rules.molds.remove(1))
   } else {
     job.tower.floors[0].molds_off = at(0, 8)
   }

@@ -1,6 +1,6 @@
 // The lines of a temperature chart, in a box that's 1,000 wide and 100 high.
 import ../rules/temperature_log { Celsius, Reading }
-import ../rules/warmth { Method }
+import ../rules/warmth { GapHours, is_gap }
 import ../rules/weather { Weather }
 import ./scale { Scale }
 
@@ -24,10 +24,10 @@ fn Plot.point(self, minute: Int, celsius: Celsius) -> Text {
 }
 
 // The line is broken at each gap, so that it doesn't suggest readings that were never taken.
-pub fn Plot.log_path(self, readings: [Reading], method: Method) -> Text {
+pub fn Plot.log_path(self, readings: [Reading], max_hours_apart: GapHours) -> Text {
   var path = ""
   for i, reading in readings {
-    is_joined = i > 0 and not method.is_gap(readings[i - 1].at, reading.at)
+    is_joined = i > 0 and not is_gap(max_hours_apart, readings[i - 1].at, reading.at)
     point = @point(reading.at, reading.celsius)
     path.add(if is_joined { "L{point}" } else { "M{point}h0" })
   }

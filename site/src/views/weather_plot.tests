@@ -10,8 +10,7 @@ const plot = Plot {
 
 test "the log's line is broken at a gap" {
   readings = log_of([(0, 10), (6, 12), (24, 4), (30, 20)]).readings
-  expect plot.log_path(readings, Method { max_hours_apart: 6 })
-    == "M0.0 50.0h0L62.5 40.0M250.0 80.0h0L312.5 0.0"
+  expect plot.log_path(readings, 6) == "M0.0 50.0h0L62.5 40.0M250.0 80.0h0L312.5 0.0"
 }
 
 test "the forecast starts now, and dips for a cold spell" {

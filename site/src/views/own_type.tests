@@ -1,0 +1,79 @@
+// Each floor is judged by its own type, in a tower that's opened with its types in place.
+import json
+import test_tabs { BrowserTab, css, open_tab }
+import ../rules/job { Job }
+import ../site { at, hold, open_job }
+import ../typed_site { panel, statuses, typed_job, typical_statuses }
+
+with test_tabs
+
+fn expect_typical_answers(tab: BrowserTab) {
+  expect statuses(tab) == typical_statuses
+  expect hold(tab, 3) == "Props held by Level 5 / Projected Fri Mar 5"
+  expect panel(tab, 5, ".pour") == ["Pour projected Tue Mar 2"]
+  expect panel(tab, 6, ".pour") == ["Pour projected Sun Mar 7"]
+  expect tab.count(css(".notice")) == 0
+}
+
+test "types that no floor has change nothing" { expect_typical_answers(open_job(typed_job())) }
+
+// The tower as the page wrote it before there were types.
+fn saved_before_types() -> Text {
+  concat([
+    `{"name":"Typed Tower","first_level":1,"tower":{"rules":{`,
+    `"molds":[{"clauses":[{"warmth":720}]}],"props":[{"clauses":[{"age":168}]}],`,
+    `"props_beneath":2,"method":{"datum":0.0,"max_hours_apart":2}},"floors":[`,
+    `{"poured":30037380,"molds_off":30043140,"props_out":30057540,`,
+    `"tests":[],"sensor":{"readings":[]}},`,
+    `{"poured":30044580,"molds_off":30050340,"tests":[],"sensor":{"readings":[]}},`,
+    `{"poured":30051780,"molds_off":30057540,"tests":[],"sensor":{"readings":[]}},`,
+    `{"poured":30058980,"tests":[],"sensor":{"readings":[]}},`,
+    `{"tests":[],"sensor":{"readings":[]}},{"tests":[],"sensor":{"readings":[]}}],`,
+    `"site_log":`,
+    json.encode(typed_job().tower.site_log),
+    `},"plan":{"first_pour":20859,"cycle_days":5,"setup_days":2,"mold_sets":2,"workweek":"seven"},`,
+    `"forecast":{"days":[],"usual":10.0},"is_example":false}`,
+  ]).utf8_lossy()
+}
+
+test "a tower or a copy from before there were types opens as Typical, with the same answers" {
+  tab = open_tab("/")
+  if each(true, false) {
+    tab.store(:unsent, "job", saved_before_types())
+    tab.reload()
+  } else {
+    tab.add_file("copy.json", "application/json", saved_before_types().bytes)
+    tab.type(css("input[type=file]"), "copy.json")
+  }
+
+  expect_typical_answers(tab)
+  tab.click("More")
+  tab.click("Download a copy")
+  expect json.decode<Job>(tab.downloads()[0].text()).tower.types == typed_job().tower.types[..1]
+}
+
+test "a floor's panel lists just the floors above that need its props" {
+  tab = open_job(typed_job("Transfer", levels: [6]))
+  expect panel(tab, 2, "[data-kind=floors] b")
+    == ["Its own molds are free", "Level 3 can stand", "Level 4 can stand", "Level 6 can stand"]
+}
+
+fn notices(job: Job) -> List<Text> { open_job(job).texts(css(".notice")) }
+
+test "a quiet log is warned of for the floors whose own type is waiting for warmth" {
+  expect notices(typed_job(last_reading: at(0, 4))) == []
+  expect notices(typed_job("Winter", levels: [4], last_reading: at(0, 4)))
+    == ["No warmth is being logged for Level 4. Add the latest readings, under Temperatures."]
+
+  // Level 4 then needs Level 1's props, but no warmth.
+  expect notices(typed_job("Transfer", levels: [4], last_reading: at(0, 4)))
+    == ["The props of Level 1 are recorded as out, but aren't free. Tell the engineer."]
+}
+
+// Winter earns 8 °C·h an hour, and nothing on a day at 1 °C. Typical would earn 1 on such a day.
+test "a cold spell costs a floor what its own datum says" {
+  tab = open_job(typed_job("Winter", levels: [4]))
+  expect panel(tab, 4, "[data-stage=molds] .due") == ["Projected Sat Mar 6, 1:00 AM"]
+  tab.click("What if it turns cold?")
+  expect panel(tab, 4, "[data-stage=molds] .due") == ["Projected Sat Mar 13, 1:00 AM"]
+}
