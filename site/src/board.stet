@@ -1,4 +1,4 @@
-// What the page works out from the job, and which floor is being looked at.
+// What the page works out from the job, and which floor and type are being looked at.
 import ./cold_spell
 import ./rules/calendar { Calendar }
 import ./rules/conditions { Clause, Condition, Stage }
@@ -12,6 +12,7 @@ import ./store
 pub const floors_shown = 14
 
 var chosen: Size? = none
+var chosen_type: (Size, Text) = (0, "")
 
 pub live calendar = Calendar {
   utc_offset: site_clock.utc_offset,
@@ -44,7 +45,15 @@ pub live selected = @stories.get(@chosen else @working_floor) else @stories[@wor
 
 pub fn select(index: Size) { @chosen = index }
 
-pub fn clear_selection() { @chosen = none }
+// Undo or another tab may move the type along the list, or rename it, so it's known by both.
+pub live shown_type: Size = store.job.tower.types.find_where(it => it.name == @chosen_type.1)
+  else min(@chosen_type.0, store.job.tower.types.size - 1)
+
+pub live has_several_types = store.job.tower.types.size > 1
+
+pub fn show_type(index: Size) { @chosen_type = (index, store.job.tower.types[index].name) }
+
+pub fn clear_selection() { (@chosen, @chosen_type) = (none, (0, "")) }
 
 // How many days the cold spell adds to one of a floor's dates. That's 0 if it has no date to move,
 // and none if the spell takes its date away.

@@ -79,3 +79,20 @@ pub fn panel(tab: BrowserTab, level: Int, selector: Str) -> List<Text> {
   tab.click(story(level))
   tab.texts(css("#floor {selector}"))
 }
+
+pub const type_picker = css("select[name=floor-type]")
+
+pub fn show_type(tab: BrowserTab, name: Str) {
+  tab.click("Conditions")
+  tab.type(type_picker, name)
+}
+
+// The type that Conditions is showing, and its levels.
+pub fn shown_type(tab: BrowserTab) -> Text {
+  index = tab.value(type_picker).to_int() else panic("a type is always picked")
+  "{type_names(tab)[index]}: {tab.texts(css(".type-levels"))[0]}"
+}
+
+pub fn type_names(tab: BrowserTab) -> List<Text> {
+  tab.texts(css("select[name=floor-type] option"))
+}

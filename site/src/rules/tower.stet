@@ -120,6 +120,17 @@ pub fn Floor.removed(self, stage: Stage) -> Minute? {
 
 pub fn Tower.type_of(self, floor: Floor) -> read FloorType { @types[floor.type_index] }
 
+pub fn Tower.floors_of(self, type_index: Size) -> List<Size> {
+  claim every i: Size { result.has(i) == (@floors.get(i)?.type_index == type_index) }
+
+  var found = List<Size>()
+  for index, floor in @floors {
+    if floor.type_index == type_index { found.push(index) }
+  }
+
+  found
+}
+
 pub fn Tower.method_for(self, floor: Floor) -> Method {
   Method { datum: @type_of(floor).rules.datum, max_hours_apart: @max_hours_apart }
 }

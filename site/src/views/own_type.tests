@@ -3,7 +3,7 @@ import json
 import test_tabs { BrowserTab, css, open_tab }
 import ../rules/job { Job }
 import ../site { at, hold, open_job }
-import ../typed_site { panel, statuses, typed_job, typical_statuses }
+import ../typed_site { panel, statuses, type_names, typed_job, typical_statuses }
 
 with test_tabs
 
@@ -50,6 +50,8 @@ test "a tower or a copy from before there were types opens as Typical, with the 
   tab.click("More")
   tab.click("Download a copy")
   expect json.decode<Job>(tab.downloads()[0].text()).tower.types == typed_job().tower.types[..1]
+  tab.click("Conditions")
+  expect type_names(tab) == ["Typical"]
 }
 
 test "a floor's panel lists just the floors above that need its props" {

@@ -6,6 +6,7 @@ li { position: relative; display: flex; flex-wrap: wrap; align-items: center; ga
 li + li::before { content: "and"; position: absolute; top: 15px; left: 0; }
 li + li::before, .or { color: var(--muted-foreground); font-size: 12px; font-weight: 650; text-transform: uppercase; }
 li p { flex-basis: 100%; margin: 0; font-size: 12.5px; }
+li .beneath { font-size: inherit; }
 
 .clause { display: flex; align-items: center; padding-right: 4px; border-left: 4px solid var(--kind); border-radius: 6px; background: color-mix(in srgb, var(--kind) 10%, transparent); }
 .clause .plain, .fixed { display: grid; gap: 0; justify-items: start; padding: 6px 12px; text-align: start; cursor: pointer; }

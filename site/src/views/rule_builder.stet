@@ -1,26 +1,40 @@
-// Where the engineer's conditions are entered.
+// Where the engineer's conditions are entered, for one floor type at a time.
 import icons { Icon }
 import ../board
-import ../rules/conditions { Clause, Condition, Place, PropFloors, Stage }
+import ../rules/conditions { Clause, Condition, Place, PropFloors, Rules, Stage }
 import ../rules/status { Story }
 import ../rules/warmth { Datum, GapHours }
 import ../store
 import ../words
 import ./clause_dialog { ClauseDialog }
 import ./trial_chart { TrialChart }
+import ./type_bar { TypeBar }
+
+live shown = store.job.tower.types[board.shown_type]
 
 pub view RuleBuilder() {
   <div class="stack">
-    <StageRules stage={:molds} title="Molds may come off when"/>
-    <StageRules stage={:props} title="Props may come out when"/>
-    <MethodSettings/>
+    <TypeBar/>
+    // The key keeps a form that was begun for one type from being saved to another.
+    <TypeRules key={@shown.name}/>
   </div>
+}
+
+view TypeRules() {
+  <StageRules stage={:molds} title="Molds may come off when"/>
+  <StageRules stage={:props} title="Props may come out when"/>
+  <MethodSettings/>
+}
+
+fn change_rules(make_change: pure fn(edit Rules)) {
+  index = board.shown_type
+  store.change((job, _) => make_change(edit job.tower.types[index].rules))
 }
 
 view StageRules(stage: Stage, title: Str) {
   var editing: (Place, Clause?)? = none
 
-  live conditions = store.job.tower.types[0].rules.conditions(stage)
+  live conditions = @shown.rules.conditions(stage)
 
   // If another tab changes the conditions, the place that's being edited may now hold another
   // clause.
@@ -63,7 +77,7 @@ view StageRules(stage: Stage, title: Str) {
       </ol>
       if @conditions.is_empty() {
         <p class="muted">
-          "Copy in the engineer's conditions. Until there's one, no {stage.name} are shown as free."
+          "Copy in the engineer's conditions. Until there's one, no {stage.name} of this type are shown as free."
         </p>
       }
       <div class="row">
@@ -75,7 +89,7 @@ view StageRules(stage: Stage, title: Str) {
         </button>
       </div>
     </div>
-    if not @conditions.is_empty() { <TrialChart stage={stage}/> }
+    if not @conditions.is_empty() { <TrialChart rules={@shown.rules} stage={stage}/> }
   </section>
   if @editing is some((place, clause)) {
     <ClauseDialog
@@ -88,11 +102,11 @@ view StageRules(stage: Stage, title: Str) {
 }
 
 fn put(stage: Stage, place: Place, clause: Clause) {
-  store.change((job, _) => job.tower.types[0].rules.put(stage, place, clause))
+  change_rules(rules => rules.put(stage, place, clause))
 }
 
 fn remove(stage: Stage, condition: Size, clause: Size) {
-  store.change((job, _) => job.tower.types[0].rules.remove(stage, condition, clause))
+  change_rules(rules => rules.remove(stage, condition, clause))
 }
 
 view Chip(stage: Stage, condition: Condition, clause: Clause, on.edit, on.remove) {
@@ -114,44 +128,46 @@ view Chip(stage: Stage, condition: Condition, clause: Clause, on.edit, on.remove
   </div>
 }
 
-// The floors for which something is the last to be met.
+// The floors of this type for which something is the last to be met.
 fn decided_by(is_last: fn(Story) -> Bool) -> Text {
-  floors = board.stories.filter(story => story.outlook.pour.at is not none and is_last(story))
+  floors = board.stories.filter(story => {
+    story.floor.type_index == board.shown_type
+      and story.outlook.pour.at is not none
+      and is_last(story)
+  })
+
   if floors.is_empty() { return "Decides no floor" }
   "Decides {words.levels(floors.map(story => story.index))}"
 }
 
 view PropsBeneath() {
-  count = store.job.tower.types[0].rules.props_beneath
-
   <li>
     <div class="clause fixed" data-kind="floors">
-      <b>
-        "The floor itself can stand, and so can the "
-        <select
-          aria-label="Floors of props beneath a new floor"
-          value={count}
-          on.change={set_props_beneath(value)}
-        >
-          for choice in 1..=10 {
-            <option value={choice}>{choice.with_noun("floor", "floors")}</option>
-          }
-        </select>
-        " above it"
-      </b>
+      <b>"The floor itself can stand, and so can every floor above that needs its props"</b>
       <small>
         {decided_by(story => story.outlook.props.cause is :floor_above(_) | :own_molds)}
       </small>
     </div>
+    <p class="beneath">
+      "A floor of this type needs the props under the "
+      <select
+        aria-label="Floors of props beneath a new floor"
+        value={@shown.rules.props_beneath}
+        on.change={set_props_beneath(value)}
+      >
+        for choice in 1..=10 {
+          <option value={choice}>{choice.with_noun("floor", "floors")}</option>
+        }
+      </select>
+      " beneath it, from before it's poured until its molds are free."
+    </p>
     <p class="muted">
-      "A new floor needs the props under the {count.with_noun("floor", "floors")} beneath it, from before it's poured until its molds are free. This clause can't be removed or given an “or”."
+      "Each floor above goes by its own type's number. This clause can't be removed or given an “or”."
     </p>
   </li>
 }
 
-fn set_props_beneath(count: PropFloors) {
-  store.change((job, _) => job.tower.types[0].rules.props_beneath = count)
-}
+fn set_props_beneath(count: PropFloors) { change_rules(rules => rules.props_beneath = count) }
 
 view MethodSettings() {
   <section class="card stack">
@@ -159,12 +175,8 @@ view MethodSettings() {
     <div class="pair">
       <label>
         "Datum in °C"
-        <input
-          name="datum"
-          value={store.job.tower.types[0].rules.datum}
-          on.change={set_datum(value)}
-        />
-        <small>"Concrete earns nothing at or below this."</small>
+        <input name="datum" value={@shown.rules.datum} on.change={set_datum(value)}/>
+        <small>"Concrete of this type earns nothing at or below this."</small>
       </label>
       <label>
         "Most hours between readings"
@@ -174,15 +186,15 @@ view MethodSettings() {
           value={store.job.tower.max_hours_apart}
           on.change={set_hours_apart(value)}
         />
-        <small>"A longer silence is a gap, and none of it earns warmth."</small>
+        <small>
+          "A longer silence is a gap, and none of it earns warmth. This is for every type."
+        </small>
       </label>
     </div>
     <p class="muted">"The time between two readings counts at the colder of the two."</p>
   </section>
 }
 
-fn set_datum(datum: Datum) {
-  store.change((job, _) => job.tower.types[0].rules.datum = datum)
-}
+fn set_datum(datum: Datum) { change_rules(rules => rules.datum = datum) }
 
 fn set_hours_apart(hours: GapHours) { store.change((job, _) => job.tower.max_hours_apart = hours) }

@@ -1,17 +1,15 @@
 // How long a stage's conditions take at a few steady temperatures, and which is the last to be met.
 import ../rules/calendar { minutes_per_day }
-import ../rules/conditions { Stage }
+import ../rules/conditions { Rules, Stage }
 import ../rules/temperature_log { Celsius }
 import ../rules/trial { release_at }
-import ../store
 import ../words
 
 const temperatures = [25, 15, 10, 5, 2]
 
-pub view TrialChart(stage: Stage) {
-  live rules = store.job.tower.types[0].rules
+pub view TrialChart(rules: Rules, stage: Stage) {
   live trials =
-    temperatures.map(degrees => (degrees, release_at(@rules, stage, Celsius.units(degrees * 10))))
+    temperatures.map(degrees => (degrees, release_at(rules, stage, Celsius.units(degrees * 10))))
   live longest = @trials.filter_map(((_, release)) => release.outlook.time()).max() else 1
 
   <figure>

@@ -32,9 +32,15 @@ pub view Warnings() {
         "The {stage.name} of {words.levels(missing)} are recorded as out, but aren't free. Tell the engineer."
       </Warning>
     }
-    if store.job.tower.types[0].rules.conditions(stage).is_empty() {
+    for index, floor_type in store.job.tower.types key index {
+      floors = store.job.tower.floors_of(index)
+      if floors.is_empty() or not floor_type.rules.conditions(stage).is_empty() { continue }
       <Warning class="warning">
-        "No {stage.name} can be freed until their conditions are entered, under Conditions."
+        if board.has_several_types {
+          "The {stage.name} of {words.levels(floors)} can't be freed until their conditions are entered for {floor_type.name}, under Conditions."
+        } else {
+          "No {stage.name} can be freed until their conditions are entered, under Conditions."
+        }
       </Warning>
     }
   }
