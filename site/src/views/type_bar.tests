@@ -81,3 +81,90 @@ test "a type with no conditions frees nothing, and borrows none" {
   ]
   expect panel(tab, 4, "[data-stage=molds] .check b") == ["No conditions have been entered"]
 }
+
+fn add_named(tab: BrowserTab, name: Str) {
+  tab.click("New type")
+  tab.type("Type's name", name)
+  tab.click("Add")
+}
+
+test "a new type is a copy of the one that's showing, on no floors, and then independent" {
+  tab = open_job(typed_job("Winter", levels: [4, 5, 6]))
+  show_type(tab, "Winter")
+  add_named(tab, " Deep winter ")
+  expect shown_type(tab) == "Deep winter: On no floors" and settings(tab) == ["2.0", "2", "2"]
+  tab.click("Change Warmth of 1,680 °C·h for molds")
+  tab.type(field("warmth"), "2000")
+  tab.click("Save")
+  expect clauses(tab)[0] == "Warmth of 2,000 °C·h Decides no floor"
+
+  show_type(tab, "Winter")
+  expect clauses(tab)[0] == "Warmth of 1,680 °C·h Decides Levels 4–6"
+}
+
+test "a name that's taken or blank is refused" {
+  tab = open_job(typed_job("Winter", levels: [4, 5, 6]))
+  tab.click("Conditions")
+  add_named(tab, " winter ")
+  expect tab.texts(css(".problem"))
+    == ["Another type has that name. Names have to differ by more than capitals."]
+  tab.click("Cancel")
+  tab.click("Rename Typical")
+  expect tab.value("Type's name") == "Typical"
+  tab.type("Type's name", " ")
+  tab.click("Rename")
+  expect tab.texts(css(".problem")) == ["Give the type a name of 1 to 40 characters."]
+  tab.click("Cancel")
+  expect tab.is_disabled("Undo")
+}
+
+test "a type is deleted only if no floor has it" {
+  tab = open_job(typed_job("Winter", levels: [4, 5, 6]))
+  show_type(tab, "Winter")
+  tab.click("Delete Winter")
+  expect tab.is_visible("Winter can't be deleted while it's on Levels 4–6.")
+  expect tab.is_disabled("Undo")
+
+  tab.click("Schedule")
+  dates = tab.texts(css("tbody tr"))
+  show_type(tab, "Light")
+  tab.double_click("Delete Light")
+  expect type_names(tab) == ["Typical", "Winter", "Transfer"]
+  tab.click("Schedule")
+  expect dates.size == 6 and tab.texts(css("tbody tr")) == dates
+}
+
+test "adding, renaming and deleting are each one step of Undo" {
+  tab = open_job(typed_job("Light", levels: [6]))
+  tab.click("Conditions")
+  add_named(tab, "Roof")
+  show_type(tab, "Winter")
+  tab.click("Delete Winter")
+  show_type(tab, "Light")
+  tab.click("Rename Light")
+  tab.type("Type's name", "Thin")
+  tab.click("Rename")
+  expect shown_type(tab) == "Thin: On Level 6"
+
+  tab.click("Undo")
+  expect type_names(tab) == ["Typical", "Transfer", "Light", "Roof"]
+  expect shown_type(tab) == "Light: On Level 6"
+  tab.click("Undo")
+  expect type_names(tab) == ["Typical", "Winter", "Transfer", "Light", "Roof"]
+  tab.click("Undo")
+  expect type_names(tab).size == 4 and tab.is_disabled("Undo")
+}
+
+test "a form stays with its own type when another tab deletes one" {
+  tab = open_job(typed_job())
+  show_type(tab, "Transfer")
+  tab.click(each("Rename Transfer", "Change Age of 7 days for props"))
+  other = open_tab("/")
+  show_type(other, "Winter")
+  other.click("Delete Winter")
+  expect tab.is_visible(css("dialog")) and shown_type(tab) == "Transfer: On no floors"
+
+  show_type(other, "Transfer")
+  other.click("Delete Transfer")
+  expect not tab.is_visible(css("dialog"))
+}
