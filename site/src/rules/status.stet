@@ -1,7 +1,8 @@
 // What the page says of a floor's molds or props today.
 import ./conditions { Stage }
+import ./evidence { are_props_free, can_stand }
 import ./projection { FloorOutlook }
-import ./tower { Floor }
+import ./tower { Floor, Tower }
 
 // Something that's `missing` has been taken away, though the records say that it's still needed.
 // Once it no longer is, it was removed `early`.
@@ -28,6 +29,26 @@ pub fn status(floor: Floor, outlook: FloorOutlook, stage: Stage) -> Status {
   is_free = release.is_met()
   if floor.removed(stage) is some(at) {
     return if release.was_met_by(at) { :removed } else if is_free { :early } else { :missing }
+  }
+
+  if is_free { :free } else if floor.poured is none { :planned } else { :held }
+}
+
+spec fn is_free_at(tower: Tower, index: Int, stage: Stage, time: Int) -> Bool {
+  if stage == :molds {
+    can_stand(tower, tower.floors[index], time)
+  } else {
+    are_props_free(tower, index, time)
+  }
+}
+
+// The status that the records give, with no plan or weather.
+pub spec fn status_by_records(tower: Tower, index: Int, stage: Stage, now: Int) -> Status {
+  floor = tower.floors[index]
+  is_free = is_free_at(tower, index, stage, now)
+  if (if stage == :molds { floor.molds_off } else { floor.props_out }) is some(at) {
+    if is_free_at(tower, index, stage, min(at, now)) { return :removed }
+    return if is_free { :early } else { :missing }
   }
 
   if is_free { :free } else if floor.poured is none { :planned } else { :held }

@@ -5,9 +5,10 @@ import ../board
 import ../rules/floor_types { add_type, delete_type, rename_type }
 import ../store
 import ../words
+import ./assign_dialog { AssignDialog }
 import ./form_dialog { FormDialog }
 
-type Form = add | rename
+type Form = add | rename | assign
 
 pub view TypeBar() {
   var form: Form? = none
@@ -52,9 +53,12 @@ pub view TypeBar() {
       <p class="type-levels">
         if @floors.is_empty() { "On no floors" } else { "On {words.levels(@floors)}" }
       </p>
+      <button class="small" on.click={@form = :assign}>"Give to levels"</button>
     </div>
   </section>
-  if @form is some(open) {
+  if @form == :assign {
+    <AssignDialog type_index={board.shown_type} name={@name} on.close={@form = none}/>
+  } else if @form is some(open) {
     <NameDialog shown_name={@name} is_new={open == :add} on.close={@form = none}/>
   }
 }

@@ -158,7 +158,7 @@ test "adding, renaming and deleting are each one step of Undo" {
 test "a form stays with its own type when another tab deletes one" {
   tab = open_job(typed_job())
   show_type(tab, "Transfer")
-  tab.click(each("Rename Transfer", "Change Age of 7 days for props"))
+  tab.click(each("Rename Transfer", "Give to levels", "Change Age of 7 days for props"))
   other = open_tab("/")
   show_type(other, "Winter")
   other.click("Delete Winter")
