@@ -7,6 +7,7 @@ import ../store
 import ../words
 import ./checklist { Checklist }
 import ./floor_diary { FloorDiary }
+import ./pour_warning { PourWarning }
 
 pub view FloorPanel(story: Story) {
   <aside id="floor" class="panel card" aria-label="Selected floor">
@@ -39,6 +40,7 @@ view PourLine(story: Story) {
     if pour.wait != :nothing {
       <p class="why">"Planned for {day_text(pour.planned_day)}. {words.wait_text(pour.wait)}."</p>
     }
+    <PourWarning index={story.index}/>
   }
 }
 

@@ -11,6 +11,7 @@ import ../site_clock { date_text, day_text, moment_of }
 import ../words
 import ./floor_panel { StatusBadge }
 import ./move_dialog { MoveDialog }
+import ./pour_warning { PourWarning }
 
 // The table sorts by these fields, and each cell is drawn from the floor's story.
 data Row { level: Size, planned: time.Date, pour: Moment?, molds: Moment?, props: Moment? }
@@ -96,6 +97,7 @@ view PourCell(story: Story) {
       if late > 0 { " " <b class="late">"+{late} d"</b> }
     </span>
     if pour.wait != :nothing { <small>{words.wait_text(pour.wait)}</small> }
+    <PourWarning index={story.index}/>
   </span>
 }
 

@@ -5,6 +5,7 @@ import ../rules/conditions { Stage }
 import ../rules/status { Story }
 import ../site_clock { date_text }
 import ../words
+import ./pour_warning { PourWarning }
 
 pub view Summary() {
   <dl class="summary card">
@@ -15,11 +16,11 @@ pub view Summary() {
   </dl>
 }
 
-view Figure(name: Str, figure: Str, detail: Str, ...div) {
+view Figure(name: Str, figure: Str, detail: Str, children: view() = view() {}, ...div) {
   <div ...>
     <dt>{name}</dt>
     <dd class="figure">{figure}</dd>
-    <dd>{detail}</dd>
+    <dd>{detail} children()</dd>
   </div>
 }
 
@@ -69,7 +70,9 @@ view NextPour() {
       name={name}
       figure={pour_date(story)}
       detail="{words.level(story.index)}. {words.wait_text(story.outlook.pour.wait)}"
-    />
+    >
+      <PourWarning index={story.index}/>
+    </Figure>
   } else {
     <Figure name="Next pour" figure="None" detail="Every floor has been poured"/>
   }
