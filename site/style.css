@@ -50,6 +50,9 @@ html, body { background: var(--paper); print-color-adjust: exact; }
 .page > footer { font-size: 12px; }
 .top h1 { margin: 0; font-size: 22px; overflow-wrap: anywhere; }
 
+/* Every floor is as tall as the one whose words need the most room. */
+.stories { display: grid; grid-auto-rows: 1fr; }
+.labels:has(.type-name) { display: grid; grid-template-columns: minmax(0, 1fr); gap: 1px; padding: 4px 0; }
 .ground { width: 140px; height: 5px; border-radius: 2px; background: var(--foreground); opacity: .7; }
 .notice { margin: 0; padding-block: 8px; }
 

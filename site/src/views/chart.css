@@ -2,9 +2,11 @@
 .scroller { overflow-x: auto; padding: 8px 12px 0; }
 .sheet { position: relative; min-width: 760px; overflow: hidden; }
 
-.line { position: relative; display: grid; grid-template-columns: 146px 180px 1fr; gap: 0; align-items: center; width: 100%; height: var(--row); min-height: 0; padding: 0; }
+.line { position: relative; display: grid; grid-template-columns: 146px 180px 1fr; gap: 0; align-items: center; width: 100%; min-height: var(--row); padding: 0; }
 .caption { display: grid; line-height: 1.25; color: var(--muted-foreground); font-size: 12px; }
 .story { border-radius: 4px; text-align: start; cursor: pointer; outline-offset: -2px; }
+/* On a phone, the timeline's level numbers are at the end of this column. */
+.story :global(.type-name) { max-width: calc(100% - 24px); }
 .story:hover { background: color-mix(in srgb, var(--foreground) 4%, transparent); }
 .story[aria-pressed="true"] { background: color-mix(in srgb, var(--timber) 17%, transparent); }
 

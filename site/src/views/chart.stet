@@ -14,6 +14,7 @@ import ./elevation { CraneTop, StoryDrawing }
 import ./hold { Hold }
 import ./lane { Lane }
 import ./scale { Scale, fitting }
+import ./type_label { TypeLabel }
 
 pub view Chart() {
   var paged_to: Int? = none
@@ -40,7 +41,9 @@ pub view Chart() {
             <span class="narrow-only">"Swipe for the timeline →"</span>
           </span>
         </div>
-        for story in @shown.reversed() { <StoryRow story={story} scale={@scale}/> }
+        <div class="stories">
+          for story in @shown.reversed() { <StoryRow story={story} scale={@scale}/> }
+        </div>
         <div class="ground"></div>
         <WeatherRow scale={@scale}/>
       </div>
@@ -98,7 +101,7 @@ view StoryRow(story: Story, scale: Scale) {
   >
     <StoryDrawing story={story}/>
     <span class="sr-only">"{words.level(story.index)}: "</span>
-    <Hold story={story}/>
+    <span class="labels"><TypeLabel floor={story.floor}/><Hold story={story}/></span>
     <Lane story={story} scale={scale}/>
   </button>
 }

@@ -35,7 +35,7 @@ test "the drawing has each floor's molds and props as they are today" {
   tab = open_job(small_job())
   drawn = [1, 2, 3, 4].map(level => {
     ["data-molds", "data-props"]
-      .map(name => tab.attribute(css("[data-level='{level}'] svg"), name) else "")
+      .map(name => tab.attribute(css("[data-level='{level}'] .elevation"), name) else "")
       .join(" ")
   })
 

@@ -1,4 +1,6 @@
 .elevation { display: block; width: 132px; height: var(--row); overflow: visible; }
+.stretched { min-height: 100%; }
+.stretched svg { overflow: visible; }
 text { fill: var(--foreground); font-size: 12px; font-weight: 650; text-anchor: middle; }
 
 .crane, .cable, .outline, .props { fill: none; }

@@ -6,28 +6,25 @@ pub view StoryDrawing(story: Story) {
   molds = story.status(:molds)
   props = story.status(:props)
 
-  <svg
-    class="elevation"
-    viewBox="0 0 132 36"
-    aria-hidden="true"
-    data-molds={molds.name}
-    data-props={props.name}
-  >
-    <path class="crane" d="M5 0V36M13 0V36M5 0L13 9L5 18L13 27L5 36"/>
-    if story.floor.poured is none {
-      <rect class="outline" x="44.5" y="0.5" width="83" height="36"/>
-    } else {
-      if props.is_done() { <path class="glass" d="M52 6H120V36H52Z"/> }
-      <path class="concrete" d="M42 0H130V6H126V36H120V6H52V36H46V6H42Z"/>
-      if not props.is_done() {
-        <path
-          class="props"
-          d="M61 6V36M74 6V36M86 6V36M98 6V36M111 6V36M58 35H64M71 35H77M83 35H89M95 35H101M108 35H114"
-        />
+  // The drawing stretches to the height of its row, and the level's number doesn't.
+  <svg class="elevation stretched" aria-hidden="true" data-molds={molds.name} data-props={props.name}>
+    <svg viewBox="0 0 132 36" preserveAspectRatio="none">
+      <path class="crane" d="M5 0V36M13 0V36M5 0L13 9L5 18L13 27L5 36"/>
+      if story.floor.poured is none {
+        <rect class="outline" x="44.5" y="0.5" width="83" height="36"/>
+      } else {
+        if props.is_done() { <path class="glass" d="M52 6H120V36H52Z"/> }
+        <path class="concrete" d="M42 0H130V6H126V36H120V6H52V36H46V6H42Z"/>
+        if not props.is_done() {
+          <path
+            class="props"
+            d="M61 6V36M74 6V36M86 6V36M98 6V36M111 6V36M58 35H64M71 35H77M83 35H89M95 35H101M108 35H114"
+          />
+        }
+        if not molds.is_done() { <path class="molds" d="M39 0H42V6H130V0H133V11H39Z"/> }
       }
-      if not molds.is_done() { <path class="molds" d="M39 0H42V6H130V0H133V11H39Z"/> }
-    }
-    <text x="27" y="23">{words.level_number(story.index)}</text>
+    </svg>
+    <text x="27" y="50%" dy="5">{words.level_number(story.index)}</text>
   </svg>
 }
 

@@ -9,5 +9,6 @@ p { margin: 0; }
 
 .pour, .due, .early { font-size: 12.5px; }
 .why { grid-column: 1 / -1; }
+header :global(.type-name) { grid-area: 2 / 1 / auto / -1; }
 .why, .log-note { color: var(--muted-foreground); font-size: 12px; }
 .log-note b { color: var(--alarm); font-weight: 500; }

@@ -8,11 +8,13 @@ import ../words
 import ./checklist { Checklist }
 import ./floor_diary { FloorDiary }
 import ./pour_warning { PourWarning }
+import ./type_label { TypeLabel }
 
 pub view FloorPanel(story: Story) {
   <aside id="floor" class="panel card" aria-label="Selected floor">
     <header>
       <h2>{words.level(story.index)}</h2>
+      <TypeLabel floor={story.floor}/>
       <PourLine story={story}/>
     </header>
     <StageSection story={story} stage={:molds}/>

@@ -15,7 +15,7 @@
 
 .route {
   translate: none;
-  height: calc(var(--floors-below) * var(--row) - 8px);
+  height: calc(var(--floors-below) * 100% - 8px);
   border: solid var(--timber);
   border-width: 2px 0 0 2px;
   border-top-left-radius: 8px;

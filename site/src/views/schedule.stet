@@ -12,6 +12,7 @@ import ../words
 import ./floor_panel { StatusBadge }
 import ./move_dialog { MoveDialog }
 import ./pour_warning { PourWarning }
+import ./type_label { TypeLabel }
 
 // The table sorts by these fields, and each cell is drawn from the floor's story.
 data Row { level: Size, planned: time.Date, pour: Moment?, molds: Moment?, props: Moment? }
@@ -32,7 +33,7 @@ pub view Schedule() {
   var moving: Size? = none
 
   live columns = [
-    data_table.column("level", "Floor", width: 84),
+    data_table.column("level", "Floor", width: if board.has_several_types { 130 } else { 84 }),
     data_table.column("planned", "Planned"),
     data_table.column("pour", "Pour"),
     data_table.column("molds", "Molds"),
@@ -53,7 +54,10 @@ pub view Schedule() {
       view cell(row, field) {
         story = board.stories.get(row.level) else return
         match field {
-          "level" => <b>{words.level(story.index)}</b>
+          "level" => <span class="floor">
+            <b>{words.level(story.index)}</b>
+            <TypeLabel floor={story.floor}/>
+          </span>
           "planned" => <PlannedCell story={story} on.move={@moving = story.index}/>
           "pour" => <PourCell story={story}/>
           "molds" => <ReleaseCell story={story} stage={:molds}/>
