@@ -20,7 +20,7 @@
 .now { z-index: 1; top: 0; border-left: 1.5px solid var(--foreground); }
 .now b { position: absolute; translate: -50%; padding: 0 7px; border-radius: 9px; background: var(--foreground); color: var(--background); font-size: 11px; }
 
-.weather { position: relative; display: grid; grid-template-columns: var(--labels) 1fr; height: 84px; margin-top: 6px; }
+.weather { position: relative; display: grid; grid-template-columns: var(--labels) 1fr; min-height: 84px; margin-top: 6px; }
 .weather > :first-child { align-self: center; padding: 0 30px 0 4px; font-size: 13px; }
 
 footer { justify-content: start; padding: 10px 16px; }

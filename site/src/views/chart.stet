@@ -7,7 +7,7 @@ import ../rules/status { Story }
 import ../site_clock
 import ../store
 import ../words
-import ./weather_strip { WeatherKey, WeatherStrip }
+import ./weather_strip { WeatherKey, WeatherStrip, types_charted }
 import ./cold_band { ColdBand }
 import ./cold_controls { ColdControls }
 import ./elevation { CraneTop, StoryDrawing }
@@ -110,16 +110,18 @@ view WeatherRow(scale: Scale) {
   story = board.selected
   has_sensor = not story.floor.sensor.readings.is_empty()
   first_served = if has_sensor { story.floor } else { store.job.tower.floors[0] }
+  types = types_charted(story.index)
 
   <div class="weather">
     <div>
       <b>
         if has_sensor { "{words.level(story.index)}'s sensor" } else { "Site temperature" }
       </b>
-      <WeatherKey/>
+      <WeatherKey types={types}/>
     </div>
     <WeatherStrip
       log={store.job.tower.log_for(story.floor)}
+      types={types}
       scale={scale}
       since={first_served.poured else site_clock.now}
     />

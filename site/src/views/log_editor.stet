@@ -3,6 +3,7 @@ import icons { Icon }
 import widgets/toasts
 import ../board
 import ../rules/temperature_log { Celsius, Reading, TemperatureLog }
+import ../rules/tower { FloorType }
 import ../rules/warmth { find_gaps }
 import ../site_clock { time_text }
 import ../store
@@ -10,7 +11,7 @@ import ../words
 import ./import_dialog { ImportDialog }
 import ./readings_table { ReadingsTable }
 import ./scale { Scale }
-import ./weather_strip { WeatherKey, WeatherStrip }
+import ./weather_strip { WeatherKey, WeatherStrip, types_charted }
 
 const gaps_listed = 5
 
@@ -61,6 +62,7 @@ pub view LogEditor() {
     } else {
       <Overview
         log={@log}
+        types={types_charted(@source)}
         since={store.job.tower.floors[@source else 0].poured else site_clock.now}
       />
       <ReadingsTable key={@source} log={@log} on.erase={erase(@source, value)}/>
@@ -107,11 +109,11 @@ view QuickReading(on.add: Reading) {
 }
 
 // The last three weeks and the next, and the latest gaps since the concrete was poured.
-view Overview(log: TemperatureLog, since: Int) {
+view Overview(log: TemperatureLog, types: [FloorType], since: Int) {
   scale = Scale { calendar: board.calendar, first_day: board.today - 21, days: 29 }
   gaps = find_gaps(store.job.tower.max_hours_apart, log, since, site_clock.now)
 
-  <div class="plot"><WeatherStrip log={log} scale={scale} since={since}/></div>
+  <div class="plot"><WeatherStrip log={log} types={types} scale={scale} since={since}/></div>
   <div class="axis" aria-hidden="true">
     for week in 0..4 {
       day = scale.first_day + week * 7
@@ -120,7 +122,7 @@ view Overview(log: TemperatureLog, since: Int) {
       </span>
     }
   </div>
-  <WeatherKey/>
+  <WeatherKey types={types}/>
   <ul class="gaps" aria-label="Gaps">
     for gap in gaps[max(0, gaps.size - gaps_listed)..].reversed() key gap.from {
       <li>

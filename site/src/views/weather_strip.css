@@ -10,7 +10,9 @@ path.forecast { stroke: var(--cold); stroke-width: 1.6; stroke-dasharray: 3 4; }
 
 .key { display: flex; flex-wrap: wrap; gap: 2px 14px; margin: 0; padding: 0; list-style: none; color: var(--muted-foreground); font-size: 12px; }
 .key li { display: flex; align-items: center; gap: 5px; margin: 0; }
-i { width: 18px; }
+.whose { overflow-wrap: anywhere; }
+i { flex: none; width: 18px; }
 i.logged { border-top: 2px solid var(--warmth); }
 i.forecast { border-top: 2px dashed var(--cold); }
+i.datum { border-top: 1px solid var(--muted-foreground); }
 i.gap { height: 12px; background: var(--gap-shade); }
