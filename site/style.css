@@ -56,6 +56,9 @@ html, body { background: var(--paper); print-color-adjust: exact; }
 .ground { width: 140px; height: 5px; border-radius: 2px; background: var(--foreground); opacity: .7; }
 .notice { margin: 0; padding-block: 8px; }
 
+/* These can hold a type's name, which may be one long word. */
+dialog, .toast, .notice { overflow-wrap: anywhere; }
+
 h2 { font-size: 16px; }
 .stack { --gap: 12px; }
 .pair { display: grid; grid-template-columns: repeat(auto-fit, minmax(140px, 1fr)); gap: 12px 16px; align-items: start; }

@@ -1,7 +1,7 @@
 import test_tabs { css }
 import ../rules/job { Job }
 import ../site { open_job, small_job }
-import ../typed_site { panel, typed_job }
+import ../typed_site { panel, show_type, typed_job }
 
 with test_tabs
 
@@ -45,5 +45,19 @@ test "on a phone, the longest name is whole, on the screen and inside its row" {
     expect around.y <= name.y and name.y + name.height <= around.y + around.height
     expect not tab.overflows_horizontally(css("{row} .type-name"))
     expect not tab.overflows_horizontally(css("html"))
+  }
+}
+
+test "on a phone, the longest name fits in a refusal, a warning and a form" {
+  name = "W".repeat(40)
+  var job = with_name(name)
+  job.tower.types[1].rules.props = []
+  tab = open_job(job)
+  tab.resize(360, 740)
+  show_type(tab, name)
+  tab.click("Delete {name}")
+  tab.click("Give to levels")
+  for part in ["html", ".toast", ".notice.warning", "dialog"] {
+    expect not tab.overflows_horizontally(css(part))
   }
 }
