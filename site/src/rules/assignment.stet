@@ -85,6 +85,10 @@ fn changes_to(job: Job, tower: Tower, now: Int) -> List<Change> {
   after = statuses(job, tower, now)
   var changes = List<Change>()
   for index, floor in job.tower.floors {
+    invariant every change: Change {
+      changes.has(change) == (change.index < index and is_made(change, job.tower, tower, now))
+    }
+
     if floor.poured is none { continue }
     (was, will_be) = (before[index], after[index])
     if was.0 != will_be.0 {
@@ -103,6 +107,14 @@ fn changes_to(job: Job, tower: Tower, now: Int) -> List<Change> {
 pub fn preview(job: Job, assignment: Assignment, now: Int) -> List<Change> {
   require assignment.type_index < job.tower.types.size
   claim succeeds == is_in_tower(job, assignment)
+
+  // Whatever is given to other floors, a floor's molds are judged as they were.
+  claim if succeeds {
+    every change in result {
+      change.stage == :props
+        or assignment.from_level <= job.first_level + change.index <= assignment.to_level
+    }
+  }
 
   changes_to(job, assigned(job, assignment), now)
 }

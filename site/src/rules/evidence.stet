@@ -51,7 +51,7 @@ pub spec fn can_stand(tower: Tower, floor: Floor, now: Int) -> Bool {
   are_met(tower, floor, rules_of(tower, floor).molds, now)
 }
 
-// A floor needs the props of the floors just beneath it from before it's poured until it can stand.
+// A floor needs the props beneath it from before it's poured until it can stand.
 spec fn are_props_needed_above(tower: Tower, index: Int, now: Int) -> Bool {
   any above in 0..tower.floors.size {
     needs_props_of(tower, above, index) and not can_stand(tower, tower.floors[above], now)
@@ -68,7 +68,7 @@ pub spec fn are_props_free(tower: Tower, index: Int, now: Int) -> Bool {
 // A floor whose own sensor has been cold isn't freed by a warm site log or by another floor's
 // sensor.
 pub proof fn own_sensor_decides(tower: Tower, other: Tower, floor: Floor, now: Int) {
-  require floor.sensor.readings.size > 0
+  require floor.sensor.readings.size > 0 and floor.type_index < tower.types.size
   require tower.types == other.types and tower.max_hours_apart == other.max_hours_apart
   claim can_stand(tower, floor, now) == can_stand(other, floor, now)
 }

@@ -36,6 +36,7 @@ pub fn floors_losing_warmth(tower: Tower, now: Int) -> List<Size> {
 }
 
 fn is_losing_warmth(tower: Tower, floor: Floor, now: Int) -> Bool {
+  require floor.type_index < tower.types.size
   claim result == (is_waiting_for_warmth(tower, floor, now) and is_quiet(tower, floor, now))
 
   poured = floor.poured else return false

@@ -7,7 +7,12 @@ pub view StoryDrawing(story: Story) {
   props = story.status(:props)
 
   // The drawing stretches to the height of its row, and the level's number doesn't.
-  <svg class="elevation stretched" aria-hidden="true" data-molds={molds.name} data-props={props.name}>
+  <svg
+    class="elevation stretched"
+    aria-hidden="true"
+    data-molds={molds.name}
+    data-props={props.name}
+  >
     <svg viewBox="0 0 132 36" preserveAspectRatio="none">
       <path class="crane" d="M5 0V36M13 0V36M5 0L13 9L5 18L13 27L5 36"/>
       if story.floor.poured is none {
