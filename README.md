@@ -24,7 +24,7 @@ Changes can be undone until the page is reloaded, and the tower can be downloade
 A tower has 1 to 20 floor types. Each has a name, conditions for molds and for props, a datum, and the number of floors of props that it needs beneath it. The hours allowed between readings are one setting for the tower, and all types share the stock of molds.
 
 - **A new type** starts as a copy of the one that's showing, on no floors, and the two are then independent.
-- **A name** has 1 to 40 characters once it's trimmed, and has to differ from the others by more than capitals. A type can be renamed.
+- **A name** has 1 to 40 characters once it's trimmed, and has to differ from the others by more than capitals. Characters are Unicode's, so a combining accent counts as one. A type can be renamed.
 - **A type can be deleted** if no floor has it. Otherwise the refusal names its floors.
 - **Every floor has exactly one type.** Give a type to one level or a range, poured or not. A range that's backward or leaves the tower is refused. Floors that are added on top take the old top floor's type, and changing the lowest level only renumbers them.
 - **Before you accept,** the form lists every poured floor, in the range or not, whose molds or props would change between Held, Free, Removed, Removed early and Out too soon, and from what to what. If none would, it says so. If the list is out of date by the time that you accept, because a minute has passed or another tab has saved, nothing changes, and the form shows the new list.
@@ -36,7 +36,7 @@ A tower has 1 to 20 floor types. Each has a name, conditions for molds and for p
 
 **Conditions shows one type at a time,** and says which levels have it. What a clause "decides", and the days at a steady temperature, go by that type. With more than one type, the Tower's rows, the panel and the Schedule name each floor's type, and a temperature chart says whose datum each line is. The Tower's chart has the selected floor's datum, a sensor's has its own floor's, and the site log's has that of every type that a floor has.
 
-**Types are saved,** and go into a downloaded copy. A tower or a copy from before there were types opens with one, "Typical", and the same dates and statuses. New towers and the made-up one start with just "Typical". A copy isn't opened if its types break the rules above, or a floor's type is missing.
+**Types are saved,** and go into a downloaded copy. A tower or a copy from before there were types opens with one, "Typical", and the same dates and statuses. New towers and the made-up one start with just "Typical". A copy isn't opened if its types break the rules above, or a floor's type is missing. A version of the page from before there were types can't open a tower that has them.
 
 ## Which column is the temperature
 
@@ -87,9 +87,9 @@ While the conditions are unmet it's **Out too soon**, with a red warning at the 
 
 These are proved, in site/src/rules, for every input on which the code returns. Each says where its proof stops.
 
-1. **A forecast never meets a condition.** A floor's molds are free exactly when its records meet all their conditions, whatever the forecast and the plan say. With no conditions entered, nothing is free (projection.stet, evidence.stet).
-2. **Warmth is just what the right log shows, and gaps earn none.** The time between two readings earns the colder one's degrees above the datum, from the pour on. A floor with any reading of its own goes by its sensor alone. The claims define both apart from the code. If a log is silent for longer than the allowed hours, a floor has no more warmth at the end of that silence than at its start. Nor does it ever have more than a whole life at its log's warmest reading would give (warmth.stet, evidence.stet). The gaps that the page lists and shades are only tested.
-3. **Props are never free while a floor above needs them.** They're free exactly when their own conditions are met, their floor can stand, and so can each floor within reach above it, including any that's yet to be poured. Nor is their projected date ever before the date on which one of those floors can stand (projection.stet).
+1. **A forecast never meets a condition.** A floor's molds are free exactly when its records meet all their conditions in its own type, whatever the forecast and the plan say. With no conditions entered for that type, nothing is free (projection.stet, evidence.stet).
+2. **Warmth is just what the right log shows, and gaps earn none.** The time between two readings earns the colder one's degrees above the datum of the floor's type, from the pour on. A floor with any reading of its own goes by its sensor alone. The claims define both apart from the code. If a log is silent for longer than the allowed hours, a floor has no more warmth at the end of that silence than at its start. Nor does it ever have more than a whole life at its log's warmest reading would give (warmth.stet, evidence.stet). The gaps that the page lists and shades are only tested.
+3. **Props are never free while a floor above needs them.** They're free exactly when their own conditions are met, their floor can stand, and so can each floor above that reaches them by its own type's number, including any that's yet to be poured. Nor is their projected date ever before the date on which one of those floors can stand (projection.stet).
 4. **"Free" means met and still in place.** Anything that's recorded as removed while its conditions aren't met is "out too soon" (status.stet).
 5. **An early removal is never in good order.** Molds or props are plain "Removed" exactly when, by the records as they stand, they were free at the minute that they came off. If they've become free only since, they're "Removed early" (projection.stet, status.stet). By how long, the form's warning and what each screen draws are only tested.
 6. **Nothing is projected for the past.** A projected release is later than now, and a projected pour is no earlier than now (projection.stet). Just when they fall is only tested.
@@ -99,20 +99,25 @@ These are proved, in site/src/rules, for every input on which the code returns. 
 10. **The import doesn't guess between columns.** It takes a column unasked only if that's the one column with a unit of temperature, or the one column of numbers after the time, and never one without a unit when another has one (log_file.stet). A pick is open to you whenever more than one column has numbers, and once one is picked it offers no readings but that column's (import_draft.stet).
 11. **Imported readings come from that column, in its unit.** Each is a number in that column, converted and rounded down to a tenth of a degree, to within 0.00001°. The unit is the one in the column's heading, or else the chosen one, and with neither there's nothing to add (log_file.stet, import_draft.stet). A log gains no readings but those that it's given (temperature_log.stet). Splitting the text into columns, recognizing headings, units and numbers, each reading's time and zone, which other lines are left out, and the dialog's forgetting its answers for new text and handing the readings to the chosen log are only tested, partly on generated files.
 12. **No reading comes from a line that doesn't match its headings.** Of the lines under a set of headings, just those with a number beyond the last heading, or that end before a headed column with numbers, are found not to match (sheet.stet), and a line that's marked so gives no reading (log_file.stet). Which headings a line is under, and marking the lines that were found, are only tested, on generated files.
-13. **Conditions are stored as they're entered.** Adding, changing or removing a clause alters just that clause, in its own stage and condition, and a condition goes only with its last clause (conditions.stet). That the form passes on the right clause and place is only tested.
-14. **A floor that's waiting for warmth never has a quiet log without a warning.** A floor is found to be losing warmth exactly when it's poured, its log is quiet, and one of its unmet conditions has a clause about warmth (quiet_log.stet). That the page shows the warning for those floors is only tested.
+13. **Conditions are stored as they're entered.** Adding, changing or removing a clause alters just that clause, in its own stage and condition, and a condition goes only with its last clause (conditions.stet). That the form passes on the right type, clause and place is only tested.
+14. **A floor that's waiting for warmth never has a quiet log without a warning.** A floor is found to be losing warmth exactly when it's poured, its log is quiet, and one of its own type's unmet conditions has a clause about warmth (quiet_log.stet). That the page shows the warning for those floors is only tested.
+15. **Whether a floor can stand depends on its own type, and on no other.** It's the same whatever the other types say, and whichever the other floors have (evidence.stet). So giving a type to a range changes the status of no molds outside it (assignment.stet). That projected dates go by the floor's own datum is only tested.
+16. **The changes that are listed are exactly those that accepting makes.** A list is accepted only if it has every change of status on a poured floor, and no other. That's checked on every call, and it's proved that the check is right, that the form's own list passes it while the tower and the minute are the same, and that a refusal changes nothing. Just the levels in the range get the type, and a range is refused just when it's backward or leaves the tower (assignment.stet). That the form reads the levels, and draws the list that it passes on, is only tested.
+17. **Adding, renaming or deleting a type changes no floor's conditions or records.** A new type is a copy, on no floors. A name is refused just when it's too short, too long or taken, a new type also when there are 20, and a deletion just when a floor has the type (floor_types.stet). Floors that are added take the old top floor's type (job.stet). Trimming and comparing names are left to Stet's `unicode`.
+18. **A pour's missing props are all found.** They're just those that an unpoured floor needs by its own number, and that are recorded as out (missing_props.stet). That the three places show them is only tested.
 
-Everything else is only tested, and no rule is left to a check at run time, apart from the ranges and the order of readings in a tower that's being loaded.
+Everything else is only tested. The ranges and the order of readings are checked at run time as a tower is loaded. So are the number of types, their names, and that every floor has one, which are checked again at any change that isn't proved to keep them (tower.stet).
 
-- **The projected dates** are compared with a slow model (slow_projection.tests) on generated towers that have pours, readings, gaps, sensors, tests, removals and a change of the clocks (drawn_sites.tests). The same towers test why a pour is late, and that a cold spell never brings a date forward.
-- **Saving, Undo and all that the page draws** have page tests, which compare what it shows with a small tower that's worked out by hand in site/src/site.tests. No proof covers the page's state or its views.
+- **The projected dates** are compared with a slow model (slow_projection.tests) on generated towers that have up to three types, pours, readings, gaps, sensors, tests, removals and a change of the clocks (drawn_sites.tests). The same towers test why a pour is late, and that a cold spell never brings a date forward.
+- **Saving, Undo and all that the page draws** have page tests, which compare what it shows with two small towers that are worked out by hand, in site/src/site.tests and typed_site.tests. No proof covers the page's state or its views.
+- **Opening a tower from before there were types** is tested on text in the old format (job.tests, own_type.tests).
 
 ## Where the brief was silent
 
 The owner has confirmed when a floor can stand, the colder reading, the defaults, the withdrawn pass, setting up and records from the future. An engineer should check the rest before relying on the page.
 
-- A floor *can stand* once the conditions for its molds are met. It needs the props beneath it until then, and no "or" gets round that.
-- Warmth is degree-hours above a datum, which starts at 0 °C. The time between two readings counts at the colder one. Readings more than 2 hours apart have a gap between them, unless you change that.
+- A floor *can stand* once its type's conditions for molds are met. It needs the props beneath it until then, and no "or" gets round that.
+- Warmth is degree-hours above the type's datum, which starts at 0 °C. The time between two readings counts at the colder one. Readings more than 2 hours apart have a gap between them, unless you change that.
 - A floor with readings of its own goes by those alone, and the site log doesn't fill its gaps.
 - A test that falls short withdraws any pass from the same time or earlier. A test's date is projected from the warmth at which the mix usually passes, and an overdue one is expected on the next working morning.
 - The crew works from 07:00 to 17:00, with no holidays. Molds that are free but not recorded as off are assumed to come back no sooner than now. The stock of props isn't limited.
@@ -130,5 +135,5 @@ The page uses Stet's look, tabs, dialogs, menus, toasts, tooltips, uploads, icon
 
 - extra/sortable, since the order of conditions means nothing.
 - extra/zoomable, since the chart's rows are buttons with text, and a tall tower is paged instead.
-- widgets/range_slider, since a cold spell is moved as a whole and keeps its length.
+- widgets/range_slider, since a cold spell is moved as a whole and keeps its length, and a range of levels is typed.
 - data_table on the Tower screen, whose rows are slices of one drawing.
