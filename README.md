@@ -15,9 +15,26 @@ A first visit shows a made-up tower. **Start a tower** begins your own, with no 
 - **Conditions.** Pick a floor type, and add clauses about age, warmth and test results, for its molds and for its props. Every condition has to be met, and any clause joined by "or" meets its condition. Say how many floors of props it needs beneath it, and give it to some levels.
 - **Temperatures.** Import or paste a logger's readings, for the site or for one floor's sensor, and enter a forecast.
 - **Schedule.** Set the stock of molds, the cycle and the working week, and move a pour.
-- **Tower.** Pick a floor to see its conditions, and to record its pour, tests and removals. Turn on **What if it turns cold?**, and drag the cold spell along the timeline.
+- **Tower.** Pick a floor to see its conditions, and to record its pour, tests and removals. Turn on **What if it turns cold?**, and drag the cold spell along the timeline. **Strip list** writes a day's message for the crew.
 
 Changes can be undone until the page is reloaded, and the tower can be downloaded and opened elsewhere. A copy isn't opened if it has a record from the future, or pours, tests or removals in an order that the diary would have refused. The browser holds about 150,000 readings. If a change can't be saved, the page warns, and the browser asks before it's closed or reloaded.
+
+## The strip list
+
+**Strip list,** on the Tower screen, writes what's to be stripped on one day, as a message for a crew that never sees the page.
+
+    Quayside Tower: strip list for Tue Mar 2
+    Made Mon Mar 1, 9:00 AM
+    Level 8 props: free to strip
+    Level 11 molds: NOT FREE, wait for my OK. Projected Tue Mar 2, 7:05 PM
+
+- **The day** starts as the first working day after today, each time that the list is opened. You can pick any day from today to 7 days ahead, worked or not. Any other day is refused, with no list to copy. Days are those of the device's zone.
+- **It opens with** the tower's name, the day that it's for, and the date and time at which it was made.
+- **It has a line** for each poured floor's molds, and one for its props, if they're still in place and their date in the Schedule is on or before that day. Anything that's recorded as removed, or has no date, is left off. The what-if cold spell has no effect on it. The lowest level comes first, and molds come before props. With no lines, it says "Nothing to strip."
+- **A line says "free to strip" only if the records have freed it already.** A date in the Schedule may be just a projection, which meets no condition. Such a line says "NOT FREE, wait for my OK", with its projected time, even if it's only waiting for age. Once the page shows it as free, tell the crew or send a new list.
+- **While it's open,** it keeps up with the records and the clock, and so does the time at which it was made. Its day stays put at midnight, and is refused once it has passed.
+- **Copy** puts just what's shown on the clipboard, as plain text, one line to a line, and says that it did. If more than the time at which it was made then changes, it tells you to copy again. If the browser won't allow copying, it says so, and you can select the text by hand.
+- Making or copying a list changes nothing in the tower, and isn't a step of Undo.
 
 ## Floor types
 
