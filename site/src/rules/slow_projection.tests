@@ -1,10 +1,11 @@
 // A slow projection that's written from README.md, and steps through time to find each date. It
 // calls none of the rules' functions, so that it doesn't share their mistakes.
-import ./conditions { Clause, Condition, Rules }
+import ./conditions { Clause, Condition, Rules, Stage }
 import ./drawn_sites { Site, drawn_site }
 import ./fixtures { monday }
 import ./outlook { Outlook }
 import ./projection { project }
+import ./strip_list { Item, strip_list }
 import ./tower { Floor }
 
 // This stands for no date, and is later than any other.
@@ -218,4 +219,36 @@ test "a pour's reason for being late is a true one" (seed: u32) {
 fn follows(site: Site, time: Int, days: Int, pour: Int) -> Bool {
   if time == undated { return pour == undated }
   day_of(site, pour) == after_workdays(site, day_of(site, time) + days, site.plan.setup_days)
+}
+
+fn slow_strip_list(site: Site, dates: [Dates], day: Int) -> List<Item> {
+  var items = List<Item>()
+  for index, floor in site.tower.floors {
+    for (stage, removed, due) in [
+      (Stage.molds, floor.molds_off, dates[index].molds),
+      (Stage.props, floor.props_out, dates[index].props),
+    ] {
+      is_in_place = floor.poured is not none and removed is none
+      if is_in_place and due != undated and day_of(site, due) <= day {
+        items.push(Item {
+          index,
+          stage,
+          readiness: if due <= site.now { :free } else { :held(due) },
+        })
+      }
+    }
+  }
+
+  items
+}
+
+test "each day's strip list matches the slow projection" (seed: u32) {
+  site = drawn_site(seed)
+  dates = slow_dates(site)
+  outlooks = project(site.tower, site.plan, site.weather, site.now)
+  today = day_of(site, site.now)
+  for day in today..=today + 7 {
+    expect strip_list(site.tower.floors, outlooks, day, site.now, at => day_of(site, at))
+      == slow_strip_list(site, dates, day)
+  }
 }
