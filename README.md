@@ -26,6 +26,7 @@ Changes can be undone until the page is reloaded, and the tower can be downloade
     Quayside Tower: strip list for Tue Mar 2
     Made Mon Mar 1, 9:00 AM
     Level 8 props: free to strip
+    Level 9 props: NOT FREE, wait for my OK. Projected Tue Mar 2, 7:05 PM
     Level 11 molds: NOT FREE, wait for my OK. Projected Tue Mar 2, 7:05 PM
 
 - **The day** starts as the first working day after today, each time that the list is opened. You can pick any day from today to 7 days ahead, worked or not. Any other day is refused, with no list to copy. Days are those of the device's zone.

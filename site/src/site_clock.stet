@@ -63,7 +63,10 @@ pub fn day_text(day: Int) -> Text {
   "{name} {locale.date(date_of(day), if is_near { :month_and_day } else { :medium })}"
 }
 
-pub fn date_text(minute: Int) -> Text { day_text((minute + offset_at(minute)).floor_div(1440)) }
+// The day that the device's clock shows at this minute.
+pub fn day_at(minute: Int) -> Int { (minute + offset_at(minute)).floor_div(1440) }
+
+pub fn date_text(minute: Int) -> Text { day_text(day_at(minute)) }
 
 pub fn time_text(minute: Int) -> Text {
   "{date_text(minute)}, {locale.moment_time(moment_of(minute))}"

@@ -1,4 +1,7 @@
 .chart { --labels: 326px; padding: 0; min-width: 0; }
+header { margin: 0; padding: 6px 16px; border-bottom: 1px solid var(--border); }
+h2 { margin: 0; }
+@media print { header { display: none; } }
 .scroller { overflow-x: auto; padding: 8px 12px 0; }
 .sheet { position: relative; min-width: 760px; overflow: hidden; }
 

@@ -14,17 +14,31 @@ import ./elevation { CraneTop, StoryDrawing }
 import ./hold { Hold }
 import ./lane { Lane }
 import ./scale { Scale, fitting }
+import ./strip_dialog { StripDialog }
 import ./type_label { TypeLabel }
 
 pub view Chart() {
   var paged_to: Int? = none
   var held_scale: Scale? = none
+  var is_listing = false
 
   live shown = if @paged_to is some(index) { board.floors_from(index) } else { board.working_part }
   live lowest = @shown[0].index
   live scale = @held_scale else fitting(@shown.map(it => it.outlook), board.calendar)
 
+  // The page only looks at the clock now and then, and midnight may have passed since.
+  fn open_strip_list() {
+    site_clock.tick()
+    @is_listing = true
+  }
+
   <section class="chart card" aria-label="Tower and timeline">
+    <header class="row">
+      <h2>"Floors"</h2>
+      <button class="end" on.click={open_strip_list()}>
+        <Icon name={icons.clipboard_list}/>"Strip list"
+      </button>
+    </header>
     <ColdControls/>
     <div class="scroller">
       <div class="sheet">
@@ -70,6 +84,7 @@ pub view Chart() {
       }
     </footer>
   </section>
+  if @is_listing { <StripDialog on.close={@is_listing = false}/> }
 }
 
 view Backdrop(scale: Scale, children: view()) {

@@ -1,4 +1,4 @@
-.cold { display: flex; flex-wrap: wrap; align-items: center; gap: 8px 18px; padding: 10px 16px; border-bottom: 1px solid var(--border); border-radius: inherit; border-end-start-radius: 0; border-end-end-radius: 0; transition: background .2s; }
+.cold { display: flex; flex-wrap: wrap; align-items: center; gap: 8px 18px; padding: 10px 16px; border-bottom: 1px solid var(--border); transition: background .2s; }
 .cold.on { background: color-mix(in srgb, var(--cold) 10%, transparent); }
 
 .question { flex: 100 1 330px; }

@@ -1,0 +1,70 @@
+// One day's strip list, written as a message for the crew.
+import time
+import unicode
+import widgets/dialog
+import ../board
+import ../rules/strip_list { Item, days_ahead, next_workday, strip_list }
+import ../site_clock { date_of, day_at, day_text, time_text }
+import ../store
+import ../words
+
+data Message { title: Text, made: Text, items: List<Text> }
+
+fn Message.lines(self) -> List<Text> { [@title, @made] + @items }
+
+// The crew has nothing but these words to go by, so a projection mustn't read as leave to strip.
+fn item_text(item: Item) -> Text {
+  what = "{words.level(item.index)} {item.stage.name}"
+  match item.readiness {
+    :free => "{what}: free to strip"
+    :held(projected) => "{what}: NOT FREE, wait for my OK. Projected {time_text(projected)}"
+  }
+}
+
+// This is none for a day that's refused.
+fn message_for(date: time.Date?) -> Message? {
+  day = (try date).day_number()
+  items = try strip_list(store.job.tower.floors, board.usual_outlooks, day, site_clock.now, day_at)
+
+  // A name from a copy may have line breaks in it.
+  name = unicode.words(store.job.name).join(" ")
+  Message {
+    title: "{name}: strip list for {day_text(day)}",
+    made: "Made {time_text(site_clock.now)}",
+    items: if items.is_empty() { ["Nothing to strip."] } else { items.map(it => item_text(it)) },
+  }
+}
+
+pub view StripDialog(on.close) {
+  var date: time.Date? = date_of(next_workday(board.calendar, day_at(site_clock.now)))
+
+  live today = day_at(site_clock.now)
+  live message = message_for(@date)
+
+  <dialog.Dialog aria-label="Strip list" on.close={on.close()}>
+    <h2>"Strip list"</h2>
+    <div class="stack">
+      <label>
+        "Day"
+        <input
+          type="date"
+          min={date_of(@today)}
+          max={date_of(@today + days_ahead)}
+          value={edit @date}
+        />
+      </label>
+      if @message is some(message) {
+        <div class="message">
+          for i, line in message.lines() key i { <div>{line}</div> }
+        </div>
+      } else {
+        <p class="alert danger problem" role="alert">
+          "Pick a day from {day_text(@today)} to {day_text(@today + days_ahead)}."
+        </p>
+      }
+      <footer class="row">
+        <button on.click={on.close()}>"Close"</button>
+      </footer>
+    </div>
+  </dialog.Dialog>
+}
