@@ -4,6 +4,7 @@ import widgets/tabs
 import widgets/toasts
 import widgets/tooltips
 import ./board
+import ./copier { BrowserCopier, Copier }
 import ./store
 import ./views/chart { Chart }
 import ./views/floor_panel { FloorPanel }
@@ -16,6 +17,8 @@ import ./views/small_tower { SmallTower }
 import ./views/summary { Summary }
 import ./views/toolbar { Toolbar }
 import ./views/warnings { Warnings }
+
+with Copier = BrowserCopier {}
 
 table Screen   | label: Str {
   tower        | "Tower"

@@ -3,6 +3,7 @@ import time
 import unicode
 import widgets/dialog
 import ../board
+import ../copier { Copier }
 import ../rules/strip_list { Item, days_ahead, next_workday, strip_list }
 import ../site_clock { date_of, day_at, day_text, time_text }
 import ../store
@@ -35,14 +36,26 @@ fn message_for(date: time.Date?) -> Message? {
   }
 }
 
+type CopyOutcome = untried | refused | copied(Message)
+
 pub view StripDialog(on.close) {
   var date: time.Date? = date_of(next_workday(board.calendar, day_at(site_clock.now)))
+  var outcome = CopyOutcome.untried
 
   live today = day_at(site_clock.now)
   live message = message_for(@date)
 
+  action copy_message() {
+    skip if running
+
+    shown = @message else return
+    answer = await Copier.write(shown.lines().join("\n"))
+    @outcome = if answer is :written { :copied(shown) } else { :refused }
+  }
+
   <dialog.Dialog aria-label="Strip list" on.close={on.close()}>
-    <h2>"Strip list"</h2>
+    // With the focus on the day, a phone would cover the list with its calendar.
+    <h2 tabindex="-1" autofocus>"Strip list"</h2>
     <div class="stack">
       <label>
         "Day"
@@ -57,6 +70,7 @@ pub view StripDialog(on.close) {
         <div class="message">
           for i, line in message.lines() key i { <div>{line}</div> }
         </div>
+        <div role="status"><CopyNotice outcome={@outcome} shown={message}/></div>
       } else {
         <p class="alert danger problem" role="alert">
           "Pick a day from {day_text(@today)} to {day_text(@today + days_ahead)}."
@@ -64,7 +78,27 @@ pub view StripDialog(on.close) {
       }
       <footer class="row">
         <button on.click={on.close()}>"Close"</button>
+        <button class="primary" disabled={@message is none} on.click={copy_message()}>
+          "Copy"
+        </button>
       </footer>
     </div>
   </dialog.Dialog>
+}
+
+// The time at which it was made changes every minute, and that's no reason to copy it again.
+view CopyNotice(outcome: CopyOutcome, shown: Message) {
+  match outcome {
+    :untried => {}
+    :refused => <p class="alert danger">
+      "This browser wouldn't copy the list. Select the text, and copy it by hand."
+    </p>
+    :copied(sent)
+      if sent.title == shown.title and sent.items == shown.items => <p class="alert success">
+        "Copied."
+      </p>
+    :copied(_) => <p class="alert warning">
+      "The list has changed since you copied it. Copy it again."
+    </p>
+  }
 }

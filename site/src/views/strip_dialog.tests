@@ -1,7 +1,9 @@
-import test_tabs { BrowserTab, css, open_tab, wait }
+import json
+import test_tabs { BrowserTab, css, open_blank_tab, open_tab, wait }
 import ../rules/calendar { Workweek }
 import ../rules/fixtures { each_of }
 import ../rules/job { Job }
+import ../rules/tower { Floor }
 import ../site { at, hold, open_job, small_job }
 import ../typed_site { panel, typed_job }
 
@@ -24,8 +26,16 @@ fn items_on(tab: BrowserTab, date: Str) -> List<Text> {
   items(tab)
 }
 
+fn copied(tab: BrowserTab) -> Text? {
+  tab.click("Copy")
+  tab.copied()
+}
+
+fn notice(tab: BrowserTab) -> Text { tab.texts(css("dialog [role=status] p")).join(" / ") }
+
 fn expect_refused(tab: BrowserTab, days: Str) {
   expect shown(tab) == [] and tab.texts(css(".problem")) == ["Pick a day from {days}."]
+  expect tab.is_disabled("Copy")
 }
 
 // A hidden tab doesn't project the tower for each minute in between.
@@ -64,10 +74,13 @@ test "there's nothing to strip until the winter mix is due, and then it isn't ca
   tab = open_list(typed_job("Winter", levels: [4, 5, 6]))
   expect items(tab) == ["Nothing to strip."]
   expect items_on(tab, "2027-03-05") == ["Nothing to strip."]
+  expect copied(tab)
+    == "Typed Tower: strip list for Fri Mar 5\nMade Mon Mar 1, 9:00 AM\nNothing to strip."
   expect items_on(tab, "2027-03-06") == [
     "Level 2 props: NOT FREE, wait for my OK. Projected Sat Mar 6, 1:00 AM",
     "Level 4 molds: NOT FREE, wait for my OK. Projected Sat Mar 6, 1:00 AM",
   ]
+  expect copied(tab) == shown(tab).join("\n")
 }
 
 // Level 5 is projected to be poured on March 2, and its molds to be free on March 5.
@@ -81,11 +94,14 @@ test "props that a floor has yet to lean on aren't called free, and that floor i
 
 test "the list follows what another tab records" {
   tab = open_list(typed_job())
+  tab.click("Copy")
   other = open_tab("/")
   _ = panel(other, 4, "h2")
   other.click("Record molds off")
   other.click("Record")
   expect items(tab) == ["Level 2 props: free to strip"]
+  expect notice(tab) == "The list has changed since you copied it. Copy it again."
+  expect copied(tab) == shown(tab).join("\n") and notice(tab) == "Copied."
 }
 
 test "what has no date is left off, and so is what's out too soon" {
@@ -186,4 +202,71 @@ test "a list that's opened just after midnight starts from the new day" {
   wait(15s)
   tab.click("Strip list")
   expect shown(tab)[..2] == ["Typed Tower: strip list for Wed Mar 3", "Made Tue Mar 2, 12:00 AM"]
+}
+
+test "Copy gives what's shown, and changes nothing in the tower" {
+  tab = open_job(typed_job())
+  saved = tab.stored(:unsent, "job")
+  tab.click("Strip list")
+  expect notice(tab) == "" and tab.copied() is none
+  expect copied(tab) == """
+    Typed Tower: strip list for Tue Mar 2
+    Made Mon Mar 1, 9:00 AM
+    Level 2 props: free to strip
+    Level 4 molds: free to strip
+    """
+  expect tab.copied() == shown(tab).join("\n") and notice(tab) == "Copied."
+  tab.click("Close")
+  expect tab.is_disabled("Undo") and tab.stored(:unsent, "job") == saved
+}
+
+test "a copy is out of date for another day, and not for another minute" {
+  tab = open_list(typed_job())
+  tab.click("Copy")
+  wait(80s)
+  expect shown(tab)[1] == "Made Mon Mar 1, 9:01 AM" and notice(tab) == "Copied."
+  tab.type("Day", "2027-03-03")
+  expect notice(tab) == "The list has changed since you copied it. Copy it again."
+}
+
+test "a line break in the tower's name doesn't start a line" {
+  tab = open_list(Job { ..typed_job(), name: " East\r\nLevel 3 props  " })
+  expect shown(tab)[0] == "East Level 3 props: strip list for Tue Mar 2"
+  expect copied(tab) == shown(tab).join("\n")
+}
+
+type LockedClipboard {}
+
+LockedClipboard is Copier {
+  fn write(self, _text: Str) -> Copier.write { :refused }
+}
+
+test "if the browser won't copy, the page says so" with Copier = LockedClipboard {} {
+  tab = open_list(typed_job())
+  expect copied(tab) is none and items(tab) == usual_items
+  expect notice(tab) == "This browser wouldn't copy the list. Select the text, and copy it by hand."
+}
+
+test "a long list with a long name fits a phone, and can be copied there" {
+  var job = Job { ..typed_job(), name: "W".repeat(200) }
+  job.tower.floors = List.filled_by(30, i => Floor { type_index: 0, poured: at(-19, 7) + i })
+  tab = open_blank_tab()
+  tab.add_touch_screen()
+  tab.resize(360, 640)
+  tab.visit("/")
+  tab.store(:unsent, "job", json.encode(job))
+  tab.tap("Strip list")
+
+  // Copy scrolls to where that button was, so a tap at once would be ignored as a double press.
+  wait(1s)
+  tab.tap("Copy")
+  expect items(tab).size == 60 and tab.copied() == shown(tab).join("\n")
+  expect not tab.overflows_horizontally(css(".message"))
+  for target in [css("dialog"), css("dialog [role=status] p")] {
+    box = tab.bounding_box(target)
+    expect box.x >= 0.0
+      and box.x + box.width <= 360.0
+      and box.y >= 0.0
+      and box.y + box.height <= 640.0
+  }
 }
