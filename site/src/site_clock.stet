@@ -66,6 +66,14 @@ pub fn day_text(day: Int) -> Text {
 // The day that the device's clock shows at this minute.
 pub fn day_at(minute: Int) -> Int { (minute + offset_at(minute)).floor_div(1440) }
 
+// The first minute of the day after. Some zones change their clocks at midnight, so this searches
+// from the earliest zone's midnight. Every zone is a whole number of quarter hours from UTC.
+pub fn end_of(day: Int) -> Int {
+  var minute = (day + 1) * minutes_per_day - 14 * 60
+  while day_at(minute) <= day { minute += 15 }
+  minute
+}
+
 pub fn date_text(minute: Int) -> Text { day_text(day_at(minute)) }
 
 pub fn time_text(minute: Int) -> Text {

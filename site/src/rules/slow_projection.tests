@@ -247,8 +247,9 @@ test "each day's strip list matches the slow projection" (seed: u32) {
   dates = slow_dates(site)
   outlooks = project(site.tower, site.plan, site.weather, site.now)
   today = day_of(site, site.now)
+  var day_end = site.now
   for day in today..=today + 7 {
-    expect strip_list(site.tower.floors, outlooks, day, site.now, at => day_of(site, at))
-      == slow_strip_list(site, dates, day)
+    while day_of(site, day_end) <= day { day_end += 1 }
+    expect strip_list(site.tower.floors, outlooks, day_end) == slow_strip_list(site, dates, day)
   }
 }

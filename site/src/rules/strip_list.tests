@@ -7,7 +7,7 @@ import ./temperature_log { TemperatureLog }
 import ./tower { Tower, just_typical }
 
 // One floor, whose molds and props are both free a day after its pour.
-fn listed(poured: Int, day: Int, now: Int) -> List<Item>? {
+fn listed(poured: Int, day: Int, now: Int) -> List<Item> {
   tower = Tower {
     types: just_typical(Rules { molds: each_of([:age(24)]), props: each_of([:age(24)]) }),
     floors: [Floor { type_index: 0, poured }],
@@ -15,7 +15,7 @@ fn listed(poured: Int, day: Int, now: Int) -> List<Item>? {
   }
 
   plan = Plan { first_pour: monday, cycle_days: 5, setup_days: 2, mold_sets: 1, workweek: :seven }
-  strip_list(tower.floors, project(tower, plan, mild, now), day, now, at => at / 1440)
+  strip_list(tower.floors, project(tower, plan, mild, now), (day + 1) * 1440)
 }
 
 fn both(readiness: Readiness) -> List<Item> {
@@ -35,16 +35,15 @@ test "a list starts on the first working day after today" {
 }
 
 test "only today and the seven days after it have a list" {
-  now = each(hour(24), hour(48) - 1)
-  for day in [monday + 1, monday + 8] { expect listed(hour(0), day, now) == both(:free) }
-  for day in [monday, monday + 9, Int.min_value(), Int.max_value()] {
-    expect listed(hour(0), day, now) is none
+  for day in [monday, monday + 7] { expect can_list(day, monday) }
+  for day in [monday - 1, monday + 8, Int.min_value(), Int.max_value()] {
+    expect not can_list(day, monday)
   }
 }
 
 test "the last minute of a day is due that day, and midnight isn't" {
   expect listed(hour(24) - 1, monday + 1, hour(30)) == both(:held(hour(48) - 1))
-  expect listed(hour(24), monday + 1, hour(30)) is some([])
+  expect listed(hour(24), monday + 1, hour(30)) == []
   expect listed(hour(24), monday + 2, hour(30)) == both(:held(hour(48)))
 }
 

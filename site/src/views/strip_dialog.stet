@@ -4,7 +4,7 @@ import unicode
 import widgets/dialog
 import ../board
 import ../copier { Copier }
-import ../rules/strip_list { Item, days_ahead, next_workday, strip_list }
+import ../rules/strip_list { Item, can_list, days_ahead, next_workday, strip_list }
 import ../site_clock { date_of, day_at, day_text, time_text }
 import ../store
 import ../words
@@ -25,7 +25,8 @@ fn item_text(item: Item) -> Text {
 // This is none for a day that's refused.
 fn message_for(date: time.Date?) -> Message? {
   day = (try date).day_number()
-  items = try strip_list(store.job.tower.floors, board.usual_outlooks, day, site_clock.now, day_at)
+  if not can_list(day, day_at(site_clock.now)) { return none }
+  items = strip_list(store.job.tower.floors, board.usual_outlooks, site_clock.end_of(day))
 
   // A name from a copy may have line breaks in it.
   name = unicode.words(store.job.name).join(" ")

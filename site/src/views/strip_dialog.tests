@@ -1,6 +1,7 @@
 import json
 import test_tabs { BrowserTab, css, open_blank_tab, open_tab, wait }
 import ../rules/calendar { Workweek }
+import ../rules/conditions { Rules }
 import ../rules/fixtures { each_of }
 import ../rules/job { Job }
 import ../rules/tower { Floor }
@@ -165,6 +166,22 @@ test "the hour that's repeated before midnight belongs to the day that the Sched
   tab.click("Strip list")
   expect items_on(tab, "2027-04-03")
     == ["Level 4 molds: NOT FREE, wait for my OK. Projected Sat Apr 3, 11:00 PM"]
+}
+
+// Level 4's molds are projected for the first minute of March 4, or the minute before it.
+test "what's projected for midnight isn't due the day before" {
+  (zone, minutes_ahead) =
+    each(("Pacific/Kiritimati", 840), ("Asia/Kathmandu", 345), ("Pacific/Pago_Pago", -660))
+  is_just_before = each(false, true)
+  var job = typed_job()
+  job.tower.types[0].rules = Rules { molds: each_of([:age(7 * 24)]) }
+  job.tower.floors[3].poured = at(-4, 0) - minutes_ahead - if is_just_before { 1 } else { 0 }
+  expect items_on(open_list(job, zone: zone), "2027-03-03")
+    == if is_just_before {
+      ["Level 4 molds: NOT FREE, wait for my OK. Projected Wed Mar 3, 11:59 PM"]
+    } else {
+      ["Nothing to strip."]
+    }
 }
 
 test "the cold spell has no effect on the list" {
