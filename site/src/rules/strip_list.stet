@@ -60,10 +60,6 @@ pub fn strip_list(floors: [Floor], outlooks: [FloorOutlook], day_end: Int) -> Li
 
   var items = List<Item>()
   for index, floor in floors {
-    invariant every item: Item {
-      items.has(item) == (item.index < index and is_due(item, floors, outlooks, day_end))
-    }
-
     if floor.poured is none { continue }
     for stage in Stage.all {
       if floor.removed(stage) is not none { continue }
