@@ -123,10 +123,12 @@ These are proved, in site/src/rules, for every input on which the code returns. 
 16. **The changes that are listed are exactly those that accepting makes.** A list is accepted only if it has every change of status on a poured floor, and no other. That's checked on every call, and it's proved that the check is right, that the form's own list passes it while the tower and the minute are the same, and that a refusal changes nothing. Just the levels in the range get the type, and a range is refused just when it's backward or leaves the tower (assignment.stet). That the form reads the levels, and draws the list that it passes on, is only tested.
 17. **Adding, renaming or deleting a type changes no floor's conditions or records.** A new type is a copy, on no floors. A name is refused just when it's too short, too long or taken, a new type also when there are 20, and a deletion just when a floor has the type (floor_types.stet). Floors that are added take the old top floor's type (job.stet). Trimming and comparing names are left to Stet's `unicode`.
 18. **A pour's missing props are all found.** They're just those that an unpoured floor needs by its own number, and that are recorded as out (missing_props.stet). That the three places show them is only tested.
+19. **The strip list has everything that's in place and due, once each, and nothing else.** It has just the molds and props of poured floors that aren't recorded as removed, and are free already or projected for before the day ends, in order. It starts on the first working day after today, and a day is refused just when it's past or more than 7 days ahead (strip_list.stet). Finding today and the day's end in the device's zone, and leaving out the cold spell, are only tested.
+20. **The strip list marks as free just what the records have freed,** whatever the forecast and the plan say. So it never marks props as free while a floor above needs them (strip_list.stet). The words of each line, that what's copied is what's shown, and that the tower and Undo are left alone are only tested. A browser's refusal to copy is tested with a stand-in.
 
 Everything else is only tested. The ranges and the order of readings are checked at run time as a tower is loaded. So are the number of types, their names, and that every floor has one, which are checked again at any change that isn't proved to keep them (tower.stet).
 
-- **The projected dates** are compared with a slow model (slow_projection.tests) on generated towers that have up to three types, pours, readings, gaps, sensors, tests, removals and a change of the clocks (drawn_sites.tests). The same towers test why a pour is late, and that a cold spell never brings a date forward.
+- **The projected dates** are compared with a slow model (slow_projection.tests) on generated towers that have up to three types, pours, readings, gaps, sensors, tests, removals and a change of the clocks (drawn_sites.tests). The same towers test each day's strip list, why a pour is late, and that a cold spell never brings a date forward.
 - **Saving, Undo and all that the page draws** have page tests, which compare what it shows with two small towers that are worked out by hand, in site/src/site.tests and typed_site.tests. No proof covers the page's state or its views.
 - **Opening a tower from before there were types** is tested on text in the old format (job.tests, own_type.tests).
 
@@ -146,7 +148,7 @@ The owner has confirmed when a floor can stand, the colder reading, the defaults
 ## The code
 
 - site/src/rules has the rules, with no vars or views.
-- site/src/store.stet, board.stet, cold_spell.stet and site_clock.stet have the page's state.
+- site/src/store.stet, board.stet, cold_spell.stet and site_clock.stet have the page's state, and copier.stet has the clipboard.
 - site/src/views has the views, each beside its styles and tests.
 
 The page uses Stet's look, tabs, dialogs, menus, toasts, tooltips, uploads, icons, data_table and undo. It leaves out these parts:
@@ -154,4 +156,6 @@ The page uses Stet's look, tabs, dialogs, menus, toasts, tooltips, uploads, icon
 - extra/sortable, since the order of conditions means nothing.
 - extra/zoomable, since the chart's rows are buttons with text, and a tall tower is paged instead.
 - widgets/range_slider, since a cold spell is moved as a whole and keeps its length, and a range of levels is typed.
+- extra/code_view for the strip list, which is a message and not code, and has to say when its copy is out of date.
+- toasts for the result of Copy, which has to stay beside the list.
 - data_table on the Tower screen, whose rows are slices of one drawing.
