@@ -103,33 +103,40 @@ While the conditions are unmet it's **Out too soon**, with a red warning at the 
 
 ## The rules that it keeps
 
-These are proved, in site/src/rules, for every input on which the code returns. Each says where its proof stops.
+The numbered rules are proved, in site/src/rules. A proof covers every input, though it doesn't rule out a crash. Three things that the rules depend on are **only tested**:
 
-1. **A forecast never meets a condition.** A floor's molds are free exactly when its records meet all their conditions in its own type, whatever the forecast and the plan say. With no conditions entered for that type, nothing is free (projection.stet, evidence.stet).
-2. **Warmth is just what the right log shows, and gaps earn none.** The time between two readings earns the colder one's degrees above the datum of the floor's type, from the pour on. A floor with any reading of its own goes by its sensor alone. The claims define both apart from the code. If a log is silent for longer than the allowed hours, a floor has no more warmth at the end of that silence than at its start. Nor does it ever have more than a whole life at its log's warmest reading would give (warmth.stet, evidence.stet). The gaps that the page lists and shades are only tested.
-3. **Props are never free while a floor above needs them.** They're free exactly when their own conditions are met, their floor can stand, and so can each floor above that reaches them by its own type's number, including any that's yet to be poured. Nor is their projected date ever before the date on which one of those floors can stand (projection.stet).
-4. **"Free" means met and still in place.** Anything that's recorded as removed while its conditions aren't met is "out too soon" (status.stet).
-5. **An early removal is never in good order.** Molds or props are plain "Removed" exactly when, by the records as they stand, they were free at the minute that they came off. If they've become free only since, they're "Removed early" (projection.stet, status.stet). By how long, the form's warning and what each screen draws are only tested.
-6. **Nothing is projected for the past.** A projected release is later than now, and a projected pour is no earlier than now (projection.stet). Just when they fall is only tested.
-7. **What's named as holding a floor decides its date.** A named clause has the release's own date, nothing that's joined to it by "or" is quicker, and every other condition can be met by then. A floor that's named as holding props is their own or one that leans on them, and can stand on just that date. Nothing is held by a clause that's met already, or by a floor above that can stand. A clause that's in two conditions isn't credited in one that an "or" meets sooner (outlook.stet, projection.stet). Each clause's projected date, and which one is named in a tie, are only tested.
-8. **The tower never uses more sets of molds than there are,** at any minute from when setting up starts for its first projected pour. A set that's still up isn't counted as back before now or before it's free. A pour goes without a date only if the floor below has none, or no set has a date for coming back (projection.stet). Recorded pours aren't held to the stock, since the diary takes whatever has happened. The proof needs floors to be poured from the bottom up, which is proved of recording or erasing a pour, resizing the tower and opening a copy (diary.stet, job.stet). That a pour waits no longer than it has to is only tested.
-9. **No record is dated in the future.** A reading, pour, test or removal that's entered can't be, and one that could have happened is accepted and stored as it was given (temperature_log.stet, diary.stet). A copy that has one of any kind isn't opened, nor is one with a pour that isn't after the one below, or a test or a removal that isn't after its pour (job.stet). So waiting, with no new record, meets no clause about warmth or a test (evidence.stet). That a good copy does open, and that the page passes these rules the present time, are only tested. If the device's clock goes back, the tower in the browser can have such records, and the page only warns of them.
-10. **The import doesn't guess between columns.** It takes a column unasked only if that's the one column with a unit of temperature, or the one column of numbers after the time, and never one without a unit when another has one (log_file.stet). A pick is open to you whenever more than one column has numbers, and once one is picked it offers no readings but that column's (import_draft.stet).
-11. **Imported readings come from that column, in its unit.** Each is a number in that column, converted and rounded down to a tenth of a degree, to within 0.00001°. The unit is the one in the column's heading, or else the chosen one, and with neither there's nothing to add (log_file.stet, import_draft.stet). A log gains no readings but those that it's given (temperature_log.stet). Splitting the text into columns, recognizing headings, units and numbers, each reading's time and zone, which other lines are left out, and the dialog's forgetting its answers for new text and handing the readings to the chosen log are only tested, partly on generated files.
-12. **No reading comes from a line that doesn't match its headings.** Of the lines under a set of headings, just those with a number beyond the last heading, or that end before a headed column with numbers, are found not to match (sheet.stet), and a line that's marked so gives no reading (log_file.stet). Which headings a line is under, and marking the lines that were found, are only tested, on generated files.
-13. **Conditions are stored as they're entered.** Adding, changing or removing a clause alters just that clause, in its own stage and condition, and a condition goes only with its last clause (conditions.stet). That the form passes on the right type, clause and place is only tested.
-14. **A floor that's waiting for warmth never has a quiet log without a warning.** A floor is found to be losing warmth exactly when it's poured, its log is quiet, and one of its own type's unmet conditions has a clause about warmth (quiet_log.stet). That the page shows the warning for those floors is only tested.
-15. **Whether a floor can stand depends on its own type, and on no other.** It's the same whatever the other types say, and whichever the other floors have (evidence.stet). So giving a type to a range changes the status of no molds outside it (assignment.stet). That projected dates go by the floor's own datum is only tested.
-16. **The changes that are listed are exactly those that accepting makes.** A list is accepted only if it has every change of status on a poured floor, and no other. That's checked on every call, and it's proved that the check is right, that the form's own list passes it while the tower and the minute are the same, and that a refusal changes nothing. Just the levels in the range get the type, and a range is refused just when it's backward or leaves the tower (assignment.stet). That the form reads the levels, and draws the list that it passes on, is only tested.
-17. **Adding, renaming or deleting a type changes no floor's conditions or records.** A new type is a copy, on no floors. A name is refused just when it's too short, too long or taken, a new type also when there are 20, and a deletion just when a floor has the type (floor_types.stet). Floors that are added take the old top floor's type (job.stet). Trimming and comparing names are left to Stet's `unicode`.
-18. **A pour's missing props are all found.** They're just those that an unpoured floor needs by its own number, and that are recorded as out (missing_props.stet). That the three places show them is only tested.
-19. **The strip list has everything that's in place and due, once each, and nothing else.** It has just the molds and props of poured floors that aren't recorded as removed, and are free already or projected for before the day ends, in order. It starts on the first working day after today, and a day is refused just when it's past or more than 7 days ahead (strip_list.stet). Finding today and the day's end in the device's zone, and leaving out the cold spell, are only tested.
-20. **The strip list marks as free just what the records have freed,** whatever the forecast and the plan say. So it never marks props as free while a floor above needs them (strip_list.stet). The words of each line, that what's copied is what's shown, and that the tower and Undo are left alone are only tested. A browser's refusal to copy is tested with a stand-in.
+- **The page around them.** That's what a form passes to a rule, the present time, all that's drawn or worded, saving, Undo, and keeping two tabs in step. A rule is right about the records that it's given, and no proof says that none was lost on the way.
+- **Just when a projected date falls.** That includes the warmth that a forecast gives above each floor's datum, which days are worked, the days allowed for setting up, and the reason given for a late pour.
+- **Making sense of a log's text.** That's splitting it into columns, recognizing headings, units and numbers, each reading's time and zone, and which lines are left out. If a note is taken for a heading, or a total for a temperature, rules 10 to 12 still hold, and the readings are wrong. So check the preview.
+
+REVIEWS.md has the bugs that have been found in those parts.
+
+1. **A forecast never meets a condition.** A floor's molds are free exactly when its records meet all its type's conditions for molds, whatever the forecast and the plan say. With no conditions entered, nothing is free (projection.stet, evidence.stet).
+2. **Warmth is just what the right log shows, and gaps earn none.** From the pour on, the time between two readings earns the colder one's degrees above the floor's datum. A silence of more than the allowed hours earns nothing. A floor with any reading of its own goes by its sensor alone. No floor has more warmth than if it had always been at its log's warmest reading (warmth.stet, evidence.stet). The page's list of gaps is only tested.
+3. **Props are never free while a floor above needs them.** They're free exactly when their own conditions are met, their floor can stand, and so can every floor above that needs them, poured or not. Nor are they projected to be free before all those floors can stand (projection.stet).
+4. **"Free" means met and still in place.** Anything that's recorded as removed while its conditions aren't met is "Out too soon" (status.stet).
+5. **An early removal never counts as in good order.** Molds or props are plain "Removed" exactly when the records, as they now stand, show that they were free at the minute that they came off. If they've become free only since, they're "Removed early" (projection.stet, status.stet). By how long is only tested.
+6. **Nothing is projected for the past.** A projected release is later than now, and a projected pour is no earlier than now (projection.stet).
+7. **What's named as holding molds or props is what decides their date.** If it's a clause, they have that clause's date, no clause joined to it by "or" is quicker, and every other condition can be met by then. If it's a floor, it's their own or one that needs them, and they have the date on which it can stand. Nothing is held by a clause that's met already, or by a floor above that can stand (outlook.stet, projection.stet). Which is named in a tie is only tested.
+8. **Projected pours never need more sets of molds than there are.** A floor has a set from when its setting up starts. A set that's still up isn't counted as back before now, or before it's free. A pour goes without a date only if the floor below has none, or no set has a date for coming back (projection.stet). Recorded pours aren't held to the stock, since the diary takes whatever has happened. This rule needs floors to be poured from the bottom up, and the diary, resizing the tower and opening a copy all keep them so (diary.stet, job.stet).
+9. **No record can be entered for the future.** A reading, pour, test or removal that could have happened is stored as it was given, and a reading replaces any for the same minute (temperature_log.stet, diary.stet). A copy isn't opened if it has a record from the future, or pours, tests or removals in an impossible order (job.stet). So waiting, with no new record, meets no clause about warmth or a test (evidence.stet). The exception is if the device's clock goes back, and then the page only warns. That a good copy does open is only tested.
+10. **The import doesn't guess between columns.** It takes a column unasked only if that's the one column with a unit of temperature, or the one column of numbers after the time. It never takes one without a unit when another has one (log_file.stet). You can pick whenever more than one column has numbers, and then just that column is read (import_draft.stet).
+11. **Imported temperatures come from that column, in its unit.** Each is a number in that column, converted and rounded down to a tenth of a degree. The unit is the one in the column's heading, or else the one that you chose. With neither, nothing can be added (log_file.stet, import_draft.stet). A log gains no readings but those that it's given (temperature_log.stet).
+12. **A line that doesn't match its headings gives no reading.** A line is found not to match exactly when it has a number beyond the last heading, or ends before a headed column that has numbers (sheet.stet). A line that's marked as not matching is never read (log_file.stet). Finding which headings a line is under, and marking it, are only tested.
+13. **Conditions are stored as they're entered.** Adding, changing or removing a clause alters just that clause, and a condition goes only with its last clause (conditions.stet).
+14. **Every floor that's waiting for warmth on a quiet log is found for the warning.** Those are just the poured floors whose log is quiet, and that have an unmet condition with a clause about warmth (quiet_log.stet).
+15. **Whether a floor can stand depends on its own type, and on no other** (evidence.stet). So giving a type to a range of levels changes the status of no molds outside it (assignment.stet).
+16. **When you give a type to some levels, the changes that are listed are exactly those that accepting makes.** The list is checked again each time that you accept, and it passes if the tower and the minute are the same. If it doesn't, nothing changes. Just the levels in the range get the type, and a range is refused just when it's backward or leaves the tower (assignment.stet).
+17. **Adding, renaming or deleting a type changes no floor's conditions or records.** A new type is a copy, on no floors. A name is refused just when it's too short, too long or taken. A 21st type is refused too, and a deletion is refused just when a floor has the type (floor_types.stet). Floors that are added take the old top floor's type (job.stet). Trimming and comparing names are left to Stet's `unicode`.
+18. **A pour's missing props are all found.** They're just those that an unpoured floor needs, and that are recorded as out (missing_props.stet).
+19. **The strip list has everything that's in place and due, once each, in order, and nothing else.** Those are the molds and props of poured floors that aren't recorded as removed, and are free already or projected for before the day ends. The list starts on the first working day after today, and a day is refused just when it's past or more than 7 days ahead (strip_list.stet). Finding today and the day's end in the device's zone, and leaving out the cold spell, are only tested.
+20. **The strip list marks as free just what the records have freed,** whatever the forecast and the plan say. So it never marks props as free while a floor above needs them (strip_list.stet). That what's copied is what's shown, and that the tower and Undo are left alone, are only tested.
 
 Everything else is only tested. The ranges and the order of readings are checked at run time as a tower is loaded. So are the number of types, their names, and that every floor has one, which are checked again at any change that isn't proved to keep them (tower.stet).
 
 - **The projected dates** are compared with a slow model (slow_projection.tests) on generated towers that have up to three types, pours, readings, gaps, sensors, tests, removals and a change of the clocks (drawn_sites.tests). The same towers test each day's strip list, why a pour is late, and that a cold spell never brings a date forward.
-- **Saving, Undo and all that the page draws** have page tests, which compare what it shows with two small towers that are worked out by hand, in site/src/site.tests and typed_site.tests. No proof covers the page's state or its views.
+- **Saving, Undo and all that the page draws** have page tests, which compare what it shows with two small towers that are worked out by hand, in site/src/site.tests and typed_site.tests. A browser's refusal to copy is tested with a stand-in.
+- **The import** is tested on files that are written by hand, and on generated ones.
 - **Opening a tower from before there were types** is tested on text in the old format (job.tests, own_type.tests).
 
 ## Where the brief was silent
