@@ -77,3 +77,86 @@ README.md doesn't name these, and an owner might want them or not:
 - **"Copied." turns into "The list has changed… Copy it again" within about a minute** if a line is waiting for warmth, since its projected time moves on a minute each minute. A real change then looks the same.
 - **The day that molds come off counts as a whole day of setting up.** With 2 days to set up, molds that came off on 28 February at 18:00, after the shift, give a pour on 2 March.
 - **The made-up tower's strip list doesn't say that it's made up.** It reads "Level 8 props: free to strip", like a real one.
+
+## 9 January 2027, second review, at e30a9bc
+
+**Tried,** in the built page in Chromium, where the first review hadn't looked:
+
+- **These held up:** killing the browser just after a low test, going Back to a tab that had missed a save, changing the device's zone, downloading and reopening a copy, odd names, dates typed key by key, strengths in six locales, sorting and erasing readings, and dragging the cold spell off the chart. 12,000 mangled logs caused no panic. A file of 600,000 lines took under 5 s to read, and a copy with 500,000 readings opened.
+- **These gave the findings below:** other ways to write a log's times and units, printing to PDF, changing the plan partway up, moving two pours, and the stated cost of the cold.
+
+Nothing broke a claim. The numbers go on from the first review's, whose bugs haven't been mended. **Bug 4 is wider than it says:** an open "Import readings" form also goes into a tower that another tab has put in its place, and freed that tower's molds.
+
+### Bugs, worst first
+
+In bugs 7 to 11 it's 1 March 2027 at 09:00 UTC. Level 1 was poured on 28 February at 07:00, its molds need 90 °C·h, and the text is pasted into the empty site log.
+
+**7. Under a heading in tenths of a degree, 5 °C is logged as 50 °C.**
+
+    Time,Temp (0.1 °C)
+    2027-02-28 07:00,50
+    2027-02-28 08:00,50
+    2027-02-28 09:00,50
+
+- Right: 10 °C·h and Held, or else nothing is added. README.md says that the unit is the one in the column's heading, and this one isn't a degree.
+- Seen: with no question, three readings of 50.0 °C, and the molds are Free. The preview does show that figure. The same under `Temp (tenths of °C)` and `Temp (°C x10)`.
+
+**8. The end of an hour's span is read as an offset from UTC, so each hour earns double.**
+
+    Date,Hour,Temp (°C)
+    2027-02-28,07:00-08:00,25
+    2027-02-28,08:00-09:00,25
+    2027-02-28,09:00-10:00,25
+
+- Right: Held, since three hours at 25 °C can't earn more than 75 °C·h. The lines may be left out and counted, as they are when written `07:00 - 08:00`.
+- Seen: readings at 15:00, 17:00 and 19:00, nothing left out, no word of an offset, and the molds are Free. One such line could fairly be an offset. But `22:00-23:00` is taken for one too, and no zone is 23 hours from UTC.
+
+**9. A row of units with "time" or "date" in it throws away the headings above it, and their zone.**
+
+    Time (UTC+10:00),Temp
+    Date and time,°C
+    2027-02-28 07:00,50
+    2027-02-28 08:00,50
+    2027-02-28 09:00,50
+
+- Right: those times are before the pour, so 0 °C·h and Held, as with `yyyy-mm-dd hh:mm,°C` in that row. README.md says that a row of units goes on with the headings, and that the zone in the time's heading is the zone of the times.
+- Seen: the times are taken as the device's, the preview names no zone, and the molds are Free. The same with `datetime,°C`. A note does it too, and the unit is lost: under `Time,Temp (°F)`, the row `Last update,today` makes the page ask for a unit, accept °C, and read "the temperature from today".
+
+**10. A time with `p. m.` is logged as the morning.**
+
+    Date,Time,,Temp (°C)
+    2027-02-28,7:00,p. m.,50
+    2027-02-28,8:00,p. m.,50
+    2027-02-28,9:00,p. m.,50
+
+- Right: the lines are left out and counted, as README.md says of AM and PM, and as they are with `p.m.`. Spanish writes it with the space.
+- Seen: readings from 7:00 AM to 9:00 AM, nothing left out, and the molds are Free.
+
+**11. Lines above the first readable date are dropped without being counted.**
+
+    Time,Temp (°C)
+    28/02/2027 07:00,10
+    28/02/2027 08:00,10
+    2027-02-28 09:00,10
+    2027-02-28 10:00,10
+
+- Right: "Left out: 2 lines that couldn't be read", which the preview says when the lines in that format come last. README.md says that a line with no date in the usual column is left out and counted.
+- Seen: "2 readings", and nothing left out. A file of 60,000 lines lost its first 59,900 that way. This frees nothing, but the warmth is lost with no warning in the preview.
+
+**12. Print leaves things off the paper.**
+
+- Input: print on A4, upright. First the Schedule of a tower with 40 floors, and then the made-up tower's Tower screen.
+- Right: every floor, or a line that says that some are missing. And the whole timeline.
+- Seen: the Schedule stops at Level 25, and the settings are printed over "1–25 of 40". The timeline is cut off in early April, with a scroll bar under it, so the releases of the top three floors' props aren't drawn.
+
+### For the owner to decide
+
+The first two can free molds too soon. In each, three readings of 50 °C from before the pour were logged as after it, and the molds were Free.
+
+- **An offset in a column of its own is ignored,** as in `2027-02-28,07:00,+10:00,50` under `Date,Time,Offset,Temp (°C)`. The preview doesn't say so.
+- **Of two columns of times, the first is taken.** Under `Uploaded,Measured,Temp (°C)`, that's the time of the upload. The page doesn't ask, or name the column.
+- **Changing the cycle or the working week replans from the first pour, and not from the last.** With 20 floors poured five days apart, going to six days moved the next pour from 4 March to 24 March, "On plan". Going from a seven-day week to five moved it to 13 April.
+- **"It would delay no molds and no pours" goes by whole days, and leaves out props.** It said that of a spell that moved a floor's molds from 7:00 AM to 9:24 PM, after the shift, and of one that moved its props by a week.
+- **A pour that has been moved no longer follows the floor below,** even if Move was pressed with the date unchanged, and the Schedule doesn't mark it. Moving Level 2 to 19 March then left Level 3 planned for 10 March, though the form said that the floors above "move with it".
+- **A saved tower that can't be read is replaced at the first change,** with no "This replaces…" in Start a tower. Its text stays in the browser's storage, but the page offers no way to download it. This was seen only by altering what was stored.
+- **A refused datum, or hours between readings, gets "This isn't valid",** after the field's label and hint run together, with no word of what's allowed. The old value stays.
