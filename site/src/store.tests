@@ -1,0 +1,99 @@
+// Two tabs on one tower, in a browser that can't always save.
+import json
+import test_tabs { BrowserTab, css, open_tab }
+import ./rules/conditions { Rules }
+import ./rules/fixtures { each_of }
+import ./rules/tower { Floor, TestResult }
+import ./site { at, job_with, open_job, story }
+
+with test_tabs
+
+const out_of_date = "This tab is out of date, so what it shows as free may not be. Another tab has saved since this one couldn't. Download a copy to keep this tab's changes, and then reload."
+const refused = "Nothing was changed, since this tab is out of date."
+
+// Level 1's molds need a test of 15 MPa, and have one of 17.
+fn tested_job() -> Job {
+  rules = Rules { molds: each_of([:strength(15, 1000)]), props: each_of([:age(240)]) }
+  tests: List<TestResult> = [TestResult { at: at(-1, 20), strength: 17 }]
+  poured = Floor { type_index: 0, poured: at(-1, 7), tests }
+  job_with(rules, [poured, Floor { type_index: 0 }, Floor { type_index: 0 }])
+}
+
+fn show_level_1(tab: BrowserTab) {
+  tab.click("Tower")
+  tab.click(story(1))
+}
+
+fn record_test(tab: BrowserTab, strength: Int) {
+  show_level_1(tab)
+  tab.click("Record test")
+  tab.type("Strength in MPa", "{strength}")
+  tab.click("Record")
+}
+
+// Level 1's diary, and the status of its molds.
+fn level_1(tab: BrowserTab) -> List<Text> {
+  show_level_1(tab)
+  tab.texts(css(".diary li b")) + tab.texts(css("[data-stage=molds] .badge"))
+}
+
+const held_by_low_test: List<Text> = ["Pour", "Test of 17.0 MPa", "Test of 12.0 MPa", "Held"]
+
+fn try_click(tab: BrowserTab, button: Str) {
+  if tab.is_enabled(button) { tab.click(button) }
+}
+
+fn is_warned(tab: BrowserTab) -> Bool { tab.texts(css(".notice")).has(out_of_date) }
+
+fn import_unsaved(tab: BrowserTab) {
+  tab.click("Temperatures")
+  tab.click("Import readings")
+  tab.type("Readings", "Time,Temp (°C)\n2027-02-28 07:00,10\n2027-02-28 08:00,10")
+  tab.set_storage_full(true)
+  tab.click("Add readings")
+  tab.set_storage_full(false)
+  expect tab.has_text(css(".notice"), "This browser couldn't save your changes.")
+  expect not is_warned(tab)
+}
+
+test "a tab that couldn't save doesn't erase another's low test, and keeps its own work" {
+  first = open_job(tested_job())
+  second = open_tab("/")
+  import_unsaved(first)
+  record_test(second, 12)
+
+  try_click(first, "Undo")
+  try_click(first, "Redo")
+  expect level_1(second) == held_by_low_test
+  expect is_warned(first) and not is_warned(second)
+
+  first.click("Temperatures")
+  first.type("Temperature now, in °C", "9")
+  first.click("Log it")
+  expect first.is_visible(refused) and not first.is_visible("Logged 1 reading.")
+
+  first.click("More")
+  first.click("Download a copy")
+  expect json.decode<Job>(first.downloads()[0].text()).tower.site_log.readings.map(it => it.at)
+    == [at(-1, 7), at(-1, 8)]
+
+  for tab in [first, second] {
+    tab.reload()
+    expect level_1(tab) == held_by_low_test and not is_warned(tab)
+  }
+}
+
+test "a tab that's out of date makes no strip list, even if one was open" {
+  first = open_job(tested_job())
+  import_unsaved(first)
+  first.click("Tower")
+  first.click("Strip list")
+  expect first.texts(css(".message > div"))[2..] == ["Level 1 molds: free to strip"]
+
+  is_reopened = each(true, false)
+  if is_reopened { first.click("Close") }
+  record_test(open_tab("/"), 12)
+  if is_reopened { first.click("Strip list") }
+  expect first.count(css(".message")) == 0 and first.is_disabled("Copy")
+  expect first.texts(css(".problem")) == ["This tab is out of date, so it can't make a strip list."]
+}
