@@ -1,7 +1,7 @@
 // Two tabs on one tower, in a browser that can't always save.
 import json
 import test_tabs { BrowserTab, css, open_tab }
-import ./rules/conditions { Rules }
+import ./rules/conditions { Megapascals, Rules }
 import ./rules/fixtures { each_of }
 import ./rules/tower { Floor, TestResult }
 import ./site { at, job_with, open_job, story }
@@ -96,4 +96,59 @@ test "a tab that's out of date makes no strip list, even if one was open" {
   if is_reopened { first.click("Strip list") }
   expect first.count(css(".message")) == 0 and first.is_disabled("Copy")
   expect first.texts(css(".problem")) == ["This tab is out of date, so it can't make a strip list."]
+}
+
+// A missed save is a third tab's, and comes while this one is frozen.
+type Act = record | undo | redo | miss_a_save
+data Step { is_first: Bool, act: Act, is_full: Bool }
+type Steps = List<Step> where it.size <= 8
+
+fn saved_job(tab: BrowserTab) -> Job {
+  json.decode<Job>(tab.stored(:unsent, "job") else panic("the tower was saved"))
+}
+
+fn saved_tests(tab: BrowserTab) -> List<Int> {
+  saved_job(tab).tower.floors[0].tests.map(it => it.strength.units / 10)
+}
+
+fn take_step(tab: BrowserTab, step: Step, strength: Int) {
+  tab.set_storage_full(step.is_full)
+  match step.act {
+    :record => record_test(tab, strength)
+    :undo => try_click(tab, "Undo")
+    :redo => try_click(tab, "Redo")
+    :miss_a_save => {
+      tab.set_storage_full(false)
+      var saved = saved_job(tab)
+      outcome = TestResult { at: at(0, 9), strength: Megapascals.units(strength * 10) }
+      saved.tower.floors[0].tests.push(outcome)
+      tab.store(:unsent, "job", json.encode(saved), is_heard: false)
+    }
+  }
+
+  tab.set_storage_full(false)
+}
+
+test "no tab erases what another has saved, or hides it without a warning" (steps: Steps) {
+  set_time_limit(5m)
+  tabs = [open_job(tested_job()), open_tab("/")]
+
+  // Each test has a strength of its own, and this says which tab saved it.
+  var savers = Map<Int, Int>()
+  for index, step in steps {
+    actor = if step.act == :miss_a_save { 2 } else { Int(step.is_first) }
+    before = saved_tests(tabs[0])
+    take_step(tabs[Int(step.is_first)], step, index + 1)
+    after = saved_tests(tabs[0])
+    expect before.all(it => after.has(it) or savers.get(it) == actor)
+    for strength in after {
+      if not before.has(strength) { savers[strength] = actor }
+    }
+
+    for own, tab in tabs {
+      heard = after.filter(it => savers.get(it) == 1 - own)
+      shown = level_1(tab)
+      expect is_warned(tab) or heard.all(it => shown.has("Test of {it}.0 MPa"))
+    }
+  }
 }
