@@ -19,6 +19,14 @@ A first visit shows a made-up tower. **Start a tower** begins your own, with no 
 
 Changes can be undone until the page is reloaded, and the tower can be downloaded and opened elsewhere. A copy isn't opened if it has a record from the future, or pours, tests or removals in an order that the diary would have refused. The browser holds about 150,000 readings. If a change can't be saved, the page warns, and the browser asks before it's closed or reloaded.
 
+## Two tabs
+
+Tabs share the tower, and no Undo, Redo or edit in one erases what another has saved. A save in another tab ends this tab's Undo and Redo.
+
+A tab with changes that it couldn't save is **out of date** once another tab has saved. It warns of that, makes no strip list, and refuses Undo, Redo and edits until it's reloaded. Its unsaved work can still be downloaded. You can also choose to replace the tower from there, and Undo then brings back the one that the other tab saved.
+
+**The limit** is that a browser has no lock on its storage, so if two tabs save within a few milliseconds, one change may be lost.
+
 ## The strip list
 
 **Strip list,** on the Tower screen, writes what's to be stripped on one day, as a message for a crew that never sees the page.

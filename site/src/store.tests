@@ -5,6 +5,7 @@ import ./rules/conditions { Megapascals, Rules }
 import ./rules/fixtures { each_of }
 import ./rules/tower { Floor, TestResult }
 import ./site { at, job_with, open_job, story }
+import ./typed_site { show_type, shown_type, type_names, typed_job }
 
 with test_tabs
 
@@ -48,7 +49,7 @@ fn is_warned(tab: BrowserTab) -> Bool { tab.texts(css(".notice")).has(out_of_dat
 fn import_unsaved(tab: BrowserTab) {
   tab.click("Temperatures")
   tab.click("Import readings")
-  tab.type("Readings", "Time,Temp (°C)\n2027-02-28 07:00,10\n2027-02-28 08:00,10")
+  tab.type("Readings", "Time,Temp (°C)\n2027-02-28 07:00,11\n2027-02-28 08:00,11")
   tab.set_storage_full(true)
   tab.click("Add readings")
   tab.set_storage_full(false)
@@ -98,6 +99,49 @@ test "a tab that's out of date makes no strip list, even if one was open" {
   expect first.texts(css(".problem")) == ["This tab is out of date, so it can't make a strip list."]
 }
 
+test "a tab that's out of date doesn't seem to have deleted or added a type" {
+  tab = open_job(typed_job())
+  import_unsaved(tab)
+  record_test(open_tab("/"), 12)
+  show_type(tab, "Winter")
+  tab.click("Delete Winter")
+  expect tab.is_visible(refused) and not tab.is_visible("Deleted Winter. Undo brings it back.")
+
+  tab.click("New type")
+  tab.type("Type's name", "Roof")
+  tab.click("Add")
+  expect shown_type(tab) == "Winter: On no floors" and type_names(tab).size == 4
+}
+
+test "a tab that's out of date can replace the tower, and Undo brings back what was saved" {
+  first = open_job(tested_job())
+  second = open_tab("/")
+  import_unsaved(first)
+  record_test(second, 12)
+
+  is_full = each(true, false)
+  first.set_storage_full(is_full)
+  first.click("More")
+  first.click("Load the example")
+  first.click("Replace")
+  expect second.texts(css("h1")) == [if is_full { "Test Tower" } else { "Quayside Tower" }]
+  expect is_warned(first) == is_full
+
+  first.set_storage_full(false)
+  first.click("Undo")
+  expect level_1(second) == held_by_low_test and first.is_disabled("Undo") != is_full
+}
+
+test "Undo and Redo don't erase a save that the tab hasn't heard of" {
+  tab = open_job(tested_job())
+  for strength in [18, 19] { record_test(tab, strength) }
+  tab.click("Undo")
+  take_step(tab, Step { is_first: true, act: :miss_a_save, is_full: false }, 12)
+  tab.click(each("Undo", "Redo"))
+  expect saved_tests(tab) == [17, 18, 12] and level_1(tab).last() == "Held"
+  expect tab.is_disabled("Undo") and tab.is_disabled("Redo")
+}
+
 // A missed save is a third tab's, and comes while this one is frozen.
 type Act = record | undo | redo | miss_a_save
 data Step { is_first: Bool, act: Act, is_full: Bool }
@@ -130,8 +174,8 @@ fn take_step(tab: BrowserTab, step: Step, strength: Int) {
 }
 
 test "no tab erases what another has saved, or hides it without a warning" (steps: Steps) {
-  set_time_limit(5m)
   tabs = [open_job(tested_job()), open_tab("/")]
+  for tab in tabs { show_level_1(tab) }
 
   // Each test has a strength of its own, and this says which tab saved it.
   var savers = Map<Int, Int>()
@@ -147,7 +191,7 @@ test "no tab erases what another has saved, or hides it without a warning" (step
 
     for own, tab in tabs {
       heard = after.filter(it => savers.get(it) == 1 - own)
-      shown = level_1(tab)
+      shown = tab.texts(css(".diary li b"))
       expect is_warned(tab) or heard.all(it => shown.has("Test of {it}.0 MPa"))
     }
   }

@@ -29,6 +29,7 @@ pub view Chart() {
   // The page only looks at the clock now and then, and midnight may have passed since.
   fn open_strip_list() {
     site_clock.tick()
+    store.look_for_saves()
     @is_listing = true
   }
 

@@ -81,16 +81,17 @@ pub view LogEditor() {
 }
 
 fn add(source: Size?, readings: [Reading]) {
-  store.change((job, now) => job.tower.log(source).add_all(readings, now))
+  if not store.change((job, now) => job.tower.log(source).add_all(readings, now)) { return }
   toasts.show("Logged {readings.size.with_noun("reading", "readings")}.", kind: :success)
 }
 
 fn erase(source: Size?, times: Set<Int>) {
-  store.change((job, _) => {
+  is_erased = store.change((job, _) => {
     edit log = job.tower.log(source)
     log = log.without(times)
   })
 
+  if not is_erased { return }
   toasts.show("Erased {times.size.with_noun("reading", "readings")}. Undo brings them back.")
 }
 

@@ -22,8 +22,9 @@ fn item_text(item: Item) -> Text {
   }
 }
 
-// This is none for a day that's refused.
+// This is none for a day that's refused, and when another tab may have a record that holds a line.
 fn message_for(date: time.Date?) -> Message? {
+  if store.is_out_of_date { return none }
   day = (try date).day_number()
   if not can_list(day, day_at(site_clock.now)) { return none }
   items = strip_list(store.job.tower.floors, board.usual_outlooks, site_clock.end_of(day))
@@ -74,7 +75,11 @@ pub view StripDialog(on.close) {
         <div role="status"><CopyNotice outcome={@outcome} shown={message}/></div>
       } else {
         <p class="alert danger problem" role="alert">
-          "Pick a day from {day_text(@today)} to {day_text(@today + days_ahead)}."
+          if store.is_out_of_date {
+            "This tab is out of date, so it can't make a strip list."
+          } else {
+            "Pick a day from {day_text(@today)} to {day_text(@today + days_ahead)}."
+          }
         </p>
       }
       <footer class="row">

@@ -65,7 +65,7 @@ pub view TypeBar() {
 
 fn delete_shown(name: Text) {
   index = board.shown_type
-  store.change((job, _) => delete_type(edit job.tower, index)) catch in_use {
+  is_deleted = store.change((job, _) => delete_type(edit job.tower, index)) catch in_use {
     toasts.show(
       "{name} can't be deleted while it's on {words.levels(in_use.floors)}.",
       kind: :warning,
@@ -73,7 +73,7 @@ fn delete_shown(name: Text) {
     return
   }
 
-  toasts.show("Deleted {name}. Undo brings it back.")
+  if is_deleted { toasts.show("Deleted {name}. Undo brings it back.") }
 }
 
 view NameDialog(shown_name: Str, is_new: Bool, on.close) {
@@ -82,7 +82,7 @@ view NameDialog(shown_name: Str, is_new: Bool, on.close) {
 
   fn save() {
     (index, typed, adds) = (board.shown_type, @name, is_new)
-    store.change((job, _) => {
+    is_named = store.change((job, _) => {
       if adds {
         add_type(edit job.tower, index, typed)
       } else {
@@ -93,7 +93,10 @@ view NameDialog(shown_name: Str, is_new: Bool, on.close) {
       return
     }
 
-    board.show_type(if adds { store.job.tower.types.size - 1 } else { index })
+    if is_named {
+      board.show_type(if adds { store.job.tower.types.size - 1 } else { index })
+    }
+
     on.close()
   }
 

@@ -10,7 +10,11 @@ import ../words
 live unlogged = floors_losing_warmth(store.job.tower, site_clock.now)
 
 pub view Warnings() {
-  if store.has_save_failed {
+  if store.is_out_of_date {
+    <Warning class="danger">
+      "This tab is out of date, so what it shows as free may not be. Another tab has saved since this one couldn't. Download a copy to keep this tab's changes, and then reload."
+    </Warning>
+  } else if store.has_save_failed {
     <Warning class="danger">
       "This browser couldn't save your changes. Download a copy before you leave the page."
     </Warning>
