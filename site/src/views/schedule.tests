@@ -1,12 +1,14 @@
 import test_tabs { BrowserTab, css }
 import ../rules/conditions { Rules }
+import ../rules/job { Job }
 import ../rules/tower { Floor }
-import ../site { field, job_with, open_job, small_job }
+import ../site { field, hold, job_with, open_job, small_job }
+import ../typed_site { show_type, shown_type, typed_job }
 
 with test_tabs
 
-fn open_schedule() -> BrowserTab {
-  tab = open_job(small_job())
+fn open_schedule(job: Job = small_job()) -> BrowserTab {
+  tab = open_job(job)
   tab.click("Schedule")
   tab
 }
@@ -97,4 +99,38 @@ test "a first pour whose day has passed is projected for today, until it's moved
   tab.click("Move")
   expect column(tab, 2) == ["Wed Mar 10", "Sun Mar 14"]
   expect column(tab, 3)[0] == "Projected Wed Mar 10"
+}
+
+test "Floors can't be lowered past a floor of another type, until it's given the top floor's" {
+  tab = open_schedule(typed_job("Transfer", levels: [6]))
+  enter(tab, "Floors", "5")
+  expect tab.value("Floors") == "6" and tab.is_disabled("Undo")
+  expect tab.is_visible(
+    "The tower can't stop at Level 5, since Level 6 would lose its type. Give Typical to Level 6 first, under Conditions."
+  )
+  tab.click("Tower")
+  expect hold(tab, 2).starts_with("Props held by Level 6")
+
+  show_type(tab, "Typical")
+  tab.click("Give to levels")
+  tab.type(field("from-level"), "6")
+  tab.click("Give")
+  tab.click("Schedule")
+  enter(tab, "Floors", "5")
+  expect column(tab, 1).size == 5
+}
+
+test "Floors can be lowered within a run of one type, which comes back when it's raised" {
+  tab = open_schedule(typed_job("Light", levels: [5, 6]))
+  enter(tab, "Floors", "4")
+  expect tab.value("Floors") == "6"
+  expect tab.is_visible(
+    "The tower can't stop at Level 4, since Levels 5–6 would lose their types. Give Typical to Levels 5–6 first, under Conditions."
+  )
+
+  enter(tab, "Floors", "5")
+  expect column(tab, 1).size == 5
+  enter(tab, "Floors", "6")
+  show_type(tab, "Light")
+  expect shown_type(tab) == "Light: On Levels 5–6"
 }
