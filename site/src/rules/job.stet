@@ -42,6 +42,11 @@ pub fn Job.set_floor_count(edit self, count: FloorCount) {
     }
   }
 
+  // No type is lost: going back to the old count would give each floor the type that it had.
+  claim every i, floor in old @tower.floors {
+    @tower.floors[min(i, @tower.floors.size - 1)].type_index == floor.type_index
+  }
+
   if @tower.floors.find_last_where(it => it.poured is not none) is some(top) and top >= count {
     fail AlreadyPoured { count: top + 1 }
   }
