@@ -53,6 +53,7 @@ A tower has 1 to 20 floor types. Each has a name, conditions for molds and for p
 - **A name** has 1 to 40 characters once it's trimmed, and has to differ from the others by more than capitals. Characters are Unicode's, so a combining accent counts as one. A type can be renamed.
 - **A type can be deleted** if no floor has it. Otherwise the refusal names its floors.
 - **Every floor has exactly one type.** Give a type to one level or a range, poured or not. A range that's backward or leaves the tower is refused. Floors that are added on top take the old top floor's type, and changing the lowest level only renumbers them.
+- **Floors can't be lowered** if a floor that would go has a different type from the new top floor. The refusal names those levels, and changes nothing. Give them that type first. So lowering Floors and raising it again never changes a floor's type.
 - **Before you accept,** the form lists every poured floor, in the range or not, whose molds or props would change between Held, Free, Removed, Removed early and Out too soon, and from what to what. If none would, it says so. If the list is out of date by the time that you accept, because a minute has passed or another tab has saved, nothing changes, and the form shows the new list.
 - Each change to types is one step of Undo.
 
@@ -139,6 +140,7 @@ REVIEWS.md has the bugs that have been found in those parts.
 18. **A pour's missing props are all found.** They're just those that an unpoured floor needs, and that are recorded as out (missing_props.stet).
 19. **The strip list has everything that's in place and due, once each, in order, and nothing else.** Those are the molds and props of poured floors that aren't recorded as removed, and are free already or projected for before the day ends. The list starts on the first working day after today, and a day is refused just when it's past or more than 7 days ahead (strip_list.stet). Finding today and the day's end in the device's zone, and leaving out the cold spell, are only tested.
 20. **The strip list marks as free just what the records have freed,** whatever the forecast and the plan say. So it never marks props as free while a floor above needs them (strip_list.stet). That what's copied is what's shown, and that the tower and Undo are left alone, are only tested.
+21. **Lowering Floors and raising it again never changes a floor's type.** Lowering it is refused just when a floor that would go is poured, or has a different type from the new top floor, and a refusal changes nothing (job.stet). Which levels the refusal names is only tested.
 
 Everything else is only tested. The ranges and the order of readings are checked at run time as a tower is loaded. So are the number of types, their names, and that every floor has one, which are checked again at any change that isn't proved to keep them (tower.stet).
 

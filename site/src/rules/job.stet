@@ -30,7 +30,16 @@ pub Job is Json { is_saved = true }
 // A tower can't be cut below a floor that has been poured.
 pub data AlreadyPoured { count: Int }
 
+// Nor below floors of another type than the new top floor's, since they'd come back with that one.
+pub data OtherTypes { floors: List<Size> }
+
 pub fn Job.set_floor_count(edit self, count: FloorCount) {
+  claim if fails { identical(self, old self) }
+  claim succeeds == every i, floor in old @tower.floors {
+    i < count
+      or floor.poured is none and floor.type_index == (old @tower.floors)[count - 1].type_index
+  }
+
   claim if is_poured_in_order(old @tower.floors) { is_poured_in_order(@tower.floors) }
   claim every i, floor in old @tower.floors {
     floor.poured is none or @tower.floors.get(i) == floor
@@ -51,7 +60,13 @@ pub fn Job.set_floor_count(edit self, count: FloorCount) {
     fail AlreadyPoured { count: top + 1 }
   }
 
-  type_index = @tower.floors[@tower.floors.size - 1].type_index
+  type_index = @tower.floors[min(count, @tower.floors.size) - 1].type_index
+  var others = List<Size>()
+  for index, floor in @tower.floors {
+    if index >= count and floor.type_index != type_index { others.push(index) }
+  }
+
+  if not others.is_empty() { fail OtherTypes { floors: others } }
   @tower.floors = List.filled_by(count, i => @tower.floors.get(i) else Floor { type_index })
 }
 

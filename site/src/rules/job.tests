@@ -57,6 +57,14 @@ test "floors that are added on top take the old top floor's type" {
   expect job.tower.floors.map(it => it.type_index) == [0, 0, 1, 1, 1]
 }
 
+test "a refusal to lower the tower names just the floors of another type than the new top's" {
+  var job = new_job("Tower", 5, 1, 20_000)
+  job.tower.types.push(FloorType { name: "Winter", rules: Rules {} })
+  for index in [1, 3] { job.tower.floors[index].type_index = 1 }
+  expect job.set_floor_count(2) fails OtherTypes { floors: [2, 4] }
+  expect job.set_floor_count(3) fails OtherTypes { floors: [3] }
+}
+
 test "a copy from before there were types keeps every setting and record" {
   text = concat([
     `{"name":"Old","first_level":3,"tower":{"rules":{"molds":[{"clauses":[{"age":48}]}],`,

@@ -1,7 +1,7 @@
 // The tower's size, the pace of the pours and the stock of molds.
 import widgets/toasts
 import ../rules/calendar { Workweek }
-import ../rules/job { FloorCount, Level, Name }
+import ../rules/job { AlreadyPoured, FloorCount, Level, Name, OtherTypes }
 import ../rules/pours { MoldSets, Workdays }
 import ../store
 import ../words
@@ -72,10 +72,20 @@ fn rename(name: Name) { store.change((job, _) => job.name = copy name) }
 fn set_first_level(level: Level) { store.change((job, _) => job.first_level = level) }
 
 fn set_floor_count(count: FloorCount) {
-  store.change((job, _) => job.set_floor_count(count)) catch poured {
-    toasts.show(
-      "{words.level(poured.count - 1)} has been poured, so the tower can't stop below it.",
-      kind: :warning,
-    )
+  store.change((job, _) => job.set_floor_count(count)) catch refusal {
+    reason: Text = match refusal {
+      AlreadyPoured(poured) =>
+        "{words.level(poured.count - 1)} has been poured, so the tower can't stop below it."
+      OtherTypes(others) => other_types_text(count - 1, others.floors)
+    }
+
+    toasts.show(reason, kind: :warning)
   }
+}
+
+fn other_types_text(top: Size, floors: [Size]) -> Text {
+  levels = words.levels(floors)
+  loss = if floors.size == 1 { "its type" } else { "their types" }
+  name = store.job.tower.type_of(store.job.tower.floors[top]).name
+  "The tower can't stop at {words.level(top)}, since {levels} would lose {loss}. Give {name} to {levels} first, under Conditions."
 }
