@@ -294,6 +294,26 @@ test "a note doesn't lend its unit to the readings" {
   expect add_readings(tab) == ["Held", "20 °C·h logged"]
 }
 
+test "a note under the headings lends no unit, however its figure is written" {
+  note = each("Accuracy,±0.5 °C", "Alarm,<5 °C", "Alarm,Low (5 °C)", "Range,-40..85 °C")
+  tab = paste(on_the_day("Time,Temp (deg F)\n{note}", fifties))
+  expect units_pressed(tab).is_empty()
+  expect refusal(tab) == [choose_a_unit]
+  tab.click("°F")
+  expect preview(tab) == [
+    "Reading the temperature from Temp (deg F).",
+    "3 readings, from Sun Feb 28, 7:00 AM to Sun Feb 28, 9:00 AM.",
+    "The coldest is 10.0 °C, and the warmest 10.0 °C.",
+  ]
+  expect add_readings(tab) == ["Held", "20 °C·h logged"]
+}
+
+test "a plain row of units gives the unit without asking" {
+  tab = paste(on_the_day("Time,Temp\n,°F", fifties))
+  expect tab.is_visible("The coldest is 10.0 °C, and the warmest 10.0 °C.")
+  expect add_readings(tab) == ["Held", "20 °C·h logged"]
+}
+
 test "new text needs a new choice of unit, whether it's typed, opened or gone back to" {
   tab = paste(on_the_day("Alarm 5 °C\nTime,Temp (deg F)", fifties))
   tab.click("°F")
