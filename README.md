@@ -75,6 +75,8 @@ There's no step to confirm it. Whenever more than one column has numbers, you ca
 
 The unit is the one in that column's heading. The buttons can't change it. If the heading has none, nothing is added until you choose one, whatever a title or a note says, and new text needs a new choice.
 
+**Below the first row of headings, a cell with any digit in it never gives a unit,** as in `Accuracy,±0.5 °C`. A plain row of units, such as `,°F`, does. If it's in doubt which row is the first, because a row above would do as well, a cell with a digit gives none there either. A note with a digit can stop the reading, as below, but can't start it again.
+
 A line is left out and counted if:
 
 - it has no readable temperature in that column, or its time has AM or PM.
@@ -86,7 +88,7 @@ A line is left out and counted if:
 
 **The limit** is that the page goes by units and numbers, and can't tell what was measured. A file's only °C column is read even if it's the dew point, and so is a lone column of humidity once it has a unit. So check the preview. The only units that it knows are written °C, ºC, ℃, (C) and Celsius, and likewise for Fahrenheit. A total such as °C·h isn't one, nor is a copyright's (c), nor (C) or (F) where there's also a (B). A second export with no headings isn't noticed. A slipped cell isn't noticed either if there are no headings, if every line has lost one, or if a column of notes takes up the difference.
 
-A row gives the columns their headings only if it lines up with the readings, by having "time" or "date" over the time, or words over every column of numbers, and not "Time" or its zone over the numbers that follow the time. Numbers beyond its words don't count against it while no more than half the lines have any. The rows below it go on with the headings, as a row of units does, unless they have a figure with a unit, as "Alarm at 5 °C" has. A note that lines up, where no row has "time" or "date" over the time, is taken for the headings.
+A row gives the columns their headings only if it lines up with the readings, by having "time" or "date" over the time, or words over every column of numbers, and not "Time" or its zone over the numbers that follow the time. Numbers beyond its words don't count against it while no more than half the lines have any. The rows below it go on with the headings, as a row of units does, unless they have a figure with a unit, as "Alarm at 5 °C" has. A note that lines up, where no row has "time" or "date" over the time, is taken for the headings, and gives its unit if that cell has no digit.
 
 ## Quotation marks
 

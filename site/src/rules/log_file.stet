@@ -1,8 +1,9 @@
 // Reads the text that a temperature logger exports, or that's copied from a spreadsheet.
+import unicode
 import zone
 import ./calendar { Minute }
 import ./heading_zone { TimeZone }
-import ./sheet { Column, Line, Sheet, cell_at, has_lettering }
+import ./sheet { Column, Headings, Line, Sheet, cell_at, has_lettering }
 import ./temperature_log { Celsius, Reading }
 
 pub table Unit | label: Str {
@@ -56,8 +57,17 @@ pub fn names_a_temperature(heading: Str) -> Bool {
   next_word is not ("h" | "hr" | "hrs" | "hour" | "hours" | "d" | "day" | "days")
 }
 
+fn has_digit(cell: Str) -> Bool { cell.chars.any(it => unicode.is_digit(it)) }
+
+// A total or a copyright counts too, since it may read as a unit once it's joined to a heading.
+pub fn has_digit_and_unit(cell: Str) -> Bool {
+  has_digit(cell)
+    and (Unit.all.any(unit => names(cell, unit)) or without_letters(cell).size < cell.size)
+}
+
 // Among lettered columns, (C) and (F) aren't units.
 fn unit_text(column: Column) -> Text {
+  if column.is_in_doubt { return "" }
   if column.is_lettered { without_letters(column.heading) } else { column.heading }
 }
 
@@ -174,13 +184,15 @@ fn where_in_place(sheet: Sheet, column: Column, unit: Unit) -> List<Bool> {
   for line in sheet.lines {
     if line is :interruption(headings, notes) {
       if headings is some(new) {
-        is_in_place =
-          new.time_zone == sheet.time_zone and keeps_column(new.cells, column, unit, sheet.columns)
+        is_in_place = new.time_zone == sheet.time_zone
+          and keeps_column(new, column, unit, sheet.columns, is_in_place)
       }
 
       with_units = notes.filter(cell => names_a_temperature(cell))
       if heading_unit(column) is none and not with_units.is_empty() {
+        // A note with a digit can stop the reading, but can't start it again.
         is_in_unit = with_units.all(cell => stated_unit(cell) == unit)
+          and (is_in_unit or not with_units.all(cell => has_digit(cell)))
       }
     }
 
@@ -191,10 +203,15 @@ fn where_in_place(sheet: Sheet, column: Column, unit: Unit) -> List<Bool> {
 }
 
 // Whether new headings repeat the column's own, or single it out under a new name in the same unit.
-fn keeps_column(headings: [Text], column: Column, unit: Unit, columns: [Column]) -> Bool {
+fn keeps_column(new: Headings, column: Column, unit: Unit, columns: [Column], was_in_place: Bool) -> Bool {
+  headings = new.cells
   heading = cell_at(headings, column.position)
   if heading.is_empty() { return false }
   if heading == column.heading { return true }
+
+  // A note such as "Alarm,Low (5 °C)" looks like headings, but says nothing of the lines below it.
+  if new.in_doubt.has(column.position) { return false }
+  if has_digit(heading) and not new.is_plain and not was_in_place { return false }
 
   has_moved = not column.heading.is_empty() and headings.has(column.heading)
     or columns.any(other => other.heading == heading)

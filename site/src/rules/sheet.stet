@@ -1,18 +1,22 @@
 // Lays a logger's text out in lines and columns, without saying what any column means.
+import unicode
 import ./cells { Row, rows_of, starts_with_date }
 import ./heading_zone { TimeZone, zone_in }
-import ./log_file { names_a_temperature }
+import ./log_file { has_digit_and_unit, names_a_temperature }
 
-// position counts the file's cells from 0. The heading is empty if there's none.
+// position counts the file's cells from 0. The heading is empty if there's none, and in doubt if it
+// may be a note with a figure in it.
 pub data Column {
   key position: Size,
   heading: Text,
   first_number: Text?,
   is_after_time: Bool,
   is_lettered: Bool,
+  is_in_doubt: Bool,
 }
 
-pub data Headings { cells: List<Text>, time_zone: TimeZone }
+// `in_doubt` has positions. Plain headings have just a word such as "Time" over the time.
+pub data Headings { cells: List<Text>, in_doubt: List<Size>, is_plain: Bool, time_zone: TimeZone }
 
 // A line's cells are at their columns' positions. An interruption is the last of the lines between
 // two readings, as where two exports are joined, and speaks for them all. Its headings are empty if
@@ -46,7 +50,8 @@ pub fn Sheet.new(text: Str) -> Sheet {
   top = start
     + (lines.find_where(line => has_number(line)) else panic("time came from such a line"))
   layout = Layout { time, numbers, usual_width: usual_width(lines) }
-  headings = joined(headings_among(rows[..top], layout))
+  heading_rows = headings_among(rows[..top], layout)
+  headings = joined(heading_rows)
 
   var run_start = top
   for index in top..rows.size {
@@ -66,6 +71,7 @@ pub fn Sheet.new(text: Str) -> Sheet {
   // A number that has slipped beyond the headings makes no column.
   matching = first_numbers(lines)
   is_lettered = headings.any(heading => has_lettering(heading))
+  in_doubt = positions_in_doubt(heading_rows, rows[..top], layout)
   var columns = List<Column>()
   for position in 0..max(numbers.size, headings.size) {
     if time.date <= position <= time.clock { continue }
@@ -76,6 +82,7 @@ pub fn Sheet.new(text: Str) -> Sheet {
       first_number: (if heading.is_empty() { matching } else { numbers }).get(position) else none,
       is_after_time: position > time.clock,
       is_lettered,
+      is_in_doubt: in_doubt.has(position),
     })
   }
 
@@ -238,10 +245,38 @@ fn headings_among(above: [Row], layout: Layout) -> List<Row> {
   names = rows.find_last_where(row => heads_the_time(row, time)) else last
   first = if heads_the_numbers(rows[names], numbers) { names } else { last }
 
-  [rows[first]] + rows[first + 1..].filter(row => {
+  below = rows[first + 1..].filter(row => {
     (cell_at(row, time.date).is_empty() or headed_width(row, numbers) >= layout.usual_width)
       and not row.any(cell => gives_a_temperature(cell))
   })
+
+  // Below the first row, a cell with a digit never gives a unit.
+  [rows[first]] + below.map(row => row.map(cell => if has_digit_and_unit(cell) { "" } else { cell }))
+}
+
+// What's taken for the first row of headings may really be a note below them, if a row above it
+// would do as well. These are its cells that mustn't then give a unit.
+fn positions_in_doubt(headings: [Row], above: [Row], layout: Layout) -> List<Size> {
+  first = headings.first() else return []
+  rows = above.filter(row => not has_date(row))
+  (time, numbers) = (layout.time, layout.numbers_to_head(rows))
+  has_rival = rows[..rows.find(first) else panic("the headings came from there")].any(row => {
+    lines_up(row, time, numbers)
+      and (is_plain(row, time) or not is_plain(first, time))
+      and row.count(cell => has_letter(cell)) > Int(has_letter(cell_at(row, time.clock)))
+  })
+
+  List.filled_by(first.size, it => Size(it)).filter(it => has_rival and has_digit_and_unit(first[it]))
+}
+
+fn has_letter(cell: Str) -> Bool { cell.chars.any(it => unicode.is_letter(it)) }
+
+// "Date/Time (EST)" is plain, and "Response time" isn't.
+fn is_plain(row: Row, time: TimeCells) -> Bool {
+  heads_the_time(row, time)
+    and cell_at(row, time.clock).cut('(').0.lower_ascii().split_in(non_letters).all(word => {
+      word is "" | "time" | "date" | "datetime" | "timestamp" | "utc" | "gmt"
+    })
 }
 
 // A note such as "Alarm at 5 °C" mustn't lend its unit to the heading above it.
@@ -262,7 +297,14 @@ fn interruption(between: [Row], layout: Layout) -> Line {
   has_headings = not headings.is_empty() or wide.any(row => may_be_headings(row, layout.time))
   cells = joined(headings)
   time_zone = zone_in(time_heading(cells, wide, layout))
-  :interruption(if has_headings { Headings { cells, time_zone } } else { none }, notes)
+  found = Headings {
+    cells,
+    in_doubt: positions_in_doubt(headings, wide, layout),
+    is_plain: headings.first() is some(first) and is_plain(first, layout.time),
+    time_zone,
+  }
+
+  :interruption(if has_headings { found } else { none }, notes)
 }
 
 // What's over the date and the clock. Headings that have slipped still say what the time is.
