@@ -1,8 +1,8 @@
-import test_tabs { BrowserTab, css }
+import test_tabs { BrowserTab, css, open_tab }
 import ../rules/conditions { Rules }
 import ../rules/job { Job }
 import ../rules/tower { Floor }
-import ../site { field, hold, job_with, open_job, small_job }
+import ../site { at, field, hold, job_with, march_1, open_job, small_job, story }
 import ../typed_site { show_type, shown_type, typed_job }
 
 with test_tabs
@@ -133,4 +133,72 @@ test "Floors can be lowered within a run of one type, which comes back when it's
   enter(tab, "Floors", "6")
   show_type(tab, "Light")
   expect shown_type(tab) == "Light: On Levels 5–6"
+}
+
+const cycle = "Working days between planned pours"
+const poured_days: List<Text> = ["Wed Feb 10", "Mon Feb 15", "Sat Feb 20", "Thu Feb 25"]
+
+// Levels 5 and 6 of the typed tower are planned and projected for these days.
+fn expect_on_plan(tab: BrowserTab, days: List<Text>) {
+  tab.click("Schedule")
+  expect column(tab, 2) == poured_days + days
+  expect column(tab, 3)[4..] == days.map(day => "Projected {day}")
+}
+
+test "a new cycle starts from the top poured floor, and survives a reload and a copy" {
+  tab = open_schedule(typed_job())
+  enter(tab, cycle, "6")
+  expect_on_plan(tab, ["Wed Mar 3", "Tue Mar 9"])
+  tab.reload()
+  expect_on_plan(tab, ["Wed Mar 3", "Tue Mar 9"])
+
+  tab.click("More")
+  tab.click("Download a copy")
+  other = open_tab("/", browser: "phone")
+  other.add_file("copy.json", "application/json", tab.downloads()[0].body)
+  other.type(css("input[type=file]"), "copy.json")
+  expect_on_plan(other, ["Wed Mar 3", "Tue Mar 9"])
+
+  tab.click("Tower")
+  tab.click(story(5))
+  tab.click("Record pour")
+  tab.click("Record")
+  tab.click("Schedule")
+  enter(tab, cycle, "4")
+  expect column(tab, 2) == poured_days + ["Wed Mar 3", "Sun Mar 7"]
+}
+
+test "a new working week leaves poured floors on their days, and a moved pour where it is" {
+  tab = open_schedule(typed_job())
+  tab.type("Working week", "Monday to Friday")
+  expect_on_plan(tab, ["Thu Mar 4", "Thu Mar 11"])
+  tab.type("Working week", "Every day")
+  expect_on_plan(tab, ["Tue Mar 2", "Sun Mar 7"])
+
+  tab.click("Move the pour of Level 6")
+  tab.type("Planned for", "2027-03-15")
+  tab.click("Move")
+  enter(tab, cycle, "6")
+  expect_on_plan(tab, ["Wed Mar 3", "Mon Mar 15"])
+}
+
+test "after 20 floors, a longer cycle or a shorter week moves the next pour by one day" {
+  floors = List.filled_by(21, i => Floor {
+    type_index: 0,
+    poured: if i < 20 { at(-97 + i * 5, 7) } else { none },
+  })
+
+  var job = job_with(Rules {}, floors)
+  (job.plan.first_pour, job.plan.cycle_days) = (march_1 - 97, 5)
+  tab = open_schedule(job)
+  expect column(tab, 2)[19..] == ["Sat Feb 27", "Thu Mar 4"]
+  if each(true, false) {
+    enter(tab, cycle, "6")
+  } else {
+    tab.type("Working week", "Monday to Friday")
+  }
+
+  expect column(tab, 2)[19..] == ["Sat Feb 27", "Fri Mar 5"]
+  tab.click("Undo")
+  expect column(tab, 2)[19..] == ["Sat Feb 27", "Thu Mar 4"]
 }
