@@ -203,7 +203,13 @@ fn where_in_place(sheet: Sheet, column: Column, unit: Unit) -> List<Bool> {
 }
 
 // Whether new headings repeat the column's own, or single it out under a new name in the same unit.
-fn keeps_column(new: Headings, column: Column, unit: Unit, columns: [Column], was_in_place: Bool) -> Bool {
+fn keeps_column(
+  new: Headings,
+  column: Column,
+  unit: Unit,
+  columns: [Column],
+  was_in_place: Bool,
+) -> Bool {
   headings = new.cells
   heading = cell_at(headings, column.position)
   if heading.is_empty() { return false }

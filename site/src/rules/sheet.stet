@@ -251,7 +251,8 @@ fn headings_among(above: [Row], layout: Layout) -> List<Row> {
   })
 
   // Below the first row, a cell with a digit never gives a unit.
-  [rows[first]] + below.map(row => row.map(cell => if has_digit_and_unit(cell) { "" } else { cell }))
+  [rows[first]]
+    + below.map(row => row.map(cell => if has_digit_and_unit(cell) { "" } else { cell }))
 }
 
 // What's taken for the first row of headings may really be a note below them, if a row above it
@@ -266,7 +267,9 @@ fn positions_in_doubt(headings: [Row], above: [Row], layout: Layout) -> List<Siz
       and row.count(cell => has_letter(cell)) > Int(has_letter(cell_at(row, time.clock)))
   })
 
-  List.filled_by(first.size, it => Size(it)).filter(it => has_rival and has_digit_and_unit(first[it]))
+  List
+    .filled_by(first.size, it => Size(it))
+    .filter(it => has_rival and has_digit_and_unit(first[it]))
 }
 
 fn has_letter(cell: Str) -> Bool { cell.chars.any(it => unicode.is_letter(it)) }
