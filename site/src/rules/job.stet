@@ -1,9 +1,9 @@
 // All that the page keeps about one tower.
 import json { Json }
-import ./calendar { Day }
+import ./calendar { Calendar, Day, Workweek }
 import ./conditions { Rules }
 import ./diary
-import ./pours { Plan }
+import ./pours { Plan, Workdays }
 import ./temperature_log { TemperatureLog }
 import ./tower {
   Floor, Tower, are_times_in_order, is_all_past, is_poured_in_order, just_typical, max_floors,
@@ -68,6 +68,22 @@ pub fn Job.set_floor_count(edit self, count: FloorCount) {
 
   if not others.is_empty() { fail OtherTypes { floors: others } }
   @tower.floors = List.filled_by(count, i => @tower.floors.get(i) else Floor { type_index })
+}
+
+// The zone has no bearing on which days are worked.
+pub fn Job.planned_days(self) -> List<Int> {
+  @plan.days(@tower.floors, Calendar { utc_offset: 0, workweek: @plan.workweek })
+}
+
+pub fn Job.set_pace(edit self, cycle_days: Workdays, workweek: Workweek) {
+  claim @plan == Plan { ..old @plan, cycle_days, workweek }
+
+  // A poured floor keeps its planned day.
+  claim every i, floor in old @tower.floors {
+    floor.poured is none or @planned_days()[i] == (old self).planned_days()[i]
+  }
+
+  @plan = Plan { ..@plan, cycle_days, workweek }
 }
 
 pub fn Job.move_pour(edit self, index: Size, day: Day) {

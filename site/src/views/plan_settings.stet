@@ -63,9 +63,13 @@ fn set_mold_sets(sets: MoldSets) { store.change((job, _) => job.plan.mold_sets =
 
 fn set_setup_days(days: Workdays) { store.change((job, _) => job.plan.setup_days = days) }
 
-fn set_cycle_days(days: Workdays) { store.change((job, _) => job.plan.cycle_days = days) }
+fn set_cycle_days(days: Workdays) {
+  store.change((job, _) => job.set_pace(days, job.plan.workweek))
+}
 
-fn set_workweek(week: Workweek) { store.change((job, _) => job.plan.workweek = week) }
+fn set_workweek(week: Workweek) {
+  store.change((job, _) => job.set_pace(job.plan.cycle_days, week))
+}
 
 fn rename(name: Name) { store.change((job, _) => job.name = copy name) }
 
