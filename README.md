@@ -65,6 +65,14 @@ A tower has 1 to 20 floor types. Each has a name, conditions for molds and for p
 
 **Types are saved,** and go into a downloaded copy. A tower or a copy from before there were types opens with one, "Typical", and the same dates and statuses. New towers and the made-up one start with just "Typical". A copy isn't opened if its types break the rules above, or a floor's type is missing. A version of the page from before there were types can't open a tower that has them.
 
+## Planned days
+
+Each floor is planned one cycle of working days after the floor below, unless you've moved its pour.
+
+**Changing the cycle or the working week never changes a poured floor's planned day,** even if that's now a day off. The next floor is planned one cycle after the top poured floor's planned day, by the new settings, and the rest follow it. So with five days and a week of Monday to Friday, a Saturday is followed by the next Friday. A pour that you've moved stays moved. With nothing poured, the whole plan is worked out again from the first pour, and a floor whose pour is erased goes by the present settings again.
+
+These days are saved, and go into a downloaded copy. A tower that was saved before they were kept opens with the same dates.
+
 ## Which column is the temperature
 
 1. If the headings name a unit of temperature over exactly one column, it's that column, wherever it stands.
@@ -143,10 +151,11 @@ REVIEWS.md has the bugs that have been found in those parts.
 19. **The strip list has everything that's in place and due, once each, in order, and nothing else.** Those are the molds and props of poured floors that aren't recorded as removed, and are free already or projected for before the day ends. The list starts on the first working day after today, and a day is refused just when it's past or more than 7 days ahead (strip_list.stet). Finding today and the day's end in the device's zone, and leaving out the cold spell, are only tested.
 20. **The strip list marks as free just what the records have freed,** whatever the forecast and the plan say. So it never marks props as free while a floor above needs them (strip_list.stet). That what's copied is what's shown, and that the tower and Undo are left alone, are only tested.
 21. **Lowering Floors and raising it again never changes a floor's type.** Lowering it is refused just when a floor that would go is poured, or has a different type from the new top floor, and a refusal changes nothing (job.stet). Which levels the refusal names is only tested.
+22. **Changing the cycle or the working week never changes a poured floor's planned day,** or any floor's records, or the day to which a pour was moved (job.stet). Which days the floors above then get is only tested.
 
 Everything else is only tested. The ranges and the order of readings are checked at run time as a tower is loaded. So are the number of types, their names, and that every floor has one, which are checked again at any change that isn't proved to keep them (tower.stet).
 
-- **The projected dates** are compared with a slow model (slow_projection.tests) on generated towers that have up to three types, pours, readings, gaps, sensors, tests, removals and a change of the clocks (drawn_sites.tests). The same towers test each day's strip list, why a pour is late, and that a cold spell never brings a date forward.
+- **The projected dates** are compared with a slow model (slow_projection.tests) on generated towers that have up to three types, pours, kept days, readings, gaps, sensors, tests, removals and a change of the clocks (drawn_sites.tests). The same towers test the plan after each change of the cycle or the week, each day's strip list, why a pour is late, and that a cold spell never brings a date forward.
 - **Saving, Undo and all that the page draws** have page tests, which compare what it shows with two small towers that are worked out by hand, in site/src/site.tests and typed_site.tests. A browser's refusal to copy is tested with a stand-in.
 - **The import** is tested on files that are written by hand, and on generated ones.
 - **Opening a tower from before there were types** is tested on text in the old format (job.tests, own_type.tests).

@@ -58,13 +58,15 @@ spec fn fits_in(floors: [Floor], index: Int, at: Int) -> Bool {
     and every outcome in floor.tests { outcome.at > at }
 }
 
+// A pour that's erased takes its kept day with it.
 spec fn is_only_pour_changed(before: Tower, after: Tower, index: Int, poured: Minute?) -> Bool {
   after.types == before.types
     and after.max_hours_apart == before.max_hours_apart
     and after.site_log == before.site_log
     and after.floors.size == before.floors.size
     and every i, floor in before.floors {
-      after.floors[i] == if i == index { Floor { ..floor, poured } } else { floor }
+      kept_day = if poured is none { none } else { floor.kept_day }
+      after.floors[i] == if i == index { Floor { ..floor, poured, kept_day } } else { floor }
     }
 }
 
@@ -100,6 +102,7 @@ pub fn erase_pour(edit tower: Tower, index: Size) {
 
   if poured_at(tower, index + 1) is not none { fail Refusal.above_is_poured }
   if not later_records(tower.floors[index]).is_empty() { fail Refusal.has_records }
+  tower.floors[index].kept_day = none
   tower.floors[index].poured = none
 }
 

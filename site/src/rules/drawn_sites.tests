@@ -83,11 +83,16 @@ fn Dice.tower(edit self, now_hour: Int) -> Tower {
   floors = List.filled_by(@between(1, 7), _ => Floor { type_index: @between(0, types.size - 1) })
   var tower = Tower { types, floors, site_log: @log(0, now_hour), max_hours_apart: @between(1, 4) }
   var poured_hour = @between(0, 48)
+  is_replanned = @one_in(3)
   for index in 0..floors.size {
     if index > 0 and @one_in(6) { tower.floors[index].moved_to = monday + @between(0, 40) }
     if poured_hour > now_hour { continue }
     diary.record_pour(edit tower, index, hour(poured_hour), hour(now_hour))
     @record_since(edit tower.floors[index], poured_hour, now_hour)
+    if is_replanned {
+      tower.floors[index].kept_day = monday + poured_hour / 24 - @between(0, 3)
+    }
+
     poured_hour += @between(1, 200)
   }
 

@@ -83,6 +83,17 @@ pub fn Job.set_pace(edit self, cycle_days: Workdays, workweek: Workweek) {
     floor.poured is none or @planned_days()[i] == (old self).planned_days()[i]
   }
 
+  // Nothing else about a floor changes, so a pour that was moved stays moved.
+  claim @tower.floors.size == (old @tower.floors).size and every i, floor in old @tower.floors {
+    @tower.floors[i] == Floor { ..floor, kept_day: @tower.floors[i].kept_day }
+  }
+
+  if (cycle_days, workweek) == (@plan.cycle_days, @plan.workweek) { return }
+  days = @planned_days()
+  for index, edit floor in @tower.floors {
+    if floor.poured is not none { floor.kept_day = days[index] }
+  }
+
   @plan = Plan { ..@plan, cycle_days, workweek }
 }
 

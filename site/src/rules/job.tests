@@ -1,7 +1,7 @@
 import ./conditions { Condition }
 import ./drawn_sites { drawn_site }
 import ./example { example }
-import ./fixtures { each_of, hour, log_of, tested }
+import ./fixtures { each_of, hour, log_of, monday, tested }
 import ./tower { FloorType }
 
 test "a tower grows and shrinks at the top, but keeps the floors that are poured" {
@@ -63,6 +63,32 @@ test "a refusal to lower the tower names just the floors of another type than th
   for index in [1, 3] { job.tower.floors[index].type_index = 1 }
   expect job.set_floor_count(2) fails OtherTypes { floors: [2, 4] }
   expect job.set_floor_count(3) fails OtherTypes { floors: [3] }
+}
+
+test "a floor whose pour is erased is planned by the present cycle again" {
+  var job = new_job("Tower", 3, 1, monday)
+  for index in 0..2 {
+    diary.record_pour(edit job.tower, index, hour(index), hour(1))
+  }
+
+  job.set_pace(2, :seven)
+  expect job.planned_days() == [monday, monday + 7, monday + 9]
+  diary.record_pour(edit job.tower, 1, hour(2), hour(2))
+  expect job.planned_days() == [monday, monday + 7, monday + 9]
+  diary.erase_pour(edit job.tower, 1)
+  expect job.planned_days() == [monday, monday + 2, monday + 4]
+}
+
+test "the longest plan from the last day that can be entered is kept too" {
+  var job = new_job("Tower", max_floors, 1, 84_006)
+  job.set_pace(60, :five)
+  for index in 0..max_floors {
+    diary.record_pour(edit job.tower, index, hour(index), hour(200))
+  }
+
+  days = job.planned_days()
+  job.set_pace(1, :seven)
+  expect open_copy(json.encode(job), hour(200)).planned_days() == days
 }
 
 test "a copy from before there were types keeps every setting and record" {

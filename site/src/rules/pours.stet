@@ -17,15 +17,17 @@ pub data Plan {
 
 pub Plan is Json
 
-// Each floor is planned a cycle after the one below, so moving a pour moves those above it too.
+// Each floor is planned a cycle after the one below, so moving a pour moves those above it too. A
+// kept day may since have become a day off, and the cycle then starts on the next working day.
 pub fn Plan.days(self, floors: [Floor], calendar: Calendar) -> List<Int> {
   claim result.size == floors.size
+  claim every i, floor in floors { floor.kept_day is none or floor.kept_day == result[i] }
 
   var days = List<Int>(), usual: Int = @first_pour
   for floor in floors {
-    day = calendar.workday_from(floor.moved_to else usual)
+    day: Int = floor.kept_day else calendar.workday_from(floor.moved_to else usual)
     days.push(day)
-    usual = calendar.add_workdays(day, @cycle_days)
+    usual = calendar.add_workdays(day + 1, @cycle_days - 1)
   }
 
   days

@@ -1,9 +1,12 @@
 // A slow projection that's written from README.md, and steps through time to find each date. It
 // calls none of the rules' functions, so that it doesn't share their mistakes.
+import ./calendar { Workweek }
 import ./conditions { Clause, Condition, Rules, Stage }
 import ./drawn_sites { Site, drawn_site }
 import ./fixtures { monday }
+import ./job { Job, new_job }
 import ./outlook { Outlook }
+import ./pours { Workdays }
 import ./projection { project }
 import ./strip_list { Item, strip_list }
 import ./tower { Floor }
@@ -42,6 +45,17 @@ fn after_workdays(site: Site, first: Int, count: Int) -> Int {
   while not is_worked(site, day) or worked < count {
     if is_worked(site, day) { worked += 1 }
     day += 1
+  }
+
+  day
+}
+
+// The day by which one cycle of working days has gone by, not counting `first`.
+fn cycle_after(site: Site, first: Int) -> Int {
+  var day = first, worked = 0
+  while worked < site.plan.cycle_days {
+    day += 1
+    if is_worked(site, day) { worked += 1 }
   }
 
   day
@@ -157,8 +171,8 @@ fn projected_pour(site: Site, below: [Dates], planned_day: Int) -> Int {
 fn slow_dates(site: Site) -> List<Dates> {
   var dates = List<Dates>(), usual_day: Int = site.plan.first_pour
   for floor in site.tower.floors {
-    planned_day = after_workdays(site, floor.moved_to else usual_day, 0)
-    usual_day = after_workdays(site, planned_day, site.plan.cycle_days)
+    planned_day: Int = floor.kept_day else after_workdays(site, floor.moved_to else usual_day, 0)
+    usual_day = cycle_after(site, planned_day)
     pour: Int = floor.poured else projected_pour(site, dates, planned_day)
     molds = conditions_time(site, floor, pour, own_rules(site, floor).molds)
     molds_back: Int = floor.molds_off else working_minute(site, max(molds, site.now))
@@ -195,6 +209,26 @@ test "every date matches a slow projection, with a cold spell and without" (
     expect found.molds.outlook == outlook_at(expected[i].molds, site.now)
     expect (found.molds_back else undated) == expected[i].molds_back
     expect found.props.outlook == outlook_at(expected[i].props, site.now)
+  }
+}
+
+test "at each change of pace, poured floors keep their days and the rest follow the top one" (
+  seed: u32,
+  paces: List<(Workdays, Workweek)>,
+) {
+  var site = drawn_site(seed)
+  var job = Job { ..new_job("Drawn", 1, 1, monday), tower: site.tower, plan: site.plan }
+  var days = job.planned_days()
+  for (cycle_days, workweek) in paces {
+    job.set_pace(cycle_days, workweek)
+    site.plan = job.plan
+    for i, floor in site.tower.floors {
+      if floor.poured is not none { continue }
+      usual_day: Int = if i == 0 { site.plan.first_pour } else { cycle_after(site, days[i - 1]) }
+      days[i] = after_workdays(site, floor.moved_to else usual_day, 0)
+    }
+
+    expect job.planned_days() == days
   }
 }
 

@@ -20,18 +20,23 @@ pub fn just_typical(rules: Rules) -> List<FloorType> { [FloorType { name: "Typic
 
 pub data TestResult { at: Minute, strength: Megapascals }
 
+// A plan may run on for 200 cycles past the last day to which a pour can be moved.
+pub type PlannedDay = Int where 10_957 <= it <= 110_000
+
 // A floor's props are the ones that stand under it.
 pub data Floor {
   // Its type's place in the tower's list. There's no default, so a copy can't leave it out.
   type_index: Size,
   // The day that its pour has been moved to, if it doesn't simply follow the floor below.
   moved_to: Day? = none,
+  // The day that it was planned for, if the cycle or the week has changed since it was poured.
+  kept_day: PlannedDay? = none,
   poured: Minute? = none,
   molds_off: Minute? = none,
   props_out: Minute? = none,
   tests: List<TestResult> = [],
   sensor: TemperatureLog = TemperatureLog(),
-}
+} where kept_day is none or poured is not none
 
 // The floors run from the bottom up.
 pub data Tower {

@@ -52,11 +52,19 @@ test "a second set of molds puts the pours back on plan, until the crew is slowe
   expect column(tab, 3)[3] == "Projected Fri Mar 5 +1 d Waits for the floor below"
 }
 
-test "the plan follows the cycle and the working week" {
-  tab = open_schedule()
+test "the plan follows the cycle and the working week, from the first pour if none is recorded" {
+  is_begun = each(true, false)
+  tab = open_schedule(
+    if is_begun { small_job() } else { job_with(Rules {}, List.filled(5, Floor { type_index: 0 })) }
+  )
   enter(tab, "Working days between planned pours", "5")
   tab.type("Working week", "Monday to Friday")
-  expect column(tab, 2) == ["Mon Feb 22", "Mon Mar 1", "Mon Mar 8", "Mon Mar 15", "Mon Mar 22"]
+  expect column(tab, 2)
+    == if is_begun {
+      ["Sat Feb 20", "Wed Feb 24", "Sun Feb 28", "Fri Mar 5", "Fri Mar 12"]
+    } else {
+      ["Mon Feb 22", "Mon Mar 1", "Mon Mar 8", "Mon Mar 15", "Mon Mar 22"]
+    }
 }
 
 test "moving a pour moves those above it, and keeps the props below it for longer" {
