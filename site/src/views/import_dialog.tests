@@ -429,3 +429,19 @@ test "a quotation that's never closed costs only its own line" {
     "Left out: 1 line that couldn't be read.",
   ]
 }
+
+test "lines with other dates are counted, with readings below them or without" {
+  date = each("02/28/27", "28.02.2027")
+  title = each("", "Started,02/28/27 06:55\n")
+  text = "{title}Time,Temp (°C)\n{date} 07:00,10\n{date} 08:00,10\n{date} 09:00,10"
+  tab = paste(text)
+  expect preview(tab) == ["No readings were found.", "Left out: 3 lines that couldn't be read."]
+
+  tab.type("Readings", on_the_day(text, ["10:00,10", "11:00,10"]))
+  expect preview(tab) == [
+    "Reading the temperature from Temp (°C).",
+    "2 readings, from Sun Feb 28, 10:00 AM to Sun Feb 28, 11:00 AM.",
+    "The coldest is 10.0 °C, and the warmest 10.0 °C.",
+    "Left out: 3 lines that couldn't be read.",
+  ]
+}
