@@ -94,6 +94,8 @@ A line is left out and counted if:
 - it's below new headings with another zone than the first had. Headings with no zone differ from any that name one.
 - the column's heading has no unit, and the other unit is named in the cell after the number, or in the last note between readings to name one.
 
+Dates that aren't written year first, such as `02/28/27`, aren't guessed at. Any line that gives no reading is counted, wherever it stands, if it has a time of day in one cell and a number in another. A time of day is written as in 07:00, 7h00 or 7 AM, or as 7.00 after a date. A title such as `Started,02/28/27 06:55` has no number, so it isn't counted above the headings.
+
 **The limit** is that the page goes by units and numbers, and can't tell what was measured. A file's only °C column is read even if it's the dew point, and so is a lone column of humidity once it has a unit. So check the preview. The only units that it knows are written °C, ºC, ℃, (C) and Celsius, and likewise for Fahrenheit. A total such as °C·h isn't one, nor is a copyright's (c), nor (C) or (F) where there's also a (B). A second export with no headings isn't noticed. A slipped cell isn't noticed either if there are no headings, if every line has lost one, or if a column of notes takes up the difference.
 
 A row gives the columns their headings only if it lines up with the readings, by having "time" or "date" over the time, or words over every column of numbers, and not "Time" or its zone over the numbers that follow the time. Numbers beyond its words don't count against it while no more than half the lines have any. The rows below it go on with the headings, as a row of units does, unless they have a figure with a unit, as "Alarm at 5 °C" has. A note that lines up, where no row has "time" or "date" over the time, is taken for the headings, and gives its unit if that cell has no digit.

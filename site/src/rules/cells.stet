@@ -8,6 +8,43 @@ pub fn starts_with_date(cell: Str) -> Bool {
   cell.size >= 10 and cell[4] == '-' and zone.parse_iso8601(cell.first_bytes(10)) is not none
 }
 
+// A number of any size counts, and so does one with a unit after it, such as 88%.
+pub fn is_number(cell: Str) -> Bool {
+  last_digit = cell.bytes.find_last_where(byte => byte.is_digit()) else return false
+  cell.first_bytes(last_digit + 1).replace(",", ".").to_float() is not none
+}
+
+// Whether a row was meant as a reading, however its date is written.
+pub fn has_time_and_number(row: Row) -> Bool {
+  numbers = row.count(cell => is_number(cell))
+  row.any(cell => numbers > Int(is_number(cell)) and has_time_of_day(cell))
+}
+
+const digits = ascii_set("0123456789")
+
+// Finds 7:00, 7h00, 7 AM, or 7.00 after a date.
+fn has_time_of_day(cell: Str) -> Bool {
+  for at in 0..cell.size {
+    if not cell[at].is_digit() or at > 0 and cell[at - 1].is_digit() { continue }
+    end = cell.bytes.skip(at, digits)
+    if end - at > 2 or (cell[at..end].to_int() else panic("they're digits")) > 24 { continue }
+
+    // An offset, as in UTC-05:00, isn't a time.
+    before = cell.bytes[..at]
+    if before is [.., '+' | '-'] and before is not [.., '0'..='9', _] { continue }
+
+    after = cell[end..].first_bytes(6).lower_ascii()
+    if after.bytes is [mark, '0'..='5', '0'..='9', ..]
+        and (mark is ':' | 'h' or mark == '.' and before is [.., '0'..='9', ' ']) {
+      return true
+    }
+
+    if after.replace(".", "").words().list().first() is some("am" | "pm") { return true }
+  }
+
+  false
+}
+
 pub fn rows_of(text: Str) -> List<Row> {
   separator = separator_of(text)
   strict = csv.rows(csv.repair(text, separator), separator) catch _ {
@@ -31,7 +68,18 @@ fn separator_of(text: Str) -> csv.Separator {
   if lines.any(line => parts_a_date(line, guess)) { return guess }
 
   fitting = separators.filter(it => lines.any(line => parts_a_date(line, it)))
-  fitting.max_by(it => lines.count(line => parts_a_date(line, it))) else guess
+  fitting.max_by(it => lines.count(line => parts_a_date(line, it)))
+    else separator_of_undated(lines, guess)
+}
+
+// Lines whose dates can't be read still have to be split to be counted. The guess wins a tie.
+fn separator_of_undated(lines: [Str], guess: csv.Separator) -> csv.Separator {
+  separators.max_by(it => {
+    (
+      lines.count(line => has_time_and_number(line.split(it).map(cell => "{cell.trim()}"))),
+      it == guess,
+    )
+  }) else guess
 }
 
 const never_in_a_time = ascii_set(";\t|")

@@ -1,6 +1,6 @@
 // Lays a logger's text out in lines and columns, without saying what any column means.
 import unicode
-import ./cells { Row, rows_of, starts_with_date }
+import ./cells { Row, has_time_and_number, is_number, rows_of, starts_with_date }
 import ./heading_zone { TimeZone, zone_in }
 import ./log_file { has_digit_and_unit, names_a_temperature }
 
@@ -28,16 +28,17 @@ pub type Line =
   | mismatched
   | unreadable
 
-// The columns leave out the time. The lines start at the first that has a date. The zone is that of
-// the first headings.
+// The columns leave out the time. The lines are the rows from the first that has a date, and those
+// above it that were meant as readings. The zone is that of the first headings.
 pub data Sheet { columns: List<Column> = [], lines: List<Line>, time_zone: TimeZone = :device }
 
 pub fn Sheet.new(text: Str) -> Sheet {
   var rows: List<Row> = rows_of(text).map(row => row.map(cell => "{cell.trim()}"))
   rows.retain(row => row.any(cell => not cell.is_empty()))
   start = rows.find_where(row => has_date(row)) else rows.size
+  undated = List.filled(rows[..start].count(row => has_time_and_number(row)), Line.unreadable)
   time = usual_time_cells(rows)
-    else return Sheet { lines: List.filled(rows.size - start, Line.unreadable) }
+    else return Sheet { lines: undated + List.filled(rows.size - start, Line.unreadable) }
 
   // Headings count a line's cells as they're written, so under them its time can't take more or
   // fewer.
@@ -86,7 +87,11 @@ pub fn Sheet.new(text: Str) -> Sheet {
     })
   }
 
-  Sheet { columns, lines, time_zone: zone_in(time_heading(headings, rows[..top], layout)) }
+  Sheet {
+    columns,
+    lines: undated + lines,
+    time_zone: zone_in(time_heading(headings, rows[..top], layout)),
+  }
 }
 
 // Whether things are being labeled (A), (B) and so on. (A) alone could be amperes.
@@ -94,12 +99,6 @@ pub fn has_lettering(text: Str) -> Bool { text.lower_ascii().contains("(b)") }
 
 // A line may stop short of its last cells.
 pub fn cell_at(cells: [Text], position: Int) -> Str { cells.get(position) else "" }
-
-// A number of any size counts, and so does one with a unit after it, such as 88%.
-fn is_number(cell: Str) -> Bool {
-  last_digit = cell.bytes.find_last_where(byte => byte.is_digit()) else return false
-  cell.first_bytes(last_digit + 1).replace(",", ".").to_float() is not none
-}
 
 fn has_number(line: Line) -> Bool { line is :timed(_, cells) and cells.any(it => is_number(it)) }
 
