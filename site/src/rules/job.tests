@@ -91,6 +91,22 @@ test "the longest plan from the last day that can be entered is kept too" {
   expect open_copy(json.encode(job), hour(200)).planned_days() == days
 }
 
+test "a copy from before days were kept has the same planned days" {
+  text = concat([
+    `{"name":"Old","first_level":1,"tower":{"stet_version":2,"types":[{"name":"Typical",`,
+    `"rules":{"molds":[],"props":[],"props_beneath":2,"datum":0.0}}],"floors":[`,
+    `{"type_index":0,"poured":29983680,"tests":[],"sensor":{"readings":[]}},`,
+    `{"type_index":0,"tests":[],"sensor":{"readings":[]}},`,
+    `{"type_index":0,"moved_to":20834,"tests":[],"sensor":{"readings":[]}}],`,
+    `"site_log":{"readings":[]},"max_hours_apart":2},"plan":{"first_pour":20820,`,
+    `"cycle_days":5,"setup_days":3,"mold_sets":2,"workweek":"five"},`,
+    `"forecast":{"days":[],"usual":10.0},"is_example":false}`,
+  ])
+
+  // The first pour and the moved one are on Saturdays.
+  expect open_copy(text.utf8_lossy(), hour(0)).planned_days() == [monday, monday + 7, monday + 14]
+}
+
 test "a copy from before there were types keeps every setting and record" {
   text = concat([
     `{"name":"Old","first_level":3,"tower":{"rules":{"molds":[{"clauses":[{"age":48}]}],`,
