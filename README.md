@@ -17,11 +17,11 @@ A first visit shows a made-up tower. **Start a tower** begins your own, with no 
 - **Schedule.** Set the stock of molds, the cycle and the working week, and move a pour.
 - **Tower.** Pick a floor to see its conditions, and to record its pour, tests and removals. Turn on **What if it turns cold?**, and drag the cold spell along the timeline. **Strip list** writes a day's message for the crew.
 
-Changes can be undone until the page is reloaded, and the tower can be downloaded and opened elsewhere. A copy isn't opened if it has a record from the future, or pours, tests or removals in an order that the diary would have refused. The browser holds about 150,000 readings. If a change can't be saved, the page warns, and the browser asks before it's closed or reloaded.
+The last 30 changes can be undone until the page is reloaded, and the tower can be downloaded and opened elsewhere. A copy isn't opened if it has a record from the future, or pours, tests or removals in an order that the diary would have refused. The browser holds about 150,000 readings. If a change can't be saved, the page warns, and the browser asks before it's closed or reloaded.
 
 ## Two tabs
 
-Tabs share the tower, and no Undo, Redo or edit in one erases what another has saved. A save in another tab ends this tab's Undo and Redo.
+Tabs share the tower. No Undo, Redo or edit in one erases what another has saved, unless you choose to erase that record or to replace the tower. A save in another tab ends this tab's Undo and Redo.
 
 A tab with changes that it couldn't save is **out of date** once another tab has saved. It warns of that, makes no strip list, and refuses Undo, Redo and edits until it's reloaded. Its unsaved work can still be downloaded. You can also choose to replace the tower from there, and Undo then brings back the one that the other tab saved.
 
@@ -94,11 +94,11 @@ A line is left out and counted if:
 - it's below new headings with another zone than the first had. Headings with no zone differ from any that name one.
 - the column's heading has no unit, and the other unit is named in the cell after the number, or in the last note between readings to name one.
 
-Dates that aren't written year first, such as `02/28/27`, aren't guessed at. Any line that gives no reading is counted, wherever it stands, if it has a time of day in one cell and a number in another. A time of day is written as in 07:00, 7h00 or 7 AM, or as 7.00 after a date. A title such as `Started,02/28/27 06:55` has no number, so it isn't counted above the headings.
+Dates that aren't written year first, such as `02/28/27`, aren't guessed at. Of two readings in one minute the colder is kept, and the other isn't counted as left out. Any line that gives no reading is counted, wherever it stands, if it has a time of day in one cell and a number in another. A time of day is written as in 07:00, 7h00 or 7 AM, or as 7.00 after a date. A title such as `Started,02/28/27 06:55` has no number, so it isn't counted above the headings.
 
 **The limit** is that the page goes by units and numbers, and can't tell what was measured. A file's only °C column is read even if it's the dew point, and so is a lone column of humidity once it has a unit. So check the preview. The only units that it knows are written °C, ºC, ℃, (C) and Celsius, and likewise for Fahrenheit. A total such as °C·h isn't one, nor is a copyright's (c), nor (C) or (F) where there's also a (B). A second export with no headings isn't noticed. A slipped cell isn't noticed either if there are no headings, if every line has lost one, or if a column of notes takes up the difference.
 
-A row gives the columns their headings only if it lines up with the readings, by having "time" or "date" over the time, or words over every column of numbers, and not "Time" or its zone over the numbers that follow the time. Numbers beyond its words don't count against it while no more than half the lines have any. The rows below it go on with the headings, as a row of units does, unless they have a figure with a unit, as "Alarm at 5 °C" has. A note that lines up, where no row has "time" or "date" over the time, is taken for the headings, and gives its unit if that cell has no digit.
+A row gives the columns their headings only if it lines up with the readings, by having "time" or "date" over the time, or words over every column of numbers, and not "Time" or its zone over the numbers that follow the time. Numbers beyond its words don't count against it while no more than half the lines have any. The rows below it go on with the headings, as a row of units does, unless they have a figure with a unit, as "Alarm at 5 °C" has. A note that lines up, where no row has "time" or "date" over the time, is taken for the headings, and may then lend its unit.
 
 ## Quotation marks
 
@@ -121,6 +121,28 @@ The page warns that no warmth is being logged for a poured floor whenever its lo
 A removal was early if its recorded time is before the time at which its conditions were met, by the records as they stand. The same minute isn't early. For props, the conditions include their own floor and the floors above that needed them. Warmth counts as met at the reading that brought it up to its target.
 
 While the conditions are unmet it's **Out too soon**, with a red warning at the top of the page. Once they're met, that warning goes and it's **Removed early**. The floor's panel and the Schedule say by how long, and the floor's row in the tower keeps the mark when it's finished. Its bar in the timeline ends at the removal, where any other ends at the release. The form warns of an early time, and still records it. The mark isn't saved, so it comes and goes as the records or the conditions are corrected.
+
+## Other known limits
+
+These are exceptions to the rules above. Each can show molds or props as free too soon, and REVIEWS.md has an example of each.
+
+- A form for a record or an import stays open if another tab replaces the tower, and then goes into the new one.
+- An import replaces the log's readings for the same minutes, even with warmer ones, and the preview doesn't say so.
+- The made-up tower's strip list doesn't say that it's made up.
+- A total that's headed `h·°C`, `°C·min` or `Degree-hours above 0 °C` is taken for a temperature, and so is a column such as `N°Capteur`.
+- A heading in tenths, such as `Temp (0.1 °C)` or `Temp (°C x10)`, is read as whole degrees.
+- A heading's unit overrules one that's named on the lines, or in a note below it.
+- A row of units or a note with "time" or "date" in it displaces the headings above it, and their zone and unit.
+- An offset written as `UTC offset +10:00`, `UTC: -5` or `-05:00 UTC` is taken for UTC, and `UTC+5h30` loses its minutes.
+- An offset in a column of its own is ignored.
+- Of two columns of times, the first is taken unasked.
+- A span such as `07:00-08:00` is read as a time with an offset.
+- A time with `p. m.`, spaced, in a cell of its own is read as the morning.
+
+These can lose a tower, so download a copy first:
+
+- Undo can't bring back a replaced tower after 30 more changes, a reload or a save in another tab.
+- A saved tower that can't be read is replaced at the first change, and the page has no way to download it.
 
 ## The rules that it keeps
 
@@ -158,9 +180,9 @@ REVIEWS.md has the bugs that have been found in those parts.
 Everything else is only tested. The ranges and the order of readings are checked at run time as a tower is loaded. So are the number of types, their names, and that every floor has one, which are checked again at any change that isn't proved to keep them (tower.stet).
 
 - **The projected dates** are compared with a slow model (slow_projection.tests) on generated towers that have up to three types, pours, kept days, readings, gaps, sensors, tests, removals and a change of the clocks (drawn_sites.tests). The same towers test the plan after each change of the cycle or the week, each day's strip list, why a pour is late, and that a cold spell never brings a date forward.
-- **Saving, Undo and all that the page draws** have page tests, which compare what it shows with two small towers that are worked out by hand, in site/src/site.tests and typed_site.tests. A browser's refusal to copy is tested with a stand-in.
+- **Saving, Undo and all that the page draws** have page tests, which compare what it shows with two small towers that are worked out by hand, in site/src/site.tests and typed_site.tests. Two tabs are tested with generated runs of records, Undo, Redo, and saves that fail or are missed (store.tests). A browser's refusal to copy is tested with a stand-in.
 - **The import** is tested on files that are written by hand, and on generated ones.
-- **Opening a tower from before there were types** is tested on text in the old format (job.tests, own_type.tests).
+- **Opening a tower from before there were types or kept days** is tested on text in the old format (job.tests, own_type.tests).
 
 ## Where the brief was silent
 

@@ -1,5 +1,7 @@
 # Reviews
 
+Bugs 1, 2 and 11 have since been mended. So have two of the findings for the owner: the types that lowering Floors lost, and the replanning from the first pour.
+
 ## 9 January 2027, at e35213a
 
 **Tried:** about 60 odd logs in the import; two tabs, a full browser, Undo, and damaged copies; numbers in English and German; and a refused clipboard at a phone's width. In the built page in Chromium, 80 random towers in five zones matched a separate model on every status, and their strip lists matched the Schedule on each day that can be picked. With 200 floors and 140,000 readings, no step took over 2 s. Nothing broke a claim, and the strip list had no bug of its own.
