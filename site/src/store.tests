@@ -142,6 +142,15 @@ test "Undo and Redo don't erase a save that the tab hasn't heard of" {
   expect tab.is_disabled("Undo") and tab.is_disabled("Redo")
 }
 
+test "a tab that couldn't save makes no strip list after a save that it didn't hear of" {
+  tab = open_job(tested_job())
+  import_unsaved(tab)
+  tab.click("Tower")
+  take_step(tab, Step { is_first: true, act: :miss_a_save, is_full: false }, 12)
+  tab.click("Strip list")
+  expect tab.count(css(".message")) == 0 and is_warned(tab)
+}
+
 // A missed save is a third tab's, and comes while this one is frozen.
 type Act = record | undo | redo | miss_a_save
 data Step { is_first: Bool, act: Act, is_full: Bool }

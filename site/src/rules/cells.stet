@@ -68,18 +68,14 @@ fn separator_of(text: Str) -> csv.Separator {
   if lines.any(line => parts_a_date(line, guess)) { return guess }
 
   fitting = separators.filter(it => lines.any(line => parts_a_date(line, it)))
-  fitting.max_by(it => lines.count(line => parts_a_date(line, it)))
-    else separator_of_undated(lines, guess)
+  if fitting.max_by(it => lines.count(line => parts_a_date(line, it))) is some(best) { return best }
+
+  // Lines whose dates can't be read still have to be split to be counted. The guess wins a tie.
+  separators.max_by(it => (lines.count(line => parts_a_time(line, it)), it == guess)) else guess
 }
 
-// Lines whose dates can't be read still have to be split to be counted. The guess wins a tie.
-fn separator_of_undated(lines: [Str], guess: csv.Separator) -> csv.Separator {
-  separators.max_by(it => {
-    (
-      lines.count(line => has_time_and_number(line.split(it).map(cell => "{cell.trim()}"))),
-      it == guess,
-    )
-  }) else guess
+fn parts_a_time(line: Str, separator: csv.Separator) -> Bool {
+  has_time_and_number(line.split(separator).map(cell => "{cell.trim()}"))
 }
 
 const never_in_a_time = ascii_set(";\t|")

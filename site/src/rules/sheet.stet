@@ -266,9 +266,12 @@ fn positions_in_doubt(headings: [Row], above: [Row], layout: Layout) -> List<Siz
       and row.count(cell => has_letter(cell)) > Int(has_letter(cell_at(row, time.clock)))
   })
 
-  List
-    .filled_by(first.size, it => Size(it))
-    .filter(it => has_rival and has_digit_and_unit(first[it]))
+  var positions = List<Size>()
+  for position, cell in first {
+    if has_rival and has_digit_and_unit(cell) { positions.push(position) }
+  }
+
+  positions
 }
 
 fn has_letter(cell: Str) -> Bool { cell.chars.any(it => unicode.is_letter(it)) }

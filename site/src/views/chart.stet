@@ -26,7 +26,8 @@ pub view Chart() {
   live lowest = @shown[0].index
   live scale = @held_scale else fitting(@shown.map(it => it.outlook), board.calendar)
 
-  // The page only looks at the clock now and then, and midnight may have passed since.
+  // The page only looks at the clock now and then, and midnight may have passed since. A tab that
+  // was frozen may have missed a save too.
   fn open_strip_list() {
     site_clock.tick()
     store.look_for_saves()
