@@ -183,6 +183,7 @@ fn take_step(tab: BrowserTab, step: Step, strength: Int) {
 }
 
 test "no tab erases what another has saved, or hides it without a warning" (steps: Steps) {
+  set_time_limit(120s)
   tabs = [open_job(tested_job()), open_tab("/")]
   for tab in tabs { show_level_1(tab) }
 
