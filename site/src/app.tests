@@ -1,5 +1,6 @@
 import test_tabs { css, open_tab }
-import ./site { open_job, small_job }
+import ./site { small_job }
+import ./steps { open_job }
 import ./typed_site { typed_job }
 
 with test_tabs

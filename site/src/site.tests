@@ -9,8 +9,6 @@
 //             more hours: Mar 3 at 19:00. The crew gets its molds on Mar 4.
 //   Level 4   Planned for Mar 4, but setting up takes two days, so Mar 6. Molds free Mar 9.
 //   Level 5   Planned for Mar 8, and projected for Mar 11. Molds free Mar 14.
-import json
-import test_tabs { BrowserTab, css, open_blank_tab }
 import ./rules/conditions { Condition, Rules }
 import ./rules/job { Job }
 import ./rules/pours { Plan }
@@ -69,22 +67,4 @@ pub fn job_with(rules: Rules, floors: List<Floor>) -> Job {
     ..small_job(),
     tower: Tower { types: just_typical(rules), floors, site_log: TemperatureLog() },
   }
-}
-
-pub fn open_job(job: Job, zone: Str = "UTC") -> BrowserTab {
-  tab = open_blank_tab()
-  tab.set_time_zone(zone)
-  tab.visit("/")
-  tab.store(:unsent, "job", json.encode(job))
-  tab
-}
-
-// A field with a hint has that in its label too, so it's found by its name.
-pub fn field(name: Str) -> Text { css("input[name={name}]") }
-
-pub fn story(level: Int) -> Text { css(".story[data-level='{level}']") }
-
-// What the chart says of one floor.
-pub fn hold(tab: BrowserTab, level: Int) -> Text {
-  tab.texts(css(".story[data-level='{level}'] .hold > *")).join(" / ")
 }

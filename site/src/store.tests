@@ -4,7 +4,8 @@ import test_tabs { BrowserTab, css, open_tab }
 import ./rules/conditions { Megapascals, Rules }
 import ./rules/fixtures { each_of }
 import ./rules/tower { Floor, TestResult }
-import ./site { at, job_with, open_job, story }
+import ./site { at, job_with }
+import ./steps { download_copy, open_job, panel, record_test, show_floor }
 import ./typed_site { show_type, shown_type, type_names, typed_job }
 
 with test_tabs
@@ -20,31 +21,23 @@ fn tested_job() -> Job {
   job_with(rules, [poured, Floor { type_index: 0 }, Floor { type_index: 0 }])
 }
 
-fn show_level_1(tab: BrowserTab) {
-  tab.click("Tower")
-  tab.click(story(1))
-}
-
-fn record_test(tab: BrowserTab, strength: Int) {
-  show_level_1(tab)
-  tab.click("Record test")
-  tab.type("Strength in MPa", "{strength}")
-  tab.click("Record")
-}
-
 // Level 1's diary, and the status of its molds.
 fn level_1(tab: BrowserTab) -> List<Text> {
-  show_level_1(tab)
-  tab.texts(css(".diary li b")) + tab.texts(css("[data-stage=molds] .badge"))
+  panel(tab, 1, ".diary li b") + tab.texts(css("[data-stage=molds] .badge"))
 }
 
 const held_by_low_test: List<Text> = ["Pour", "Test of 17.0 MPa", "Test of 12.0 MPa", "Held"]
+
+fn test_level_1(tab: BrowserTab, strength: Int) {
+  show_floor(tab, 1)
+  record_test(tab, "{strength}")
+}
 
 fn try_click(tab: BrowserTab, button: Str) {
   if tab.is_enabled(button) { tab.click(button) }
 }
 
-fn is_warned(tab: BrowserTab) -> Bool { tab.texts(css(".notice")).has(out_of_date) }
+fn says_out_of_date(tab: BrowserTab) -> Bool { tab.texts(css(".notice")).has(out_of_date) }
 
 fn import_unsaved(tab: BrowserTab) {
   tab.click("Temperatures")
@@ -54,33 +47,31 @@ fn import_unsaved(tab: BrowserTab) {
   tab.click("Add readings")
   tab.set_storage_full(false)
   expect tab.has_text(css(".notice"), "This browser couldn't save your changes.")
-  expect not is_warned(tab)
+  expect not says_out_of_date(tab)
 }
 
 test "a tab that couldn't save doesn't erase another's low test, and keeps its own work" {
   first = open_job(tested_job())
   second = open_tab("/")
   import_unsaved(first)
-  record_test(second, 12)
+  test_level_1(second, 12)
 
   try_click(first, "Undo")
   try_click(first, "Redo")
   expect level_1(second) == held_by_low_test
-  expect is_warned(first) and not is_warned(second)
+  expect says_out_of_date(first) and not says_out_of_date(second)
 
   first.click("Temperatures")
   first.type("Temperature now, in °C", "9")
   first.click("Log it")
   expect first.is_visible(refused) and not first.is_visible("Logged 1 reading.")
 
-  first.click("More")
-  first.click("Download a copy")
-  expect json.decode<Job>(first.downloads()[0].text()).tower.site_log.readings.map(it => it.at)
+  expect json.decode<Job>(download_copy(first)).tower.site_log.readings.map(it => it.at)
     == [at(-1, 7), at(-1, 8)]
 
   for tab in [first, second] {
     tab.reload()
-    expect level_1(tab) == held_by_low_test and not is_warned(tab)
+    expect level_1(tab) == held_by_low_test and not says_out_of_date(tab)
   }
 }
 
@@ -93,7 +84,7 @@ test "a tab that's out of date makes no strip list, even if one was open" {
 
   is_reopened = each(true, false)
   if is_reopened { first.click("Close") }
-  record_test(open_tab("/"), 12)
+  test_level_1(open_tab("/"), 12)
   if is_reopened { first.click("Strip list") }
   expect first.count(css(".message")) == 0 and first.is_disabled("Copy")
   expect first.texts(css(".problem")) == ["This tab is out of date, so it can't make a strip list."]
@@ -102,7 +93,7 @@ test "a tab that's out of date makes no strip list, even if one was open" {
 test "a tab that's out of date doesn't seem to have deleted or added a type" {
   tab = open_job(typed_job())
   import_unsaved(tab)
-  record_test(open_tab("/"), 12)
+  test_level_1(open_tab("/"), 12)
   show_type(tab, "Winter")
   tab.click("Delete Winter")
   expect tab.is_visible(refused) and not tab.is_visible("Deleted Winter. Undo brings it back.")
@@ -117,7 +108,7 @@ test "a tab that's out of date can replace the tower, and Undo brings back what 
   first = open_job(tested_job())
   second = open_tab("/")
   import_unsaved(first)
-  record_test(second, 12)
+  test_level_1(second, 12)
 
   is_full = each(true, false)
   first.set_storage_full(is_full)
@@ -125,7 +116,7 @@ test "a tab that's out of date can replace the tower, and Undo brings back what 
   first.click("Load the example")
   first.click("Replace")
   expect second.texts(css("h1")) == [if is_full { "Test Tower" } else { "Quayside Tower" }]
-  expect is_warned(first) == is_full
+  expect says_out_of_date(first) == is_full
 
   first.set_storage_full(false)
   first.click("Undo")
@@ -134,7 +125,7 @@ test "a tab that's out of date can replace the tower, and Undo brings back what 
 
 test "Undo and Redo don't erase a save that the tab hasn't heard of" {
   tab = open_job(tested_job())
-  for strength in [18, 19] { record_test(tab, strength) }
+  for strength in [18, 19] { test_level_1(tab, strength) }
   tab.click("Undo")
   take_step(tab, Step { is_first: true, act: :miss_a_save, is_full: false }, 12)
   tab.click(each("Undo", "Redo"))
@@ -148,7 +139,7 @@ test "a tab that couldn't save makes no strip list after a save that it didn't h
   tab.click("Tower")
   take_step(tab, Step { is_first: true, act: :miss_a_save, is_full: false }, 12)
   tab.click("Strip list")
-  expect tab.count(css(".message")) == 0 and is_warned(tab)
+  expect tab.count(css(".message")) == 0 and says_out_of_date(tab)
 }
 
 // A missed save is a third tab's, and comes while this one is frozen.
@@ -167,7 +158,7 @@ fn saved_tests(tab: BrowserTab) -> List<Int> {
 fn take_step(tab: BrowserTab, step: Step, strength: Int) {
   tab.set_storage_full(step.is_full)
   match step.act {
-    :record => record_test(tab, strength)
+    :record => test_level_1(tab, strength)
     :undo => try_click(tab, "Undo")
     :redo => try_click(tab, "Redo")
     :miss_a_save => {
@@ -185,7 +176,7 @@ fn take_step(tab: BrowserTab, step: Step, strength: Int) {
 test "no tab erases what another has saved, or hides it without a warning" (steps: Steps) {
   set_time_limit(120s)
   tabs = [open_job(tested_job()), open_tab("/")]
-  for tab in tabs { show_level_1(tab) }
+  for tab in tabs { show_floor(tab, 1) }
 
   // Each test has a strength of its own, and this says which tab saved it.
   var savers = Map<Int, Int>()
@@ -202,7 +193,7 @@ test "no tab erases what another has saved, or hides it without a warning" (step
     for own, tab in tabs {
       heard = after.filter(it => savers.get(it) == 1 - own)
       shown = tab.texts(css(".diary li b"))
-      expect is_warned(tab) or heard.all(it => shown.has("Test of {it}.0 MPa"))
+      expect says_out_of_date(tab) or heard.all(it => shown.has("Test of {it}.0 MPa"))
     }
   }
 }

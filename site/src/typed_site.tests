@@ -11,7 +11,8 @@ import ./rules/pours { Plan }
 import ./rules/temperature_log { Reading, TemperatureLog }
 import ./rules/tower { Floor, FloorType, Tower }
 import ./rules/weather { Forecast }
-import ./site { at, march_1, story }
+import ./site { at, march_1 }
+import ./steps { panel }
 
 const usual = Rules { molds: each_of([:warmth(720)]), props: each_of([:age(7 * 24)]) }
 
@@ -72,12 +73,6 @@ pub const typical_statuses: List<Text> = [
 // What the panel says of the molds and props of each poured floor.
 pub fn statuses(tab: BrowserTab) -> List<Text> {
   [1, 2, 3, 4].map(level => panel(tab, level, ".badge").join(", "))
-}
-
-pub fn panel(tab: BrowserTab, level: Int, selector: Str) -> List<Text> {
-  tab.click("Tower")
-  tab.click(story(level))
-  tab.texts(css("#floor {selector}"))
 }
 
 pub const type_picker = css("select[name=floor-type]")

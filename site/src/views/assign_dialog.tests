@@ -1,7 +1,7 @@
 import test_tabs { BrowserTab, css, open_tab, wait }
 import ../rules/fixtures { each_of }
-import ../site { field, hold, open_job }
-import ../typed_site { panel, show_type, shown_type, statuses, typed_job, typical_statuses }
+import ../steps { download_copy, enter, field, hold, open_job, panel, show_floor, upload_copy }
+import ../typed_site { show_type, shown_type, statuses, typed_job, typical_statuses }
 
 with test_tabs
 
@@ -36,11 +36,8 @@ test "a winter mix for the upper floors leaves the removals below in good order"
   tab.reload()
   expect_winter_answers(tab)
 
-  tab.click("More")
-  tab.click("Download a copy")
   other = open_tab("/", browser: "phone")
-  other.add_file("copy.json", "application/json", tab.downloads()[0].text().bytes)
-  other.type(css("input[type=file]"), "copy.json")
+  upload_copy(other, download_copy(tab))
   expect_winter_answers(other)
 }
 
@@ -120,10 +117,8 @@ test "a range that's backward, leaves the tower or isn't numbers is refused" {
 test "floors that are added take the top floor's type, and renumbering moves no type" {
   tab = open_job(typed_job("Winter", levels: [4, 5, 6]))
   tab.click("Schedule")
-  for (label, number) in [("Floors", "8"), ("Lowest level", "11")] {
-    tab.type(label, number)
-    tab.press("enter")
-  }
+  enter(tab, "Floors", "8")
+  enter(tab, "Lowest level", "11")
 
   show_type(tab, "Winter")
   expect shown_type(tab) == "Winter: On Levels 14–18"
@@ -138,7 +133,7 @@ test "the list follows what another tab records" {
   tab = open_job(typed_job())
   offer(tab, "Winter", "4")
   other = open_tab("/")
-  _ = panel(other, 4, "h2")
+  show_floor(other, 4)
   other.click("Record molds off")
   other.click("Record")
   expect listed(tab)

@@ -1,7 +1,8 @@
 import test_tabs { BrowserTab, css, open_tab, wait }
 import ../rules/conditions { Stage }
 import ../rules/diary
-import ../site { at, hold, open_job, small_job }
+import ../site { at, small_job }
+import ../steps { hold, open_job }
 
 with test_tabs
 

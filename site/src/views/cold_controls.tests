@@ -1,5 +1,6 @@
 import test_tabs { BrowserTab, css }
-import ../site { at, hold, march_1, open_job, small_job }
+import ../site { at, march_1, small_job }
+import ../steps { hold, open_job }
 
 with test_tabs
 
@@ -86,7 +87,7 @@ test "a cold week that uses up the last mild days isn't said to delay nothing" {
 }
 
 // The day in each cell of one of the Schedule's columns, without the remarks after it.
-fn scheduled(tab: BrowserTab, column: Int) -> List<Text> {
+fn dates_in_column(tab: BrowserTab, column: Int) -> List<Text> {
   tab.click("Schedule")
   tab.texts(css("tbody td:nth-child({column}) .lines > :first-child"))
 }
@@ -101,14 +102,14 @@ test "the stated cost counts just the floors that the Schedule keeps in molds lo
   if each(false, true) { job.tower.floors[2].molds_off = at(0, 8) }
 
   tab = open_job(job)
-  (pours, molds) = (scheduled(tab, 3), scheduled(tab, 4))
+  (pours, molds) = (dates_in_column(tab, 3), dates_in_column(tab, 4))
   tab.click("Tower")
   tab.click("What if it turns cold?")
   said = stated_cost(tab)
-  expect scheduled(tab, 3) == pours
+  expect dates_in_column(tab, 3) == pours
 
   var longer = 0
-  for i, date in scheduled(tab, 4) {
+  for i, date in dates_in_column(tab, 4) {
     if date != molds[i] and job.tower.floors[i].molds_off is none { longer += 1 }
   }
 

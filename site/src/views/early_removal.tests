@@ -2,7 +2,8 @@
 import test_tabs { BrowserTab, css, wait }
 import ../rules/conditions { Condition, Rules }
 import ../rules/tower { Floor, TestResult }
-import ../site { at, hold, job_with, open_job, story }
+import ../site { at, job_with }
+import ../steps { hold, open_job, record_test, story }
 
 with test_tabs
 
@@ -17,7 +18,7 @@ fn february(day: Int, hour: Int) -> Int { at(day - 29, hour) }
 fn open_tower(floors: List<Floor>) -> BrowserTab { open_job(job_with(rules, floors)) }
 
 // The Schedule's cells for the molds and the props of Level 1.
-fn scheduled(tab: BrowserTab) -> List<Text> {
+fn release_cells(tab: BrowserTab) -> List<Text> {
   tab.click("Schedule")
   cells = tab.texts(css("tbody tr:first-child td"))
   tab.click("Tower")
@@ -25,7 +26,7 @@ fn scheduled(tab: BrowserTab) -> List<Text> {
 }
 
 // The badge on the floor's panel, with what follows it.
-fn panel(tab: BrowserTab, stage: Str) -> Text {
+fn badge(tab: BrowserTab, stage: Str) -> Text {
   tab.texts(css("[data-stage={stage}] > .row > span")).join(" ")
 }
 
@@ -43,7 +44,7 @@ test "molds that came off four days early aren't said to have waited" {
     },
   ])
 
-  expect scheduled(tab)
+  expect release_cells(tab)
     == ["Met Thu Feb 25 Removed early by 4 days", "Met Sat Feb 27 Removed waited on age"]
   expect hold(tab, 1) == "Finished / Molds removed early"
 }
@@ -58,14 +59,14 @@ test "the form warns of an early time and still records it, and the mark outlast
   ]
 
   tab.click("Record anyway")
-  expect panel(tab, "molds") == "Removed early by 4 days" and red_warnings(tab).is_empty()
+  expect badge(tab, "molds") == "Removed early by 4 days" and red_warnings(tab).is_empty()
   expect hold(tab, 1) == "Props free / Met Sat Feb 27 / Molds removed early"
   expect tab.count(css(".elevation .molds")) == 0 and tab.count(css(".elevation .props")) == 1
 
   tab.click("Record props out")
   tab.click("Record")
   tab.reload()
-  expect panel(tab, "props") == "Removed"
+  expect badge(tab, "props") == "Removed"
   expect hold(tab, 1) == "Finished / Molds removed early"
 }
 
@@ -84,7 +85,7 @@ test "a minute before is early, and the same minute isn't" {
     tab.type("When", "2027-02-{when}")
     expect form_warnings(tab)[0].starts_with("That's {span} early.")
     tab.click("Record anyway")
-    expect panel(tab, "molds") == "Removed early by {span}"
+    expect badge(tab, "molds") == "Removed early by {span}"
   }
 
   tab.click("Correct Molds off")
@@ -92,7 +93,7 @@ test "a minute before is early, and the same minute isn't" {
   tab.type("When", "2027-02-25T07:00")
   expect form_warnings(tab).is_empty()
   tab.click("Record")
-  expect panel(tab, "molds") == "Removed"
+  expect badge(tab, "molds") == "Removed"
   expect hold(tab, 1) == "Finished / Molds waited on age"
 }
 
@@ -109,9 +110,9 @@ test "props that were old enough are early if the floor above still needed them"
   ])
 
   tab.click(story(1))
-  expect panel(tab, "props") == "Removed early by 3 days" and red_warnings(tab).is_empty()
+  expect badge(tab, "props") == "Removed early by 3 days" and red_warnings(tab).is_empty()
   expect hold(tab, 1) == row
-  expect scheduled(tab)[1] == "Met Thu Feb 25 Removed early by 3 days"
+  expect release_cells(tab)[1] == "Met Thu Feb 25 Removed early by 3 days"
   expect tab.count(css(".story[data-level='1'] .elevation .props")) == 0
   tab.click("Correct Props out")
   expect form_warnings(tab)[0].starts_with("That's 3 days early. These props")
@@ -120,11 +121,11 @@ test "props that were old enough are early if the floor above still needed them"
 test "molds that are out too soon become early ones when their conditions are met" {
   tab = open_tower([Floor { type_index: 0, poured: february(25, 12), molds_off: february(28, 12) }])
   wait(26h + 59m)
-  expect panel(tab, "molds") == "Out too soon Projected Tue Mar 2, 12:00 PM"
+  expect badge(tab, "molds") == "Out too soon Projected Tue Mar 2, 12:00 PM"
   expect red_warnings(tab)
     == ["The molds of Level 1 are recorded as out, but aren't free. Tell the engineer."]
   wait(90s)
-  expect panel(tab, "molds") == "Removed early by 2 days" and red_warnings(tab).is_empty()
+  expect badge(tab, "molds") == "Removed early by 2 days" and red_warnings(tab).is_empty()
   expect hold(tab, 1) == "Props held by age / Projected Thu Mar 4 / Molds removed early"
 }
 
@@ -134,16 +135,14 @@ test "the mark follows the other records, as a test is added and a pour is corre
   job.tower.types[0].rules.put(:molds, :alternative(0), :strength(15, 1000))
   job.tower.floors[0].tests = [TestResult { at: february(22, 7), strength: 18 }]
   tab = open_job(job)
-  expect panel(tab, "molds") == "Removed"
+  expect badge(tab, "molds") == "Removed"
 
-  tab.click("Record test")
-  tab.type("Strength in MPa", "12")
-  tab.click("Record")
-  expect panel(tab, "molds") == "Removed early by 2 days"
+  record_test(tab, "12")
+  expect badge(tab, "molds") == "Removed early by 2 days"
 
   tab.click("Correct Pour")
   tab.type("When", "2027-02-18T07:00")
   tab.click("Record")
-  expect panel(tab, "molds") == "Removed"
+  expect badge(tab, "molds") == "Removed"
   expect hold(tab, 1) == "Props free / Met Thu Feb 25"
 }

@@ -1,19 +1,13 @@
 import test_tabs { BrowserTab, css, open_tab }
-import ../site { hold, open_job, small_job, story }
+import ../site { small_job }
+import ../steps { hold, open_job, record_test, story }
 
 with test_tabs
-
-fn record_test(tab: BrowserTab, strength: Str, when: Str) {
-  tab.click("Record test")
-  tab.type("Strength in MPa", strength)
-  tab.type("When", when)
-  tab.click("Record")
-}
 
 test "a low test takes back free props, until it's erased" {
   tab = open_job(small_job())
   tab.click(story(1))
-  record_test(tab, "21.5", "2027-03-01T08:00")
+  record_test(tab, "21.5", when: "2027-03-01T08:00")
   expect hold(tab, 1) == "Props held by a test / Projected Tue Mar 2"
   expect tab.texts(css(".diary li")) == [
     "Pour Sat Feb 20, 7:00 AM",
@@ -29,13 +23,13 @@ test "a low test takes back free props, until it's erased" {
 test "a passing test doesn't free props that the floor above still needs" {
   tab = open_job(small_job())
   tab.click(story(2))
-  record_test(tab, "40", "2027-03-01T08:00")
+  record_test(tab, "40", when: "2027-03-01T08:00")
   expect hold(tab, 2) == "Props held by Level 3 / Projected Wed Mar 3"
 }
 
 test "a half-filled or impossible entry is turned down, and changes nothing" {
   tab = open_job(small_job())
-  record_test(tab, "", "2027-03-01T08:00")
+  record_test(tab, "", when: "2027-03-01T08:00")
   expect tab.texts(css(".problem")) == ["Enter the strength that the test found."]
   tab.type("Strength in MPa", "30")
   for (when, message) in [
@@ -107,7 +101,7 @@ test "two tabs keep each other's entries, and neither can undo the other's" {
   second = open_tab("/")
   first.click("Record test")
   first.type("Strength in MPa", "11")
-  record_test(second, "12", "2027-03-01T08:00")
+  record_test(second, "12", when: "2027-03-01T08:00")
   first.click("Record")
   expect second.texts(css(".diary li b")) == ["Pour", "Test of 12.0 MPa", "Test of 11.0 MPa"]
   expect second.is_disabled("Undo")

@@ -3,7 +3,8 @@ import test_tabs { BrowserTab, css }
 import ../rules/conditions { Condition }
 import ../rules/temperature_log { Reading }
 import ../rules/tower { Floor }
-import ../site { at, march_1, open_job, small_job, story }
+import ../site { at, march_1, small_job }
+import ../steps { open_job, story }
 
 with test_tabs
 

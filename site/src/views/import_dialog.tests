@@ -2,7 +2,8 @@ import test_tabs { BrowserTab, css }
 import ../rules/conditions { Condition, Rules }
 import ../rules/job { Job }
 import ../rules/tower { Floor }
-import ../site { at, job_with, open_job }
+import ../site { at, job_with }
+import ../steps { open_job }
 
 with test_tabs
 

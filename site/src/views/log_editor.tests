@@ -1,6 +1,7 @@
 import json
 import test_tabs { BrowserTab, css, open_tab, wait }
-import ../site { at, hold, open_job, small_job }
+import ../site { at, small_job }
+import ../steps { hold, open_job }
 
 with test_tabs
 

@@ -2,8 +2,9 @@
 import json
 import test_tabs { BrowserTab, css, open_tab }
 import ../rules/job { Job }
-import ../site { at, hold, open_job }
-import ../typed_site { panel, statuses, type_names, typed_job, typical_statuses }
+import ../site { at }
+import ../steps { download_copy, hold, open_job, panel, upload_copy }
+import ../typed_site { statuses, type_names, typed_job, typical_statuses }
 
 with test_tabs
 
@@ -42,14 +43,11 @@ test "a tower or a copy from before there were types opens as Typical, with the 
     tab.store(:unsent, "job", saved_before_types())
     tab.reload()
   } else {
-    tab.add_file("copy.json", "application/json", saved_before_types().bytes)
-    tab.type(css("input[type=file]"), "copy.json")
+    upload_copy(tab, saved_before_types())
   }
 
   expect_typical_answers(tab)
-  tab.click("More")
-  tab.click("Download a copy")
-  expect json.decode<Job>(tab.downloads()[0].text()).tower.types == typed_job().tower.types[..1]
+  expect json.decode<Job>(download_copy(tab)).tower.types == typed_job().tower.types[..1]
   tab.click("Conditions")
   expect type_names(tab) == ["Typical"]
 }

@@ -1,6 +1,7 @@
 import test_tabs { BrowserTab, css }
-import ../site { at, open_job, small_job }
-import ../typed_site { panel, typed_job }
+import ../site { at, small_job }
+import ../steps { open_job, panel }
+import ../typed_site { typed_job }
 
 with test_tabs
 

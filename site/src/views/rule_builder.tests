@@ -1,5 +1,6 @@
 import test_tabs { BrowserTab, css, open_tab }
-import ../site { field, hold, open_job, small_job }
+import ../site { small_job }
+import ../steps { enter, field, hold, open_job }
 
 with test_tabs
 
@@ -103,10 +104,8 @@ test "more floors of props beneath a pour hold the lower floors for longer" {
 
 test "the datum and the hours between readings change what the log earns" {
   tab = open_conditions()
-  tab.type(field("hours-apart"), "12")
-  tab.press("enter")
-  tab.type(field("datum"), "-10")
-  tab.press("enter")
+  enter(tab, field("hours-apart"), "12")
+  enter(tab, field("datum"), "-10")
   tab.click("Tower")
   expect tab.is_visible("520 °C·h logged")
 }

@@ -2,7 +2,8 @@ import test_tabs { BrowserTab, css, open_tab }
 import ../rules/conditions { Rules }
 import ../rules/job { Job }
 import ../rules/tower { Floor }
-import ../site { at, field, hold, job_with, march_1, open_job, small_job, story }
+import ../site { at, job_with, march_1, small_job }
+import ../steps { download_copy, enter, field, hold, open_job, show_floor, upload_copy }
 import ../typed_site { show_type, shown_type, typed_job }
 
 with test_tabs
@@ -15,11 +16,6 @@ fn open_schedule(job: Job = small_job()) -> BrowserTab {
 
 fn column(tab: BrowserTab, number: Int) -> List<Text> {
   tab.texts(css("tbody td:nth-child({number})"))
-}
-
-fn enter(tab: BrowserTab, target: Str, text: Str) {
-  tab.type(target, text)
-  tab.press("enter")
 }
 
 test "the table has each floor's plan, pour and releases" {
@@ -160,15 +156,11 @@ test "a new cycle starts from the top poured floor, and survives a reload and a 
   tab.reload()
   expect_on_plan(tab, ["Wed Mar 3", "Tue Mar 9"])
 
-  tab.click("More")
-  tab.click("Download a copy")
   other = open_tab("/", browser: "phone")
-  other.add_file("copy.json", "application/json", tab.downloads()[0].body)
-  other.type(css("input[type=file]"), "copy.json")
+  upload_copy(other, download_copy(tab))
   expect_on_plan(other, ["Wed Mar 3", "Tue Mar 9"])
 
-  tab.click("Tower")
-  tab.click(story(5))
+  show_floor(tab, 5)
   tab.click("Record pour")
   tab.click("Record")
   tab.click("Schedule")

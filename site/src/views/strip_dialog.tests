@@ -5,8 +5,9 @@ import ../rules/conditions { Rules }
 import ../rules/fixtures { each_of }
 import ../rules/job { Job }
 import ../rules/tower { Floor }
-import ../site { at, hold, open_job, small_job }
-import ../typed_site { panel, typed_job }
+import ../site { at, small_job }
+import ../steps { hold, open_job, show_floor }
+import ../typed_site { typed_job }
 
 with test_tabs
 
@@ -97,7 +98,7 @@ test "the list follows what another tab records" {
   tab = open_list(typed_job())
   tab.click("Copy")
   other = open_tab("/")
-  _ = panel(other, 4, "h2")
+  show_floor(other, 4)
   other.click("Record molds off")
   other.click("Record")
   expect items(tab) == ["Level 2 props: free to strip"]

@@ -1,7 +1,8 @@
 import test_tabs { BrowserTab, css, open_tab, wait }
 import ../rules/conditions { Condition }
 import ../rules/temperature_log { Reading }
-import ../site { at, open_job, small_job }
+import ../site { at, small_job }
+import ../steps { open_job, record_test }
 
 with test_tabs
 
@@ -80,9 +81,6 @@ test "what another tab has just recorded isn't taken to be from the future" {
   first = open_job(small_job())
   first.hide()
   wait(30m)
-  second = open_tab("/")
-  second.click("Record test")
-  second.type("Strength in MPa", "12")
-  second.click("Record")
+  record_test(open_tab("/"), "12")
   expect first.count(css(".diary li")) == 2 and first.count(css(".notice")) == 0
 }

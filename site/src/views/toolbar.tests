@@ -1,14 +1,10 @@
 import test_tabs { BrowserTab, css, open_tab, wait }
 import ../rules/temperature_log { Reading }
 import ../rules/tower { TestResult }
-import ../site { at, hold, open_job, small_job }
+import ../site { at, small_job }
+import ../steps { download_copy, hold, open_job, upload_copy }
 
 with test_tabs
-
-fn open_file(tab: BrowserTab, text: Str) {
-  tab.add_file("copy.json", "application/json", text.bytes)
-  tab.type(css("input[type=file]"), "copy.json")
-}
 
 fn add_age(tab: BrowserTab, stage: Str, days: Str) {
   tab.click("Add a condition for {stage}")
@@ -44,23 +40,19 @@ test "a new tower frees nothing until its own conditions are entered and met" {
 
 test "a downloaded copy opens in another browser" {
   tab = open_job(small_job())
-  tab.click("More")
-  tab.click("Download a copy")
-  [saved] = tab.downloads() else panic("one file was downloaded")
-
   other = open_tab("/", browser: "phone")
-  open_file(other, saved.text())
+  upload_copy(other, download_copy(tab))
   expect hold(other, 2) == "Props held by Level 3 / Projected Wed Mar 3"
 }
 
 test "a file that's damaged, or that records the future, isn't opened" {
   tab = open_tab("/")
-  open_file(tab, json.encode(small_job()).replace(`"props_beneath":1`, `"props_beneath":0`))
+  upload_copy(tab, json.encode(small_job()).replace(`"props_beneath":1`, `"props_beneath":0`))
   expect tab.is_visible("That isn't a tower that this page saved.")
 
   var job = small_job()
   job.tower.floors[2].sensor.add(Reading { at: at(0, 10), celsius: 20 }, at(0, 10))
-  open_file(tab, json.encode(job))
+  upload_copy(tab, json.encode(job))
   expect tab.is_visible("That tower has records from the future. Check this device's clock.")
   expect tab.texts(css("h1")) == ["Quayside Tower"]
 }
@@ -78,12 +70,12 @@ test "a record of any kind keeps a file from being opened until its minute has c
   }
 
   tab = open_tab("/")
-  open_file(tab, json.encode(job))
+  upload_copy(tab, json.encode(job))
   expect tab.is_visible("That tower has records from the future. Check this device's clock.")
   expect tab.texts(css("h1")) == ["Quayside Tower"] and tab.stored(:unsent, "job") is none
 
   wait(1m)
-  open_file(tab, json.encode(job))
+  upload_copy(tab, json.encode(job))
   expect tab.texts(css("h1")) == ["Test Tower"]
 }
 
@@ -104,7 +96,7 @@ test "the example is worth asking about once it has been changed" {
   tab = open_tab("/")
   tab.click("Conditions")
   add_age(tab, "molds", "6")
-  open_file(tab, json.encode(small_job()))
+  upload_copy(tab, json.encode(small_job()))
   expect tab.is_visible("Replace Quayside Tower?")
 }
 
@@ -115,9 +107,7 @@ test "a change that can't be saved is warned of, and is still in the downloaded 
   add_age(tab, "props", "99")
   expect tab.texts(css(".notice"))
     == ["This browser couldn't save your changes. Download a copy before you leave the page."]
-  tab.click("More")
-  tab.click("Download a copy")
-  expect json.decode<Job>(tab.downloads()[0].text()).tower.types[0].rules.props.size == 2
+  expect json.decode<Job>(download_copy(tab)).tower.types[0].rules.props.size == 2
 }
 
 test "the browser asks before a reload just when there are changes that it couldn't save" {

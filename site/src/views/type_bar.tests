@@ -1,6 +1,7 @@
 import test_tabs { BrowserTab, css, open_tab }
-import ../site { at, field, hold, open_job }
-import ../typed_site { panel, show_type, shown_type, type_names, typed_job }
+import ../site { at }
+import ../steps { enter, field, hold, open_job, panel }
+import ../typed_site { show_type, shown_type, type_names, typed_job }
 
 with test_tabs
 
@@ -54,10 +55,8 @@ test "the datum and the floors of props are the type's, and the hours are the to
   show_type(tab, "Winter")
   expect settings(tab) == ["2.0", "2", "2"]
   tab.type("Floors of props beneath a new floor", "3 floors")
-  for (name, text) in [("datum", "-5"), ("hours-apart", "6")] {
-    tab.type(field(name), text)
-    tab.press("enter")
-  }
+  enter(tab, field("datum"), "-5")
+  enter(tab, field("hours-apart"), "6")
 
   show_type(tab, "Typical")
   expect settings(tab) == ["0.0", "6", "2"]

@@ -1,7 +1,8 @@
 import test_tabs { css }
 import ../rules/job { Job }
-import ../site { open_job, small_job }
-import ../typed_site { panel, show_type, typed_job }
+import ../site { small_job }
+import ../steps { open_job, panel }
+import ../typed_site { show_type, typed_job }
 
 with test_tabs
 

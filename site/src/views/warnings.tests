@@ -3,7 +3,8 @@ import ../rules/conditions { Clause, Condition, Rules }
 import ../rules/job { Job }
 import ../rules/temperature_log { Reading }
 import ../rules/tower { Floor }
-import ../site { at, hold, job_with, open_job }
+import ../site { at, job_with }
+import ../steps { hold, open_job }
 
 with test_tabs
 

@@ -1,6 +1,7 @@
 import test_tabs { BrowserTab, css }
 import ../rules/temperature_log { Reading }
-import ../site { at, open_job, small_job, story }
+import ../site { at, small_job }
+import ../steps { open_job, story }
 import ../typed_site { typed_job }
 
 with test_tabs
