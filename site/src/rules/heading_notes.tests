@@ -1,8 +1,6 @@
 // Draws logs in Fahrenheit that have a note in Celsius somewhere below their headings.
-import ./fixtures { hour }
-import ./import_draft { Answers }
+import ./imports { Asks, imported, tenths }
 import ./log_file { Unit }
-import ./sheet { Sheet }
 
 // A ~ stands for the note's unit, and a # for a digit.
 table Figure | cell: Str {
@@ -51,29 +49,22 @@ type Notes = List<Note> where 1 <= it.size <= 2
 
 fn rows_of(notes: Notes) -> Text { notes.map(it => it.row()).join("\n") }
 
-// The temperatures in tenths of a degree, or none if there's something to ask.
-fn logged(rows: [Str], unit: Unit? = none) -> List<Int>? {
-  sheet = Sheet(rows.join("\n"))
-  found = try import_draft.draft(sheet, Answers { unit }, hour(12), minute => minute).found
-  found.readings.map(it => it.celsius.units)
-}
-
 const fifty = "2027-01-04 07:00,50"
 
 test "a note with a digit never settles the unit, or keeps the right one from being chosen" (
   top: Top,
   notes: Notes,
 ) {
-  rows = [top.rows, rows_of(notes), fifty]
-  expect logged(rows, unit: :fahrenheit) == [100]
+  text = "{top.rows}\n{rows_of(notes)}\n{fifty}"
+  expect tenths(imported(text, unit: :fahrenheit)) == [100]
 
   // A note about time may be taken for the headings, and then the page asks.
   if top.unit is none {
-    expect logged(rows) is none
+    expect imported(text) fails Asks {}
   } else if notes.all(it => it.label is :blank | :word) {
-    expect logged(rows) == [100]
+    expect tenths(imported(text)) == [100]
   } else {
-    expect (logged(rows) else [100]) == [100]
+    expect (tenths(imported(text)) catch Asks(_) { [100] }) == [100]
   }
 }
 
@@ -84,24 +75,29 @@ test "a note with a digit never has a second export read in the first one's unit
 ) {
   first = "Time,Temp (°C)\n2027-01-03 07:00,4"
   second = if is_between_readings { "{top.rows}\n2027-01-04 06:00,50" } else { top.rows }
-  expect logged([first, second, rows_of(notes), fifty]) == [40]
+  rows = [first, second, rows_of(notes), fifty]
+  expect tenths(imported(rows.join("\n"))) == [40]
 }
 
 test "a note with a digit doesn't undo one that named the other unit" (note: Note) {
   first = "Time,Temp\n2027-01-03 07:00,4\nUnits: °F\n2027-01-04 06:00,50"
-  expect logged([first, note.row().cut(',').1 else "", fifty], unit: :celsius) == [40]
+  rows = [first, note.row().cut(',').1 else "", fifty]
+  expect tenths(imported(rows.join("\n"), unit: :celsius)) == [40]
 }
 
 test "headings with a digit give their unit, below a title or between readings" {
   title = each("Logger 4", "Logger,Acme", "Time zone,Local", "Export date,04.01.2027")
-  expect logged([title, "{each("Time", "Date Time", "Time (EST)")},Probe 1 (°F)", fifty]) == [100]
-  expect logged(["Logger 4", "Zeit,Fühler 1 (°F)", fifty]) == [100]
+  rows = [title, "{each("Time", "Date Time", "Time (EST)")},Probe 1 (°F)", fifty]
+  expect tenths(imported(rows.join("\n"))) == [100]
+  expect tenths(imported("Logger 4\nZeit,Fühler 1 (°F)\n{fifty}")) == [100]
 
   between = each("Time,Probe 2 (°F)", "Alarm,Low (41 °F)")
-  expect logged(["Time,Probe 1 (°F)", "2027-01-04 06:00,50", between, fifty]) == [100, 100]
+  text = "Time,Probe 1 (°F)\n2027-01-04 06:00,50\n{between}\n{fifty}"
+  expect tenths(imported(text)) == [100, 100]
 }
 
 test "a unit beside a cell with a digit still counts" {
   beside = each("3.6 V", "%@25°C", "°C·h above 0")
-  expect logged(["Time,Temp,Other", ",°F,{beside}", "{fifty},3"], unit: :celsius) == [100]
+  rows = ["Time,Temp,Other", ",°F,{beside}", "{fifty},3"]
+  expect tenths(imported(rows.join("\n"), unit: :celsius)) == [100]
 }

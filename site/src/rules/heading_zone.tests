@@ -1,6 +1,6 @@
 // Draws logs of one moment, written in the zones that their headings name.
-import ./fixtures { hour, log_of }
-import ./import_draft { Answers }
+import ./fixtures { log_of }
+import ./imports { imported }
 import ./log_file { Import }
 import ./sheet { Sheet }
 
@@ -70,13 +70,9 @@ fn readings_on(day: Int) -> List<(Int, Int)> {
   [((day - 4) * 24 + 12, 4), ((day - 4) * 24 + 13, 5)]
 }
 
-fn imported(text: Str, answers: Answers = Answers {}) -> Import {
-  import_draft.draft(Sheet(text), answers, hour(0), minute => minute - device_ahead).found
-    else panic("there's nothing to ask")
-}
-
 test "a moment is logged as itself, whichever zone its heading has it in" (file: Export) {
-  expect imported(file.text(1)) == Import { readings: log_of(readings_on(1)).readings }
+  expect imported(file.text(1), ahead: device_ahead)
+    == Import { readings: log_of(readings_on(1)).readings }
 }
 
 test "a second export is read just if it's in the same zone" (
@@ -85,7 +81,7 @@ test "a second export is read just if it's in the same zone" (
   named: Named,
 ) {
   second = Export { ..first, word, named: each(named, first.named) }
-  found = imported("{first.text(1)}\n{second.text(2)}")
+  found = imported("{first.text(1)}\n{second.text(2)}", ahead: device_ahead)
   is_same = first.ahead() == second.ahead()
   expect found.readings
     == log_of(readings_on(1) + if is_same { readings_on(2) } else { [] }).readings
@@ -110,14 +106,15 @@ test zone_in {
 
 test "a time isn't guessed at if its heading's offset can't be read" {
   text = "Time (UTC+5.5),Temp °C\n2027-01-01 17:30,4\n2027-01-01 13:00Z,5"
-  expect imported(text) == Import { readings: log_of(readings_on(1)[1..]).readings, unreadable: 1 }
+  expect imported(text, ahead: device_ahead)
+    == Import { readings: log_of(readings_on(1)[1..]).readings, unreadable: 1 }
 }
 
 test "a zone that has slipped onto numbers still counts, but the headings after it don't" {
   headings = each("Date,Time (UTC+1)", "Date Time, GMT+01:00")
   text = "{headings},Temp °C,RH\n2027-01-01 13:00,4,88\n2027-01-01 14:00,5,88"
   expect log_file.singled_out(Sheet(text).columns) is none
-  expect imported(text, answers: Answers { picked: 1, unit: :celsius }).readings
+  expect imported(text, picked: 1, unit: :celsius, ahead: device_ahead).readings
     == log_of(readings_on(1)).readings
 }
 
@@ -127,5 +124,6 @@ test "no heading makes it panic" (before: Text, after: Text) {
 
 test "another column's zone isn't the time's" {
   text = "Time,{each("UTC", "Time (GMT)", "UTC offset")},Temp °C\n2027-01-01 12:07,7,4"
-  expect imported(text) == Import { readings: log_of(readings_on(1)[..1]).readings }
+  expect imported(text, ahead: device_ahead)
+    == Import { readings: log_of(readings_on(1)[..1]).readings }
 }

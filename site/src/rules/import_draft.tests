@@ -1,4 +1,4 @@
-import ./fixtures { hour }
+import ./imports { Asks, imported, tenths }
 
 table Spelling | of_celsius: Str | of_fahrenheit: Str {
   sign         | "°C"            | "°F"
@@ -31,20 +31,15 @@ fn Export.text(self, day: Int) -> Text {
   "{@title.line}\n{units}Time,{heading},Unit\n{note}{line.repeat(if @is_long { 200 } else { 1 })}"
 }
 
-fn logged(text: Str, answers: Answers = Answers {}) -> List<Int>? {
-  found = try draft(Sheet(text), answers, hour(12), minute => minute).found
-  found.readings.map(it => it.celsius.units)
-}
-
 test "an export is read in its heading's unit, and otherwise asks for one" (file: Export) {
   if file.said == :in_heading {
-    expect logged(file.text(1)) == [100]
-    expect logged(file.text(1), answers: Answers { unit: each(Unit.all) }) == [100]
+    expect tenths(imported(file.text(1))) == [100]
+    expect tenths(imported(file.text(1), unit: each(Unit.all))) == [100]
   } else {
-    expect logged(file.text(1)) is none
+    expect imported(file.text(1)) fails Asks {}
   }
 
-  expect logged(file.text(1), answers: Answers { unit: file.unit }) == [100]
+  expect tenths(imported(file.text(1), unit: file.unit)) == [100]
 }
 
 test "no part of joined exports is read in another unit than the one that it names" (
@@ -53,18 +48,18 @@ test "no part of joined exports is read in another unit than the one that it nam
   is_chosen: Bool,
 ) {
   if first.said == :nowhere or second.said == :nowhere { return }
-  answers = Answers { unit: if is_chosen { first.unit } else { none } }
-  tenths = logged("{first.text(1)}{second.text(2)}", answers: answers) else return
-  expect tenths == [100, 100] or tenths == [100]
-  if first == second { expect tenths == [100, 100] }
+  unit: Unit? = if is_chosen { first.unit } else { none }
+  found = tenths(imported("{first.text(1)}{second.text(2)}", unit: unit)) catch Asks(_) { return }
+  expect found == [100, 100] or found == [100]
+  if first == second { expect found == [100, 100] }
 }
 
 test "columns that are lettered up to (C) or (F) need a pick and a unit, like any others" {
   letters = ["A", "B", "C", "D", "E", "F"][..each(3, 6)]
   text = "Time,{letters.map(it => "Temp ({it})").join(",")}\n2027-01-01 07:00{",50".repeat(letters.size)}"
   picked: Size = each(0..letters.size) + 1
-  expect logged(text, answers: Answers { unit: :celsius }) is none
-  expect logged(text, answers: Answers { picked }) is none
-  expect logged(text, answers: Answers { picked, unit: :fahrenheit }) == [100]
-  expect logged(text.replace(")", ") °F"), answers: Answers { picked }) == [100]
+  expect imported(text, unit: :celsius) fails Asks {}
+  expect imported(text, picked: picked) fails Asks {}
+  expect tenths(imported(text, picked: picked, unit: :fahrenheit)) == [100]
+  expect tenths(imported(text.replace(")", ") °F"), picked: picked)) == [100]
 }

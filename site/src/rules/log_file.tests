@@ -1,15 +1,8 @@
 import ./fixtures { hour, log_of }
+import ./imports { Asks, imported, tenths }
 
-// The site's clocks are two hours ahead of UTC, where it's noon on Monday 4 January.
-fn read_column(sheet: Sheet, column: Column, unit: Unit) -> Import {
-  read(sheet, column, unit, hour(12), minute => minute - 120)
-}
-
-// What a text gives if no column is picked.
-fn read_on_site(text: Str, unit: Unit = :celsius) -> Import {
-  sheet = Sheet(text)
-  read_column(sheet, singled_out(choices(sheet)) else return Import {}, unit)
-}
+// Where a test checks times, the device is this many minutes ahead of UTC.
+const two_hours = 120
 
 test "the layouts that loggers and spreadsheets write are all read" {
   text = each(
@@ -19,13 +12,14 @@ test "the layouts that loggers and spreadsheets write are all read" {
     "2027-01-04T05:00:00Z\t11 °C\n2027-01-04T01:00:00-05:00\t-2 °C",
   )
 
-  expect read_on_site(text) == Import { readings: log_of([(5, 11), (6, -2)]).readings }
+  expect imported(text, unit: :celsius, ahead: two_hours)
+    == Import { readings: log_of([(5, 11), (6, -2)]).readings }
 }
 
 test "temperatures are converted, and rounded down" {
   text = "2027-01-04 07:00,50\n2027-01-04 08:00,33\n2027-01-04 09:00,8.29"
-  expect read_on_site(text).readings.map(it => it.celsius) == [50, 33, 8.2]
-  expect read_on_site(text, unit: :fahrenheit).readings.map(it => it.celsius) == [10, 0.5, -13.2]
+  expect tenths(imported(text, unit: :celsius)) == [500, 330, 82]
+  expect tenths(imported(text, unit: :fahrenheit)) == [100, 5, -132]
 }
 
 test "the unit is taken from the text only if that's clear" {
@@ -47,17 +41,18 @@ test "rows from the future and rows that make no sense are counted and left out"
     "end of file",
   ]
 
-  expect read_on_site(rows.join("\n"))
+  expect imported(rows.join("\n"), unit: :celsius, ahead: two_hours)
     == Import { readings: log_of([(12, 9)]).readings, unreadable: 8, in_future: 1 }
 }
 
 test "the colder of two readings in a minute is kept" {
   text = "2027-01-04 07:00:00,9\n2027-01-04 07:00:20,8\n2027-01-04 07:00:40,10"
-  expect read_on_site(text).readings == log_of([(5, 8)]).readings
+  expect imported(text, unit: :celsius, ahead: two_hours).readings == log_of([(5, 8)]).readings
 }
 
 test "no text makes it panic" (before: Text, after: Text) {
-  expect read_on_site("{before}2027-01-04 07:00{after}").readings.all(it => it.at <= hour(12))
+  found = imported("{before}2027-01-04 07:00{after}", unit: :celsius) catch Asks(_) { return }
+  expect found.readings.all(it => it.at <= hour(12))
 }
 
 // What a column of a drawn file holds.
@@ -136,9 +131,11 @@ test "readings come only from the column that the file singles out, and from all
   file: Drawn,
 ) {
   if file.temperature() is some(place) {
-    expect read_on_site(file.text(), unit: file.unit_at(place)) == file.column_at(place)
+    expect imported(file.text(), unit: file.unit_at(place), ahead: two_hours)
+      == file.column_at(place)
   } else {
-    expect read_on_site(file.text()).readings.is_empty()
+    found = imported(file.text(), unit: :celsius) catch Asks(_) { return }
+    expect found.readings.is_empty()
   }
 }
 
@@ -149,7 +146,9 @@ test "every column of numbers can be picked, and gives its own readings alone" (
   expect choices(sheet).size == places.size
   for i, column in choices(sheet) {
     expect column.heading == if file.has_headings { contents[places[i]].heading } else { "" }
-    expect read_column(sheet, column, file.unit_at(places[i])) == file.column_at(places[i])
+    unit = file.unit_at(places[i])
+    expect imported(file.text(), picked: column.position, unit: unit, ahead: two_hours)
+      == file.column_at(places[i])
   }
 }
 
@@ -178,8 +177,11 @@ test "a unit singles out no column from a note, or from headings that don't line
 
 test "headings that part the date from the time don't line up with lines that join them" {
   expect heading_read("Date,Time,Temp (°C),RH", line: "2027-01-04 07:00,4.0,88") is none
-  expect read_on_site("Date,Time,Temp (°C)\n2027-01-04 07:00,4").readings
-    == log_of([(5, 4)]).readings
+  expect imported(
+    "Date,Time,Temp (°C)\n2027-01-04 07:00,4",
+    unit: :celsius,
+    ahead: two_hours,
+  ).readings == log_of([(5, 4)]).readings
 }
 
 test "numbers that can't be temperatures still leave the column in doubt" {
@@ -196,7 +198,7 @@ test "humidity doesn't stand in for sensors that gave nothing" {
 
 test "a line's time may take one cell or two, but its date has to be in the usual column" {
   rows = ["2027-01-04 07:00,9", "2027-01-04,08:00,8", "2027-01-04 09:00,7", ",2027-01-04 10:00,6"]
-  expect read_on_site(rows.join("\n"))
+  expect imported(rows.join("\n"), unit: :celsius, ahead: two_hours)
     == Import { readings: log_of([(5, 9), (6, 8), (7, 7)]).readings, unreadable: 1 }
 }
 
@@ -219,7 +221,7 @@ test "lines are left out below headings that move the temperature or change its 
     "2027-01-04 10:00,88,7",
   ]
 
-  expect read_on_site(rows.join("\n")) == Import {
+  expect imported(rows.join("\n"), unit: :celsius, ahead: two_hours) == Import {
     readings: log_of([(5, 4), (7, 6), (8, 7)]).readings,
     unreadable: 3,
     below_other_headings: 1,
@@ -252,8 +254,7 @@ test "lines are left out below swapped headings, even if those name no unit or t
     "Battery low",
     "2027-01-04 10:00,88,7",
   ]
-  sheet = Sheet(rows.join("\n"))
-  expect read_column(sheet, choices(sheet)[1], :celsius).readings
+  expect imported(rows.join("\n"), picked: 2, unit: :celsius, ahead: two_hours).readings
     == log_of([(5, 4), (7, 6), (8, 7)]).readings
 }
 
@@ -262,16 +263,15 @@ test "of two joined exports, the second is read just if the column's heading is 
 ) {
   first = Drawn { ..file, has_headings: true }
   second = Drawn { ..first, after: first.after.reversed() }
-  sheet = Sheet("{first.text()}\n{second.text().replace("2027-01-04", "2027-01-03")}")
+  text = "{first.text()}\n{second.text().replace("2027-01-04", "2027-01-03")}"
   contents = first.contents()
   for place, content in contents {
     if not content.is_number { continue }
     time_cells = if place < first.before.size { 0 } else if first.style == :apart { 2 } else { 1 }
-    column = sheet.columns.first_where(it => it.position == place + time_cells)
-      else panic("every cell has a column")
+    found = imported(text, picked: place + time_cells, unit: first.unit_at(place), ahead: two_hours)
     own = first.column_at(place).readings
     day_before = own.map(it => Reading { ..it, at: it.at - 1440 })
-    expect read_column(sheet, column, first.unit_at(place)).readings
+    expect found.readings
       == if second.contents()[place] == content { day_before + own } else { own }
   }
 }
@@ -281,8 +281,8 @@ test "of two joined exports, the second is read just if the column's heading is 
 fn Drawn.place_of(self, celsius: Celsius, unit: Unit) -> Int {
   for place, content in @contents() {
     written = if content == :air { degrees(place, 0) * 9 / 5 + 32 } else { degrees(place, 0) }
-    tenths = if unit == :celsius { written * 10 } else { ((written - 32) * 50).floor_div(9) }
-    if tenths == celsius.units { return place }
+    converted = if unit == :celsius { written * 10 } else { ((written - 32) * 50).floor_div(9) }
+    if converted == celsius.units { return place }
   }
 
   panic("no column has {celsius}")
@@ -294,10 +294,10 @@ test "of any two joined exports, a column gives only what its heading says it ha
 ) {
   files = [Drawn { ..first, has_headings: true }, Drawn { ..second, has_headings: true }]
   day_before = files[1].text().replace("2027-01-04", "2027-01-03")
-  sheet = Sheet("{files[0].text()}\n{day_before}")
-  for column in choices(sheet) {
+  text = "{files[0].text()}\n{day_before}"
+  for column in choices(Sheet(text)) {
     unit = stated_unit(column.heading) else :celsius
-    readings = read_column(sheet, column, unit).readings
+    readings = imported(text, picked: column.position, unit: unit, ahead: two_hours).readings
     var read_before: Content? = none
     for index, file in files {
       reading = readings.first_where(it => it.at == hour(5 - 24 * index)) else continue
@@ -324,7 +324,7 @@ test "a row with words in two cells may be headings, and a note or a damaged lin
   )
 
   text = "Time,RH,Temp (°C)\n2027-01-04 07:00,88,4\n{between}\n2027-01-04 08:00,88,5"
-  expect read_on_site(text).readings.size == hours
+  expect imported(text).readings.size == hours
 }
 
 test "a unit times a span of time isn't a temperature, whatever mark joins the two" (mark: Char) {
@@ -341,7 +341,7 @@ test "a time on a 12-hour clock is read as that time, or is left out and counted
   half: Text = if clock < 12 { each("AM", "a.m.") } else { each("PM", "p.m.", "pm") }
   time = "2027-01-03{each(" ", ",")}{(clock + 11) % 12 + 1}:00{each(" ", ",")}{half}"
   sheet = Sheet("{time},9")
-  found = read_on_site("{time},9")
+  found = imported("{time},9", unit: :celsius, ahead: two_hours)
   expect found.readings == log_of([(clock - 26, 9)]).readings
     or found.readings.is_empty() and sheet.lines.size == 1
 }

@@ -1,8 +1,6 @@
 // Draws logs in which some lines' dates aren't written year first, and counts what comes of them.
-import ./fixtures { hour }
-import ./import_draft { Answers }
+import ./imports { imported }
 import ./log_file { Import }
-import ./sheet { Sheet }
 
 // A # stands for the hour, and a ~ for the separator.
 table Stamp  | cell: Str {
@@ -49,15 +47,10 @@ fn Export.text(self) -> Text {
   lines.join("\n").replace("~", @style.separator)
 }
 
-fn imported(text: Str) -> Import {
-  import_draft.draft(Sheet(text), Answers { unit: :celsius }, hour(12), minute => minute).found
-    else panic("there's nothing to ask")
-}
-
 test "each line of a log is read or counted, no date is guessed, and no title is counted" (
   file: Export,
 ) {
-  found = imported(file.text())
+  found = imported(file.text(), unit: :celsius)
   expect found.readings.size == file.stamps.count(it => it == :year_first)
   expect found
     == Import { readings: found.readings, unreadable: file.stamps.size - found.readings.size }
@@ -72,5 +65,5 @@ test "a line is counted above the headings too, if its time and its number are i
     ("Started,6 AM", 0),
   )
 
-  expect imported("{line}\nTime,Temp (°C)\n2027-01-04 07:00,10").unreadable == count
+  expect imported("{line}\nTime,Temp (°C)\n2027-01-04 07:00,10", unit: :celsius).unreadable == count
 }

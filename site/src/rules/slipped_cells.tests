@@ -1,5 +1,6 @@
 // Draws logs in which some lines have lost or gained a cell, and checks which lines are read.
-import ./fixtures { hour, log_of }
+import ./fixtures { log_of }
+import ./imports { imported }
 import ./log_file { Import }
 import ./sheet { Sheet }
 
@@ -74,27 +75,22 @@ fn Export.readings(self, place: Int, day: Int) -> List<(Int, Int)> {
   found
 }
 
-fn read_probe(text: Str, place: Int) -> Import {
-  sheet = Sheet(text)
-  column = sheet.columns.first_where(it => it.position == place + 1) else panic("it has a column")
-  log_file.read(sheet, column, :celsius, hour(12), minute => minute)
-}
-
 test "a line is read just if its numbers are still under their headings" (file: Export) {
   for place in 0..file.width {
-    expect read_probe(file.text(1), place).readings == log_of(file.readings(place, 1)).readings
+    found = imported(file.text(1), picked: place + 1, unit: :celsius)
+    expect found.readings == log_of(file.readings(place, 1)).readings
   }
 }
 
 test "each of two joined exports is held to its own headings" (first: Export, second: Export) {
   if first.top != second.top or first.top != :plain and first.width != second.width { return }
-  found = read_probe("{first.text(1)}{second.text(2)}", 0)
+  found = imported("{first.text(1)}{second.text(2)}", picked: 1, unit: :celsius)
   expect found.readings == log_of(first.readings(0, 1) + second.readings(0, 2)).readings
 }
 
 test "headings that come again don't excuse a page on which every line has lost a cell" {
   text = "Time,Temp,RH\n2027-01-04 00:00,4,88\nTime,Temp,RH\n2027-01-04 01:00,90"
-  expect read_probe(text, 0)
+  expect imported(text, picked: 1, unit: :celsius)
     == Import { readings: log_of([(0, 4)]).readings, mismatched: 1, unreadable: 1 }
 }
 
@@ -110,6 +106,6 @@ test "a line is counted as not matching even if no column is left to read" {
 }
 
 test "a title with \"time\" in it isn't a set of headings to match" {
-  expect read_probe("Time series\n2027-01-04 00:00,4", 0)
+  expect imported("Time series\n2027-01-04 00:00,4", picked: 1, unit: :celsius)
     == Import { readings: log_of([(0, 4)]).readings }
 }

@@ -1,8 +1,7 @@
 // Draws logs whose notes have quotation marks, in their places and out of them.
-import ./fixtures { hour, log_of }
-import ./import_draft { Answers }
+import ./fixtures { log_of }
+import ./imports { imported }
 import ./log_file { Import }
-import ./sheet { Sheet }
 
 // A ~ stands for the separator. A line may be lost to a note that's stray.
 table Note  | cell: Str                            | is_stray: Bool {
@@ -46,11 +45,6 @@ fn Export.text(self) -> Text {
 
   mark = if @has_mark { "\u{feff}" } else { "" }
   "{mark}{lines.join(@style.line_end).trim().replace("~", @style.separator)}"
-}
-
-fn imported(text: Str) -> Import {
-  import_draft.draft(Sheet(text), Answers {}, hour(12), minute => minute).found
-    else panic("there's nothing to ask")
 }
 
 test "a stray quotation mark costs its own line at most, and an inch mark nothing" (file: Export) {
