@@ -36,6 +36,13 @@ pub fn record_test(tab: BrowserTab, strength: Str, when: Str? = none) {
   tab.click("Record")
 }
 
+// This is for the log that's showing, and leaves the form open.
+pub fn paste_readings(tab: BrowserTab, text: Str) {
+  tab.click("Temperatures")
+  tab.click("Import readings")
+  tab.type("Readings", text)
+}
+
 // Gives the copy's text.
 pub fn download_copy(tab: BrowserTab) -> Text {
   tab.click("More")

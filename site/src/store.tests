@@ -5,7 +5,7 @@ import ./rules/conditions { Megapascals, Rules }
 import ./rules/fixtures { each_of }
 import ./rules/tower { Floor, TestResult }
 import ./site { at, job_with }
-import ./steps { download_copy, open_job, panel, record_test, show_floor }
+import ./steps { download_copy, open_job, panel, paste_readings, record_test, show_floor }
 import ./typed_site { show_type, shown_type, type_names, typed_job }
 
 with test_tabs
@@ -40,9 +40,7 @@ fn try_click(tab: BrowserTab, button: Str) {
 fn says_out_of_date(tab: BrowserTab) -> Bool { tab.texts(css(".notice")).has(out_of_date) }
 
 fn import_unsaved(tab: BrowserTab) {
-  tab.click("Temperatures")
-  tab.click("Import readings")
-  tab.type("Readings", "Time,Temp (°C)\n2027-02-28 07:00,11\n2027-02-28 08:00,11")
+  paste_readings(tab, "Time,Temp (°C)\n2027-02-28 07:00,11\n2027-02-28 08:00,11")
   tab.set_storage_full(true)
   tab.click("Add readings")
   tab.set_storage_full(false)

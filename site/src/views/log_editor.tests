@@ -1,7 +1,7 @@
 import json
 import test_tabs { BrowserTab, css, open_tab, wait }
 import ../site { at, small_job }
-import ../steps { hold, open_job }
+import ../steps { hold, open_job, paste_readings }
 
 with test_tabs
 
@@ -11,13 +11,8 @@ fn open_log() -> BrowserTab {
   tab
 }
 
-fn paste_readings(tab: BrowserTab, lines: [Str]) {
-  tab.click("Import readings")
-  tab.type("Readings", lines.join("\n"))
-}
-
 // What the panel says that Level 3 has earned.
-fn logged(tab: BrowserTab) -> Text {
+fn level_3_warmth(tab: BrowserTab) -> Text {
   tab.click("Tower")
   tab.texts(css("[data-stage=molds] [data-kind=warmth] small")).join("")
 }
@@ -33,7 +28,7 @@ test "the log lists its gaps, and its newest readings first" {
 
 test "readings that fill part of a gap earn just that part, and need their unit" {
   tab = open_log()
-  paste_readings(tab, ["2027-02-28 14:00, 41", "2027-02-28 16:00, 50", "oops"])
+  paste_readings(tab, "2027-02-28 14:00, 41\n2027-02-28 16:00, 50\noops")
   tab.click("Add readings")
   expect tab.texts(css(".problem")) == ["Say whether these are in °C or °F."]
   tab.click("°F")
@@ -45,7 +40,7 @@ test "readings that fill part of a gap earn just that part, and need their unit"
 
   tab.click("Add readings")
   expect tab.texts(css(".gaps b")) == ["Gap of 8 h"]
-  expect logged(tab) == "160 °C·h logged"
+  expect level_3_warmth(tab) == "160 °C·h logged"
 }
 
 test "text that names its unit overrules a unit that was chosen before" {
@@ -58,13 +53,13 @@ test "text that names its unit overrules a unit that was chosen before" {
 
 test "a forecast that's pasted as a log never becomes evidence" {
   tab = open_log()
-  paste_readings(tab, ["Time,°C", "2027-03-01 09:30,90", "2027-03-01 10:00,90"])
+  paste_readings(tab, "Time,°C\n2027-03-01 09:30,90\n2027-03-01 10:00,90")
   expect tab.is_visible("Left out: 2 lines from the future. A forecast isn't a reading.")
   tab.click("Add readings")
   expect tab.texts(css(".problem")) == ["There are no readings to add."]
   tab.click("Cancel")
   wait(61m)
-  expect logged(tab) == "140 °C·h logged"
+  expect level_3_warmth(tab) == "140 °C·h logged"
 }
 
 test "a file for a floor's own sensor frees its molds, once however often it's imported" {
@@ -92,7 +87,7 @@ test "the hour that the clocks skip in spring earns nothing" {
   tab = open_job(small_job(), zone: "America/New_York")
   tab.click("Temperatures")
   tab.type("Log", "Level 3's sensor")
-  paste_readings(tab, ["Time,°C", "2026-03-08 01:00,10", "2026-03-08 03:00,10"])
+  paste_readings(tab, "Time,°C\n2026-03-08 01:00,10\n2026-03-08 03:00,10")
   tab.click("Add readings")
   saved = tab.stored(:unsent, "job") else ""
   six_utc = (20_520 * 24 + 6) * 60
@@ -106,14 +101,14 @@ test "a thermometer's reading is logged at the present time" {
   tab.type("Temperature now, in °C", "8")
   tab.click("Log it")
   expect tab.value("Temperature now, in °C") == ""
-  expect logged(tab) == "144 °C·h logged"
+  expect level_3_warmth(tab) == "144 °C·h logged"
 }
 
 test "erasing readings takes back the warmth that they earned" {
   tab = open_log()
   tab.click(css("tbody tr:first-child input"))
   tab.click("Erase selected")
-  expect logged(tab) == "130 °C·h logged"
+  expect level_3_warmth(tab) == "130 °C·h logged"
 
   tab.click("Temperatures")
   tab.click("Erase all")
@@ -124,7 +119,7 @@ test "erasing readings takes back the warmth that they earned" {
 
 test "this evening's forecast isn't logged as this morning's reading" {
   tab = open_log()
-  paste_readings(tab, ["Date,Time,Half,°C", "2027-03-01,7:00,PM,30"])
+  paste_readings(tab, "Date,Time,Half,°C\n2027-03-01,7:00,PM,30")
   expect tab.texts(css(".preview li"))
     == ["No readings were found.", "Left out: 1 line that couldn't be read."]
 }
@@ -132,7 +127,7 @@ test "this evening's forecast isn't logged as this morning's reading" {
 test "a sensor's readings don't go to the site log when another tab erases its floor's pour" {
   tab = open_log()
   tab.type("Log", "Level 3's sensor")
-  paste_readings(tab, ["Time,°C", "2027-02-28 14:00,60"])
+  paste_readings(tab, "Time,°C\n2027-02-28 14:00,60")
   open_tab("/").click("Erase Pour")
   expect tab.texts(css("dialog h2")) == ["Level 3's sensor: import readings"]
 }
@@ -143,7 +138,7 @@ test "whatever another tab does to a floor, what's entered for its sensor goes t
   tab.type("Log", "Level 3's sensor")
   is_import = each(true, false)
   if is_import {
-    paste_readings(tab, ["Time,°C", "2027-03-01 09:00,60"])
+    paste_readings(tab, "Time,°C\n2027-03-01 09:00,60")
   } else {
     tab.type("Temperature now, in °C", "60")
   }
