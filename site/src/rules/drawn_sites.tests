@@ -99,33 +99,51 @@ fn Dice.tower(edit self, now_hour: Int) -> Tower {
   tower
 }
 
-pub fn drawn_site(seed: u32) -> Site {
-  var dice = Dice { rng: random.new(seed) }
-  now_hour = dice.between(0, 400)
+fn Dice.site(edit self, now_hour: Int) -> Site {
   today = monday + now_hour / 24
   plan = Plan {
-    first_pour: monday + dice.between(0, 3),
-    cycle_days: dice.between(1, 6),
-    setup_days: dice.between(1, 3),
-    mold_sets: dice.between(1, 3),
-    workweek: Workweek.all[dice.between(0, 2)],
+    first_pour: monday + @between(0, 3),
+    cycle_days: @between(1, 6),
+    setup_days: @between(1, 3),
+    mold_sets: @between(1, 3),
+    workweek: Workweek.all[@between(0, 2)],
   }
 
-  var forecast = Forecast { usual: dice.celsius() }
-  for _ in 0..dice.between(0, 10) { forecast.days[today + dice.between(-3, 15)] = dice.celsius() }
+  var forecast = Forecast { usual: @celsius() }
+  for _ in 0..@between(0, 10) { forecast.days[today + @between(-3, 15)] = @celsius() }
 
-  utc_offset = [-480, 0, 330][dice.between(0, 2)]
-  change = ClockChange { day: today + dice.between(-5, 20), ahead: dice.between(-1, 1) * 60 }
+  utc_offset = [-480, 0, 330][@between(0, 2)]
+  change = ClockChange { day: today + @between(-5, 20), ahead: @between(-1, 1) * 60 }
   calendar = Calendar { utc_offset, workweek: plan.workweek, changes: [change] }
   Site {
-    tower: dice.tower(now_hour),
+    tower: @tower(now_hour),
     plan,
     weather: Weather { calendar, forecast },
     spell: ColdSpell {
-      first_day: today + dice.between(0, 10),
-      days: dice.between(1, 28),
-      celsius: Celsius.units(dice.between(-10, 10) * 10),
+      first_day: today + @between(0, 10),
+      days: @between(1, 28),
+      celsius: Celsius.units(@between(-10, 10) * 10),
     },
-    now: hour(now_hour) + [0, 0, 1, 59][dice.between(0, 3)],
+    now: hour(now_hour) + [0, 0, 1, 59][@between(0, 3)],
   }
+}
+
+pub fn drawn_site(seed: u32) -> Site {
+  var dice = Dice { rng: random.new(seed) }
+  now_hour = dice.between(0, 400)
+  dice.site(now_hour)
+}
+
+// A tower of seven floors just before its first day, so every date is projected. It may have a
+// slower crew, more molds, a colder winter and a milder spell than the others.
+pub fn drawn_unpoured_site(seed: u32) -> Site {
+  var dice = Dice { rng: random.new(seed) }
+  var site = dice.site(-1)
+  last_type = site.tower.types.size - 1
+  site.tower.floors = List.filled_by(7, _ => Floor { type_index: dice.between(0, last_type) })
+  site.plan.setup_days = dice.between(1, 4)
+  site.plan.mold_sets = dice.between(1, 4)
+  site.weather.forecast.usual = Celsius.units(dice.between(-5, 25) * 10)
+  site.spell.celsius = Celsius.units(dice.between(-5, 25) * 10)
+  site
 }

@@ -1,10 +1,8 @@
-import ./calendar { Calendar, Workweek }
-import ./conditions { Clause, Condition, Rules }
-import ./drawn_sites { Site, drawn_site }
+import ./conditions { Rules }
+import ./drawn_sites { Site, drawn_site, drawn_unpoured_site }
 import ./fixtures { each_of, hour, log_of, mild, monday, tested }
 import ./outlook { Outlook }
 import ./status { Status }
-import ./temperature_log { Celsius }
 import ./tower { just_typical }
 import ./weather { ColdSpell, Forecast }
 
@@ -88,60 +86,23 @@ test "molds that are free but still up come back no sooner than now" {
   expect pour_days(project(tower, plan, mild, at_seven(4))) == [0, 4]
 }
 
-type Few = Int where 1 <= it <= 4
-type Degrees = Int where -5 <= it <= 25
-
-data Job {
-  sets: Few,
-  setup: Few,
-  cycle: Few,
-  reach: Few,
-  warmth: Few,
-  workweek: Workweek,
-  usual: Degrees,
+fn outlooks_of(site: Site, weather: Weather) -> List<FloorOutlook> {
+  project(site.tower, site.plan, weather, site.now)
 }
 
-fn Job.project(self, cold_spell: ColdSpell?) -> List<FloorOutlook> {
-  either = Condition { clauses: [:warmth(@warmth * 400), :strength(20, 1000)] }
-  job_rules = Rules { ..rules, molds: each_of([:age(48)]) + [either], props_beneath: @reach }
-  calendar = Calendar { utc_offset: -300, workweek: @workweek }
-  weather = Weather {
-    calendar,
-    forecast: Forecast { usual: Celsius.units(@usual * 10) },
-    cold_spell,
-  }
-
-  job_plan = Plan { ..plan, cycle_days: @cycle, setup_days: @setup, mold_sets: @sets }
-  project(
-    tower_of(List.filled(7, Floor { type_index: 0 }), rules_: job_rules),
-    job_plan,
-    weather,
-    hour(0),
-  )
-}
-
-test "a cold spell never brings a date forward" (
-  job: Job,
-  start: Few,
-  weeks: Few,
-  degrees: Degrees,
-) {
-  spell = ColdSpell {
-    first_day: monday + start * 3,
-    days: weeks * 7,
-    celsius: Celsius.units(degrees * 10),
-  }
-
-  usual = job.project(none)
-  for i, cold in job.project(spell) {
+test "a cold spell never brings a date forward" (seed: u32) {
+  site = drawn_unpoured_site(seed)
+  usual = outlooks_of(site, site.weather)
+  for i, cold in outlooks_of(site, site.cold_weather()) {
     expect (usual[i].pour.at else Int.max_value()) <= (cold.pour.at else Int.max_value())
     expect is_no_later(usual[i].molds.outlook, cold.molds.outlook)
     expect is_no_later(usual[i].props.outlook, cold.props.outlook)
   }
 }
 
-test "no more floors are ever in their molds than there are sets" (job: Job) {
-  outlooks = job.project(none)
+test "no more floors are ever in their molds than there are sets" (seed: u32) {
+  site = drawn_unpoured_site(seed)
+  outlooks = outlooks_of(site, site.weather)
   for floor in outlooks {
     at = floor.pour.at else continue
     in_molds = outlooks.count(other => {
@@ -150,12 +111,8 @@ test "no more floors are ever in their molds than there are sets" (job: Job) {
         and at < (other.molds.outlook.time() else at + 1)
     })
 
-    expect 1 <= in_molds <= job.sets
+    expect 1 <= in_molds <= site.plan.mold_sets
   }
-}
-
-fn outlooks_of(site: Site, weather: Weather) -> List<FloorOutlook> {
-  project(site.tower, site.plan, weather, site.now)
 }
 
 // Without this, the drawn sites could stop reaching a case and their tests would still pass.
