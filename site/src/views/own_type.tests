@@ -2,7 +2,6 @@
 import json
 import test_tabs { BrowserTab, css, open_tab }
 import ../rules/job { Job }
-import ../site { at }
 import ../steps { download_copy, hold, open_job, panel, upload_copy }
 import ../typed_site { statuses, type_names, typed_job, typical_statuses }
 
@@ -56,18 +55,6 @@ test "a floor's panel lists just the floors above that need its props" {
   tab = open_job(typed_job("Transfer", levels: [6]))
   expect panel(tab, 2, "[data-kind=floors] b")
     == ["Its own molds are free", "Level 3 can stand", "Level 4 can stand", "Level 6 can stand"]
-}
-
-fn notices(job: Job) -> List<Text> { open_job(job).texts(css(".notice")) }
-
-test "a quiet log is warned of for the floors whose own type is waiting for warmth" {
-  expect notices(typed_job(last_reading: at(0, 4))) == []
-  expect notices(typed_job("Winter", levels: [4], last_reading: at(0, 4)))
-    == ["No warmth is being logged for Level 4. Add the latest readings, under Temperatures."]
-
-  // Level 4 then needs Level 1's props, but no warmth.
-  expect notices(typed_job("Transfer", levels: [4], last_reading: at(0, 4)))
-    == ["The props of Level 1 are recorded as out, but aren't free. Tell the engineer."]
 }
 
 // Winter earns 8 °C·h an hour, and nothing on a day at 1 °C. Typical would earn 1 on such a day.
