@@ -10,6 +10,7 @@
 //   Level 4   Planned for Mar 4, but setting up takes two days, so Mar 6. Molds free Mar 9.
 //   Level 5   Planned for Mar 8, and projected for Mar 11. Molds free Mar 14.
 import ./rules/conditions { Condition, Rules }
+import ./rules/fixtures { each_of }
 import ./rules/job { Job }
 import ./rules/pours { Plan }
 import ./rules/temperature_log { Reading, TemperatureLog }
@@ -67,4 +68,12 @@ pub fn job_with(rules: Rules, floors: List<Floor>) -> Job {
     ..small_job(),
     tower: Tower { types: just_typical(rules), floors, site_log: TemperatureLog() },
   }
+}
+
+// Level 1's molds need a test of 15 MPa, and have one of 17.
+pub fn tested_job() -> Job {
+  rules = Rules { molds: each_of([:strength(15, 1000)]), props: each_of([:age(240)]) }
+  tests: List<TestResult> = [TestResult { at: at(-1, 20), strength: 17 }]
+  poured = Floor { type_index: 0, poured: at(-1, 7), tests }
+  job_with(rules, [poured, Floor { type_index: 0 }, Floor { type_index: 0 }])
 }

@@ -1,7 +1,7 @@
 // The steps that page tests share, and their ways of reading the page. The towers that they open
 // are in site.tests and typed_site.tests.
 import json
-import test_tabs { BrowserTab, css, open_blank_tab }
+import test_tabs { BrowserTab, css, open_blank_tab, wait }
 import ./rules/job { Job }
 
 pub fn open_job(job: Job, zone: Str = "UTC") -> BrowserTab {
@@ -21,6 +21,13 @@ pub fn story(level: Int) -> Text { css(".story[data-level='{level}']") }
 pub fn enter(tab: BrowserTab, target: Str, text: Str) {
   tab.type(target, text)
   tab.press("enter")
+}
+
+// A hidden tab doesn't project the tower for each minute in between.
+pub fn skip_ahead(tab: BrowserTab, span: Duration) {
+  tab.hide()
+  wait(span)
+  tab.show()
 }
 
 pub fn show_floor(tab: BrowserTab, level: Int) {

@@ -1,25 +1,18 @@
 // Two tabs on one tower, in a browser that can't always save.
 import json
 import test_tabs { BrowserTab, css, open_tab }
-import ./rules/conditions { Megapascals, Rules }
-import ./rules/fixtures { each_of }
-import ./rules/tower { Floor, TestResult }
-import ./site { at, job_with }
-import ./steps { download_copy, open_job, panel, paste_readings, record_test, show_floor }
+import ./rules/conditions { Megapascals }
+import ./rules/tower { TestResult }
+import ./site { at, tested_job }
+import ./steps {
+  download_copy, enter, field, open_job, panel, paste_readings, record_test, show_floor,
+}
 import ./typed_site { show_type, shown_type, type_names, typed_job }
 
 with test_tabs
 
 const out_of_date = "This tab is out of date, so what it shows as free may not be. Another tab has saved since this one couldn't. Download a copy to keep this tab's changes, and then reload."
 const refused = "Nothing was changed, since this tab is out of date."
-
-// Level 1's molds need a test of 15 MPa, and have one of 17.
-fn tested_job() -> Job {
-  rules = Rules { molds: each_of([:strength(15, 1000)]), props: each_of([:age(240)]) }
-  tests: List<TestResult> = [TestResult { at: at(-1, 20), strength: 17 }]
-  poured = Floor { type_index: 0, poured: at(-1, 7), tests }
-  job_with(rules, [poured, Floor { type_index: 0 }, Floor { type_index: 0 }])
-}
 
 // Level 1's diary, and the status of its molds.
 fn level_1(tab: BrowserTab) -> List<Text> {
@@ -73,6 +66,62 @@ test "a tab that couldn't save doesn't erase another's low test, and keeps its o
   }
 }
 
+table Edit    | screen: Str {
+  floors      | "Schedule"
+  week        | "Schedule"
+  move_pour   | "Schedule"
+  forecast    | "Temperatures"
+  erase_log   | "Temperatures"
+  datum       | "Conditions"
+  give_type   | "Conditions"
+  rename_type | "Conditions"
+  erase_test  | "Tower"
+  erase_pour  | "Tower"
+  add_test    | "Tower"
+  undo        | "Tower"
+}
+
+fn try_edit(tab: BrowserTab, kind: Edit) {
+  show_floor(tab, 1)
+  tab.click(kind.screen)
+  match kind {
+    :floors => enter(tab, "Floors", "4")
+    :week => tab.type("Working week", "Monday to Friday")
+    :move_pour => {
+      tab.click("Move the pour of Level 2")
+      tab.type("Planned for", "2027-03-10")
+      tab.click("Move")
+    }
+    :forecast => enter(tab, each("Any other day", "Tue Mar 2"), "5")
+    :erase_log => tab.click("Erase all")
+    :datum => enter(tab, field("datum"), "-5")
+    :give_type => {
+      tab.click("Give to levels")
+      tab.type(field("from-level"), "2")
+      tab.click("Give")
+    }
+    :rename_type => {
+      tab.click("Rename Typical")
+      tab.type("Type's name", "Usual")
+      tab.click("Rename")
+    }
+    :erase_test => tab.click("Erase Test of 17.0 MPa")
+    :erase_pour => tab.click("Erase Pour")
+    :add_test => record_test(tab, "30")
+    :undo => tab.click("Undo")
+  }
+}
+
+test "a tab that's out of date refuses each kind of edit, and leaves what's saved alone" {
+  tab = open_job(tested_job())
+  import_unsaved(tab)
+  test_level_1(open_tab("/"), 12)
+  saved = tab.stored(:unsent, "job")
+  try_edit(tab, each(Edit.all))
+  expect tab.texts(css(".toast")) == ["{refused} ×", "Logged 2 readings. ×"]
+  expect not tab.is_visible(css("dialog")) and tab.stored(:unsent, "job") == saved
+}
+
 test "a tab that's out of date makes no strip list, even if one was open" {
   first = open_job(tested_job())
   import_unsaved(first)
@@ -119,6 +168,17 @@ test "a tab that's out of date can replace the tower, and Undo brings back what 
   first.set_storage_full(false)
   first.click("Undo")
   expect level_1(second) == held_by_low_test and first.is_disabled("Undo") != is_full
+}
+
+test "Undo goes back 30 changes, and no further" {
+  set_time_limit(2m)
+  tab = open_job(typed_job())
+  tab.click("Temperatures")
+  for degrees in 1..=31 { enter(tab, "Any other day", "{degrees}") }
+  for _ in 0..30 { tab.click("Undo") }
+  expect tab.is_disabled("Undo") and tab.value("Any other day") == "1.0"
+  tab.click("Redo")
+  expect tab.value("Any other day") == "2.0"
 }
 
 test "Undo and Redo don't erase a save that the tab hasn't heard of" {

@@ -1,6 +1,7 @@
 import test_tabs { BrowserTab, css, open_tab }
-import ../site { small_job }
-import ../steps { hold, open_job, record_test, story }
+import ../site { small_job, tested_job }
+import ../steps { hold, open_job, panel, record_test, show_floor, story }
+import ../typed_site { typed_job }
 
 with test_tabs
 
@@ -107,4 +108,27 @@ test "two tabs keep each other's entries, and neither can undo the other's" {
   expect second.is_disabled("Undo")
   first.click("Undo")
   expect second.texts(css(".diary li b")) == ["Pour", "Test of 12.0 MPa"]
+}
+
+test "erasing a removal takes its set of molds back, and the next pour waits for it" {
+  tab = open_job(typed_job())
+  show_floor(tab, 3)
+  tab.click("Erase Molds off")
+  expect tab.texts(css(".free .figure")) == ["Molds of Levels 3–4. Props of Level 2"]
+  expect panel(tab, 5, "header :is(.pour, .why)")
+    == ["Pour projected Wed Mar 3", "Planned for Tue Mar 2. Waits for the molds from Level 3."]
+  expect panel(tab, 6, ".pour") == ["Pour projected Sun Mar 7"]
+}
+
+test "erasing one of two tests that are just alike leaves the other" {
+  tab = open_job(tested_job())
+  show_floor(tab, 1)
+  for _ in 0..2 { record_test(tab, "12") }
+
+  erase_last = css(".diary li:last-child button")
+  shown = ":is([data-stage=molds] .badge, .diary li b)"
+  tab.click(erase_last)
+  expect panel(tab, 1, shown) == ["Held", "Pour", "Test of 17.0 MPa", "Test of 12.0 MPa"]
+  tab.click(erase_last)
+  expect panel(tab, 1, shown) == ["Free", "Pour", "Test of 17.0 MPa"]
 }

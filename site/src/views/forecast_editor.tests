@@ -1,6 +1,9 @@
+import json
 import test_tabs { BrowserTab, css }
-import ../site { small_job }
-import ../steps { enter, open_job }
+import ../rules/job { Job }
+import ../site { march_1, small_job }
+import ../steps { download_copy, enter, open_job, skip_ahead }
+import ../typed_site { typed_job }
 
 with test_tabs
 
@@ -23,4 +26,15 @@ test "a temperature that can't be right isn't saved" {
   enter(tab, "Any other day", "500")
   enter(tab, "Tue Mar 2", "warm")
   expect tab.is_disabled("Undo")
+}
+
+test "entering a day's forecast drops the days that have passed, and keeps today's" {
+  tab = open_job(typed_job())
+  tab.click("Temperatures")
+  enter(tab, "Mon Mar 1", "5")
+  enter(tab, "Tue Mar 2", "6")
+  skip_ahead(tab, 24h)
+  enter(tab, "Wed Mar 3", "7")
+  days = json.decode<Job>(download_copy(tab)).forecast.days
+  expect days.keys() == [march_1 + 1, march_1 + 2] and days.values() == [6, 7]
 }

@@ -401,3 +401,43 @@ test "lines with other dates are counted, with readings below them or without" {
     "Left out: 3 lines that couldn't be read.",
   ]
 }
+
+test "each line that's left out is counted under its own reason" {
+  tab = open_import("""
+    Time (UTC+1)|Temp (°F)|RH
+    2027-02-28 08:00|50|80
+    2027-02-28 09:00|51|80
+    2027-02-28 10:00|80
+    2027-02-28 11:00|ERR|80
+    2027-03-02 08:00|50|80
+    Time|Wind|RH
+    2027-02-28 12:00|9|80
+    """)
+  expect preview(tab) == [
+    "Reading the temperature from Temp (°F).",
+    "Times with no offset of their own are in UTC+01:00, as their heading says.",
+    "2 readings, from Sun Feb 28, 7:00 AM to Sun Feb 28, 8:00 AM.",
+    "The coldest is 10.0 °C, and the warmest 10.5 °C.",
+    "Left out: 1 line from the future. A forecast isn't a reading.",
+    "Left out: 1 line below other headings or notes. Import that part by itself.",
+    "Left out: 1 line that doesn't match the headings.",
+    "Left out: 2 lines that couldn't be read.",
+  ]
+  expect molds_once_added(tab) == ["Held", "10 °C·h logged"]
+}
+
+test "a heading with a digit gives its unit, unless a row above would do as well" {
+  (headings, is_asked) = each(
+    ("Zeit,Fühler 1 (°C)", false),
+    ("Logger,Acme\nZeit,Fühler 1 (°C)", true),
+    ("Logger,Acme\nTime,Probe 1 (°C)", false),
+  )
+
+  tab = open_import(log_text(headings, ["07:00,10"]))
+  if is_asked {
+    expect refusal(tab) == [choose_a_unit]
+    tab.click("°C")
+  }
+
+  expect log_once_added(tab) == ["Sun Feb 28, 7:00 AM 10.0 °C"]
+}

@@ -182,6 +182,20 @@ test "a new working week leaves poured floors on their days, and a moved pour wh
   expect_on_plan(tab, ["Wed Mar 3", "Mon Mar 15"])
 }
 
+test "a moved pour that follows the floor below again goes by the new cycle" {
+  tab = open_schedule(typed_job())
+  tab.click("Move the pour of Level 5")
+  tab.type("Planned for", "2027-03-10")
+  tab.click("Move")
+  expect column(tab, 2) == poured_days + ["Wed Mar 10", "Mon Mar 15"]
+  enter(tab, cycle, "6")
+  expect_on_plan(tab, ["Wed Mar 10", "Tue Mar 16"])
+
+  tab.click("Move the pour of Level 5")
+  tab.click("Follow the floor below again")
+  expect_on_plan(tab, ["Wed Mar 3", "Tue Mar 9"])
+}
+
 test "after 20 floors, a longer cycle or a shorter week moves the next pour by one day" {
   floors = List.filled_by(21, i => Floor {
     type_index: 0,

@@ -6,7 +6,7 @@ import ../rules/fixtures { each_of }
 import ../rules/job { Job }
 import ../rules/tower { Floor }
 import ../site { at, small_job }
-import ../steps { hold, open_job, show_floor }
+import ../steps { hold, open_job, show_floor, skip_ahead }
 import ../typed_site { typed_job }
 
 with test_tabs
@@ -38,13 +38,6 @@ fn notice(tab: BrowserTab) -> Text { tab.texts(css("dialog [role=status] p")).jo
 fn expect_refused(tab: BrowserTab, days: Str) {
   expect shown(tab) == [] and tab.texts(css(".problem")) == ["Pick a day from {days}."]
   expect tab.is_disabled("Copy")
-}
-
-// A hidden tab doesn't project the tower for each minute in between.
-fn skip_ahead(tab: BrowserTab, span: Duration) {
-  tab.hide()
-  wait(span)
-  tab.show()
 }
 
 test "the list opens on tomorrow, and names the tower, the day and when it was made" {
