@@ -1,6 +1,6 @@
 // Draws logs in Fahrenheit that have a note in Celsius somewhere below their headings.
 import ./imports { Asks, imported, tenths }
-import ./log_file { Unit }
+import ./units { Unit }
 
 // A ~ stands for the note's unit, and a # for a digit.
 table Figure | cell: Str {

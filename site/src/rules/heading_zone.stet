@@ -7,7 +7,7 @@ type Offset = Int where -840 <= it <= 840
 pub type TimeZone = device | ahead(Offset) | unclear
 
 pub fn zone_in(heading: Str) -> TimeZone {
-  parts = respelled(heading).split_text("utc").map(part => "{part}")
+  parts = with_zones_spelled_alike(heading).split_text("utc").map(part => "{part}")
   var named = List<TimeZone>()
   for index in 1..parts.size {
     (before, after) = (parts[index - 1], parts[index])
@@ -28,7 +28,7 @@ pub fn zone_in(heading: Str) -> TimeZone {
 
 // The heading in lower case, with one name for UTC and one minus sign, and with the words parted in
 // a name such as TimeUTC.
-fn respelled(heading: Str) -> Text {
+fn with_zones_spelled_alike(heading: Str) -> Text {
   var lower = heading.lower_ascii().replace("gmt", "utc").replace("−", "-").replace("–", "-")
   for word in ["timestamp", "time", "date"] { lower = lower.replace(word, "_") }
   lower

@@ -1,6 +1,7 @@
 // Settles an import's column and unit, from the text and from what the foreman has answered.
-import ./log_file { Import, Unit, are_from, singled_out }
+import ./log_file { Import, are_from, singled_out }
 import ./sheet { Column, Sheet }
+import ./units { Unit }
 
 // `picked` is a column's position.
 pub data Answers { picked: Size? = none, unit: Unit? = none }

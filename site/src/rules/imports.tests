@@ -3,8 +3,9 @@
 // device's clock is ahead of UTC.
 import ./fixtures { hour }
 import ./import_draft { Answers, draft }
-import ./log_file { Import, Unit }
+import ./log_file { Import }
 import ./sheet { Sheet }
+import ./units { Unit }
 
 // The page wants a column or a unit before it adds anything.
 pub data Asks {}

@@ -1,74 +1,17 @@
 // Reads the text that a temperature logger exports, or that's copied from a spreadsheet.
-import unicode
 import zone
 import ./calendar { Minute }
 import ./heading_zone { TimeZone }
-import ./sheet { Column, Headings, Line, Sheet, cell_at, has_lettering }
+import ./sheet { Column, Headings, Line, Sheet, cell_at }
 import ./temperature_log { Celsius, Reading }
-
-pub table Unit | label: Str {
-  celsius      | "°C"
-  fahrenheit   | "°F"
-}
-
-// A unit is looked for only this far into a text.
-const bytes_searched = 4000
-
-// The cell in lower case, with each unit written as °c or °f.
-fn respelled(cell: Str) -> Text {
-  var lower = cell.first_bytes(bytes_searched).lower_ascii().replace("º", "°")
-  if is_copyright(lower) { lower = without_letters(lower) }
-  for spelling in ["(c)", "℃", "celsius"] { lower = lower.replace(spelling, "°c") }
-  for spelling in ["(f)", "℉", "fahrenheit"] { lower = lower.replace(spelling, "°f") }
-  lower
-}
-
-// Whether a cell in lower case has "(c)" before a name or a year.
-fn is_copyright(cell: Str) -> Bool {
-  (before, some(after)) = cell.cut_text("(c)") else return false
-  year = after.trim().first_bytes(4).parse_digits(10) else 0
-  has_name = after.trim().bytes.first() is some('a'..='z')
-  year > 1900 or before.contains("copyright") or before.is_blank() and has_name
-}
-
-fn without_letters(text: Str) -> Text { text.lower_ascii().replace("(c)", "").replace("(f)", "") }
-
-fn names(cell: Str, unit: Unit) -> Bool { respelled(cell).contains(unit.label.lower_ascii()) }
-
-// Fahrenheit that was taken for Celsius would earn several times the warmth, so the unit is never
-// guessed. This is none unless a heading or a note names one unit and not the other. A total such
-// as °C·h doesn't settle it, since a logger may keep that in Celsius and its readings in
-// Fahrenheit.
-fn stated_unit(text: Str) -> Unit? {
-  start = text.first_bytes(bytes_searched)
-  searched: Text = if has_lettering(start) { without_letters(start) } else { start }
-  cells = searched.split_in(cell_ends).list()
-  [only] = Unit.all.filter(unit => cells.any(cell => names(cell, unit))) else return none
-  if cells.any(cell => names_a_temperature(cell)) { only } else { none }
-}
-
-const cell_ends = ascii_set(",;\t\r\n")
-
-// Some loggers add up the warmth themselves, in a unit such as °C·h, which isn't a temperature.
-pub fn names_a_temperature(heading: Str) -> Bool {
-  (_, some(after)) = respelled(heading).replace("°f", "°c").cut_text("°c") else return false
-  spaced: List<u8> = after.bytes.map(byte => if byte is 'a'..='z' | '0'..='9' { byte } else { ' ' })
-  next_word = spaced.utf8_lossy().words().list().first_where(word => word != "x") else ""
-  next_word is not ("h" | "hr" | "hrs" | "hour" | "hours" | "d" | "day" | "days")
-}
-
-fn has_digit(cell: Str) -> Bool { cell.chars.any(it => unicode.is_digit(it)) }
-
-// A total or a copyright counts too, since it may read as a unit once it's joined to a heading.
-pub fn has_digit_and_unit(cell: Str) -> Bool {
-  has_digit(cell)
-    and (Unit.all.any(unit => names(cell, unit)) or without_letters(cell).size < cell.size)
+import ./units {
+  Unit, has_digit, is_other_unit, names_a_temperature, stated_unit, without_lettering,
 }
 
 // Among lettered columns, (C) and (F) aren't units.
 fn unit_text(column: Column) -> Text {
   if column.is_in_doubt { return "" }
-  if column.is_lettered { without_letters(column.heading) } else { column.heading }
+  if column.is_lettered { without_lettering(column.heading) } else { column.heading }
 }
 
 fn has_unit(column: Column) -> Bool { names_a_temperature(unit_text(column)) }
@@ -244,12 +187,6 @@ fn read_line(
     at: try read_time(time, time_zone, from_local),
     celsius: try read_temperature(cell_at(cells, column.position), unit),
   }
-}
-
-// Some loggers write the unit on each line, in the cell after the number.
-fn is_other_unit(cell: Str, unit: Unit) -> Bool {
-  written = respelled(cell)
-  Unit.all.any(other => other != unit and written == other.label.lower_ascii())
 }
 
 fn read_time(text: Str, time_zone: TimeZone, from_local: fn(Int) -> Int) -> Minute? {

@@ -22,11 +22,6 @@ test "temperatures are converted, and rounded down" {
   expect tenths(imported(text, unit: :fahrenheit)) == [100, 5, -132]
 }
 
-test "the unit is taken from the text only if that's clear" {
-  expect stated_unit("Time,Temp (°F)") == :fahrenheit and stated_unit("time,Celsius") == :celsius
-  expect stated_unit("Time,Temp") is none and stated_unit("Time,°F,°C") is none
-}
-
 test "rows from the future and rows that make no sense are counted and left out" {
   rows = [
     "2027-01-04 14:00,9",
@@ -228,13 +223,6 @@ test "lines are left out below headings that move the temperature or change its 
   }
 }
 
-test "a total in °C·h doesn't say what unit the temperatures are in" {
-  expect stated_unit("Time,Temp,Maturity (°C·h)\n2027-01-04 07:00,50,0") is none
-  expect stated_unit("Maturity °C-hrs") is none
-  expect stated_unit("Units: °C\nTime,Temp,Maturity (°C·h)") == :celsius
-  expect stated_unit("Time{each(",", ";", "\t")}°F{each(",", ";", "\t")}Hours") == :fahrenheit
-}
-
 test "lines are left out below swapped headings, even if those name no unit or the same one" {
   (usual, swapped) = each(
     ("Time,RH,Temp", "Time,Temp,RH"),
@@ -325,15 +313,6 @@ test "a row with words in two cells may be headings, and a note or a damaged lin
 
   text = "Time,RH,Temp (°C)\n2027-01-04 07:00,88,4\n{between}\n2027-01-04 08:00,88,5"
   expect imported(text).readings.size == hours
-}
-
-test "a unit times a span of time isn't a temperature, whatever mark joins the two" (mark: Char) {
-  unit = each("°C", "°F", "(C)", "Celsius", "fahrenheit")
-  span = each("h", "Hrs", "days")
-  joint: Text = each("{mark}", " {mark} ", " x ")
-  if "{mark}"[0] is 'a'..='z' | 'A'..='Z' | '0'..='9' { return }
-  expect not names_a_temperature("Maturity {unit}{joint}{span}")
-  expect names_a_temperature("Core {unit}{joint}high") and names_a_temperature("{unit} 24 {span}")
 }
 
 test "a time on a 12-hour clock is read as that time, or is left out and counted" {

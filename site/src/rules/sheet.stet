@@ -2,7 +2,7 @@
 import unicode
 import ./cells { Row, has_time_and_number, is_number, rows_of, starts_with_date }
 import ./heading_zone { TimeZone, zone_in }
-import ./log_file { has_digit_and_unit, names_a_temperature }
+import ./units { gives_a_temperature, has_digit_and_unit, has_lettering }
 
 // position counts the file's cells from 0. The heading is empty if there's none, and in doubt if it
 // may be a note with a figure in it.
@@ -93,9 +93,6 @@ pub fn Sheet.new(text: Str) -> Sheet {
     time_zone: zone_in(time_heading(headings, rows[..top], layout)),
   }
 }
-
-// Whether things are being labeled (A), (B) and so on. (A) alone could be amperes.
-pub fn has_lettering(text: Str) -> Bool { text.lower_ascii().contains("(b)") }
 
 // A line may stop short of its last cells.
 pub fn cell_at(cells: [Text], position: Int) -> Str { cells.get(position) else "" }
@@ -282,11 +279,6 @@ fn is_plain(row: Row, time: TimeCells) -> Bool {
     and cell_at(row, time.clock).cut('(').0.lower_ascii().split_in(non_letters).all(word => {
       word is "" | "time" | "date" | "datetime" | "timestamp" | "utc" | "gmt"
     })
-}
-
-// A note such as "Alarm at 5 °C" mustn't lend its unit to the heading above it.
-fn gives_a_temperature(cell: Str) -> Bool {
-  names_a_temperature(cell) and cell.words().list().any(word => is_number(word))
 }
 
 fn joined(headings: [Row]) -> Row {

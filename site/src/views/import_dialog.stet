@@ -2,9 +2,10 @@
 import uploads
 import ../rules/heading_zone { TimeZone, offset_text }
 import ../rules/import_draft { Answers }
-import ../rules/log_file { Import, Unit }
+import ../rules/log_file { Import }
 import ../rules/sheet { Column, Sheet }
 import ../rules/temperature_log { Reading }
+import ../rules/units { Unit }
 import ../site_clock { time_text }
 import ./form_dialog { FormDialog }
 
