@@ -1,11 +1,26 @@
-// Splits a text into rows of cells, as CSV that may have stray quotation marks.
+// Splits a text into rows of cells, as CSV that may have stray quotation marks, and recognizes the
+// dates, times and numbers in them.
 import csv
 import zone
 
 pub type Row = List<Text>
 
+// A line may stop short of its last cells.
+pub fn cell_at(cells: [Text], position: Int) -> Str { cells.get(position) else "" }
+
 pub fn starts_with_date(cell: Str) -> Bool {
   cell.size >= 10 and cell[4] == '-' and zone.parse_iso8601(cell.first_bytes(10)) is not none
+}
+
+pub fn has_date(row: Row) -> Bool { row.any(cell => starts_with_date(cell)) }
+
+// The clock's time may be in the date's cell or in the next.
+pub data TimeCells { date: Size, clock: Size }
+
+pub fn time_cells(row: Row) -> TimeCells? {
+  date = try row.find_where(cell => starts_with_date(cell))
+  clock = if row[date].has(':') { date } else { date + 1 }
+  if cell_at(row, clock).has(':') { TimeCells { date, clock } } else { none }
 }
 
 // A number of any size counts, and so does one with a unit after it, such as 88%.

@@ -1,8 +1,10 @@
 // Reads the text that a temperature logger exports, or that's copied from a spreadsheet.
 import zone
 import ./calendar { Minute }
+import ./cells { cell_at }
 import ./heading_zone { TimeZone }
-import ./sheet { Column, Headings, Line, Sheet, cell_at }
+import ./headings { Headings }
+import ./sheet { Column, Line, Sheet }
 import ./temperature_log { Celsius, Reading }
 import ./units {
   Unit, has_digit, is_other_unit, names_a_temperature, stated_unit, without_lettering,
@@ -125,13 +127,13 @@ pub fn nothing_from(sheet: Sheet) -> Import {
 fn where_in_place(sheet: Sheet, column: Column, unit: Unit) -> List<Bool> {
   var found = List<Bool>(), is_in_place = true, is_in_unit = true
   for line in sheet.lines {
-    if line is :interruption(headings, notes) {
-      if headings is some(new) {
+    if line is :interruption(between) {
+      if between.headings is some(new) {
         is_in_place = new.time_zone == sheet.time_zone
           and keeps_column(new, column, unit, sheet.columns, is_in_place)
       }
 
-      with_units = notes.filter(cell => names_a_temperature(cell))
+      with_units = between.notes.filter(cell => names_a_temperature(cell))
       if heading_unit(column) is none and not with_units.is_empty() {
         // A note with a digit can stop the reading, but can't start it again.
         is_in_unit = with_units.all(cell => stated_unit(cell) == unit)
