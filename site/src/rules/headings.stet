@@ -1,15 +1,8 @@
 // Finds the headings among a log's rows, by how they line up with its readings.
 import unicode
 import ./cells { Row, TimeCells, cell_at, has_date, is_number, starts_with_date }
+import ./digit_rule { FirstRow, Trust, as_lower_headings, trust_in_heading }
 import ./heading_zone { TimeZone, zone_in }
-import ./units { gives_a_temperature, has_digit_and_unit }
-
-// `in_doubt` has positions. Plain headings have just a word such as "Time" over the time.
-pub data Headings { cells: List<Text>, in_doubt: List<Size>, is_plain: Bool, time_zone: TimeZone }
-
-// What comes between two readings, as where two exports are joined. Its headings are empty if they
-// don't line up with the readings, and none if there are only notes.
-pub data Interruption { headings: Headings?, notes: List<Text> }
 
 // What headings have to line up with.
 pub data Layout { time: TimeCells, numbers: List<Text?>, usual_width: Int }
@@ -21,43 +14,88 @@ fn Layout.numbers_to_head(self, rows: [Row]) -> [Text?] {
   if widest >= @usual_width { @numbers[..widest] } else { @numbers }
 }
 
-// A title or a note may name a unit too, so a row gives headings only if it lines up with the
-// readings. The headings may go on in the rows below it, as a row of units does.
-pub fn headings_among(above: [Row], layout: Layout) -> List<Row> {
-  rows = above.filter(row => not has_date(row))
-  (time, numbers) = (layout.time, layout.numbers_to_head(rows))
-  last = rows.find_last_where(row => lines_up(row, time, numbers)) else return []
-  names = rows.find_last_where(row => heads_the_time(row, time)) else last
-  first = if heads_the_numbers(rows[names], numbers) { names } else { last }
+// What the rows of headings have at one position. That's empty if they have nothing there.
+pub data Heading { text: Text = "", trust: Trust = :full }
 
-  below = rows[first + 1..].filter(row => {
-    (cell_at(row, time.date).is_empty() or headed_width(row, numbers) >= layout.usual_width)
-      and not row.any(cell => gives_a_temperature(cell))
-  })
+pub data Headings { cells: List<Heading>, time_zone: TimeZone }
 
-  // Below the first row, a cell with a digit never gives a unit.
-  [rows[first]]
-    + below.map(row => row.map(cell => if has_digit_and_unit(cell) { "" } else { cell }))
+pub fn Headings.texts(self) -> Row { @cells.map(it => it.text) }
+
+pub fn first_headings(above: [Row], layout: Layout) -> Headings {
+  headings_of(heading_rows(above, layout), above, layout)
 }
 
-// What's taken for the first row of headings may really be a note below them, if a row above it
-// would do as well. These are its cells that mustn't then give a unit.
-pub fn positions_in_doubt(headings: [Row], above: [Row], layout: Layout) -> List<Size> {
-  first = headings.first() else return []
+// What comes between two readings, as where two exports are joined. Its headings are empty if they
+// don't line up with the readings, and none if there are only notes.
+pub data Interruption { headings: Headings?, notes: List<Text> }
+
+pub fn Interruption.new(between: [Row], layout: Layout) -> Interruption {
+  wide = between.filter(row => row[1..].any(cell => not cell.is_empty()))
+  found = heading_rows(wide, layout)
+  notes = between.filter(row => not has_date(row) and not (found is some(it) and it.rows.has(row)))
+  has_headings = found is not none or wide.any(row => may_be_headings(row, layout.time))
+  Interruption {
+    headings: if has_headings { headings_of(found, wide, layout) } else { none },
+    notes: notes.flat_map(row => row),
+  }
+}
+
+// `rows` starts with the first.
+data HeadingRows { first: FirstRow, rows: List<Row> }
+
+// A title or a note may name a unit too, so a row gives headings only if it lines up with the
+// readings. The headings may go on in the rows below it, as a row of units does.
+fn heading_rows(above: [Row], layout: Layout) -> HeadingRows? {
   rows = above.filter(row => not has_date(row))
   (time, numbers) = (layout.time, layout.numbers_to_head(rows))
-  has_rival = rows[..rows.find(first) else panic("the headings came from there")].any(row => {
+  last = try rows.find_last_where(row => lines_up(row, time, numbers))
+  names = rows.find_last_where(row => heads_the_time(row, time)) else last
+  start = if heads_the_numbers(rows[names], numbers) { names } else { last }
+  first = FirstRow {
+    cells: rows[start],
+    is_plain: is_plain(rows[start], time),
+    has_rival: has_rival(rows[start], rows, time, numbers),
+  }
+
+  below = rows[start + 1..].filter(row => {
+    cell_at(row, time.date).is_empty() or headed_width(row, numbers) >= layout.usual_width
+  })
+
+  HeadingRows { first, rows: [rows[start]] + below.filter_map(row => as_lower_headings(row)) }
+}
+
+// Whether a row would do as well as `first`, above the place where that first appears.
+fn has_rival(first: Row, rows: [Row], time: TimeCells, numbers: [Text?]) -> Bool {
+  rows[..rows.find(first) else panic("it came from those rows")].any(row => {
     lines_up(row, time, numbers)
       and (is_plain(row, time) or not is_plain(first, time))
       and row.count(cell => has_letter(cell)) > Int(has_letter(cell_at(row, time.clock)))
   })
+}
 
-  var positions = List<Size>()
-  for position, cell in first {
-    if has_rival and has_digit_and_unit(cell) { positions.push(position) }
+fn headings_of(found: HeadingRows?, above: [Row], layout: Layout) -> Headings {
+  chosen = found else return Headings { cells: [], time_zone: slipped_zone(above, layout) }
+  texts = joined(chosen.rows)
+  Headings {
+    cells: List.filled_by(texts.size, position => Heading {
+      text: texts[position],
+      trust: trust_in_heading(texts[position], position, chosen.first),
+    }),
+    time_zone: zone_in("{cell_at(texts, layout.time.date)}|{cell_at(texts, layout.time.clock)}"),
   }
+}
 
-  positions
+fn joined(rows: [Row]) -> Row {
+  List.filled_by(rows.map(row => row.size).max() else 0, position => {
+    "{rows.map(row => cell_at(row, position)).join(" ").trim()}"
+  })
+}
+
+// Headings that have slipped head no column, but still say what zone the times are in.
+fn slipped_zone(above: [Row], layout: Layout) -> TimeZone {
+  time = layout.time
+  slipped = above.last_where(row => has_slipped(row, time, layout.numbers)) else return :device
+  zone_in(slipped[time.date..time.clock + 2].join("|"))
 }
 
 fn has_letter(cell: Str) -> Bool { cell.chars.any(it => unicode.is_letter(it)) }
@@ -68,40 +106,6 @@ fn is_plain(row: Row, time: TimeCells) -> Bool {
     and cell_at(row, time.clock).cut('(').0.lower_ascii().split_in(non_letters).all(word => {
       word is "" | "time" | "date" | "datetime" | "timestamp" | "utc" | "gmt"
     })
-}
-
-pub fn joined(headings: [Row]) -> Row {
-  List.filled_by(headings.map(row => row.size).max() else 0, position => {
-    "{headings.map(row => cell_at(row, position)).join(" ").trim()}"
-  })
-}
-
-pub fn Interruption.new(between: [Row], layout: Layout) -> Interruption {
-  wide = between.filter(row => row[1..].any(cell => not cell.is_empty()))
-  headings = headings_among(wide, layout)
-  notes = between.filter(row => not has_date(row) and not headings.has(row)).flat_map(row => row)
-  has_headings = not headings.is_empty() or wide.any(row => may_be_headings(row, layout.time))
-  cells = joined(headings)
-  time_zone = zone_in(time_heading(cells, wide, layout))
-  found = Headings {
-    cells,
-    in_doubt: positions_in_doubt(headings, wide, layout),
-    is_plain: headings.first() is some(first) and is_plain(first, layout.time),
-    time_zone,
-  }
-
-  Interruption { headings: if has_headings { found } else { none }, notes }
-}
-
-// What's over the date and the clock. Headings that have slipped still say what the time is.
-pub fn time_heading(headings: Row, above: [Row], layout: Layout) -> Text {
-  time = layout.time
-  if not headings.is_empty() {
-    return "{cell_at(headings, time.date)}|{cell_at(headings, time.clock)}"
-  }
-
-  slipped = above.last_where(row => has_slipped(row, time, layout.numbers)) else return ""
-  slipped[time.date..time.clock + 2].join("|")
 }
 
 // Headings can be in any language, so any row with words in two of its cells may be some.

@@ -2,18 +2,17 @@
 import zone
 import ./calendar { Minute }
 import ./cells { cell_at }
+import ./digit_rule { trust_in_note }
 import ./heading_zone { TimeZone }
 import ./headings { Headings }
 import ./sheet { Column, Line, Sheet }
 import ./temperature_log { Celsius, Reading }
-import ./units {
-  Unit, has_digit, is_other_unit, names_a_temperature, stated_unit, without_lettering,
-}
+import ./units { Unit, is_other_unit, names_a_temperature, stated_unit, without_lettering }
 
-// Among lettered columns, (C) and (F) aren't units.
+// The part of a column's heading that may give its unit. Among lettered columns, (C) and (F) don't.
 fn unit_text(column: Column) -> Text {
-  if column.is_in_doubt { return "" }
-  if column.is_lettered { without_lettering(column.heading) } else { column.heading }
+  if column.heading.trust == :doubted { return "" }
+  if column.is_lettered { without_lettering(column.heading.text) } else { column.heading.text }
 }
 
 fn has_unit(column: Column) -> Bool { names_a_temperature(unit_text(column)) }
@@ -135,9 +134,8 @@ fn where_in_place(sheet: Sheet, column: Column, unit: Unit) -> List<Bool> {
 
       with_units = between.notes.filter(cell => names_a_temperature(cell))
       if heading_unit(column) is none and not with_units.is_empty() {
-        // A note with a digit can stop the reading, but can't start it again.
         is_in_unit = with_units.all(cell => stated_unit(cell) == unit)
-          and (is_in_unit or not with_units.all(cell => has_digit(cell)))
+          and with_units.any(cell => trust_in_note(cell).lets_read(is_in_unit))
       }
     }
 
@@ -155,20 +153,17 @@ fn keeps_column(
   columns: [Column],
   was_in_place: Bool,
 ) -> Bool {
-  headings = new.cells
-  heading = cell_at(headings, column.position)
-  if heading.is_empty() { return false }
-  if heading == column.heading { return true }
+  heading = new.cells.get(column.position) else return false
+  (text, own) = (heading.text, column.heading.text)
+  if text.is_empty() { return false }
+  if text == own { return true }
+  if not heading.trust.lets_read(was_in_place) { return false }
 
-  // A note such as "Alarm,Low (5 °C)" looks like headings, but says nothing of the lines below it.
-  if new.in_doubt.has(column.position) { return false }
-  if has_digit(heading) and not new.is_plain and not was_in_place { return false }
-
-  has_moved = not column.heading.is_empty() and headings.has(column.heading)
-    or columns.any(other => other.heading == heading)
+  texts = new.texts()
+  has_moved = not own.is_empty() and texts.has(own) or columns.any(it => it.heading.text == text)
   not has_moved
-    and headings.filter(cell => names_a_temperature(cell)) == [heading]
-    and stated_unit(heading) == unit
+    and texts.filter(cell => names_a_temperature(cell)) == [text]
+    and stated_unit(text) == unit
 }
 
 fn read_line(

@@ -140,7 +140,7 @@ test "every column of numbers can be picked, and gives its own readings alone" (
   places = List.filled_by(contents.size, place => place).filter(it => contents[it].is_number)
   expect choices(sheet).size == places.size
   for i, column in choices(sheet) {
-    expect column.heading == if file.has_headings { contents[places[i]].heading } else { "" }
+    expect column.heading.text == if file.has_headings { contents[places[i]].heading } else { "" }
     unit = file.unit_at(places[i])
     expect imported(file.text(), picked: column.position, unit: unit, ahead: two_hours)
       == file.column_at(places[i])
@@ -149,7 +149,7 @@ test "every column of numbers can be picked, and gives its own readings alone" (
 
 // The heading of the column that's singled out, in a file with these lines above one reading.
 fn heading_read(above: Str, line: Str = "2027-01-04 07:00,88,4.0") -> Text? {
-  singled_out(choices(Sheet("{above}\n{line}")))?.heading
+  singled_out(choices(Sheet("{above}\n{line}")))?.heading.text
 }
 
 test "headings are found below a title or a note, and may take several rows" {
@@ -284,7 +284,7 @@ test "of any two joined exports, a column gives only what its heading says it ha
   day_before = files[1].text().replace("2027-01-04", "2027-01-03")
   text = "{files[0].text()}\n{day_before}"
   for column in choices(Sheet(text)) {
-    unit = stated_unit(column.heading) else :celsius
+    unit = stated_unit(column.heading.text) else :celsius
     readings = imported(text, picked: column.position, unit: unit, ahead: two_hours).readings
     var read_before: Content? = none
     for index, file in files {
@@ -293,7 +293,9 @@ test "of any two joined exports, a column gives only what its heading says it ha
       content = file.contents()[place]
       is_the_temperature =
         content.has_unit and file.temperature() == place and file.unit_at(place) == unit
-      expect is_the_temperature or column.heading.is_empty() or column.heading == content.heading
+      expect is_the_temperature
+        or column.heading.text.is_empty()
+        or column.heading.text == content.heading
       expect is_the_temperature or (read_before else content) == content
       read_before = content
     }

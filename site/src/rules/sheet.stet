@@ -2,22 +2,17 @@
 import ./cells {
   Row, TimeCells, cell_at, has_date, has_time_and_number, is_number, rows_of, time_cells,
 }
-import ./heading_zone { TimeZone, zone_in }
-import ./headings {
-  Interruption, Layout, headings_among, heads_a_column, joined, may_be_headings, positions_in_doubt,
-  time_heading,
-}
+import ./heading_zone { TimeZone }
+import ./headings { Heading, Interruption, Layout, first_headings, heads_a_column, may_be_headings }
 import ./units { has_lettering }
 
-// position counts the file's cells from 0. The heading is empty if there's none, and in doubt if it
-// may be a note with a figure in it.
+// position counts the file's cells from 0.
 pub data Column {
   key position: Size,
-  heading: Text,
+  heading: Heading,
   first_number: Text?,
   is_after_time: Bool,
   is_lettered: Bool,
-  is_in_doubt: Bool,
 }
 
 // A line's cells are at their columns' positions. An interruption is the last of the lines between
@@ -52,8 +47,7 @@ pub fn Sheet.new(text: Str) -> Sheet {
   top = start
     + (lines.find_where(line => has_number(line)) else panic("time came from such a line"))
   layout = Layout { time, numbers, usual_width: usual_width(lines) }
-  heading_rows = headings_among(rows[..top], layout)
-  headings = joined(heading_rows)
+  headings = first_headings(rows[..top], layout)
 
   var run_start = top
   for index in top..rows.size {
@@ -65,34 +59,29 @@ pub fn Sheet.new(text: Str) -> Sheet {
     run_start = index + 1
   }
 
-  for own, under in lines_by_headings(lines, headings) {
+  for own, under in lines_by_headings(lines, headings.texts()) {
     if not heads_a_column(own, time) { continue }
     for index in mismatches(lines, under, own) { lines[index] = :mismatched }
   }
 
   // A number that has slipped beyond the headings makes no column.
   matching = first_numbers(lines)
-  is_lettered = headings.any(heading => has_lettering(heading))
-  in_doubt = positions_in_doubt(heading_rows, rows[..top], layout)
+  is_lettered = headings.cells.any(heading => has_lettering(heading.text))
   var columns = List<Column>()
-  for position in 0..max(numbers.size, headings.size) {
+  for position in 0..max(numbers.size, headings.cells.size) {
     if time.date <= position <= time.clock { continue }
-    heading = cell_at(headings, position)
+    heading = headings.cells.get(position) else Heading {}
     columns.push(Column {
       position,
       heading,
-      first_number: (if heading.is_empty() { matching } else { numbers }).get(position) else none,
+      first_number: (if heading.text.is_empty() { matching } else { numbers }).get(position)
+        else none,
       is_after_time: position > time.clock,
       is_lettered,
-      is_in_doubt: in_doubt.has(position),
     })
   }
 
-  Sheet {
-    columns,
-    lines: undated + lines,
-    time_zone: zone_in(time_heading(headings, rows[..top], layout)),
-  }
+  Sheet { columns, lines: undated + lines, time_zone: headings.time_zone }
 }
 
 fn has_number(line: Line) -> Bool { line is :timed(_, cells) and cells.any(it => is_number(it)) }
@@ -150,10 +139,10 @@ fn usual_width(lines: [Line]) -> Int {
 }
 
 // The indexes of the lines under each set of headings, however often that's repeated.
-fn lines_by_headings(lines: [Line], first: Row) -> Map<Row, List<Size>> {
-  var found = Map<Row, List<Size>>(), headings: [Text] = first
+fn lines_by_headings(lines: [Line], take first: Row) -> Map<Row, List<Size>> {
+  var found = Map<Row, List<Size>>(), headings = first
   for index, line in lines {
-    if line is :interruption(between) and between.headings is some(new) { headings = new.cells }
+    if line is :interruption(between) and between.headings is some(new) { headings = new.texts() }
     found.get_or_insert(headings, []).push(index)
   }
 

@@ -96,7 +96,7 @@ test "headings that come again don't excuse a page on which every line has lost 
 
 test "a number beyond the headings makes no column, and costs no row of units" {
   text = "Time,Temp,Note\nClock,°C\n2027-01-04 00:00,4,\n2027-01-04 01:00,4,5,6"
-  expect log_file.choices(Sheet(text)).map(it => it.heading) == ["Temp °C", "Note"]
+  expect log_file.choices(Sheet(text)).map(it => it.heading.text) == ["Temp °C", "Note"]
 }
 
 test "a line is counted as not matching even if no column is left to read" {

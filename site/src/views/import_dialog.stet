@@ -119,7 +119,7 @@ pub view ImportDialog(title: Str, on.add: List<Reading>, on.close) {
         time_zone={@laid_out.time_zone}
         column={
           if @draft.column is some(column)
-              and (@draft.choices.size > 1 or not column.heading.is_empty()) {
+              and (@draft.choices.size > 1 or not column.heading.text.is_empty()) {
             column_name(column, @draft.choices)
           } else {
             none
@@ -134,9 +134,10 @@ pub view ImportDialog(title: Str, on.add: List<Reading>, on.close) {
 fn column_name(column: Column, choices: [Column]) -> Text {
   start = column.first_number.map(number => ", starting with {number}") else ""
   place = "Column {column.position + 1}{start}"
-  if column.heading.is_empty() { return place }
-  is_shared = choices.count(other => other.heading == column.heading) > 1
-  if is_shared { "{column.heading}: {place}" } else { column.heading }
+  heading = column.heading.text
+  if heading.is_empty() { return place }
+  is_shared = choices.count(other => other.heading.text == heading) > 1
+  if is_shared { "{heading}: {place}" } else { heading }
 }
 
 view Preview(found: Import, time_zone: TimeZone, column: Text?) {
