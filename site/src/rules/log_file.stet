@@ -45,8 +45,10 @@ pub fn singled_out(columns: [Column]) -> Column? {
   if with_unit.is_empty() or has_unit(only) { only } else { none }
 }
 
-// The readings are in order of time. The rows that gave none are counted, apart from the first
-// headings.
+// The readings are in order of time. Each of the sheet's lines that couldn't give one is counted,
+// under one reason. The counts and the readings needn't add up to the text's rows: the sheet has no
+// line for a blank row, or for the titles and headings above its first date, and where a minute
+// has several readings the coldest is kept, and the others aren't counted.
 pub data Import {
   readings: List<Reading> = [],
   unreadable: Int = 0,

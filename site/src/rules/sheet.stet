@@ -3,7 +3,9 @@ import ./cells {
   Row, TimeCells, cell_at, has_date, has_time_and_number, is_number, rows_of, time_cells,
 }
 import ./heading_zone { TimeZone }
-import ./headings { Heading, Interruption, Layout, first_headings, heads_a_column, may_be_headings }
+import ./headings {
+  Heading, Headings, Interruption, Layout, first_headings, heads_a_column, may_be_headings,
+}
 import ./units { has_lettering }
 
 // position counts the file's cells from 0.
@@ -29,59 +31,87 @@ pub type Line =
 pub data Sheet { columns: List<Column> = [], lines: List<Line>, time_zone: TimeZone = :device }
 
 pub fn Sheet.new(text: Str) -> Sheet {
+  rows = filled_rows(text)
+  titles = title_count(rows)
+  time = usual_time_cells(rows)
+    else return Sheet { lines: List.filled(rows.size - titles, Line.unreadable) }
+
+  // Each line has its row's index, until the titles are dropped.
+  var lines = lines_of(rows, time)
+  layout = Layout { time, numbers: first_numbers(lines), usual_width: usual_width(lines) }
+  top = lines.find_where(line => has_number(line)) else panic("time came from such a line")
+  headings = first_headings(rows[..top], layout)
+  mark_interruptions(edit lines, rows, top, layout)
+  mark_mismatches(edit lines, headings, time)
+  lines.remove_range(0, titles)
+
+  columns = columns_of(lines, headings, layout)
+  Sheet { columns, lines, time_zone: headings.time_zone }
+}
+
+// The text's rows, with their cells trimmed, and without those that are blank.
+fn filled_rows(text: Str) -> List<Row> {
   var rows: List<Row> = rows_of(text).map(row => row.map(cell => "{cell.trim()}"))
   rows.retain(row => row.any(cell => not cell.is_empty()))
-  start = rows.find_where(row => has_date(row)) else rows.size
-  undated = List.filled(rows[..start].count(row => has_time_and_number(row)), Line.unreadable)
-  time = usual_time_cells(rows)
-    else return Sheet { lines: undated + List.filled(rows.size - start, Line.unreadable) }
+  rows
+}
 
-  // Headings count a line's cells as they're written, so under them its time can't take more or
-  // fewer.
+// How many of the rows above the first date weren't meant as readings, as titles and headings
+// aren't. Every line up there is unreadable, so it doesn't matter which of them are dropped.
+fn title_count(rows: [Row]) -> Size {
+  first_dated = rows.find_where(row => has_date(row)) else rows.size
+  rows[..first_dated].count(row => not has_time_and_number(row))
+}
+
+// Headings count a line's cells as they're written, so under them its time can't take more or
+// fewer.
+fn lines_of(rows: [Row], time: TimeCells) -> List<Line> {
   is_headed = rows.any(row => may_be_headings(row, time))
-  var lines = rows[start..].map(row => {
+  rows.map(row => {
     if is_headed and time_cells(row) != time { Line.unreadable } else { line_of(row, time) }
   })
+}
 
-  numbers = first_numbers(lines)
-  top = start
-    + (lines.find_where(line => has_number(line)) else panic("time came from such a line"))
-  layout = Layout { time, numbers, usual_width: usual_width(lines) }
-  headings = first_headings(rows[..top], layout)
-
+// This starts at `top`, since what's above that is the first headings'.
+fn mark_interruptions(edit lines: List<Line>, rows: [Row], top: Size, layout: Layout) {
   var run_start = top
   for index in top..rows.size {
-    if lines[index - start] is not :timed(_, _) { continue }
+    if lines[index] is not :timed(_, _) { continue }
     if index > run_start {
-      lines[index - start - 1] = :interruption(Interruption(rows[run_start..index], layout))
+      lines[index - 1] = :interruption(Interruption(rows[run_start..index], layout))
     }
 
     run_start = index + 1
   }
+}
 
-  for own, under in lines_by_headings(lines, headings.texts()) {
-    if not heads_a_column(own, time) { continue }
-    for index in mismatches(lines, under, own) { lines[index] = :mismatched }
+fn mark_mismatches(edit lines: List<Line>, first: Headings, time: TimeCells) {
+  for headings, under in lines_by_headings(lines, first) {
+    if not heads_a_column(headings, time) { continue }
+    for index in mismatches(lines, under, headings) { lines[index] = :mismatched }
   }
+}
 
-  // A number that has slipped beyond the headings makes no column.
+// A number that has slipped beyond the headings makes no column, so one with no heading goes by
+// just the lines that match.
+fn columns_of(lines: [Line], headings: Headings, layout: Layout) -> List<Column> {
   matching = first_numbers(lines)
   is_lettered = headings.cells.any(heading => has_lettering(heading.text))
   var columns = List<Column>()
-  for position in 0..max(numbers.size, headings.cells.size) {
-    if time.date <= position <= time.clock { continue }
+  for position in 0..max(layout.numbers.size, headings.cells.size) {
+    if layout.time.date <= position <= layout.time.clock { continue }
     heading = headings.cells.get(position) else Heading {}
+    numbers = if heading.text.is_empty() { matching } else { layout.numbers }
     columns.push(Column {
       position,
       heading,
-      first_number: (if heading.text.is_empty() { matching } else { numbers }).get(position)
-        else none,
-      is_after_time: position > time.clock,
+      first_number: numbers.get(position) else none,
+      is_after_time: position > layout.time.clock,
       is_lettered,
     })
   }
 
-  Sheet { columns, lines: undated + lines, time_zone: headings.time_zone }
+  columns
 }
 
 fn has_number(line: Line) -> Bool { line is :timed(_, cells) and cells.any(it => is_number(it)) }
@@ -139,8 +169,8 @@ fn usual_width(lines: [Line]) -> Int {
 }
 
 // The indexes of the lines under each set of headings, however often that's repeated.
-fn lines_by_headings(lines: [Line], take first: Row) -> Map<Row, List<Size>> {
-  var found = Map<Row, List<Size>>(), headings = first
+fn lines_by_headings(lines: [Line], first: Headings) -> Map<Row, List<Size>> {
+  var found = Map<Row, List<Size>>(), headings = first.texts()
   for index, line in lines {
     if line is :interruption(between) and between.headings is some(new) { headings = new.texts() }
     found.get_or_insert(headings, []).push(index)
