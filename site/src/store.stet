@@ -1,4 +1,14 @@
 // The job, which is saved in the browser, and the history that Undo goes back through.
+//
+// Tabs share the job, and none may erase what another has saved. So every write starts with
+// `begin_write`, and whether it goes ahead depends on which of three states the tab is in:
+//
+// 1. Its last save worked. It may write. The slot follows the other tabs' saves, and makes each
+//    change to the newest.
+// 2. Its last save failed. The slot keeps the unsaved changes, and stops following the other tabs.
+//    It may still write, so long as the browser has the text that those changes were made to.
+// 3. Its last save failed, and the browser now has another text. It's out of date, and may not
+//    write, unless the foreman chooses to replace the tower.
 import json
 import router
 import storage
@@ -8,50 +18,26 @@ import ./rules/example { example }
 import ./rules/job { Job }
 import ./site_clock
 
+const job_key = "job"
+
 // Until something is changed, nothing is saved, and each visit gets a fresh example.
 var first_job = example(site_clock.now, site_clock.utc_offset)
 var history = undo.History<Job>.new(max_steps: 30)
 
-const job_key = "job"
+// The saved text that any unsaved changes were made to, and whether another has been seen since.
+var base_text: Text? = none
+var has_other_text = false
 
 live slot = storage.slot(
   job_key,
   @first_job,
   area: :unsent,
   shows_notice: false,
-  on.outside_change: catch_up(),
+  on.outside_change: follow_other_tab(),
 )
 
-// Undo mustn't erase what another tab has recorded, and its records mustn't seem to be in the
-// future.
-fn catch_up() {
-  @history.clear()
-  site_clock.tick()
-}
-
-// While the slot has changes that it couldn't save, it takes no notice of other tabs. So this keeps
-// the saved text that those changes were made to, and watches for another.
-var base_text: Text? = none
-var has_other_text = false
-
-live other_tabs = storage.watch(job_key, on.outside_change: look_for_saves())
-
-fn saved_text() -> Text? { Storage.get(:unsent, job_key) }
-
-pub fn look_for_saves() {
-  @has_other_text = @slot.has_failed and saved_text() != @base_text
-}
-
-// This comes before each save, since any of them may be the first to fail.
-fn may_save() -> Bool {
-  if not @slot.has_failed { @base_text = saved_text() }
-  look_for_saves()
-  if @is_out_of_date {
-    toasts.show("Nothing was changed, since this tab is out of date.", kind: :error)
-  }
-
-  not @is_out_of_date
-}
+// This still hears of other tabs when the slot has stopped.
+live other_tabs = storage.watch(job_key, on.outside_change: look_for_other_text())
 
 pub live job = @slot.value
 pub live has_save_failed = @slot.has_failed
@@ -68,10 +54,38 @@ task guard_unsaved_changes {
   await router.ask_before_leaving("Leave, and lose the changes that couldn't be saved?")
 }
 
-// The change is given the time as well, since nothing later than that may be recorded. This gives
-// false, and says why, if the tab is out of date.
-pub fn change<E>(make_change: pure fn(edit Job, Int) fails E) -> ignorable Bool fails E {
-  if not may_save() { return false }
+// Undo mustn't erase what another tab has recorded, and its records mustn't seem to be in the
+// future.
+fn follow_other_tab() {
+  @history.clear()
+  site_clock.tick()
+}
+
+fn saved_text() -> Text? { Storage.get(:unsent, job_key) }
+
+fn look_for_other_text() {
+  @has_other_text = @slot.has_failed and saved_text() != @base_text
+}
+
+pub data OutOfDate {}
+
+// Any save may be the first to fail, so this notes the text that it starts from. It looks for
+// another text afresh, since a tab that was frozen may not have heard of one.
+fn begin_write() {
+  if not @slot.has_failed { @base_text = saved_text() }
+  look_for_other_text()
+  if @is_out_of_date { fail OutOfDate {} }
+}
+
+pub fn warn_out_of_date() {
+  toasts.show("Nothing was changed, since this tab is out of date.", kind: :error)
+}
+
+// Makes a change as one step of Undo. It's given the time as well, since nothing later than that
+// may be recorded. A change that's refused fails, with its own refusal or with OutOfDate, and the
+// caller says why.
+pub fn change<E>(make_change: pure fn(edit Job, Int) fails E) fails E | OutOfDate {
+  begin_write()
   site_clock.tick()
   now = site_clock.now
   before = @slot.change(job => {
@@ -81,33 +95,33 @@ pub fn change<E>(make_change: pure fn(edit Job, Int) fails E) -> ignorable Bool 
   })
 
   if before != @slot.value { @history.record(before) }
-  true
 }
 
-pub fn go_back() {
-  var restored = copy @slot.value
-  if may_save() and @history.undo(edit restored) { restore(restored) }
+// For a change that no rule refuses, when the caller does nothing more that depends on it.
+pub fn change_or_warn(make_change: pure fn(edit Job)) {
+  change((job, _) => make_change(edit job)) catch OutOfDate(_) { warn_out_of_date() }
 }
 
-pub fn go_forward() {
-  var restored = copy @slot.value
-  if may_save() and @history.redo(edit restored) { restore(restored) }
-}
+pub fn go_back() { restore(job => @history.undo(edit job)) }
 
-// The history leads to what this tab shows, and not to a save that it has yet to hear of.
-fn restore(restored: Job) {
+pub fn go_forward() { restore(job => @history.redo(edit job)) }
+
+fn restore(take_step: fn(edit Job) -> Bool) {
+  begin_write() catch OutOfDate(_) { return warn_out_of_date() }
   shown = copy @slot.value
+  var restored = copy shown
+  if not take_step(edit restored) { return }
+
+  // The history leads to what this tab shows, and not to a save that it has yet to hear of.
   @slot.change(job => if job == shown { job = copy restored })
 }
 
-// Only this may go over another tab's save, and then Undo brings back what that tab saved.
 pub fn replace_job(job: Job) {
-  look_for_saves()
-  if not @is_out_of_date {
-    change((current, _) => current = copy job)
-    return
-  }
+  change((current, _) => current = copy job) catch OutOfDate(_) { overwrite_other_tab(job) }
+}
 
+// This is the one write that goes over another tab's save, so Undo brings back what that tab saved.
+fn overwrite_other_tab(job: Job) {
   @history.clear()
   if saved_text() is some(text) and json.try_decode<Job>(text) is some(replaced) {
     @history.record(replaced)
@@ -115,3 +129,5 @@ pub fn replace_job(job: Job) {
 
   @slot.set(job)
 }
+
+pub fn look_for_saves() { look_for_other_text() }

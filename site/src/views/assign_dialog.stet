@@ -1,7 +1,7 @@
 // The form for giving a type to some levels, which first lists what that would change.
 import ../rules/assignment { Assignment, Change, Refusal, accept, preview }
 import ../site_clock
-import ../store
+import ../store { OutOfDate }
 import ../words
 import ./floor_panel { StatusBadge }
 import ./form_dialog { FormDialog }
@@ -44,7 +44,14 @@ pub view AssignDialog(type_index: Size, name: Str, on.close) {
     wanted = @assignment else return
     listed = @changes else []
     store.change((job, now) => accept(edit job, wanted, listed, now)) catch refusal {
-      @problem = refusal_text(refusal)
+      match refusal {
+        Refusal(reason) => @problem = refusal_text(reason)
+        OutOfDate(_) => {
+          store.warn_out_of_date()
+          on.close()
+        }
+      }
+
       return
     }
 

@@ -5,7 +5,7 @@ import ../rules/diary
 import ../rules/status { Story }
 import ../rules/tower { TestResult }
 import ../site_clock
-import ../store
+import ../store { OutOfDate }
 import ../words
 import ./form_dialog { FormDialog }
 
@@ -53,7 +53,14 @@ pub view EntryDialog(story: Story, entry: Entry, recorded: Int?, on.close) {
         }
       }
     } catch refusal {
-      @problem = refusal.message
+      match refusal {
+        diary.Refusal(reason) => @problem = reason.message
+        OutOfDate(_) => {
+          store.warn_out_of_date()
+          on.close()
+        }
+      }
+
       return
     }
 

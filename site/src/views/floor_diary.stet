@@ -7,7 +7,7 @@ import ../rules/diary
 import ../rules/status { Story }
 import ../rules/tower { TestResult }
 import ../site_clock { time_text }
-import ../store
+import ../store { OutOfDate }
 import ./entry_dialog { Entry, EntryDialog, entry_name }
 
 pub view FloorDiary(story: Story) {
@@ -76,20 +76,23 @@ fn entries_to_come(story: Story) -> List<Entry> {
 fn erase_pour(index: Size) {
   board.select(index)
   store.change((job, _) => diary.erase_pour(edit job.tower, index)) catch refusal {
-    toasts.show(refusal.message, kind: :warning)
+    match refusal {
+      diary.Refusal(reason) => toasts.show(reason.message, kind: :warning)
+      OutOfDate(_) => store.warn_out_of_date()
+    }
   }
 }
 
 fn erase_test(index: Size, outcome: TestResult) {
   board.select(index)
-  store.change((job, _) => {
+  store.change_or_warn(job => {
     edit tests = job.tower.floors[index].tests
     if tests.find(outcome) is some(position) { _ = tests.remove(position) }
   })
 }
 
 fn erase_removal(index: Size, stage: Stage) {
-  store.change((job, _) => diary.erase_removal(edit job.tower.floors[index], stage))
+  store.change_or_warn(job => diary.erase_removal(edit job.tower.floors[index], stage))
 }
 
 view Line(name: Str, at: Int, on.erase, children: view() = view() {}) {

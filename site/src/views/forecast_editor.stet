@@ -33,10 +33,10 @@ pub view ForecastEditor() {
 // Days that have passed are dropped, since only the log speaks for them.
 fn set_day(day: Day, celsius: Celsius?) {
   today = board.today
-  store.change((job, _) => {
+  store.change_or_warn(job => {
     job.forecast.days.retain((other, _) => other >= today and other != day)
     if celsius is some(degrees) { job.forecast.days[day] = degrees }
   })
 }
 
-fn set_usual(celsius: Celsius) { store.change((job, _) => job.forecast.usual = celsius) }
+fn set_usual(celsius: Celsius) { store.change_or_warn(job => job.forecast.usual = celsius) }

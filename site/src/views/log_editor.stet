@@ -6,7 +6,7 @@ import ../rules/temperature_log { Celsius, Reading, TemperatureLog }
 import ../rules/tower { FloorType }
 import ../rules/warmth { find_gaps }
 import ../site_clock { time_text }
-import ../store
+import ../store { OutOfDate }
 import ../words
 import ./import_dialog { ImportDialog }
 import ./readings_table { ReadingsTable }
@@ -81,17 +81,21 @@ pub view LogEditor() {
 }
 
 fn add(source: Size?, readings: [Reading]) {
-  if not store.change((job, now) => job.tower.log(source).add_all(readings, now)) { return }
+  store.change((job, now) => job.tower.log(source).add_all(readings, now)) catch OutOfDate(_) {
+    return store.warn_out_of_date()
+  }
+
   toasts.show("Logged {readings.size.with_noun("reading", "readings")}.", kind: :success)
 }
 
 fn erase(source: Size?, times: Set<Int>) {
-  is_erased = store.change((job, _) => {
+  store.change((job, _) => {
     edit log = job.tower.log(source)
     log = log.without(times)
-  })
+  }) catch OutOfDate(_) {
+    return store.warn_out_of_date()
+  }
 
-  if not is_erased { return }
   toasts.show("Erased {times.size.with_noun("reading", "readings")}. Undo brings them back.")
 }
 

@@ -15,13 +15,13 @@ pub view MoveDialog(story: Story, on.close) {
     @problem = "Enter a date in this century."
     day = Day.of((@date else return).day_number()) else return
     index = story.index
-    store.change((job, _) => job.move_pour(index, day))
+    store.change_or_warn(job => job.move_pour(index, day))
     on.close()
   }
 
   fn follow_floor_below() {
     index = story.index
-    store.change((job, _) => job.tower.floors[index].moved_to = none)
+    store.change_or_warn(job => job.tower.floors[index].moved_to = none)
     on.close()
   }
 

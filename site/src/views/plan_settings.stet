@@ -3,7 +3,7 @@ import widgets/toasts
 import ../rules/calendar { Workweek }
 import ../rules/job { AlreadyPoured, FloorCount, Level, Name, OtherTypes }
 import ../rules/pours { MoldSets, Workdays }
-import ../store
+import ../store { OutOfDate }
 import ../words
 
 pub view PlanSettings() {
@@ -59,21 +59,21 @@ pub view PlanSettings() {
   </aside>
 }
 
-fn set_mold_sets(sets: MoldSets) { store.change((job, _) => job.plan.mold_sets = sets) }
+fn set_mold_sets(sets: MoldSets) { store.change_or_warn(job => job.plan.mold_sets = sets) }
 
-fn set_setup_days(days: Workdays) { store.change((job, _) => job.plan.setup_days = days) }
+fn set_setup_days(days: Workdays) { store.change_or_warn(job => job.plan.setup_days = days) }
 
 fn set_cycle_days(days: Workdays) {
-  store.change((job, _) => job.set_pace(days, job.plan.workweek))
+  store.change_or_warn(job => job.set_pace(days, job.plan.workweek))
 }
 
 fn set_workweek(week: Workweek) {
-  store.change((job, _) => job.set_pace(job.plan.cycle_days, week))
+  store.change_or_warn(job => job.set_pace(job.plan.cycle_days, week))
 }
 
-fn rename(name: Name) { store.change((job, _) => job.name = copy name) }
+fn rename(name: Name) { store.change_or_warn(job => job.name = copy name) }
 
-fn set_first_level(level: Level) { store.change((job, _) => job.first_level = level) }
+fn set_first_level(level: Level) { store.change_or_warn(job => job.first_level = level) }
 
 fn set_floor_count(count: FloorCount) {
   store.change((job, _) => job.set_floor_count(count)) catch refusal {
@@ -81,6 +81,7 @@ fn set_floor_count(count: FloorCount) {
       AlreadyPoured(poured) =>
         "{words.level(poured.count - 1)} has been poured, so the tower can't stop below it."
       OtherTypes(others) => other_types_text(count - 1, others.floors)
+      OutOfDate(_) => return store.warn_out_of_date()
     }
 
     toasts.show(reason, kind: :warning)

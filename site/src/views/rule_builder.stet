@@ -28,7 +28,7 @@ view TypeRules() {
 
 fn change_rules(make_change: pure fn(edit Rules)) {
   index = board.shown_type
-  store.change((job, _) => make_change(edit job.tower.types[index].rules))
+  store.change_or_warn(job => make_change(edit job.tower.types[index].rules))
 }
 
 view StageRules(stage: Stage, title: Str) {
@@ -197,4 +197,6 @@ view MethodSettings() {
 
 fn set_datum(datum: Datum) { change_rules(rules => rules.datum = datum) }
 
-fn set_hours_apart(hours: GapHours) { store.change((job, _) => job.tower.max_hours_apart = hours) }
+fn set_hours_apart(hours: GapHours) {
+  store.change_or_warn(job => job.tower.max_hours_apart = hours)
+}

@@ -2,8 +2,8 @@
 import icons { Icon }
 import widgets/toasts
 import ../board
-import ../rules/floor_types { add_type, delete_type, rename_type }
-import ../store
+import ../rules/floor_types { TypeInUse, TypeRefusal, add_type, delete_type, rename_type }
+import ../store { OutOfDate }
 import ../words
 import ./assign_dialog { AssignDialog }
 import ./form_dialog { FormDialog }
@@ -65,15 +65,19 @@ pub view TypeBar() {
 
 fn delete_shown(name: Text) {
   index = board.shown_type
-  is_deleted = store.change((job, _) => delete_type(edit job.tower, index)) catch in_use {
-    toasts.show(
-      "{name} can't be deleted while it's on {words.levels(in_use.floors)}.",
-      kind: :warning,
-    )
+  store.change((job, _) => delete_type(edit job.tower, index)) catch refusal {
+    match refusal {
+      TypeInUse(in_use) => toasts.show(
+        "{name} can't be deleted while it's on {words.levels(in_use.floors)}.",
+        kind: :warning,
+      )
+      OutOfDate(_) => store.warn_out_of_date()
+    }
+
     return
   }
 
-  if is_deleted { toasts.show("Deleted {name}. Undo brings it back.") }
+  toasts.show("Deleted {name}. Undo brings it back.")
 }
 
 view NameDialog(shown_name: Str, is_new: Bool, on.close) {
@@ -82,21 +86,25 @@ view NameDialog(shown_name: Str, is_new: Bool, on.close) {
 
   fn save() {
     (index, typed, adds) = (board.shown_type, @name, is_new)
-    is_named = store.change((job, _) => {
+    store.change((job, _) => {
       if adds {
         add_type(edit job.tower, index, typed)
       } else {
         rename_type(edit job.tower, index, typed)
       }
     }) catch refusal {
-      @problem = refusal.message
+      match refusal {
+        TypeRefusal(reason) => @problem = reason.message
+        OutOfDate(_) => {
+          store.warn_out_of_date()
+          on.close()
+        }
+      }
+
       return
     }
 
-    if is_named {
-      board.show_type(if adds { store.job.tower.types.size - 1 } else { index })
-    }
-
+    board.show_type(if adds { store.job.tower.types.size - 1 } else { index })
     on.close()
   }
 
