@@ -67,6 +67,13 @@ fn look_for_other_text() {
   @has_other_text = @slot.has_failed and saved_text() != @base_text
 }
 
+// The page only looks at the clock now and then, and a tab that was frozen may have missed a save.
+// This is for when what's shown has to allow for both at once.
+pub fn catch_up() {
+  site_clock.tick()
+  look_for_other_text()
+}
+
 pub data OutOfDate {}
 
 // Any save may be the first to fail, so this notes the text that it starts from. It looks for
@@ -129,5 +136,3 @@ fn overwrite_other_tab(job: Job) {
 
   @slot.set(job)
 }
-
-pub fn look_for_saves() { look_for_other_text() }

@@ -14,7 +14,7 @@ import ./elevation { CraneTop, StoryDrawing }
 import ./hold { Hold }
 import ./lane { Lane }
 import ./scale { Scale, fitting }
-import ./strip_dialog { StripDialog }
+import ./strip_dialog { StripButton, StripDialog }
 import ./type_label { TypeLabel }
 
 pub view Chart() {
@@ -26,20 +26,10 @@ pub view Chart() {
   live lowest = @shown[0].index
   live scale = @held_scale else fitting(@shown.map(it => it.outlook), board.calendar)
 
-  // The page only looks at the clock now and then, and midnight may have passed since. A tab that
-  // was frozen may have missed a save too.
-  fn open_strip_list() {
-    site_clock.tick()
-    store.look_for_saves()
-    @is_listing = true
-  }
-
   <section class="chart card" aria-label="Tower and timeline">
     <header class="row">
       <h2>"Floors"</h2>
-      <button class="end" on.click={open_strip_list()}>
-        <Icon name={icons.clipboard_list}/>"Strip list"
-      </button>
+      <StripButton on.open={@is_listing = true}/>
     </header>
     <ColdControls/>
     <div class="scroller">

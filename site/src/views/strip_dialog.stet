@@ -1,4 +1,5 @@
 // One day's strip list, written as a message for the crew.
+import icons { Icon }
 import time
 import unicode
 import widgets/dialog
@@ -36,6 +37,16 @@ fn message_for(date: time.Date?) -> Message? {
     made: "Made {time_text(site_clock.now)}",
     items: if items.is_empty() { ["Nothing to strip."] } else { items.map(it => item_text(it)) },
   }
+}
+
+// The list mustn't start from a day that has just ended, or be made in a tab that's out of date.
+pub view StripButton(on.open) {
+  fn open() {
+    store.catch_up()
+    on.open()
+  }
+
+  <button class="end" on.click={open()}><Icon name={icons.clipboard_list}/>"Strip list"</button>
 }
 
 type CopyOutcome = untried | refused | copied(Message)
