@@ -135,3 +135,16 @@ pub fn record_test(edit floor: Floor, outcome: TestResult, now: Int) {
   floor.tests.push(outcome)
   floor.tests.sort_by(it => it.at)
 }
+
+// Two tests may be just alike, and then only one of them goes.
+pub fn erase_test(edit floor: Floor, outcome: TestResult) {
+  claim if (old floor.tests).has(outcome) {
+    is_permutation(floor.tests + [outcome], old floor.tests)
+  } else {
+    floor.tests == old floor.tests
+  }
+
+  claim floor == Floor { ..old floor, tests: floor.tests }
+
+  if floor.tests.find(outcome) is some(position) { _ = floor.tests.remove(position) }
+}

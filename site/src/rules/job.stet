@@ -101,6 +101,9 @@ pub fn Job.move_pour(edit self, index: Size, day: Day) {
   if index == 0 { @plan.first_pour = day } else { @tower.floors[index].moved_to = day }
 }
 
+// Takes back a move, so that the floor is planned a cycle after the one below again.
+pub fn Job.follow_floor_below(edit self, index: Size) { @tower.floors[index].moved_to = none }
+
 pub fn new_job(name: Name, floor_count: FloorCount, first_level: Level, first_pour: Day) -> Job {
   Job {
     name,

@@ -15,6 +15,18 @@ pub fn Forecast.on(self, day: Int) -> Celsius {
   @days.get(Day.of(day) else return @usual) else @usual
 }
 
+// With no temperature, the day goes back to the usual one. Days that have passed are dropped, since
+// only the log speaks for them.
+pub fn Forecast.set_day(edit self, day: Day, celsius: Celsius?, today: Int) {
+  claim @days.get(day) == celsius and @usual == old @usual
+  claim every other: Day {
+    other == day or @days.get(other) == if other < today { none } else { (old @days).get(other) }
+  }
+
+  @days.retain((other, _) => other >= today and other != day)
+  if celsius is some(degrees) { @days[day] = degrees }
+}
+
 // A "what if", which holds some days down to a temperature. It never warms a colder day.
 pub data ColdSpell { first_day: Int, days: Int, celsius: Celsius }
 

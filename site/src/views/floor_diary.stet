@@ -85,10 +85,7 @@ fn erase_pour(index: Size) {
 
 fn erase_test(index: Size, outcome: TestResult) {
   board.select(index)
-  store.change_or_warn(job => {
-    edit tests = job.tower.floors[index].tests
-    if tests.find(outcome) is some(position) { _ = tests.remove(position) }
-  })
+  store.change_or_warn(job => diary.erase_test(edit job.tower.floors[index], outcome))
 }
 
 fn erase_removal(index: Size, stage: Stage) {

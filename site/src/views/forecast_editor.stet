@@ -30,13 +30,9 @@ pub view ForecastEditor() {
   </aside>
 }
 
-// Days that have passed are dropped, since only the log speaks for them.
 fn set_day(day: Day, celsius: Celsius?) {
   today = board.today
-  store.change_or_warn(job => {
-    job.forecast.days.retain((other, _) => other >= today and other != day)
-    if celsius is some(degrees) { job.forecast.days[day] = degrees }
-  })
+  store.change_or_warn(job => job.forecast.set_day(day, celsius, today))
 }
 
 fn set_usual(celsius: Celsius) { store.change_or_warn(job => job.forecast.usual = celsius) }

@@ -21,7 +21,7 @@ pub view MoveDialog(story: Story, on.close) {
 
   fn follow_floor_below() {
     index = story.index
-    store.change_or_warn(job => job.tower.floors[index].moved_to = none)
+    store.change_or_warn(job => job.follow_floor_below(index))
     on.close()
   }
 
