@@ -68,16 +68,20 @@ pub fn does_cold_keep_molds(story: Story) -> Bool {
   story.floor.molds_off is none and cold_delay(story.index, it => it.molds.outlook.time()) != 0
 }
 
-pub fn is_decided_by(story: Story, stage: Stage, condition: Condition, clause: Clause) -> Bool {
-  slab = Slab {
+// Puts a question to a floor, with all that its dates were worked out from. A Slab borrows from the
+// page's state, so it can't be returned.
+pub fn ask_slab<Answer: Owned>(story: Story, ask: fn(Slab) -> Answer) -> Answer {
+  ask(Slab {
     tower: store.job.tower,
     floor: story.floor,
     weather: @weather,
     pour: story.outlook.pour.at,
     now: site_clock.now,
-  }
+  })
+}
 
-  slab.is_decided_by(story.outlook.release(stage), condition, clause)
+pub fn is_decided_by(story: Story, stage: Stage, condition: Condition, clause: Clause) -> Bool {
+  ask_slab(story, slab => slab.is_decided_by(story.outlook.release(stage), condition, clause))
 }
 
 pub fn floors_where(stage: Stage, status: Status) -> List<Size> {

@@ -123,6 +123,8 @@ pub fn Floor.removed(self, stage: Stage) -> Minute? {
   if stage == :molds { @molds_off } else { @props_out }
 }
 
+pub fn Floor.has_sensor(self) -> Bool { not @sensor.readings.is_empty() }
+
 pub fn Tower.type_of(self, floor: Floor) -> read FloorType { @types[floor.type_index] }
 
 pub fn Tower.floors_of(self, type_index: Size) -> List<Size> {
@@ -147,7 +149,7 @@ pub fn Tower.leans_on(self, above: Size, below: Size) -> Bool {
 
 // A floor with a sensor of its own goes by that alone, so the site's log never fills its gaps.
 pub fn Tower.log_for(self, floor: Floor) -> read TemperatureLog {
-  if floor.sensor.readings.is_empty() { @site_log } else { floor.sensor }
+  if floor.has_sensor() { floor.sensor } else { @site_log }
 }
 
 // The sensor of the floor at this index, or the site's log for none.

@@ -115,7 +115,7 @@ view StoryRow(story: Story, scale: Scale) {
 
 view WeatherRow(scale: Scale) {
   story = board.selected
-  has_sensor = not story.floor.sensor.readings.is_empty()
+  has_sensor = story.floor.has_sensor()
   first_served = if has_sensor { story.floor } else { store.job.tower.floors[0] }
   types = types_charted(story.index)
 

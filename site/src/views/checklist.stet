@@ -5,23 +5,13 @@ import ../rules/conditions { Clause, Stage }
 import ../rules/outlook { Cause, Outlook, Slab }
 import ../rules/status { Story }
 import ../rules/warmth { per_degree_hour }
-import ../site_clock
 import ../store
 import ../words
 
 pub view Checklist(story: Story, stage: Stage) {
-  tower = store.job.tower
-  slab = Slab {
-    tower,
-    floor: story.floor,
-    weather: board.weather,
-    pour: story.outlook.pour.at,
-    now: site_clock.now,
-  }
-
   release = story.outlook.release(stage)
   holder: Cause? = if release.outlook.is_met() { none } else { release.cause }
-  conditions = tower.type_of(story.floor).rules.conditions(stage)
+  conditions = store.job.tower.type_of(story.floor).rules.conditions(stage)
 
   <ul class="checklist">
     if conditions.is_empty() {
@@ -42,9 +32,9 @@ pub view Checklist(story: Story, stage: Stage) {
             title={
               if j == 0 { words.clause_text(clause) } else { "or {words.clause_text(clause)}" }
             }
-            outlook={slab.clause_outlook(clause)}
-            progress={progress_of(slab, clause)}
-            holder={if slab.is_decided_by(release, condition, clause) { holder } else { none }}
+            outlook={board.ask_slab(story, slab => slab.clause_outlook(clause))}
+            progress={board.ask_slab(story, slab => progress_of(slab, clause))}
+            holder={if board.is_decided_by(story, stage, condition, clause) { holder } else { none }}
           />
         }
       </li>

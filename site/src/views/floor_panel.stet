@@ -78,7 +78,7 @@ view LogNote(story: Story) {
   poured = story.floor.poured else return
   tower = store.job.tower
   gaps = find_gaps(tower.max_hours_apart, tower.log_for(story.floor), poured, site_clock.now)
-  source = if story.floor.sensor.readings.is_empty() { "the site log" } else { "its own sensor" }
+  source = if story.floor.has_sensor() { "its own sensor" } else { "the site log" }
 
   <p class="log-note">
     "Warmth comes from {source}."

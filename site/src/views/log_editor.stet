@@ -20,9 +20,7 @@ pub view LogEditor() {
   var is_importing = false
 
   live listed = board.stories.filter(story => {
-    story.floor.poured is not none
-      or not story.floor.sensor.readings.is_empty()
-      or story.index == @chosen
+    story.floor.poured is not none or story.floor.has_sensor() or story.index == @chosen
   })
 
   live source: Size? = if @listed.any(story => story.index == @chosen) { @chosen } else { none }
