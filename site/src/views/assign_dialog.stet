@@ -40,8 +40,11 @@ pub view AssignDialog(type_index: Size, name: Str, on.close) {
   }
 
   fn give() {
-    @problem = "Enter the levels as whole numbers."
-    wanted = @assignment else return
+    wanted = @assignment else {
+      @problem = "Enter the levels as whole numbers."
+      return
+    }
+
     listed = @changes else []
     store.change((job, now) => accept(edit job, wanted, listed, now)) catch refusal {
       match refusal {

@@ -27,6 +27,8 @@ fn removal_warning(story: Story, stage: Stage, when: Moment?) -> Text? {
   "That's {early} early. These {stage.name} weren't free until {site_clock.time_text(since)}."
 }
 
+fn minute_entered(when: Moment?) -> Minute? { Minute.of(site_clock.minute_of(try when)) }
+
 // The form starts at the time that's being corrected, or else at the present.
 pub view EntryDialog(story: Story, entry: Entry, recorded: Int?, on.close) {
   var when: Moment? = site_clock.moment_of(recorded else site_clock.minute_of(Clock.now()))
@@ -37,8 +39,11 @@ pub view EntryDialog(story: Story, entry: Entry, recorded: Int?, on.close) {
   live is_too_soon = @warning is not none
 
   fn save() {
-    @problem = "Enter the date and the time."
-    at = Minute.of(site_clock.minute_of(@when else return)) else return
+    at = minute_entered(@when) else {
+      @problem = "Enter the date and the time."
+      return
+    }
+
     index = story.index
     {
       match entry {
@@ -47,8 +52,12 @@ pub view EntryDialog(story: Story, entry: Entry, recorded: Int?, on.close) {
           diary.record_removal(edit job.tower.floors[index], stage, at, now)
         })
         :test_result => {
-          @problem = "Enter the strength that the test found."
-          outcome = TestResult { at, strength: @strength else return }
+          found = @strength else {
+            @problem = "Enter the strength that the test found."
+            return
+          }
+
+          outcome = TestResult { at, strength: found }
           store.change((job, now) => diary.record_test(edit job.tower.floors[index], outcome, now))
         }
       }

@@ -35,6 +35,7 @@ test "a half-filled or impossible entry is turned down, and changes nothing" {
   tab.type("Strength in MPa", "30")
   for (when, message) in [
     ("", "Enter the date and the time."),
+    ("1999-03-01T08:00", "Enter the date and the time."),
     ("2027-03-01T09:30", "That time hasn't come yet. Record only what has happened."),
     ("2027-02-27T09:30", "That isn't after this floor was poured."),
   ] {

@@ -28,8 +28,10 @@ pub view ImportDialog(title: Str, on.add: List<Reading>, on.close) {
     restart if running
 
     first = files.first() else return
-    @problem = "That file couldn't be read."
-    bytes = await Files.read_bytes(first) else return
+    bytes = await Files.read_bytes(first) else {
+      @problem = "That file couldn't be read."
+      return
+    }
 
     // Older loggers write the degree sign, and every other, as one byte.
     contents: Text = bytes.utf8() else Text.from_latin1(bytes)

@@ -7,13 +7,18 @@ import ../store
 import ../words
 import ./form_dialog { FormDialog }
 
+fn day_entered(date: time.Date?) -> Day? { Day.of((try date).day_number()) }
+
 pub view MoveDialog(story: Story, on.close) {
   var date: time.Date? = site_clock.date_of(story.outlook.pour.planned_day)
   var problem: Text? = none
 
   fn move() {
-    @problem = "Enter a date in this century."
-    day = Day.of((@date else return).day_number()) else return
+    day = day_entered(@date) else {
+      @problem = "Enter a date in this century."
+      return
+    }
+
     index = story.index
     store.change_or_warn(job => job.move_pour(index, day))
     on.close()
