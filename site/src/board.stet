@@ -20,8 +20,10 @@ pub live calendar = Calendar {
   changes: site_clock.clock_changes,
 }
 
-pub live today = @calendar.day_of(site_clock.now)
-pub live spell = cold_spell.spell_after(@today)
+// Today as the rules count days. Use this for the plan, the forecast, the cold spell and the
+// charts. It isn't always site_clock.clock_today, whose comment says when they differ.
+pub live calendar_today = @calendar.day_of(site_clock.now)
+pub live spell = cold_spell.spell_after(@calendar_today)
 
 live usual_weather = Weather { calendar: @calendar, forecast: store.job.forecast }
 live cold_weather = Weather { ..@usual_weather, cold_spell: @spell }

@@ -11,6 +11,14 @@ pub var now = minute_of(Clock.now())
 
 pub live utc_offset = offset_at(@now)
 
+// Today as the device's clock shows it. Use this for a day that has to agree with the dates and
+// times that the page writes, as the strip list's does.
+//
+// board.calendar_today goes by the rules' Calendar instead, which starts each day by the clocks of
+// the day before. So where the clocks go back at midnight, as in Santiago, that's a day ahead of
+// this for the hour that's repeated.
+pub live clock_today = day_at(@now)
+
 live utc_day = @now / minutes_per_day
 pub live clock_changes = changes_around(@utc_day, @utc_offset)
 
@@ -58,13 +66,13 @@ pub fn date_of(day: Int) -> time.Date { time.Date.from_day_number(day) }
 
 // This has the year only if it's far enough away to be in doubt.
 pub fn day_text(day: Int) -> Text {
-  is_near = (day - @now / 1440).abs() < 180
+  is_near = (day - @utc_day).abs() < 180
   name = locale.weekday_name(weekday(day) + 1, short: true)
   "{name} {locale.date(date_of(day), if is_near { :month_and_day } else { :medium })}"
 }
 
-// The day that the device's clock shows at this minute.
-pub fn day_at(minute: Int) -> Int { (minute + offset_at(minute)).floor_div(1440) }
+// The day that the device's clock shows at this minute, which isn't always Calendar.day_of's.
+fn day_at(minute: Int) -> Int { (minute + offset_at(minute)).floor_div(minutes_per_day) }
 
 // The first minute of the day after. Some zones change their clocks at midnight, so this searches
 // from the earliest zone's midnight. Every zone is a whole number of quarter hours from UTC.

@@ -1,4 +1,5 @@
 // How the page words levels, clauses and outlooks.
+import ./rules/calendar { minutes_per_day }
 import ./rules/conditions { Clause, Stage }
 import ./rules/outlook { Cause, Outlook }
 import ./rules/pours { Wait }
@@ -61,7 +62,11 @@ pub fn span_text(minutes: Int) -> Text {
 
 // This is exact, as in "1 day 5 minutes", so that a short time never reads as none.
 pub fn exact_span_text(minutes: Int) -> Text {
-  parts = [(minutes / 1440, "day"), (minutes / 60 % 24, "hour"), (minutes % 60, "minute")]
+  parts = [
+    (minutes / minutes_per_day, "day"),
+    (minutes / 60 % 24, "hour"),
+    (minutes % 60, "minute"),
+  ]
   parts.filter(it => it.0 > 0).map(((count, noun)) => count.with_noun(noun, "{noun}s")).join(" ")
 }
 

@@ -39,6 +39,8 @@ fn Calendar.ahead_on(self, day: Int) -> ClockShift {
   @changes.last_where(change => change.day <= day)?.ahead else 0
 }
 
+// Where the clocks go back at midnight, this puts the repeated hour in the new day, though the
+// clocks still show the old one.
 pub fn Calendar.day_of(self, minute: Int) -> Int {
   claim if @midnight(result) returns start { start <= minute }
   claim if @midnight(result + 1) returns end { minute < end }

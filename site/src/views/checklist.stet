@@ -34,7 +34,9 @@ pub view Checklist(story: Story, stage: Stage) {
             }
             outlook={board.ask_slab(story, slab => slab.clause_outlook(clause))}
             progress={board.ask_slab(story, slab => progress_of(slab, clause))}
-            holder={if board.is_decided_by(story, stage, condition, clause) { holder } else { none }}
+            holder={
+              if board.is_decided_by(story, stage, condition, clause) { holder } else { none }
+            }
           />
         }
       </li>

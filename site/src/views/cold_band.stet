@@ -27,7 +27,7 @@ pub view ColdBand(scale: Scale, on.grab, on.release) {
   fn follow(x: F64) {
     held = @grip else return
     days = ((x - held.x) / held.pixels_per_day).round().to_int_clamped(-9999, 9999)
-    last_shown = scale.first_day + scale.days - 1 - board.today
+    last_shown = scale.first_day + scale.days - 1 - board.calendar_today
     cold_spell.set_start(min(held.starts_in + days, last_shown))
   }
 

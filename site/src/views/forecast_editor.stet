@@ -16,7 +16,7 @@ pub view ForecastEditor() {
       "Each day's average in °C. A forecast gives projected dates. It never meets a condition, and never fills a gap."
     </p>
     <div class="days">
-      for day in board.today..board.today + days_listed {
+      for day in board.calendar_today..board.calendar_today + days_listed {
         celsius: Celsius? = forecast.days.get(day)
         <label>
           {day_text(day)}
@@ -31,7 +31,7 @@ pub view ForecastEditor() {
 }
 
 fn set_day(day: Day, celsius: Celsius?) {
-  today = board.today
+  today = board.calendar_today
   store.change_or_warn(job => job.forecast.set_day(day, celsius, today))
 }
 

@@ -113,7 +113,7 @@ view QuickReading(on.add: Reading) {
 
 // The last three weeks and the next, and the latest gaps since the concrete was poured.
 view Overview(log: TemperatureLog, types: [FloorType], since: Int) {
-  scale = Scale { calendar: board.calendar, first_day: board.today - 21, days: 29 }
+  scale = Scale { calendar: board.calendar, first_day: board.calendar_today - 21, days: 29 }
   gaps = find_gaps(store.job.tower.max_hours_apart, log, since, site_clock.now)
 
   <div class="plot"><WeatherStrip log={log} types={types} scale={scale} since={since}/></div>

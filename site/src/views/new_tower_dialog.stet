@@ -12,7 +12,7 @@ pub view NewTowerDialog(on.start: Job, on.close) {
   var name = ""
   var floor_count: FloorCount? = 20
   var first_level: Level? = 1
-  var first_pour: time.Date? = site_clock.date_of(board.today)
+  var first_pour: time.Date? = site_clock.date_of(board.calendar_today)
   var problem: Text? = none
 
   fn start() {

@@ -6,7 +6,7 @@ import widgets/dialog
 import ../board
 import ../copier { Copier }
 import ../rules/strip_list { Item, can_list, days_ahead, next_workday, strip_list }
-import ../site_clock { date_of, day_at, day_text, time_text }
+import ../site_clock { date_of, day_text, time_text }
 import ../store
 import ../words
 
@@ -27,7 +27,7 @@ fn item_text(item: Item) -> Text {
 fn message_for(date: time.Date?) -> Message? {
   if store.is_out_of_date { return none }
   day = (try date).day_number()
-  if not can_list(day, day_at(site_clock.now)) { return none }
+  if not can_list(day, site_clock.clock_today) { return none }
   items = strip_list(store.job.tower.floors, board.usual_outlooks, site_clock.end_of(day))
 
   // A name from a copy may have line breaks in it.
@@ -52,10 +52,10 @@ pub view StripButton(on.open) {
 type CopyOutcome = untried | refused | copied(Message)
 
 pub view StripDialog(on.close) {
-  var date: time.Date? = date_of(next_workday(board.calendar, day_at(site_clock.now)))
+  var date: time.Date? = date_of(next_workday(board.calendar, site_clock.clock_today))
   var outcome = CopyOutcome.untried
 
-  live today = day_at(site_clock.now)
+  live today = site_clock.clock_today
   live message = message_for(@date)
 
   action copy_message() {

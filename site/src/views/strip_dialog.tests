@@ -162,6 +162,20 @@ test "the hour that's repeated before midnight belongs to the day that the Sched
     == ["Level 4 molds: NOT FREE, wait for my OK. Projected Sat Apr 3, 11:00 PM"]
 }
 
+// It's 03:30 UTC on April 4, and Santiago's clocks show 23:30 on April 3 for the second time.
+test "in the repeated hour, the list's today is still Saturday, and the forecast's is Sunday" {
+  tab = open_job(typed_job(), zone: "America/Santiago")
+  skip_ahead(tab, 33 * 24h + 18h + 30m)
+  tab.click("Temperatures")
+  expect tab.texts(css(".days label"))[0] == "Sun Apr 4"
+
+  tab.click("Tower")
+  tab.click("Strip list")
+  expect shown(tab)[..2] == ["Typed Tower: strip list for Sun Apr 4", "Made Sat Apr 3, 11:30 PM"]
+  tab.type("Day", "2027-04-02")
+  expect_refused(tab, "Sat Apr 3 to Sat Apr 10")
+}
+
 // Level 4's molds are projected for the first minute of March 4, or the minute before it.
 test "what's projected for midnight isn't due the day before" {
   (zone, minutes_ahead) =
